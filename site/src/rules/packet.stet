@@ -1,0 +1,99 @@
+// Tiles, and the packets that carry them alone or blended.
+import ./bits { Bits, zero }
+
+pub const picture_count = 3
+pub const tiles_per_picture = 64
+pub const tile_count = picture_count * tiles_per_picture
+
+pub type PictureId = Int where 0 <= it < picture_count
+
+// Tiles are numbered through all of the pictures, one picture after another.
+pub type TileId = Int where 0 <= it < tile_count
+
+// A block of bits for each tile.
+pub type Tiles = List<Bits> where it.size == tile_count
+
+// `label` has a bit for each tile that went into the packet, and `body` is their exclusive-or.
+pub data Packet { label: Bits, body: Bits }
+
+pub fn tile_id(picture: PictureId, place: Int) -> TileId { picture * tiles_per_picture + place }
+
+pub fn picture_of(tile: TileId) -> PictureId { tile / tiles_per_picture }
+
+pub fn Packet.plain(tile: TileId, tiles: Tiles) -> Packet {
+  claim result.fits(tiles)
+
+  proof xor_of_one(tile, tiles, tile_count)
+  Packet { label: bits.only(tile), body: tiles[tile] }
+}
+
+pub fn Packet.blend(self, other: Packet) -> Packet {
+  Packet { label: @label.xor(other.label), body: @body.xor(other.body) }
+}
+
+// The tiles that went into the packet, from the lowest.
+pub fn Packet.tiles(self) -> List<TileId> {
+  var found = List<TileId>()
+  for tile in 0..tile_count {
+    if @label.has(tile) { found.push(tile) }
+  }
+
+  found
+}
+
+// Whether some picture has a tile in both packets. Each picture has two words of a label.
+pub fn Packet.shares_picture(self, other: Packet) -> Bool {
+  (ours, theirs) = (@label.words, other.label.words)
+  for picture in 0..picture_count {
+    (low, high) = (2 * picture, 2 * picture + 1)
+    if (ours[low] | ours[high]) != 0 and (theirs[low] | theirs[high]) != 0 { return true }
+  }
+
+  false
+}
+
+// ## What a packet means
+
+// Whether the packet could have been made from these tiles.
+pub spec fn Packet.fits(self, tiles: Tiles) -> Bool { @body == xor_of(@label, tiles, tile_count) }
+
+pub spec fn all_fit(packets: [Packet], tiles: Tiles) -> Bool {
+  every packet in packets { packet.fits(tiles) }
+}
+
+// The exclusive-or of the blocks that the label names, among the first `count`.
+pub spec fn xor_of(label: Bits, blocks: Tiles, count: Int) -> Bits {
+  if not 0 < count <= tile_count { return zero }
+  earlier = xor_of(label, blocks, count - 1)
+  if label.has(count - 1) { earlier.xor(blocks[count - 1]) } else { earlier }
+}
+
+pub proof fn xor_of_one(tile: TileId, blocks: Tiles, count: Int) {
+  require 0 <= count <= tile_count
+  claim xor_of(bits.only(tile), blocks, count) == if tile < count { blocks[tile] } else { zero }
+
+  if count > 0 { xor_of_one(tile, blocks, count - 1) }
+}
+
+pub proof fn xor_of_none(blocks: Tiles, count: Int) {
+  claim xor_of(zero, blocks, count) == zero
+
+  if count > 0 { xor_of_none(blocks, count - 1) }
+}
+
+pub proof fn xor_of_both(a: Bits, b: Bits, blocks: Tiles, count: Int) {
+  claim xor_of(a.xor(b), blocks, count) == xor_of(a, blocks, count).xor(xor_of(b, blocks, count))
+
+  if 0 < count <= tile_count {
+    xor_of_both(a, b, blocks, count - 1)
+    bits.xor_flips(a, b, count - 1)
+    bits.xor_regroups(xor_of(a, blocks, count - 1), xor_of(b, blocks, count - 1), blocks[count - 1])
+  }
+}
+
+pub proof fn blend_fits(a: Packet, b: Packet, tiles: Tiles) {
+  require a.fits(tiles) and b.fits(tiles)
+  claim a.blend(b).fits(tiles)
+
+  xor_of_both(a.label, b.label, tiles, tile_count)
+}

@@ -1,0 +1,18 @@
+// No two of these tiles are alike.
+fn sample_tiles() -> Tiles {
+  List.filled_by(tile_count, tile => Bits { words: [u32(tile + 1) *% 2_654_435_761; 8] })
+}
+
+test "a blend names both of its tiles, and either one undoes it" {
+  tiles = sample_tiles()
+  (first, second) = (Packet.plain(5, tiles), Packet.plain(130, tiles))
+  blend = first.blend(second)
+  expect blend.tiles() == [5, 130]
+  expect blend.body != first.body and blend.body != second.body
+  expect blend.blend(first) == second
+}
+
+test "packets share a picture just when their tiles do" (a: TileId, b: TileId) {
+  tiles = sample_tiles()
+  expect Packet.plain(a, tiles).shares_picture(Packet.plain(b, tiles)) == (a / 64 == b / 64)
+}
