@@ -56,3 +56,7 @@ pub proof fn xor_regroups(a: Bits, b: Bits, c: Bits) {
   claim a.xor(b.xor(c)) == a.xor(b).xor(c)
   claim a.xor(c).xor(b.xor(c)) == a.xor(b)
 }
+
+pub proof fn xor_pairs_up(a: Bits, b: Bits, c: Bits, d: Bits) {
+  claim a.xor(b).xor(c.xor(d)) == a.xor(c).xor(b.xor(d))
+}

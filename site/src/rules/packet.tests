@@ -1,7 +1,4 @@
-// No two of these tiles are alike.
-fn sample_tiles() -> Tiles {
-  List.filled_by(tile_count, tile => Bits { words: [u32(tile + 1) *% 2_654_435_761; 8] })
-}
+import ./samples { sample_tiles }
 
 test "a blend names both of its tiles, and either one undoes it" {
   tiles = sample_tiles()

@@ -1,0 +1,157 @@
+// The linear algebra behind the solver's claims. Nothing in this file runs.
+import ./bits { BitIndex, Bits, zero }
+import ./packet { Packet, TileId, Tiles, all_fit, tile_count, xor_of }
+
+// Each tile is its known bits, blended with the tiles that it awaits.
+pub spec fn equations_hold(known: Tiles, awaited: Tiles, tiles: Tiles) -> Bool {
+  every tile in 0..tile_count {
+    tiles[tile] == known[tile].xor(xor_of(awaited[tile], tiles, tile_count))
+  }
+}
+
+// Once the equations are put into any of these packets, it awaits nothing.
+pub spec fn all_spent(packets: [Packet], awaited: Tiles) -> Bool {
+  every clue in packets { xor_of(clue.label, awaited, tile_count) == zero }
+}
+
+// The packets could all have been made from tiles in which this one isn't `guess`.
+pub spec fn is_in_doubt(packets: [Packet], tile: TileId, guess: Bits) -> Bool {
+  any rival: Tiles { all_fit(packets, rival) and rival[tile] != guess }
+}
+
+// `after` is `before`, with `change` added for each tile that awaits the pivot.
+pub spec fn is_update(
+  before: Tiles,
+  after: Tiles,
+  awaited: Tiles,
+  pivot: BitIndex,
+  change: Bits,
+) -> Bool {
+  every tile in 0..tile_count {
+    after[tile] == if awaited[tile].has(pivot) { before[tile].xor(change) } else { before[tile] }
+  }
+}
+
+pub proof fn holds_at_first(known: Tiles, awaited: Tiles, tiles: Tiles) {
+  require every tile in 0..tile_count { known[tile] == zero and awaited[tile] == bits.only(tile) }
+  claim equations_hold(known, awaited, tiles)
+
+  prove every tile in 0..tile_count { xor_of(awaited[tile], tiles, tile_count) == tiles[tile] } by {
+    packet.xor_of_one(tile, tiles, tile_count)
+  }
+}
+
+// An update changes a blend of the blocks just as it would change a single one.
+pub proof fn update_spreads(
+  label: Bits,
+  before: Tiles,
+  after: Tiles,
+  awaited: Tiles,
+  pivot: BitIndex,
+  change: Bits,
+  count: Int,
+) {
+  require is_update(before, after, awaited, pivot, change)
+  claim xor_of(label, after, count)
+    == if xor_of(label, awaited, count).has(pivot) {
+      xor_of(label, before, count).xor(change)
+    } else {
+      xor_of(label, before, count)
+    }
+
+  if 0 < count <= tile_count {
+    update_spreads(label, before, after, awaited, pivot, change, count - 1)
+    bits.xor_flips(xor_of(label, awaited, count - 1), awaited[count - 1], pivot)
+    bits.xor_regroups(xor_of(label, before, count - 1), before[count - 1], change)
+  }
+}
+
+// The equations can be put into any blend of the tiles.
+proof fn substitute(label: Bits, known: Tiles, awaited: Tiles, tiles: Tiles, count: Int) {
+  require equations_hold(known, awaited, tiles)
+  claim xor_of(label, tiles, count)
+    == xor_of(label, known, count).xor(xor_of(xor_of(label, awaited, count), tiles, tile_count))
+
+  packet.xor_of_none(tiles, tile_count)
+  if 0 < count <= tile_count {
+    substitute(label, known, awaited, tiles, count - 1)
+    packet.xor_of_both(xor_of(label, awaited, count - 1), awaited[count - 1], tiles, tile_count)
+    bits.xor_pairs_up(
+      xor_of(label, known, count - 1),
+      xor_of(xor_of(label, awaited, count - 1), tiles, tile_count),
+      known[count - 1],
+      xor_of(awaited[count - 1], tiles, tile_count),
+    )
+  }
+}
+
+pub proof fn rest_fits(clue: Packet, known: Tiles, awaited: Tiles, tiles: Tiles) {
+  require equations_hold(known, awaited, tiles) and clue.fits(tiles)
+  claim clue.body.xor(xor_of(clue.label, known, tile_count))
+    == xor_of(xor_of(clue.label, awaited, tile_count), tiles, tile_count)
+
+  substitute(clue.label, known, awaited, tiles, tile_count)
+}
+
+// Adding a true packet to both sides of an equation keeps it true.
+pub proof fn still_hold(
+  known: Tiles,
+  awaited: Tiles,
+  new_known: Tiles,
+  new_awaited: Tiles,
+  pivot: BitIndex,
+  rest: Packet,
+  tiles: Tiles,
+) {
+  require equations_hold(known, awaited, tiles) and rest.fits(tiles)
+  require is_update(known, new_known, awaited, pivot, rest.body)
+  require is_update(awaited, new_awaited, awaited, pivot, rest.label)
+  claim equations_hold(new_known, new_awaited, tiles)
+
+  prove every tile in 0..tile_count {
+    tiles[tile] == new_known[tile].xor(xor_of(new_awaited[tile], tiles, tile_count))
+  } by {
+    packet.xor_of_both(awaited[tile], rest.label, tiles, tile_count)
+    bits.xor_regroups(known[tile], xor_of(awaited[tile], tiles, tile_count), rest.body)
+  }
+}
+
+// Eliminating a pivot uses up the new clue, and doesn't revive the earlier ones.
+pub proof fn stay_spent(
+  held: [Packet],
+  clue: Packet,
+  before: Tiles,
+  after: Tiles,
+  pivot: BitIndex,
+) {
+  rest = xor_of(clue.label, before, tile_count)
+
+  require all_spent(held, before) and rest.has(pivot)
+  require is_update(before, after, before, pivot, rest)
+
+  claim all_spent(held, after) and xor_of(clue.label, after, tile_count) == zero
+
+  update_spreads(clue.label, before, after, before, pivot, rest, tile_count)
+  prove not zero.has(pivot)
+  prove every earlier in held { xor_of(earlier.label, after, tile_count) == zero } by {
+    update_spreads(earlier.label, before, after, before, pivot, rest, tile_count)
+  }
+}
+
+// Flipping a bit in every tile that awaits `free` changes none of the packets.
+pub proof fn has_rival(held: [Packet], awaited: Tiles, tiles: Tiles, tile: TileId, free: BitIndex) {
+  require all_fit(held, tiles) and awaited[tile].has(free)
+  require all_spent(held, awaited)
+  claim is_in_doubt(held, tile, tiles[tile])
+
+  flip = Bits { words: [1; 8] }
+  rival: Tiles = range_list(0, tile_count)
+    .map(at => if awaited[at].has(free) { tiles[at].xor(flip) } else { tiles[at] })
+  prove is_update(tiles, rival, awaited, free, flip)
+  prove not zero.has(free)
+  prove every clue in held { clue.fits(rival) } by {
+    update_spreads(clue.label, tiles, rival, awaited, free, flip, tile_count)
+  }
+
+  prove all_fit(held, rival) and rival[tile] != tiles[tile]
+}

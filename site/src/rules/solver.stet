@@ -1,0 +1,118 @@
+// Solving for tiles by elimination, one packet at a time.
+//
+// The solver keeps an equation for every tile:
+//
+//     tile = its known bits ⊕ the tiles that it awaits
+//
+// At first a tile knows nothing and awaits itself. Each useful packet says what one awaited tile is
+// in terms of the others, and that is put into every equation at once. A tile is solved when it
+// awaits nothing.
+import ./algebra { all_spent, equations_hold, is_in_doubt, is_update }
+import ./bits { BitIndex, Bits, zero }
+import ./packet { Packet, TileId, Tiles, all_fit, tile_count, xor_of }
+
+// `held` is every packet that has arrived, useful or not.
+pub type Solver { pub readonly held: List<Packet>, known: Tiles, awaited: Tiles }
+  // The equations are true of any tiles that the packets could have been made from.
+  claim every tiles: Tiles {
+    if all_fit(@held, tiles) { equations_hold(@known, @awaited, tiles) }
+  }
+  // No packet has anything left to say.
+  claim all_spent(@held, @awaited)
+
+pub fn Solver.new() -> Solver {
+  claim result.held.is_empty()
+
+  awaited: Tiles = List.filled_by(tile_count, tile => bits.only(tile))
+  known: Tiles = List.filled(tile_count, zero)
+  prove every tiles: Tiles { equations_hold(known, awaited, tiles) } by {
+    algebra.holds_at_first(known, awaited, tiles)
+  }
+
+  Solver { held: [], known, awaited }
+}
+
+// The tile's bits, if the packets determine them.
+pub fn Solver.tile(self, tile: TileId) -> Bits? {
+  // Never earlier: whatever tiles the packets were made from, this one is as shown.
+  claim if result is some(shown) {
+    every tiles: Tiles {
+      if all_fit(@held, tiles) { tiles[tile] == shown }
+    }
+  }
+
+  // As soon as: while it's hidden, the same packets could have come from a different tile.
+  claim if result is none {
+    every tiles: Tiles {
+      if all_fit(@held, tiles) { is_in_doubt(@held, tile, tiles[tile]) }
+    }
+  }
+
+  if @awaited[tile].first() is some(free) {
+    prove every tiles: Tiles {
+      if all_fit(@held, tiles) { is_in_doubt(@held, tile, tiles[tile]) }
+    } by {
+      algebra.has_rival(@held, @awaited, tiles, tile, free)
+    }
+
+    return none
+  }
+
+  prove every tiles: Tiles { xor_of(zero, tiles, tile_count) == zero } by {
+    packet.xor_of_none(tiles, tile_count)
+  }
+
+  @known[tile]
+}
+
+// Takes in a packet. Returns false if it was no news, because the others already implied it.
+pub fn Solver.learn(edit self, clue: Packet) -> Bool {
+  claim @held == old @held + [clue]
+
+  // What's left of the clue once the equations are put into it.
+  rest = Packet {
+    label: combine(clue.label, @awaited),
+    body: clue.body.xor(combine(clue.label, @known)),
+  }
+
+  @held.push(clue)
+  pivot = rest.label.first() else return false
+  spec (known_before, awaited_before) = (@known, @awaited)
+  @known = add_where(@known, @awaited, pivot, rest.body)
+  @awaited = add_where(@awaited, @awaited, pivot, rest.label)
+
+  proof algebra.stay_spent(old @held, clue, awaited_before, @awaited, pivot)
+  prove every tiles: Tiles {
+    if all_fit(@held, tiles) { equations_hold(@known, @awaited, tiles) }
+  } by {
+    prove all_fit(old @held, tiles) and clue.fits(tiles)
+    algebra.rest_fits(clue, known_before, awaited_before, tiles)
+    algebra.still_hold(known_before, awaited_before, @known, @awaited, pivot, rest, tiles)
+  }
+
+  true
+}
+
+fn combine(label: Bits, blocks: Tiles) -> Bits {
+  claim result == xor_of(label, blocks, tile_count)
+
+  var sum = zero
+  for tile in 0..tile_count {
+    invariant sum == xor_of(label, blocks, tile)
+
+    if label.has(tile) { sum = sum.xor(blocks[tile]) }
+  }
+
+  sum
+}
+
+// Adds `change` to the block of each tile that awaits the pivot.
+fn add_where(blocks: Tiles, awaited: Tiles, pivot: BitIndex, change: Bits) -> Tiles {
+  claim is_update(blocks, result, awaited, pivot, change)
+
+  List.filled_by(tile_count, tile => if awaited[tile].has(pivot) {
+    blocks[tile].xor(change)
+  } else {
+    blocks[tile]
+  })
+}
