@@ -155,3 +155,11 @@ pub proof fn has_rival(held: [Packet], awaited: Tiles, tiles: Tiles, tile: TileI
 
   prove all_fit(held, rival) and rival[tile] != tiles[tile]
 }
+
+// With no packets, any tile could be anything.
+pub proof fn starts_in_doubt(tiles: Tiles, tile: TileId) {
+  claim is_in_doubt([], tile, tiles[tile])
+
+  rival: Tiles = tiles.map(block => block.xor(Bits { words: [1; 8] }))
+  prove all_fit([], rival) and rival[tile] != tiles[tile]
+}

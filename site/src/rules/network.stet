@@ -1,0 +1,139 @@
+// The packets of one show, wherever they are. Sources, relays and screens are all stations: each
+// solves what it receives, and offers whatever was news to the links that leave it.
+import ./algebra { is_in_doubt }
+import ./bits { Bits }
+import ./link { Link, Mode, SiteId, Wire }
+import ./packet { Packet, PictureId, TileId, Tiles, all_fit, tiles_per_picture }
+import ./solver { Solver }
+
+// Passing on only news keeps packets from going round a loop of links for ever.
+type Station { solver: Solver, news: List<Packet> }
+
+spec fn Station.fits(self, tiles: Tiles) -> Bool {
+  all_fit(@solver.held, tiles) and all_fit(@news, tiles)
+}
+
+fn Station.new() -> Station { Station { solver: Solver(), news: [] } }
+
+// `tiles` are the sources' pictures. A site has no station until a packet reaches it.
+pub type Network {
+  pub readonly tiles: Tiles,
+  pub readonly links: List<Link>,
+  stations: Map<SiteId, Station>,
+}
+  // Every packet is what its label says, wherever it is.
+  claim every _, station in @stations { station.fits(@tiles) }
+  claim every link in @links { link.fits(@tiles) }
+
+// The source of each picture is the site with the same number.
+pub fn Network.new(tiles: Tiles) -> Network {
+  claim result.tiles == tiles
+
+  var stations = Map<SiteId, Station>()
+  for picture in 0..packet.picture_count {
+    own = List.filled_by(
+      tiles_per_picture,
+      place => Packet.plain(packet.tile_id(picture, place), tiles),
+    )
+    receive(edit stations, picture, own, proof_only(tiles))
+  }
+
+  Network { tiles, links: [], stations }
+}
+
+// ## What a site has
+
+pub fn Network.held(self, site: SiteId) -> List<Packet> { held_at(@stations, site) }
+
+fn held_at(stations: Map<SiteId, Station>, site: SiteId) -> List<Packet> {
+  if stations.get(site) is some(station) { station.solver.held } else { [] }
+}
+
+// What the site shows for this tile.
+pub fn Network.shown(self, site: SiteId, tile: TileId) -> Bits? {
+  // A revealed tile matches its source bit for bit.
+  claim if result is some(revealed) { revealed == @tiles[tile] }
+
+  // It's hidden exactly while the site's packets could have come from a different tile.
+  claim (result is none) == is_in_doubt(@held(site), tile, @tiles[tile])
+
+  if @stations.get(site) is some(station) { return station.solver.tile(tile) }
+  proof algebra.starts_in_doubt(@tiles, tile)
+  none
+}
+
+// Whether nothing will move again unless the wiring changes.
+pub fn Network.is_idle(self) -> Bool {
+  @links.all(link => link.is_idle(@stations.get(link.wire.from)?.news.size else 0))
+}
+
+// ## Changing it
+
+// The packets that these links bring to the site as the beat ends.
+pub spec fn arrivals(links: [Link], site: SiteId) -> [Packet] {
+  links.flat_map(link => if link.wire.to == site {
+    link.stretches[link.stretches.size - 1]
+  } else {
+    []
+  })
+}
+
+// Delivers the packets at the end of each link, and then moves the rest on.
+pub fn Network.beat(edit self, blenders: [SiteId]) {
+  claim @tiles == old @tiles
+
+  // A site keeps all that it had, and gains just what its links bring.
+  claim every site: SiteId { @held(site) == old @held(site) + arrivals(old @links, site) }
+
+  for at, link in @links {
+    invariant every site: SiteId {
+      held_at(@stations, site) == held_at(old @stations, site) + arrivals(@links[..at], site)
+    }
+
+    receive(edit @stations, link.wire.to, link.arriving(), proof_only(@tiles))
+  }
+
+  for edit link in @links {
+    mode: Mode = if blenders.has(link.wire.from) { :blend } else { :forward }
+    if @stations.get(link.wire.from) is some(sender) {
+      link.advance(sender.news, mode, proof_only(@tiles))
+    }
+  }
+}
+
+fn receive(
+  edit stations: Map<SiteId, Station>,
+  site: SiteId,
+  packets: [Packet],
+  tiles: ProofOnly<Tiles>,
+) {
+  proved require all_fit(packets, tiles) and every _, station in stations { station.fits(tiles) }
+  claim every _, station in stations { station.fits(tiles) }
+  claim held_at(stations, site) == held_at(old stations, site) + packets
+  claim every other: SiteId {
+    other == site or held_at(stations, other) == held_at(old stations, other)
+  }
+
+  if not stations.has(site) { stations[site] = Station() }
+  edit station = stations[site]
+  for clue in packets {
+    if station.solver.learn(clue) { station.news.push(clue) }
+  }
+}
+
+// Makes the links match the wires. A link that stays keeps its packets, and one that goes loses
+// them. A new one starts from the first packet that its sender has.
+pub fn Network.rewire(edit self, wires: [Wire]) {
+  claim @tiles == old @tiles and identical(@stations, old @stations)
+  claim @links.size == wires.size and every at, wire in wires { @links[at].wire == wire }
+
+  var links = List<Link>()
+  for wire in wires {
+    var link = @links.first_where(kept => Wire { ..kept.wire, allowance: wire.allowance } == wire)
+      else Link(wire)
+    link.resize(wire.allowance, proof_only(@tiles))
+    links.push(link)
+  }
+
+  @links = links
+}
