@@ -1,0 +1,154 @@
+// The map that the learner edits: its sites, the wires between them, and the cable that they cost.
+import ./link { Allowance, Length, Mode, SiteId, Wire, widest }
+
+// How far a packet travels in a beat, in the map's units. That much cable counts as a kilometer.
+const stretch_units = 7
+const most_relays = 16
+
+pub type Coordinate = Int where 0 <= it <= 400
+pub data Spot { x: Coordinate, y: Coordinate }
+
+pub type Role = source | relay(Mode) | screen
+pub data Site { key id: SiteId, name: Text, role: Role, at: Spot }
+
+pub table Refusal | reason: Str {
+  from_screen     | "A stadium only receives. Start from a source or a relay."
+  into_source     | "A source only sends. End at a relay or a stadium."
+  already_joined  | "Those two are joined already."
+  out_of_cable    | "There isn't enough cable left for that."
+  too_many_relays | "The city has no room for more relays."
+}
+
+// `given` are the wires that came with the map. They cost nothing, so cutting one earns nothing.
+// `budget` is the cable that the learner may add, and is none if there's no limit.
+pub type Plan {
+  pub readonly sites: List<Site>,
+  pub readonly wires: List<Wire>,
+  pub readonly budget: Size?,
+  given: List<Wire>,
+  first_planted_id: SiteId,
+  next_id: SiteId,
+}
+  claim is_affordable(@wires, @given, @budget)
+
+// The sites have to be numbered from 0, with the sources first.
+pub fn Plan.new(sites: List<Site>, pairs: [(SiteId, SiteId)], budget: Size?) -> Plan {
+  wires = pairs.map(((from, to)) => wire_between(sites[from], sites[to]))
+  Plan { sites, wires, budget, given: wires, first_planted_id: sites.size, next_id: sites.size }
+}
+
+fn wire_between(from: Site, to: Site) -> Wire {
+  Wire { from: from.id, to: to.id, length: length_between(from.at, to.at) }
+}
+
+pub fn length_between(a: Spot, b: Spot) -> Length {
+  distance = ((a.x - b.x).pow(2) + (a.y - b.y).pow(2)).isqrt()
+  max((distance + stretch_units / 2) / stretch_units, 1)
+}
+
+// ## Reading it
+
+pub fn Plan.site(self, id: SiteId) -> read Site {
+  @sites.first_where(site => site.id == id) else panic("site {id} isn't on the map")
+}
+
+pub fn Plan.screens(self) -> List<Site> { @sites.filter(site => site.role == :screen) }
+
+pub fn Plan.picture_count(self) -> Int { @sites.count(site => site.role == :source) }
+
+pub fn Plan.blenders(self) -> List<SiteId> {
+  @sites.filter(site => site.role == :relay(:blend)).map(site => site.id)
+}
+
+pub fn Plan.cable_left(self) -> Int? {
+  claim if result is some(left) { left >= 0 }
+
+  (try @budget) - cable_used(@wires, @given)
+}
+
+fn cable_used(wires: [Wire], given: [Wire]) -> Int { wires.sum(wire => cost(wire, given)) }
+
+// Each lane costs the wire's length, but a given wire's first lane is free.
+fn cost(wire: Wire, given: [Wire]) -> Size {
+  free_lanes = if given.has(Wire { ..wire, allowance: 1 }) { 1 } else { 0 }
+  (Int(wire.allowance) - free_lanes) * wire.length
+}
+
+fn is_affordable(wires: [Wire], given: [Wire], budget: Size?) -> Bool {
+  limit = budget else return true
+  cable_used(wires, given) <= limit
+}
+
+// ## Editing it
+
+pub fn Plan.connect(edit self, from: SiteId, to: SiteId) {
+  claim if fails { identical(self, old self) }
+
+  @add_wire(copy @site(from), copy @site(to))
+}
+
+// Plants a relay, and runs a wire to it.
+pub fn Plan.extend(edit self, from: SiteId, at: Spot) {
+  claim if fails { identical(self, old self) }
+
+  if @sites.count(site => site.role is :relay(_)) >= most_relays { fail Refusal.too_many_relays }
+  relay = Site { id: @next_id, name: @unused_relay_name(), role: :relay(:forward), at }
+  @add_wire(copy @site(from), relay)
+  @sites.push(relay)
+  @next_id += 1
+}
+
+fn Plan.unused_relay_name(self) -> Text {
+  var number = 1
+  while @sites.any(site => site.name == "Relay {number}") { number += 1 }
+  "Relay {number}"
+}
+
+fn Plan.add_wire(edit self, from: Site, to: Site) {
+  if from.role == :screen { fail Refusal.from_screen }
+  if to.role == :source { fail Refusal.into_source }
+  is_joined = @wires.any(
+    wire => (wire.from, wire.to) == (from.id, to.id) or (wire.to, wire.from) == (from.id, to.id)
+  )
+  if from.id == to.id or is_joined { fail Refusal.already_joined }
+
+  wires = @wires + [wire_between(from, to)]
+  if not is_affordable(wires, @given, @budget) { fail Refusal.out_of_cable }
+  @wires = wires
+}
+
+// Adds a lane to a wire. One that can't be widened any more goes back to a single lane.
+pub fn Plan.widen(edit self, index: Int) {
+  claim if fails { identical(self, old self) }
+
+  lanes = @wires[index].allowance
+  choices: [Allowance; 2] = [lanes % widest + 1, 1]
+  for allowance in choices {
+    var wires = copy @wires
+    wires[index].allowance = allowance
+    if allowance != lanes and is_affordable(wires, @given, @budget) {
+      @wires = wires
+      return
+    }
+  }
+
+  fail Refusal.out_of_cable
+}
+
+// Removes a wire, and any relay of the learner's that it leaves with none.
+pub fn Plan.cut(edit self, index: Int) {
+  _ = @wires.remove(index)
+  @sites.retain(
+    site => site.id < @first_planted_id
+      or @wires.any(wire => wire.from == site.id or wire.to == site.id)
+  )
+}
+
+// Switches a relay between forwarding and blending.
+pub fn Plan.toggle(edit self, relay: SiteId) {
+  for edit site in @sites {
+    if site.id == relay and site.role is :relay(mode) {
+      site.role = :relay(if mode == :blend { :forward } else { :blend })
+    }
+  }
+}

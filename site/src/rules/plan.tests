@@ -1,0 +1,61 @@
+// A source, a relay 10 km east of it, and a screen 10 km beyond that. The first wire is given.
+fn small_plan(budget: Size?) -> Plan {
+  sites: List<Site> = [
+    Site { id: 0, name: "Amber", role: :source, at: Spot { x: 0, y: 0 } },
+    Site { id: 1, name: "Relay 1", role: :relay(:forward), at: Spot { x: 70, y: 0 } },
+    Site { id: 2, name: "North", role: :screen, at: Spot { x: 140, y: 0 } },
+  ]
+
+  Plan(sites, [(0, 1)], budget)
+}
+
+test "a wire runs from a sender to a receiver, once" {
+  var plan = small_plan(none)
+  expect plan.connect(2, 1) fails Refusal.from_screen
+  expect plan.connect(1, 0) fails Refusal.into_source
+  expect plan.connect(0, 1) fails Refusal.already_joined
+  expect plan.connect(1, 1) fails Refusal.already_joined
+  plan.connect(0, 2)
+  expect plan.wires[1] == Wire { from: 0, to: 2, length: 20 }
+}
+
+test "the learner's cable comes back when it's cut, but the city's doesn't" {
+  var plan = small_plan(15)
+  expect plan.connect(0, 2) fails Refusal.out_of_cable
+  plan.connect(1, 2)
+  expect plan.cable_left() == 5
+  plan.cut(1)
+  plan.cut(0)
+  expect plan.cable_left() == 15
+  plan.connect(0, 1)
+  expect plan.cable_left() == 15
+}
+
+test "widening goes round the allowances that can be paid for" {
+  for (budget, expected) in [(20, [2, 3, 1]), (10, [2, 1, 2])] {
+    var plan = small_plan(Size(budget))
+    for allowance in expected {
+      plan.widen(0)
+      expect plan.wires[0].allowance == allowance
+    }
+  }
+
+  var poor = small_plan(9)
+  expect poor.widen(0) fails Refusal.out_of_cable
+}
+
+test "a planted relay can blend, and goes with its last wire" {
+  var plan = small_plan(none)
+  plan.extend(0, Spot { x: 30, y: 40 })
+  plan.toggle(3)
+  expect plan.site(3).name == "Relay 2" and plan.blenders() == [3]
+  plan.cut(1)
+  plan.cut(0)
+  expect plan.sites.map(site => site.id) == [0, 1, 2]
+}
+
+test "there's a limit on relays" {
+  var plan = small_plan(none)
+  for k in 1..most_relays { plan.extend(0, Spot { x: 10 * k, y: 50 }) }
+  expect plan.extend(0, Spot { x: 5, y: 90 }) fails Refusal.too_many_relays
+}
