@@ -25,12 +25,15 @@ pub type Network {
   claim every _, station in @stations { station.fits(@tiles) }
   claim every link in @links { link.fits(@tiles) }
 
-// The source of each picture is the site with the same number.
-pub fn Network.new(tiles: Tiles) -> Network {
+// The first few sites are sources, and each has the picture with its own number.
+pub fn Network.new(tiles: Tiles, source_count: Size) -> Network {
   claim result.tiles == tiles
+  claim every site: SiteId {
+    if site >= source_count { result.held(site).is_empty() }
+  }
 
   var stations = Map<SiteId, Station>()
-  for picture in 0..packet.picture_count {
+  for picture in 0..source_count {
     own = List.filled_by(
       tiles_per_picture,
       place => Packet.plain(packet.tile_id(picture, place), tiles),

@@ -2,7 +2,7 @@ import ./link { Allowance }
 import ./samples { sample_tiles }
 
 fn wired(pairs: [(SiteId, SiteId)]) -> Network {
-  var network = Network(sample_tiles())
+  var network = Network(sample_tiles(), 2)
   network.rewire(pairs.map(((from, to)) => Wire { from, to, length: 1 }))
   network
 }
@@ -62,7 +62,7 @@ data Change { from: FewSites, to: FewSites, allowance: Allowance?, blends: Bool 
 test "however it's rewired, no site gains more in a beat than its links allow" (
   changes: List<Change>,
 ) {
-  var network = Network(sample_tiles()), wires = List<Wire>()
+  var network = Network(sample_tiles(), 3), wires = List<Wire>()
   for change in changes[..min(changes.size, 12)] {
     wires.retain(wire => (wire.from, wire.to) != (change.from, change.to))
     if change.allowance is some(allowance) {

@@ -54,7 +54,7 @@ pub fn Plan.site(self, id: SiteId) -> read Site {
 
 pub fn Plan.screens(self) -> List<Site> { @sites.filter(site => site.role == :screen) }
 
-pub fn Plan.picture_count(self) -> Int { @sites.count(site => site.role == :source) }
+pub fn Plan.picture_count(self) -> Size { @sites.count(site => site.role == :source) }
 
 pub fn Plan.blenders(self) -> List<SiteId> {
   @sites.filter(site => site.role == :relay(:blend)).map(site => site.id)

@@ -1,0 +1,58 @@
+// One show, sent twice over the same wires: once as the learner's relays are set, and once by
+// plain forwarding, which is the ghost.
+import ./bits
+import ./link { SiteId }
+import ./network { Network }
+import ./packet { Tiles, tiles_per_picture }
+import ./plan { Plan }
+
+pub type Race { pub readonly coded: Network, pub readonly ghost: Network, pub readonly beats: Int }
+  claim @coded.tiles == @ghost.tiles
+
+pub fn Race.new(tiles: Tiles, plan: Plan) -> Race {
+  claim result.coded.tiles == tiles
+
+  var network = Network(tiles, plan.picture_count())
+  network.rewire(plan.wires)
+  Race { coded: network, ghost: network, beats: 0 }
+}
+
+pub fn Race.rewire(edit self, plan: Plan) {
+  @coded.rewire(plan.wires)
+  @ghost.rewire(plan.wires)
+}
+
+pub fn Race.beat(edit self, plan: Plan) {
+  @coded.beat(plan.blenders())
+  @ghost.beat([])
+  @beats += 1
+}
+
+pub fn tiles_per_screen(plan: Plan) -> Int { plan.picture_count() * tiles_per_picture }
+
+pub fn count_shown(network: Network, screen: SiteId) -> Int {
+  var count = 0
+  for tile in 0..packet.tile_count {
+    if network.shown(screen, tile) is not none { count += 1 }
+  }
+
+  count
+}
+
+pub fn is_full(network: Network, plan: Plan) -> Bool {
+  plan.screens().all(screen => count_shown(network, screen.id) == tiles_per_screen(plan))
+}
+
+// How many beats a whole show takes on this map, or none if some screen never fills.
+pub fn forecast(plan: Plan, blenders: [SiteId]) -> Int? {
+  // What's in the pictures makes no difference to when their tiles are solved.
+  var network = Network(List.filled(packet.tile_count, bits.zero), plan.picture_count()), beats = 0
+  network.rewire(plan.wires)
+  while not is_full(network, plan) {
+    if network.is_idle() { return none }
+    network.beat(blenders)
+    beats += 1
+  }
+
+  beats
+}

@@ -1,0 +1,27 @@
+import ./rules/bits
+import ./rules/race { forecast }
+
+test "each puzzle starts unsolved, and its answer needs blending" {
+  for scene in Scene.all {
+    goal = scene.goal else continue
+    (start, solved) = (scene.plan(), scene.solved_plan())
+    expect (forecast(start, start.blenders()) else Int.max_value()) > goal
+    expect (forecast(solved, solved.blenders()) else Int.max_value()) <= goal
+    expect (forecast(solved, []) else Int.max_value()) > goal
+  }
+}
+
+// The last tile leaves in beat 64, and then crosses links of 5, 7 and 5 stretches.
+test "the butterfly takes 81 beats, and 64 more by plain forwarding" {
+  plan = Scene.butterfly.plan()
+  expect forecast(plan, plan.blenders()) == 81
+  expect forecast(plan, []) == 145
+}
+
+test "three blends that depend on each other never give a tile" {
+  plan = Scene.no_news.plan()
+  var run = race.Race(List.filled(192, bits.zero), plan)
+  while not run.coded.is_idle() { run.beat(plan) }
+  expect run.coded.held(3).size == 192 and race.count_shown(run.coded, 3) == 0
+  expect race.count_shown(run.ghost, 3) > 0
+}
