@@ -1,0 +1,29 @@
+// Draws a frame, from the ground up.
+import browser
+import graphics { Frame }
+import shading { rgb }
+import ../layout { Layout }
+import ../show { Show }
+import ./mosaics { Mosaics }
+import ./style { Look }
+
+// What the GPU needs to draw one beat of a show. Only the time changes from frame to frame.
+pub type Painter { revision: Int, layout: Layout, mosaics: Mosaics }
+
+pub fn Painter.new(show: Show, layout: Layout) -> Painter {
+  Painter { revision: show.revision, layout, mosaics: Mosaics(show, layout) }
+}
+
+pub fn Painter.is_stale(self, show: Show, layout: Layout) -> Bool {
+  @revision != show.revision or @layout != layout
+}
+
+pub fn Painter.draw(self, canvas: HTMLCanvasElement, seconds: F32, beats: F32) {
+  frame = Frame(canvas)
+  camera = @layout.camera()
+  look = Look { seconds, beats, pixel: camera.size.y / F32(frame.height) }
+  frame.render_to_screen(rgb(0.004, 0.005, 0.014), (edit pass) => {
+    pass.camera = camera
+    @mosaics.draw(edit pass, look)
+  })
+}

@@ -1,0 +1,98 @@
+// Where everything goes. A site's spot is the socket that its cables plug into, with a source's
+// picture behind it and a stadium beyond it. In a tall window the map is drawn with x and y
+// swapped, so that pictures flow downward.
+import shading { Camera2d, Vec2, vec2 }
+import ./rules/plan { Plan, Site, Spot }
+
+pub const source_size: F32 = 17
+const mosaic_size: F32 = 16
+const ghost_size: F32 = 10
+const mosaic_pitch: F32 = 17
+
+// The width of the stands around a stadium's screen.
+pub const stands_width: F32 = 3.6
+
+pub data Rect { center: Vec2, half: Vec2 }
+
+pub fn Rect.has(self, point: Vec2) -> Bool {
+  offset = (point - @center).abs()
+  offset.x <= @half.x and offset.y <= @half.y
+}
+
+// `window` is the canvas's size in CSS pixels, and `extent` is the map's before any swap.
+pub data Layout { window: Vec2, extent: Vec2, picture_count: Int }
+
+pub fn Layout.new(plan: Plan, window: Vec2) -> Layout {
+  var extent = vec2(0, 0)
+  for screen in plan.screens() {
+    far_corner =
+      vec2(F32(screen.at.x) + 2 * stadium_half(plan.picture_count()).x + 6, F32(screen.at.y) + 22)
+    extent = extent.max(far_corner)
+  }
+
+  // The sources are as far from the bottom as they are from the top.
+  last_source = plan.site(plan.picture_count() - 1)
+  extent.y = max(extent.y, F32(last_source.at.y + plan.site(0).at.y))
+  Layout { window: window.max(vec2(1, 1)), extent, picture_count: plan.picture_count() }
+}
+
+fn stadium_half(picture_count: Int) -> Vec2 {
+  vec2(F32(picture_count) * mosaic_pitch / 2 + 1.2 + stands_width, 18.4)
+}
+
+pub fn Layout.is_upright(self) -> Bool { @window.y > @window.x }
+
+// Goes from the map's axes to the picture's, or back.
+pub fn Layout.turn(self, v: Vec2) -> Vec2 {
+  if @is_upright() { vec2(v.y, v.x) } else { v }
+}
+
+// ## The window
+
+pub fn Layout.pixels_per_unit(self) -> F32 {
+  fit = @window / @turn(@extent)
+  min(fit.x, fit.y)
+}
+
+// The whole map, in the middle of the window.
+pub fn Layout.camera(self) -> Camera2d {
+  size = @window / @pixels_per_unit()
+  Camera2d { top_left: (@turn(@extent) - size) / 2, size }
+}
+
+pub fn Layout.to_window(self, point: Vec2) -> Vec2 {
+  (point - @camera().top_left) * @pixels_per_unit()
+}
+
+pub fn Layout.from_window(self, pixel: Vec2) -> Vec2 {
+  pixel / @pixels_per_unit() + @camera().top_left
+}
+
+// ## Sites
+
+pub fn Layout.place(self, spot: Spot) -> Vec2 { @turn(vec2(F32(spot.x), F32(spot.y))) }
+
+pub fn Layout.source_picture(self, source: Site) -> Rect {
+  @beside(source, vec2(-source_size / 2 - 4, 0), vec2(source_size, source_size) / 2)
+}
+
+pub fn Layout.stadium(self, screen: Site) -> Rect {
+  half = stadium_half(@picture_count)
+  @beside(screen, vec2(half.x + 1, 0), half)
+}
+
+// A stadium's screen has a mosaic for each picture, and a smaller ghost beside each mosaic.
+pub fn Layout.mosaic(self, screen: Site, picture: Int, is_ghost: Bool) -> Rect {
+  x = stadium_half(@picture_count).x
+    + 1
+    + (F32(picture) - F32(@picture_count - 1) / 2) * mosaic_pitch
+  if is_ghost {
+    return @beside(screen, vec2(x, 8.5), vec2(ghost_size, ghost_size) / 2)
+  }
+
+  @beside(screen, vec2(x, -5.5), vec2(mosaic_size, mosaic_size) / 2)
+}
+
+fn Layout.beside(self, site: Site, offset: Vec2, half: Vec2) -> Rect {
+  Rect { center: @place(site.at) + @turn(offset), half: @turn(half) }
+}

@@ -1,0 +1,42 @@
+// A visitor to the page, who looks and points in the map's units.
+import shading { Vec2, vec2 }
+import test_tabs { BrowserTab, TestColor, css, open_blank_tab, wait }
+import ./layout { Layout }
+import ./scenes { Scene }
+
+pub data Visitor { tab: BrowserTab, scene: Scene = :butterfly }
+
+// Drawing is slow in a test, so it's off except while the visitor looks.
+pub fn arrive(width: Int = 1000, height: Int = 700) -> Visitor {
+  tab = open_blank_tab()
+  tab.add_gpu()
+  tab.resize(width, height)
+  tab.set_frame_rate(10)
+  tab.set_gpu_drawing(false)
+  tab.visit("/")
+  Visitor { tab }
+}
+
+// Lets two frames be drawn, which takes half a beat.
+pub fn Visitor.look(self) {
+  @tab.set_gpu_drawing(true)
+  wait(200ms)
+  @tab.set_gpu_drawing(false)
+}
+
+pub fn Visitor.color(self, x: F32, y: F32) -> TestColor {
+  pixel = @pixel_of(x, y)
+  @tab.color_at(css("canvas"), F64(pixel.x), F64(pixel.y))
+}
+
+fn Visitor.pixel_of(self, x: F32, y: F32) -> Vec2 {
+  box = @tab.bounding_box(css("canvas"))
+  Layout(@scene.plan(), vec2(F32(box.width), F32(box.height))).to_window(vec2(x, y))
+}
+
+pub fn is_near(color: TestColor, hex: Int) -> Bool {
+  (color.r - hex / 65536).abs() + (color.g - hex / 256 % 256).abs() + (color.b - hex % 256).abs()
+    < 12
+}
+
+pub fn brightness(color: TestColor) -> Int { (color.r + color.g + color.b) / 3 }
