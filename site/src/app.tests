@@ -1,5 +1,5 @@
 import test_tabs { wait }
-import ./visitor { arrive, brightness, is_near }
+import ./visitor { arrive, brightness, is_amber, is_azure, is_near }
 
 with test_tabs
 
@@ -23,4 +23,21 @@ test "a screen shows the tiles that it has solved, in the source's own colors" {
   (first, second) = (visitor.color(154.9, 26.1), visitor.color(154.9, 27.4))
   expect brightness(first) > 110 and first.b - first.r < 60
   expect brightness(second) < 50
+}
+
+// A scan of eight units is longer than the gap between two beads. These run just beside the cables.
+test "plain beads have one color, and the blends on the narrow link have both" {
+  visitor = arrive()
+  visitor.look()
+  (top, trunk, bottom) =
+    (visitor.scan(70, 22.5, 8), visitor.scan(70, 42.5, 8), visitor.scan(70, 62.5, 8))
+  expect top.any(is_amber) and not top.any(is_azure)
+  expect bottom.any(is_azure) and not bottom.any(is_amber)
+  expect trunk.any(is_amber) and trunk.any(is_azure)
+  expect visitor.scan(70, 42, 8).all(color => brightness(color) > 90)
+
+  // The blender has a striped ring, and the forwarder has a white arrow.
+  ring = visitor.scan(50, 38.7, 4)
+  expect ring.any(is_amber) and ring.any(is_azure)
+  expect brightness(visitor.color(102, 42)) > 200 and brightness(visitor.color(102, 44)) < 60
 }

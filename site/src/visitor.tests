@@ -29,6 +29,11 @@ pub fn Visitor.color(self, x: F32, y: F32) -> TestColor {
   @tab.color_at(css("canvas"), F64(pixel.x), F64(pixel.y))
 }
 
+// The colors at every half unit along a line that runs to the right.
+pub fn Visitor.scan(self, x: F32, y: F32, length: Int) -> List<TestColor> {
+  List.filled_by(2 * length, k => @color(x + F32(k) / 2, y))
+}
+
 fn Visitor.pixel_of(self, x: F32, y: F32) -> Vec2 {
   box = @tab.bounding_box(css("canvas"))
   Layout(@scene.plan(), vec2(F32(box.width), F32(box.height))).to_window(vec2(x, y))
@@ -40,3 +45,7 @@ pub fn is_near(color: TestColor, hex: Int) -> Bool {
 }
 
 pub fn brightness(color: TestColor) -> Int { (color.r + color.g + color.b) / 3 }
+
+pub fn is_amber(color: TestColor) -> Bool { color.r > 190 and color.g > 120 and color.b < 90 }
+
+pub fn is_azure(color: TestColor) -> Bool { color.b > 190 and color.g > 120 and color.r < 90 }

@@ -1,17 +1,35 @@
 // Draws a frame, from the ground up.
 import browser
+import gpu
 import graphics { Frame }
 import shading { rgb }
 import ../layout { Layout }
 import ../show { Show }
+import ./beads { Bead }
+import ./cables { Cable }
+import ./hubs { Hub }
 import ./mosaics { Mosaics }
 import ./style { Look }
 
 // What the GPU needs to draw one beat of a show. Only the time changes from frame to frame.
-pub type Painter { revision: Int, layout: Layout, mosaics: Mosaics }
+pub type Painter {
+  revision: Int,
+  layout: Layout,
+  mosaics: Mosaics,
+  cables: gpu.Buffer<Cable>,
+  beads: gpu.Buffer<Bead>,
+  hubs: gpu.Buffer<Hub>,
+}
 
 pub fn Painter.new(show: Show, layout: Layout) -> Painter {
-  Painter { revision: show.revision, layout, mosaics: Mosaics(show, layout) }
+  Painter {
+    revision: show.revision,
+    layout,
+    mosaics: Mosaics(show, layout),
+    cables: gpu.Buffer.of(cables.cables_of(show, layout)),
+    beads: gpu.Buffer.of(beads.beads_of(show, layout)),
+    hubs: gpu.Buffer.of(hubs.hubs_of(show, layout)),
+  }
 }
 
 pub fn Painter.is_stale(self, show: Show, layout: Layout) -> Bool {
@@ -24,6 +42,9 @@ pub fn Painter.draw(self, canvas: HTMLCanvasElement, seconds: F32, beats: F32) {
   look = Look { seconds, beats, pixel: camera.size.y / F32(frame.height) }
   frame.render_to_screen(rgb(0.004, 0.005, 0.014), (edit pass) => {
     pass.camera = camera
+    cables.draw(edit pass, @cables, look)
+    beads.draw(edit pass, @beads, look)
     @mosaics.draw(edit pass, look)
+    hubs.draw(edit pass, @hubs, look)
   })
 }

@@ -15,6 +15,7 @@ pub type Mix = u32
 const amber = srgb(0xffae2b)
 const azure = srgb(0x2fb4ff)
 const rose = srgb(0xff4f9e)
+const violet = srgb(0x9d86f5)
 
 pub fn mix_of(carried: Packet) -> Mix {
   var mix: Mix = 0
@@ -36,10 +37,9 @@ fn stripe_at(mix: Mix, t: F32) -> Rgb {
 
 pub fn passengers(mix: Mix) -> F32 { F32(mix & 1) + F32((mix >> 1) & 1) + F32((mix >> 2) & 1) }
 
-// The mean color of the pictures.
+// The color of a picture's glow. Any blend glows violet, since the mean of its colors is muddy.
 pub fn tint(mix: Mix) -> Rgb {
-  (amber * F32(mix & 1) + azure * F32((mix >> 1) & 1) + rose * F32((mix >> 2) & 1))
-    / max(passengers(mix), 1)
+  if passengers(mix) > 1 { violet } else { stripe_at(mix, 0) }
 }
 
 // The distance outside a rectangle with round corners, which is negative inside it.

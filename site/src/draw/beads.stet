@@ -1,0 +1,100 @@
+// The packets, as glass beads. A blend has a stripe for each picture in it.
+import gpu
+import graphics { RenderPass }
+import shading { Quad, Rgba, Vec2, direction, exp, fract, gray, saturate, smoothstep, sqrt, vec2 }
+import ../layout { Layout }
+import ../route { Route }
+import ../rules/link { SiteId }
+import ../rules/packet { Packet }
+import ../show { Show }
+import ./style { Look, Mix, glow, over }
+
+const golden_angle: F32 = 2.399963
+
+// During this beat it goes from `start` to `start + stride`, as fractions of its route.
+pub data Bead {
+  route: Route,
+  lane: F32 = 0,
+  start: F32 = 0,
+  stride: F32 = 0,
+  mix: Mix,
+  radius: F32,
+}
+
+pub fn Bead.position(self, beats: F32) -> Vec2 {
+  @route.point(@lane, @start + @stride * fract(beats))
+}
+
+// Every packet that's on a link, with its bead.
+pub fn travelers(show: Show, layout: Layout) -> List<(Bead, Packet)> {
+  var found = List<(Bead, Packet)>()
+  for link in show.race.coded.links {
+    (route, stride) = (Route.of(link.wire, show.plan, layout), 1 / F32(link.wire.length))
+    for step, stretch in link.stretches {
+      for lane, carried in stretch {
+        mix = style.mix_of(carried)
+        radius = 0.8 + 0.55 * style.passengers(mix)
+        found.push(
+          (Bead { route, lane: F32(lane), start: F32(step) * stride, stride, mix, radius }, carried)
+        )
+      }
+    }
+  }
+
+  found
+}
+
+pub fn beads_of(show: Show, layout: Layout) -> List<Bead> {
+  var beads = List<Bead>()
+  for site in show.plan.sites {
+    if site.role is :relay(_) {
+      beads.append(pile(longest_queue(show, site.id), layout.place(site.at)))
+    }
+  }
+
+  beads + travelers(show, layout).map(((bead, _)) => bead)
+}
+
+fn longest_queue(show: Show, relay: SiteId) -> List<Mix> {
+  var longest = List<Mix>()
+  for link in show.race.coded.links {
+    if link.wire.from == relay and link.waiting.size > longest.size {
+      longest = link.waiting.map(style.mix_of)
+    }
+  }
+
+  longest
+}
+
+// A queue piles up round its relay like a sunflower's seeds. It's sorted by color, or the whole
+// pile would flicker each time that it moved up.
+fn pile(queue: [Mix], center: Vec2) -> List<Bead> {
+  mixes = queue.sorted()
+  List.filled_by(mixes.size, k => {
+    at = center + direction(F32(k) * golden_angle) * sqrt(29 + F32(k) * 0.85)
+    Bead { route: Route { from: at, to: at }, mix: mixes[k], radius: 0.72 }
+  })
+}
+
+pub fn draw(edit pass: RenderPass, beads: gpu.Buffer<Bead>, look: Look) {
+  pass.draw_quads(
+    beads,
+    :premultiplied,
+    bead => Quad.square(bead.position(look.beats), bead.radius * 3),
+    (pixel, bead) => bead.color_at((pixel.uv - 0.5) * 6, look),
+  )
+}
+
+// `at` is measured from the bead's center, in radiuses.
+fn Bead.color_at(self, at: Vec2, look: Look) -> Rgba {
+  distance = at.length()
+  halo = style.tint(@mix) * (0.3 * exp(-distance * 1.1) * smoothstep(3, 1.5, distance))
+
+  // The stripes bend round the glass, and lean across the way that it's going.
+  height = sqrt(saturate(1 - distance * distance))
+  across = at.dot(@route.heading().rotate(direction(0.5))) * (1.25 - 0.3 * height)
+  stripes =
+    style.stripes(@mix, across * (1.5 - 0.3 * style.passengers(@mix)) + 0.25, look.pixel / @radius)
+  shine = gray(0.7) * smoothstep(0.34, 0.05, (at - vec2(-0.35, -0.42)).length())
+  over(glow(halo), stripes * (0.45 + 0.65 * height) + shine, look.cover((distance - 1) * @radius))
+}
