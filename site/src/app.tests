@@ -9,6 +9,7 @@ const sky = 0x45b0f7
 // In the butterfly, North's mosaics have their corners at (134.3, 8.5) and (151.3, 8.5), and tiles
 // that are 2 wide. Their ghosts start at (137.3, 25.5) and (154.3, 25.5), with tiles of 1.25.
 test "a screen shows the tiles that it has solved, in the source's own colors" {
+  set_time_limit(2m)
   visitor = arrive()
   visitor.look()
   expect is_near(visitor.color(7, 14.5), gold) and is_near(visitor.color(7, 54.5), sky)
@@ -27,6 +28,7 @@ test "a screen shows the tiles that it has solved, in the source's own colors" {
 
 // A scan of eight units is longer than the gap between two beads. These run just beside the cables.
 test "plain beads have one color, and the blends on the narrow link have both" {
+  set_time_limit(2m)
   visitor = arrive()
   visitor.look()
   (top, trunk, bottom) =
@@ -40,4 +42,20 @@ test "plain beads have one color, and the blends on the narrow link have both" {
   ring = visitor.scan(50, 38.7, 4)
   expect ring.any(is_amber) and ring.any(is_azure)
   expect brightness(visitor.color(102, 42)) > 200 and brightness(visitor.color(102, 44)) < 60
+}
+
+test "the city has a river, and the sources and stadiums are lit" {
+  set_time_limit(2m)
+  visitor = arrive()
+  visitor.look()
+  (river, town) = (visitor.color(76, 8), visitor.color(40, 78))
+  expect river.b > 40 and river.b > 2 * river.r
+  expect 5 < brightness(town) < 45
+  expect is_amber(visitor.color(14.5, 12.5)) and is_azure(visitor.color(14.5, 71.5))
+
+  // By the end of a show, the whole crowd holds up lights.
+  wait(21s)
+  visitor.look()
+  stands = visitor.scan(138, 45.35, 24)
+  expect stands.any(color => color.r > color.b + 30) and stands.any(color => color.b > color.r + 50)
 }

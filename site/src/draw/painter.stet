@@ -2,20 +2,23 @@
 import browser
 import gpu
 import graphics { Frame }
-import shading { rgb }
+import shading { black }
 import ../layout { Layout }
 import ../show { Show }
 import ./beads { Bead }
 import ./cables { Cable }
+import ./city
 import ./hubs { Hub }
 import ./mosaics { Mosaics }
 import ./style { Look }
+import ./venues { Venue }
 
 // What the GPU needs to draw one beat of a show. Only the time changes from frame to frame.
 pub type Painter {
   revision: Int,
   layout: Layout,
   mosaics: Mosaics,
+  venues: gpu.Buffer<Venue>,
   cables: gpu.Buffer<Cable>,
   beads: gpu.Buffer<Bead>,
   hubs: gpu.Buffer<Hub>,
@@ -26,6 +29,7 @@ pub fn Painter.new(show: Show, layout: Layout) -> Painter {
     revision: show.revision,
     layout,
     mosaics: Mosaics(show, layout),
+    venues: gpu.Buffer.of(venues.venues_of(show, layout)),
     cables: gpu.Buffer.of(cables.cables_of(show, layout)),
     beads: gpu.Buffer.of(beads.beads_of(show, layout)),
     hubs: gpu.Buffer.of(hubs.hubs_of(show, layout)),
@@ -40,11 +44,13 @@ pub fn Painter.draw(self, canvas: HTMLCanvasElement, seconds: F32, beats: F32) {
   frame = Frame(canvas)
   camera = @layout.camera()
   look = Look { seconds, beats, pixel: camera.size.y / F32(frame.height) }
-  frame.render_to_screen(rgb(0.004, 0.005, 0.014), (edit pass) => {
+  frame.render_to_screen(black, (edit pass) => {
     pass.camera = camera
+    city.draw(edit pass, @layout, look)
+    venues.draw(edit pass, @venues, look)
+    @mosaics.draw(edit pass, look)
     cables.draw(edit pass, @cables, look)
     beads.draw(edit pass, @beads, look)
-    @mosaics.draw(edit pass, look)
     hubs.draw(edit pass, @hubs, look)
   })
 }
