@@ -1,0 +1,131 @@
+// What a tap or a drag on the map means.
+import shading { Vec2, saturate, vec2 }
+import ./layout { Layout }
+import ./route { Route, lane_width }
+import ./rules/link { SiteId }
+import ./rules/plan { Plan, Site, Spot }
+
+// A press that strays no further than this is a tap.
+const tap_pixels: F32 = 8
+
+// However small the map is drawn, a finger can be this far off.
+const reach_pixels: F32 = 14
+
+// How near a new relay may be to another site.
+const elbow_room: F32 = 11
+
+// A wire is named by its position in the plan.
+pub type Target = site(SiteId) | wire(Int) | ground
+
+pub type Edit =
+  | toggle(SiteId)
+  | widen(Int)
+  | connect(from: SiteId, to: SiteId)
+  | extend(from: SiteId, at: Spot)
+  | cut(List<Int>)
+
+// A press, from where it began to where the pointer is now, in the map's units.
+pub data Drag { from: Vec2, to: Vec2, has_strayed: Bool = false }
+
+pub fn Drag.move_to(edit self, point: Vec2, layout: Layout) {
+  @to = point
+  if (point - @from).length() * layout.pixels_per_unit() > tap_pixels { @has_strayed = true }
+}
+
+// What letting go would do.
+pub fn Drag.meaning(self, plan: Plan, layout: Layout) -> Edit? {
+  start = target_at(@from, plan, layout)
+  if not @has_strayed { return tap(start, plan) }
+  if start is :site(from) { return link_to(plan.site(from), @to, plan, layout) }
+
+  var crossed = List<Int>()
+  for index, wire in plan.wires {
+    if @crosses(Route.of(wire, plan, layout)) { crossed.push(index) }
+  }
+
+  if crossed.is_empty() { none } else { :cut(crossed) }
+}
+
+fn tap(target: Target, plan: Plan) -> Edit? {
+  match target {
+    :site(id) if plan.site(id).role is :relay(_) => :toggle(id)
+    :wire(index) => :widen(index)
+    else => none
+  }
+}
+
+fn link_to(from: Site, point: Vec2, plan: Plan, layout: Layout) -> Edit? {
+  if target_at(point, plan, layout) is not :site(id) {
+    return :extend(from.id, try free_spot(point, plan, layout))
+  }
+
+  if id == from.id { return none }
+
+  // A link that's drawn against the flow is turned round.
+  if from.role == :screen or plan.site(id).role == :source {
+    :connect(id, from.id)
+  } else {
+    :connect(from.id, id)
+  }
+}
+
+// The spot for a new relay, unless it's off the map or too near another site.
+fn free_spot(point: Vec2, plan: Plan, layout: Layout) -> Spot? {
+  on_map = layout.turn(point)
+  if not (4 <= on_map.x <= layout.extent.x - 4 and 4 <= on_map.y <= layout.extent.y - 4) {
+    return none
+  }
+
+  if plan.sites.any(site => (layout.place(site.at) - point).length() < elbow_room) { return none }
+  Spot { x: on_map.x.round().to_int_clamped(0, 400), y: on_map.y.round().to_int_clamped(0, 400) }
+}
+
+fn Drag.crosses(self, route: Route) -> Bool {
+  straddles(@from, @to, route.from, route.to) and straddles(route.from, route.to, @from, @to)
+}
+
+// Whether `c` and `d` are on opposite sides of the line through `a` and `b`.
+fn straddles(a: Vec2, b: Vec2, c: Vec2, d: Vec2) -> Bool {
+  ((b - a).cross(c - a) > 0) != ((b - a).cross(d - a) > 0)
+}
+
+pub fn target_at(point: Vec2, plan: Plan, layout: Layout) -> Target {
+  reach = reach_pixels / layout.pixels_per_unit()
+  if plan.sites.min_by(site => (layout.place(site.at) - point).length()) is some(nearest) {
+    if (layout.place(nearest.at) - point).length() < 3.5 + reach { return :site(nearest.id) }
+  }
+
+  for site in plan.sites {
+    if site.role == :source and layout.source_picture(site).has(point) { return :site(site.id) }
+    if site.role == :screen and layout.stadium(site).has(point) { return :site(site.id) }
+  }
+
+  var found = Target.ground, least = reach
+  for index, wire in plan.wires {
+    distance = distance_to(Route.of(wire, plan, layout), point)
+    if distance < least { (found, least) = (:wire(index), distance) }
+  }
+
+  found
+}
+
+// The distance from the outermost lane.
+fn distance_to(route: Route, point: Vec2) -> F32 {
+  fraction = saturate((point - route.from).dot(route.heading()) / route.length())
+  (point - route.from.mix(route.to, fraction)).length() - (route.lanes - 1) * lane_width / 2
+}
+
+// The map after this edit. It fails with a plan.Refusal if the edit isn't allowed.
+pub fn Edit.applied_to(self, take plan: Plan) -> Plan {
+  match self {
+    :toggle(relay) => plan.toggle(relay)
+    :widen(index) => plan.widen(index)
+    :connect(from, to) => plan.connect(from, to)
+    :extend(from, at) => plan.extend(from, at)
+    :cut(indexes) => {
+      for index in reverse indexes { plan.cut(index) }
+    }
+  }
+
+  plan
+}

@@ -1,0 +1,55 @@
+import ./scenes { Scene }
+
+// In the butterfly, the sources are 0 and 1, the stadiums are 2 and 3, and the relays are 4 and 5.
+fn meaning(from: Vec2, to: Vec2, window: Vec2 = vec2(1280, 640)) -> Edit? {
+  plan = Scene.butterfly.plan()
+  layout = Layout(plan, window)
+  var drag = Drag { from, to: from }
+  drag.move_to(to, layout)
+  drag.meaning(plan, layout)
+}
+
+test "a tap switches a relay or widens a link, even if the finger slips a little" {
+  expect meaning(vec2(53, 43), vec2(53.5, 43)) == :toggle(4)
+  expect meaning(vec2(80, 43), vec2(80, 43)) == :widen(4)
+  expect meaning(vec2(80, 32), vec2(80, 32)) is none
+  expect meaning(vec2(27, 22), vec2(27, 22)) is none
+}
+
+test "a drag between sites links them with the flow, whichever way it's drawn" {
+  expect meaning(vec2(14, 22), vec2(150, 62)) == :connect(0, 3)
+  expect meaning(vec2(150, 62), vec2(14, 22)) == :connect(0, 3)
+  expect meaning(vec2(102, 42), vec2(27, 62)) == :connect(1, 5)
+  expect meaning(vec2(22, 14), vec2(62, 150), window: vec2(400, 800)) == :connect(0, 3)
+}
+
+test "a drag to open ground plants a relay, if there's room" {
+  expect meaning(vec2(27, 22), vec2(70.2, 9.8)) == :extend(0, Spot { x: 70, y: 10 })
+  expect meaning(vec2(27, 22), vec2(52, 33)) is none
+  expect meaning(vec2(27, 22), vec2(70, -5)) is none
+}
+
+test "a swipe cuts the links that it crosses, and no others" {
+  cut = meaning(vec2(80, 10), vec2(80, 50)) else panic("nothing was cut")
+  left = cut.applied_to(Scene.butterfly.plan()).wires.map(wire => (wire.from, wire.to))
+  expect left == [(1, 3), (0, 4), (1, 4), (5, 2), (5, 3)]
+  expect meaning(vec2(80, 28), vec2(80, 36)) is none
+}
+
+test "no run of drags leaves a wire without its ends" (drags: List<(u8, u8, u8, u8)>) {
+  var plan = Scene.open_city.plan()
+  layout = Layout(plan, vec2(1280, 640))
+  for (x, y, to_x, to_y) in drags {
+    drag = Drag {
+      from: vec2(F32(x), F32(y) / 2),
+      to: vec2(F32(to_x), F32(to_y) / 2),
+      has_strayed: x != to_x,
+    }
+
+    change = drag.meaning(plan, layout) else continue
+    plan = change.applied_to(copy plan) catch _ { continue }
+    for wire in plan.wires {
+      expect plan.site(wire.from).role != :screen and plan.site(wire.to).role != :source
+    }
+  }
+}
