@@ -3,7 +3,10 @@ import browser
 import gpu
 import graphics
 import shading { vec2 }
+import widgets/toasts
 import ./draw/painter { Painter }
+import ./draw/sketch { Mark }
+import ./hand
 import ./player
 
 // A hidden tab gets no frames, so a longer gap than this counts as a pause.
@@ -42,8 +45,16 @@ task play {
       painter = Painter(player.show, player.layout)
     }
 
-    painter.draw(canvas, F32(seconds), player.beats())
+    painter.draw(canvas, marks(), F32(seconds), player.beats())
   }
+}
+
+fn marks() -> List<Mark> {
+  if hand.drag is some(drag) {
+    return sketch.drag_marks(drag, player.show.plan, player.layout)
+  }
+
+  sketch.hover_marks(hand.target, player.show.plan, player.layout)
 }
 
 view Page() {
@@ -51,8 +62,15 @@ view Page() {
     <canvas
       role="img"
       aria-label="A city at night, where beads travel along links from picture sources to stadium screens."
+      class.pointing={hand.target != :ground}
       on.mount={@screen = element}
+      on.pointerdown={hand.press(event)}
+      on.pointermove={hand.move(event)}
+      on.pointerup={hand.release(event)}
+      on.pointercancel={hand.cancel()}
+      on.pointerleave={hand.leave()}
     ></canvas>
     if @has_gpu == false { <p>"This page needs WebGPU."</p> }
+    <toasts.ToastList/>
   </main>
 }

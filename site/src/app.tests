@@ -59,3 +59,48 @@ test "the city has a river, and the sources and stadiums are lit" {
   stands = visitor.scan(138, 45.35, 24)
   expect stands.any(color => color.r > color.b + 30) and stands.any(color => color.b > color.r + 50)
 }
+
+test "a tap makes the blender forward, and a queue piles up round it" {
+  set_time_limit(2m)
+  visitor = arrive()
+  visitor.look()
+  expect not visitor.scan(49, 35.8, 6).any(is_amber)
+
+  visitor.tap(52, 42)
+  wait(10s)
+  visitor.look()
+  expect visitor.scan(49, 35.8, 6).any(color => is_amber(color) or is_azure(color))
+  expect not visitor.scan(50, 38.7, 4).any(is_amber)
+}
+
+test "a link is sketched while it's dragged, carries beads once it's drawn, and can be cut" {
+  set_time_limit(2m)
+  visitor = arrive()
+  visitor.point(27, 62)
+  visitor.tab.pointer_down()
+  visitor.point(83, 76)
+  visitor.look()
+  ring = visitor.color(88.2, 76)
+  expect ring.g > 180 and ring.g > ring.r + 60
+
+  visitor.tab.pointer_up()
+  visitor.drag(83, 76, 112, 76)
+  wait(6s)
+  visitor.look()
+  expect visitor.scan(92, 76.5, 8).any(is_azure)
+
+  visitor.drag(96, 70, 96, 82)
+  visitor.look()
+  expect visitor.scan(92, 76, 8).all(color => brightness(color) < 70)
+}
+
+test "a tap on a link gives it a second lane, and a refused link says why" {
+  set_time_limit(2m)
+  visitor = arrive()
+  visitor.tap(80, 22)
+  visitor.drag(27, 22, 128, 22)
+  expect visitor.tab.is_visible("Those two are joined already.")
+  wait(4s)
+  visitor.look()
+  expect visitor.scan(70, 19.9, 8).any(is_amber) and visitor.scan(70, 24.1, 8).any(is_amber)
+}

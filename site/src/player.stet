@@ -1,5 +1,7 @@
 // The page's state: the show that's on, and the clock that drives it.
 import shading { Vec2, vec2 }
+import widgets/toasts
+import ./gestures { Edit }
 import ./layout { Layout }
 import ./scenes { Scene }
 import ./show { Show }
@@ -33,6 +35,15 @@ pub fn advance(seconds: F64) {
     @phase -= 1.0
     @show.beat()
   }
+}
+
+pub fn apply(change: Edit) {
+  edited = change.applied_to(copy @show.plan) catch refusal {
+    toasts.show(refusal.reason, kind: :warning)
+    return
+  }
+
+  @show.rewire(edited)
 }
 
 // How far the show has got, with a fraction for the beat that's under way.

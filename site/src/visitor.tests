@@ -7,7 +7,7 @@ import ./scenes { Scene }
 pub data Visitor { tab: BrowserTab, scene: Scene = :butterfly }
 
 // Drawing is slow in a test, so it's off except while the visitor looks.
-pub fn arrive(width: Int = 1000, height: Int = 700) -> Visitor {
+pub fn arrive(width: Int = 900, height: Int = 600) -> Visitor {
   tab = open_blank_tab()
   tab.add_gpu()
   tab.resize(width, height)
@@ -32,6 +32,20 @@ pub fn Visitor.color(self, x: F32, y: F32) -> TestColor {
 // The colors at every half unit along a line that runs to the right.
 pub fn Visitor.scan(self, x: F32, y: F32, length: Int) -> List<TestColor> {
   List.filled_by(2 * length, k => @color(x + F32(k) / 2, y))
+}
+
+pub fn Visitor.point(self, x: F32, y: F32) {
+  pixel = @pixel_of(x, y)
+  @tab.point_at(css("canvas"), F64(pixel.x), F64(pixel.y))
+}
+
+pub fn Visitor.tap(self, x: F32, y: F32) { @drag(x, y, x, y) }
+
+pub fn Visitor.drag(self, x: F32, y: F32, to_x: F32, to_y: F32) {
+  @point(x, y)
+  @tab.pointer_down()
+  @point(to_x, to_y)
+  @tab.pointer_up()
 }
 
 fn Visitor.pixel_of(self, x: F32, y: F32) -> Vec2 {

@@ -10,6 +10,7 @@ import ./cables { Cable }
 import ./city
 import ./hubs { Hub }
 import ./mosaics { Mosaics }
+import ./sketch { Mark }
 import ./style { Look }
 import ./venues { Venue }
 
@@ -40,7 +41,7 @@ pub fn Painter.is_stale(self, show: Show, layout: Layout) -> Bool {
   @revision != show.revision or @layout != layout
 }
 
-pub fn Painter.draw(self, canvas: HTMLCanvasElement, seconds: F32, beats: F32) {
+pub fn Painter.draw(self, canvas: HTMLCanvasElement, marks: [Mark], seconds: F32, beats: F32) {
   frame = Frame(canvas)
   camera = @layout.camera()
   look = Look { seconds, beats, pixel: camera.size.y / F32(frame.height) }
@@ -52,5 +53,6 @@ pub fn Painter.draw(self, canvas: HTMLCanvasElement, seconds: F32, beats: F32) {
     cables.draw(edit pass, @cables, look)
     beads.draw(edit pass, @beads, look)
     hubs.draw(edit pass, @hubs, look)
+    sketch.draw(edit pass, gpu.Buffer.of(marks), look)
   })
 }

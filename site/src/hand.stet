@@ -1,0 +1,48 @@
+// The learner's pointer: where it is, and what it's in the middle of doing.
+import shading { Vec2, vec2 }
+import ./gestures { Drag, Target }
+import ./player
+
+// In the map's units. A finger is nowhere once it has been lifted.
+pub var position: Vec2? = none
+pub var drag: Drag? = none
+
+// Only the finger that began a drag can go on with it.
+var dragging_id = 0
+
+pub live target: Target = if @position is some(point) {
+  gestures.target_at(point, player.show.plan, player.layout)
+} else {
+  :ground
+}
+
+fn point_of(event: PointerEvent) -> Vec2 {
+  player.layout.from_window(vec2(F32(event.x), F32(event.y)))
+}
+
+pub fn press(event: PointerEvent) {
+  if event.button != 0 or (@drag is not none and event.id != @dragging_id) { return }
+  point = point_of(event)
+  @position = point
+  @drag = Drag { from: point, to: point }
+  @dragging_id = event.id
+}
+
+pub fn move(event: PointerEvent) {
+  if @drag is not none and event.id != @dragging_id { return }
+  point = point_of(event)
+  @position = point
+  if edit @drag is some(held) { held.move_to(point, player.layout) }
+}
+
+pub fn release(event: PointerEvent) {
+  if event.id != @dragging_id { return }
+  move(event)
+  if event.touch { @position = none }
+  finished = @drag.take() else return
+  if finished.meaning(player.show.plan, player.layout) is some(change) { player.apply(change) }
+}
+
+pub fn leave() { @position = none }
+
+pub fn cancel() { @drag = none }
