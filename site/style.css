@@ -1,4 +1,44 @@
-html, body { margin: 0; height: 100%; overflow: hidden; font: 16px/1.5 system-ui, sans-serif; color: white; background: black; }
-canvas { position: fixed; inset: 0; width: 100%; height: 100%; touch-action: none; }
-p { position: fixed; margin: 1rem; }
+@import "stet/look";
+@palette { color: #9d86f5; gray: cool }
+
+:root { --ink: #0b0c1a; --rule: #262944; --soft: #a3aacb; --toasts-inset: auto 1rem 8rem auto; }
+html, body { margin: 0; height: 100%; overflow: hidden; background: var(--ink); }
+
+/* The bars have fixed heights, so that the map doesn't jump when their words change. */
+.app { position: fixed; inset: 0; display: grid; grid-template: auto minmax(0, 1fr) 6.5rem / minmax(0, 1fr); color: #eef0ff; background: var(--ink); }
+.app > header { display: flex; align-items: center; gap: 0 2rem; min-height: 3rem; padding: 0 1.25rem; border-bottom: 1px solid var(--rule); }
+.app > header h1 { margin: 0; font-size: 1.1rem; white-space: nowrap; }
+.app > footer { display: grid; grid-template-columns: minmax(0, 1fr) 22rem auto; align-items: center; gap: 0.5rem 2rem; padding: 0 1.25rem; border-top: 1px solid var(--rule); }
+.app > footer p { margin: 0; }
+
+.stage { position: relative; overflow: hidden; margin: 0; padding: 0; }
+canvas { position: absolute; inset: 0; width: 100%; height: 100%; max-width: none; touch-action: none; cursor: crosshair; }
 canvas.pointing { cursor: pointer; }
+.no-gpu { position: absolute; inset: 0; display: grid; place-content: center; margin: 0; padding: 2rem; }
+
+.labels { position: absolute; inset: 0; pointer-events: none; user-select: none; }
+.pinned { position: absolute; display: flex; translate: -50% -50%; }
+.pill { min-height: 0; padding: 0.1em 0.7em; border: 1px solid #4b527d; border-radius: 1em; font: inherit; font-weight: 600; line-height: 1.35; font-variant-numeric: tabular-nums; white-space: pre; background: #0b0c1ae8; }
+.pill.source-0 { color: #ffae2b; border-color: currentColor; }
+.pill.source-1 { color: #2fb4ff; border-color: currentColor; }
+.pill.source-2 { color: #ff6fb0; border-color: currentColor; }
+.pill.screen.full { color: var(--ink); background: #eef0ff; }
+.pill.ghost-count { color: var(--soft); font-weight: 400; }
+.pill.relay { display: block; color: var(--soft); font-weight: 400; pointer-events: auto; cursor: pointer; }
+.pill.relay[aria-pressed=true] { color: #d9cfff; border-color: #9d86f5; }
+.pill.relay b { color: #ff9d8a; }
+
+.verdict { position: absolute; inset: 0.6rem 0.6rem auto; display: flex; justify-content: center; pointer-events: none; }
+.verdict p { margin: 0; padding: 0.3rem 1rem; border: 1px solid #9d86f5; border-radius: 1rem; font-size: 0.9rem; text-align: center; background: #0b0c1ae8; }
+.verdict p.stuck { border-color: #ff9d8a; }
+
+.score { display: grid; gap: 0.2rem; font-size: 0.85rem; font-variant-numeric: tabular-nums; }
+.runner { display: grid; grid-template-columns: 7.5rem 1fr 5rem; align-items: center; gap: 0.5rem; white-space: nowrap; }
+.runner b { text-align: end; }
+.runner progress { width: 100%; height: 0.6rem; appearance: none; overflow: hidden; border: 0; border-radius: 1rem; background: var(--rule); --bar: repeating-linear-gradient(120deg, #ffae2b 0 6px, #2fb4ff 6px 12px); }
+.runner + .runner { color: var(--soft); }
+.runner + .runner progress { --bar: #7d87ab; }
+.runner progress::-webkit-progress-bar { height: 0.6rem; background: none; }
+.runner progress::-webkit-progress-value { height: 0.6rem; background: var(--bar); }
+.runner progress::-moz-progress-bar { background: var(--bar); }
+.facts { display: flex; justify-content: space-between; gap: 1rem; color: var(--soft); white-space: nowrap; }

@@ -7,7 +7,9 @@ import widgets/toasts
 import ./draw/painter { Painter }
 import ./draw/sketch { Mark }
 import ./hand
+import ./labels { Labels }
 import ./player
+import ./score { Score, Verdict }
 
 // A hidden tab gets no frames, so a longer gap than this counts as a pause.
 const longest_frame_seconds = 0.25
@@ -58,19 +60,30 @@ fn marks() -> List<Mark> {
 }
 
 view Page() {
-  <main>
-    <canvas
-      role="img"
-      aria-label="A city at night, where beads travel along links from picture sources to stadium screens."
-      class.pointing={hand.target != :ground}
-      on.mount={@screen = element}
-      on.pointerdown={hand.press(event)}
-      on.pointermove={hand.move(event)}
-      on.pointerup={hand.release(event)}
-      on.pointercancel={hand.cancel()}
-      on.pointerleave={hand.leave()}
-    ></canvas>
-    if @has_gpu == false { <p>"This page needs WebGPU."</p> }
+  <div class="app dark">
+    <header><h1>"Packets That Share a Ride"</h1></header>
+    <main class="stage"><Stage/></main>
+    <footer><Score/></footer>
     <toasts.ToastList/>
-  </main>
+  </div>
+}
+
+view Stage() {
+  <canvas
+    role="img"
+    aria-label="A city at night, where beads travel along links from picture sources to stadium screens."
+    class.pointing={hand.target != :ground}
+    on.mount={@screen = element}
+    on.pointerdown={hand.press(event)}
+    on.pointermove={hand.move(event)}
+    on.pointerup={hand.release(event)}
+    on.pointercancel={hand.cancel()}
+    on.pointerleave={hand.leave()}
+  ></canvas>
+  if @has_gpu == true {
+    <Labels/>
+    <Verdict/>
+  } else if @has_gpu == false {
+    <p class="no-gpu">"This page needs a browser that has WebGPU."</p>
+  }
 }

@@ -12,6 +12,9 @@ const mosaic_pitch: F32 = 17
 // The width of the stands around a stadium's screen.
 pub const stands_width: F32 = 3.6
 
+// How far from its relay's center the bead with this place in a queue lies.
+pub fn pile_radius(place: Int) -> F32 { (29 + F32(place) * 0.85).sqrt() }
+
 pub data Rect { center: Vec2, half: Vec2 }
 
 pub fn Rect.has(self, point: Vec2) -> Bool {

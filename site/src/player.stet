@@ -3,6 +3,7 @@ import shading { Vec2, vec2 }
 import widgets/toasts
 import ./gestures { Edit }
 import ./layout { Layout }
+import ./rules/race { Forecast }
 import ./scenes { Scene }
 import ./show { Show }
 
@@ -12,6 +13,9 @@ const beats_per_second = 2.5
 const head_start = 30
 
 pub var show = opening_show()
+
+// This takes a whole show to work out, so it's only done when the map changes.
+pub var forecast = Forecast.of(Scene.butterfly.plan())
 
 // How much of the current beat has gone by, from 0 to 1.
 var phase = 0.0
@@ -44,6 +48,7 @@ pub fn apply(change: Edit) {
   }
 
   @show.rewire(edited)
+  @forecast = Forecast.of(edited)
 }
 
 // How far the show has got, with a fraction for the beat that's under way.

@@ -71,8 +71,7 @@ fn Show.note_reveals(edit self) {
 fn Show.status_now(self) -> Status {
   if @status is :full(_, _) { return @status }
   if race.is_full(@race.coded, @plan) {
-    ghost_tiles = @plan.screens().sum(screen => race.count_shown(@race.ghost, screen.id))
-    return :full(@race.beats, ghost_tiles)
+    return :full(@race.beats, race.count_on_screens(@race.ghost, @plan))
   }
 
   if @race.coded.is_idle() { :stuck } else { :sending }

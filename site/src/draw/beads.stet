@@ -2,9 +2,8 @@
 import gpu
 import graphics { RenderPass }
 import shading { Quad, Rgba, Vec2, direction, exp, fract, gray, saturate, smoothstep, sqrt, vec2 }
-import ../layout { Layout }
+import ../layout { Layout, pile_radius }
 import ../route { Route }
-import ../rules/link { SiteId }
 import ../rules/packet { Packet }
 import ../show { Show }
 import ./style { Look, Mix, glow, over }
@@ -48,30 +47,19 @@ pub fn beads_of(show: Show, layout: Layout) -> List<Bead> {
   var beads = List<Bead>()
   for site in show.plan.sites {
     if site.role is :relay(_) {
-      beads.append(pile(longest_queue(show, site.id), layout.place(site.at)))
+      beads.append(pile(show.race.coded.longest_queue(site.id), layout.place(site.at)))
     }
   }
 
   beads + travelers(show, layout).map(((bead, _)) => bead)
 }
 
-fn longest_queue(show: Show, relay: SiteId) -> List<Mix> {
-  var longest = List<Mix>()
-  for link in show.race.coded.links {
-    if link.wire.from == relay and link.waiting.size > longest.size {
-      longest = link.waiting.map(style.mix_of)
-    }
-  }
-
-  longest
-}
-
 // A queue piles up round its relay like a sunflower's seeds. It's sorted by color, or the whole
 // pile would flicker each time that it moved up.
-fn pile(queue: [Mix], center: Vec2) -> List<Bead> {
-  mixes = queue.sorted()
+fn pile(queue: [Packet], center: Vec2) -> List<Bead> {
+  mixes = queue.map(style.mix_of).sorted()
   List.filled_by(mixes.size, k => {
-    at = center + direction(F32(k) * golden_angle) * sqrt(29 + F32(k) * 0.85)
+    at = center + direction(F32(k) * golden_angle) * pile_radius(k)
     Bead { route: Route { from: at, to: at }, mix: mixes[k], radius: 0.72 }
   })
 }

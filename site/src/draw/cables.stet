@@ -6,7 +6,7 @@ import ../layout { Layout }
 import ../route { Route, lane_width }
 import ../rules/link { Link }
 import ../show { Show }
-import ./style { Look, Mix, glow, over }
+import ./style { Look, glow, over }
 
 const steel = rgb(0.16, 0.2, 0.34)
 
@@ -19,14 +19,17 @@ pub fn cables_of(show: Show, layout: Layout) -> List<Cable> {
   })
 }
 
-// A cable takes on the color of what it's carrying.
+// A cable takes on the mean color of what it's carrying.
 fn color_of(link: Link) -> Rgb {
-  var mix: Mix = 0
+  var sum = steel * 2, count: F32 = 2
   for stretch in link.stretches {
-    for carried in stretch { mix |= style.mix_of(carried) }
+    for carried in stretch {
+      sum += style.tint(style.mix_of(carried)) * 0.75
+      count += 1
+    }
   }
 
-  if mix == 0 { steel } else { steel.mix(style.tint(mix), 0.6) }
+  sum / count
 }
 
 pub fn draw(edit pass: RenderPass, cables: gpu.Buffer<Cable>, look: Look) {

@@ -27,8 +27,14 @@ pub fn hover_marks(target: Target, plan: Plan, layout: Layout) -> List<Mark> {
 pub fn drag_marks(drag: Drag, plan: Plan, layout: Layout) -> List<Mark> {
   start = gestures.target_at(drag.from, plan, layout)
   match drag.meaning(plan, layout) {
-    some(:connect(from, to)) => link_marks(:connect(from, to), layout.place(plan.site(from).at), layout.place(plan.site(to).at), plan)
-    some(:extend(from, at)) => link_marks(:extend(from, at), layout.place(plan.site(from).at), layout.place(at), plan)
+    some(:connect(from, to)) => link_marks(
+      :connect(from, to),
+      layout.place(plan.site(from).at),
+      layout.place(plan.site(to).at),
+      plan,
+    )
+    some(:extend(from, at)) =>
+      link_marks(:extend(from, at), layout.place(plan.site(from).at), layout.place(at), plan)
     some(:cut(indexes)) => {
       doomed = indexes.map(index => outline(Route.of(plan.wires[index], plan, layout), warning))
       doomed + [line(drag.from, drag.to, warning)]
@@ -51,17 +57,27 @@ fn is_allowed(change: Edit, plan: Plan) -> Bool {
   true
 }
 
-fn line(from: Vec2, to: Vec2, color: Rgb) -> Mark { Mark { route: Route { from, to }, radius: 0, color } }
+fn line(from: Vec2, to: Vec2, color: Rgb) -> Mark {
+  Mark { route: Route { from, to }, radius: 0, color }
+}
 
-fn ring(at: Vec2, color: Rgb) -> Mark { Mark { route: Route { from: at, to: at }, radius: 5.2, color } }
+fn ring(at: Vec2, color: Rgb) -> Mark {
+  Mark { route: Route { from: at, to: at }, radius: 5.2, color }
+}
 
-fn outline(route: Route, color: Rgb) -> Mark { Mark { route, radius: route.lanes * lane_width / 2 + 1, color } }
+fn outline(route: Route, color: Rgb) -> Mark {
+  Mark { route, radius: route.lanes * lane_width / 2 + 1, color }
+}
 
 pub fn draw(edit pass: RenderPass, marks: gpu.Buffer<Mark>, look: Look) {
   pass.draw_quads(
     marks,
     :premultiplied,
-    mark => Quad.rectangle(mark.route.from.mix(mark.route.to, 0.5), (mark.route.to - mark.route.from).abs() + 2 * (mark.radius + 3), 0),
+    mark => Quad.rectangle(
+      mark.route.from.mix(mark.route.to, 0.5),
+      (mark.route.to - mark.route.from).abs() + 2 * (mark.radius + 3),
+      0,
+    ),
     (pixel, mark) => mark.color_at(pixel.position_2d(), look),
   )
 }
@@ -73,7 +89,16 @@ fn Mark.color_at(self, at: Vec2, look: Look) -> Rgba {
 
   // A line is made of dashes that march along it.
   is_line = @radius == 0
-  dash: F32 = if is_line { smoothstep(0.2, 0.15, abs(fract(along / 2.5 - look.seconds * 2) - 0.5) - 0.12) } else { 1 }
+  dash: F32 = if is_line {
+    smoothstep(0.2, 0.15, abs(fract(along / 2.5 - look.seconds * 2) - 0.5) - 0.12)
+  } else {
+    1
+  }
+
   thickness: F32 = if is_line { 0.28 } else { 0.17 }
-  over(glow(@color * 0.1 * smoothstep(3, 0, distance).powi(3)), @color, look.cover(distance - thickness) * dash)
+  over(
+    glow(@color * 0.1 * smoothstep(3, 0, distance).powi(3)),
+    @color,
+    look.cover(distance - thickness) * dash,
+  )
 }

@@ -65,6 +65,16 @@ pub fn Network.shown(self, site: SiteId, tile: TileId) -> Bits? {
   none
 }
 
+// Each link that leaves a site has a queue of its own.
+pub fn Network.longest_queue(self, site: SiteId) -> List<Packet> {
+  var longest = List<Packet>()
+  for link in @links {
+    if link.wire.from == site and link.waiting.size > longest.size { longest = link.waiting }
+  }
+
+  longest
+}
+
 // Whether nothing will move again unless the wiring changes.
 pub fn Network.is_idle(self) -> Bool {
   @links.all(link => link.is_idle(@stations.get(link.wire.from)?.news.size else 0))

@@ -39,8 +39,19 @@ pub fn count_shown(network: Network, screen: SiteId) -> Int {
   count
 }
 
+pub fn count_on_screens(network: Network, plan: Plan) -> Int {
+  plan.screens().sum(screen => count_shown(network, screen.id))
+}
+
 pub fn is_full(network: Network, plan: Plan) -> Bool {
   plan.screens().all(screen => count_shown(network, screen.id) == tiles_per_screen(plan))
+}
+
+// How long a whole show takes on a map, with its relays as they're set and by plain forwarding.
+pub data Forecast { coded: Int?, ghost: Int? }
+
+pub fn Forecast.of(plan: Plan) -> Forecast {
+  Forecast { coded: forecast(plan, plan.blenders()), ghost: forecast(plan, []) }
 }
 
 // How many beats a whole show takes on this map, or none if some screen never fills.

@@ -1,0 +1,66 @@
+// The words on the map. They're elements that lie over the canvas, so they stay sharp and can be
+// read aloud, and a relay's label is a button that the keyboard can reach.
+import shading { Vec2, vec2 }
+import ./layout { Rect, pile_radius }
+import ./player
+import ./rules/link { Mode }
+import ./rules/plan { Site }
+import ./rules/race
+
+pub view Labels() {
+  <div class="labels" style.font-size="{(player.layout.pixels_per_unit() * 1.9).clamp(9, 14)}px">
+    for site in player.show.plan.sites {
+      match site.role {
+        :source => <SourceLabel source={site}/>
+        :relay(mode) => <RelayLabel relay={site} mode={mode}/>
+        :screen => <ScreenLabels screen={site}/>
+      }
+    }
+  </div>
+}
+
+view SourceLabel(source: Site) {
+  <Pinned at={top_of(player.layout.source_picture(source)) - vec2(0, 1.6)}>
+    <span class="pill source-{source.id}">{source.name}</span>
+  </Pinned>
+}
+
+view RelayLabel(relay: Site, mode: Mode) {
+  live waiting = player.show.race.coded.longest_queue(relay.id).size
+
+  <Pinned at={player.layout.place(relay.at) + vec2(0, pile_radius(@waiting) + 2.4)}>
+    <button
+      class="pill plain relay"
+      aria-label="{relay.name} blends"
+      aria-pressed={mode == :blend}
+      on.click={player.apply(:toggle(relay.id))}
+    >
+      if mode == :blend { "blends" } else { "forwards" }
+      if @waiting > 2 { <b>" · {@waiting} waiting"</b> }
+    </button>
+  </Pinned>
+}
+
+view ScreenLabels(screen: Site) {
+  live stadium = player.layout.stadium(screen)
+  live shown = race.count_shown(player.show.race.coded, screen.id)
+  live total = race.tiles_per_screen(player.show.plan)
+
+  <Pinned at={top_of(@stadium) + vec2(0, 1.2)}>
+    <span class="pill screen" class.full={@shown == @total}>"{screen.name} {@shown}/{@total}"</span>
+  </Pinned>
+  <Pinned at={@stadium.center + vec2(0, @stadium.half.y - 1.4)}>
+    <span class="pill ghost-count">
+      "ghost {race.count_shown(player.show.race.ghost, screen.id)}"
+    </span>
+  </Pinned>
+}
+
+fn top_of(rect: Rect) -> Vec2 { rect.center - vec2(0, rect.half.y) }
+
+// Centers its children on a point of the map.
+pub view Pinned(at: Vec2, children: view()) {
+  live pixel = player.layout.to_window(at)
+
+  <div class="pinned" style.left="{@pixel.x}px" style.top="{@pixel.y}px">children()</div>
+}

@@ -1,0 +1,45 @@
+// How the show is going, beside how it would have gone by plain forwarding.
+import ./player
+import ./rules/network { Network }
+import ./rules/race
+
+live total = player.show.plan.screens().size * race.tiles_per_screen(player.show.plan)
+
+pub view Score() {
+  <section class="score" aria-label="Score">
+    <Runner name="Your map" network={player.show.race.coded} beats={player.forecast.coded}/>
+    <Runner name="Plain forwarding" network={player.show.race.ghost} beats={player.forecast.ghost}/>
+    <p class="facts"><span>"Beat {player.show.race.beats}"</span></p>
+  </section>
+}
+
+// `beats` is how long a whole show takes it, on the map as it is now.
+view Runner(name: Str, network: Network, beats: Int?) {
+  live shown = race.count_on_screens(network, player.show.plan)
+
+  <p class="runner">
+    <span>{name}</span>
+    <progress aria-label={name} value={@shown} max={@total}></progress>
+    <b>
+      if beats is some(count) { "{count} beats" } else { "never fills" }
+    </b>
+  </p>
+}
+
+// What's said over the map once a show has ended.
+pub view Verdict() {
+  <div class="verdict" role="status">
+    match player.show.status {
+      :sending => {}
+      :stuck => {
+        missing = @total - race.count_on_screens(player.show.race.coded, player.show.plan)
+        <p class="stuck">
+          "Nothing more is coming, and the screens lack {missing.with_noun("tile", "tiles")}."
+        </p>
+      }
+      :full(beats, ghost_tiles) => <p>
+        "Full in {beats} beats. Plain forwarding had {ghost_tiles} of {@total} tiles."
+      </p>
+    }
+  </div>
+}
