@@ -42,3 +42,12 @@ canvas.pointing { cursor: pointer; }
 .runner progress::-webkit-progress-value { height: 0.6rem; background: var(--bar); }
 .runner progress::-moz-progress-bar { background: var(--bar); }
 .facts { display: flex; justify-content: space-between; gap: 1rem; color: var(--soft); white-space: nowrap; }
+.facts .met { color: #7dffb0; }
+
+.app [role=tablist] { min-width: 0; overflow-x: auto; border: 0; box-shadow: none; scrollbar-width: none; }
+.app [role=tab] { white-space: nowrap; }
+.star { color: #ffcf5e; }
+.story { max-width: 44rem; font-size: 0.95rem; line-height: 1.4; }
+.controls { display: grid; gap: 0.35rem; }
+.controls > div { display: flex; gap: 0.35rem; }
+.controls > div > * { flex: 1; }

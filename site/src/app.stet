@@ -3,12 +3,14 @@ import browser
 import gpu
 import graphics
 import shading { vec2 }
+import widgets/tabs
 import widgets/toasts
 import ./draw/painter { Painter }
 import ./draw/sketch { Mark }
 import ./hand
 import ./labels { Labels }
 import ./player
+import ./scenes { Scene }
 import ./score { Score, Verdict }
 
 // A hidden tab gets no frames, so a longer gap than this counts as a pause.
@@ -61,9 +63,40 @@ fn marks() -> List<Mark> {
 
 view Page() {
   <div class="app dark">
-    <header><h1>"Packets That Share a Ride"</h1></header>
-    <main class="stage"><Stage/></main>
-    <footer><Score/></footer>
+    <header>
+      <h1>"Packets That Share a Ride"</h1>
+      <tabs.Tabs
+        id="scenes"
+        aria-label="Scenes"
+        items={Scene.all}
+        selected={player.scene}
+        on.select={player.choose(value)}
+      >
+        view label(scene) {
+          {scene.title}
+          if player.is_solved(scene) {
+            <span class="star" role="img" aria-label="solved">" ★"</span>
+          }
+        }
+      </tabs.Tabs>
+    </header>
+    <tabs.Panel id="scenes" class="stage"><Stage/></tabs.Panel>
+    <footer>
+      <p class="story">{scenes.story(player.scene)}</p>
+      <Score/>
+      <div class="controls">
+        <div>
+          <button class="small" on.click={player.reset()}>"Reset"</button>
+          <button
+            class="small"
+            disabled={player.scene.goal is none}
+            on.click={player.show_answer()}
+          >
+            "Show me"
+          </button>
+        </div>
+      </div>
+    </footer>
     <toasts.ToastList/>
   </div>
 }

@@ -20,7 +20,7 @@ pub view Labels() {
 }
 
 view SourceLabel(source: Site) {
-  <Pinned at={top_of(player.layout.source_picture(source)) - vec2(0, 1.6)}>
+  <Pinned at={top_of(player.layout.source_picture(source)) - vec2(0, 2.2)}>
     <span class="pill source-{source.id}">{source.name}</span>
   </Pinned>
 }

@@ -1,21 +1,34 @@
-// The page's state: the show that's on, and the clock that drives it.
+// The page's state: the scene and the show that are on, and the clock that drives them.
+import json { Json }
 import shading { Vec2, vec2 }
+import storage
 import widgets/toasts
 import ./gestures { Edit }
 import ./layout { Layout }
+import ./rules/plan { Plan }
 import ./rules/race { Forecast }
 import ./scenes { Scene }
 import ./show { Show }
 
 const beats_per_second = 2.5
 
-// The first show is already under way when the page opens.
+// A scene's first show is already under way when it opens.
 const head_start = 30
 
+pub var scene = Scene.butterfly
 pub var show = opening_show()
 
 // This takes a whole show to work out, so it's only done when the map changes.
 pub var forecast = Forecast.of(Scene.butterfly.plan())
+
+// The maps of the other scenes, as the learner left them.
+var left_plans = Map<Scene, Plan>()
+
+// The names of the puzzles that the learner has solved.
+data Solved { names: List<Text> = [] }
+Solved is Json
+
+live solved = storage.slot("solved", Solved {})
 
 // How much of the current beat has gone by, from 0 to 1.
 var phase = 0.0
@@ -23,15 +36,11 @@ var phase = 0.0
 var window_size = vec2(1280, 640)
 pub live layout = Layout(@show.plan, @window_size)
 
-fn opening_show() -> Show {
-  var opening = Show(Scene.butterfly.plan())
-  for _ in 0..head_start { opening.beat() }
-  opening
-}
-
 pub fn resize(size: Vec2) {
   if size != @window_size { @window_size = size }
 }
+
+// ## Time
 
 pub fn advance(seconds: F64) {
   @phase += seconds * beats_per_second
@@ -41,15 +50,57 @@ pub fn advance(seconds: F64) {
   }
 }
 
+// How far the show has got, with a fraction for the beat that's under way.
+pub fn beats() -> F32 { F32(F64(@show.race.beats) + @phase) }
+
+// ## Scenes
+
+fn opening_show() -> Show {
+  var opening = Show(Scene.butterfly.plan())
+  opening.skip(head_start)
+  opening
+}
+
+pub fn choose(chosen: Scene) {
+  if chosen == @scene { return }
+  @left_plans[@scene] = @show.plan
+  @scene = chosen
+  start_on(@left_plans.get(chosen) else chosen.plan())
+  @show.skip(head_start)
+}
+
+pub fn reset() { start_on(@scene.plan()) }
+
+pub fn show_answer() { start_on(@scene.solved_plan()) }
+
+fn start_on(plan: Plan) {
+  @show.restart(plan)
+  @forecast = Forecast.of(plan)
+}
+
+// ## Editing
+
 pub fn apply(change: Edit) {
   edited = change.applied_to(copy @show.plan) catch refusal {
     toasts.show(refusal.reason, kind: :warning)
     return
   }
 
+  had_met_goal = meets_goal()
   @show.rewire(edited)
   @forecast = Forecast.of(edited)
+  if meets_goal() and not had_met_goal { award() }
 }
 
-// How far the show has got, with a fraction for the beat that's under way.
-pub fn beats() -> F32 { F32(F64(@show.race.beats) + @phase) }
+pub fn meets_goal() -> Bool {
+  (some(goal), some(needed)) = (@scene.goal, @forecast.coded) else return false
+  needed <= goal
+}
+
+fn award() {
+  toasts.show("Solved! This map meets the goal.", kind: :success)
+  name: Text = @scene.name
+  @solved.change(it => if not it.names.has(name) { it.names.push(copy name) })
+}
+
+pub fn is_solved(puzzle: Scene) -> Bool { @solved.value.names.has(puzzle.name) }

@@ -80,8 +80,8 @@ fn any_two() -> Plan {
 
 // The two wires into each relay are equally long, so that the same tiles meet in all three.
 fn no_news() -> Plan {
-  relays = [blender(70, 42), blender(70, 82), blender(112, 62)]
-  sites = number(sources([22, 62, 102]) + screens(172, [36, 88]) + relays)
+  relays = [blender(112, 42), blender(112, 82), blender(70, 62)]
+  sites = number(sources([22, 62, 102]) + screens(172, [40, 84]) + relays)
   feeds: List<(SiteId, SiteId)> = [(0, 5), (1, 5), (1, 6), (2, 6), (0, 7), (2, 7)]
   Plan(sites, feeds + [(5, 3), (6, 3), (7, 3), (5, 4), (6, 4), (7, 4)], 14)
 }

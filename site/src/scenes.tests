@@ -25,3 +25,17 @@ test "three blends that depend on each other never give a tile" {
   expect run.coded.held(3).size == 192 and race.count_shown(run.coded, 3) == 0
   expect race.count_shown(run.ghost, 3) > 0
 }
+
+test "no cable runs through a relay that it doesn't stop at" {
+  for scene in Scene.all {
+    plan = scene.solved_plan()
+    for wire in plan.wires {
+      (from, to) = (plan.site(wire.from).at, plan.site(wire.to).at)
+      for site in plan.sites {
+        if not from.x < site.at.x < to.x { continue }
+        height_there = from.y + (to.y - from.y) * (site.at.x - from.x) / (to.x - from.x)
+        expect (height_there - site.at.y).abs() > 6
+      }
+    }
+  }
+}

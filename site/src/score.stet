@@ -9,7 +9,15 @@ pub view Score() {
   <section class="score" aria-label="Score">
     <Runner name="Your map" network={player.show.race.coded} beats={player.forecast.coded}/>
     <Runner name="Plain forwarding" network={player.show.race.ghost} beats={player.forecast.ghost}/>
-    <p class="facts"><span>"Beat {player.show.race.beats}"</span></p>
+    <p class="facts">
+      <span>"Beat {player.show.race.beats}"</span>
+      if player.show.plan.cable_left() is some(left) { <span>"{left} km of cable left"</span> }
+      if player.scene.goal is some(goal) {
+        <span class.met={player.meets_goal()}>
+          if player.meets_goal() { "Goal met" } else { "Goal: {goal} beats" }
+        </span>
+      }
+    </p>
   </section>
 }
 

@@ -57,6 +57,10 @@ pub fn Show.beat(edit self) {
   @revision += 1
 }
 
+pub fn Show.skip(edit self, beats: Int) {
+  for _ in 0..beats { @beat() }
+}
+
 fn Show.note_reveals(edit self) {
   for screen in @plan.screens() {
     for tile in 0..packet.tile_count {

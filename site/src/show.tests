@@ -1,31 +1,27 @@
 import ./scenes { Scene }
 
-fn run(edit show: Show, beats: Int) {
-  for _ in 0..beats { show.beat() }
-}
-
 // When the last blend lands, the ghost's screens have their own pictures and half of the other.
 test "a full show is left up for a while, and then new pictures start" {
   var show = Show(Scene.butterfly.plan())
-  run(edit show, 80)
+  show.skip(80)
   expect show.status == :sending
-  run(edit show, 1)
+  show.skip(1)
   expect show.status == :full(81, 192)
 
-  run(edit show, beats_to_admire - 1)
+  show.skip(beats_to_admire - 1)
   expect show.number == 0
-  run(edit show, 1)
+  show.skip(1)
   expect show.number == 1 and show.status == :sending and show.reveals.is_empty()
   expect show.race.coded.tiles == gallery.tiles_for(1)
 }
 
 test "a stuck show carries on once the missing link is drawn" {
   var show = Show(Scene.missing_key.plan())
-  run(edit show, 110)
+  show.skip(110)
   expect show.status == :stuck
 
   show.rewire(Scene.missing_key.solved_plan())
-  run(edit show, 16)
+  show.skip(16)
   expect show.status == :sending
 
   // Azure's first tile left in beat 111, crossed 14 stretches, and undid Amber's as it landed.

@@ -17,6 +17,11 @@ pub fn arrive(width: Int = 900, height: Int = 600) -> Visitor {
   Visitor { tab }
 }
 
+pub fn Visitor.choose(edit self, scene: Scene) {
+  @tab.click(scene.title)
+  @scene = scene
+}
+
 // Lets two frames be drawn, which takes half a beat.
 pub fn Visitor.look(self) {
   @tab.set_gpu_drawing(true)

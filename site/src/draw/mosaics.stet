@@ -144,7 +144,7 @@ fn Mosaic.color_at(self, at: Vec2, cells: [Cell], look: Look) -> Rgba {
   pane = saturate(0.5 - style.round_box(within - 0.5, vec2(0.44, 0.44), 0.12) / pixel)
   var color = rgb(0.012, 0.015, 0.032) + @haze_at(at, cells) * 0.13
   if cell.knot != 0 {
-    color = style.stripes(cell.knot, (within.x + within.y) * 1.5, pixel * 2) * 0.3
+    color = style.stripes(cell.knot, within.x + within.y, pixel) * 0.34
   }
 
   (color * (0.35 + 0.65 * pane)).opaque()

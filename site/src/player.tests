@@ -1,0 +1,52 @@
+import test_tabs { css, wait }
+import ./visitor { arrive }
+
+with test_tabs
+
+test "a puzzle keeps to its cable, and its star outlasts a reload" {
+  set_time_limit(2m)
+  var visitor = arrive()
+  tab = visitor.tab
+  visitor.choose(:missing_key)
+  wait(200ms)
+  expect tab.texts(css(".story")) == [scenes.story(:missing_key)]
+  expect tab.texts(css(".facts span"))[1..] == ["16 km of cable left", "Goal: 100 beats"]
+  expect tab.texts(css(".runner b")) == ["never fills", "145 beats"]
+  expect tab.count(css(".star")) == 0
+
+  visitor.drag(27, 62, 128, 62)
+  expect tab.is_visible("Solved! This map meets the goal.")
+  expect tab.texts(css(".facts span"))[1..] == ["2 km of cable left", "Goal met"]
+  visitor.tap(80, 42)
+  expect tab.is_visible("There isn't enough cable left for that.")
+
+  tab.reload()
+  expect tab.texts(css("[role=tab]:has(.star)")) == ["Missing key ★"]
+}
+
+test "an answer earns no star, a map is kept between visits, and Reset puts it back" {
+  set_time_limit(2m)
+  var visitor = arrive()
+  tab = visitor.tab
+  visitor.choose(:three_in_one)
+  tab.click("Show me")
+  expect tab.is_visible("Goal met") and tab.count(css(".star")) == 0
+
+  visitor.choose(:butterfly)
+  visitor.choose(:three_in_one)
+  expect tab.texts(css(".runner b")) == ["89 beats", "215 beats"]
+  tab.click("Reset")
+  expect tab.texts(css(".runner b")) == ["215 beats", "215 beats"]
+}
+
+test "a stuck show says so, and its screen has striped knots in place of tiles" {
+  set_time_limit(2m)
+  var visitor = arrive()
+  visitor.choose(:missing_key)
+  wait(22s)
+  visitor.look()
+  expect visitor.tab.is_visible("Nothing more is coming, and the screens lack 128 tiles.")
+  knots = visitor.scan(136, 55.4, 6)
+  expect knots.any(color => color.r > color.b + 50) and knots.any(color => color.b > color.r + 50)
+  expect knots.all(color => max(color.r, color.b) < 170)
+}
