@@ -9,7 +9,7 @@ html, body { margin: 0; height: 100%; overflow: hidden; background: var(--ink); 
 .app > header { display: flex; align-items: center; gap: 0 2rem; min-height: 3rem; padding: 0 1.25rem; border-bottom: 1px solid var(--rule); }
 .app > header h1 { margin: 0; font-size: 1.1rem; white-space: nowrap; }
 .app > footer { display: grid; grid-template-columns: minmax(0, 1fr) 22rem auto; align-items: center; gap: 0.5rem 2rem; padding: 0 1.25rem; border-top: 1px solid var(--rule); }
-.app > footer p { margin: 0; }
+.story, .score p { margin: 0; }
 
 .stage { position: relative; overflow: hidden; margin: 0; padding: 0; }
 canvas { position: absolute; inset: 0; width: 100%; height: 100%; max-width: none; touch-action: none; cursor: crosshair; }
@@ -51,3 +51,28 @@ canvas.pointing { cursor: pointer; }
 .controls { display: grid; gap: 0.35rem; }
 .controls > div { display: flex; gap: 0.35rem; }
 .controls > div > * { flex: 1; }
+.controls [aria-pressed=true] { color: var(--ink); background: #c6b8ff; }
+.help { width: min(38rem, 94vw); max-width: none; background: #15162e; }
+.help :is(p, ul) { margin-block: 0.7rem; color: inherit; }
+
+@media (max-width: 60rem) {
+  .app > footer { grid-template-columns: minmax(0, 1fr) 17rem auto; gap: 1rem; }
+  .story, .score { font-size: 0.75rem; }
+  .runner { grid-template-columns: 6.3rem 1fr 4rem; }
+}
+
+/* On a narrow screen, the story has a row of its own. */
+@media (max-width: 44rem) {
+  .app { grid-template-rows: auto minmax(0, 1fr) 9rem; }
+  .app > header { display: block; padding: 0.4rem 0.75rem 0; }
+  .app > header h1 { font-size: 0.95rem; }
+  .app > footer { grid-template: 3.6rem auto / minmax(0, 1fr) auto; gap: 0.2rem 0.75rem; padding: 0.3rem 0.75rem; }
+  .story { grid-column: 1 / -1; }
+  .runner { grid-template-columns: 5.6rem 1fr 3.7rem; gap: 0.3rem; }
+  .facts { flex-wrap: wrap; gap: 0 0.6rem; }
+}
+
+@media (max-height: 30rem) {
+  .app { grid-template-rows: auto minmax(0, 1fr) 4.8rem; }
+  .app > header { min-height: 0; }
+}

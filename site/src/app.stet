@@ -5,6 +5,8 @@ import graphics
 import shading { vec2 }
 import widgets/tabs
 import widgets/toasts
+import widgets/tooltips
+import ./controls { Controls }
 import ./draw/painter { Painter }
 import ./draw/sketch { Mark }
 import ./hand
@@ -62,7 +64,7 @@ fn marks() -> List<Mark> {
 }
 
 view Page() {
-  <div class="app dark">
+  <div class="app dark" on.keydown={controls.press_key(event)}>
     <header>
       <h1>"Packets That Share a Ride"</h1>
       <tabs.Tabs
@@ -84,20 +86,10 @@ view Page() {
     <footer>
       <p class="story">{scenes.story(player.scene)}</p>
       <Score/>
-      <div class="controls">
-        <div>
-          <button class="small" on.click={player.reset()}>"Reset"</button>
-          <button
-            class="small"
-            disabled={player.scene.goal is none}
-            on.click={player.show_answer()}
-          >
-            "Show me"
-          </button>
-        </div>
-      </div>
+      <Controls/>
     </footer>
     <toasts.ToastList/>
+    <tooltips.Tooltips/>
   </div>
 }
 

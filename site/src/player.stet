@@ -11,6 +11,7 @@ import ./scenes { Scene }
 import ./show { Show }
 
 const beats_per_second = 2.5
+const hurried_beats_per_second = 7.5
 
 // A scene's first show is already under way when it opens.
 const head_start = 30
@@ -32,6 +33,8 @@ live solved = storage.slot("solved", Solved {})
 
 // How much of the current beat has gone by, from 0 to 1.
 var phase = 0.0
+pub var is_paused = false
+pub var is_hurried = false
 
 var window_size = vec2(1280, 640)
 pub live layout = Layout(@show.plan, @window_size)
@@ -43,11 +46,23 @@ pub fn resize(size: Vec2) {
 // ## Time
 
 pub fn advance(seconds: F64) {
-  @phase += seconds * beats_per_second
+  if @is_paused { return }
+  @phase += seconds * (if @is_hurried { hurried_beats_per_second } else { beats_per_second })
   while @phase >= 1.0 {
     @phase -= 1.0
     @show.beat()
   }
+}
+
+pub fn toggle_pause() { @is_paused = not @is_paused }
+
+pub fn toggle_hurry() { @is_hurried = not @is_hurried }
+
+// Pauses halfway through the next beat, when no bead is hidden under a relay.
+pub fn step() {
+  @is_paused = true
+  @phase = 0.5
+  @show.beat()
 }
 
 // How far the show has got, with a fraction for the beat that's under way.

@@ -1,0 +1,46 @@
+import test_tabs { BrowserTab, css, wait }
+import ./visitor { arrive, is_near }
+
+with test_tabs
+
+fn beat(tab: BrowserTab) -> Text { tab.texts(css(".facts span"))[0] }
+
+test "time can be paused, stepped and hurried, by button or by key" {
+  set_time_limit(2m)
+  tab = arrive().tab
+  tab.click("Pause")
+  wait(2s)
+  expect beat(tab) == "Beat 30"
+
+  tab.click("One beat")
+  tab.press("n")
+  wait(2s)
+  expect beat(tab) == "Beat 32"
+
+  tab.click("Faster")
+  tab.press("p")
+  wait(2s)
+  expect beat(tab) == "Beat 47"
+}
+
+test "the help explains the gestures, and closes" {
+  set_time_limit(2m)
+  tab = arrive().tab
+  tab.press("?")
+  expect tab.is_visible("Swipe across a link") and tab.is_visible("Go on by one beat")
+  tab.click("Close")
+  expect not tab.is_visible("Swipe across a link")
+}
+
+test "on a phone the map runs downward, and every control is in the window" {
+  set_time_limit(2m)
+  visitor = arrive(width: 390, height: 780)
+  visitor.look()
+  for box in visitor.tab.bounding_boxes(css("footer button, .pill")) {
+    expect box.x >= 0 and box.x + box.width <= 390 and box.y + box.height <= 780
+  }
+
+  expect is_near(visitor.color(9.5, 135.3), 0xffcf5e)
+  visitor.tap(42, 52)
+  expect visitor.tab.texts(css(".runner b")) == ["145 beats", "145 beats"]
+}
