@@ -104,3 +104,30 @@ test "a tap on a link gives it a second lane, and a refused link says why" {
   visitor.look()
   expect visitor.scan(70, 19.9, 8).any(is_amber) and visitor.scan(70, 24.1, 8).any(is_amber)
 }
+
+// In beat 31, North undoes Azure's 14th tile with Amber's. Both are in column 4 and row 6.
+test "a thread runs to a tile from the one that undid it, and a frame flashes round it" {
+  set_time_limit(2m)
+  visitor = arrive()
+  visitor.tab.click("One beat")
+  visitor.look()
+  expect brightness(visitor.color(152.6, 19.03)) > 220
+  expect visitor.color(161.62, 21.5).r > 140
+
+  for _ in 0..2 { visitor.tab.click("One beat") }
+  visitor.look()
+  expect brightness(visitor.color(152.6, 19.03)) < 190
+  expect visitor.color(161.62, 21.5).r < 100
+}
+
+test "full screens let off fireworks" {
+  set_time_limit(2m)
+  visitor = arrive()
+  wait(19s)
+  visitor.look()
+  expect visitor.scan(70, 14, 45).all(color => brightness(color) < 90)
+
+  wait(4s)
+  visitor.look()
+  expect visitor.scan(70, 14, 45).count(color => brightness(color) > 90) >= 3
+}

@@ -2,6 +2,8 @@
 // picture behind it and a stadium beyond it. In a tall window the map is drawn with x and y
 // swapped, so that pictures flow downward.
 import shading { Camera2d, Vec2, vec2 }
+import ./pictures/gallery { tiles_across }
+import ./rules/packet { TileId }
 import ./rules/plan { Plan, Site, Spot }
 
 pub const source_size: F32 = 17
@@ -94,6 +96,14 @@ pub fn Layout.mosaic(self, screen: Site, picture: Int, is_ghost: Bool) -> Rect {
   }
 
   @beside(screen, vec2(x, -5.5), vec2(mosaic_size, mosaic_size) / 2)
+}
+
+// A tile's place in a screen's mosaics.
+pub fn Layout.cell(self, screen: Site, tile: TileId) -> Rect {
+  whole = @mosaic(screen, packet.picture_of(tile), false)
+  (column, row) = gallery.cell_of(tile)
+  half = whole.half / F32(tiles_across)
+  Rect { center: whole.center - whole.half + half * (vec2(F32(column), F32(row)) * 2 + 1), half }
 }
 
 fn Layout.beside(self, site: Site, offset: Vec2, half: Vec2) -> Rect {

@@ -1,8 +1,7 @@
 // What's playing: a map, and the shows that are sent over it one after another.
 import ./pictures/gallery
-import ./rules/bits
 import ./rules/link { SiteId }
-import ./rules/packet { TileId }
+import ./rules/packet { Packet, TileId }
 import ./rules/plan { Plan }
 import ./rules/race { Race }
 
@@ -11,8 +10,8 @@ import ./rules/race { Race }
 const beats_to_admire = 20
 const beats_to_ponder = 50
 
-// A tile `was_undone` if the screen had to work it out, because it didn't come by itself.
-pub data Reveal { beat: Int, was_undone: Bool }
+// When a screen solved a tile, and the packet that it came in.
+pub data Reveal { beat: Int, clue: Packet }
 
 // `ghost_tiles` is how many tiles plain forwarding had shown, on all screens, in the same `beats`.
 pub type Status = sending | stuck | full(beats: Int, ghost_tiles: Int)
@@ -65,11 +64,28 @@ fn Show.note_reveals(edit self) {
   for screen in @plan.screens() {
     for tile in 0..packet.tile_count {
       if @reveals.has((screen.id, tile)) or @race.coded.shown(screen.id, tile) is none { continue }
-      alone = bits.only(tile)
-      was_undone = not @race.coded.held(screen.id).any(clue => clue.label == alone)
-      @reveals[(screen.id, tile)] = Reveal { beat: @race.beats, was_undone }
+      clue = @best_clue(screen.id, tile) else panic("a tile was solved that no packet had")
+      @reveals[(screen.id, tile)] = Reveal { beat: @race.beats, clue }
     }
   }
+}
+
+// Of the screen's packets that have this tile, the one that's nearest to giving it up.
+pub fn Show.best_clue(self, screen: SiteId, tile: TileId) -> Packet? {
+  @race.coded.held(screen).filter(clue => clue.label.has(tile)).min_by(clue => {
+    tiles = clue.tiles()
+    (tiles.count(other => @race.coded.shown(screen, other) is none), tiles.size)
+  })
+}
+
+// The beat in which the screen got its last tile, if it has.
+pub fn Show.filled_at(self, screen: SiteId) -> Int? {
+  var latest = 0
+  for tile in 0..race.tiles_per_screen(@plan) {
+    latest = max(latest, (try @reveals.get((screen, TileId(tile)))).beat)
+  }
+
+  latest
 }
 
 fn Show.status_now(self) -> Status {

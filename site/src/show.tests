@@ -25,6 +25,8 @@ test "a stuck show carries on once the missing link is drawn" {
   expect show.status == :sending
 
   // Azure's first tile left in beat 111, crossed 14 stretches, and undid Amber's as it landed.
-  expect show.reveals.get((3, 64)) == Reveal { beat: 125, was_undone: false }
-  expect show.reveals.get((3, 0)) == Reveal { beat: 125, was_undone: true }
+  (key, undone) = (show.reveals[(3, 64)], show.reveals[(3, 0)])
+  expect key.beat == 125 and key.clue.tiles() == [64]
+  expect undone.beat == 125 and undone.clue.tiles() == [0, 64]
+  expect show.filled_at(2) == 81 and show.filled_at(3) is none
 }

@@ -2,7 +2,7 @@
 import gpu
 import graphics { RenderPass }
 import math { tau }
-import shading { Quad, Rgba, Vec2, abs, exp, fract, gray, rgb, smoothstep, vec2 }
+import shading { Quad, Rgb, Rgba, Vec2, abs, exp, fract, gray, rgb, smoothstep, vec2 }
 import ../layout { Layout }
 import ../rules/plan { Role, Site }
 import ../show { Show }
@@ -61,8 +61,10 @@ pub fn draw(edit pass: RenderPass, hubs: gpu.Buffer<Hub>, look: Look) {
   )
 }
 
+fn Hub.light(self) -> Rgb { if @mix == 0 { silver } else { style.tint(@mix) } }
+
 fn Hub.socket_color(self, offset: Vec2, look: Look) -> Rgba {
-  (distance, color) = (offset.length(), if @mix == 0 { silver } else { style.tint(@mix) })
+  (distance, color) = (offset.length(), @light())
   body = over(glow(color * 0.25 * exp(-distance * 0.6)), face, look.cover(distance - socket_radius))
   over(body, color, look.cover(min(abs(distance - socket_radius + 0.25) - 0.25, distance - 0.9)))
 }
@@ -70,7 +72,7 @@ fn Hub.socket_color(self, offset: Vec2, look: Look) -> Rgba {
 fn Hub.relay_color(self, offset: Vec2, look: Look) -> Rgba {
   distance = offset.length()
   pulse = if @mix == 0 { 0 } else { exp(-fract(look.beats) * 3) }
-  halo = silver.mix(style.tint(@mix), 0.4)
+  halo = silver.mix(@light(), 0.4)
     * ((0.12 + 0.1 * pulse) * smoothstep(3 * relay_radius, 0, distance).powi(3))
   var color = over(glow(halo), face, look.cover(distance - relay_radius))
 

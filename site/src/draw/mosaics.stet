@@ -1,7 +1,7 @@
 // The pictures, as the sources have them and as the screens and their ghosts have solved them.
 import gpu
 import graphics { RenderPass }
-import shading { Quad, Rgb, Rgba, Vec2, black, exp, floor, fract, gray, rgb, saturate, vec2 }
+import shading { Quad, Rgb, Rgba, Vec2, black, fract, rgb, saturate, vec2 }
 import ../layout { Layout, Rect }
 import ../pictures/gallery { tiles_across }
 import ../pictures/paint { Ink }
@@ -22,13 +22,7 @@ fn ink_colors() -> [Rgb; 16] {
 
 // One tile's place in a mosaic. Until it's shown, it has only a `haze` of the colors that have been
 // revealed near it. If it's tied up in blends that can't be undone yet, `knot` has their pictures.
-data Cell {
-  tile: Bits = bits.zero,
-  is_shown: Bool = false,
-  shown_at: F32 = -100,
-  knot: Mix = 0,
-  haze: Rgb = black,
-}
+data Cell { tile: Bits = bits.zero, is_shown: Bool = false, knot: Mix = 0, haze: Rgb = black }
 
 // Its cells are in rows, starting at `first`.
 data Mosaic { rect: Rect, first: u32, is_ghost: Bool }
@@ -69,9 +63,6 @@ fn cells_of(show: Show, site: SiteId, picture: Int, is_ghost: Bool) -> List<Cell
     tile = packet.tile_id(picture, place)
     revealed = network.shown(site, tile) else continue
     cells[cell_index(tile)] = Cell { tile: revealed, is_shown: true }
-    if not is_ghost and show.reveals.get((site, tile)) is some(news) {
-      cells[cell_index(tile)].shown_at = F32(news.beat)
-    }
   }
 
   if not is_ghost and not cells.all(cell => cell.is_shown) {
@@ -136,8 +127,7 @@ fn Mosaic.color_at(self, at: Vec2, cells: [Cell], look: Look) -> Rgba {
   (within, pixel) = (at.map(fract), look.pixel * F32(tiles_across) / (2 * @rect.half.x))
   if cell.is_shown {
     color = tile_color(cell.tile, within, pixel)
-    if @is_ghost { return ghostly(color).opaque() }
-    return (color + gray(0.9) * exp((cell.shown_at - look.beats) * 2.5)).opaque()
+    return (if @is_ghost { ghostly(color) } else { color }).opaque()
   }
 
   // An empty cell is a dim pane, so that nobody takes it for a revealed tile.
@@ -179,5 +169,5 @@ fn ink_color(tile: Bits, at: Vec2) -> Rgb {
 
 fn ghostly(color: Rgb) -> Rgb {
   brightness = color.r * 0.25 + color.g * 0.65 + color.b * 0.1
-  rgb(0.04, 0.05, 0.08) + rgb(0.36, 0.44, 0.58) * brightness + color * 0.05
+  rgb(0.035, 0.045, 0.075) + rgb(0.4, 0.48, 0.62) * brightness.pow(1.4) + color * 0.08
 }

@@ -8,10 +8,12 @@ import ../show { Show }
 import ./beads { Bead }
 import ./cables { Cable }
 import ./city
+import ./fireworks { Spark }
 import ./hubs { Hub }
 import ./mosaics { Mosaics }
 import ./sketch { Mark }
 import ./style { Look }
+import ./threads { Thread }
 import ./venues { Venue }
 
 // What the GPU needs to draw one beat of a show. Only the time changes from frame to frame.
@@ -23,6 +25,8 @@ pub type Painter {
   cables: gpu.Buffer<Cable>,
   beads: gpu.Buffer<Bead>,
   hubs: gpu.Buffer<Hub>,
+  threads: gpu.Buffer<Thread>,
+  sparks: gpu.Buffer<Spark>,
 }
 
 pub fn Painter.new(show: Show, layout: Layout) -> Painter {
@@ -34,6 +38,8 @@ pub fn Painter.new(show: Show, layout: Layout) -> Painter {
     cables: gpu.Buffer.of(cables.cables_of(show, layout)),
     beads: gpu.Buffer.of(beads.beads_of(show, layout)),
     hubs: gpu.Buffer.of(hubs.hubs_of(show, layout)),
+    threads: gpu.Buffer.of(threads.threads_of(show, layout)),
+    sparks: gpu.Buffer.of(fireworks.sparks_of(show, layout)),
   }
 }
 
@@ -53,6 +59,8 @@ pub fn Painter.draw(self, canvas: HTMLCanvasElement, marks: [Mark], seconds: F32
     cables.draw(edit pass, @cables, look)
     beads.draw(edit pass, @beads, look)
     hubs.draw(edit pass, @hubs, look)
+    threads.draw(edit pass, @threads, look)
+    fireworks.draw(edit pass, @sparks, look)
     sketch.draw(edit pass, gpu.Buffer.of(marks), look)
   })
 }

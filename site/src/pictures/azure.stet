@@ -4,7 +4,7 @@ import ./paint { Ink, in_box, in_disc, in_oval, in_triangle, is_speck, is_stripe
 
 pub fn whale(p: Vec2) -> Ink {
   if in_disc(p, -0.46, 0.14, 0.045) { return :white }
-  if on_path(p, [vec2(-0.06, 0.36), vec2(0.14, 0.62)], 0.08) { return :night }
+  if on_path(p, [vec2(-0.06, 0.36), vec2(0.16, 0.64)], 0.09) { return :navy }
   if in_oval(p, -0.18, 0.2, 0.64, 0.38) {
     if p.y < 0.3 - p.x * 0.1 - 0.06 { return :navy }
     return if is_stripe(p.y * 10 + p.x) { :white } else { :aqua }
