@@ -11,6 +11,7 @@ import ./draw/painter { Painter }
 import ./draw/sketch { Mark }
 import ./hand
 import ./labels { Labels }
+import ./lens { Lens }
 import ./player
 import ./scenes { Scene }
 import ./score { Score, Verdict }
@@ -108,6 +109,7 @@ view Stage() {
   if @has_gpu == true {
     <Labels/>
     <Verdict/>
+    <Lens/>
   } else if @has_gpu == false {
     <p class="no-gpu">"This page needs a browser that has WebGPU."</p>
   }

@@ -79,6 +79,7 @@ view Help() {
       </li>
       <li><b>"Tap a link"</b> " to add a lane, up to three."</li>
       <li><b>"Swipe across a link"</b> " to cut it."</li>
+      <li><b>"Rest on a bead or a tile"</b> " to see its bits."</li>
     </ul>
     <shortcuts.Sheet commands={commands}/>
     <footer><button class="primary" on.click={@shows_help = false}>"Close"</button></footer>

@@ -3,12 +3,16 @@ import shading { Vec2, vec2 }
 import ./gestures { Drag, Target }
 import ./player
 
+// A finger can't hover, so a press that rests on a link for this long only opens the lens.
+const long_press_ms = 600.0
+
 // In the map's units. A finger is nowhere once it has been lifted.
 pub var position: Vec2? = none
 pub var drag: Drag? = none
 
 // Only the finger that began a drag can go on with it.
 var dragging_id = 0
+var pressed_at = 0.0
 
 pub live target: Target = if @position is some(point) {
   gestures.target_at(point, player.show.plan, player.layout)
@@ -26,6 +30,7 @@ pub fn press(event: PointerEvent) {
   @position = point
   @drag = Drag { from: point, to: point }
   @dragging_id = event.id
+  @pressed_at = event.time_stamp
 }
 
 pub fn move(event: PointerEvent) {
@@ -40,7 +45,9 @@ pub fn release(event: PointerEvent) {
   move(event)
   if event.touch { @position = none }
   finished = @drag.take() else return
-  if finished.meaning(player.show.plan, player.layout) is some(change) { player.apply(change) }
+  change = finished.meaning(player.show.plan, player.layout) else return
+  if change is :widen(_) and event.time_stamp - @pressed_at > long_press_ms { return }
+  player.apply(change)
 }
 
 pub fn leave() { @position = none }

@@ -14,7 +14,7 @@ pub table Scene | title: Str     | goal: Int? {
 }
 
 pub table story(scene: Scene) -> Str {
-  :butterfly    => "One narrow link serves two stadiums. Each undoes the striped beads with the picture that it already has. Tap the striped relay to see it jam."
+  :butterfly    => "One narrow link serves two stadiums. Each undoes the striped beads with the picture that it already has. Point at a bead to look inside, or tap the striped relay to cause a jam."
   :three_in_one => "Each stadium lacks a different picture, and all three queue for one bridge. Tap the relay that should blend."
   :missing_key  => "South holds a pile of blends and nothing to undo them with. Drag from a source to South, and watch its tiles come loose in pairs."
   :any_two      => "The middle relay has nothing to send. North needs Azure from it and South needs Amber. Feed it, and make one bead serve both."

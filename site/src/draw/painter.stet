@@ -58,9 +58,9 @@ pub fn Painter.draw(self, canvas: HTMLCanvasElement, marks: [Mark], seconds: F32
     @mosaics.draw(edit pass, look)
     cables.draw(edit pass, @cables, look)
     beads.draw(edit pass, @beads, look)
+    sketch.draw(edit pass, gpu.Buffer.of(marks), look)
     hubs.draw(edit pass, @hubs, look)
     threads.draw(edit pass, @threads, look)
     fireworks.draw(edit pass, @sparks, look)
-    sketch.draw(edit pass, gpu.Buffer.of(marks), look)
   })
 }

@@ -19,7 +19,7 @@ pub data Mark { route: Route, radius: F32, color: Rgb }
 pub fn hover_marks(target: Target, plan: Plan, layout: Layout) -> List<Mark> {
   match target {
     :site(id) => [ring(layout.place(plan.site(id).at), chalk)]
-    :wire(index) => [outline(Route.of(plan.wires[index], plan, layout), chalk * 0.35)]
+    :wire(index) => [outline(Route.of(plan.wires[index], plan, layout), chalk * 0.16)]
     :ground => []
   }
 }

@@ -1,0 +1,37 @@
+import test_tabs { css, wait }
+import ./visitor { arrive }
+
+with test_tabs
+
+test "pointing at a tile opens the lens, inside the window" {
+  set_time_limit(2m)
+  visitor = arrive()
+  tab = visitor.tab
+  tab.click("Pause")
+  wait(200ms)
+  visitor.point(152, 9)
+  expect tab.texts(css(".swatch small")) == ["blend", "Amber 1", "Azure 1"]
+  expect tab.attribute(css(".swatch:last-child rect:first-child"), "fill") == "rgb(69 176 247)"
+  box = tab.bounding_box(css(".lens"))
+  expect box.x + box.width <= 900 and box.y >= tab.bounding_box(css("canvas")).y
+
+  visitor.point(80, 32)
+  expect tab.count(css(".lens")) == 0
+}
+
+test "a long press looks at a link without widening it" {
+  set_time_limit(2m)
+  var visitor = arrive()
+  tab = visitor.tab
+  visitor.choose(:missing_key)
+  wait(200ms)
+  visitor.point(77, 42)
+  tab.pointer_down()
+  wait(1s)
+  expect tab.is_visible("2 tiles share a packet the size of one.")
+  tab.pointer_up()
+  expect tab.is_visible("16 km of cable left")
+
+  visitor.tap(77, 42)
+  expect tab.is_visible("9 km of cable left")
+}
