@@ -8,7 +8,7 @@ html, body { margin: 0; height: 100%; overflow: hidden; background: var(--ink); 
 .app { position: fixed; inset: 0; display: grid; grid-template: auto minmax(0, 1fr) 6.5rem / minmax(0, 1fr); color: #eef0ff; background: var(--ink); }
 .app > header { display: flex; align-items: center; gap: 0 2rem; min-height: 3rem; padding: 0 1.25rem; border-bottom: 1px solid var(--rule); }
 .app > header h1 { margin: 0; font-size: 1.1rem; white-space: nowrap; }
-.app > footer { display: grid; grid-template-columns: minmax(0, 1fr) 22rem auto; align-items: center; gap: 0.5rem 2rem; padding: 0 1.25rem; border-top: 1px solid var(--rule); }
+.app > footer { display: grid; grid-template: minmax(0, 1fr) / minmax(0, 1fr) 22rem auto; align-items: center; gap: 0.5rem 2rem; padding: 0 1.25rem; border-top: 1px solid var(--rule); }
 .story, .score p { margin: 0; }
 
 .stage { position: relative; overflow: hidden; margin: 0; padding: 0; }
@@ -55,7 +55,7 @@ canvas.pointing { cursor: pointer; }
 .app [role=tablist] { min-width: 0; overflow-x: auto; border: 0; box-shadow: none; scrollbar-width: none; }
 .app [role=tab] { white-space: nowrap; }
 .star { color: #ffcf5e; }
-.story { max-width: 44rem; font-size: 0.95rem; line-height: 1.4; }
+.story { max-width: 44rem; max-height: 100%; overflow-y: auto; font-size: 0.95rem; line-height: 1.4; }
 .controls { display: grid; gap: 0.35rem; }
 .controls > div { display: flex; gap: 0.35rem; }
 .controls > div > * { flex: 1; }
@@ -70,7 +70,7 @@ canvas.pointing { cursor: pointer; }
 }
 
 /* On a narrow screen, the story has a row of its own. */
-@media (max-width: 44rem) {
+@media (max-width: 44rem) and (orientation: portrait) {
   .app { grid-template-rows: auto minmax(0, 1fr) 9rem; }
   .app > header { display: block; padding: 0.4rem 0.75rem 0; }
   .app > header h1 { font-size: 0.95rem; }
@@ -80,7 +80,7 @@ canvas.pointing { cursor: pointer; }
   .facts { flex-wrap: wrap; gap: 0 0.6rem; }
 }
 
-@media (max-height: 30rem) {
+@media (max-height: 30rem) and (orientation: landscape) {
   .app { grid-template-rows: auto minmax(0, 1fr) 4.8rem; }
   .app > header { min-height: 0; }
 }
