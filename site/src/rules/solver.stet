@@ -78,8 +78,7 @@ pub fn Solver.learn(edit self, clue: Packet) -> Bool {
   @held.push(clue)
   pivot = rest.label.first() else return false
   spec (known_before, awaited_before) = (@known, @awaited)
-  @known = add_where(@known, @awaited, pivot, rest.body)
-  @awaited = add_where(@awaited, @awaited, pivot, rest.label)
+  eliminate(edit @known, edit @awaited, pivot, rest)
 
   proof algebra.stay_spent(old @held, clue, awaited_before, @awaited, pivot)
   prove every tiles: Tiles {
@@ -106,13 +105,15 @@ fn combine(label: Bits, blocks: Tiles) -> Bits {
   sum
 }
 
-// Adds `change` to the block of each tile that awaits the pivot.
-fn add_where(blocks: Tiles, awaited: Tiles, pivot: BitIndex, change: Bits) -> Tiles {
-  claim is_update(blocks, result, awaited, pivot, change)
+// Adds the packet to each equation that awaits the pivot, which then no longer does.
+fn eliminate(edit known: Tiles, edit awaited: Tiles, pivot: BitIndex, rest: Packet) {
+  claim is_update(old known, known, old awaited, pivot, rest.body)
+  claim is_update(old awaited, awaited, old awaited, pivot, rest.label)
 
-  List.filled_by(tile_count, tile => if awaited[tile].has(pivot) {
-    blocks[tile].xor(change)
-  } else {
-    blocks[tile]
-  })
+  for tile in 0..tile_count {
+    if awaited[tile].has(pivot) {
+      known[tile] = known[tile].xor(rest.body)
+      awaited[tile] = awaited[tile].xor(rest.label)
+    }
+  }
 }
