@@ -61,7 +61,9 @@ pub fn draw(edit pass: RenderPass, hubs: gpu.Buffer<Hub>, look: Look) {
   )
 }
 
-fn Hub.light(self) -> Rgb { if @mix == 0 { silver } else { style.tint(@mix) } }
+fn Hub.light(self) -> Rgb {
+  if @mix == 0 { silver } else { style.tint(@mix) }
+}
 
 fn Hub.socket_color(self, offset: Vec2, look: Look) -> Rgba {
   (distance, color) = (offset.length(), @light())

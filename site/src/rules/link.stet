@@ -28,6 +28,12 @@ pub spec fn Link.fits(self, tiles: Tiles) -> Bool {
   all_fit(@waiting, tiles) and every stretch in @stretches { all_fit(stretch, tiles) }
 }
 
+// It's the same link a beat later.
+pub spec fn Link.follows(self, earlier: Link) -> Bool {
+  @wire == earlier.wire
+    and every at in 1..@stretches.size { @stretches[at] == earlier.stretches[at - 1] }
+}
+
 pub fn Link.new(wire: Wire) -> Link {
   claim result.wire == wire
   claim every tiles: Tiles { result.fits(tiles) }
@@ -51,8 +57,7 @@ pub fn Link.is_idle(self, offered: Size) -> Bool {
 // has to pass on, oldest first. `tiles` is only for the claims.
 pub fn Link.advance(edit self, news: [Packet], mode: Mode, tiles: ProofOnly<Tiles>) {
   proved require @fits(tiles) and all_fit(news, tiles)
-  claim @fits(tiles) and @wire == old @wire
-  claim every at in 1..@stretches.size { @stretches[at] == (old @stretches)[at - 1] }
+  claim @fits(tiles) and @follows(old self)
 
   if @taken < news.size { @waiting.extend(news[@taken..]) }
   @taken = news.size

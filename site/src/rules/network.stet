@@ -52,6 +52,10 @@ fn held_at(stations: Map<SiteId, Station>, site: SiteId) -> List<Packet> {
   if stations.get(site) is some(station) { station.solver.held } else { [] }
 }
 
+fn news_at(stations: Map<SiteId, Station>, site: SiteId) -> [Packet] {
+  if stations.get(site) is some(station) { station.news } else { [] }
+}
+
 // What the site shows for this tile.
 pub fn Network.shown(self, site: SiteId, tile: TileId) -> Bits? {
   // A revealed tile matches its source bit for bit.
@@ -77,7 +81,7 @@ pub fn Network.longest_queue(self, site: SiteId) -> List<Packet> {
 
 // Whether nothing will move again unless the wiring changes.
 pub fn Network.is_idle(self) -> Bool {
-  @links.all(link => link.is_idle(@stations.get(link.wire.from)?.news.size else 0))
+  @links.all(link => link.is_idle(news_at(@stations, link.wire.from).size))
 }
 
 // ## Changing it
@@ -91,12 +95,35 @@ pub spec fn arrivals(links: [Link], site: SiteId) -> [Packet] {
   })
 }
 
+pub spec fn allowance_into(links: [Link], site: SiteId) -> Int {
+  links.sum(link => if link.wire.to == site { Int(link.wire.allowance) } else { 0 })
+}
+
+proof fn arrivals_are_allowed(links: [Link], site: SiteId) {
+  claim arrivals(links, site).size <= allowance_into(links, site)
+
+  if links.size > 0 { arrivals_are_allowed(links[..links.size - 1], site) }
+}
+
 // Delivers the packets at the end of each link, and then moves the rest on.
 pub fn Network.beat(edit self, blenders: [SiteId]) {
   claim @tiles == old @tiles
 
   // A site keeps all that it had, and gains just what its links bring.
   claim every site: SiteId { @held(site) == old @held(site) + arrivals(old @links, site) }
+
+  // So it can't gain more than those links allow.
+  claim every site: SiteId {
+    @held(site).size <= old @held(site).size + allowance_into(old @links, site)
+  }
+
+  // No packet skips a stretch, or lingers in one.
+  claim @links.size == old @links.size
+    and every at, link in @links { link.follows((old @links)[at]) }
+
+  prove every site: SiteId { arrivals(@links, site).size <= allowance_into(@links, site) } by {
+    arrivals_are_allowed(@links, site)
+  }
 
   for at, link in @links {
     invariant every site: SiteId {
@@ -108,9 +135,7 @@ pub fn Network.beat(edit self, blenders: [SiteId]) {
 
   for edit link in @links {
     mode: Mode = if blenders.has(link.wire.from) { :blend } else { :forward }
-    if @stations.get(link.wire.from) is some(sender) {
-      link.advance(sender.news, mode, proof_only(@tiles))
-    }
+    link.advance(news_at(@stations, link.wire.from), mode, proof_only(@tiles))
   }
 }
 
