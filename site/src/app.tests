@@ -1,4 +1,4 @@
-import test_tabs { wait }
+import test_tabs { css, open_tab, wait }
 import ./visitor { arrive, brightness, is_amber, is_azure, is_near }
 
 with test_tabs
@@ -130,4 +130,36 @@ test "full screens let off fireworks" {
   wait(4s)
   visitor.look()
   expect visitor.scan(70, 14, 45).count(color => brightness(color) > 90) >= 3
+}
+
+test "a blend of three pictures has three colors" {
+  set_time_limit(2m)
+  var visitor = arrive(width: 1200, height: 760)
+  visitor.choose(:three_in_one)
+  visitor.tab.click("Show me")
+  wait(6s)
+  visitor.look()
+  trunk = visitor.scan(80, 62.6, 16)
+  expect trunk.any(is_amber) and trunk.any(is_azure)
+  expect trunk.any(color => color.r > 190 and color.g < 110 and color.b > 120)
+}
+
+test "the show carries on after the GPU is lost" {
+  set_time_limit(2m)
+  visitor = arrive()
+  visitor.tap(52, 42)
+  visitor.tab.lose_gpu(missing_for: 1s)
+  wait(6s)
+  visitor.look()
+  expect is_near(visitor.color(135.3, 9.5), gold)
+  expect visitor.tab.texts(css(".runner b")) == ["145 beats", "145 beats"]
+}
+
+test "a browser with no GPU is told so" {
+  expect open_tab("/").is_visible("This page needs a browser that has WebGPU.")
+}
+
+test "random clicks and keys break nothing" {
+  set_time_limit(2m)
+  arrive().tab.run_random_steps(30)
 }

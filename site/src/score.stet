@@ -28,7 +28,7 @@ view Runner(name: Str, network: Network, beats: Int?) {
   <p class="runner">
     <span>{name}</span>
     <progress aria-label={name} value={@shown} max={@total}></progress>
-    <b>
+    <b data-tip="How long a whole show takes on this map">
       if beats is some(count) { "{count} beats" } else { "never fills" }
     </b>
   </p>

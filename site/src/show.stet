@@ -41,7 +41,7 @@ pub fn Show.rewire(edit self, plan: Plan) {
   @plan = plan
   @race.rewire(plan)
   @revision += 1
-  if @status == :stuck { @beats_since_end = 0 }
+  if @status == :stuck { (@status, @beats_since_end) = (@status_now(), 0) }
 }
 
 pub fn Show.beat(edit self) {

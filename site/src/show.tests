@@ -21,8 +21,8 @@ test "a stuck show carries on once the missing link is drawn" {
   expect show.status == :stuck
 
   show.rewire(Scene.missing_key.solved_plan())
-  show.skip(16)
   expect show.status == :sending
+  show.skip(16)
 
   // Azure's first tile left in beat 111, crossed 14 stretches, and undid Amber's as it landed.
   (key, undone) = (show.reveals[(3, 64)], show.reveals[(3, 0)])

@@ -7,9 +7,10 @@ import ./scenes { Scene }
 pub data Visitor { tab: BrowserTab, scene: Scene = :butterfly }
 
 // Drawing is slow in a test, so it's off except while the visitor looks.
-pub fn arrive(width: Int = 900, height: Int = 600) -> Visitor {
+pub fn arrive(width: Int = 900, height: Int = 600, has_touch: Bool = false) -> Visitor {
   tab = open_blank_tab()
   tab.add_gpu()
+  if has_touch { tab.add_touch_screen() }
   tab.resize(width, height)
   tab.set_frame_rate(10)
   tab.set_gpu_drawing(false)
@@ -51,6 +52,11 @@ pub fn Visitor.drag(self, x: F32, y: F32, to_x: F32, to_y: F32) {
   @tab.pointer_down()
   @point(to_x, to_y)
   @tab.pointer_up()
+}
+
+pub fn Visitor.finger_down(self, finger: Int, x: F32, y: F32) {
+  pixel = @pixel_of(x, y)
+  @tab.finger_down(css("canvas"), F64(pixel.x), F64(pixel.y), finger: finger)
 }
 
 fn Visitor.pixel_of(self, x: F32, y: F32) -> Vec2 {
