@@ -147,7 +147,6 @@ pub proof fn has_rival(held: [Packet], awaited: Tiles, tiles: Tiles, tile: TileI
   flip = Bits { words: [1; 8] }
   rival: Tiles = range_list(0, tile_count)
     .map(at => if awaited[at].has(free) { tiles[at].xor(flip) } else { tiles[at] })
-  prove is_update(tiles, rival, awaited, free, flip)
   prove not zero.has(free)
   prove every clue in held { clue.fits(rival) } by {
     update_spreads(clue.label, tiles, rival, awaited, free, flip, tile_count)

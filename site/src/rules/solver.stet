@@ -58,9 +58,7 @@ pub fn Solver.tile(self, tile: TileId) -> Bits? {
     return none
   }
 
-  prove every tiles: Tiles { xor_of(zero, tiles, tile_count) == zero } by {
-    packet.xor_of_none(tiles, tile_count)
-  }
+  prove every tiles: Tiles { xor_of(zero, tiles, tile_count) == zero }
 
   @known[tile]
 }
@@ -84,7 +82,6 @@ pub fn Solver.learn(edit self, clue: Packet) -> Bool {
   prove every tiles: Tiles {
     if all_fit(@held, tiles) { equations_hold(@known, @awaited, tiles) }
   } by {
-    prove all_fit(old @held, tiles) and clue.fits(tiles)
     algebra.rest_fits(clue, known_before, awaited_before, tiles)
     algebra.still_hold(known_before, awaited_before, @known, @awaited, pivot, rest, tiles)
   }
@@ -97,8 +94,6 @@ fn combine(label: Bits, blocks: Tiles) -> Bits {
 
   var sum = zero
   for tile in 0..tile_count {
-    invariant sum == xor_of(label, blocks, tile)
-
     if label.has(tile) { sum = sum.xor(blocks[tile]) }
   }
 
