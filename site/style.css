@@ -32,9 +32,8 @@ canvas.pointing { cursor: pointer; }
 .verdict p { margin: 0; padding: 0.3rem 1rem; border: 1px solid #9d86f5; border-radius: 1rem; font-size: 0.9rem; text-align: center; background: #0b0c1ae8; }
 .verdict p.stuck { border-color: #ff9d8a; }
 
-.lens { position: absolute; margin: 0; padding: 0.6rem 0.8rem; width: max-content; translate: 0 calc(-100% - 1.8rem); border: 1px solid #4b527d; border-radius: 0.7rem; background: #0b0c1af2; pointer-events: none; }
-.lens.below { translate: 0 1.8rem; }
-.lens figcaption { margin: 0.2rem 0 0; font-size: 0.8rem; text-align: center; color: inherit; }
+.lens { width: max-content; max-width: none; padding: 0.6rem 0.8rem; border: 1px solid #4b527d; border-radius: 0.7rem; background: #0b0c1af2; pointer-events: none; }
+.lens p { margin: 0.2rem 0 0; font-size: 0.8rem; text-align: center; color: inherit; }
 .equation { --side: min(4rem, 14vw); display: flex; justify-content: center; gap: 0.45rem; }
 .equation .sign { font-size: 1.2rem; line-height: var(--side); }
 .swatch { display: grid; justify-items: center; color: var(--soft); }

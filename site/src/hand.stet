@@ -10,6 +10,9 @@ const long_press_ms = 600.0
 pub var position: Vec2? = none
 pub var drag: Drag? = none
 
+// The same position, in pixels from the window's corner.
+pub var in_window = (0.0, 0.0)
+
 // Only the finger that began a drag can go on with it.
 var dragging_id = 0
 var pressed_at = 0.0
@@ -20,14 +23,17 @@ pub live target: Target = if @position is some(point) {
   :ground
 }
 
-fn point_of(event: PointerEvent) -> Vec2 {
-  player.layout.from_window(vec2(F32(event.x), F32(event.y)))
+// Notes where the pointer is, and returns that point of the map.
+fn follow(event: PointerEvent) -> Vec2 {
+  point = player.layout.from_window(vec2(F32(event.x), F32(event.y)))
+  @position = point
+  @in_window = (event.client_x, event.client_y)
+  point
 }
 
 pub fn press(event: PointerEvent) {
   if event.button != 0 or (@drag is not none and event.id != @dragging_id) { return }
-  point = point_of(event)
-  @position = point
+  point = follow(event)
   @drag = Drag { from: point, to: point }
   @dragging_id = event.id
   @pressed_at = event.time_stamp
@@ -35,8 +41,7 @@ pub fn press(event: PointerEvent) {
 
 pub fn move(event: PointerEvent) {
   if @drag is not none and event.id != @dragging_id { return }
-  point = point_of(event)
-  @position = point
+  point = follow(event)
   if edit @drag is some(held) { held.move_to(point, player.layout) }
 }
 

@@ -1,10 +1,13 @@
 // A card beside the pointer, which shows the very bits of the packet or the tile that it's over.
+import widgets/floating
 import ./hand
 import ./inspect { Term }
 import ./pictures/gallery { tile_pixels }
 import ./pictures/paint { Ink }
 import ./player
 import ./rules/bits { Bits }
+
+const above = floating.Placement { side: :top, align: :center, gap: 28 }
 
 pub view Lens() {
   point = hand.position else return
@@ -13,17 +16,11 @@ pub view Lens() {
 
   equation = inspect.equation_at(point, player.show, player.layout) else return
 
-  // It opens away from the nearest edges, so that it stays inside the window.
-  pixel = player.layout.to_window(point)
-  share = pixel / player.layout.window
-
-  <figure
-    class="lens"
-    class.below={share.y < 0.35}
-    style.left="{pixel.x}px"
-    style.top="{pixel.y}px"
-    style.margin-left="{(0.5 - share.x) * 24}px"
-    style.transform="translateX({-100 * share.x}%)"
+  <floating.Panel
+    id="lens"
+    popup_class="lens"
+    anchor={:point(hand.in_window.0, hand.in_window.1)}
+    placement={above}
   >
     <div class="equation">
       for k, term in equation.terms key k {
@@ -34,8 +31,8 @@ pub view Lens() {
       }
       <Swatch term={equation.total}/>
     </div>
-    <figcaption>{equation.caption}</figcaption>
-  </figure>
+    <p>{equation.caption}</p>
+  </floating.Panel>
 }
 
 view Swatch(term: Term) {

@@ -13,7 +13,7 @@ test "pointing at a tile opens the lens, inside the window" {
   expect tab.texts(css(".swatch small")) == ["blend", "Amber 1", "Azure 1"]
   expect tab.attribute(css(".swatch:last-child rect:first-child"), "fill") == "rgb(69 176 247)"
   box = tab.bounding_box(css(".lens"))
-  expect box.x + box.width <= 900 and box.y >= tab.bounding_box(css("canvas")).y
+  expect box.x + box.width <= 900 and box.y >= 0
 
   visitor.point(80, 32)
   expect tab.count(css(".lens")) == 0
