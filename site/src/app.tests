@@ -163,3 +163,24 @@ test "random clicks and keys break nothing" {
   set_time_limit(2m)
   arrive().tab.run_random_steps(30)
 }
+
+// These are the fox's right eye and the fur beside it, which would swap if x and y were mixed up.
+test "a tile's pixels are the right way round, and a missing tile has only a haze" {
+  set_time_limit(2m)
+  visitor = arrive(width: 1300, height: 800)
+  wait(8s)
+  visitor.look()
+  expect is_near(visitor.color(144.68, 17.6), 0x17142e)
+  expect is_near(visitor.color(145.4, 16.8), 0xf47a3c)
+  haze = visitor.color(135.3, 11.5)
+  expect haze.r > haze.b + 20 and brightness(haze) < 110
+}
+
+// The top link has 14 stretches of 7.2 units, and a step pauses halfway through a beat.
+test "a bead is halfway along its stretch halfway through a beat" {
+  set_time_limit(2m)
+  visitor = arrive()
+  visitor.tab.click("One beat")
+  visitor.look()
+  expect is_amber(visitor.color(73.9, 22.6)) and not is_amber(visitor.color(70.3, 22.6))
+}
