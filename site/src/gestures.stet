@@ -1,5 +1,5 @@
 // What a tap or a drag on the map means.
-import shading { Vec2, saturate, vec2 }
+import shading { Vec2, saturate }
 import ./layout { Layout }
 import ./route { Route, lane_width }
 import ./rules/link { SiteId }

@@ -1,3 +1,4 @@
+import shading { vec2 }
 import ./scenes { Scene }
 
 // In the butterfly, the sources are 0 and 1, the stadiums are 2 and 3, and the relays are 4 and 5.

@@ -1,4 +1,6 @@
 // The maps that the learner can choose from. Pictures flow from left to right in all of them.
+// A wire is written as a pair of site numbers, which count through the sources, then the stadiums,
+// and then the relays.
 import ./rules/link { SiteId }
 import ./rules/plan { Plan, Role, Site, Spot }
 
@@ -9,17 +11,17 @@ pub table Scene | title: Str     | goal: Int? {
   missing_key   | "Missing key"  | 100
   any_two       | "Any two"      | 100
   no_news       | "No news"      | 100
-  two_bridges   | "Two bridges"  | 100
+  two_rides     | "Two rides"    | 100
   open_city     | "Open city"    | none
 }
 
 pub table story(scene: Scene) -> Str {
   :butterfly    => "One narrow link serves two stadiums. Each undoes the striped beads with the picture that it already has. Point at a bead to look inside, or tap the striped relay to cause a jam."
-  :three_in_one => "Each stadium lacks a different picture, and all three queue for one bridge. Tap the relay that should blend."
+  :three_in_one => "Each stadium lacks a different picture, and all three queue for one narrow link. Tap the relay that should blend."
   :missing_key  => "South holds a pile of blends and nothing to undo them with. Drag from a source to South, and watch its tiles come loose in pairs."
   :any_two      => "The middle relay has nothing to send. North needs Azure from it and South needs Amber. Feed it, and make one bead serve both."
   :no_news      => "Three different blends, and not one tile: the third is just the other two blended. Change what one relay is fed."
-  :two_bridges  => "Each stadium has one picture and lacks two, and there are only two bridges. Which blends would suit everyone?"
+  :two_rides    => "Each stadium has one picture and lacks two, and only two links are free to carry them. Which blends would suit everyone?"
   :open_city    => "The city is yours, with all the cable that you like. Drag to open ground to plant a relay. Can you build a map where blending beats the ghost?"
 }
 
@@ -33,7 +35,7 @@ pub fn Scene.plan(self) -> Plan {
     :three_in_one => three_in_one()
     :any_two => any_two()
     :no_news => no_news()
-    :two_bridges => two_bridges()
+    :two_rides => two_rides()
     :open_city => open_city()
   }
 }
@@ -45,7 +47,7 @@ pub fn Scene.answer(self) -> Answer {
     :missing_key => Answer { links: [(1, 3)] }
     :any_two => Answer { links: [(0, 6), (1, 6)], blenders: [6] }
     :no_news => Answer { links: [(1, 7)] }
-    :two_bridges => Answer { links: [(0, 6), (1, 6), (1, 7), (2, 7)], blenders: [6, 7] }
+    :two_rides => Answer { links: [(0, 6), (1, 6), (1, 7), (2, 7)], blenders: [6, 7] }
   }
 }
 
@@ -86,7 +88,7 @@ fn no_news() -> Plan {
   Plan(sites, feeds + [(5, 3), (6, 3), (7, 3), (5, 4), (6, 4), (7, 4)], 14)
 }
 
-fn two_bridges() -> Plan {
+fn two_rides() -> Plan {
   relays = [forwarder(66, 42), forwarder(66, 82), forwarder(132, 42), forwarder(132, 82)]
   fans: List<(SiteId, SiteId)> = [(8, 3), (8, 4), (8, 5), (9, 3), (9, 4), (9, 5)]
   Plan(number(three_by_three() + relays), fans + [(0, 3), (1, 4), (2, 5), (6, 8), (7, 9)], 30)

@@ -6,8 +6,6 @@ import shading {
   Quad, Rgb, Rgba, Vec2, direction, exp, gray, random, saturate, sin, smoothstep, vec2,
 }
 import ../layout { Layout }
-import ../rules/plan { Site }
-import ../rules/race
 import ../show { Show }
 import ./style { Look, glow }
 

@@ -1,7 +1,7 @@
 // Marks that show what the pointer is over, and what letting go would do.
 import gpu
 import graphics { RenderPass }
-import shading { Quad, Rgb, Rgba, Vec2, abs, exp, fract, rgb, saturate, smoothstep }
+import shading { Quad, Rgb, Rgba, Vec2, abs, fract, rgb, smoothstep }
 import ../gestures { Drag, Edit, Target }
 import ../layout { Layout }
 import ../route { Route, lane_width }

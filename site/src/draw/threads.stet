@@ -2,10 +2,10 @@
 // blend, a thread runs to it from each of the tiles that it shared the ride with.
 import gpu
 import graphics { RenderPass }
-import shading { Quad, Rgb, Rgba, Vec2, abs, exp, gray, saturate, smoothstep, vec2 }
+import shading { Quad, Rgb, Rgba, Vec2, abs, exp, gray, saturate, smoothstep }
 import ../layout { Layout, Rect }
 import ../show { Show }
-import ./style { Look, glow, round_box }
+import ./style { Look, round_box }
 import ../rules/packet
 
 const lifetime_beats: F32 = 2

@@ -1,9 +1,7 @@
 // What surrounds the pictures: a lit frame for each source, and a stadium for each screen.
 import gpu
 import graphics { RenderPass }
-import shading {
-  Quad, Rgb, Rgba, Vec2, abs, black, exp, floor, rgb, sin, smoothstep, step, transparent, vec2,
-}
+import shading { Quad, Rgb, Rgba, Vec2, abs, exp, floor, rgb, sin, smoothstep, step }
 import ../layout { Layout, Rect, stands_width }
 import ../rules/race
 import ../show { Show }

@@ -3,7 +3,7 @@
 import ./algebra { is_in_doubt }
 import ./bits { Bits }
 import ./link { Link, Mode, SiteId, Wire }
-import ./packet { Packet, PictureId, TileId, Tiles, all_fit, tiles_per_picture }
+import ./packet { Packet, TileId, Tiles, all_fit, tiles_per_picture }
 import ./solver { Solver }
 
 // Passing on only news keeps packets from going round a loop of links for ever.
