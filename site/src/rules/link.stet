@@ -28,6 +28,14 @@ pub spec fn Link.fits(self, tiles: Tiles) -> Bool {
   all_fit(@waiting, tiles) and every stretch in @stretches { all_fit(stretch, tiles) }
 }
 
+// The link's packets say nothing that these don't. Whatever pictures these could have come from,
+// the link's could have too, which is so only if each of them is one of these or a blend of some.
+pub spec fn Link.is_made_from(self, held: [Packet]) -> Bool {
+  every tiles: Tiles {
+    if all_fit(held, tiles) { @fits(tiles) }
+  }
+}
+
 // It's the same link a beat later.
 pub spec fn Link.follows(self, earlier: Link) -> Bool {
   @wire == earlier.wire
@@ -54,17 +62,21 @@ pub fn Link.is_idle(self, offered: Size) -> Bool {
 }
 
 // Moves every packet on, and fills the first stretch from the queue. `news` is all that the sender
-// has to pass on, oldest first. `tiles` is only for the claims.
-pub fn Link.advance(edit self, news: [Packet], mode: Mode, tiles: ProofOnly<Tiles>) {
-  proved require @fits(tiles) and all_fit(news, tiles)
-  claim @fits(tiles) and @follows(old self)
+// has to pass on, oldest first.
+pub fn Link.advance(edit self, news: [Packet], mode: Mode) {
+  claim @follows(old self)
+
+  // It makes nothing up.
+  claim every tiles: Tiles {
+    if (old self).fits(tiles) and all_fit(news, tiles) { @fits(tiles) }
+  }
 
   if @taken < news.size { @waiting.extend(news[@taken..]) }
   @taken = news.size
 
   var leaving = List<Packet>()
   while leaving.size < @wire.allowance and not @waiting.is_empty() {
-    leaving.push(take_next(edit @waiting, mode, tiles))
+    leaving.push(take_next(edit @waiting, mode))
   }
 
   _ = @stretches.pop()
@@ -72,16 +84,28 @@ pub fn Link.advance(edit self, news: [Packet], mode: Mode, tiles: ProofOnly<Tile
 }
 
 // Takes the oldest packet. To blend, it adds the oldest one of each picture that it still lacks.
-fn take_next(edit waiting: List<Packet>, mode: Mode, tiles: ProofOnly<Tiles>) -> Packet {
-  proved require not waiting.is_empty() and all_fit(waiting, tiles)
-  claim result.fits(tiles) and all_fit(waiting, tiles)
+fn take_next(edit waiting: List<Packet>, mode: Mode) -> Packet {
+  proved require not waiting.is_empty()
+  claim every tiles: Tiles {
+    if all_fit(old waiting, tiles) { result.fits(tiles) and all_fit(waiting, tiles) }
+  }
+
   claim if mode == :forward { result == (old waiting)[0] and waiting == (old waiting)[1..] }
 
   var ride = waiting.remove(0)
   if mode == :forward { return ride }
   while waiting.find_where(other => not other.shares_picture(ride)) is some(at) {
+    invariant every tiles: Tiles {
+      if all_fit(old waiting, tiles) { ride.fits(tiles) and all_fit(waiting, tiles) }
+    }
+
     passenger = waiting.remove(at)
-    proof packet.blend_fits(ride, passenger, tiles)
+    prove every tiles: Tiles {
+      if ride.fits(tiles) and passenger.fits(tiles) { ride.blend(passenger).fits(tiles) }
+    } by {
+      packet.blend_fits(ride, passenger, tiles)
+    }
+
     ride = ride.blend(passenger)
   }
 
@@ -89,9 +113,11 @@ fn take_next(edit waiting: List<Packet>, mode: Mode, tiles: ProofOnly<Tiles>) ->
 }
 
 // Changes the allowance. Packets that no longer fit go back to the head of the queue.
-pub fn Link.resize(edit self, allowance: Allowance, tiles: ProofOnly<Tiles>) {
-  proved require @fits(tiles)
-  claim @fits(tiles) and @wire == Wire { ..old @wire, allowance }
+pub fn Link.resize(edit self, allowance: Allowance) {
+  claim @wire == Wire { ..old @wire, allowance }
+  claim every tiles: Tiles {
+    if (old self).fits(tiles) { @fits(tiles) }
+  }
 
   for edit stretch in @stretches {
     while stretch.size > allowance { @waiting.insert(0, stretch.remove(stretch.size - 1)) }

@@ -8,12 +8,21 @@ import ./solver { Solver }
 
 // Passing on only news keeps packets from going round a loop of links for ever.
 type Station { solver: Solver, news: List<Packet> }
+  claim every clue in @news { @solver.held.has(clue) }
 
-spec fn Station.fits(self, tiles: Tiles) -> Bool {
-  all_fit(@solver.held, tiles) and all_fit(@news, tiles)
-}
+spec fn Station.fits(self, tiles: Tiles) -> Bool { all_fit(@solver.held, tiles) }
 
 fn Station.new() -> Station { Station { solver: Solver(), news: [] } }
+
+fn Station.receive(edit self, packets: [Packet]) {
+  claim @solver.held == old @solver.held + packets
+
+  for at, clue in packets {
+    invariant @solver.held == old @solver.held + packets[..at]
+
+    if @solver.learn(clue) { @news.push(clue) }
+  }
+}
 
 // `tiles` are the sources' pictures. A site has no station until a packet reaches it.
 pub type Network {
@@ -24,12 +33,20 @@ pub type Network {
   // Every packet is what its label says, wherever it is.
   claim every _, station in @stations { station.fits(@tiles) }
   claim every link in @links { link.fits(@tiles) }
+  // A relay can't send what it never received.
+  claim every link in @links { link.is_made_from(held_at(@stations, link.wire.from)) }
 
 // The first few sites are sources, and each has the picture with its own number.
 pub fn Network.new(tiles: Tiles, source_count: Size) -> Network {
-  claim result.tiles == tiles
+  claim result.tiles == tiles and result.links.is_empty()
+
+  // A source starts with its own picture and no other, and every other site starts with nothing.
   claim every site: SiteId {
-    if site >= source_count { result.held(site).is_empty() }
+    if 0 <= site < source_count {
+      is_picture(result.held(site), site)
+    } else {
+      result.held(site).is_empty()
+    }
   }
 
   var stations = Map<SiteId, Station>()
@@ -42,6 +59,12 @@ pub fn Network.new(tiles: Tiles, source_count: Size) -> Network {
   }
 
   Network { tiles, links: [], stations }
+}
+
+// The packets are the picture's tiles, one in each.
+pub spec fn is_picture(packets: [Packet], picture: Int) -> Bool {
+  packets.size == tiles_per_picture
+    and every place, own in packets { own.is_plain_tile(picture * tiles_per_picture + place) }
 }
 
 // ## What a site has
@@ -135,7 +158,7 @@ pub fn Network.beat(edit self, blenders: [SiteId]) {
 
   for edit link in @links {
     mode: Mode = if blenders.has(link.wire.from) { :blend } else { :forward }
-    link.advance(news_at(@stations, link.wire.from), mode, proof_only(@tiles))
+    link.advance(news_at(@stations, link.wire.from), mode)
   }
 }
 
@@ -153,10 +176,7 @@ fn receive(
   }
 
   if not stations.has(site) { stations[site] = Station() }
-  edit station = stations[site]
-  for clue in packets {
-    if station.solver.learn(clue) { station.news.push(clue) }
-  }
+  stations[site].receive(packets)
 }
 
 // Makes the links match the wires. A link that stays keeps its packets, and one that goes loses
@@ -169,7 +189,7 @@ pub fn Network.rewire(edit self, wires: [Wire]) {
   for wire in wires {
     var link = @links.first_where(kept => Wire { ..kept.wire, allowance: wire.allowance } == wire)
       else Link(wire)
-    link.resize(wire.allowance, proof_only(@tiles))
+    link.resize(wire.allowance)
     links.push(link)
   }
 

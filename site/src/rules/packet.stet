@@ -21,7 +21,7 @@ pub fn tile_id(picture: PictureId, place: Int) -> TileId { picture * tiles_per_p
 pub fn picture_of(tile: TileId) -> PictureId { tile / tiles_per_picture }
 
 pub fn Packet.plain(tile: TileId, tiles: Tiles) -> Packet {
-  claim result.fits(tiles)
+  claim result.fits(tiles) and result.is_plain_tile(tile)
 
   proof xor_of_one(tile, tiles, tile_count)
   Packet { label: bits.only(tile), body: tiles[tile] }
@@ -56,6 +56,11 @@ pub fn Packet.shares_picture(self, other: Packet) -> Bool {
 
 // Whether the packet could have been made from these tiles.
 pub spec fn Packet.fits(self, tiles: Tiles) -> Bool { @body == xor_of(@label, tiles, tile_count) }
+
+// The packet has this tile and no other.
+pub spec fn Packet.is_plain_tile(self, tile: Int) -> Bool {
+  0 <= tile < tile_count and @label == bits.only(tile)
+}
 
 pub spec fn all_fit(packets: [Packet], tiles: Tiles) -> Bool {
   every packet in packets { packet.fits(tiles) }
