@@ -13,6 +13,11 @@ pub type Mode = forward | blend
 // `length` is the number of beats that a packet takes from one end to the other.
 pub data Wire { from: SiteId, to: SiteId, length: Length, allowance: Allowance = 1 }
 
+// They differ in their lanes, if at all.
+pub spec fn Wire.is_same_cable(self, other: Wire) -> Bool {
+  @from == other.from and @to == other.to and @length == other.length
+}
+
 // `taken` counts the sender's packets that have joined the queue so far.
 pub type Link {
   pub readonly wire: Wire,
@@ -42,8 +47,39 @@ pub spec fn Link.follows(self, earlier: Link) -> Bool {
     and every at in 1..@stretches.size { @stretches[at] == earlier.stretches[at - 1] }
 }
 
+// It's the same link with another allowance. No packet has moved on, been lost or been copied.
+pub spec fn Link.is_resized_from(self, earlier: Link) -> Bool {
+  @wire.is_same_cable(earlier.wire)
+    and @taken == earlier.taken
+    and @waiting == crowded_out(earlier.stretches, @wire.allowance) + earlier.waiting
+    and every at, stretch in earlier.stretches {
+      @stretches[at] == stretch[..min(stretch.size, @wire.allowance)]
+    }
+}
+
+// The packets in the lanes beyond the allowance, oldest first.
+pub spec fn crowded_out(stretches: [List<Packet>], allowance: Allowance) -> [Packet] {
+  farthest = stretches.last() else return []
+  farthest[min(farthest.size, allowance)..]
+    + crowded_out(stretches[..stretches.size - 1], allowance)
+}
+
+// It has no packets, and has yet to take its sender's first.
+pub spec fn Link.is_unused(self) -> Bool {
+  @taken == 0 and @waiting.is_empty() and every stretch in @stretches { stretch.is_empty() }
+}
+
+// The link goes on from the earlier one on its cable, or starts empty if there was none.
+pub spec fn Link.carries_on_from(self, earlier: [Link]) -> Bool {
+  if any kept in earlier { @wire.is_same_cable(kept.wire) } {
+    any kept in earlier { @is_resized_from(kept) }
+  } else {
+    @is_unused()
+  }
+}
+
 pub fn Link.new(wire: Wire) -> Link {
-  claim result.wire == wire
+  claim result.wire == wire and result.is_unused()
   claim every tiles: Tiles { result.fits(tiles) }
 
   Link { wire, waiting: [], stretches: List.filled(wire.length, List<Packet>()), taken: 0 }
@@ -65,6 +101,15 @@ pub fn Link.is_idle(self, offered: Size) -> Bool {
 // has to pass on, oldest first.
 pub fn Link.advance(edit self, news: [Packet], mode: Mode) {
   claim @follows(old self)
+
+  // The queue takes each piece of news once, and no lane stays empty while a packet waits.
+  spec queue = old @waiting + news[min(old @taken, news.size)..]
+  claim @taken == news.size
+  claim @waiting.is_empty() or @stretches[0].size == @wire.allowance
+  claim @stretches[0].is_empty() == queue.is_empty()
+
+  // Forwarding sends the oldest packets just as they are.
+  claim if mode == :forward { @stretches[0] + @waiting == queue }
 
   // It makes nothing up.
   claim every tiles: Tiles {
@@ -114,13 +159,19 @@ fn take_next(edit waiting: List<Packet>, mode: Mode) -> Packet {
 
 // Changes the allowance. Packets that no longer fit go back to the head of the queue.
 pub fn Link.resize(edit self, allowance: Allowance) {
-  claim @wire == Wire { ..old @wire, allowance }
+  claim @wire.allowance == allowance and @is_resized_from(old self)
+  claim if (old self).is_unused() { @is_unused() }
   claim every tiles: Tiles {
     if (old self).fits(tiles) { @fits(tiles) }
   }
 
-  for edit stretch in @stretches {
-    while stretch.size > allowance { @waiting.insert(0, stretch.remove(stretch.size - 1)) }
+  for at, edit stretch in @stretches {
+    invariant @waiting == crowded_out((old @stretches)[..at], allowance) + old @waiting
+
+    if stretch.size > allowance {
+      @waiting = stretch[allowance..] + @waiting
+      stretch.truncate(allowance)
+    }
   }
 
   @wire.allowance = allowance

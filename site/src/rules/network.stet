@@ -184,6 +184,7 @@ fn receive(
 pub fn Network.rewire(edit self, wires: [Wire]) {
   claim @tiles == old @tiles and identical(@stations, old @stations)
   claim @links.size == wires.size and every at, wire in wires { @links[at].wire == wire }
+  claim every link in @links { link.carries_on_from(old @links) }
 
   var links = List<Link>()
   for wire in wires {

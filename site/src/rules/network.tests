@@ -56,6 +56,25 @@ test "packets don't circle a loop of relays for ever" {
   expect count_shown(network, 4) == 128
 }
 
+test "a link that stays keeps its packets in their places, and one that's drawn again doesn't" {
+  wire = Wire { from: 0, to: 3, length: 4 }
+  var network = Network(sample_tiles(), 2)
+  network.rewire([wire])
+  for _ in 0..3 { network.beat([]) }
+  under_way = copy network.links[0]
+
+  network.rewire([Wire { from: 1, to: 3, length: 4 }, wire])
+  expect network.links[1] == under_way
+  expect network.links[0].stretches.all(stretch => stretch.is_empty())
+
+  network.rewire([])
+  network.rewire([wire])
+  for _ in 0..4 { network.beat([]) }
+  expect network.held(3).is_empty()
+  network.beat([])
+  expect network.held(3) == [Packet.plain(0, sample_tiles())]
+}
+
 type FewSites = Int where 0 <= it < 6
 data Change { from: FewSites, to: FewSites, allowance: Allowance?, blends: Bool }
 
