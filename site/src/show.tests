@@ -30,3 +30,16 @@ test "a stuck show carries on once the missing link is drawn" {
   expect undone.beat == 125 and undone.clue.tiles() == [0, 64]
   expect show.filled_at(2) == 81 and show.filled_at(3) is none
 }
+
+test "an edit during a show reaches the ghost too" {
+  var plan = Scene.butterfly.plan()
+  var show = Show(plan)
+  show.skip(30)
+
+  // North had 16 tiles from Amber's own link, and 6 of Azure's by the narrow one.
+  for _ in 0..plan.wires.size { plan.cut(0) }
+  show.rewire(plan)
+  show.skip(10)
+  expect show.race.ghost.links.is_empty()
+  expect race.count_shown(show.race.ghost, 2) == 16 + 6
+}

@@ -1,5 +1,5 @@
 // A one-way link. It's divided into stretches, and its packets move on by one stretch in each beat.
-import ./packet { Packet, Tiles, all_fit }
+import ./packet { Packet, Tiles, all_fit, all_plain }
 
 pub const widest = 3
 
@@ -31,6 +31,10 @@ pub type Link {
 
 pub spec fn Link.fits(self, tiles: Tiles) -> Bool {
   all_fit(@waiting, tiles) and every stretch in @stretches { all_fit(stretch, tiles) }
+}
+
+pub spec fn Link.is_plain(self) -> Bool {
+  all_plain(@waiting) and every stretch in @stretches { all_plain(stretch) }
 }
 
 // The link's packets say nothing that these don't. Whatever pictures these could have come from,
@@ -110,6 +114,7 @@ pub fn Link.advance(edit self, news: [Packet], mode: Mode) {
 
   // Forwarding sends the oldest packets just as they are.
   claim if mode == :forward { @stretches[0] + @waiting == queue }
+  claim if mode == :forward and (old self).is_plain() and all_plain(news) { @is_plain() }
 
   // It makes nothing up.
   claim every tiles: Tiles {
@@ -161,6 +166,7 @@ fn take_next(edit waiting: List<Packet>, mode: Mode) -> Packet {
 pub fn Link.resize(edit self, allowance: Allowance) {
   claim @wire.allowance == allowance and @is_resized_from(old self)
   claim if (old self).is_unused() { @is_unused() }
+  claim if (old self).is_plain() { @is_plain() }
   claim every tiles: Tiles {
     if (old self).fits(tiles) { @fits(tiles) }
   }

@@ -3,7 +3,7 @@
 import ./algebra { is_in_doubt }
 import ./bits { Bits }
 import ./link { Link, Mode, SiteId, Wire }
-import ./packet { Packet, TileId, Tiles, all_fit, tiles_per_picture }
+import ./packet { Packet, TileId, Tiles, all_fit, all_plain, tiles_per_picture }
 import ./solver { Solver }
 
 // Passing on only news keeps packets from going round a loop of links for ever.
@@ -38,7 +38,7 @@ pub type Network {
 
 // The first few sites are sources, and each has the picture with its own number.
 pub fn Network.new(tiles: Tiles, source_count: Size) -> Network {
-  claim result.tiles == tiles and result.links.is_empty()
+  claim result.tiles == tiles and result.links.is_empty() and result.is_plain()
 
   // A source starts with its own picture and no other, and every other site starts with nothing.
   claim every site: SiteId {
@@ -107,6 +107,16 @@ pub fn Network.is_idle(self) -> Bool {
   @links.all(link => link.is_idle(news_at(@stations, link.wire.from).size))
 }
 
+// There's no blend anywhere.
+pub spec fn Network.is_plain(self) -> Bool {
+  (every site: SiteId { all_plain(@held(site)) }) and every link in @links { link.is_plain() }
+}
+
+// Its links are these wires, in this order.
+pub spec fn Network.is_wired_as(self, wires: [Wire]) -> Bool {
+  @links.size == wires.size and every at, wire in wires { @links[at].wire == wire }
+}
+
 // ## Changing it
 
 // The packets that these links bring to the site as the beat ends.
@@ -143,6 +153,9 @@ pub fn Network.beat(edit self, blenders: [SiteId]) {
   // No packet skips a stretch, or lingers in one.
   claim @links.size == old @links.size
     and every at, link in @links { link.follows((old @links)[at]) }
+
+  // Only a blender makes blends.
+  claim if blenders.is_empty() and (old self).is_plain() { @is_plain() }
 
   prove every site: SiteId { arrivals(@links, site).size <= allowance_into(@links, site) } by {
     arrivals_are_allowed(@links, site)
@@ -183,8 +196,9 @@ fn receive(
 // them. A new one starts from the first packet that its sender has.
 pub fn Network.rewire(edit self, wires: [Wire]) {
   claim @tiles == old @tiles and identical(@stations, old @stations)
-  claim @links.size == wires.size and every at, wire in wires { @links[at].wire == wire }
+  claim @is_wired_as(wires)
   claim every link in @links { link.carries_on_from(old @links) }
+  claim if (old self).is_plain() { @is_plain() }
 
   var links = List<Link>()
   for wire in wires {

@@ -62,6 +62,13 @@ pub spec fn Packet.is_plain_tile(self, tile: Int) -> Bool {
   0 <= tile < tile_count and @label == bits.only(tile)
 }
 
+// None of the packets is a blend.
+pub spec fn all_plain(packets: [Packet]) -> Bool {
+  every packet in packets {
+    any tile in 0..tile_count { packet.is_plain_tile(tile) }
+  }
+}
+
 pub spec fn all_fit(packets: [Packet], tiles: Tiles) -> Bool {
   every packet in packets { packet.fits(tiles) }
 }

@@ -8,9 +8,12 @@ import ./plan { Plan }
 
 pub type Race { pub readonly coded: Network, pub readonly ghost: Network, pub readonly beats: Int }
   claim @coded.tiles == @ghost.tiles
+  // The ghost runs on the same map, and never blends.
+  claim @ghost.is_wired_as(@coded.links.map(link => link.wire))
+  claim @ghost.is_plain()
 
 pub fn Race.new(tiles: Tiles, plan: Plan) -> Race {
-  claim result.coded.tiles == tiles
+  claim result.coded.tiles == tiles and result.coded.is_wired_as(plan.wires)
 
   var network = Network(tiles, plan.picture_count())
   network.rewire(plan.wires)
@@ -18,6 +21,8 @@ pub fn Race.new(tiles: Tiles, plan: Plan) -> Race {
 }
 
 pub fn Race.rewire(edit self, plan: Plan) {
+  claim @coded.is_wired_as(plan.wires)
+
   @coded.rewire(plan.wires)
   @ghost.rewire(plan.wires)
 }
