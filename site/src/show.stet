@@ -26,18 +26,30 @@ pub type Show {
   pub readonly revision: Int = 0,
   beats_since_end: Int = 0,
 }
+  // The packets travel on the very links that the map has.
+  claim @race.coded.is_wired_as(@plan.wires)
+  // The painter goes by `revision`, so it would miss a change that left that alone.
+  claim every method except [note_reveals] {
+    identical(self, old self) or @revision > old @revision
+  }
 
 pub fn Show.new(plan: Plan, number: Size = 0) -> Show {
+  claim result.plan == plan and result.race.is_at_start(plan)
+
   Show { plan, race: Race(gallery.tiles_for(number), plan), number }
 }
 
 // Starts the next show, on this map.
 pub fn Show.restart(edit self, plan: Plan) {
+  claim @plan == plan and @race.is_at_start(plan) and @number == old @number + 1
+
   self = Show { ..Show(plan, number: @number + 1), revision: @revision + 1 }
 }
 
 // Carries on with the same show, on an edited map.
 pub fn Show.rewire(edit self, plan: Plan) {
+  claim @plan == plan and @race.is_rewired_from(old @race, plan)
+
   @plan = plan
   @race.rewire(plan)
   @revision += 1
@@ -45,6 +57,13 @@ pub fn Show.rewire(edit self, plan: Plan) {
 }
 
 pub fn Show.beat(edit self) {
+  claim @plan == old @plan
+  claim if @number == old @number {
+    @race.follows(old @race, @plan)
+  } else {
+    @race.is_at_start(@plan)
+  }
+
   if @beats_since_end >= (if @status == :stuck { beats_to_ponder } else { beats_to_admire }) {
     return @restart(copy @plan)
   }

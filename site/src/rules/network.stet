@@ -35,6 +35,12 @@ pub type Network {
   claim every link in @links { link.fits(@tiles) }
   // A relay can't send what it never received.
   claim every link in @links { link.is_made_from(held_at(@stations, link.wire.from)) }
+  // Whatever changes a network, a site gains nothing, or else what its links bring in one beat.
+  claim every method {
+    @tiles == old @tiles and every site: SiteId {
+      @held(site) == old @held(site) or @held(site) == old @held(site) + arrivals(old @links, site)
+    }
+  }
 
 // The first few sites are sources, and each has the picture with its own number.
 pub fn Network.new(tiles: Tiles, source_count: Size) -> Network {
@@ -209,4 +215,54 @@ pub fn Network.rewire(edit self, wires: [Wire]) {
   }
 
   @links = links
+}
+
+// ## For claims, which can't call a method that edits
+
+pub fn Network.after_beat(self, blenders: [SiteId]) -> Network {
+  var later = copy self
+  later.beat(blenders)
+  later
+}
+
+pub fn Network.rewired(self, wires: [Wire]) -> Network {
+  var later = copy self
+  later.rewire(wires)
+  later
+}
+
+// A group of sites learns nothing in a beat but what crosses into it, however its members blend
+// and talk among themselves. If `rival` pictures would explain all that they hold and all that
+// reaches them from outside, then they still can't rule those out.
+pub proof fn learns_only_what_crosses(
+  network: Network,
+  blenders: [SiteId],
+  group: [SiteId],
+  rival: Tiles,
+) {
+  require every site in group { all_fit(network.held(site), rival) }
+  require every link in network.links {
+    if group.has(link.wire.to) and not group.has(link.wire.from) { all_fit(link.arriving(), rival) }
+  }
+
+  claim every site in group { all_fit(network.after_beat(blenders).held(site), rival) }
+
+  // A link inside the group has only what its sender holds.
+  prove every link in network.links {
+    if group.has(link.wire.from) { link.fits(rival) }
+  }
+
+  prove every site in group { all_fit(arrivals(network.links, site), rival) } by {
+    arrivals_fit(network.links, site, rival)
+  }
+}
+
+proof fn arrivals_fit(links: [Link], site: SiteId, tiles: Tiles) {
+  require every link in links {
+    if link.wire.to == site { all_fit(link.arriving(), tiles) }
+  }
+
+  claim all_fit(arrivals(links, site), tiles)
+
+  if links.size > 0 { arrivals_fit(links[..links.size - 1], site, tiles) }
 }

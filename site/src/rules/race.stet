@@ -12,8 +12,16 @@ pub type Race { pub readonly coded: Network, pub readonly ghost: Network, pub re
   claim @ghost.is_wired_as(@coded.links.map(link => link.wire))
   claim @ghost.is_plain()
 
+// Nothing has been sent, and only the sources have anything.
+pub spec fn Race.is_at_start(self, plan: Plan) -> Bool {
+  @beats == 0
+    and identical(@coded, Network(@coded.tiles, plan.picture_count()).rewired(plan.wires))
+    and identical(@ghost, @coded)
+}
+
 pub fn Race.new(tiles: Tiles, plan: Plan) -> Race {
   claim result.coded.tiles == tiles and result.coded.is_wired_as(plan.wires)
+  claim result.is_at_start(plan)
 
   var network = Network(tiles, plan.picture_count())
   network.rewire(plan.wires)
@@ -21,13 +29,29 @@ pub fn Race.new(tiles: Tiles, plan: Plan) -> Race {
 }
 
 pub fn Race.rewire(edit self, plan: Plan) {
-  claim @coded.is_wired_as(plan.wires)
+  claim @coded.is_wired_as(plan.wires) and @is_rewired_from(old self, plan)
 
   @coded.rewire(plan.wires)
   @ghost.rewire(plan.wires)
 }
 
+// It's the same race, after just one beat of each network.
+pub spec fn Race.follows(self, earlier: Race, plan: Plan) -> Bool {
+  @beats == earlier.beats + 1
+    and identical(@coded, earlier.coded.after_beat(plan.blenders()))
+    and identical(@ghost, earlier.ghost.after_beat([]))
+}
+
+// It's the same race in the same beat, with both networks rewired.
+pub spec fn Race.is_rewired_from(self, earlier: Race, plan: Plan) -> Bool {
+  @beats == earlier.beats
+    and identical(@coded, earlier.coded.rewired(plan.wires))
+    and identical(@ghost, earlier.ghost.rewired(plan.wires))
+}
+
 pub fn Race.beat(edit self, plan: Plan) {
+  claim @follows(old self, plan)
+
   @coded.beat(plan.blenders())
   @ghost.beat([])
   @beats += 1
