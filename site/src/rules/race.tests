@@ -1,0 +1,108 @@
+import random
+import ./model { Model, Rider, label_of }
+import ./plan { Role, Site, Spot }
+import ./samples { sample_tiles }
+
+// Three sources, two screens and two relays, so near each other that packets soon arrive. Each
+// screen gets two pictures directly, and the third out of a blend.
+fn small_city() -> Plan {
+  roles: List<Role> = [
+    :source, :source, :source, :screen, :screen, :relay(:blend), :relay(:forward),
+  ]
+  sites = List.filled_by(roles.size, id => Site {
+    id,
+    name: "Site {id}",
+    role: roles[id],
+    at: Spot { x: 3 * id, y: 0 },
+  })
+
+  sides: List<(SiteId, SiteId)> = [(0, 3), (1, 3), (1, 4), (2, 4)]
+  Plan(sites, sides + [(0, 5), (1, 5), (2, 5), (5, 6), (6, 3), (6, 4)], none)
+}
+
+// Makes one of the edits that a learner can. Those that are refused change nothing.
+fn edit_at_random(edit plan: Plan, edit rng: random.Rng) {
+  (from, to) =
+    (plan.sites[rng.below(plan.sites.size)].id, plan.sites[rng.below(plan.sites.size)].id)
+  _ = match rng.below(8) {
+    0 => plan.toggle(from)
+    1 | 2 if not plan.wires.is_empty() => plan.widen(rng.below(plan.wires.size))
+    3 if not plan.wires.is_empty() => plan.cut(rng.below(plan.wires.size))
+    4 | 5 => plan.extend(from, Spot { x: rng.below(20), y: rng.below(10) })
+    else => plan.connect(from, to)
+  } catch _ {}
+}
+
+fn expect_same_packets(network: Network, model: Model, plan: Plan) {
+  expect network.links.size == model.pipes.size
+  for at, link in network.links {
+    var riders = List<Rider>()
+    for crossed, stretch in reverse link.stretches {
+      for sent in stretch { riders.push(Rider { label: label_of(sent), crossed }) }
+    }
+
+    expect link.wire == model.pipes[at].wire and riders == model.pipes[at].riders
+    expect link.waiting.map(label_of) == model.pipes[at].queue
+  }
+
+  for site in plan.sites {
+    expect network.held(site.id).map(label_of) == model.held(site.id)
+  }
+}
+
+fn expect_same_tiles(network: Network, model: Model, plan: Plan) {
+  tiles = sample_tiles()
+  for screen in plan.screens() {
+    var count = 0
+    for tile, bits_at_source in tiles {
+      is_known = model.knows(screen.id, tile)
+      expect network.shown(screen.id, tile) == if is_known { some(bits_at_source) } else { none }
+      if is_known { count += 1 }
+    }
+
+    expect count_shown(network, screen.id) == count
+  }
+}
+
+test "a race agrees with a plain model, through any edits" (seed: Int) {
+  set_time_limit(2m)
+  var rng = random.new(seed), plan = small_city()
+  var race = Race(sample_tiles(), plan), coded = Model(3), ghost = Model(3)
+  for _ in 0..20 {
+    for _ in 0..3 { edit_at_random(edit plan, edit rng) }
+    race.rewire(plan)
+    coded.rewire(plan.wires)
+    ghost.rewire(plan.wires)
+    for _ in 0..rng.below(4) {
+      race.beat(plan)
+      coded.beat(plan.sites.filter(site => site.role == :relay(:blend)).map(site => site.id))
+      ghost.beat([])
+    }
+
+    expect_same_packets(race.coded, coded, plan)
+    expect_same_packets(race.ghost, ghost, plan)
+  }
+
+  expect_same_tiles(race.coded, coded, plan)
+  expect_same_tiles(race.ghost, ghost, plan)
+}
+
+// How long the model takes to fill every screen, or none if its links run dry first.
+fn model_beats(plan: Plan, blenders: [SiteId]) -> Int? {
+  var model = Model(3), beats = 0
+  model.rewire(plan.wires)
+  loop {
+    model.beat(blenders)
+    beats += 1
+    if plan.screens().all(screen => model.knows_all(screen.id, 192)) { return beats }
+    if model.pipes.all(pipe => pipe.riders.is_empty()) { return none }
+  }
+}
+
+test "a forecast is how long the model takes" (seed: Int) {
+  set_time_limit(2m)
+  var rng = random.new(seed), plan = small_city()
+  for _ in 0..6 { edit_at_random(edit plan, edit rng) }
+  expect Forecast.of(plan)
+    == Forecast { coded: model_beats(plan, plan.blenders()), ghost: model_beats(plan, []) }
+}
