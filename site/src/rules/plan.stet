@@ -30,10 +30,32 @@ pub type Plan {
   next_id: SiteId,
 }
   claim is_affordable(@wires, @given, @budget)
+  // A second wire between two sites would hide under the first, and double its allowance.
+  claim are_distinct(@wires)
+  // No number is used twice, or a new relay would start with the packets of one that has gone.
+  claim every site in @sites { site.id < @next_id }
+  claim every method {
+    @next_id >= old @next_id and every site in @sites {
+      site.id >= old @next_id or any earlier in old @sites { earlier.id == site.id }
+    }
+  }
+
+fn are_distinct(wires: [Wire]) -> Bool {
+  every later in 0..wires.size {
+    every earlier in 0..later { not join_same_sites(wires[earlier], wires[later]) }
+  }
+}
+
+fn join_same_sites(a: Wire, b: Wire) -> Bool {
+  (a.from == b.from and a.to == b.to) or (a.from == b.to and a.to == b.from)
+}
 
 // The sites have to be numbered from 0, with the sources first.
 pub fn Plan.new(sites: List<Site>, pairs: [(SiteId, SiteId)], budget: Size?) -> Plan {
+  require every at, site in sites { site.id == at }
+
   wires = pairs.map(((from, to)) => wire_between(sites[from], sites[to]))
+  if not are_distinct(wires) { panic("a map joins two sites twice") }
   Plan { sites, wires, budget, given: wires, first_planted_id: sites.size, next_id: sites.size }
 }
 
@@ -57,6 +79,10 @@ pub fn Plan.screens(self) -> List<Site> { @sites.filter(site => site.role == :sc
 pub fn Plan.picture_count(self) -> Size { @sites.count(site => site.role == :source) }
 
 pub fn Plan.blenders(self) -> List<SiteId> {
+  claim every id: SiteId {
+    result.has(id) == any site in @sites { site.id == id and site.role == :relay(:blend) }
+  }
+
   @sites.filter(site => site.role == :relay(:blend)).map(site => site.id)
 }
 

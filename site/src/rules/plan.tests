@@ -54,6 +54,14 @@ test "a planted relay can blend, and goes with its last wire" {
   expect plan.sites.map(site => site.id) == [0, 1, 2]
 }
 
+test "a relay that's planted in place of one that has gone has a new number" {
+  var plan = small_plan(none)
+  plan.extend(0, Spot { x: 30, y: 40 })
+  plan.cut(1)
+  plan.extend(0, Spot { x: 30, y: 40 })
+  expect plan.sites.map(site => site.id) == [0, 1, 2, 4]
+}
+
 test "there's a limit on relays" {
   var plan = small_plan(none)
   for k in 1..most_relays { plan.extend(0, Spot { x: 10 * k, y: 50 }) }

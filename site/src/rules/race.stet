@@ -60,6 +60,9 @@ pub fn Race.beat(edit self, plan: Plan) {
 pub fn tiles_per_screen(plan: Plan) -> Int { plan.picture_count() * tiles_per_picture }
 
 pub fn count_shown(network: Network, screen: SiteId) -> Int {
+  claim result
+    == range_list(0, packet.tile_count).count(tile => network.shown(screen, tile) is not none)
+
   var count = 0
   for tile in 0..packet.tile_count {
     if network.shown(screen, tile) is not none { count += 1 }
