@@ -8,7 +8,8 @@ import ../pictures/paint { Ink }
 import ../rules/bits { Bits }
 import ../rules/link { SiteId }
 import ../rules/network { Network }
-import ../rules/packet { tiles_per_picture }
+import ../rules/packet { PictureId, tiles_per_picture }
+import ../rules/plan { Plan }
 import ../show { Show }
 import ./style { Look, Mix }
 
@@ -30,64 +31,118 @@ data Mosaic { rect: Rect, first: u32, is_ghost: Bool }
 pub type Mosaics { mosaics: gpu.Buffer<Mosaic>, cells: gpu.Buffer<Cell> }
 
 pub fn Mosaics.new(show: Show, layout: Layout) -> Mosaics {
+  // Each mosaic that the GPU gets has the cells of its own site, picture and network.
+  spec drawn = result.mosaics.items()
+  spec all_cells = result.cells.items()
+  claim drawn.size == panels_of(show.plan, layout).size
+  claim every at, panel in panels_of(show.plan, layout) {
+    first = Int(drawn[at].first)
+    identical(drawn[at].rect, panel.rect)
+      and drawn[at].is_ghost == panel.is_ghost
+      and first + tiles_per_picture <= all_cells.size
+      and are_faithful(all_cells[first..first + tiles_per_picture], show, panel)
+  }
+
   var mosaics = List<Mosaic>(), cells = List<Cell>()
-  for picture in 0..layout.picture_count {
-    mosaics.push(Mosaic {
-      rect: layout.source_picture(show.plan.site(picture)),
-      first: u32(cells.size),
-      is_ghost: false,
-    })
-
-    cells.append(cells_of(show, picture, picture, false))
-    for screen in show.plan.screens() {
-      for is_ghost in [false, true] {
-        mosaics.push(Mosaic {
-          rect: layout.mosaic(screen, picture, is_ghost),
-          first: u32(cells.size),
-          is_ghost,
-        })
-
-        cells.append(cells_of(show, screen.id, picture, is_ghost))
-      }
-    }
+  for panel in panels_of(show.plan, layout) {
+    mosaics.push(Mosaic { rect: panel.rect, first: u32(cells.size), is_ghost: panel.is_ghost })
+    cells.append(cells_of(show, panel))
   }
 
   Mosaics { mosaics: gpu.Buffer.of(mosaics), cells: gpu.Buffer.of(cells) }
 }
 
-// Every pixel comes from what the site has solved, and none from the sources.
-fn cells_of(show: Show, site: SiteId, picture: Int, is_ghost: Bool) -> List<Cell> {
-  network = if is_ghost { show.race.ghost } else { show.race.coded }
-  var cells = List.filled(tiles_per_picture, Cell {})
-  for place in 0..tiles_per_picture {
-    tile = packet.tile_id(picture, place)
-    revealed = network.shown(site, tile) else continue
-    cells[cell_index(tile)] = Cell { tile: revealed, is_shown: true }
+// Where one site's copy of one picture goes.
+data Panel { site: SiteId, picture: PictureId, is_ghost: Bool, rect: Rect }
+
+fn panels_of(plan: Plan, layout: Layout) -> List<Panel> {
+  var panels = List<Panel>()
+  for picture in 0..layout.picture_count {
+    rect = layout.source_picture(plan.site(picture))
+    panels.push(Panel { site: picture, picture, is_ghost: false, rect })
+    for screen in plan.screens() {
+      for is_ghost in [false, true] {
+        panels.push(Panel {
+          site: screen.id,
+          picture,
+          is_ghost,
+          rect: layout.mosaic(screen, picture, is_ghost),
+        })
+      }
+    }
   }
 
-  if not is_ghost and not cells.all(cell => cell.is_shown) {
-    add_knots(edit cells, network, site, picture)
+  panels
+}
+
+// A tile's cell has what the site shows for it. A hidden one has none of the tile's bits.
+spec fn are_faithful(cells: [Cell], show: Show, panel: Panel) -> Bool {
+  network = if panel.is_ghost { show.race.ghost } else { show.race.coded }
+  cells.size == tiles_per_picture and every place in 0..tiles_per_picture {
+    tile = packet.tile_id(panel.picture, place)
+    cells[gallery.cell_index(tile)].has(network.shown(panel.site, tile))
+  }
+}
+
+spec fn Cell.has(self, shown: Bits?) -> Bool {
+  @is_shown == (shown is not none) and @tile == (shown else bits.zero)
+}
+
+fn cells_of(show: Show, panel: Panel) -> List<Cell> {
+  claim are_faithful(result, show, panel)
+
+  network = if panel.is_ghost { show.race.ghost } else { show.race.coded }
+  var cells = List.filled(tiles_per_picture, Cell {})
+  for place in 0..tiles_per_picture {
+    invariant cells.size == tiles_per_picture and every other in 0..tiles_per_picture {
+      its_tile = packet.tile_id(panel.picture, other)
+      cells[gallery.cell_index(its_tile)].has(
+        if other < place { network.shown(panel.site, its_tile) } else { none }
+      )
+    }
+
+    tile = packet.tile_id(panel.picture, place)
+    revealed = network.shown(panel.site, tile) else continue
+    prove every other in 0..tiles_per_picture {
+      other == place
+        or gallery.cell_index(packet.tile_id(panel.picture, other)) != gallery.cell_index(tile)
+    } by {
+      gallery.cells_differ(packet.tile_id(panel.picture, other), tile)
+    }
+
+    cells[gallery.cell_index(tile)] = Cell { tile: revealed, is_shown: true }
+  }
+
+  if not panel.is_ghost and not cells.all(cell => cell.is_shown) {
+    add_knots(edit cells, network, panel.site, panel.picture)
     add_haze(edit cells)
   }
 
   cells
 }
 
-fn cell_index(tile: Int) -> Int {
-  (column, row) = gallery.cell_of(tile)
-  row * tiles_across + column
+spec fn have_same_tiles(cells: [Cell], earlier: [Cell]) -> Bool {
+  cells.size == earlier.size and every at, cell in cells {
+    cell.is_shown == earlier[at].is_shown and cell.tile == earlier[at].tile
+  }
 }
 
 fn add_knots(edit cells: List<Cell>, network: Network, site: SiteId, picture: Int) {
+  claim have_same_tiles(cells, old cells)
+
   for clue in network.held(site) {
     for tile in clue.tiles() {
-      if packet.picture_of(tile) == picture { cells[cell_index(tile)].knot |= style.mix_of(clue) }
+      if packet.picture_of(tile) == picture {
+        cells[gallery.cell_index(tile)].knot |= style.mix_of(clue)
+      }
     }
   }
 }
 
 // Gives each cell the mean color of the revealed tiles, weighted toward the nearest.
 fn add_haze(edit cells: List<Cell>) {
+  claim have_same_tiles(cells, old cells)
+
   colors = cells.map(cell => if cell.is_shown { some(mean_color(cell.tile)) } else { none })
   for at in 0..cells.size {
     var sum = black, weights: F32 = 0.002

@@ -17,14 +17,32 @@ pub fn tiles_for(show: Size) -> Tiles { List.filled_by(packet.tile_count, tile =
 // The tile's column and row. Sources send their tiles in order, and this scatters that order as a
 // dither does, so that a mosaic sharpens all over at once.
 pub fn cell_of(tile: TileId) -> (Int, Int) {
-  var column = 0, row = 0, rest = tile % tiles_per_picture
-  for _ in 0..3 {
-    (low, high) = (rest % 2, rest / 2 % 2)
-    (column, row) = (column * 2 + (low + high) % 2, row * 2 + low)
-    rest /= 4
-  }
+  place = tile % tiles_per_picture
+  (coarse, middle, fine) = (quarter(place % 4), quarter(place / 4 % 4), quarter(place / 16))
+  (coarse.0 * 4 + middle.0 * 2 + fine.0, coarse.1 * 4 + middle.1 * 2 + fine.1)
+}
 
-  (column, row)
+// The column and row of each quarter of a square, in the order that they're filled.
+table quarter(turn: Int) -> (Int, Int) {
+  0    => (0, 0)
+  1    => (1, 1)
+  2    => (1, 0)
+  else => (0, 1)
+}
+
+// The number of the tile's cell, counting along each row in turn.
+pub fn cell_index(tile: TileId) -> Int {
+  claim 0 <= result < tiles_per_picture
+
+  (column, row) = cell_of(tile)
+  row * tiles_across + column
+}
+
+// No two tiles of a picture share a cell, so its 64 tiles cover all 64.
+pub proof fn cells_differ(a: TileId, b: TileId) {
+  claim if packet.picture_of(a) == packet.picture_of(b) and a != b {
+    cell_index(a) != cell_index(b)
+  }
 }
 
 // The number of the ink in this column and row of a tile.
