@@ -4,6 +4,7 @@ import graphics { RenderPass }
 import shading { Quad, Rgba, Vec2, direction, exp, fract, gray, saturate, smoothstep, sqrt, vec2 }
 import ../layout { Layout, pile_radius }
 import ../route { Route }
+import ../rules/link { Link }
 import ../rules/packet { Packet }
 import ../show { Show }
 import ./style { Look, Mix, glow, over }
@@ -24,13 +25,33 @@ pub fn Bead.position(self, beats: F32) -> Vec2 {
   @route.point(@lane, @start + @stride * fract(beats))
 }
 
+// Every packet that's on a link.
+spec fn under_way(links: [Link]) -> [Packet] {
+  links.flat_map(link => link.stretches.flat_map(stretch => stretch))
+}
+
+spec fn packets_of(found: [(Bead, Packet)]) -> [Packet] { found.map(((_, carried)) => carried) }
+
 // Every packet that's on a link, with its bead.
 pub fn travelers(show: Show, layout: Layout) -> List<(Bead, Packet)> {
+  // No packet travels unseen, and no bead stands for a packet that isn't there.
+  claim packets_of(result) == under_way(show.race.coded.links)
+  claim every traveler in result { traveler.0.mix == style.mix_of(traveler.1) }
+
   var found = List<(Bead, Packet)>()
-  for link in show.race.coded.links {
+  for at, link in show.race.coded.links {
+    invariant packets_of(found) == under_way(show.race.coded.links[..at])
+
     (route, stride) = (Route.of(link.wire, show.plan, layout), 1 / F32(link.wire.length))
     for step, stretch in link.stretches {
+      invariant packets_of(found)
+        == under_way(show.race.coded.links[..at])
+          + link.stretches[..step].flat_map(earlier => earlier)
+
+      spec before = packets_of(found)
       for lane, carried in stretch {
+        invariant packets_of(found) == before + stretch[..lane]
+
         mix = style.mix_of(carried)
         radius = 0.8 + 0.55 * style.passengers(mix)
         found.push(
@@ -44,6 +65,9 @@ pub fn travelers(show: Show, layout: Layout) -> List<(Bead, Packet)> {
 }
 
 pub fn beads_of(show: Show, layout: Layout) -> List<Bead> {
+  spec moving = travelers(show, layout).map(((bead, _)) => bead)
+  claim result.size >= moving.size and identical(result[result.size - moving.size..], moving)
+
   var beads = List<Bead>()
   for site in show.plan.sites {
     if site.role is :relay(_) {
