@@ -59,6 +59,8 @@ fn explain_packet(carried: Packet, show: Show) -> Equation {
 
 // This uses only what the screen itself holds and has solved.
 fn explain_tile(tile: TileId, screen: Site, show: Show) -> Equation {
+  claim result.total.bits == show.race.coded.shown(screen.id, tile)
+
   total = term_on(screen, tile, show)
   clue = if show.reveals.get((screen.id, tile)) is some(news) {
     some(news.clue)

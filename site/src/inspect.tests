@@ -38,3 +38,42 @@ test "the lens doesn't give away a tile that's still in a knot" {
   expect knot.caption == "South can't undo this blend yet."
   expect knot.terms[1].bits is none and knot.total.bits is none
 }
+
+// In these scenes some tiles come alone, some are undone, some are in knots and some never come.
+test "over any cell, the lens has only bits that the screen holds or has solved" {
+  set_time_limit(2m)
+  var show =
+    Show(each(Scene.no_news.solved_plan(), Scene.two_rides.solved_plan(), Scene.open_city.plan()))
+  show.skip(45)
+  (layout, network) = (Layout(show.plan, vec2(1280, 640)), show.race.coded)
+  for screen in show.plan.screens() {
+    var allowed = Set.of(network.held(screen.id).map(clue => clue.body))
+    for tile in 0..packet.tile_count {
+      if network.shown(screen.id, tile) is some(solved) { _ = allowed.add(solved) }
+    }
+
+    for tile in 0..packet.tile_count {
+      equation =
+        equation_at(layout.cell(screen, tile).center, show, layout) else panic("there's no tile")
+      expect equation.total.bits == network.shown(screen.id, tile)
+      for term in equation.terms {
+        if term.bits is some(seen) { expect allowed.has(seen) }
+      }
+
+      if not equation.terms.is_empty() and equation.terms.all(term => term.bits is not none) {
+        expect adds_up(equation)
+      }
+    }
+  }
+}
+
+// Amber's link to North has its lanes at heights of 18.7, 22 and 25.3.
+test "the lens finds the packet in each lane" {
+  var plan = Scene.butterfly.plan()
+  for _ in 0..2 { plan.widen(0) }
+  var show = Show(plan)
+  show.skip(7)
+  lanes: [F32; 3] = [18.7, 22, 25.3]
+  found = lanes.map(y => equation_at(vec2(74, y), show, Layout(plan, vec2(1280, 640)))?.total.name)
+  expect found == [some("Amber 1"), some("Amber 2"), some("Amber 3")]
+}

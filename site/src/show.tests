@@ -43,3 +43,23 @@ test "an edit during a show reaches the ghost too" {
   expect show.race.ghost.links.is_empty()
   expect race.count_shown(show.race.ghost, 2) == 16 + 6
 }
+
+// The threads, the fireworks and the lens all go by these notes.
+test "a tile is noted in the very beat that it's solved, with a packet that the screen holds" {
+  set_time_limit(2m)
+  var show = Show(each(Scene.no_news, Scene.two_rides, Scene.open_city).solved_plan())
+  for _ in 0..60 {
+    before = copy show.race.coded
+    show.beat()
+    for screen in show.plan.screens() {
+      for tile in 0..packet.tile_count {
+        note = show.reveals.get((screen.id, tile))
+        expect (note is none) == (show.race.coded.shown(screen.id, tile) is none)
+        if note is some(news) and before.shown(screen.id, tile) is none {
+          expect news.beat == show.race.beats and news.clue.label.has(tile)
+          expect show.race.coded.held(screen.id).has(news.clue)
+        }
+      }
+    }
+  }
+}
