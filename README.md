@@ -21,29 +21,53 @@ There are seven scenes: the classic butterfly, five puzzles with a little spare 
 - A picture has 64 tiles of 256 bits, and a packet is the size of one tile, with a label that names the tiles in it.
 - A link is divided into stretches, and a packet crosses one in each beat. Its *allowance* is its number of lanes: how many packets may pass any point of it in a beat. So a long link has many packets on it at once.
 - Each link has its own queue. A blending relay joins the oldest packet to the oldest that's waiting from each other picture, and never waits for company.
-- A relay passes on only packets that were news to it. A new link starts from the first one that its sender has, and a cut link loses what was on it.
+- A relay passes on only packets that were news to it. A new link starts from the first one that its sender has, and a cut link loses what was on it. When a link is narrowed, the packets in its lost lanes go back to the head of its queue.
 - A tile that isn't known is a dim pane, tinted by the revealed tiles near it. It's striped if the screen has it only in blends that it can't undo yet.
 - The two figures in beats say how long a whole show takes on the map as it is now. A show that was edited midway may take more or less.
 
 ## The rules
 
-These are **proved**, for any pictures, wiring and relay settings, and any changes to the last two between beats. They hold of the ghost too.
+### Proved
+
+These hold for any pictures, wiring and relay settings, and any changes to the last two between beats. A proof says nothing about a call that panics or never ends.
+
+The first table holds of the ghost too.
 
 | Rule | Where, in site/src/rules |
 |-|-|
 | A revealed tile matches its source bit for bit. | `Network.shown` |
 | A screen shows a tile as soon as its packets determine it, and never earlier. It's hidden exactly when those same packets could have come from pictures in which that tile is different. | `Network.shown`, `Solver.tile` |
 | No link carries more than its allowance in a beat. No stretch ever holds more, and a beat moves every packet on a link by one stretch. | `Link`, `Network.beat` |
-| In a beat, a screen keeps the packets that it had, and gains just those that its links bring. It starts with none. | `Network.beat`, `Network.new` |
+| A source starts with its own picture alone, and every other site with nothing. In a beat, a site keeps the packets that it had, and gains just those that its links bring. | `Network.new`, `Network.beat` |
+| A relay can't send what it never received. Each packet on a link or in its queue follows from those that its sender holds. | `Network` |
+| In a beat, no group of sites learns more than the packets that cross into it can tell. So a tile can't get round a narrow link. | `learns_only_what_crosses` |
+| An edit delivers nothing and moves nothing on. A link that stays keeps each packet in its place, or puts it back in the queue if its lane has gone. A new link starts empty. | `Network.rewire`, `Link.resize` |
+| No lane is left empty while a packet waits in the link's queue, and a link that forwards sends the oldest ones unchanged. | `Link.advance` |
 
-The limit on spare cable is checked at every edit, and it's proved that no edit gets past that check.
+The second carries those rules from the network to what the page draws.
 
-These are **only tested**:
+| Rule | Where, in site/src |
+|-|-|
+| A show and its ghost always have just the map's links, and the ghost never has a blend. | `Show`, `Race` |
+| A show's beat is exactly one beat of its network and one of its ghost, unless it starts the next show from nothing. An edit rewires both, and takes no beat. | `Show.beat`, `Show.rewire`, `Race.beat`, `Race.rewire` |
+| A map never has two links between the same sites, and a new relay never gets the number of one that has gone, which would give it that one's packets. | `Plan` |
+| Each cell that the GPU gets for a mosaic or a ghost has the tile that its site shows, and none of a hidden tile's bits. Which site's mosaic goes where is only tested. | `Mosaics.new`, `cells_of` |
+| Every packet on a link has one bead, and no traveling bead is without a packet. Its place, size and colors are only tested. | `travelers`, `beads_of` |
+| The tile that the lens gives for a cell, and the count of a screen's tiles, are what the screen shows. Finding the cell under the pointer, the lens's other swatches and the labels are only tested. | `explain_tile`, `count_shown` |
 
-- That packets are sent at all, which ones a relay picks, and that a blend joins different pictures.
-- That the ghost has the same links and never blends, the forecasts in beats, and what cable costs.
+The proofs stop at the lists of cells and beads. They don't cover the painter that passes those on, any shader, or the page's clock and handlers.
+
+### Checked as it runs
+
+The limit on spare cable is checked at every edit, and it's proved that no edit gets past that check. A scene's own map is checked for doubled links and misnumbered sites when it's made.
+
+### Only tested
+
+- That a relay offers its links every packet that was news to it, that it blends when it's set to, which packets it joins, and that blending loses none. These and the forecasts in beats are compared with a plain model on randomly edited maps (rules/model.tests and rules/race.tests).
+- What cable costs, and when a show ends and the next one starts.
 - That each puzzle starts unsolved, and has an answer that meets the goal only with blending.
-- Everything that you see and touch: that the mosaics draw what the screens have solved, the beads, labels, lens and gestures. The tests read pixels from a GPU that's simulated in software, and the page hasn't been run on a real one.
+- What the mosaics look like. In four scenes, their shader is run on the CPU for every pixel of every tile. In one, every cell of each stadium is read from the canvas, as is each lane of a link that has three.
+- Everything else that you see and touch: the beads, threads, labels, lens and gestures. The tests read pixels from a GPU that's simulated in software, and the page hasn't been run on a real one.
 
 ## The code
 
