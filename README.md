@@ -52,7 +52,7 @@ The second carries those rules from the network to what the page draws.
 | A show's beat is exactly one beat of its network and one of its ghost, unless it starts the next show from nothing. An edit rewires both, and takes no beat. | `Show.beat`, `Show.rewire`, `Race.beat`, `Race.rewire` |
 | A map never has two links between the same sites, and a new relay never gets the number of one that has gone, which would give it that one's packets. | `Plan` |
 | Each cell that the GPU gets for a mosaic or a ghost has the tile that its site shows, and none of a hidden tile's bits. Which site's mosaic goes where is only tested. | `Mosaics.new`, `cells_of` |
-| Every packet on a link has one bead, and no traveling bead is without a packet. Its place, size and colors are only tested. | `travelers`, `beads_of` |
+| Every packet on a link has a bead of its own. Its place, size and colors, and the piles of waiting beads, are only tested. | `travelers`, `beads_of` |
 | The tile that the lens gives for a cell, and the count of a screen's tiles, are what the screen shows. Finding the cell under the pointer, the lens's other swatches and the labels are only tested. | `explain_tile`, `count_shown` |
 
 The proofs stop at the lists of cells and beads. They don't cover the painter that passes those on, any shader, or the page's clock and handlers.
