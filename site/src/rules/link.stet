@@ -145,10 +145,6 @@ fn take_next(edit waiting: List<Packet>, mode: Mode) -> Packet {
   var ride = waiting.remove(0)
   if mode == :forward { return ride }
   while waiting.find_where(other => not other.shares_picture(ride)) is some(at) {
-    invariant every tiles: Tiles {
-      if all_fit(old waiting, tiles) { ride.fits(tiles) and all_fit(waiting, tiles) }
-    }
-
     passenger = waiting.remove(at)
     prove every tiles: Tiles {
       if ride.fits(tiles) and passenger.fits(tiles) { ride.blend(passenger).fits(tiles) }
@@ -171,9 +167,7 @@ pub fn Link.resize(edit self, allowance: Allowance) {
     if (old self).fits(tiles) { @fits(tiles) }
   }
 
-  for at, edit stretch in @stretches {
-    invariant @waiting == crowded_out((old @stretches)[..at], allowance) + old @waiting
-
+  for edit stretch in @stretches {
     if stretch.size > allowance {
       @waiting = stretch[allowance..] + @waiting
       stretch.truncate(allowance)

@@ -17,9 +17,7 @@ fn Station.new() -> Station { Station { solver: Solver(), news: [] } }
 fn Station.receive(edit self, packets: [Packet]) {
   claim @solver.held == old @solver.held + packets
 
-  for at, clue in packets {
-    invariant @solver.held == old @solver.held + packets[..at]
-
+  for clue in packets {
     if @solver.learn(clue) { @news.push(clue) }
   }
 }
