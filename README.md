@@ -55,7 +55,7 @@ The second carries those rules from the network to what the page draws.
 | Every packet on a link has a bead of its own. Its place, size and colors, and the piles of waiting beads, are only tested. | `travelers`, `beads_of` |
 | The tile that the lens gives for a cell, and the count of a screen's tiles, are what the screen shows. Finding the cell under the pointer, the lens's other swatches and the labels are only tested. | `explain_tile`, `count_shown` |
 
-The proofs stop at the lists of cells and beads. They don't cover the painter that passes those on, any shader, or the page's clock and handlers.
+The proofs stop at the buffers of cells and beads that `Painter.new` makes for a beat. They don't cover the calls that draw those, any shader, or the page's clock and handlers.
 
 ### Checked as it runs
 
@@ -66,7 +66,7 @@ The limit on spare cable is checked at every edit, and it's proved that no edit 
 - That a relay offers its links every packet that was news to it, that it blends when it's set to, which packets it joins, and that blending loses none. These and the forecasts in beats are compared with a plain model on randomly edited maps (rules/model.tests and rules/race.tests).
 - What cable costs, and when a show ends and the next one starts.
 - That each puzzle starts unsolved, and has an answer that meets the goal only with blending.
-- What the mosaics look like. In four scenes, their shader is run on the CPU for every pixel of every tile. In one, every cell of each stadium is read from the canvas, as is each lane of a link that has three.
+- What the mosaics look like. In four scenes, their shader is run on the CPU for every pixel of every tile. In one, every cell of each stadium is read from the canvas, as is each lane of a link that has three. A tile is seen to appear in the very beat that it's solved.
 - Everything else that you see and touch: the beads, threads, labels, lens and gestures. The tests read pixels from a GPU that's simulated in software, and the page hasn't been run on a real one.
 
 ## The code

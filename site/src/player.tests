@@ -50,3 +50,22 @@ test "a stuck show says so, and its screen has striped knots in place of tiles" 
   expect knots.any(color => color.r > color.b + 50) and knots.any(color => color.b > color.r + 50)
   expect knots.all(color => max(color.r, color.b) < 170)
 }
+
+test "no kind of edit moves a paused show on" {
+  set_time_limit(2m)
+  visitor = arrive()
+  tab = visitor.tab
+  tab.click("Pause")
+  wait(200ms)
+  counts = tab.texts(css(".pill.screen, .ghost-count"))
+
+  visitor.tap(52, 42)
+  visitor.tap(80, 22)
+  visitor.drag(27, 62, 83, 76)
+  visitor.drag(83, 76, 102, 42)
+  visitor.drag(80, 36, 80, 48)
+  expect tab.texts(css(".relay")) == ["forwards", "forwards", "forwards"]
+  expect tab.texts(css(".runner b")) == ["never fills", "never fills"]
+  expect tab.texts(css(".facts span"))[0] == "Beat 30"
+  expect tab.texts(css(".pill.screen, .ghost-count")) == counts
+}

@@ -30,18 +30,20 @@ data Mosaic { rect: Rect, first: u32, is_ghost: Bool }
 
 pub type Mosaics { mosaics: gpu.Buffer<Mosaic>, cells: gpu.Buffer<Cell> }
 
-pub fn Mosaics.new(show: Show, layout: Layout) -> Mosaics {
-  // Each mosaic that the GPU gets has the cells of its own site, picture and network.
-  spec drawn = result.mosaics.items()
-  spec all_cells = result.cells.items()
-  claim drawn.size == panels_of(show.plan, layout).size
-  claim every at, panel in panels_of(show.plan, layout) {
+// Each mosaic that the GPU gets has the cells of its own site, picture and network.
+pub spec fn Mosaics.are_of(self, show: Show, layout: Layout) -> Bool {
+  (drawn, cells, panels) = (@mosaics.items(), @cells.items(), panels_of(show.plan, layout))
+  drawn.size == panels.size and every at, panel in panels {
     first = Int(drawn[at].first)
     identical(drawn[at].rect, panel.rect)
       and drawn[at].is_ghost == panel.is_ghost
-      and first + tiles_per_picture <= all_cells.size
-      and are_faithful(all_cells[first..first + tiles_per_picture], show, panel)
+      and first + tiles_per_picture <= cells.size
+      and are_faithful(cells[first..first + tiles_per_picture], show, panel)
   }
+}
+
+pub fn Mosaics.new(show: Show, layout: Layout) -> Mosaics {
+  claim result.are_of(show, layout)
 
   var mosaics = List<Mosaic>(), cells = List<Cell>()
   for panel in panels_of(show.plan, layout) {

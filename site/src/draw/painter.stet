@@ -30,6 +30,10 @@ pub type Painter {
 }
 
 pub fn Painter.new(show: Show, layout: Layout) -> Painter {
+  // The mosaics and the beads are of this very beat.
+  claim result.mosaics.are_of(show, layout)
+  claim identical(result.beads.items(), beads.beads_of(show, layout)[..])
+
   Painter {
     revision: show.revision,
     layout,

@@ -81,6 +81,39 @@ test "every cell of every mosaic and ghost has what its screen had when it was c
   }
 }
 
+test "a tile isn't on the canvas in the beat before it's solved, and is in that beat" {
+  set_time_limit(2m)
+  var visitor = arrive(width: 1500, height: 950)
+  visitor.tab.click("Pause")
+  visitor.choose(:open_city)
+  var expected = Show(Scene.open_city.plan(), number: 1)
+  expected.skip(30)
+  before = copy expected.race.coded
+  expected.beat()
+
+  // North gets a tile of Amber's and undoes one of Azure's, and South gets one of Rose's.
+  layout = Layout(expected.plan, vec2(1500, 800))
+  var due = List<(Rect, Int)>()
+  for screen in expected.plan.screens() {
+    for tile in 0..192 {
+      if before.shown(screen.id, tile) != expected.race.coded.shown(screen.id, tile) {
+        due.push((layout.mosaic(screen, tile / 64, false), tile))
+      }
+    }
+  }
+
+  expect due.map(((_, tile)) => tile / 64) == [0, 1, 2]
+  for is_solved in [false, true] {
+    visitor.look()
+    for (mosaic, tile) in due {
+      (spot, hex) = even_spot(before.tiles[tile])
+      expect is_near(color_in(visitor, mosaic, tile, spot), hex) == is_solved
+    }
+
+    step(visitor, 1)
+  }
+}
+
 // The top link has 14 stretches of 7.2 units, and its lanes are 3.3 apart, except within 9 units of
 // an end, where they draw together.
 test "a link of three lanes has three cables, and a bead on each in every stretch" {
