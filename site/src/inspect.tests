@@ -77,3 +77,31 @@ test "the lens finds the packet in each lane" {
   found = lanes.map(y => equation_at(vec2(74, y), show, Layout(plan, vec2(1280, 640)))?.total.name)
   expect found == [some("Amber 1"), some("Amber 2"), some("Amber 3")]
 }
+
+// With the answer drawn in, North solves chains of tiles in a single beat.
+test "the lens never says that each of two tiles was worked out from the other" {
+  var show = Show(Scene.no_news.solved_plan())
+  show.skip(40)
+  north = show.plan.site(3)
+  told = List
+    .filled_by(packet.tile_count, tile => explain_tile(tile, north, show))
+    .filter(equation => equation.total.bits is not none)
+  expect told.size == 56
+  for one in told {
+    for other in told {
+      expect not (one.terms.has(other.total) and other.terms.has(one.total))
+    }
+  }
+}
+
+// Central gets Amber ⊕ Azure from one relay, and the same with Rose added from another.
+test "a tile that came out of two blends is explained by both" {
+  var plan = Scene.open_city.plan()
+  plan.connect(6, 4)
+  plan.connect(2, 8)
+  plan.toggle(8)
+  var show = Show(plan)
+  show.skip(40)
+  rose = explain_tile(133, plan.site(4), show)
+  expect names(rose) == ["blend", "blend", "Rose 6"] and adds_up(rose)
+}
