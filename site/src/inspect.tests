@@ -1,4 +1,7 @@
+import random
 import shading { vec2 }
+import ./rules/plan { Plan }
+import ./rules/race
 import ./scenes { Scene }
 
 fn inspected(scene: Scene, beats: Int, point: Vec2) -> Equation? {
@@ -104,4 +107,42 @@ test "a tile that came out of two blends is explained by both" {
   show.skip(40)
   rose = explain_tile(133, plan.site(4), show)
   expect names(rose) == ["blend", "blend", "Rose 6"] and adds_up(rose)
+}
+
+// The open city, with more links out of its sources and relays, and most of the relays blending.
+fn tangled_city(seed: Int) -> Plan {
+  var rng = random.new(seed), plan = Scene.open_city.plan()
+  for _ in 0..6 {
+    _ = plan.connect(rng.below(3), 6 + rng.below(4)) catch _ {}
+  }
+
+  for _ in 0..8 {
+    _ = plan.connect(6 + rng.below(4), 3 + rng.below(7)) catch _ {}
+  }
+
+  for relay in 7..10 {
+    if rng.below(4) > 0 { plan.toggle(relay) }
+  }
+
+  plan
+}
+
+test "on any map, each tile follows from packets held and tiles solved before it" (seed: Int) {
+  set_time_limit(4m)
+  var show = Show(tangled_city(seed)), solved = Set<(Int, TileId)>()
+  show.skip(45)
+  for (screen, tile), news in show.reveals {
+    expect show.race.coded.held(screen).has(news.clue)
+    expect news.clue.tiles().filter(other => not solved.has((screen, other))) == [tile]
+    _ = solved.add((screen, tile))
+
+    equation = explain_tile(tile, show.plan.site(screen), show)
+    if equation.terms.is_empty() {
+      expect show.race.coded.held(screen).has(Packet.plain(tile, show.race.coded.tiles))
+    } else {
+      expect adds_up(equation) and equation.terms.size <= 3
+    }
+  }
+
+  expect solved.size == race.count_on_screens(show.race.coded, show.plan)
 }
