@@ -9,6 +9,9 @@ import ./rules/packet { Packet, TileId, tiles_per_picture }
 import ./rules/plan { Site }
 import ./show { Show }
 
+// No more fit beside the total on a phone.
+const most_terms = 3
+
 // `bits` is none for a tile that the screen doesn't know.
 pub data Term { name: Text, bits: Bits? }
 
@@ -62,23 +65,28 @@ fn explain_tile(tile: TileId, screen: Site, show: Show) -> Equation {
   claim result.total.bits == show.race.coded.shown(screen.id, tile)
 
   total = term_on(screen, tile, show)
-  clue = if show.reveals.get((screen.id, tile)) is some(news) {
-    some(news.clue)
+  clues = if show.reveals.get((screen.id, tile)) is some(news) {
+    news.clues
+  } else if nearest_clue(tile, screen, show) is some(knot) {
+    [knot]
   } else {
-    show.best_clue(screen.id, tile)
+    caption = "No packet with this tile has reached {screen.name}."
+    return Equation { terms: [], total, caption }
   }
 
-  if clue is not some(held) {
-    return Equation {
-      terms: [],
-      total,
-      caption: "No packet with this tile has reached {screen.name}.",
-    }
-  }
-
-  keys = held.tiles().filter(other => other != tile).map(other => term_on(screen, other, show))
-  if keys.is_empty() {
+  if clues is [only] and only.tiles() == [tile] {
     return Equation { terms: [], total, caption: "This tile came by itself." }
+  }
+
+  blends = clues.map(clue => Term { name: "blend", bits: clue.body })
+  keys = packet.blend_all(clues)
+    .tiles()
+    .filter(other => other != tile)
+    .map(other => term_on(screen, other, show))
+  terms = if blends.size + keys.size <= most_terms {
+    blends + keys
+  } else {
+    merged(blends, "blends") + merged(keys, "tiles")
   }
 
   caption = if total.bits is none {
@@ -87,7 +95,27 @@ fn explain_tile(tile: TileId, screen: Site, show: Show) -> Equation {
     "{screen.name} worked this tile out."
   }
 
-  Equation { terms: [Term { name: "blend", bits: held.body }] + keys, total, caption }
+  Equation { terms, total, caption }
+}
+
+// Of the screen's packets that have this hidden tile, the one that's nearest to giving it up.
+fn nearest_clue(tile: TileId, screen: Site, show: Show) -> Packet? {
+  network = show.race.coded
+  network.held(screen.id).filter(clue => clue.label.has(tile)).min_by(clue => {
+    tiles = clue.tiles()
+    (tiles.count(other => network.shown(screen.id, other) is none), tiles.size)
+  })
+}
+
+// Several terms as one, which is their exclusive-or.
+fn merged(terms: List<Term>, plural: Str) -> List<Term> {
+  if terms.size < 2 { return terms }
+  var sum = bits.zero
+  for term in terms {
+    sum = sum.xor(term.bits else panic("a solved tile rests on a hidden one"))
+  }
+
+  [Term { name: "{terms.size} {plural}", bits: sum }]
 }
 
 fn term_on(screen: Site, tile: TileId, show: Show) -> Term {

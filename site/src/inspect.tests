@@ -132,8 +132,8 @@ test "on any map, each tile follows from packets held and tiles solved before it
   var show = Show(tangled_city(seed)), solved = Set<(Int, TileId)>()
   show.skip(45)
   for (screen, tile), news in show.reveals {
-    expect show.race.coded.held(screen).has(news.clue)
-    expect news.clue.tiles().filter(other => not solved.has((screen, other))) == [tile]
+    expect news.clues.all(clue => show.race.coded.held(screen).has(clue))
+    expect news.tiles().filter(other => not solved.has((screen, other))) == [tile]
     _ = solved.add((screen, tile))
 
     equation = explain_tile(tile, show.plan.site(screen), show)
@@ -145,4 +145,11 @@ test "on any map, each tile follows from packets held and tiles solved before it
   }
 
   expect solved.size == race.count_on_screens(show.race.coded, show.plan)
+}
+
+test "a working that's too long for the lens has its blends merged" {
+  var show = Show(tangled_city(11))
+  show.skip(45)
+  long = explain_tile(0, show.plan.site(4), show)
+  expect names(long) == ["4 blends", "Amber 1"] and adds_up(long)
 }

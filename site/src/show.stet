@@ -1,17 +1,22 @@
 // What's playing: a map, and the shows that are sent over it one after another.
 import ./pictures/gallery
+import ./rules/bits
 import ./rules/link { SiteId }
 import ./rules/packet { Packet, TileId }
 import ./rules/plan { Plan }
 import ./rules/race { Race }
+import ./rules/working
 
 // How many beats go by between a show's end and the next one's start. A stuck show waits longer,
 // so that the learner can draw the missing link and see it come loose.
 const beats_to_admire = 20
 const beats_to_ponder = 50
 
-// When a screen solved a tile, and the packet that it came in.
-pub data Reveal { beat: Int, clue: Packet }
+// When a screen solved a tile, and the packets that it came out of.
+pub data Reveal { beat: Int, clues: List<Packet> }
+
+// What's left when the clues are blended: the tile itself, and the earlier ones that undid it.
+pub fn Reveal.tiles(self) -> List<TileId> { packet.blend_all(@clues).tiles() }
 
 // `ghost_tiles` is how many tiles plain forwarding had shown, on all screens, in the same `beats`.
 pub type Status = sending | stuck | full(beats: Int, ghost_tiles: Int)
@@ -81,20 +86,18 @@ pub fn Show.skip(edit self, beats: Int) {
 
 fn Show.note_reveals(edit self) {
   for screen in @plan.screens() {
+    var noted = bits.zero
     for tile in 0..packet.tile_count {
-      if @reveals.has((screen.id, tile)) or @race.coded.shown(screen.id, tile) is none { continue }
-      clue = @best_clue(screen.id, tile) else panic("a tile was solved that no packet had")
-      @reveals[(screen.id, tile)] = Reveal { beat: @race.beats, clue }
+      if @reveals.has((screen.id, tile)) { noted = noted.xor(bits.only(tile)) }
+    }
+
+    held = @race.coded.held(screen.id)
+    for _ in noted.count()..race.count_shown(@race.coded, screen.id) {
+      step = working.next_step(held, noted) else panic("a tile was solved that no packets give")
+      @reveals[(screen.id, step.tile)] = Reveal { beat: @race.beats, clues: step.clues }
+      noted = noted.xor(bits.only(step.tile))
     }
   }
-}
-
-// Of the screen's packets that have this tile, the one that's nearest to giving it up.
-pub fn Show.best_clue(self, screen: SiteId, tile: TileId) -> Packet? {
-  @race.coded.held(screen).filter(clue => clue.label.has(tile)).min_by(clue => {
-    tiles = clue.tiles()
-    (tiles.count(other => @race.coded.shown(screen, other) is none), tiles.size)
-  })
 }
 
 // The beat in which the screen got its last tile, if it has.

@@ -26,8 +26,8 @@ test "a stuck show carries on once the missing link is drawn" {
 
   // Azure's first tile left in beat 111, crossed 14 stretches, and undid Amber's as it landed.
   (key, undone) = (show.reveals[(3, 64)], show.reveals[(3, 0)])
-  expect key.beat == 125 and key.clue.tiles() == [64]
-  expect undone.beat == 125 and undone.clue.tiles() == [0, 64]
+  expect key.beat == 125 and key.tiles() == [64]
+  expect undone.beat == 125 and undone.tiles() == [0, 64]
   expect show.filled_at(2) == 81 and show.filled_at(3) is none
 }
 
@@ -45,7 +45,7 @@ test "an edit during a show reaches the ghost too" {
 }
 
 // The threads, the fireworks and the lens all go by these notes.
-test "a tile is noted in the very beat that it's solved, with a packet that the screen holds" {
+test "a tile is noted in the very beat that it's solved, with packets that the screen holds" {
   set_time_limit(2m)
   var show = Show(each(Scene.no_news, Scene.two_rides, Scene.open_city).solved_plan())
   for _ in 0..60 {
@@ -56,8 +56,8 @@ test "a tile is noted in the very beat that it's solved, with a packet that the 
         note = show.reveals.get((screen.id, tile))
         expect (note is none) == (show.race.coded.shown(screen.id, tile) is none)
         if note is some(news) and before.shown(screen.id, tile) is none {
-          expect news.beat == show.race.beats and news.clue.label.has(tile)
-          expect show.race.coded.held(screen.id).has(news.clue)
+          expect news.beat == show.race.beats and news.tiles().has(tile)
+          expect news.clues.all(clue => show.race.coded.held(screen.id).has(clue))
         }
       }
     }

@@ -1,5 +1,5 @@
 // Shows a screen at work. A frame flashes round each tile as it's revealed, and if it came out of a
-// blend, a thread runs to it from each of the tiles that it shared the ride with.
+// blend, a thread runs to it from each of the tiles that undid that.
 import gpu
 import graphics { RenderPass }
 import shading { Quad, Rgb, Rgba, Vec2, abs, exp, gray, saturate, smoothstep }
@@ -18,7 +18,7 @@ pub fn threads_of(show: Show, layout: Layout) -> List<Thread> {
   for (screen_id, tile), news in show.reveals {
     if F32(show.race.beats - news.beat) >= lifetime_beats { continue }
     screen = show.plan.site(screen_id)
-    for companion in news.clue.tiles() {
+    for companion in news.tiles() {
       threads.push(Thread {
         from: layout.cell(screen, companion).center,
         tile: layout.cell(screen, tile),

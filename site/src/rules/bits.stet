@@ -1,5 +1,5 @@
-// A block of 256 bits. It serves both as a tile's pixels and as a set of tiles, since the only
-// thing that is ever done to either is an exclusive-or.
+// A block of 256 bits. It serves both as a tile's pixels and as a set of tiles, since blending is an
+// exclusive-or of either.
 
 pub type BitIndex = Int where 0 <= it < 256
 
@@ -33,6 +33,15 @@ pub fn Bits.xor(self, other: Bits) -> Bits {
     ],
   }
 }
+
+// The bits that are set here and not in `other`.
+pub fn Bits.without(self, other: Bits) -> Bits {
+  var words = @words
+  for at, edit word in words { word &= ~other.words[at] }
+  Bits { words }
+}
+
+pub fn Bits.count(self) -> Int { @words.sum(word => Int(word.count_ones())) }
 
 // The lowest bit that is set.
 pub fn Bits.first(self) -> BitIndex? {

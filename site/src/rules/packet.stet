@@ -31,6 +31,12 @@ pub fn Packet.blend(self, other: Packet) -> Packet {
   Packet { label: @label.xor(other.label), body: @body.xor(other.body) }
 }
 
+pub fn blend_all(packets: [Packet]) -> Packet {
+  var sum = Packet { label: zero, body: zero }
+  for other in packets { sum = sum.blend(other) }
+  sum
+}
+
 // The tiles that went into the packet, from the lowest.
 pub fn Packet.tiles(self) -> List<TileId> {
   var found = List<TileId>()

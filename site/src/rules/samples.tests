@@ -1,5 +1,5 @@
 // Tiles and packets for the other tests to use.
-import ./bits { Bits, zero }
+import ./bits { Bits }
 import ./packet { Packet, TileId, Tiles, tile_count }
 
 // No two of these tiles are alike.
@@ -9,7 +9,5 @@ pub fn sample_tiles() -> Tiles {
 
 pub fn blend_of(chosen: [TileId]) -> Packet {
   tiles = sample_tiles()
-  var blend = Packet { label: zero, body: zero }
-  for tile in chosen { blend = blend.blend(Packet.plain(tile, tiles)) }
-  blend
+  packet.blend_all(chosen.map(tile => Packet.plain(tile, tiles)))
 }
