@@ -184,3 +184,22 @@ test "a bead is halfway along its stretch halfway through a beat" {
   visitor.look()
   expect is_amber(visitor.color(73.9, 22.6)) and not is_amber(visitor.color(70.3, 22.6))
 }
+
+// Ten frames of a tenth of a beat each add up to a hair less than 1. By then the first bead has all
+// but crossed the top link's third stretch, which runs from 41.4 to 48.6.
+test "a bead doesn't jump back in the last instant of a beat" {
+  set_time_limit(2m)
+  visitor = arrive()
+  tab = visitor.tab
+  tab.set_frame_rate(25)
+  tab.click("Pause")
+  tab.click("Reset")
+  wait(200ms)
+  tab.click("Play")
+  wait(1600ms)
+  tab.click("Pause")
+  tab.set_frame_rate(10)
+  visitor.look()
+  expect tab.texts(css(".facts span"))[0] == "Beat 3"
+  expect is_amber(visitor.color(48.6, 22.6))
+}
