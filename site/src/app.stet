@@ -52,7 +52,7 @@ task play {
       painter = Painter(player.show, player.layout)
     }
 
-    painter.draw(canvas, marks(), F32(seconds), player.beats())
+    painter.draw(canvas, marks(), seconds, player.phase)
   }
 }
 

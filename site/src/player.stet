@@ -32,7 +32,7 @@ Solved is Json
 live solved = storage.slot("solved", Solved {})
 
 // How much of the current beat has gone by, from 0 to 1.
-var phase = 0.0
+pub var phase = 0.0
 pub var is_paused = false
 pub var is_hurried = false
 
@@ -64,9 +64,6 @@ pub fn step() {
   @phase = 0.5
   @show.beat()
 }
-
-// How far the show has got, with a fraction for the beat that's under way.
-pub fn beats() -> F32 { F32(F64(@show.race.beats) + @phase) }
 
 // ## Scenes
 

@@ -63,3 +63,13 @@ test "a relay's pile has a bead for each packet that's waiting" {
   expect resting.size == 10
   expect resting.all(bead => 5 < (bead.position(0.5) - vec2(52, 42)).length() < 7)
 }
+
+test "a bead is as far along its stretch as the beat has got, however near its end" (beat: u16) {
+  route = Route { from: vec2(0, 0), to: vec2(70, 0) }
+  bead = Bead { route, start: 0.2, stride: 0.1, mix: 1, radius: 1 }
+  for digits in 0..16 {
+    phase = 1.0 - F64(0.1).powi(digits)
+    look = Look(0.0, beat, phase, 1)
+    expect (bead.position(look.beats).x - F32(14.0 + 7.0 * phase)).abs() < 0.1
+  }
+}

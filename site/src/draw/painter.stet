@@ -19,6 +19,7 @@ import ./venues { Venue }
 // What the GPU needs to draw one beat of a show. Only the time changes from frame to frame.
 pub type Painter {
   revision: Int,
+  beat: Int,
   layout: Layout,
   mosaics: Mosaics,
   venues: gpu.Buffer<Venue>,
@@ -36,6 +37,7 @@ pub fn Painter.new(show: Show, layout: Layout) -> Painter {
 
   Painter {
     revision: show.revision,
+    beat: show.race.beats,
     layout,
     mosaics: Mosaics(show, layout),
     venues: gpu.Buffer.of(venues.venues_of(show, layout)),
@@ -51,10 +53,10 @@ pub fn Painter.is_stale(self, show: Show, layout: Layout) -> Bool {
   @revision != show.revision or @layout != layout
 }
 
-pub fn Painter.draw(self, canvas: HTMLCanvasElement, marks: [Mark], seconds: F32, beats: F32) {
+pub fn Painter.draw(self, canvas: HTMLCanvasElement, marks: [Mark], seconds: F64, phase: F64) {
   frame = Frame(canvas)
   camera = @layout.camera()
-  look = Look { seconds, beats, pixel: camera.size.y / F32(frame.height) }
+  look = Look(seconds, @beat, phase, camera.size.y / F32(frame.height))
   frame.render_to_screen(black, (edit pass) => {
     pass.camera = camera
     city.draw(edit pass, @layout, look)

@@ -6,6 +6,10 @@ import ../rules/packet { Packet }
 // still during a pause, while `seconds` goes on. `pixel` is a pixel's size in the map's units.
 pub data Look { seconds: F32, beats: F32, pixel: F32 }
 
+pub fn Look.new(seconds: F64, beat: Int, phase: F64, pixel: F32) -> Look {
+  Look { seconds: F32(seconds), beats: F32(F64(beat) + phase), pixel }
+}
+
 // How much of a pixel is inside a shape, given its distance outside the edge.
 pub fn Look.cover(self, distance: F32) -> F32 { saturate(0.5 - distance / @pixel) }
 
