@@ -1,7 +1,7 @@
 // The packets, as glass beads. A blend has a stripe for each picture in it.
 import gpu
 import graphics { RenderPass }
-import shading { Quad, Rgba, Vec2, direction, exp, fract, gray, saturate, smoothstep, sqrt, vec2 }
+import shading { Quad, Rgba, Vec2, direction, exp, gray, saturate, smoothstep, sqrt, vec2 }
 import ../layout { Layout, pile_radius }
 import ../route { Route }
 import ../rules/link { Link }
@@ -21,9 +21,7 @@ pub data Bead {
   radius: F32,
 }
 
-pub fn Bead.position(self, beats: F32) -> Vec2 {
-  @route.point(@lane, @start + @stride * fract(beats))
-}
+pub fn Bead.position(self, phase: F32) -> Vec2 { @route.point(@lane, @start + @stride * phase) }
 
 // Every packet that's on a link.
 spec fn under_way(links: [Link]) -> [Packet] {
@@ -92,7 +90,7 @@ pub fn draw(edit pass: RenderPass, beads: gpu.Buffer<Bead>, look: Look) {
   pass.draw_quads(
     beads,
     :premultiplied,
-    bead => Quad.square(bead.position(look.beats), bead.radius * 3),
+    bead => Quad.square(bead.position(look.phase), bead.radius * 3),
     (pixel, bead) => bead.color_at((pixel.uv - 0.5) * 6, look),
   )
 }

@@ -70,6 +70,6 @@ test "a bead is as far along its stretch as the beat has got, however near its e
   for digits in 0..16 {
     phase = 1.0 - F64(0.1).powi(digits)
     look = Look(0.0, beat, phase, 1)
-    expect (bead.position(look.beats).x - F32(14.0 + 7.0 * phase)).abs() < 0.1
+    expect (bead.position(look.phase).x - F32(14.0 + 7.0 * phase)).abs() < 0.1
   }
 }

@@ -73,7 +73,7 @@ fn Hub.socket_color(self, offset: Vec2, look: Look) -> Rgba {
 
 fn Hub.relay_color(self, offset: Vec2, look: Look) -> Rgba {
   distance = offset.length()
-  pulse = if @mix == 0 { 0 } else { exp(-fract(look.beats) * 3) }
+  pulse = if @mix == 0 { 0 } else { exp(-look.phase * 3) }
   halo = silver.mix(@light(), 0.4)
     * ((0.12 + 0.1 * pulse) * smoothstep(3 * relay_radius, 0, distance).powi(3))
   var color = over(glow(halo), face, look.cover(distance - relay_radius))

@@ -1,7 +1,7 @@
 import ../scenes { Scene }
 
 // The pixel size is so small that a sample is of just one of the picture's pixels.
-const close_up = Look { seconds: 0, beats: 0, pixel: 0.001 }
+const close_up = Look { seconds: 0, beats: 0, phase: 0, pixel: 0.001 }
 
 fn show_at(plan: Plan, beats: Int, number: Size = 0) -> Show {
   var show = Show(plan, number: number)
