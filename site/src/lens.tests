@@ -35,3 +35,15 @@ test "a long press looks at a link without widening it" {
   visitor.tap(77, 42)
   expect tab.is_visible("9 km of cable left")
 }
+
+// As beat 30 starts, Amber's 24th tile is a bead of radius 1.35 at (70.3, 22).
+test "the lens names the same packet on both halves of a bead" {
+  set_time_limit(2m)
+  visitor = arrive()
+  visitor.tab.click("Pause")
+  wait(200ms)
+  for x in [F32(71.1), 69.5] {
+    visitor.point(x, 22)
+    expect visitor.tab.texts(css(".swatch small")) == ["Amber 24"]
+  }
+}
