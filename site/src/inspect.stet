@@ -18,7 +18,7 @@ pub data Term { name: Text, bits: Bits? }
 // The exclusive-or of the `terms` is the `total`. There are none if nothing was blended.
 pub data Equation { terms: List<Term>, total: Term, caption: Text }
 
-pub fn equation_at(point: Vec2, show: Show, layout: Layout) -> Equation? {
+pub fn equation_at(point: Vec2, _phase: F32, show: Show, layout: Layout) -> Equation? {
   match gestures.target_at(point, show.plan, layout) {
     :wire(index) => {
       link = show.race.coded.links[index]

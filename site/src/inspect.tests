@@ -1,5 +1,8 @@
 import random
-import shading { vec2 }
+import shading { direction, vec2 }
+import ./draw/beads
+import ./draw/hubs { relay_radius }
+import ./draw/style
 import ./rules/plan { Plan }
 import ./rules/race
 import ./scenes { Scene }
@@ -7,7 +10,7 @@ import ./scenes { Scene }
 fn inspected(scene: Scene, beats: Int, point: Vec2) -> Equation? {
   var show = Show(scene.plan())
   show.skip(beats)
-  equation_at(point, show, Layout(show.plan, vec2(1280, 640)))
+  equation_at(point, 0.5, show, Layout(show.plan, vec2(1280, 640)))
 }
 
 fn names(equation: Equation) -> List<Text> {
@@ -56,8 +59,8 @@ test "over any cell, the lens has only bits that the screen holds or has solved"
     }
 
     for tile in 0..packet.tile_count {
-      equation =
-        equation_at(layout.cell(screen, tile).center, show, layout) else panic("there's no tile")
+      equation = equation_at(layout.cell(screen, tile).center, 0.5, show, layout)
+        else panic("there's no tile")
       expect equation.total.bits == network.shown(screen.id, tile)
       for term in equation.terms {
         if term.bits is some(seen) { expect allowed.has(seen) }
@@ -77,7 +80,8 @@ test "the lens finds the packet in each lane" {
   var show = Show(plan)
   show.skip(7)
   lanes: [F32; 3] = [18.7, 22, 25.3]
-  found = lanes.map(y => equation_at(vec2(74, y), show, Layout(plan, vec2(1280, 640)))?.total.name)
+  found =
+    lanes.map(y => equation_at(vec2(74, y), 0.5, show, Layout(plan, vec2(1280, 640)))?.total.name)
   expect found == [some("Amber 1"), some("Amber 2"), some("Amber 3")]
 }
 
@@ -152,4 +156,40 @@ test "a working that's too long for the lens has its blends merged" {
   show.skip(45)
   long = explain_tile(0, show.plan.site(4), show)
   expect names(long) == ["4 blends", "Amber 1"] and adds_up(long)
+}
+
+// The pictures that the lens names, with a bit for each.
+fn pictures_in(equation: Equation) -> u32 {
+  var mix: u32 = 0
+  for picture, word in ["Amber", "Azure", "Rose"] {
+    if names(equation).any(name => name.starts_with(word)) { mix |= u32(1) << picture }
+  }
+
+  mix
+}
+
+test "at any moment, on any part of a bead in plain view, the lens has its packet" (seed: Int) {
+  set_time_limit(4m)
+  var rng = random.new(seed), plan = tangled_city(seed)
+  for _ in 0..4 { plan.widen(rng.below(plan.wires.size)) }
+  var show = Show(plan)
+  show.skip(5 + rng.below(30))
+  layout = Layout(plan, if rng.below(2) == 0 { vec2(1280, 640) } else { vec2(390, 570) })
+  phase = F32(rng.float())
+  (drawn, moving) = (beads.beads_of(show, layout), beads.travelers(show, layout))
+  for _ in 0..40 {
+    chosen = rng.below(drawn.size)
+    bead = drawn[chosen]
+    point = bead.position(phase)
+      + direction(F32(rng.below(360))) * (bead.radius * F32(rng.float()) * 0.99)
+    is_hidden = plan.sites.any(site => (layout.place(site.at) - point).length() < relay_radius)
+      or drawn.count(other => (other.position(phase) - point).length() < other.radius) > 1
+    if is_hidden { continue }
+
+    equation = equation_at(point, phase, show, layout) else panic("a bead has no lens")
+    expect pictures_in(equation) == bead.mix
+    if moving.first_where(traveler => traveler.0 == bead) is some((_, carried)) {
+      expect equation == explain_packet(carried, show)
+    }
+  }
 }

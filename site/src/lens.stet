@@ -14,7 +14,7 @@ pub view Lens() {
 
   if hand.drag?.has_strayed == true { return }
 
-  equation = inspect.equation_at(point, player.show, player.layout) else return
+  equation = inspect.equation_at(point, F32(player.phase), player.show, player.layout) else return
 
   <floating.Panel
     id="lens"
