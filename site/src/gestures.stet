@@ -89,8 +89,11 @@ fn straddles(a: Vec2, b: Vec2, c: Vec2, d: Vec2) -> Bool {
   ((b - a).cross(c - a) > 0) != ((b - a).cross(d - a) > 0)
 }
 
+// How far off a finger can be, in the map's units.
+pub fn reach_in(layout: Layout) -> F32 { reach_pixels / layout.pixels_per_unit() }
+
 pub fn target_at(point: Vec2, plan: Plan, layout: Layout) -> Target {
-  reach = reach_pixels / layout.pixels_per_unit()
+  reach = reach_in(layout)
   if plan.sites.min_by(site => (layout.place(site.at) - point).length()) is some(nearest) {
     if (layout.place(nearest.at) - point).length() < 3.5 + reach { return :site(nearest.id) }
   }

@@ -1,9 +1,11 @@
 // The learner's pointer: where it is, and what it's in the middle of doing.
 import shading { Vec2, vec2 }
 import ./gestures { Drag, Target }
+import ./inspect { Equation }
 import ./player
 
-// A finger can't hover, so a press that rests on a link for this long only opens the lens.
+// A finger can't hover, so a press that rests on a link or a bead for this long only opens the
+// lens.
 const long_press_ms = 600.0
 
 // In the map's units. A finger is nowhere once it has been lifted.
@@ -21,6 +23,13 @@ pub live target: Target = if @position is some(point) {
   gestures.target_at(point, player.show.plan, player.layout)
 } else {
   :ground
+}
+
+// What the lens shows.
+pub live equation: Equation? = if @position is some(point) and @drag?.has_strayed != true {
+  inspect.equation_at(point, F32(player.phase), player.show, player.layout)
+} else {
+  none
 }
 
 // Notes where the pointer is, and returns that point of the map.
@@ -48,10 +57,14 @@ pub fn move(event: PointerEvent) {
 pub fn release(event: PointerEvent) {
   if event.id != @dragging_id { return }
   move(event)
+  was_looking = @equation is not none
   if event.touch { @position = none }
   finished = @drag.take() else return
   change = finished.meaning(player.show.plan, player.layout) else return
-  if change is :widen(_) and event.time_stamp - @pressed_at > long_press_ms { return }
+  if (was_looking or change is :widen(_)) and event.time_stamp - @pressed_at > long_press_ms {
+    return
+  }
+
   player.apply(change)
 }
 

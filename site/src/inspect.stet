@@ -1,13 +1,16 @@
 // What the lens says about the packet or the tile under the pointer.
-import shading { Vec2 }
+import shading { Vec2, vec2 }
+import ./draw/beads
+import ./draw/hubs
 import ./gestures
 import ./layout { Layout }
-import ./route { Route }
 import ./rules/bits { Bits }
-import ./rules/link { Link }
 import ./rules/packet { Packet, TileId, tiles_per_picture }
 import ./rules/plan { Site }
 import ./show { Show }
+
+// The widest gap between two beads that follow each other, in the map's units.
+const bead_gap: F32 = 6.4
 
 // No more fit beside the total on a phone.
 const most_terms = 3
@@ -18,31 +21,41 @@ pub data Term { name: Text, bits: Bits? }
 // The exclusive-or of the `terms` is the `total`. There are none if nothing was blended.
 pub data Equation { terms: List<Term>, total: Term, caption: Text }
 
-pub fn equation_at(point: Vec2, _phase: F32, show: Show, layout: Layout) -> Equation? {
-  match gestures.target_at(point, show.plan, layout) {
-    :wire(index) => {
-      link = show.race.coded.links[index]
-      explain_packet(try packet_near(point, link, Route.of(link.wire, show.plan, layout)), show)
-    }
-    :site(id) if show.plan.site(id).role == :screen => {
-      screen = show.plan.site(id)
-      for tile in 0..layout.picture_count * tiles_per_picture {
-        if layout.cell(screen, tile).has(point) { return explain_tile(tile, screen, show) }
-      }
+// `phase` is how much of the beat has gone by.
+pub fn equation_at(point: Vec2, phase: F32, show: Show, layout: Layout) -> Equation? {
+  target = gestures.target_at(point, show.plan, layout)
 
-      none
-    }
-    else => none
+  // Anywhere on a link will do, or the lens would blink as the beads went by.
+  slack: F32 = if target is :wire(_) {
+    vec2(bead_gap / 2, gestures.reach_in(layout)).length()
+  } else {
+    0
   }
+
+  if packet_near(point, slack, phase, show, layout) is some(carried) {
+    return explain_packet(carried, show)
+  }
+
+  if target is :site(id) and show.plan.site(id).role == :screen {
+    screen = show.plan.site(id)
+    for tile in 0..layout.picture_count * tiles_per_picture {
+      if layout.cell(screen, tile).has(point) { return explain_tile(tile, screen, show) }
+    }
+  }
+
+  none
 }
 
-// The packet that's crossing this part of the link during this beat.
-fn packet_near(point: Vec2, link: Link, route: Route) -> Packet? {
-  fraction = (point - route.from).dot(route.heading()) / route.length()
-  stretch =
-    link.stretches[(fraction * F32(link.wire.length)).to_int_clamped(0, link.wire.length - 1)]
-  lanes = List.filled_by(stretch.size, lane => lane)
-  stretch[try lanes.min_by(lane => (route.point(F32(lane), fraction) - point).length())]
+// The packet of the nearest bead, if the point is no more than `slack` outside that.
+fn packet_near(point: Vec2, slack: F32, phase: F32, show: Show, layout: Layout) -> Packet? {
+  if hubs.covers(point, show.plan, layout) { return none }
+  var found: Packet? = none, least = slack
+  for (bead, carried) in beads.waiters(show, layout) + beads.travelers(show, layout) {
+    outside = (bead.position(phase) - point).length() - bead.radius
+    if outside < least { (found, least) = (carried, outside) }
+  }
+
+  found
 }
 
 fn explain_packet(carried: Packet, show: Show) -> Equation {

@@ -4,17 +4,12 @@ import ./hand
 import ./inspect { Term }
 import ./pictures/gallery { tile_pixels }
 import ./pictures/paint { Ink }
-import ./player
 import ./rules/bits { Bits }
 
 const above = floating.Placement { side: :top, align: :center, gap: 28 }
 
 pub view Lens() {
-  point = hand.position else return
-
-  if hand.drag?.has_strayed == true { return }
-
-  equation = inspect.equation_at(point, F32(player.phase), player.show, player.layout) else return
+  equation = hand.equation else return
 
   <floating.Panel
     id="lens"

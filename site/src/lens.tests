@@ -47,3 +47,19 @@ test "the lens names the same packet on both halves of a bead" {
     expect visitor.tab.texts(css(".swatch small")) == ["Amber 24"]
   }
 }
+
+// The first bead of a pile lies just to the right of its relay, where a tap would switch that.
+test "a long press looks at a waiting bead without switching its relay" {
+  set_time_limit(2m)
+  visitor = arrive(has_touch: true)
+  tab = visitor.tab
+  wait(200ms)
+  tab.click("Relay 1 blends")
+  wait(4s)
+  tab.click("Pause")
+  visitor.finger_down(1, 57.4, 42)
+  wait(1s)
+  expect tab.is_visible("This packet has one tile.")
+  tab.finger_up()
+  expect tab.texts(css(".relay")) == ["forwards · 10 waiting", "forwards"]
+}

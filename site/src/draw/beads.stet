@@ -66,23 +66,24 @@ pub fn beads_of(show: Show, layout: Layout) -> List<Bead> {
   spec moving = travelers(show, layout).map(((bead, _)) => bead)
   claim result.size >= moving.size and identical(result[result.size - moving.size..], moving)
 
-  var beads = List<Bead>()
-  for site in show.plan.sites {
-    if site.role is :relay(_) {
-      beads.append(pile(show.race.coded.longest_queue(site.id), layout.place(site.at)))
-    }
-  }
+  waiters(show, layout).map(((bead, _)) => bead) + travelers(show, layout).map(((bead, _)) => bead)
+}
 
-  beads + travelers(show, layout).map(((bead, _)) => bead)
+// The packets that are piled round the relays, with their beads.
+pub fn waiters(show: Show, layout: Layout) -> List<(Bead, Packet)> {
+  show.plan.sites
+    .filter(site => site.role is :relay(_))
+    .flat_map(site => pile(show.race.coded.longest_queue(site.id), layout.place(site.at)))
 }
 
 // A queue piles up round its relay like a sunflower's seeds. It's sorted by color, or the whole
 // pile would flicker each time that it moved up.
-fn pile(queue: [Packet], center: Vec2) -> List<Bead> {
-  mixes = queue.map(style.mix_of).sorted()
-  List.filled_by(mixes.size, k => {
+fn pile(queue: [Packet], center: Vec2) -> List<(Bead, Packet)> {
+  by_color = queue.map(queued => (style.mix_of(queued), queued)).sorted_by(((mix, _)) => mix)
+  List.filled_by(by_color.size, k => {
+    (mix, queued) = by_color[k]
     at = center + direction(F32(k) * golden_angle) * pile_radius(k)
-    Bead { route: Route { from: at, to: at }, mix: mixes[k], radius: 0.72 }
+    (Bead { route: Route { from: at, to: at }, mix, radius: 0.72 }, queued)
   })
 }
 
