@@ -3,6 +3,7 @@ import shading { direction, vec2 }
 import ./draw/beads
 import ./draw/hubs { relay_radius }
 import ./draw/style
+import ./pictures/gallery
 import ./rules/plan { Plan }
 import ./rules/race
 import ./scenes { Scene }
@@ -192,4 +193,11 @@ test "at any moment, on any part of a bead in plain view, the lens has its packe
       expect equation == explain_packet(carried, show)
     }
   }
+}
+
+// Amber's picture has its corner at (6, 13.5), and North's ghost of it at (137.3, 25.5).
+test "a source's tile and a ghost's have a lens too" {
+  first = gallery.tiles_for(0)[0]
+  expect inspected(:butterfly, 30, vec2(7, 14.5))?.total == Term { name: "Amber 1", bits: first }
+  expect inspected(:butterfly, 30, vec2(138, 26))?.total == Term { name: "Amber 1", bits: first }
 }
