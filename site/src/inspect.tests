@@ -2,6 +2,7 @@ import random
 import shading { direction, vec2 }
 import ./draw/beads
 import ./draw/hubs { relay_radius }
+import ./draw/mosaics
 import ./draw/style
 import ./pictures/gallery
 import ./rules/plan { Plan }
@@ -200,4 +201,21 @@ test "a source's tile and a ghost's have a lens too" {
   first = gallery.tiles_for(0)[0]
   expect inspected(:butterfly, 30, vec2(7, 14.5))?.total == Term { name: "Amber 1", bits: first }
   expect inspected(:butterfly, 30, vec2(138, 26))?.total == Term { name: "Amber 1", bits: first }
+}
+
+test "over every cell that's drawn, the lens has the tile that's drawn there" {
+  set_time_limit(4m)
+  var show = Show(each(Scene.butterfly, Scene.open_city).plan())
+  show.skip(45)
+  layout = Layout(show.plan, each(vec2(1280, 640), vec2(390, 570), vec2(780, 245)))
+  for panel in mosaics.panels_of(show.plan, layout) {
+    network = if panel.is_ghost { show.race.ghost } else { show.race.coded }
+    for tile in panel.picture * 64..(panel.picture + 1) * 64 {
+      (column, row) = gallery.cell_of(tile)
+      within = (vec2(F32(column), F32(row)) + 0.5) / 4 - 1
+      seen = equation_at(panel.rect.center + panel.rect.half * within, 0.5, show, layout)
+      expect seen?.total
+        == Term { name: name_of(tile, show), bits: network.shown(panel.site, tile) }
+    }
+  }
 }

@@ -55,9 +55,9 @@ pub fn Mosaics.new(show: Show, layout: Layout) -> Mosaics {
 }
 
 // Where one site's copy of one picture goes.
-data Panel { site: SiteId, picture: PictureId, is_ghost: Bool, rect: Rect }
+pub data Panel { site: SiteId, picture: PictureId, is_ghost: Bool, rect: Rect }
 
-fn panels_of(plan: Plan, layout: Layout) -> List<Panel> {
+pub fn panels_of(plan: Plan, layout: Layout) -> List<Panel> {
   var panels = List<Panel>()
   for picture in 0..layout.picture_count {
     rect = layout.source_picture(plan.site(picture))
