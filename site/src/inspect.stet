@@ -2,6 +2,7 @@
 import shading { Vec2, vec2 }
 import ./draw/beads
 import ./draw/hubs
+import ./draw/mosaics
 import ./gestures
 import ./layout { Layout }
 import ./rules/bits { Bits }
@@ -36,14 +37,17 @@ pub fn equation_at(point: Vec2, phase: F32, show: Show, layout: Layout) -> Equat
     return explain_packet(carried, show)
   }
 
-  if target is :site(id) and show.plan.site(id).role == :screen {
-    screen = show.plan.site(id)
-    for tile in 0..layout.picture_count * tiles_per_picture {
-      if layout.cell(screen, tile).has(point) { return explain_tile(tile, screen, show) }
-    }
+  panel = try mosaics.panels_of(show.plan, layout).first_where(panel => panel.rect.has(point))
+  tiles = List.filled_by(tiles_per_picture, place => packet.tile_id(panel.picture, place))
+  tile = try tiles.first_where(tile => panel.rect.cell(tile).has(point))
+  site = show.plan.site(panel.site)
+  if panel.is_ghost { return explain_ghost_tile(tile, site, show) }
+  if site.role == :screen { return explain_tile(tile, site, show) }
+  Equation {
+    terms: [],
+    total: term_on(site, tile, show),
+    caption: "This is the tile at its source.",
   }
-
-  none
 }
 
 // The packet of the nearest bead, if the point is no more than `slack` outside that.
@@ -71,6 +75,19 @@ fn explain_packet(carried: Packet, show: Show) -> Equation {
 
   caption = "{terms.size} tiles share a packet the size of one."
   Equation { terms, total: Term { name: "blend", bits: carried.body }, caption }
+}
+
+fn explain_ghost_tile(tile: TileId, screen: Site, show: Show) -> Equation {
+  claim result.total.bits == show.race.ghost.shown(screen.id, tile)
+
+  total = Term { name: name_of(tile, show), bits: show.race.ghost.shown(screen.id, tile) }
+  caption: Text = if total.bits is none {
+    "Plain forwarding hasn't brought this tile."
+  } else {
+    "Plain forwarding has brought this tile."
+  }
+
+  Equation { terms: [], total, caption }
 }
 
 // This uses only what the screen itself holds and has solved.

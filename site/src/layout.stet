@@ -24,6 +24,13 @@ pub fn Rect.has(self, point: Vec2) -> Bool {
   offset.x <= @half.x and offset.y <= @half.y
 }
 
+// A tile's place in a picture that fills this rectangle.
+pub fn Rect.cell(self, tile: TileId) -> Rect {
+  (column, row) = gallery.cell_of(tile)
+  half = @half / F32(tiles_across)
+  Rect { center: @center - @half + half * (vec2(F32(column), F32(row)) * 2 + 1), half }
+}
+
 // `window` is the canvas's size in CSS pixels, and `extent` is the map's before any swap.
 pub data Layout { window: Vec2, extent: Vec2, picture_count: Int }
 
@@ -100,10 +107,7 @@ pub fn Layout.mosaic(self, screen: Site, picture: Int, is_ghost: Bool) -> Rect {
 
 // A tile's place in a screen's mosaics.
 pub fn Layout.cell(self, screen: Site, tile: TileId) -> Rect {
-  whole = @mosaic(screen, packet.picture_of(tile), false)
-  (column, row) = gallery.cell_of(tile)
-  half = whole.half / F32(tiles_across)
-  Rect { center: whole.center - whole.half + half * (vec2(F32(column), F32(row)) * 2 + 1), half }
+  @mosaic(screen, packet.picture_of(tile), false).cell(tile)
 }
 
 fn Layout.beside(self, site: Site, offset: Vec2, half: Vec2) -> Rect {
