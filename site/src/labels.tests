@@ -1,3 +1,4 @@
+import shading { vec2 }
 import test_tabs { css, wait }
 import ./visitor { arrive }
 
@@ -16,4 +17,34 @@ test "a relay at the foot of the map has a label in view, and the focus doesn't 
 
   tab.focus("Relay 5 blends")
   expect tab.bounding_box(css("canvas")) == stage
+}
+
+// The relays are as near to each of the four edges as they can be. The two that are fed by two
+// sources get a queue, which makes a label longer and pushes it further out.
+test "in any shape of window, every label is on the stage wherever its relay is" {
+  set_time_limit(4m)
+  (width, height) = each((1280, 600), (800, 800), (340, 1000), (600, 900))
+  var visitor = arrive(width: width, height: height)
+  visitor.choose(:open_city)
+  wait(200ms)
+  stage = visitor.tab.bounding_box(css("canvas"))
+  (amber, azure) = (vec2(27, 22), vec2(27, 62))
+  (west, south) = (vec2(4.4, 42), vec2(80, 119.6))
+  for (from, to) in [
+    (amber, vec2(80, 4.4)), (amber, vec2(234.3, 42)), (amber, west), (azure, west), (amber, south),
+    (azure, south), (west, vec2(66, 86)), (south, vec2(132, 94)),
+  ] {
+    if stage.height > stage.width {
+      visitor.drag(from.y, from.x, to.y, to.x)
+    } else {
+      visitor.drag(from.x, from.y, to.x, to.y)
+    }
+  }
+
+  wait(14s)
+  expect visitor.tab.count(css(".relay")) == 8 and visitor.tab.count(css(".relay b")) >= 2
+  for box in visitor.tab.bounding_boxes(css(".pill")) {
+    expect stage.x <= box.x and box.x + box.width <= stage.x + stage.width
+    expect stage.y <= box.y and box.y + box.height <= stage.y + stage.height
+  }
 }
