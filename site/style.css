@@ -16,8 +16,8 @@ canvas { position: absolute; inset: 0; width: 100%; height: 100%; max-width: non
 canvas.pointing { cursor: pointer; }
 .no-gpu { position: absolute; inset: 0; display: grid; place-content: center; margin: 0; padding: 2rem; }
 
-.labels { position: absolute; inset: 0; pointer-events: none; user-select: none; }
-.pinned { position: absolute; display: flex; translate: -50% -50%; }
+.labels { position: absolute; inset: 0; container-type: size; pointer-events: none; user-select: none; }
+.pinned { position: absolute; display: flex; translate: clamp(1px, var(--x) - 50%, 100cqw - 100% - 1px) clamp(1px, var(--y) - 50%, 100cqh - 100% - 1px); }
 .pill { min-height: 0; padding: 0.1em 0.7em; border: 1px solid #4b527d; border-radius: 1em; font: inherit; font-weight: 600; line-height: 1.35; font-variant-numeric: tabular-nums; white-space: pre; background: #0b0c1ae8; }
 .pill.source-0 { color: #ffae2b; border-color: currentColor; }
 .pill.source-1 { color: #2fb4ff; border-color: currentColor; }

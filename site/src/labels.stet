@@ -28,7 +28,7 @@ view SourceLabel(source: Site) {
 view RelayLabel(relay: Site, mode: Mode) {
   live waiting = player.show.race.coded.longest_queue(relay.id).size
 
-  <Pinned at={player.layout.place(relay.at) + vec2(0, pile_radius(@waiting) + 2.4)}>
+  <Pinned at={clear_of_pile(player.layout.place(relay.at), @waiting)}>
     <button
       class="pill plain relay"
       aria-label="{relay.name} blends"
@@ -39,6 +39,13 @@ view RelayLabel(relay: Site, mode: Mode) {
       if @waiting > 2 { <b>" · {@waiting} waiting"</b> }
     </button>
   </Pinned>
+}
+
+// Below the pile, or above it if that would be off the stage.
+fn clear_of_pile(center: Vec2, waiting: Int) -> Vec2 {
+  offset = vec2(0, pile_radius(waiting) + 2.4)
+  has_room = player.layout.to_window(center + offset).y < player.layout.window.y
+  if has_room { center + offset } else { center - offset }
 }
 
 view ScreenLabels(screen: Site) {
@@ -58,9 +65,9 @@ view ScreenLabels(screen: Site) {
 
 fn top_of(rect: Rect) -> Vec2 { rect.center - vec2(0, rect.half.y) }
 
-// Centers its children on a point of the map.
+// Centers its children on a point of the map, or as near to that as keeps them on the stage.
 pub view Pinned(at: Vec2, children: view()) {
   live pixel = player.layout.to_window(at)
 
-  <div class="pinned" style.left="{@pixel.x}px" style.top="{@pixel.y}px">children()</div>
+  <div class="pinned" style.--x="{@pixel.x}px" style.--y="{@pixel.y}px">children()</div>
 }
