@@ -54,3 +54,12 @@ test "no run of drags leaves a wire without its ends" (drags: List<(u8, u8, u8, 
     }
   }
 }
+
+test "a short link can be tapped on a phone" {
+  var plan = Scene.open_city.plan()
+  plan.extend(6, Spot { x: 84, y: 34 })
+  plan.extend(10, Spot { x: 100, y: 34 })
+  layout = Layout(plan, vec2(390, 570))
+  middle = layout.turn(vec2(92, 34))
+  expect Drag { from: middle, to: middle }.meaning(plan, layout) == :widen(10)
+}
