@@ -1,4 +1,4 @@
-import shading { vec2 }
+import shading { direction, vec2 }
 import ./scenes { Scene }
 
 // In the butterfly, the sources are 0 and 1, the stadiums are 2 and 3, and the relays are 4 and 5.
@@ -62,4 +62,27 @@ test "a short link can be tapped on a phone" {
   layout = Layout(plan, vec2(390, 570))
   middle = layout.turn(vec2(92, 34))
   expect Drag { from: middle, to: middle }.meaning(plan, layout) == :widen(10)
+}
+
+test "any link that can be drawn can be tapped, and so can its relay, in any window" (
+  width: u8,
+  height: u8,
+  angle: u8,
+  distance: u8,
+) {
+  var plan = Scene.open_city.plan()
+  while not plan.wires.is_empty() { plan.cut(0) }
+  layout = Layout(plan, vec2(300 + 8 * F32(width), 240 + 4 * F32(height)))
+  from = layout.place(plan.site(6).at)
+  drag = Drag {
+    from,
+    to: from + direction(F32(angle)) * (11 + F32(distance) / 20),
+    has_strayed: true,
+  }
+
+  plan = (drag.meaning(plan, layout) else return).applied_to(copy plan)
+
+  to = layout.place(plan.site(10).at)
+  expect target_at(from.mix(to, 0.5), plan, layout) == :wire(0)
+  expect target_at(to + (from - to).normalize_or_zero() * 4, plan, layout) == :site(10)
 }
