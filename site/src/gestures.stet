@@ -95,7 +95,9 @@ pub fn reach_in(layout: Layout) -> F32 { reach_pixels / layout.pixels_per_unit()
 pub fn target_at(point: Vec2, plan: Plan, layout: Layout) -> Target {
   reach = reach_in(layout)
   if plan.sites.min_by(site => (layout.place(site.at) - point).length()) is some(nearest) {
-    if (layout.place(nearest.at) - point).length() < 3.5 + reach { return :site(nearest.id) }
+    if (layout.place(nearest.at) - point).length() < reach_of(nearest, plan, layout) {
+      return :site(nearest.id)
+    }
   }
 
   for site in plan.sites {
@@ -110,6 +112,17 @@ pub fn target_at(point: Vec2, plan: Plan, layout: Layout) -> Target {
   }
 
   found
+}
+
+// A site reaches less than halfway to any other, or a short link between them couldn't be tapped.
+fn reach_of(site: Site, plan: Plan, layout: Layout) -> F32 {
+  var reach = 3.5 + reach_in(layout)
+  for other in plan.sites {
+    if other.id == site.id { continue }
+    reach = min(reach, 0.4 * (layout.place(other.at) - layout.place(site.at)).length())
+  }
+
+  reach
 }
 
 // The distance from the outermost lane.
