@@ -30,3 +30,21 @@ test "a second finger doesn't disturb the first" {
   visitor.tab.finger_up(finger: 1)
   expect visitor.tab.texts(css(".relay")) == ["forwards", "forwards"]
 }
+
+// The cursor starts at Amber's socket, and with Shift it moves 10 units at a time.
+test "a puzzle that needs a new link can be solved by keyboard" {
+  set_time_limit(2m)
+  var visitor = arrive()
+  tab = visitor.tab
+  visitor.choose(:missing_key)
+  wait(200ms)
+  for _ in 0..2 {
+    if not tab.is_focused(css("canvas")) { tab.press("tab") }
+  }
+
+  for _ in 0..4 { tab.press("shift+down") }
+  tab.press("space")
+  for _ in 0..10 { tab.press("shift+right") }
+  tab.press("space")
+  expect tab.is_visible("Goal met")
+}
