@@ -1,5 +1,5 @@
 import test_tabs { css, wait }
-import ./visitor { arrive, brightness }
+import ./visitor { Visitor, arrive, brightness }
 
 with test_tabs
 
@@ -47,4 +47,51 @@ test "a puzzle that needs a new link can be solved by keyboard" {
   for _ in 0..10 { tab.press("shift+right") }
   tab.press("space")
   expect tab.is_visible("Goal met")
+}
+
+// The lens, the relays and the cable that's left.
+fn outcome(visitor: Visitor) -> List<Text> {
+  visitor.tab.texts(css(".swatch small, .relay, .facts span"))
+}
+
+// Each gesture runs from one point to another, and is a tap if they're the same. In turn they
+// switch a relay, widen a link, join two sites, plant a relay, cut a link and look at a tile.
+test "the keyboard does just what the pointer does, in every kind of gesture" {
+  set_time_limit(4m)
+  var visitor = arrive()
+  tab = visitor.tab
+  tab.click("Pause")
+  visitor.choose(:two_rides)
+  tab.click("Reset")
+  for _ in 0..30 { tab.press("n") }
+  wait(200ms)
+  gestures = [
+    (67, 42, 67, 42), (99, 42, 99, 42), (27, 22, 67, 42), (27, 102, 59, 112), (99, 36, 99, 48),
+    (179, 10, 179, 10),
+  ]
+
+  var by_pointer = List<List<Text>>()
+  for (x, y, to_x, to_y) in gestures {
+    visitor.drag(F32(x), F32(y), F32(to_x), F32(to_y))
+    expect not by_pointer.has(outcome(visitor))
+    by_pointer.push(outcome(visitor))
+  }
+
+  tab.click("Reset")
+  for _ in 0..30 { tab.press("n") }
+  tab.focus(css("canvas"))
+  var cursor = (27, 22)
+  for at, (x, y, to_x, to_y) in gestures {
+    visitor.steer(x - cursor.0, y - cursor.1)
+    if (x, y) == (to_x, to_y) {
+      tab.press("enter")
+    } else {
+      tab.press("space")
+      visitor.steer(to_x - x, to_y - y)
+      tab.press("space")
+    }
+
+    cursor = (to_x, to_y)
+    expect outcome(visitor) == by_pointer[at]
+  }
 }

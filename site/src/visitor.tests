@@ -54,6 +54,15 @@ pub fn Visitor.drag(self, x: F32, y: F32, to_x: F32, to_y: F32) {
   @tab.pointer_up()
 }
 
+// Moves the keyboard's cursor by this much, in steps of 10 and then of 2.
+pub fn Visitor.steer(self, x: Int, y: Int) {
+  for (distance, forward, back) in [(x, "right", "left"), (y, "down", "up")] {
+    key = if distance > 0 { forward } else { back }
+    for _ in 0..distance.abs() / 10 { @tab.press("shift+{key}") }
+    for _ in 0..distance.abs() % 10 / 2 { @tab.press(key) }
+  }
+}
+
 pub fn Visitor.finger_down(self, finger: Int, x: F32, y: F32) {
   pixel = @pixel_of(x, y)
   @tab.finger_down(css("canvas"), F64(pixel.x), F64(pixel.y), finger: finger)
