@@ -14,10 +14,14 @@ html, body { margin: 0; height: 100%; overflow: hidden; background: var(--ink); 
 .stage { position: relative; overflow: hidden; margin: 0; padding: 0; }
 canvas { position: absolute; inset: 0; width: 100%; height: 100%; max-width: none; touch-action: none; cursor: crosshair; }
 canvas.pointing { cursor: pointer; }
+canvas:focus-visible { outline-offset: -3px; }
+#map-keys { display: none; position: absolute; inset: auto auto 0.5rem 0.6rem; z-index: 1; margin: 0; padding: 0.2rem 0.7rem; border-radius: 1rem; font-size: 0.8rem; color: var(--soft); background: #0b0c1ae8; pointer-events: none; }
+canvas:focus-visible + #map-keys { display: block; }
 .no-gpu { position: absolute; inset: 0; display: grid; place-content: center; margin: 0; padding: 2rem; }
 
 .labels { position: absolute; inset: 0; container-type: size; pointer-events: none; user-select: none; }
 .pinned { position: absolute; display: flex; translate: clamp(1px, var(--x) - 50%, 100cqw - 100% - 1px) clamp(1px, var(--y) - 50%, 100cqh - 100% - 1px); }
+.cursor { width: 14px; height: 14px; border: 2px solid #fff; border-radius: 50%; outline: 2px solid var(--ink); }
 .pill { min-height: 0; padding: 0.1em 0.7em; border: 1px solid #4b527d; border-radius: 1em; font: inherit; font-weight: 600; line-height: 1.35; font-variant-numeric: tabular-nums; white-space: pre; background: #0b0c1ae8; }
 .pill.source-0 { color: #ffae2b; border-color: currentColor; }
 .pill.source-1 { color: #2fb4ff; border-color: currentColor; }

@@ -96,7 +96,9 @@ view Page() {
 
 view Stage() {
   <canvas
-    role="img"
+    role="application"
+    tabindex="0"
+    aria-describedby="map-keys"
     aria-label="A city at night, where beads travel along links from picture sources to stadium screens."
     class.pointing={hand.target != :ground}
     on.mount={@screen = element}
@@ -105,7 +107,10 @@ view Stage() {
     on.pointerup={hand.release(event)}
     on.pointercancel={hand.cancel()}
     on.pointerleave={hand.leave()}
+    on.keydown={if @has_gpu == true { hand.press_key(event) }}
+    on.blur={hand.stop_steering()}
   ></canvas>
+  <p id="map-keys">"Arrows move, faster with Shift. Enter taps. Space starts and ends a drag."</p>
   if @has_gpu == true {
     <Labels/>
     <Verdict/>

@@ -70,7 +70,8 @@ view Help() {
     <p>
       "A screen shows a tile the moment that its packets determine it. "
       "A striped square is a tile that's still tied up in a blend. "
-      "The gray ghost is what that screen would have if every relay only forwarded."
+      "The gray ghost is what that screen would have if every relay only forwarded. "
+      "The two figures in beats say how long a whole show takes on this map."
     </p>
     <ul>
       <li><b>"Tap a relay"</b> " to make it forward or blend."</li>
@@ -80,6 +81,10 @@ view Help() {
       <li><b>"Tap a link"</b> " to add a lane, up to three."</li>
       <li><b>"Swipe across a link"</b> " to cut it."</li>
       <li><b>"Rest on a bead or a tile"</b> " to see its bits."</li>
+      <li>
+        <b>"With a keyboard,"</b> " tab to the map and move its cursor with the arrows. "
+        "Enter taps, Space starts and ends a drag, and Escape gives one up."
+      </li>
     </ul>
     <shortcuts.Sheet commands={commands}/>
     <footer><button class="primary" on.click={@shows_help = false}>"Close"</button></footer>

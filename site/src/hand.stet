@@ -1,4 +1,6 @@
-// The learner's pointer: where it is, and what it's in the middle of doing.
+// The learner's pointer: where it is, and what it's in the middle of doing. The keyboard has a
+// cursor that stands in for it.
+import page
 import shading { Vec2, vec2 }
 import ./gestures { Drag, Target }
 import ./inspect { Equation }
@@ -7,6 +9,10 @@ import ./player
 // A finger can't hover, so a press that rests on a link or a bead for this long only opens the
 // lens.
 const long_press_ms = 600.0
+
+// How far an arrow key moves the cursor, which is a tile's width, and how far with Shift.
+const short_step: F32 = 2
+const long_step: F32 = 10
 
 // In the map's units. A finger is nowhere once it has been lifted.
 pub var position: Vec2? = none
@@ -18,6 +24,10 @@ pub var in_window = (0.0, 0.0)
 // Only the finger that began a drag can go on with it.
 var dragging_id = 0
 var pressed_at = 0.0
+
+// While the keyboard is steering, `position` is its cursor. That keeps its place in between.
+pub var is_steering = false
+var cursor: Vec2? = none
 
 pub live target: Target = if @position is some(point) {
   gestures.target_at(point, player.show.plan, player.layout)
@@ -41,6 +51,7 @@ fn follow(event: PointerEvent) -> Vec2 {
 }
 
 pub fn press(event: PointerEvent) {
+  stop_steering()
   if event.button != 0 or (@drag is not none and event.id != @dragging_id) { return }
   point = follow(event)
   @drag = Drag { from: point, to: point }
@@ -49,6 +60,7 @@ pub fn press(event: PointerEvent) {
 }
 
 pub fn move(event: PointerEvent) {
+  stop_steering()
   if @drag is not none and event.id != @dragging_id { return }
   point = follow(event)
   if edit @drag is some(held) { held.move_to(point, player.layout) }
@@ -68,6 +80,65 @@ pub fn release(event: PointerEvent) {
   player.apply(change)
 }
 
-pub fn leave() { @position = none }
+pub fn leave() {
+  if not @is_steering { @position = none }
+}
 
 pub fn cancel() { @drag = none }
+
+// ## The keyboard
+
+table heading_of(key: Str) -> Vec2? {
+  "ArrowLeft"  => vec2(-1, 0)
+  "ArrowRight" => vec2(1, 0)
+  "ArrowUp"    => vec2(0, -1)
+  "ArrowDown"  => vec2(0, 1)
+  else         => none
+}
+
+// The arrows move the cursor, Enter taps, Space begins or ends a drag, and Escape gives one up.
+pub fn press_key(event: KeyEvent) {
+  if event.ctrl or event.alt or event.meta or (@drag is not none and not @is_steering) { return }
+  if heading_of(event.key) is some(heading) {
+    steer(heading * (if event.shift { long_step } else { short_step }))
+  } else if event.key == "Escape" {
+    cancel()
+  } else if event.key is not ("Enter" | " ") {
+    return
+  } else if not @is_steering {
+    // Nothing is changed until the learner has seen where the cursor is.
+    steer(vec2(0, 0))
+  } else if not event.repeat {
+    act_at_cursor(starts_drag: event.key == " ")
+  }
+
+  event.prevent_default()
+}
+
+fn steer(stride: Vec2) {
+  layout = player.layout
+  home = layout.place(player.show.plan.site(0).at)
+  from = if @cursor is some(last) and layout.whole().has(last) { last } else { home }
+  point = if layout.whole().has(from + stride) { from + stride } else { from }
+  (@is_steering, @cursor, @position) = (true, point, point)
+  if edit @drag is some(held) { held.move_to(point, layout) }
+
+  stage = page.rect("canvas") else panic("the canvas had a key, but isn't on the page")
+  pixel = layout.to_window(point)
+  @in_window = (stage.x + F64(pixel.x), stage.y + F64(pixel.y))
+}
+
+fn act_at_cursor(starts_drag: Bool = false) {
+  point = @position else panic("the keyboard is steering without a cursor")
+  if starts_drag and @drag is none {
+    @drag = Drag { from: point, to: point, has_strayed: true }
+    return
+  }
+
+  finished = @drag.take() else Drag { from: point, to: point }
+  if finished.meaning(player.show.plan, player.layout) is some(change) { player.apply(change) }
+}
+
+pub fn stop_steering() {
+  if @is_steering { (@is_steering, @position, @drag) = (false, none, none) }
+}

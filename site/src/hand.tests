@@ -80,9 +80,9 @@ test "the keyboard does just what the pointer does, in every kind of gesture" {
   tab.click("Reset")
   for _ in 0..30 { tab.press("n") }
   tab.focus(css("canvas"))
-  var cursor = (27, 22)
+  var last = (27, 22)
   for at, (x, y, to_x, to_y) in gestures {
-    visitor.steer(x - cursor.0, y - cursor.1)
+    visitor.steer(x - last.0, y - last.1)
     if (x, y) == (to_x, to_y) {
       tab.press("enter")
     } else {
@@ -91,7 +91,36 @@ test "the keyboard does just what the pointer does, in every kind of gesture" {
       tab.press("space")
     }
 
-    cursor = (to_x, to_y)
+    last = (to_x, to_y)
     expect outcome(visitor) == by_pointer[at]
   }
+}
+
+test "a drag by keyboard is given up by Escape, by leaving the map, or by taking the mouse" {
+  set_time_limit(2m)
+  visitor = arrive()
+  tab = visitor.tab
+  wait(200ms)
+  tab.focus(css("canvas"))
+  visitor.steer(44, -6)
+  for way in ["escape", "tab", "mouse", "none"] {
+    tab.press("space")
+    visitor.steer(0, 12)
+    expect tab.count(css(".cursor")) == 1
+    if way == "mouse" { visitor.point(71, 30) } else if way != "none" { tab.press(way) }
+    tab.focus(css("canvas"))
+    tab.press("enter")
+    expect (tab.texts(css(".runner b"))[0] == "never fills") == (way == "none")
+    visitor.steer(0, -12)
+  }
+}
+
+test "the cursor stays on the map" {
+  set_time_limit(2m)
+  visitor = arrive()
+  wait(200ms)
+  visitor.tab.focus(css("canvas"))
+  visitor.steer(-60, -60)
+  visitor.steer(0, 12)
+  expect visitor.tab.texts(css(".swatch small")) == ["Amber 1"]
 }

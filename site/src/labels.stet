@@ -1,6 +1,7 @@
 // The words on the map. They're elements that lie over the canvas, so they stay sharp and can be
 // read aloud, and a relay's label is a button that the keyboard can reach.
 import shading { Vec2, vec2 }
+import ./hand
 import ./layout { Rect, pile_radius }
 import ./player
 import ./rules/link { Mode }
@@ -15,6 +16,9 @@ pub view Labels() {
         :relay(mode) => <RelayLabel relay={site} mode={mode}/>
         :screen => <ScreenLabels screen={site}/>
       }
+    }
+    if hand.is_steering and hand.position is some(point) {
+      <Pinned at={point}><span class="cursor"></span></Pinned>
     }
   </div>
 }

@@ -59,6 +59,9 @@ pub fn Layout.turn(self, v: Vec2) -> Vec2 {
   if @is_upright() { vec2(v.y, v.x) } else { v }
 }
 
+// The whole map, on the picture's axes.
+pub fn Layout.whole(self) -> Rect { Rect { center: @turn(@extent) / 2, half: @turn(@extent) / 2 } }
+
 // ## The window
 
 pub fn Layout.pixels_per_unit(self) -> F32 {
