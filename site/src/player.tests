@@ -69,3 +69,16 @@ test "no kind of edit moves a paused show on" {
   expect tab.texts(css(".facts span"))[0] == "Beat 30"
   expect tab.texts(css(".pill.screen, .ghost-count")) == counts
 }
+
+test "a map that the learner has drawn outlasts a reload" {
+  set_time_limit(2m)
+  visitor = arrive()
+  tab = visitor.tab
+  wait(200ms)
+  visitor.tap(52, 42)
+  visitor.drag(27, 62, 83, 76)
+  tab.reload()
+  wait(200ms)
+  expect tab.texts(css(".relay")) == ["forwards · 25 waiting", "forwards", "forwards"]
+  expect tab.texts(css(".runner b")) == ["145 beats", "145 beats"]
+}
