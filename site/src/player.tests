@@ -1,5 +1,5 @@
 import test_tabs { css, wait }
-import ./visitor { arrive }
+import ./visitor { Visitor, arrive }
 
 with test_tabs
 
@@ -81,4 +81,35 @@ test "a map that the learner has drawn outlasts a reload" {
   wait(200ms)
   expect tab.texts(css(".relay")) == ["forwards · 25 waiting", "forwards", "forwards"]
   expect tab.texts(css(".runner b")) == ["145 beats", "145 beats"]
+}
+
+// All that the page says about a map, apart from what's moving on it.
+fn map_facts(visitor: Visitor) -> List<Text> {
+  visitor.tab.texts(css(".relay[aria-pressed=true], .runner b, .facts span:not(:first-child)"))
+      .map(text => text.cut(' ').0)
+    + ["{visitor.tab.count(css(".relay"))} relays"]
+}
+
+test "every kind of edit outlasts a reload, in the scene that it was made in" {
+  set_time_limit(4m)
+  var visitor = arrive()
+  visitor.choose(:two_rides)
+  wait(200ms)
+  edits: List<(F32, F32, F32, F32)> = [
+    (66, 42, 66, 42), (99, 42, 99, 42), (27, 102, 59, 112), (59, 112, 59, 112), (59, 112, 66, 82),
+    (42, 103, 42, 113), (99, 36, 99, 48),
+  ]
+
+  for (x, y, to_x, to_y) in edits {
+    before = map_facts(visitor)
+    visitor.drag(x, y, to_x, to_y)
+    after = map_facts(visitor)
+    expect after != before
+    visitor.tab.reload()
+    wait(200ms)
+    expect map_facts(visitor) == ["blends", "81", "145", "2 relays"]
+    visitor.choose(:two_rides)
+    wait(200ms)
+    expect map_facts(visitor) == after
+  }
 }
