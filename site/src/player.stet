@@ -5,6 +5,7 @@ import storage
 import widgets/toasts
 import ./gestures { Edit }
 import ./layout { Layout }
+import ./rules/drawing { Drawing }
 import ./rules/plan { Plan }
 import ./rules/race { Forecast }
 import ./scenes { Scene }
@@ -16,14 +17,17 @@ const hurried_beats_per_second = 7.5
 // A scene's first show is already under way when it opens.
 const head_start = 30
 
+// The maps that the learner has changed, by their scenes' names.
+data Maps { drawings: Map<Text, Drawing> = Map() }
+Maps is Json
+
+live maps = storage.slot("maps", Maps {}, on.outside_change: follow_other_tab())
+
 pub var scene = Scene.butterfly
 pub var show = opening_show()
 
 // This takes a whole show to work out, so it's only done when the map changes.
-pub var forecast = Forecast.of(Scene.butterfly.plan())
-
-// The maps of the other scenes, as the learner left them.
-var left_plans = Map<Scene, Plan>()
+pub var forecast = Forecast.of(kept_plan(:butterfly))
 
 // The names of the puzzles that the learner has solved.
 data Solved { names: List<Text> = [] }
@@ -68,26 +72,53 @@ pub fn step() {
 // ## Scenes
 
 fn opening_show() -> Show {
-  var opening = Show(Scene.butterfly.plan())
+  var opening = Show(kept_plan(:butterfly))
   opening.skip(head_start)
   opening
 }
 
 pub fn choose(chosen: Scene) {
   if chosen == @scene { return }
-  @left_plans[@scene] = @show.plan
   @scene = chosen
-  start_on(@left_plans.get(chosen) else chosen.plan())
+  start_on(kept_plan(chosen))
   @show.skip(head_start)
 }
 
-pub fn reset() { start_on(@scene.plan()) }
+pub fn reset() { replace_map(@scene.plan()) }
 
-pub fn show_answer() { start_on(@scene.solved_plan()) }
+pub fn show_answer() { replace_map(@scene.solved_plan()) }
+
+fn replace_map(plan: Plan) {
+  start_on(plan)
+  keep(@scene, plan)
+}
 
 fn start_on(plan: Plan) {
   @show.restart(plan)
   @forecast = Forecast.of(plan)
+}
+
+// ## Keeping maps
+
+// The scene's map, as the learner left it.
+fn kept_plan(wanted: Scene) -> Plan {
+  @maps.value.drawings.get(wanted.name)?.on(wanted.plan()) else wanted.plan()
+}
+
+fn keep(owner: Scene, plan: Plan) {
+  name: Text = owner.name
+  drawing = Drawing.of(plan)
+  if drawing == Drawing.of(owner.plan()) {
+    @maps.change(it => { _ = it.drawings.swap_remove(name) })
+  } else {
+    @maps.change(it => it.drawings[name] = copy drawing)
+  }
+}
+
+// Otherwise the next edit here would save over what was drawn there.
+fn follow_other_tab() {
+  plan = kept_plan(@scene)
+  if Drawing.of(plan) != Drawing.of(@show.plan) { start_on(plan) }
 }
 
 // ## Editing
@@ -100,6 +131,7 @@ pub fn apply(change: Edit) {
 
   had_met_goal = meets_goal()
   @show.rewire(edited)
+  keep(@scene, edited)
   @forecast = Forecast.of(edited)
   if meets_goal() and not had_met_goal { award() }
 }

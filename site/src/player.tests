@@ -113,3 +113,36 @@ test "every kind of edit outlasts a reload, in the scene that it was made in" {
     expect map_facts(visitor) == after
   }
 }
+
+test "two tabs that edit one map keep each other's work" {
+  set_time_limit(4m)
+  (first, second) = (arrive(), arrive())
+  wait(200ms)
+  first.drag(27, 62, 83, 76)
+  second.tap(52, 42)
+  wait(200ms)
+  for visitor in [first, second] { expect map_facts(visitor) == ["145", "145", "3 relays"] }
+}
+
+test "with no room to save, a map still lasts while the page is open" {
+  set_time_limit(2m)
+  var visitor = arrive()
+  wait(200ms)
+  visitor.tab.set_storage_full(true)
+  visitor.tap(52, 42)
+  visitor.choose(:open_city)
+  visitor.choose(:butterfly)
+  expect map_facts(visitor) == ["145", "145", "2 relays"]
+}
+
+test "a saved map that can't be used gives way to the scene's own" {
+  set_time_limit(2m)
+  visitor = arrive()
+  astray = `{"relays":[],"links":[{"from":{"x":1,"y":1},"to":{"x":9,"y":9},"lanes":1}]}`
+  for saved in ["\{\"drawings\":\{\"butterfly\":{astray}}}", "not a map"] {
+    visitor.tab.store(:local, "maps", saved)
+    visitor.tab.reload()
+    wait(200ms)
+    expect map_facts(visitor) == ["blends", "81", "145", "2 relays"]
+  }
+}

@@ -1,4 +1,5 @@
 // The map that the learner edits: its sites, the wires between them, and the cable that they cost.
+import json { Json }
 import ./link { Allowance, Length, Mode, SiteId, Wire, widest }
 
 // How far a packet travels in a beat, in the map's units. That much cable counts as a kilometer.
@@ -6,7 +7,7 @@ const stretch_units = 7
 const most_relays = 16
 
 pub type Coordinate = Int where 0 <= it <= 400
-pub data Spot { x: Coordinate, y: Coordinate }
+pub data Spot is Json { x: Coordinate, y: Coordinate }
 
 pub type Role = source | relay(Mode) | screen
 pub data Site { key id: SiteId, name: Text, role: Role, at: Spot }
@@ -117,11 +118,21 @@ pub fn Plan.connect(edit self, from: SiteId, to: SiteId) {
 pub fn Plan.extend(edit self, from: SiteId, at: Spot) {
   claim if fails { identical(self, old self) }
 
-  if @sites.count(site => site.role is :relay(_)) >= most_relays { fail Refusal.too_many_relays }
-  relay = Site { id: @next_id, name: @unused_relay_name(), role: :relay(:forward), at }
+  relay = @new_relay(at)
   @add_wire(copy @site(from), relay)
   @sites.push(relay)
   @next_id += 1
+}
+
+// Plants a relay that has no wires yet.
+pub fn Plan.plant(edit self, at: Spot) {
+  @sites.push(@new_relay(at))
+  @next_id += 1
+}
+
+fn Plan.new_relay(self, at: Spot) -> Site {
+  if @sites.count(site => site.role is :relay(_)) >= most_relays { fail Refusal.too_many_relays }
+  Site { id: @next_id, name: @unused_relay_name(), role: :relay(:forward), at }
 }
 
 fn Plan.unused_relay_name(self) -> Text {

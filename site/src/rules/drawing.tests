@@ -1,0 +1,73 @@
+import shading { vec2 }
+import ../gestures { Drag }
+import ../layout { Layout }
+import ../scenes { Scene }
+
+test "any map that a learner can draw comes back as it was" (
+  scene: Scene,
+  drags: List<(u8, u8, u8, u8, Bool)>,
+) {
+  var plan = scene.plan()
+  layout = Layout(plan, vec2(1280, 640))
+  for (x, y, to_x, to_y, has_strayed) in drags {
+    at_site = layout.place(plan.sites[x % plan.sites.size].at)
+    from = if y % 2 == 0 { at_site } else { vec2(F32(x), F32(y) / 2) }
+    drag = Drag { from, to: vec2(F32(to_x), F32(to_y) / 2), has_strayed }
+    change = drag.meaning(plan, layout) else continue
+    plan = change.applied_to(copy plan) catch _ { continue }
+  }
+
+  saved = json.decode<Drawing>(json.encode(Drawing.of(plan)))
+  back = saved.on(scene.plan()) else panic("the drawing was refused")
+  expect back.sites.map(site => (site.at, site.role))
+    == plan.sites.map(site => (site.at, site.role))
+  expect ends_and_lanes(back) == ends_and_lanes(plan) and back.cable_left() == plan.cable_left()
+}
+
+fn ends_and_lanes(plan: Plan) -> List<(Spot, Spot, Allowance)> {
+  plan.wires.map(wire => (plan.site(wire.from).at, plan.site(wire.to).at, wire.allowance))
+}
+
+// The butterfly and Missing key have the same sites, but only the butterfly has cable to spare.
+test "a drawing that a scene couldn't have is refused" {
+  var plan = Scene.butterfly.plan()
+  expect Drawing.of(plan).on(Scene.missing_key.plan())?.cable_left() == 2
+  expect Drawing.of(plan).on(Scene.open_city.plan()) is none
+
+  // The narrow link's second lane can be paid for with 16 km, and so can its third, but no more.
+  plan.cut(1)
+  for _ in 0..2 { plan.widen(3) }
+  expect Drawing.of(plan).on(Scene.missing_key.plan())?.cable_left() == 2
+  plan.widen(4)
+  expect Drawing.of(plan).on(Scene.missing_key.plan()) is none
+}
+
+// The additions are mostly at the scene's own sites, so that many of them get a long way.
+test "whatever was added to a saved drawing, its sources, stadiums and cable are the scene's" (
+  scene: Scene,
+  stray: Spot,
+  relays: List<(u8, Bool)>,
+  links: List<(u8, u8, Allowance)>,
+) {
+  own = scene.plan()
+  spots = own.sites.map(site => site.at) + [stray]
+  var saved = Drawing.of(own)
+  for (at, blends) in relays {
+    saved.relays.push(DrawnRelay { at: spots[at % spots.size], blends })
+  }
+
+  for (from, to, lanes) in links {
+    saved.links.push(DrawnLink {
+      from: spots[from % spots.size],
+      to: spots[to % spots.size],
+      lanes,
+    })
+  }
+
+  plan = saved.on(own) else return
+  expect plan.screens() == own.screens() and plan.picture_count() == own.picture_count()
+  expect plan.budget == own.budget
+  for wire in plan.wires {
+    expect plan.site(wire.from).role != :screen and plan.site(wire.to).role != :source
+  }
+}
