@@ -146,3 +146,15 @@ test "a saved map that can't be used gives way to the scene's own" {
     expect map_facts(visitor) == ["blends", "81", "145", "2 relays"]
   }
 }
+
+test "a look at the answer doesn't cost the learner's own map" {
+  set_time_limit(2m)
+  var visitor = arrive()
+  visitor.choose(:two_rides)
+  wait(200ms)
+  visitor.drag(27, 22, 66, 42)
+  visitor.tab.click("Show me")
+  expect visitor.tab.is_visible("Goal met")
+  visitor.tab.click("Undo")
+  expect visitor.tab.is_visible("24 km of cable left")
+}
