@@ -158,3 +158,35 @@ test "a look at the answer doesn't cost the learner's own map" {
   visitor.tab.click("Undo")
   expect visitor.tab.is_visible("24 km of cable left")
 }
+
+test "whatever replaces a learner's map can be undone, even an Undo, and from any scene" {
+  set_time_limit(4m)
+  var visitor = arrive()
+  tab = visitor.tab
+  visitor.choose(:two_rides)
+  wait(200ms)
+  visitor.drag(27, 22, 66, 42)
+  own = map_facts(visitor)
+  for way in ["Reset", "Show me", "shift+r"] {
+    for leaves in [false, true] {
+      if way == "shift+r" { tab.press(way) } else { tab.click(way) }
+      expect map_facts(visitor) != own
+      if leaves { visitor.choose(:butterfly) }
+      tab.click("Undo")
+      if leaves {
+        expect map_facts(visitor) == ["blends", "81", "145", "2 relays"]
+      }
+
+      visitor.choose(:two_rides)
+      expect map_facts(visitor) == own and not tab.is_visible("Undo")
+    }
+  }
+
+  tab.click("Reset")
+  visitor.tap(66, 82)
+  later = map_facts(visitor)
+  for expected in [own, later] {
+    tab.click("Undo")
+    expect map_facts(visitor) == expected
+  }
+}
