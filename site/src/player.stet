@@ -17,6 +17,8 @@ const hurried_beats_per_second = 7.5
 // A scene's first show is already under way when it opens.
 const head_start = 30
 
+const undo_time = 20s
+
 // The maps that the learner has changed, by their scenes' names.
 data Maps { drawings: Map<Text, Drawing> = Map() }
 Maps is Json
@@ -84,13 +86,25 @@ pub fn choose(chosen: Scene) {
   @show.skip(head_start)
 }
 
-pub fn reset() { replace_map(@scene.plan()) }
+pub fn reset() { replace_map(@scene, @scene.plan()) }
 
-pub fn show_answer() { replace_map(@scene.solved_plan()) }
+pub fn show_answer() { replace_map(@scene, @scene.solved_plan()) }
 
-fn replace_map(plan: Plan) {
-  start_on(plan)
-  keep(@scene, plan)
+// The learner may have drawn more, or gone to another scene, by the time that Undo is pressed.
+action replace_map(owner: Scene, plan: Plan) {
+  overlap if running
+
+  var wanted = copy plan
+  loop {
+    replaced = kept_plan(owner)
+    keep(owner, wanted)
+    if owner == @scene { start_on(wanted) }
+    no_loss = [wanted, owner.plan(), owner.solved_plan()].map(other => Drawing.of(other))
+    if no_loss.has(Drawing.of(replaced)) { return }
+    notice = "Your map in {owner.title} was replaced."
+    if not await toasts.show_with_button(notice, "Undo", duration: undo_time) { return }
+    wanted = replaced
+  }
 }
 
 fn start_on(plan: Plan) {
