@@ -3,7 +3,6 @@ import shading { direction, vec2 }
 import ./draw/beads
 import ./draw/hubs { relay_radius }
 import ./draw/mosaics
-import ./draw/style
 import ./pictures/gallery
 import ./rules/plan { Plan }
 import ./rules/race

@@ -60,7 +60,9 @@ pub fn Layout.turn(self, v: Vec2) -> Vec2 {
 }
 
 // The whole map, on the picture's axes.
-pub fn Layout.whole(self) -> Rect { Rect { center: @turn(@extent) / 2, half: @turn(@extent) / 2 } }
+pub fn Layout.whole(self) -> Rect {
+  Rect { center: @turn(@extent) / 2, half: @turn(@extent) / 2 }
+}
 
 // ## The window
 

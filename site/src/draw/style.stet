@@ -2,9 +2,9 @@
 import shading { Rgb, Rgba, Vec2, fract, saturate, srgb, vec2 }
 import ../rules/packet { Packet }
 
-// `beats` is how far the show has got, with a fraction for the beat that's under way. `phase` is that
-// fraction by itself, since the sum can round up to the next beat. Both stand still during a pause,
-// while `seconds` goes on. `pixel` is a pixel's size in the map's units.
+// `beats` is how far the show has got, with a fraction for the beat that's under way. `phase` is
+// that fraction by itself, since the sum can round up to the next beat. Both stand still during a
+// pause, while `seconds` goes on. `pixel` is a pixel's size in the map's units.
 pub data Look { seconds: F32, beats: F32, phase: F32, pixel: F32 }
 
 pub fn Look.new(seconds: F64, beat: Int, phase: F64, pixel: F32) -> Look {

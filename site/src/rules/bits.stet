@@ -1,5 +1,5 @@
-// A block of 256 bits. It serves both as a tile's pixels and as a set of tiles, since blending is an
-// exclusive-or of either.
+// A block of 256 bits. It serves both as a tile's pixels and as a set of tiles, since blending is
+// an exclusive-or of either.
 
 pub type BitIndex = Int where 0 <= it < 256
 

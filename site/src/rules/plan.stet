@@ -27,12 +27,16 @@ pub type Plan {
   pub readonly wires: List<Wire>,
   pub readonly budget: Size?,
   given: List<Wire>,
+  source_count: Size,
   first_planted_id: SiteId,
   next_id: SiteId,
 }
   claim is_affordable(@wires, @given, @budget)
   // A second wire between two sites would hide under the first, and double its allowance.
   claim are_distinct(@wires)
+  // The first few numbers are given the pictures, so those have to be just the sources'.
+  claim every site in @sites { (site.role == :source) == (0 <= site.id < @source_count) }
+  claim @source_count <= @next_id
   // No number is used twice, or a new relay would start with the packets of one that has gone.
   claim every site in @sites { site.id < @next_id }
   claim every method {
@@ -53,11 +57,22 @@ fn join_same_sites(a: Wire, b: Wire) -> Bool {
 
 // The sites have to be numbered from 0, with the sources first.
 pub fn Plan.new(sites: List<Site>, pairs: [(SiteId, SiteId)], budget: Size?) -> Plan {
-  require every at, site in sites { site.id == at }
+  require every at, site in sites {
+    site.id == at and (site.role == :source) == (at < sites.count(other => other.role == :source))
+  }
 
+  source_count = sites.count(other => other.role == :source)
   wires = pairs.map(((from, to)) => wire_between(sites[from], sites[to]))
   if not are_distinct(wires) { panic("a map joins two sites twice") }
-  Plan { sites, wires, budget, given: wires, first_planted_id: sites.size, next_id: sites.size }
+  Plan {
+    sites,
+    wires,
+    budget,
+    given: wires,
+    source_count,
+    first_planted_id: sites.size,
+    next_id: sites.size,
+  }
 }
 
 fn wire_between(from: Site, to: Site) -> Wire {
@@ -77,7 +92,7 @@ pub fn Plan.site(self, id: SiteId) -> read Site {
 
 pub fn Plan.screens(self) -> List<Site> { @sites.filter(site => site.role == :screen) }
 
-pub fn Plan.picture_count(self) -> Size { @sites.count(site => site.role == :source) }
+pub fn Plan.picture_count(self) -> Size { @source_count }
 
 pub fn Plan.blenders(self) -> List<SiteId> {
   claim every id: SiteId {

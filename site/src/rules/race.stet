@@ -23,9 +23,15 @@ pub fn Race.new(tiles: Tiles, plan: Plan) -> Race {
   claim result.coded.tiles == tiles and result.coded.is_wired_as(plan.wires)
   claim result.is_at_start(plan)
 
-  var network = Network(tiles, plan.picture_count())
-  network.rewire(plan.wires)
-  Race { coded: network, ghost: network, beats: 0 }
+  // No stadium or relay has anything before it's sent.
+  claim every site in plan.sites {
+    held = result.coded.held(site.id)
+    if site.role == :source { network.is_picture(held, site.id) } else { held.is_empty() }
+  }
+
+  var unsent = Network(tiles, plan.picture_count())
+  unsent.rewire(plan.wires)
+  Race { coded: unsent, ghost: unsent, beats: 0 }
 }
 
 pub fn Race.rewire(edit self, plan: Plan) {
