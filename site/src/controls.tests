@@ -44,3 +44,15 @@ test "on a phone the map runs downward, and every control is in the window" {
   visitor.tap(42, 52)
   expect visitor.tab.texts(css(".runner b")) == ["145 beats", "145 beats"]
 }
+
+test "a toast doesn't cover the controls or the score, in any shape of window" {
+  set_time_limit(2m)
+  (width, height) = each((1280, 760), (390, 780), (780, 360))
+  visitor = arrive(width: width, height: height)
+  tab = visitor.tab
+  tab.click("Relay 1 blends")
+  tab.click("Reset")
+  wait(1s)
+  toast = tab.bounding_box(css(".toast"))
+  expect 0 <= toast.y and toast.y + toast.height <= tab.bounding_box(css(".app > footer")).y
+}
