@@ -1,14 +1,15 @@
 @import "stet/look";
 @palette { color: #9d86f5; gray: cool }
 
-:root { --ink: #0b0c1a; --rule: #262944; --soft: #a3aacb; --toasts-inset: auto 1rem 8rem auto; }
+:root { --ink: #0b0c1a; --rule: #262944; --soft: #a3aacb; --footer: 6.5rem; }
 html, body { margin: 0; height: 100%; overflow: hidden; background: var(--ink); }
 
 /* The bars have fixed heights, so that the map doesn't jump when their words change. */
-.app { position: fixed; inset: 0; display: grid; grid-template: auto minmax(0, 1fr) 6.5rem / minmax(0, 1fr); color: #eef0ff; background: var(--ink); }
+.app { position: fixed; inset: 0; display: grid; grid-template: auto minmax(0, 1fr) var(--footer) / minmax(0, 1fr); color: #eef0ff; background: var(--ink); }
 .app > header { display: flex; align-items: center; gap: 0 2rem; min-height: 3rem; padding: 0 1.25rem; border-bottom: 1px solid var(--rule); }
 .app > header h1 { margin: 0; font-size: 1.1rem; white-space: nowrap; }
 .app > footer { display: grid; grid-template: minmax(0, 1fr) / minmax(0, 1fr) 22rem auto; align-items: center; gap: 0.5rem 2rem; padding: 0 1.25rem; border-top: 1px solid var(--rule); }
+.toasts { --toasts-inset: auto 1rem calc(var(--footer) + 0.5rem) auto; }
 .story, .score p { margin: 0; }
 
 .stage { position: relative; overflow: hidden; margin: 0; padding: 0; }
@@ -74,7 +75,7 @@ canvas:focus-visible + #map-keys { display: block; }
 
 /* On a narrow screen, the story has a row of its own. */
 @media (max-width: 44rem) and (orientation: portrait) {
-  .app { grid-template-rows: auto minmax(0, 1fr) 9rem; }
+  :root { --footer: 9rem; }
   .app > header { display: block; padding: 0.4rem 0.75rem 0; }
   .app > header h1 { font-size: 0.95rem; }
   .app > footer { grid-template: 3.6rem auto / minmax(0, 1fr) auto; gap: 0.2rem 0.75rem; padding: 0.3rem 0.75rem; }
@@ -84,6 +85,6 @@ canvas:focus-visible + #map-keys { display: block; }
 }
 
 @media (max-height: 30rem) and (orientation: landscape) {
-  .app { grid-template-rows: auto minmax(0, 1fr) 4.8rem; }
+  :root { --footer: 4.8rem; }
   .app > header { min-height: 0; }
 }
