@@ -15,6 +15,20 @@ test "a full show is left up for a while, and then new pictures start" {
   expect show.race.coded.tiles == gallery.tiles_for(1)
 }
 
+// The last blend lands in beat 81.
+test "a stuck show waits for 50 beats, and then new pictures start" {
+  var show = Show(Scene.missing_key.plan())
+  show.skip(80)
+  expect show.status == :sending
+  show.skip(1)
+  expect show.status == :stuck
+
+  show.skip(49)
+  expect show.number == 0
+  show.skip(1)
+  expect show.number == 1 and show.status == :sending
+}
+
 test "a stuck show carries on once the missing link is drawn" {
   var show = Show(Scene.missing_key.plan())
   show.skip(110)

@@ -44,6 +44,15 @@ test "widening goes round the allowances that can be paid for" {
   expect poor.widen(0) fails Refusal.out_of_cable
 }
 
+test "each lane of the learner's own wire is paid for" {
+  var plan = small_plan(35)
+  plan.connect(1, 2)
+  for left in [15, 5, 25] {
+    plan.widen(1)
+    expect plan.cable_left() == left
+  }
+}
+
 test "a planted relay can blend, and goes with its last wire" {
   var plan = small_plan(none)
   plan.extend(0, Spot { x: 30, y: 40 })
