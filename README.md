@@ -6,15 +6,22 @@ A city at night, where pictures travel tile by tile from their sources to stadiu
     stet prove
     stet test
 
+## Open questions for the owner
+
+- **Should a star need blending?** Any map that meets the goal earns one. Missing key can be starred by forwarding alone (cut Amber's link to the relay, and link Amber to South), and so can No news. So can any puzzle, by pressing Show me and then undoing and redoing one step of the answer. The alternative is to ask that the ghost miss the goal too, and to give no star after Show me until a Reset.
+- **Should a link be refused where it would be hidden?** One may be drawn over a stadium, through a relay or along another link, and a tap there goes to the site or to just one of the links. The alternative is to refuse such links, which would rule out some maps.
+- **Should the ghost get to finish?** The next show starts 20 beats after the screens fill, so in the butterfly the ghost is never seen full. The alternative is to wait for it, which there takes 64 beats.
+
 ## What you can do
 
 - **Tap a relay** to make it forward or blend.
 - **Drag from one site to another** to link them, or to open ground to plant a relay.
 - **Tap a link** to add a lane, up to three, or **swipe across it** to cut it.
 - **Rest on a bead or a tile** to see its bits, and how it was blended or solved.
-- **Pause, step or hurry** the beats. `?` lists the keys. Editing links needs a pointer.
+- **Pause, step or hurry** the beats. `?` lists the keys.
+- **Tab to the map** to do those by keyboard. The arrows move a cursor, faster with Shift. Enter taps, Space starts and ends a drag, and Escape gives one up.
 
-There are seven scenes: the classic butterfly, five puzzles with a little spare cable and a goal in beats, and an open city. Stars for solved puzzles are kept in the browser.
+There are seven scenes: the classic butterfly, five puzzles with a little spare cable and a goal in beats, and an open city. Each scene's map, and the stars for solved puzzles, are kept in the browser and shared by its tabs. If Reset or Show me replaces a map of your own, Undo is offered for 20 seconds.
 
 ## How it behaves
 
@@ -23,6 +30,8 @@ There are seven scenes: the classic butterfly, five puzzles with a little spare 
 - Each link has its own queue. A blending relay joins the oldest packet to the oldest that's waiting from each other picture, and never waits for company.
 - A relay passes on only packets that were news to it. A new link starts from the first one that its sender has, and a cut link loses what was on it. When a link is narrowed, the packets in its lost lanes go back to the head of its queue.
 - A tile that isn't known is a dim pane, tinted by the revealed tiles near it. It's striped if the screen has it only in blends that it can't undo yet.
+- The lens and the threads explain a solved tile by packets that the screen holds and tiles that it solved earlier. If that takes more than three swatches, the blends are merged into one, and the tiles into another.
+- A saved map that no longer fits its scene gives way to the scene's own.
 - The two figures in beats say how long a whole show takes on the map as it is now. A show that was edited midway may take more or less.
 
 ## The rules
@@ -38,7 +47,7 @@ The first table holds of the ghost too.
 | A revealed tile matches its source bit for bit. | `Network.shown` |
 | A screen shows a tile as soon as its packets determine it, and never earlier. It's hidden exactly when those same packets could have come from pictures in which that tile is different. | `Network.shown`, `Solver.tile` |
 | No link carries more than its allowance in a beat. No stretch ever holds more, and a beat moves every packet on a link by one stretch. | `Link`, `Network.beat` |
-| A source starts with its own picture alone, and every other site with nothing. In a beat, a site keeps the packets that it had, and gains just those that its links bring. | `Network.new`, `Network.beat` |
+| A source starts with its own picture alone, and every other site with nothing. In a beat, a site keeps the packets that it had, and gains just those that its links bring. | `Race.new`, `Network.beat` |
 | A relay can't send what it never received. Each packet on a link or in its queue follows from those that its sender holds. | `Network` |
 | In a beat, no group of sites learns more than the packets that cross into it can tell. So a tile can't get round a narrow link. | `learns_only_what_crosses` |
 | An edit delivers nothing and moves nothing on. A link that stays keeps each packet in its place, or puts it back in the queue if its lane has gone. A new link starts empty. | `Network.rewire`, `Link.resize` |
@@ -53,21 +62,23 @@ The second carries those rules from the network to what the page draws.
 | A map never has two links between the same sites, and a new relay never gets the number of one that has gone, which would give it that one's packets. | `Plan` |
 | Each cell that the GPU gets for a mosaic or a ghost has the tile that its site shows, and none of a hidden tile's bits. Which site's mosaic goes where is only tested. | `Mosaics.new`, `cells_of` |
 | Every packet on a link has a bead of its own. Its place, size and colors, and the piles of waiting beads, are only tested. | `travelers`, `beads_of` |
-| The tile that the lens gives for a cell, and the count of a screen's tiles, are what the screen shows. Finding the cell under the pointer, the lens's other swatches and the labels are only tested. | `explain_tile`, `count_shown` |
+| The tile that the lens gives for a cell of a screen or its ghost, and the count of either's tiles, are what it shows. Finding the cell or the bead under the pointer, the lens's other swatches and the labels are only tested. | `explain_tile`, `explain_ghost_tile`, `count_shown` |
 
 The proofs stop at the buffers of cells and beads that `Painter.new` makes for a beat. They don't cover the calls that draw those, any shader, or the page's clock and handlers.
 
 ### Checked as it runs
 
-The limit on spare cable is checked at every edit, and it's proved that no edit gets past that check. A scene's own map is checked for doubled links and misnumbered sites when it's made.
+The limit on spare cable is checked at every edit, and it's proved that no edit gets past that check. A scene's own map is checked for doubled links, misnumbered sites and sources that don't come first when it's made. A saved map is read back through the same edits as a learner's, and is used only if it comes out as it was saved.
 
 ### Only tested
 
 - That a relay offers its links every packet that was news to it, that it blends when it's set to, which packets it joins, and that blending loses none. These and the forecasts in beats are compared with a plain model on randomly edited maps (rules/model.tests and rules/race.tests).
+- That each tile's explanation adds up and rests only on earlier tiles, on random maps and random blends (inspect.tests and rules/working.tests).
+- That any map comes back as it was saved, and that Undo brings back one that was replaced.
 - What cable costs, and when a show ends and the next one starts.
-- That each puzzle starts unsolved, and has an answer that meets the goal only with blending.
+- That each puzzle starts unsolved, and that the answer which Show me gives meets the goal only with blending.
 - What the mosaics look like. In four scenes, their shader is run on the CPU for every pixel of every tile. In one, every cell of each stadium is read from the canvas, as is each lane of a link that has three. A tile is seen to appear in the very beat that it's solved.
-- Everything else that you see and touch: the beads, threads, labels, lens and gestures. The tests read pixels from a GPU that's simulated in software, and the page hasn't been run on a real one.
+- Everything else that you see and touch: the beads, threads, labels, lens, gestures and keys. The tests read pixels from a GPU that's simulated in software, and the page hasn't been run on a real one.
 
 ## The code
 
@@ -78,4 +89,4 @@ It's all in site/src.
 - draw/ has a file of shaders for each kind of thing, and painter.stet puts them in order.
 - app.stet is the page. player.stet and hand.stet hold its state.
 
-The page uses Stet's look, tabs, dialog, toasts, tooltips, shortcuts, floating panel and icons. It leaves out extra/zoomable and extra/gestures, since the whole map is always in view and a drag draws or cuts rather than pans. It leaves out extra/data_table, since the score is two progress bars, and extra/undo, since cut packets can't be brought back and there's a Reset.
+The page uses Stet's look, tabs, dialog, toasts, tooltips, shortcuts, floating panel and icons. It leaves out extra/zoomable and extra/gestures, since the whole map is always in view and a drag draws or cuts rather than pans. It leaves out extra/data_table, since the score is two progress bars, and extra/undo, since cut packets can't be brought back, a single edit can be drawn again, and a toast's Undo covers a whole map that's replaced.
