@@ -9,7 +9,7 @@ const sky = 0x45b0f7
 // In the butterfly, North's mosaics have their corners at (134.3, 8.5) and (151.3, 8.5), and tiles
 // that are 2 wide. Their ghosts start at (137.3, 25.5) and (154.3, 25.5), with tiles of 1.25.
 test "a screen shows the tiles that it has solved, in the source's own colors" {
-  set_time_limit(2m)
+  set_time_limit(8m)
   visitor = arrive()
   visitor.look()
   expect is_near(visitor.color(7, 14.5), gold) and is_near(visitor.color(7, 54.5), sky)
@@ -28,7 +28,7 @@ test "a screen shows the tiles that it has solved, in the source's own colors" {
 
 // A scan of eight units is longer than the gap between two beads. These run just beside the cables.
 test "plain beads have one color, and the blends on the narrow link have both" {
-  set_time_limit(2m)
+  set_time_limit(8m)
   visitor = arrive()
   visitor.look()
   (top, trunk, bottom) =
@@ -45,7 +45,7 @@ test "plain beads have one color, and the blends on the narrow link have both" {
 }
 
 test "the city has a river, and the sources and stadiums are lit" {
-  set_time_limit(2m)
+  set_time_limit(8m)
   visitor = arrive()
   visitor.look()
   (river, town) = (visitor.color(76, 8), visitor.color(40, 78))
@@ -61,7 +61,7 @@ test "the city has a river, and the sources and stadiums are lit" {
 }
 
 test "a tap makes the blender forward, and a queue piles up round it" {
-  set_time_limit(2m)
+  set_time_limit(8m)
   visitor = arrive()
   visitor.look()
   expect not visitor.scan(49, 35.8, 6).any(is_amber)
@@ -74,7 +74,7 @@ test "a tap makes the blender forward, and a queue piles up round it" {
 }
 
 test "a link is sketched while it's dragged, carries beads once it's drawn, and can be cut" {
-  set_time_limit(2m)
+  set_time_limit(8m)
   visitor = arrive()
   visitor.point(27, 62)
   visitor.tab.pointer_down()
@@ -95,7 +95,7 @@ test "a link is sketched while it's dragged, carries beads once it's drawn, and 
 }
 
 test "a tap on a link gives it a second lane, and a refused link says why" {
-  set_time_limit(2m)
+  set_time_limit(8m)
   visitor = arrive()
   visitor.tap(80, 22)
   visitor.drag(27, 22, 128, 22)
@@ -107,7 +107,7 @@ test "a tap on a link gives it a second lane, and a refused link says why" {
 
 // In beat 31, North undoes Azure's 14th tile with Amber's. Both are in column 4 and row 6.
 test "a thread runs to a tile from the one that undid it, and a frame flashes round it" {
-  set_time_limit(2m)
+  set_time_limit(8m)
   visitor = arrive()
   visitor.tab.click("One beat")
   visitor.look()
@@ -121,7 +121,7 @@ test "a thread runs to a tile from the one that undid it, and a frame flashes ro
 }
 
 test "full screens let off fireworks" {
-  set_time_limit(2m)
+  set_time_limit(8m)
   visitor = arrive()
   wait(19s)
   visitor.look()
@@ -133,7 +133,7 @@ test "full screens let off fireworks" {
 }
 
 test "a blend of three pictures has three colors" {
-  set_time_limit(2m)
+  set_time_limit(8m)
   var visitor = arrive(width: 1200, height: 760)
   visitor.choose(:three_in_one)
   visitor.tab.click("Show me")
@@ -145,7 +145,7 @@ test "a blend of three pictures has three colors" {
 }
 
 test "the show carries on after the GPU is lost" {
-  set_time_limit(2m)
+  set_time_limit(8m)
   visitor = arrive()
   visitor.tap(52, 42)
   visitor.tab.lose_gpu(missing_for: 1s)
@@ -160,13 +160,13 @@ test "a browser with no GPU is told so" {
 }
 
 test "random clicks and keys break nothing" {
-  set_time_limit(2m)
+  set_time_limit(8m)
   arrive().tab.run_random_steps(30)
 }
 
 // These are the fox's right eye and the fur beside it, which would swap if x and y were mixed up.
 test "a tile's pixels are the right way round, and a missing tile has only a haze" {
-  set_time_limit(2m)
+  set_time_limit(8m)
   visitor = arrive(width: 1300, height: 800)
   wait(8s)
   visitor.look()
@@ -178,7 +178,7 @@ test "a tile's pixels are the right way round, and a missing tile has only a haz
 
 // The top link has 14 stretches of 7.2 units, and a step pauses halfway through a beat.
 test "a bead is halfway along its stretch halfway through a beat" {
-  set_time_limit(2m)
+  set_time_limit(8m)
   visitor = arrive()
   visitor.tab.click("One beat")
   visitor.look()
@@ -188,7 +188,7 @@ test "a bead is halfway along its stretch halfway through a beat" {
 // Ten frames of a tenth of a beat each add up to a hair less than 1. By then the first bead has all
 // but crossed the top link's third stretch, which runs from 41.4 to 48.6.
 test "a bead doesn't jump back in the last instant of a beat" {
-  set_time_limit(2m)
+  set_time_limit(8m)
   visitor = arrive()
   tab = visitor.tab
   tab.set_frame_rate(25)

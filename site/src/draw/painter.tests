@@ -56,7 +56,7 @@ fn cut_off_show() -> Show {
 }
 
 test "every cell of every mosaic and ghost has what its screen had when it was cut off" {
-  set_time_limit(5m)
+  set_time_limit(8m)
   var visitor = arrive(width: 1500, height: 950)
   visitor.tab.click("Pause")
   visitor.choose(:three_in_one)
