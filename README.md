@@ -6,12 +6,6 @@ A city at night, where pictures travel tile by tile from their sources to stadiu
     stet prove
     stet test
 
-## Open questions for the owner
-
-- **Should a star need blending?** Any map that meets the goal earns one. Missing key can be starred by forwarding alone (cut Amber's link to the relay, and link Amber to South), and so can No news. So can any puzzle, by pressing Show me and then undoing and redoing one step of the answer. The alternative is to ask that the ghost miss the goal too, and to give no star after Show me until a Reset.
-- **Should a link be refused where it would be hidden?** One may be drawn over a stadium, through a relay or along another link, and a tap there goes to the site or to just one of the links. The alternative is to refuse such links, which would rule out some maps.
-- **Should the ghost get to finish?** The next show starts 20 beats after the screens fill, so in the butterfly the ghost is never seen full. The alternative is to wait for it, which there takes 64 beats.
-
 ## What you can do
 
 - **Tap a relay** to make it forward or blend.
@@ -23,6 +17,14 @@ A city at night, where pictures travel tile by tile from their sources to stadiu
 
 There are seven scenes: the classic butterfly, five puzzles with a little spare cable and a goal in beats, and an open city. Each scene's map, and the stars for solved puzzles, are kept in the browser and shared by its tabs. If Reset or Show me replaces a map of your own, Undo is offered for 20 seconds.
 
+## What a star takes
+
+- A puzzle is solved when "Your map" meets the goal and "Plain forwarding", on that same map, misses it or never fills. The edit that solves it earns the star.
+- When both meet the goal there's no star, and the score says that a star needs blending.
+- A map that came from Show me earns no star, however it's edited later, even back into the scene's own map. While it's solved, the score says that it's the shown answer. Reset gives a map that can earn one.
+- Where a map came from is kept with it, through Undo, a reload, a change of scene and another tab. A map that was saved without that counts as your own.
+- A star is never taken away, and no saved map is lost.
+
 ## How it behaves
 
 - A picture has 64 tiles of 256 bits, and a packet is the size of one tile, with a label that names the tiles in it.
@@ -31,8 +33,14 @@ There are seven scenes: the classic butterfly, five puzzles with a little spare 
 - A relay passes on only packets that were news to it. A new link starts from the first one that its sender has, and a cut link loses what was on it. When a link is narrowed, the packets in its lost lanes go back to the head of its queue.
 - A tile that isn't known is a dim pane, tinted by the revealed tiles near it. It's striped if the screen has it only in blends that it can't undo yet.
 - The lens and the threads explain a solved tile by packets that the screen holds and tiles that it solved earlier. If that takes more than three swatches, the blends are merged into one, and the tiles into another.
+- No relay is planted on a link. A drag from a site that ends where a tap would widen one plants nothing, and a toast says to let go on open ground.
+- The next show starts 20 beats after the screens fill. It doesn't wait for the ghost, whose figure is in the score.
 - A saved map that no longer fits its scene gives way to the scene's own.
 - The two figures in beats say how long a whole show takes on the map as it is now. A show that was edited midway may take more or less.
+
+## Limits
+
+- Links may cross each other, and pass over sites and stadiums, so one can still hide part of another. A tap there goes to the site, or to just one of the links. A saved map keeps any relay that stands on a link.
 
 ## The rules
 
