@@ -1,6 +1,8 @@
 import shading { vec2 }
 import test_tabs { css, wait }
-import ./visitor { arrive }
+import ./draw/mosaics
+import ./layout { Layout }
+import ./visitor { Visitor, are_apart, arrive }
 
 with test_tabs
 
@@ -47,4 +49,51 @@ test "in any shape of window, every label is on the stage wherever its relay is"
     expect stage.x <= box.x and box.x + box.width <= stage.x + stage.width
     expect stage.y <= box.y and box.y + box.height <= stage.y + stage.height
   }
+}
+
+// Where a part of the map is in the window.
+fn in_window(visitor: Visitor, part: Rect) -> Rect {
+  stage = visitor.boxes("canvas")[0]
+  layout = Layout(visitor.scene.plan(), stage.half * 2)
+  Rect {
+    center: stage.center - stage.half + layout.to_window(part.center),
+    half: part.half * layout.pixels_per_unit(),
+  }
+}
+
+// No stadium's name or ghost count is off the stage, or touches other words, a socket, a mosaic or
+// a ghost. Nor do any words hide a stadium's socket.
+fn expect_plain_view(visitor: Visitor) {
+  (plan, stage) = (visitor.scene.plan(), visitor.boxes("canvas")[0])
+  layout = Layout(plan, stage.half * 2)
+  labels = visitor.boxes(".pill.screen, .ghost-count")
+  words = visitor.boxes(".pill, .verdict p")
+  expect labels.size == 2 * plan.screens().size
+  for label in labels {
+    expect stage.has(label.center - label.half) and stage.has(label.center + label.half)
+    expect words.filter(other => not are_apart(label, other)) == [label]
+    for panel in mosaics.panels_of(plan, layout) {
+      expect are_apart(label, in_window(visitor, panel.rect))
+    }
+  }
+
+  for site in plan.sites {
+    socket = in_window(visitor, Rect { center: layout.place(site.at), half: vec2(2.3, 2.3) })
+    for box in if site.role == :screen { words } else { labels } { expect are_apart(box, socket) }
+  }
+}
+
+test "on a phone, Three in one's names, ghost counts and sockets are in plain view" {
+  set_time_limit(4m)
+  (width, height) = each((844, 390), (390, 844))
+  var visitor = arrive(width: width, height: height)
+  visitor.choose(:three_in_one)
+  wait(200ms)
+  expect_plain_view(visitor)
+
+  visitor.tab.click("Show me")
+  visitor.tab.click("Faster")
+  wait(13s)
+  expect visitor.tab.count(css(".pill.full")) == 3 and visitor.tab.count(css(".verdict p")) == 1
+  expect_plain_view(visitor)
 }

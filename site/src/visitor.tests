@@ -1,7 +1,7 @@
 // A visitor to the page, who looks and points in the map's units.
 import shading { Vec2, vec2 }
 import test_tabs { BrowserTab, TestColor, css, open_blank_tab, wait }
-import ./layout { Layout }
+import ./layout { Layout, Rect }
 import ./scenes { Scene }
 
 pub data Visitor { tab: BrowserTab, scene: Scene = :butterfly }
@@ -71,6 +71,18 @@ pub fn Visitor.finger_down(self, finger: Int, x: F32, y: F32) {
 fn Visitor.pixel_of(self, x: F32, y: F32) -> Vec2 {
   box = @tab.bounding_box(css("canvas"))
   Layout(@scene.plan(), vec2(F32(box.width), F32(box.height))).to_window(vec2(x, y))
+}
+
+// Where these elements are in the window, in pixels.
+pub fn Visitor.boxes(self, selector: Literal) -> List<Rect> {
+  @tab.bounding_boxes(css(selector)).map(box => {
+    half = vec2(F32(box.width), F32(box.height)) / 2
+    Rect { center: vec2(F32(box.x), F32(box.y)) + half, half }
+  })
+}
+
+pub fn are_apart(a: Rect, b: Rect) -> Bool {
+  not Rect { center: a.center, half: a.half + b.half }.has(b.center)
 }
 
 pub fn is_near(color: TestColor, hex: Int) -> Bool {
