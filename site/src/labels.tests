@@ -1,7 +1,8 @@
 import shading { vec2 }
-import test_tabs { css, wait }
+import test_tabs { becomes_true, css, wait }
 import ./draw/mosaics
 import ./layout { Layout }
+import ./scenes { Scene }
 import ./visitor { Visitor, are_apart, arrive }
 
 with test_tabs
@@ -96,4 +97,49 @@ test "on a phone, Three in one's names, ghost counts and sockets are in plain vi
   wait(13s)
   expect visitor.tab.count(css(".pill.full")) == 3 and visitor.tab.count(css(".verdict p")) == 1
   expect_plain_view(visitor)
+}
+
+// A phone held both ways, the same less its browser's bars, two smaller ones, and some desktops.
+const windows = [
+  (844, 390), (390, 844), (844, 340), (390, 664), (667, 375), (360, 640), (640, 720), (900, 600),
+  (1280, 720), (1920, 1080),
+]
+
+// The map is at least nine tenths of the size that would fill the stage, and the words are as large
+// as they'd be at that size.
+fn expect_full_size(visitor: Visitor) {
+  window = visitor.boxes("canvas")[0].half * 2
+  layout = Layout(visitor.scene.plan(), window)
+  fit = window / (layout.whole().half * 2)
+  scale = min(fit.x, fit.y)
+  expect layout.pixels_per_unit() >= 0.9 * scale
+  for label in visitor.boxes(".pill.screen, .ghost-count") {
+    expect 2 * label.half.y > 1.55 * (1.9 * scale).clamp(9, 14) + 1.9
+  }
+}
+
+// By a show's end the counts are at their longest, and its verdict is over the map.
+test "in every scene and window, a stadium's labels are in plain view and hide nothing" {
+  set_time_limit(6m)
+  var visitor = arrive()
+  tab = visitor.tab
+  tab.set_frame_rate(4)
+  tab.click("Pause")
+  tab.click("Faster")
+  visitor.choose(each(Scene.all))
+  for has_ended in [false, true] {
+    if has_ended {
+      if visitor.scene.goal is not none { tab.click("Show me") }
+      tab.click("Play")
+      expect becomes_true(30s, () => tab.count(css(".verdict p")) == 1)
+      tab.click("Pause")
+    }
+
+    for (width, height) in windows {
+      tab.resize(width, height)
+      wait(500ms)
+      expect_plain_view(visitor)
+      expect_full_size(visitor)
+    }
+  }
 }
