@@ -34,6 +34,7 @@ There are seven scenes: the classic butterfly, five puzzles with a little spare 
 - A tile that isn't known is a dim pane, tinted by the revealed tiles near it. It's striped if the screen has it only in blends that it can't undo yet.
 - The lens and the threads explain a solved tile by packets that the screen holds and tiles that it solved earlier. If that takes more than three swatches, the blends are merged into one, and the tiles into another.
 - No relay is planted on a link. A drag from a site that ends where a tap would widen one plants nothing, and a toast says to let go on open ground.
+- A stadium's name and ghost count don't overlap others, or cover a socket, a mosaic or a ghost. They're on its stands if the map is large, and beyond its far end on a phone. The map shrinks by at most a tenth to make room, and the words don't shrink.
 - The next show starts 20 beats after the screens fill. It doesn't wait for the ghost, whose figure is in the score.
 - A saved map that no longer fits its scene gives way to the scene's own.
 - The two figures in beats say how long a whole show takes on the map as it is now. A show that was edited midway may take more or less.

@@ -87,4 +87,7 @@ canvas:focus-visible + #map-keys { display: block; }
 @media (max-height: 30rem) and (orientation: landscape) {
   :root { --footer: 4.8rem; }
   .app > header { min-height: 0; }
+  /* Any lower, and it would reach the top stadium's socket. */
+  .verdict { top: 0.15rem; }
+  .verdict p { padding-block: 0; }
 }

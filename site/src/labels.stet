@@ -9,7 +9,7 @@ import ./rules/plan { Site }
 import ./rules/race
 
 pub view Labels() {
-  <div class="labels" style.font-size="{(player.layout.pixels_per_unit() * 1.9).clamp(9, 14)}px">
+  <div class="labels" style.font-size="{player.layout.font_size()}px">
     for site in player.show.plan.sites {
       match site.role {
         :source => <SourceLabel source={site}/>
@@ -53,14 +53,14 @@ fn clear_of_pile(center: Vec2, waiting: Int) -> Vec2 {
 }
 
 view ScreenLabels(screen: Site) {
-  live stadium = player.layout.stadium(screen)
+  live points = player.layout.label_points(screen)
   live shown = race.count_shown(player.show.race.coded, screen.id)
   live total = race.tiles_per_screen(player.show.plan)
 
-  <Pinned at={top_of(@stadium) + vec2(0, 1.2)}>
+  <Pinned at={@points.0}>
     <span class="pill screen" class.full={@shown == @total}>"{screen.name} {@shown}/{@total}"</span>
   </Pinned>
-  <Pinned at={@stadium.center + vec2(0, @stadium.half.y - 1.4)}>
+  <Pinned at={@points.1}>
     <span class="pill ghost-count">
       "ghost {race.count_shown(player.show.race.ghost, screen.id)}"
     </span>

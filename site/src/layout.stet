@@ -14,6 +14,9 @@ const mosaic_pitch: F32 = 17
 // The width of the stands around a stadium's screen.
 pub const stands_width: F32 = 3.6
 
+// The open ground between the stadiums and the end of the map.
+const far_margin: F32 = 5
+
 // How far from its relay's center the bead with this place in a queue lies.
 pub fn pile_radius(place: Int) -> F32 { (29 + F32(place) * 0.85).sqrt() }
 
@@ -37,9 +40,8 @@ pub data Layout { window: Vec2, extent: Vec2, picture_count: Int }
 pub fn Layout.new(plan: Plan, window: Vec2) -> Layout {
   var extent = vec2(0, 0)
   for screen in plan.screens() {
-    far_corner =
-      vec2(F32(screen.at.x) + 2 * stadium_half(plan.picture_count()).x + 6, F32(screen.at.y) + 22)
-    extent = extent.max(far_corner)
+    far_end = F32(screen.at.x) + 1 + 2 * stadium_half(plan.picture_count()).x
+    extent = extent.max(vec2(far_end + far_margin, F32(screen.at.y) + 22))
   }
 
   // The sources are as far from the bottom as they are from the top.
@@ -66,15 +68,29 @@ pub fn Layout.whole(self) -> Rect {
 
 // ## The window
 
-pub fn Layout.pixels_per_unit(self) -> F32 {
+// The scale at which the map alone would fill the window.
+fn Layout.fit(self) -> F32 {
   fit = @window / @turn(@extent)
   min(fit.x, fit.y)
 }
 
-// The whole map, in the middle of the window.
+// The map gives up as much as a tenth of its size to labels that are beyond its stadiums.
+pub fn Layout.pixels_per_unit(self) -> F32 {
+  if not @has_labels_beyond() { return @fit() }
+  room = @turn(@window - @label_block()).x
+  (room / @far_stands()).clamp(0.9 * @fit(), @fit())
+}
+
+// The whole map, as near to the middle of the window as leaves room for those labels.
 pub fn Layout.camera(self) -> Camera2d {
   size = @window / @pixels_per_unit()
-  Camera2d { top_left: (@turn(@extent) - size) / 2, size }
+  var corner = (@extent - @turn(size)) / 2
+  if @has_labels_beyond() {
+    labels_end = @far_stands() + @turn(@label_block()).x / @pixels_per_unit()
+    corner.x = min(max(corner.x, labels_end - @turn(size).x), 0)
+  }
+
+  Camera2d { top_left: @turn(corner), size }
 }
 
 pub fn Layout.to_window(self, point: Vec2) -> Vec2 {
@@ -117,4 +133,35 @@ pub fn Layout.cell(self, screen: Site, tile: TileId) -> Rect {
 
 fn Layout.beside(self, site: Site, offset: Vec2, half: Vec2) -> Rect {
   Rect { center: @place(site.at) + @turn(offset), half: @turn(half) }
+}
+
+// ## A stadium's labels
+
+// In pixels. The words stop shrinking before the map does.
+pub fn Layout.font_size(self) -> F32 { (@fit() * 1.9).clamp(9, 14) }
+
+// The pixels that a name and a ghost count need, with one above the other.
+fn Layout.label_block(self) -> Vec2 { vec2(10, 3.8) * @font_size() }
+
+// The labels are on a stadium's top and bottom stands, except where those won't do. In a tall
+// window the socket is there, on a small map they're too thin, and in a short window the verdict
+// lies over them.
+fn Layout.has_labels_beyond(self) -> Bool { @is_upright() or @fit() < 2.8 or @window.y < 400 }
+
+// How far along the map the stadiums' screens end, and the stands beyond them begin.
+fn Layout.far_stands(self) -> F32 { @extent.x - far_margin - stands_width }
+
+// The centers of a stadium's name and of its ghost count.
+pub fn Layout.label_points(self, screen: Site) -> (Vec2, Vec2) {
+  if not @has_labels_beyond() {
+    Rect { center, half } = @stadium(screen)
+    return (center - vec2(0, half.y - 1.2), center + vec2(0, half.y - 1.4))
+  }
+
+  // Labels that are wider than their stadiums fan out from the map's middle, to keep apart.
+  block = @label_block() / @pixels_per_unit()
+  (room, middle) = (@turn(block), @extent.y / 2)
+  spread = max(room.y / (2 * stadium_half(@picture_count).y), 1)
+  center = @turn(vec2(@far_stands() + room.x / 2, middle + (F32(screen.at.y) - middle) * spread))
+  (center - vec2(0, block.y / 4), center + vec2(0, block.y / 4))
 }
