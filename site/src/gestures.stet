@@ -3,7 +3,7 @@ import shading { Vec2, saturate }
 import ./layout { Layout }
 import ./route { Route, lane_width }
 import ./rules/link { SiteId }
-import ./rules/plan { Plan, Site, Spot }
+import ./rules/plan { Plan, Refusal, Site, Spot }
 
 // A press that strays no further than this is a tap.
 const tap_pixels: F32 = 8
@@ -23,6 +23,7 @@ pub type Edit =
   | connect(from: SiteId, to: SiteId)
   | extend(from: SiteId, at: Spot)
   | cut(List<Int>)
+  | refused(Refusal)
 
 // A press, from where it began to where the pointer is now, in the map's units.
 pub data Drag { from: Vec2, to: Vec2, has_strayed: Bool = false }
@@ -55,8 +56,11 @@ fn tap(target: Target, plan: Plan) -> Edit? {
 }
 
 fn link_to(from: Site, point: Vec2, plan: Plan, layout: Layout) -> Edit? {
-  if target_at(point, plan, layout) is not :site(id) {
-    return :extend(from.id, try free_spot(point, plan, layout))
+  id = match target_at(point, plan, layout) {
+    :site(found) => found
+    // A relay there would seem to be on that link, and its own link could hide under it.
+    :wire(_) => return :refused(:on_a_link)
+    :ground => return :extend(from.id, try free_spot(point, plan, layout))
   }
 
   if id == from.id { return none }
@@ -141,6 +145,7 @@ pub fn Edit.applied_to(self, take plan: Plan) -> Plan {
     :cut(indexes) => {
       for index in reverse indexes { plan.cut(index) }
     }
+    :refused(refusal) => fail refusal
   }
 
   plan

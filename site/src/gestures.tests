@@ -30,6 +30,33 @@ test "a drag to open ground plants a relay, if there's room" {
   expect meaning(vec2(27, 22), vec2(70, -5)) is none
 }
 
+// The point is near one of the wires, so that about half of these end on it.
+test "a drag from any site is refused just where a tap would widen a link" (
+  scene: Scene,
+  window: (u8, u8),
+  picks: (u8, u8),
+  along: u8,
+  aside: u8,
+) {
+  var plan = scene.solved_plan()
+  index = picks.0 % plan.wires.size
+  if scene.goal is none {
+    for _ in 0..along % 3 { plan.widen(index) }
+  }
+
+  layout = Layout(plan, vec2(300 + 8 * F32(window.0), 240 + 4 * F32(window.1)))
+  route = Route.of(plan.wires[index], plan, layout)
+  to = route.from.mix(route.to, F32(along) / 255)
+    + route.heading().perpendicular() * F32(aside % 12)
+  from = layout.place(plan.sites[picks.1 % plan.sites.size].at)
+  is_on_link = Drag { from: to, to }.meaning(plan, layout) is some(:widen(_))
+  change = Drag { from, to, has_strayed: true }.meaning(plan, layout)
+  expect (change == :refused(:on_a_link)) == is_on_link
+  if change is some(refused) and is_on_link {
+    expect refused.applied_to(plan) fails Refusal.on_a_link
+  }
+}
+
 test "a swipe cuts the links that it crosses, and no others" {
   cut = meaning(vec2(80, 10), vec2(80, 50)) else panic("nothing was cut")
   left = cut.applied_to(Scene.butterfly.plan()).wires.map(wire => (wire.from, wire.to))

@@ -115,6 +115,41 @@ test "a drag by keyboard is given up by Escape, by leaving the map, or by taking
   }
 }
 
+// The middle of Amber's link to North is at (77, 22), and a relay's preview is a ring of radius
+// 5.2.
+test "a drag that ends on a link plants no relay and says why, by pointer or by keyboard" {
+  set_time_limit(4m)
+  by_keyboard = each(false, true)
+  visitor = arrive()
+  tab = visitor.tab
+  tab.click("Pause")
+  wait(200ms)
+  tab.focus(css("canvas"))
+  for y in [22, 32] {
+    if by_keyboard {
+      if y == 22 { tab.press("enter") } else { visitor.steer(-50, 0) }
+      tab.press("space")
+      visitor.steer(50, y - 22)
+    } else {
+      visitor.point(27, 22)
+      tab.pointer_down()
+      visitor.point(77, F32(y))
+    }
+
+    visitor.look()
+    ring = visitor.color(77, F32(y) - 5.2)
+    expect (max(ring.r, ring.g) > 150) == (y == 32)
+    if by_keyboard { tab.press("space") } else { tab.pointer_up() }
+    if y == 22 {
+      expect tab.texts(css(".relay")).size == 2 and tab.stored(:local, "maps") is none
+      expect tab.is_visible("A relay can't stand on a link. Let go on open ground.")
+      expect tab.texts(css(".runner b")) == ["81 beats", "145 beats"]
+    }
+  }
+
+  expect tab.count(css(".relay")) == 3
+}
+
 test "the cursor stays on the map" {
   set_time_limit(2m)
   visitor = arrive()

@@ -28,6 +28,13 @@ fn ends_and_lanes(plan: Plan) -> List<(Spot, Spot, Allowance)> {
   plan.wires.map(wire => (plan.site(wire.from).at, plan.site(wire.to).at, wire.allowance))
 }
 
+test "a saved map keeps a relay that stands on a link" {
+  var plan = Scene.butterfly.plan()
+  plan.extend(0, Spot { x: 77, y: 22 })
+  back = Drawing.of(plan).on(Scene.butterfly.plan()) else panic("the drawing was refused")
+  expect back.sites == plan.sites and back.wires == plan.wires
+}
+
 // The butterfly and Missing key have the same sites, but only the butterfly has cable to spare.
 test "a drawing that a scene couldn't have is refused" {
   var plan = Scene.butterfly.plan()

@@ -18,6 +18,7 @@ pub table Refusal | reason: Str {
   already_joined  | "Those two are joined already."
   out_of_cable    | "There isn't enough cable left for that."
   too_many_relays | "The city has no room for more relays."
+  on_a_link       | "A relay can't stand on a link. Let go on open ground."
 }
 
 // `given` are the wires that came with the map. They cost nothing, so cutting one earns nothing.
