@@ -6,6 +6,10 @@ A city at night, where pictures travel tile by tile from their sources to stadiu
     stet prove
     stet test
 
+## Open question for the owner
+
+- **Should one cut solve No news?** Cutting Azure to Relay 1, Rose to Relay 2 and Amber to Relay 3 gives 87 beats both ways, and that map earns no star. But whichever is cut first leaves a map that takes 87 beats against about 150, which is solved by the rule below, and no one swipe cuts just those three. So a learner who makes those cuts while the relays blend has the star from the first, and keeps it. Denying it would take a different map, or a different rule.
+
 ## What you can do
 
 - **Tap a relay** to make it forward or blend.

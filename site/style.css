@@ -55,6 +55,8 @@ canvas:focus-visible + #map-keys { display: block; }
 .runner progress::-moz-progress-bar { background: var(--bar); }
 .facts { display: flex; justify-content: space-between; gap: 1rem; color: var(--soft); white-space: nowrap; }
 .facts .met { color: #7dffb0; }
+.no-star { color: #ffcf5e; }
+.score:has(.no-star) { gap: 0; line-height: 1.35; }
 
 .app [role=tablist] { min-width: 0; overflow-x: auto; border: 0; box-shadow: none; scrollbar-width: none; }
 .app [role=tab] { white-space: nowrap; }
@@ -68,7 +70,8 @@ canvas:focus-visible + #map-keys { display: block; }
 .help :is(p, ul) { margin-block: 0.7rem; color: inherit; }
 
 @media (max-width: 60rem) {
-  .app > footer { grid-template-columns: minmax(0, 1fr) 17rem auto; gap: 1rem; }
+  .app > footer { grid-template-columns: minmax(0, 1fr) var(--score, 17rem) auto; gap: 1rem; }
+  .app > footer:has(.no-star) { --score: 19rem; }
   .story, .score { font-size: 0.75rem; }
   .runner { grid-template-columns: 6.3rem 1fr 4rem; }
 }
@@ -82,6 +85,9 @@ canvas:focus-visible + #map-keys { display: block; }
   .story { grid-column: 1 / -1; }
   .runner { grid-template-columns: 5.6rem 1fr 3.7rem; gap: 0.3rem; }
   .facts { flex-wrap: wrap; gap: 0 0.6rem; }
+  /* The score is too narrow for a sentence, so the story closes up to give it a line. */
+  footer:has(.no-star) .story { align-self: start; max-height: 2.7rem; line-height: 1.2; }
+  .no-star { position: absolute; inset: calc(100% - var(--footer) + 3.1rem) 0.75rem auto; line-height: 1.2; }
 }
 
 @media (max-height: 30rem) and (orientation: landscape) {

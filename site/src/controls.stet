@@ -73,6 +73,10 @@ view Help() {
       "The gray ghost is what that screen would have if every relay only forwarded. "
       "The two figures in beats say how long a whole show takes on this map."
     </p>
+    <p>
+      <b>"To earn a puzzle's star,"</b>
+      " use blending: your map has to meet the goal while plain forwarding, on that same map, misses it or never fills."
+    </p>
     <ul>
       <li><b>"Tap a relay"</b> " to make it forward or blend."</li>
       <li>

@@ -1,5 +1,6 @@
 import test_tabs { BrowserTab, css, wait }
-import ./visitor { arrive, is_near }
+import ./layout { Rect }
+import ./visitor { are_apart, arrive, is_near }
 
 with test_tabs
 
@@ -28,6 +29,7 @@ test "the help explains the gestures, and closes" {
   tab = arrive().tab
   tab.press("?")
   expect tab.is_visible("Swipe across a link") and tab.is_visible("Go on by one beat")
+  expect tab.has_text(css(".help"), "To earn a puzzle's star, use blending")
   tab.click("Close")
   expect not tab.is_visible("Swipe across a link")
 }
@@ -43,6 +45,28 @@ test "on a phone the map runs downward, and every control is in the window" {
   expect is_near(visitor.color(9.5, 135.3), 0xffcf5e)
   visitor.tap(42, 52)
   expect visitor.tab.texts(css(".runner b")) == ["145 beats", "145 beats"]
+}
+
+test "the score's reason for giving no star can be read whole, in any shape of window" {
+  set_time_limit(4m)
+  var visitor = arrive(has_touch: each(false, true))
+  tab = visitor.tab
+  tab.click("Pause")
+  visitor.choose(:missing_key)
+  wait(200ms)
+  visitor.drag(36, 36, 44, 28)
+  visitor.drag(27, 22, 128, 62)
+  for (width, height) in [(1280, 720), (844, 390), (667, 375), (390, 844), (360, 640)] {
+    tab.resize(width, height)
+    (footer, reason) = (visitor.boxes(".app > footer")[0], visitor.boxes(".no-star")[0])
+    for box in visitor.boxes(".score p") {
+      expect footer.has(box.center - box.half) and footer.has(box.center + box.half)
+    }
+
+    for box in visitor.boxes(".story, .runner, .facts span, .controls button") {
+      expect are_apart(box, Rect { ..reason, half: reason.half - 0.1 })
+    }
+  }
 }
 
 test "a toast doesn't cover the controls or the score, in any shape of window" {

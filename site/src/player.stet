@@ -8,6 +8,7 @@ import ./layout { Layout }
 import ./rules/drawing { Drawing }
 import ./rules/plan { Plan }
 import ./rules/race { Forecast }
+import ./rules/star
 import ./scenes { Scene }
 import ./show { Show }
 
@@ -30,6 +31,7 @@ pub var show = opening_show()
 
 // This takes a whole show to work out, so it's only done when the map changes.
 pub var forecast = Forecast.of(kept_plan(:butterfly))
+pub live standing = star.standing(@scene.goal, @forecast)
 
 // The names of the puzzles that the learner has solved.
 data Solved { names: List<Text> = [] }
@@ -143,16 +145,11 @@ pub fn apply(change: Edit) {
     return
   }
 
-  had_met_goal = meets_goal()
+  was_solved = @standing == :solved
   @show.rewire(edited)
   keep(@scene, edited)
   @forecast = Forecast.of(edited)
-  if meets_goal() and not had_met_goal { award() }
-}
-
-pub fn meets_goal() -> Bool {
-  (some(goal), some(needed)) = (@scene.goal, @forecast.coded) else return false
-  needed <= goal
+  if @standing == :solved and not was_solved { award() }
 }
 
 fn award() {

@@ -190,3 +190,61 @@ test "whatever replaces a learner's map can be undone, even an Undo, and from an
     expect map_facts(visitor) == expected
   }
 }
+
+// ## Stars
+
+const needs_blending = "Forwarding alone does this. A star needs blending."
+
+fn figures(visitor: Visitor) -> List<Text> { visitor.tab.texts(css(".runner b")) }
+
+fn has_star(visitor: Visitor) -> Bool { visitor.tab.count(css(".star")) > 0 }
+
+fn arrive_at(scene: Scene) -> Visitor {
+  var visitor = arrive()
+  visitor.choose(scene)
+  wait(200ms)
+  visitor
+}
+
+test "forwarding alone earns no star, and the edit that then makes blending matter does" {
+  set_time_limit(2m)
+  visitor = arrive_at(:missing_key)
+  tab = visitor.tab
+  visitor.drag(36, 36, 42, 31)
+  visitor.drag(27, 22, 128, 62)
+  expect figures(visitor) == ["81 beats", "81 beats"] and tab.is_visible(needs_blending)
+  expect not has_star(visitor) and not tab.is_visible("Goal met") and tab.count(css(".toast")) == 0
+
+  visitor.drag(27, 22, 52, 42)
+  expect figures(visitor) == ["81 beats", "144 beats"] and not tab.is_visible(needs_blending)
+  expect has_star(visitor) and tab.is_visible("Goal met")
+  expect tab.is_visible("Solved! This map meets the goal.")
+
+  visitor.drag(36, 36, 42, 31)
+  expect has_star(visitor) and tab.is_visible(needs_blending)
+}
+
+// In No news, these cut Azure to Relay 1, Rose to Relay 2, and Amber to Relay 3.
+const feed_cuts: List<(F32, F32, F32, F32)> = [(95, 44, 95, 49), (95, 84, 95, 89), (46, 46, 52, 40)]
+
+// The relays forward while the feeds are cut, so that no map on the way is solved.
+test "relays that are set to blend, and have nothing to blend, earn no star" {
+  set_time_limit(2m)
+  visitor = arrive_at(:no_news)
+  for relay in 1..=3 { visitor.tab.click("Relay {relay} blends") }
+  for (x, y, to_x, to_y) in feed_cuts { visitor.drag(x, y, to_x, to_y) }
+  for relay in 1..=3 { visitor.tab.click("Relay {relay} blends") }
+  expect visitor.tab.texts(css(".relay[aria-pressed=true]")).size == 3
+  expect figures(visitor) == ["87 beats", "87 beats"] and visitor.tab.is_visible(needs_blending)
+  expect not has_star(visitor)
+}
+
+test "while its relays blend, one cut solves No news, and later cuts don't take the star back" {
+  set_time_limit(2m)
+  visitor = arrive_at(:no_news)
+  for at, (x, y, to_x, to_y) in feed_cuts {
+    visitor.drag(x, y, to_x, to_y)
+    expect figures(visitor) == ["87 beats", "{[150, 151, 87][at]} beats"] and has_star(visitor)
+    expect visitor.tab.is_visible(needs_blending) == (at == 2)
+  }
+}

@@ -12,12 +12,15 @@ pub view Score() {
     <p class="facts">
       <span>"Beat {player.show.race.beats}"</span>
       if player.show.plan.cable_left() is some(left) { <span>"{left} km of cable left"</span> }
-      if player.scene.goal is some(goal) {
-        <span class.met={player.meets_goal()}>
-          if player.meets_goal() { "Goal met" } else { "Goal: {goal} beats" }
-        </span>
+      match player.standing {
+        :unmet => if player.scene.goal is some(goal) { <span>"Goal: {goal} beats"</span> }
+        :needs_blending => {}
+        :solved => <span class="met">"Goal met"</span>
       }
     </p>
+    if player.standing == :needs_blending {
+      <p class="no-star">"Forwarding alone does this. A star needs blending."</p>
+    }
   </section>
 }
 
