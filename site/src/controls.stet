@@ -75,7 +75,8 @@ view Help() {
     </p>
     <p>
       <b>"To earn a puzzle's star,"</b>
-      " use blending: your map has to meet the goal while plain forwarding, on that same map, misses it or never fills."
+      " use blending: your map has to meet the goal while plain forwarding, on that same map, misses it or never fills. "
+      "A map that came from Show me earns none, however you edit it. Reset gives you one that can."
     </p>
     <ul>
       <li><b>"Tap a relay"</b> " to make it forward or blend."</li>

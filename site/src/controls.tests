@@ -54,8 +54,13 @@ test "the score's reason for giving no star can be read whole, in any shape of w
   tab.click("Pause")
   visitor.choose(:missing_key)
   wait(200ms)
-  visitor.drag(36, 36, 44, 28)
-  visitor.drag(27, 22, 128, 62)
+  if each(false, true) {
+    tab.click("Show me")
+  } else {
+    visitor.drag(36, 36, 42, 31)
+    visitor.drag(27, 22, 128, 62)
+  }
+
   for (width, height) in [(1280, 720), (844, 390), (667, 375), (390, 844), (360, 640)] {
     tab.resize(width, height)
     (footer, reason) = (visitor.boxes(".app > footer")[0], visitor.boxes(".no-star")[0])

@@ -20,17 +20,22 @@ const head_start = 30
 
 const undo_time = 20s
 
-// The maps that the learner has changed, by their scenes' names.
-data Maps { drawings: Map<Text, Drawing> = Map() }
+// A scene's map, and whether it came from Show me, however it has been edited since.
+data Attempt { plan: Plan, is_shown: Bool = false }
+
+// The maps that the learner has changed, by their scenes' names, and the scenes whose maps came
+// from Show me. They share a slot so that neither is ever saved without the other.
+data Maps { drawings: Map<Text, Drawing> = Map(), shown: Set<Text> = Set() }
 Maps is Json
 
 live maps = storage.slot("maps", Maps {}, on.outside_change: follow_other_tab())
 
 pub var scene = Scene.butterfly
 pub var show = opening_show()
+pub var is_shown = kept(:butterfly).is_shown
 
 // This takes a whole show to work out, so it's only done when the map changes.
-pub var forecast = Forecast.of(kept_plan(:butterfly))
+pub var forecast = Forecast.of(kept(:butterfly).plan)
 pub live standing = star.standing(@scene.goal, @forecast)
 
 // The names of the puzzles that the learner has solved.
@@ -76,7 +81,7 @@ pub fn step() {
 // ## Scenes
 
 fn opening_show() -> Show {
-  var opening = Show(kept_plan(:butterfly))
+  var opening = Show(kept(:butterfly).plan)
   opening.skip(head_start)
   opening
 }
@@ -84,57 +89,85 @@ fn opening_show() -> Show {
 pub fn choose(chosen: Scene) {
   if chosen == @scene { return }
   @scene = chosen
-  start_on(kept_plan(chosen))
+  start_on(kept(chosen))
   @show.skip(head_start)
 }
 
-pub fn reset() { replace_map(@scene, @scene.plan()) }
+pub fn reset() { replace_map(@scene, Attempt { plan: @scene.plan() }) }
 
-pub fn show_answer() { replace_map(@scene, @scene.solved_plan()) }
+pub fn show_answer() { replace_map(@scene, answer_to(@scene)) }
+
+fn answer_to(puzzle: Scene) -> Attempt { Attempt { plan: puzzle.solved_plan(), is_shown: true } }
 
 // The learner may have drawn more, or gone to another scene, by the time that Undo is pressed.
-action replace_map(owner: Scene, plan: Plan) {
+action replace_map(owner: Scene, attempt: Attempt) {
   overlap if running
 
-  var wanted = copy plan
+  var wanted = copy attempt
   loop {
-    replaced = kept_plan(owner)
+    replaced = kept(owner)
     keep(owner, wanted)
     if owner == @scene { start_on(wanted) }
-    no_loss = [wanted, owner.plan(), owner.solved_plan()].map(other => Drawing.of(other))
-    if no_loss.has(Drawing.of(replaced)) { return }
+    is_bare = Drawing.of(replaced.plan) == Drawing.of(owner.plan())
+    if is_bare or replaced.is_like(wanted) or replaced.is_like(answer_to(owner)) { return }
     notice = "Your map in {owner.title} was replaced."
     if not await toasts.show_with_button(notice, "Undo", duration: undo_time) { return }
     wanted = replaced
   }
 }
 
-fn start_on(plan: Plan) {
-  @show.restart(plan)
-  @forecast = Forecast.of(plan)
+fn Attempt.is_like(self, other: Attempt) -> Bool {
+  @is_shown == other.is_shown and Drawing.of(@plan) == Drawing.of(other.plan)
+}
+
+fn start_on(attempt: Attempt) {
+  @show.restart(attempt.plan)
+  @is_shown = attempt.is_shown
+  @forecast = Forecast.of(attempt.plan)
 }
 
 // ## Keeping maps
 
 // The scene's map, as the learner left it.
-fn kept_plan(wanted: Scene) -> Plan {
-  @maps.value.drawings.get(wanted.name)?.on(wanted.plan()) else wanted.plan()
+fn kept(wanted: Scene) -> Attempt {
+  var plan = wanted.plan()
+  if @maps.value.drawings.get(wanted.name) is some(drawing) {
+    plan = drawing.on(plan) else return Attempt { plan: wanted.plan() }
+  }
+
+  Attempt { plan, is_shown: @maps.value.shown.has(wanted.name) }
 }
 
-fn keep(owner: Scene, plan: Plan) {
-  name: Text = owner.name
-  drawing = Drawing.of(plan)
-  if drawing == Drawing.of(owner.plan()) {
-    @maps.change(it => { _ = it.drawings.swap_remove(name) })
-  } else {
-    @maps.change(it => it.drawings[name] = copy drawing)
+fn keep(owner: Scene, attempt: Attempt) {
+  drawing = Drawing.of(attempt.plan)
+  changed = if drawing == Drawing.of(owner.plan()) { none } else { some(drawing) }
+  @maps.change(it => it.put(owner.name, changed, attempt.is_shown))
+}
+
+// `drawing` is none for the scene's own map.
+fn Maps.put(edit self, name: Str, drawing: Drawing?, is_shown: Bool) {
+  claim @drawings.get(name) == drawing and @shown.has(name) == is_shown
+
+  // No other scene's map is lost, or changes hands.
+  claim every other: Text {
+    other == name
+      or (@drawings.get(other) == (old @drawings).get(other)
+        and @shown.has(other) == (old @shown).has(other))
   }
+
+  if drawing is some(drawn) {
+    @drawings[name] = copy drawn
+  } else {
+    _ = @drawings.swap_remove(name)
+  }
+
+  if is_shown { _ = @shown.add(name) } else { _ = @shown.swap_remove(name) }
 }
 
 // Otherwise the next edit here would save over what was drawn there.
 fn follow_other_tab() {
-  plan = kept_plan(@scene)
-  if Drawing.of(plan) != Drawing.of(@show.plan) { start_on(plan) }
+  theirs = kept(@scene)
+  if not theirs.is_like(Attempt { plan: @show.plan, is_shown: @is_shown }) { start_on(theirs) }
 }
 
 // ## Editing
@@ -147,9 +180,9 @@ pub fn apply(change: Edit) {
 
   was_solved = @standing == :solved
   @show.rewire(edited)
-  keep(@scene, edited)
+  keep(@scene, Attempt { plan: edited, is_shown: @is_shown })
   @forecast = Forecast.of(edited)
-  if @standing == :solved and not was_solved { award() }
+  if @standing == :solved and not was_solved and not @is_shown { award() }
 }
 
 fn award() {

@@ -248,3 +248,105 @@ test "while its relays blend, one cut solves No news, and later cuts don't take 
     expect visitor.tab.is_visible(needs_blending) == (at == 2)
   }
 }
+
+const shown_answer = "This is the shown answer. Reset to try for the star."
+
+// In Three in one, Relay 1 is the one that should blend.
+fn tap_relay(visitor: Visitor, number: Int = 1) { visitor.tab.click("Relay {number} blends") }
+
+fn expect_shown_answer(visitor: Visitor) {
+  expect figures(visitor) == ["89 beats", "215 beats"] and visitor.tab.is_visible(shown_answer)
+  expect not has_star(visitor) and not visitor.tab.is_visible("Solved! This map meets the goal.")
+}
+
+test "a shown map earns no star, even by way of the scene's own map and a reload, until Reset" {
+  set_time_limit(2m)
+  var visitor = arrive_at(:three_in_one)
+  tab = visitor.tab
+  tab.click("Show me")
+  expect_shown_answer(visitor)
+  tap_relay(visitor)
+  expect not tab.is_visible(shown_answer)
+  tab.reload()
+  visitor.choose(:three_in_one)
+  tap_relay(visitor)
+  expect_shown_answer(visitor)
+
+  tab.click("Reset")
+  tap_relay(visitor)
+  expect has_star(visitor) and not tab.is_visible(shown_answer)
+}
+
+test "Undo brings back a map of the learner's own, which can earn its star" {
+  set_time_limit(2m)
+  visitor = arrive_at(:any_two)
+  visitor.drag(27, 36, 80, 62)
+  visitor.tab.click("Show me")
+  visitor.tab.click("Undo")
+  visitor.drag(27, 88, 80, 62)
+  expect not has_star(visitor)
+  tap_relay(visitor, number: 2)
+  expect has_star(visitor)
+}
+
+test "Undo brings back a shown map, which still earns no star, even from another scene" {
+  set_time_limit(2m)
+  var visitor = arrive_at(:three_in_one)
+  visitor.tab.click("Show me")
+  tap_relay(visitor, number: 2)
+  visitor.tab.click("Reset")
+  if each(false, true) { visitor.choose(:any_two) }
+  visitor.tab.click("Undo")
+  visitor.choose(:three_in_one)
+  for _ in 0..2 { tap_relay(visitor) }
+  expect_shown_answer(visitor)
+}
+
+test "Show me in one scene doesn't stop a star in another" {
+  set_time_limit(2m)
+  var visitor = arrive_at(:any_two)
+  visitor.tab.click("Show me")
+  visitor.choose(:three_in_one)
+  tap_relay(visitor)
+  expect visitor.tab.texts(css("[role=tab]:has(.star)")) == ["Three in one ★"]
+  visitor.choose(:any_two)
+  expect visitor.tab.is_visible(shown_answer)
+}
+
+// The second tab's Reset changes nothing but where the map came from.
+test "two tabs agree on whether a map can earn a star" {
+  set_time_limit(4m)
+  (first, second) = (arrive_at(:three_in_one), arrive_at(:three_in_one))
+  first.tab.click("Show me")
+  wait(200ms)
+  for _ in 0..2 { tap_relay(second) }
+  wait(200ms)
+  for visitor in [first, second] { expect_shown_answer(visitor) }
+
+  tap_relay(first)
+  wait(200ms)
+  second.tab.click("Reset")
+  wait(200ms)
+  tap_relay(first)
+  wait(200ms)
+  expect has_star(first) and has_star(second)
+}
+
+test "stars and maps that were saved before Show me was noted still load, as the learner's own" {
+  set_time_limit(2m)
+  var visitor = arrive()
+  tab = visitor.tab
+  drawing = json.encode(Drawing.of(Scene.three_in_one.solved_plan()))
+  tab.store(:local, "maps", "\{\"drawings\":\{\"three_in_one\":{drawing}}}")
+  tab.store(:local, "solved", `{"names":["no_news"]}`)
+  tab.reload()
+  visitor.choose(:three_in_one)
+  expect figures(visitor) == ["89 beats", "215 beats"] and not tab.is_visible(shown_answer)
+
+  // The answer has the very same links, but isn't the learner's, so replacing this can be undone.
+  tab.click("Show me")
+  expect tab.is_visible(shown_answer)
+  tab.click("Undo")
+  for _ in 0..2 { tap_relay(visitor) }
+  expect tab.texts(css("[role=tab]:has(.star)")) == ["Three in one ★", "No news ★"]
+}

@@ -20,6 +20,8 @@ pub view Score() {
     </p>
     if player.standing == :needs_blending {
       <p class="no-star">"Forwarding alone does this. A star needs blending."</p>
+    } else if player.standing == :solved and player.is_shown {
+      <p class="no-star">"This is the shown answer. Reset to try for the star."</p>
     }
   </section>
 }
