@@ -46,6 +46,7 @@ There are seven scenes: the classic butterfly, five puzzles with a little spare 
 ## Limits
 
 - Links may cross each other, and pass over sites and stadiums, so one can still hide part of another. A tap there goes to the site, or to just one of the links. A saved map keeps any relay that stands on a link.
+- A toast, the lens, or the label of a relay that you plant beside a stadium can lie over that stadium's labels. In a window that's under about 600 pixels wide and nearly square, there may be no room for them beyond the stadiums.
 
 ## The rules
 
@@ -79,6 +80,14 @@ The second carries those rules from the network to what the page draws.
 
 The proofs stop at the buffers of cells and beads that `Painter.new` makes for a beat. They don't cover the calls that draw those, any shader, or the page's clock and handlers.
 
+The third is about stars and saved maps.
+
+| Rule | Where, in site/src |
+|-|-|
+| A map counts as solved exactly when its figure meets the goal and plain forwarding's doesn't. | `standing` |
+| A star is awarded only for a map that's solved, and that isn't marked as coming from Show me. Keeping that mark right, and awarding the star when it's due, are only tested. | `award` |
+| Adding a star loses no other. Saving one scene's map keeps its mark with it, and changes no other scene's. The browser's storage is only tested. | `Solved.add`, `Maps.put` |
+
 ### Checked as it runs
 
 The limit on spare cable is checked at every edit, and it's proved that no edit gets past that check. A scene's own map is checked for doubled links, misnumbered sites and sources that don't come first when it's made. A saved map is read back through the same edits as a learner's, and is used only if it comes out as it was saved.
@@ -88,6 +97,9 @@ The limit on spare cable is checked at every edit, and it's proved that no edit 
 - That a relay offers its links every packet that was news to it, that it blends when it's set to, which packets it joins, and that blending loses none. These and the forecasts in beats are compared with a plain model on randomly edited maps (rules/model.tests and rules/race.tests).
 - That each tile's explanation adds up and rests only on earlier tiles, on random maps and random blends (inspect.tests and rules/working.tests).
 - That any map comes back as it was saved, and that Undo brings back one that was replaced.
+- That a map from Show me stays marked through edits, Undo, a reload, a change of scene and a second tab, and that older saves still load (player.tests).
+- That a drag from a site is refused just where a tap would widen a link, in random scenes and windows.
+- That the stadiums' labels are clear, in every scene and ten windows from 360 by 640 to 1920 by 1080, at a show's start and at its end (labels.tests).
 - What cable costs, and when a show ends and the next one starts.
 - That each puzzle starts unsolved, and that the answer which Show me gives meets the goal only with blending.
 - What the mosaics look like. In four scenes, their shader is run on the CPU for every pixel of every tile. In one, every cell of each stadium is read from the canvas, as is each lane of a link that has three. A tile is seen to appear in the very beat that it's solved.

@@ -180,15 +180,27 @@ pub fn apply(change: Edit) {
 
   was_solved = @standing == :solved
   @show.rewire(edited)
-  keep(@scene, Attempt { plan: edited, is_shown: @is_shown })
   @forecast = Forecast.of(edited)
-  if @standing == :solved and not was_solved and not @is_shown { award() }
+  if @standing == :solved and not was_solved and not @is_shown { award(@scene, edited) }
+  keep(@scene, Attempt { plan: edited, is_shown: @is_shown })
 }
 
-fn award() {
+fn award(puzzle: Scene, plan: Plan) {
+  // The map is the learner's own, and meets the goal where plain forwarding doesn't.
+  proved require not @is_shown and star.standing(puzzle.goal, Forecast.of(plan)) == :solved
+
   toasts.show("Solved! This map meets the goal.", kind: :success)
-  name: Text = @scene.name
-  @solved.change(it => if not it.names.has(name) { it.names.push(copy name) })
+  name: Text = puzzle.name
+  @solved.change(it => it.add(name))
+}
+
+fn Solved.add(edit self, name: Text) {
+  // That star is gained, and no other is gained or lost.
+  claim every other: Text {
+    @names.has(other) == (other == name or (old @names).has(other))
+  }
+
+  if not @names.has(name) { @names.push(copy name) }
 }
 
 pub fn is_solved(puzzle: Scene) -> Bool { @solved.value.names.has(puzzle.name) }
