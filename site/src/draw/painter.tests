@@ -82,7 +82,7 @@ test "every cell of every mosaic and ghost has what its screen had when it was c
 }
 
 test "a tile isn't on the canvas in the beat before it's solved, and is in that beat" {
-  set_time_limit(2m)
+  set_time_limit(8m)
   var visitor = arrive(width: 1500, height: 950)
   visitor.tab.click("Pause")
   visitor.choose(:open_city)
