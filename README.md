@@ -6,16 +6,13 @@ A city at night, where pictures travel tile by tile from their sources to stadiu
     stet prove
     stet test
 
-## Open question for the owner
-
-- **Should one cut solve No news?** Cutting Azure to Relay 1, Rose to Relay 2 and Amber to Relay 3 gives 87 beats both ways, and that map earns no star. But whichever is cut first leaves a map that takes 87 beats against about 150, which is solved by the rule below, and no one swipe cuts just those three. So a learner who makes those cuts while the relays blend has the star from the first, and keeps it. Denying it would take a different map, or a different rule.
-
 ## What you can do
 
 - **Tap a relay** to make it forward or blend.
 - **Drag from one site to another** to link them, or to open ground to plant a relay.
 - **Tap a link** to add a lane, up to three, or **swipe across it** to cut it.
 - **Rest on a bead or a tile** to see its bits, and how it was blended or solved.
+- **Tap a stadium's name or socket** to open its report.
 - **Pause, step or hurry** the beats. `?` lists the keys.
 - **Tab to the map** to do those by keyboard. The arrows move a cursor, faster with Shift. Enter taps, Space starts and ends a drag, and Escape gives one up.
 
@@ -29,6 +26,17 @@ There are seven scenes: the classic butterfly, five puzzles with a little spare 
 - Where a map came from is kept with it, through Undo, a reload, a change of scene and another tab. A map that was saved without that counts as your own.
 - A star is never taken away, and no saved map is lost.
 
+## A stadium's report
+
+One is open at a time. A second tap, Close or a change of scene closes it. It follows the show and the map, through Reset, Show me and the next show, and reading it changes neither and costs no star. It stands beside the map, or below it in a tall window, and the map shrinks to make room without turning round.
+
+- **What it holds now.** For the screen and its ghost, the packets received are divided into *shown*, one for each revealed tile; *no news*, which it could already work out when they came, one after another; and *tied up*, the rest. The *clues needed* are all its tiles, less shown and tied up.
+- On the links into that stadium, a bead that its screen could already work out is hollow. A bead in a relay's pile never is.
+- **Its bottleneck.** For each group of pictures, take the links with the fewest lanes that part those sources from the stadium, and of equal choices the nearest to it. The bottleneck is the group with the most tiles for each lane, and on a tie the larger. Its links glow, and its *floor* is its tiles divided by its lanes, rounded up. If any source has no path, those are named instead, and nothing glows.
+- **How a whole show ends.** It gives the beat in which this stadium fills, or how many clues short it ends, on your map and by plain forwarding. If it ends short though every source has a path, it names each blending relay that would let it fill if that one alone forwarded, or says that it takes more than one.
+
+With or without a report, resting on a screen's hidden tile outlines the other hidden tiles that it alone would let the screen work out, and the lens counts them.
+
 ## How it behaves
 
 - A picture has 64 tiles of 256 bits, and a packet is the size of one tile, with a label that names the tiles in it.
@@ -38,7 +46,8 @@ There are seven scenes: the classic butterfly, five puzzles with a little spare 
 - A tile that isn't known is a dim pane, tinted by the revealed tiles near it. It's striped if the screen has it only in blends that it can't undo yet.
 - The lens and the threads explain a solved tile by packets that the screen holds and tiles that it solved earlier. If that takes more than three swatches, the blends are merged into one, and the tiles into another.
 - No relay is planted on a link. A drag from a site that ends where a tap would widen one plants nothing, and a toast says to let go on open ground.
-- A stadium's name and ghost count don't overlap others, or cover a socket, a mosaic or a ghost. They're on its stands if the map is large, and beyond its far end on a phone. The map shrinks by at most a tenth to make room, and the words don't shrink.
+- A stadium's name and ghost count don't overlap others, or cover a socket, a mosaic or a ghost. They're on its stands if the map is large, and beyond its far end on a phone. The map shrinks by at most a tenth to make room, unless a report is open, and the words don't shrink.
+- The "Full in…" line and the stuck message stand between the sources and the stadiums, and cover no picture or mosaic.
 - The next show starts 20 beats after the screens fill. It doesn't wait for the ghost, whose figure is in the score.
 - A saved map that no longer fits its scene gives way to the scene's own.
 - The two figures in beats say how long a whole show takes on the map as it is now. A show that was edited midway may take more or less.
