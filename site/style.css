@@ -67,6 +67,7 @@ canvas:focus-visible + #map-keys { display: block; }
 .controls > div > * { flex: 1; }
 .controls [aria-pressed=true] { color: var(--ink); background: #c6b8ff; }
 .help { width: min(38rem, 94vw); max-width: none; background: #15162e; }
+.help h2 { outline: none; }
 .help :is(p, ul) { margin-block: 0.7rem; color: inherit; }
 
 @media (max-width: 60rem) {

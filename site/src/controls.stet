@@ -61,7 +61,8 @@ view IconButton(label: Str, children: view(), ...button) {
 
 view Help() {
   <dialog.Dialog class="help" aria-label="How it works" on.close={@shows_help = false}>
-    <h2>"How it works"</h2>
+    // Otherwise Close would get the focus, and a short window would scroll down to it.
+    <h2 tabindex="-1" autofocus>"How it works"</h2>
     <p>
       "Each bead is a packet with one tile of a picture, and each lane of a link passes one bead a beat. "
       "A relay that blends sends the exclusive-or of tiles from different pictures, A ⊕ B, as a single striped bead. "

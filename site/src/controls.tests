@@ -34,6 +34,17 @@ test "the help explains the gestures, and closes" {
   expect not tab.is_visible("Swipe across a link")
 }
 
+test "in a short window the help opens at its top, each time" {
+  set_time_limit(2m)
+  tab = arrive(width: 844, height: 390).tab
+  for _ in 0..2 {
+    tab.click("How it works")
+    expect tab.bounding_box(css(".help h2")).y > tab.bounding_box(css(".help")).y
+    expect tab.bounding_box("Close").y > 390
+    tab.click("Close")
+  }
+}
+
 test "on a phone the map runs downward, and every control is in the window" {
   set_time_limit(2m)
   visitor = arrive(width: 390, height: 780)
