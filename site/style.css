@@ -33,9 +33,14 @@ canvas:focus-visible + #map-keys { display: block; }
 .pill.relay[aria-pressed=true] { color: #d9cfff; border-color: #9d86f5; }
 .pill.relay b { color: #ff9d8a; }
 
-.verdict { position: absolute; inset: 0.6rem 0.6rem auto; display: flex; justify-content: center; pointer-events: none; }
+/* It keeps to the ground between the sources and the stadiums, which runs from --from to --to. */
+.verdict { position: absolute; inset: 0.6rem calc(100% - var(--to)) auto var(--from); display: flex; justify-content: center; container-type: inline-size; pointer-events: none; }
+.verdict.upright { inset: var(--from) 0.3rem auto; }
 .verdict p { margin: 0; padding: 0.3rem 1rem; border: 1px solid #9d86f5; border-radius: 1rem; font-size: 0.9rem; text-align: center; background: #0b0c1ae8; }
 .verdict p.stuck { border-color: #ff9d8a; }
+@container (max-width: 28rem) {
+  .verdict p { padding: 0.05rem 0.5rem; font-size: 0.72rem; line-height: 1.2; }
+}
 
 .lens { width: max-content; max-width: none; padding: 0.6rem 0.8rem; border: 1px solid #4b527d; border-radius: 0.7rem; background: #0b0c1af2; pointer-events: none; }
 .lens p { margin: 0.2rem 0 0; font-size: 0.8rem; text-align: center; color: inherit; }
@@ -94,7 +99,7 @@ canvas:focus-visible + #map-keys { display: block; }
 @media (max-height: 30rem) and (orientation: landscape) {
   :root { --footer: 4.8rem; }
   .app > header { min-height: 0; }
-  /* Any lower, and it would reach the top stadium's socket. */
+  /* Any lower, and it would reach the top row of relays. */
   .verdict { top: 0.15rem; }
   .verdict p { padding-block: 0; }
 }

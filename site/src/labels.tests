@@ -63,7 +63,7 @@ fn in_window(visitor: Visitor, part: Rect) -> Rect {
 }
 
 // No stadium's name or ghost count is off the stage, or touches other words, a socket, a mosaic or
-// a ghost. Nor do any words hide a stadium's socket.
+// a ghost. Nor do any words hide a stadium's socket, and the verdict hides no picture or mosaic.
 fn expect_plain_view(visitor: Visitor) {
   (plan, stage) = (visitor.scene.plan(), visitor.boxes("canvas")[0])
   layout = Layout(plan, stage.half * 2)
@@ -73,9 +73,12 @@ fn expect_plain_view(visitor: Visitor) {
   for label in labels {
     expect stage.has(label.center - label.half) and stage.has(label.center + label.half)
     expect words.filter(other => not are_apart(label, other)) == [label]
-    for panel in mosaics.panels_of(plan, layout) {
-      expect are_apart(label, in_window(visitor, panel.rect))
-    }
+  }
+
+  covers = visitor.boxes(".pill.screen, .ghost-count, .verdict p")
+  for panel in mosaics.panels_of(plan, layout) {
+    picture = in_window(visitor, panel.rect)
+    for box in covers { expect are_apart(box, picture) }
   }
 
   for site in plan.sites {

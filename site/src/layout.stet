@@ -135,6 +135,14 @@ fn Layout.beside(self, site: Site, offset: Vec2, half: Vec2) -> Rect {
   Rect { center: @place(site.at) + @turn(offset), half: @turn(half) }
 }
 
+// Where the ground between the sources' sockets and the stadiums' begins and ends, in pixels along
+// the way that pictures flow. No picture or mosaic reaches into it.
+pub fn Layout.open_ground(self, plan: Plan) -> (F32, F32) {
+  along = [plan.site(0), plan.screens()[0]].map(site => @turn(@to_window(@place(site.at))).x)
+  clearance = 3 * @pixels_per_unit()
+  (along[0] + clearance, along[1] - clearance)
+}
+
 // ## A stadium's labels
 
 // In pixels. The words stop shrinking before the map does.
@@ -144,8 +152,7 @@ pub fn Layout.font_size(self) -> F32 { (@fit() * 1.9).clamp(9, 14) }
 fn Layout.label_block(self) -> Vec2 { vec2(10, 3.8) * @font_size() }
 
 // The labels are on a stadium's top and bottom stands, except where those won't do. In a tall
-// window the socket is there, on a small map they're too thin, and in a short window the verdict
-// lies over them.
+// window the socket is there, and on a small map or in a short window they're too thin.
 fn Layout.has_labels_beyond(self) -> Bool { @is_upright() or @fit() < 2.8 or @window.y < 400 }
 
 // How far along the map the stadiums' screens end, and the stands beyond them begin.

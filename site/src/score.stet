@@ -41,7 +41,15 @@ view Runner(name: Str, network: Network, beats: Int?) {
 
 // What's said over the map once a show has ended.
 pub view Verdict() {
-  <div class="verdict" role="status">
+  live ground = player.layout.open_ground(player.show.plan)
+
+  <div
+    class="verdict"
+    class.upright={player.layout.is_upright()}
+    role="status"
+    style.--from="{@ground.0}px"
+    style.--to="{@ground.1}px"
+  >
     match player.show.status {
       :sending => {}
       :stuck => {
