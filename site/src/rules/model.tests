@@ -74,6 +74,22 @@ pub fn Model.knows(self, site: SiteId, tile: Int) -> Bool {
   lowest(knowledge.remainder(lone(tile))) is none
 }
 
+// Packets received, shown, tied up and no news, and then the clues needed.
+pub fn Model.counts(self, site: SiteId) -> [Int; 5] {
+  var earlier = Knowledge {}, no_news = 0, shown = 0
+  for label in @held(site) {
+    if lowest(earlier.remainder(label)) is none { no_news += 1 }
+    earlier.add(label)
+  }
+
+  for tile in 0..192 {
+    if @knows(site, tile) { shown += 1 }
+  }
+
+  tied_up = earlier.held.size - shown - no_news
+  [earlier.held.size, shown, tied_up, no_news, 192 - shown - tied_up]
+}
+
 pub fn Model.knows_all(self, site: SiteId, tile_count: Int) -> Bool {
   @sites.get(site)?.news.size == tile_count
 }

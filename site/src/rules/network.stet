@@ -25,6 +25,7 @@ fn Station.receive(edit self, packets: [Packet]) {
 // `tiles` are the sources' pictures. A site has no station until a packet reaches it.
 pub type Network {
   pub readonly tiles: Tiles,
+  pub readonly source_count: Size,
   pub readonly links: List<Link>,
   stations: Map<SiteId, Station>,
 }
@@ -62,7 +63,7 @@ pub fn Network.new(tiles: Tiles, source_count: Size) -> Network {
     receive(edit stations, picture, own, proof_only(tiles))
   }
 
-  Network { tiles, links: [], stations }
+  Network { tiles, source_count, links: [], stations }
 }
 
 // The packets are the picture's tiles, one in each.
@@ -94,6 +95,11 @@ pub fn Network.shown(self, site: SiteId, tile: TileId) -> Bits? {
   if @stations.get(site) is some(station) { return station.solver.tile(tile) }
   proof algebra.starts_in_doubt(@tiles, tile)
   none
+}
+
+// How many of the site's packets were news when they came.
+pub fn Network.rank(self, site: SiteId) -> Int {
+  if @stations.get(site) is some(station) { station.solver.rank } else { 0 }
 }
 
 // Each link that leaves a site has a queue of its own.

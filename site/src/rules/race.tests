@@ -2,6 +2,7 @@ import random
 import ./model { Model, Rider, label_of }
 import ./plan { Role, Site, Spot }
 import ./samples { sample_tiles }
+import ./tally { Tally }
 
 // Three sources, two screens and two relays, so near each other that packets soon arrive. Each
 // screen gets two pictures directly, and the third out of a blend.
@@ -61,6 +62,8 @@ fn expect_same_tiles(network: Network, model: Model, plan: Plan) {
     }
 
     expect count_shown(network, screen.id) == count
+    Tally { received, shown, tied_up, no_news, needed } = Tally.of(network, screen.id)
+    expect [received, shown, tied_up, no_news, needed] == model.counts(screen.id)
   }
 }
 

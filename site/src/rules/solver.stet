@@ -11,8 +11,13 @@ import ./algebra { all_spent, equations_hold, is_in_doubt, is_update }
 import ./bits { BitIndex, Bits, zero }
 import ./packet { Packet, TileId, Tiles, all_fit, tile_count, xor_of }
 
-// `held` is every packet that has arrived, useful or not.
-pub type Solver { pub readonly held: List<Packet>, known: Tiles, awaited: Tiles }
+// `held` is every packet that has arrived, useful or not, and `rank` counts those that were news.
+pub type Solver {
+  pub readonly held: List<Packet>,
+  pub readonly rank: Int = 0,
+  known: Tiles,
+  awaited: Tiles,
+}
   // The equations are true of any tiles that the packets could have been made from.
   claim every tiles: Tiles {
     if all_fit(@held, tiles) { equations_hold(@known, @awaited, tiles) }
@@ -77,6 +82,7 @@ pub fn Solver.learn(edit self, clue: Packet) -> Bool {
   pivot = rest.label.first() else return false
   spec (known_before, awaited_before) = (@known, @awaited)
   eliminate(edit @known, edit @awaited, pivot, rest)
+  @rank += 1
 
   proof algebra.stay_spent(old @held, clue, awaited_before, @awaited, pivot)
   prove every tiles: Tiles {
