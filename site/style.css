@@ -12,7 +12,9 @@ html, body { margin: 0; height: 100%; overflow: hidden; background: var(--ink); 
 .toasts { --toasts-inset: auto 1rem calc(var(--footer) + 0.5rem) auto; }
 .story, .score p { margin: 0; }
 
-.stage { position: relative; overflow: hidden; margin: 0; padding: 0; }
+.stage { display: flex; overflow: hidden; margin: 0; padding: 0; }
+.stage.upright { flex-direction: column; }
+.map { position: relative; flex: 1; overflow: hidden; }
 canvas { position: absolute; inset: 0; width: 100%; height: 100%; max-width: none; touch-action: none; cursor: crosshair; }
 canvas.pointing { cursor: pointer; }
 canvas:focus-visible { outline-offset: -3px; }
@@ -27,6 +29,8 @@ canvas:focus-visible + #map-keys { display: block; }
 .pill.source-0 { color: #ffae2b; border-color: currentColor; }
 .pill.source-1 { color: #2fb4ff; border-color: currentColor; }
 .pill.source-2 { color: #ff6fb0; border-color: currentColor; }
+.pill.screen { display: block; pointer-events: auto; cursor: pointer; }
+.pill.screen[aria-expanded=true] { border-color: #ffe9a8; box-shadow: 0 0 0 1px #ffe9a8; }
 .pill.screen.full { color: var(--ink); background: #eef0ff; }
 .pill.ghost-count { color: var(--soft); font-weight: 400; }
 .pill.relay { display: block; color: var(--soft); font-weight: 400; pointer-events: auto; cursor: pointer; }
@@ -35,12 +39,28 @@ canvas:focus-visible + #map-keys { display: block; }
 
 /* It keeps to the ground between the sources and the stadiums, which runs from --from to --to. */
 .verdict { position: absolute; inset: 0.6rem calc(100% - var(--to)) auto var(--from); display: flex; justify-content: center; container-type: inline-size; pointer-events: none; }
-.verdict.upright { inset: var(--from) 0.3rem auto; }
+.upright .verdict { inset: var(--from) 0.3rem auto; }
 .verdict p { margin: 0; padding: 0.3rem 1rem; border: 1px solid #9d86f5; border-radius: 1rem; font-size: 0.9rem; text-align: center; background: #0b0c1ae8; }
 .verdict p.stuck { border-color: #ff9d8a; }
 @container (max-width: 28rem) {
   .verdict p { padding: 0.05rem 0.5rem; font-size: 0.72rem; line-height: 1.2; }
 }
+
+.report { flex: 0 0 min(21rem, 36%); display: flex; flex-direction: column; min-width: 0; min-height: 0; border: solid var(--rule); border-width: 0 0 0 1px; font-size: 0.82rem; line-height: 1.35; font-variant-numeric: tabular-nums; background: #11122a; }
+.upright .report { border-width: 1px 0 0; }
+.report header { display: flex; align-items: center; justify-content: space-between; padding: 0.3rem 0.8rem; border-bottom: 1px solid var(--rule); }
+.report h2 { margin: 0; font-size: 1rem; }
+.report h3 { margin: 0.8rem 0 0.2rem; font-size: inherit; color: #c6b8ff; }
+.report p { margin: 0.15rem 0; color: inherit; }
+.findings { overflow-y: auto; padding: 0 0.8rem 0.8rem; outline-offset: -3px; }
+.holdings { display: grid; grid-template-columns: 1fr auto; column-gap: 0.5rem; margin-bottom: 0.4rem; }
+.holdings .needed { grid-area: 1 / 2; }
+.shares { grid-column: 1 / -1; display: flex; height: 0.7rem; background: var(--rule); }
+.report .legend { grid-column: 1 / -1; display: flex; flex-wrap: wrap; justify-content: space-between; gap: 0 0.4rem; font-size: 0.75rem; color: var(--soft); }
+.legend i { display: inline-block; width: 0.7em; height: 0.7em; margin-right: 0.3em; }
+.holdings .shown { background: #eef0ff; }
+.holdings .tied-up { background: repeating-linear-gradient(120deg, #ffae2b 0 3px, #2fb4ff 3px 6px); }
+.holdings .no-news { background: var(--ink); box-shadow: inset 0 0 0 1px var(--soft); }
 
 .lens { width: max-content; max-width: none; padding: 0.6rem 0.8rem; border: 1px solid #4b527d; border-radius: 0.7rem; background: #0b0c1af2; pointer-events: none; }
 .lens p { margin: 0.2rem 0 0; font-size: 0.8rem; text-align: center; color: inherit; }

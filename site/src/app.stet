@@ -13,6 +13,7 @@ import ./hand
 import ./labels { Labels }
 import ./lens { Lens }
 import ./player
+import ./report { Report }
 import ./scenes { Scene }
 import ./score { Score, Verdict }
 
@@ -46,7 +47,11 @@ task play {
     (last_frame, seconds) = (now, seconds + gap)
 
     graphics.resize_to_display(canvas)
-    player.resize(vec2(F32(canvas.client_width), F32(canvas.client_height)))
+    stage = canvas.closest(".stage") else panic("the canvas isn't on the stage")
+    player.resize(
+      vec2(F32(stage.client_width), F32(stage.client_height)),
+      vec2(F32(canvas.client_width), F32(canvas.client_height)),
+    )
     player.advance(gap)
     if painter.is_stale(player.show, player.layout) {
       painter = Painter(player.show, player.layout)
@@ -83,7 +88,10 @@ view Page() {
         }
       </tabs.Tabs>
     </header>
-    <tabs.Panel id="scenes" class="stage"><Stage/></tabs.Panel>
+    <tabs.Panel id="scenes" class="stage" class.upright={player.layout.is_upright()}>
+      <div class="map"><CityMap/></div>
+      if player.watched is some(stadium) { <Report key={stadium} stadium={stadium}/> }
+    </tabs.Panel>
     <footer>
       <p class="story">{scenes.story(player.scene)}</p>
       <Score/>
@@ -94,7 +102,7 @@ view Page() {
   </div>
 }
 
-view Stage() {
+view CityMap() {
   <canvas
     role="application"
     tabindex="0"

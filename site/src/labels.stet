@@ -1,5 +1,5 @@
 // The words on the map. They're elements that lie over the canvas, so they stay sharp and can be
-// read aloud, and a relay's label is a button that the keyboard can reach.
+// read aloud, and a relay's label or a stadium's name is a button that the keyboard can reach.
 import shading { Vec2, vec2 }
 import ./hand
 import ./layout { Rect, pile_radius }
@@ -58,7 +58,15 @@ view ScreenLabels(screen: Site) {
   live total = race.tiles_per_screen(player.show.plan)
 
   <Pinned at={@points.0}>
-    <span class="pill screen" class.full={@shown == @total}>"{screen.name} {@shown}/{@total}"</span>
+    <button
+      id="stadium-{screen.id}"
+      class="pill plain screen"
+      class.full={@shown == @total}
+      aria-expanded={player.watched == screen.id}
+      on.click={player.toggle_report(screen.id)}
+    >
+      "{screen.name} {@shown}/{@total}"
+    </button>
   </Pinned>
   <Pinned at={@points.1}>
     <span class="pill ghost-count">

@@ -34,8 +34,9 @@ pub fn Rect.cell(self, tile: TileId) -> Rect {
   Rect { center: @center - @half + half * (vec2(F32(column), F32(row)) * 2 + 1), half }
 }
 
-// `window` is the canvas's size in CSS pixels, and `extent` is the map's before any swap.
-pub data Layout { window: Vec2, extent: Vec2, picture_count: Int }
+// `window` is the canvas's size in CSS pixels, and `stage` is what that is with no report open.
+// `extent` is the map's size before any swap.
+pub data Layout { window: Vec2, stage: Vec2, extent: Vec2, picture_count: Int }
 
 pub fn Layout.new(plan: Plan, window: Vec2) -> Layout {
   var extent = vec2(0, 0)
@@ -47,14 +48,20 @@ pub fn Layout.new(plan: Plan, window: Vec2) -> Layout {
   // The sources are as far from the bottom as they are from the top.
   last_source = plan.site(plan.picture_count() - 1)
   extent.y = max(extent.y, F32(last_source.at.y + plan.site(0).at.y))
-  Layout { window: window.max(vec2(1, 1)), extent, picture_count: plan.picture_count() }
+  stage = window.max(vec2(1, 1))
+  Layout { window: stage, stage, extent, picture_count: plan.picture_count() }
+}
+
+// The map, the same way round, in as much of the stage as a report leaves.
+pub fn Layout.shrunk_to(self, window: Vec2) -> Layout {
+  Layout { ..self, window: window.max(vec2(1, 1)) }
 }
 
 fn stadium_half(picture_count: Int) -> Vec2 {
   vec2(F32(picture_count) * mosaic_pitch / 2 + 1.2 + stands_width, 18.4)
 }
 
-pub fn Layout.is_upright(self) -> Bool { @window.y > @window.x }
+pub fn Layout.is_upright(self) -> Bool { @stage.y > @stage.x }
 
 // Goes from the map's axes to the picture's, or back.
 pub fn Layout.turn(self, v: Vec2) -> Vec2 {
@@ -74,11 +81,13 @@ fn Layout.fit(self) -> F32 {
   min(fit.x, fit.y)
 }
 
-// The map gives up as much as a tenth of its size to labels that are beyond its stadiums.
+// The map gives up as much as a tenth of its size to labels that are beyond its stadiums, and
+// beside a report it gives up more.
 pub fn Layout.pixels_per_unit(self) -> F32 {
   if not @has_labels_beyond() { return @fit() }
   room = @turn(@window - @label_block()).x
-  (room / @far_stands()).clamp(0.9 * @fit(), @fit())
+  least: F32 = if @window == @stage { 0.9 } else { 0.5 }
+  (room / @far_stands()).clamp(least * @fit(), @fit())
 }
 
 // The whole map, as near to the middle of the window as leaves room for those labels.

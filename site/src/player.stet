@@ -6,6 +6,7 @@ import widgets/toasts
 import ./gestures { Edit }
 import ./layout { Layout }
 import ./rules/drawing { Drawing }
+import ./rules/link { SiteId }
 import ./rules/plan { Plan }
 import ./rules/race { Forecast }
 import ./rules/star
@@ -49,11 +50,22 @@ pub var phase = 0.0
 pub var is_paused = false
 pub var is_hurried = false
 
-var window_size = vec2(1280, 640)
-pub live layout = Layout(@show.plan, @window_size)
+// The stadium whose report is open.
+pub var watched: SiteId? = none
 
-pub fn resize(size: Vec2) {
-  if size != @window_size { @window_size = size }
+// The canvas has all of the stage that a report doesn't.
+var stage_size = vec2(1280, 640)
+var canvas_size = vec2(1280, 640)
+pub live layout = Layout(@show.plan, @stage_size).shrunk_to(@canvas_size)
+
+pub fn resize(stage: Vec2, canvas: Vec2) {
+  if (stage, canvas) != (@stage_size, @canvas_size) {
+    (@stage_size, @canvas_size) = (stage, canvas)
+  }
+}
+
+pub fn toggle_report(stadium: SiteId) {
+  @watched = if @watched == stadium { none } else { some(stadium) }
 }
 
 // ## Time
@@ -89,6 +101,7 @@ fn opening_show() -> Show {
 pub fn choose(chosen: Scene) {
   if chosen == @scene { return }
   @scene = chosen
+  @watched = none
   start_on(kept(chosen))
   @show.skip(head_start)
 }

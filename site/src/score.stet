@@ -45,7 +45,6 @@ pub view Verdict() {
 
   <div
     class="verdict"
-    class.upright={player.layout.is_upright()}
     role="status"
     style.--from="{@ground.0}px"
     style.--to="{@ground.1}px"

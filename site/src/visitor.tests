@@ -18,6 +18,15 @@ pub fn arrive(width: Int = 900, height: Int = 600, has_touch: Bool = false) -> V
   Visitor { tab }
 }
 
+// Paused at beat 30, where the scene opens.
+pub fn arrive_paused(scene: Scene, width: Int = 900, height: Int = 600, has_touch: Bool = false) -> Visitor {
+  var visitor = arrive(width: width, height: height, has_touch: has_touch)
+  visitor.tab.click("Pause")
+  visitor.choose(scene)
+  wait(200ms)
+  visitor
+}
+
 pub fn Visitor.choose(edit self, scene: Scene) {
   @tab.click(scene.title)
   @scene = scene
@@ -68,9 +77,17 @@ pub fn Visitor.finger_down(self, finger: Int, x: F32, y: F32) {
   @tab.finger_down(css("canvas"), F64(pixel.x), F64(pixel.y), finger: finger)
 }
 
-fn Visitor.pixel_of(self, x: F32, y: F32) -> Vec2 {
-  box = @tab.bounding_box(css("canvas"))
-  Layout(@scene.plan(), vec2(F32(box.width), F32(box.height))).to_window(vec2(x, y))
+fn Visitor.pixel_of(self, x: F32, y: F32) -> Vec2 { @layout().to_window(vec2(x, y)) }
+
+pub fn Visitor.layout(self) -> Layout {
+  sizes = @boxes(".stage, canvas").map(box => box.half * 2)
+  Layout(@scene.plan(), sizes[0]).shrunk_to(sizes[1])
+}
+
+// Taps a stadium's name, and lets the map make room.
+pub fn Visitor.ask(self, stadium: Str) {
+  @tab.click(css(".pill.screen", showing: stadium))
+  wait(300ms)
 }
 
 // Where these elements are in the window, in pixels.

@@ -1,0 +1,67 @@
+import test_tabs { becomes_true, css, wait }
+import ./visitor { Visitor, arrive_paused }
+
+with test_tabs
+
+// Received, shown, tied up, no news and clues needed, for the screen and then for its ghost.
+fn counts(visitor: Visitor) -> (Text, Text) {
+  figures = visitor.tab.texts(css(".holdings b"))
+  (figures[..5].join(", "), figures[5..].join(", "))
+}
+
+fn titles(visitor: Visitor) -> List<Text> { visitor.tab.texts(css(".report h2")) }
+
+test "one report is open at a time, until a second tap, Close or a change of scene" {
+  set_time_limit(4m)
+  var visitor = arrive_paused(:missing_key)
+  tab = visitor.tab
+  for way in ["tap", "close", "scene"] {
+    visitor.ask("South")
+    visitor.ask("North")
+    tab.click("Show me")
+    tab.click("Reset")
+    expect titles(visitor) == ["North's report"]
+    match way {
+      "tap" => visitor.ask("North")
+      "close" => tab.click("Close")
+      else => visitor.choose(:butterfly)
+    }
+
+    expect titles(visitor) == []
+    expect tab.is_focused(css("#stadium-2")) == (way != "scene")
+  }
+}
+
+test "Butterfly's North, before and after its link from Amber is cut" {
+  set_time_limit(4m)
+  visitor = arrive_paused(:butterfly)
+  visitor.ask("North")
+  expect counts(visitor) == ("29, 29, 0, 0, 99", "29, 22, 0, 7, 106")
+
+  visitor.drag(80, 14, 80, 30)
+  wait(100ms)
+  expect counts(visitor) == ("29, 29, 0, 0, 99", "29, 22, 0, 7, 106")
+}
+
+test "Missing key's South, before and after it's linked to Azure" {
+  set_time_limit(4m)
+  visitor = arrive_paused(:missing_key)
+  visitor.ask("South")
+  expect counts(visitor).0 == "13, 0, 13, 0, 115"
+
+  visitor.drag(27, 62, 128, 62)
+  wait(100ms)
+  expect visitor.tab.count(css(".star")) == 1
+}
+
+test "No news's North, at beat 30 and at beat 90" {
+  set_time_limit(4m)
+  visitor = arrive_paused(:no_news)
+  visitor.ask("North")
+  expect counts(visitor) == ("24, 0, 17, 7, 175", "24, 13, 0, 11, 179")
+  (bar, tied_up) = (visitor.boxes(".shares")[0], visitor.boxes(".shares .tied-up")[0])
+  expect (tied_up.half.x - bar.half.x * 17 / 24).abs() < 0.5
+
+  for _ in 0..60 { visitor.tab.press("n") }
+  expect counts(visitor).0 == "192, 0, 128, 64, 64"
+}
