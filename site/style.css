@@ -29,7 +29,7 @@ canvas:focus-visible + #map-keys { display: block; }
 .pill.source-0 { color: #ffae2b; border-color: currentColor; }
 .pill.source-1 { color: #2fb4ff; border-color: currentColor; }
 .pill.source-2 { color: #ff6fb0; border-color: currentColor; }
-.pill.screen { display: block; pointer-events: auto; cursor: pointer; }
+.pill.screen { display: block; pointer-events: auto; touch-action: none; cursor: pointer; }
 .pill.screen[aria-expanded=true] { border-color: #ffe9a8; box-shadow: 0 0 0 1px #ffe9a8; }
 .pill.screen.full { color: var(--ink); background: #eef0ff; }
 .pill.ghost-count { color: var(--soft); font-weight: 400; }

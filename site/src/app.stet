@@ -115,6 +115,8 @@ view CityMap() {
     on.pointerup={hand.release(event)}
     on.pointercancel={hand.cancel()}
     on.pointerleave={hand.leave()}
+    // A tap can open a report under the finger, and the click that follows mustn't land on that.
+    on.touchend.prevent={}
     on.keydown={if @has_gpu == true { hand.press_key(event) }}
     on.blur={hand.stop_steering()}
   ></canvas>

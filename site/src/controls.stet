@@ -88,6 +88,10 @@ view Help() {
       <li><b>"Swipe across a link"</b> " to cut it."</li>
       <li><b>"Rest on a bead or a tile"</b> " to see its bits."</li>
       <li>
+        <b>"Tap a stadium's name or socket"</b>
+        " for its report: what it holds, its bottleneck, and how a whole show ends."
+      </li>
+      <li>
         <b>"With a keyboard,"</b> " tab to the map and move its cursor with the arrows. "
         "Enter taps, Space starts and ends a drag, and Escape gives one up."
       </li>

@@ -1,5 +1,6 @@
 // What a tap or a drag on the map means.
 import shading { Vec2, saturate }
+import ./draw/mosaics
 import ./layout { Layout }
 import ./route { Route, lane_width }
 import ./rules/link { SiteId }
@@ -53,6 +54,19 @@ fn tap(target: Target, plan: Plan) -> Edit? {
     :wire(index) => :widen(index)
     else => none
   }
+}
+
+// The stadium whose name or socket this taps. A press on a mosaic only looks at its tile, even
+// within a finger's reach of the socket.
+pub fn Drag.tapped_stadium(self, plan: Plan, layout: Layout) -> SiteId? {
+  if @has_strayed or @meaning(plan, layout) is not none { return none }
+  if mosaics.panels_of(plan, layout).any(panel => panel.rect.has(@from)) { return none }
+  for screen in plan.screens() {
+    is_on_socket = (layout.place(screen.at) - @from).length() < reach_of(screen, plan, layout)
+    if is_on_socket or layout.name_plate(screen).has(@from) { return screen.id }
+  }
+
+  none
 }
 
 fn link_to(from: Site, point: Vec2, plan: Plan, layout: Layout) -> Edit? {

@@ -44,10 +44,16 @@ pub live equation: Equation? = if @position is some(point) and @drag?.has_straye
 
 // Notes where the pointer is, and returns that point of the map.
 fn follow(event: PointerEvent) -> Vec2 {
-  point = player.layout.from_window(vec2(F32(event.x), F32(event.y)))
+  (left, top) = canvas_corner()
+  point = player.layout.from_window(vec2(F32(event.client_x - left), F32(event.client_y - top)))
   @position = point
   @in_window = (event.client_x, event.client_y)
   point
+}
+
+fn canvas_corner() -> (F64, F64) {
+  box = page.rect("canvas") else panic("the map had an event, but its canvas isn't on the page")
+  (box.x, box.y)
 }
 
 pub fn press(event: PointerEvent) {
@@ -72,12 +78,17 @@ pub fn release(event: PointerEvent) {
   was_looking = @equation is not none
   if event.touch { @position = none }
   finished = @drag.take() else return
-  change = finished.meaning(player.show.plan, player.layout) else return
-  if (was_looking or change is :widen(_)) and event.time_stamp - @pressed_at > long_press_ms {
-    return
-  }
+  would_widen = finished.meaning(player.show.plan, player.layout) is some(:widen(_))
+  if (was_looking or would_widen) and event.time_stamp - @pressed_at > long_press_ms { return }
+  carry_out(finished)
+}
 
-  player.apply(change)
+fn carry_out(finished: Drag) {
+  if finished.meaning(player.show.plan, player.layout) is some(change) {
+    player.apply(change)
+  } else if finished.tapped_stadium(player.show.plan, player.layout) is some(stadium) {
+    player.toggle_report(stadium)
+  }
 }
 
 pub fn leave() {
@@ -123,9 +134,9 @@ fn steer(stride: Vec2) {
   (@is_steering, @cursor, @position) = (true, point, point)
   if edit @drag is some(held) { held.move_to(point, layout) }
 
-  stage = page.rect("canvas") else panic("the canvas had a key, but isn't on the page")
+  (left, top) = canvas_corner()
   pixel = layout.to_window(point)
-  @in_window = (stage.x + F64(pixel.x), stage.y + F64(pixel.y))
+  @in_window = (left + F64(pixel.x), top + F64(pixel.y))
 }
 
 fn act_at_cursor(starts_drag: Bool = false) {
@@ -135,8 +146,7 @@ fn act_at_cursor(starts_drag: Bool = false) {
     return
   }
 
-  finished = @drag.take() else Drag { from: point, to: point }
-  if finished.meaning(player.show.plan, player.layout) is some(change) { player.apply(change) }
+  carry_out(@drag.take() else Drag { from: point, to: point })
 }
 
 pub fn stop_steering() {

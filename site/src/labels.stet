@@ -54,25 +54,39 @@ fn clear_of_pile(center: Vec2, waiting: Int) -> Vec2 {
 
 view ScreenLabels(screen: Site) {
   live points = player.layout.label_points(screen)
-  live shown = race.count_shown(player.show.race.coded, screen.id)
-  live total = race.tiles_per_screen(player.show.plan)
 
-  <Pinned at={@points.0}>
-    <button
-      id="stadium-{screen.id}"
-      class="pill plain screen"
-      class.full={@shown == @total}
-      aria-expanded={player.watched == screen.id}
-      on.click={player.toggle_report(screen.id)}
-    >
-      "{screen.name} {@shown}/{@total}"
-    </button>
-  </Pinned>
+  <Pinned at={@points.0}><StadiumName screen={screen}/></Pinned>
   <Pinned at={@points.1}>
     <span class="pill ghost-count">
       "ghost {race.count_shown(player.show.race.ghost, screen.id)}"
     </span>
   </Pinned>
+}
+
+// A click opens the stadium's report, and a drag that starts here is a drag on the map below.
+view StadiumName(screen: Site) {
+  live shown = race.count_shown(player.show.race.coded, screen.id)
+  live total = race.tiles_per_screen(player.show.plan)
+  var was_dragged = false
+
+  <button
+    id="stadium-{screen.id}"
+    class="pill plain screen"
+    class.full={@shown == @total}
+    aria-expanded={player.watched == screen.id}
+    on.pointerdown={hand.press(event)}
+    on.pointermove={if hand.drag is not none { hand.move(event) }}
+    on.pointercancel={hand.cancel()}
+    on.pointerup={
+      @was_dragged = hand.drag?.has_strayed == true
+      if @was_dragged { hand.release(event) } else { hand.cancel() }
+      hand.leave()
+    }
+    // A mouse clicks at the end of a drag too. A key's click has no count.
+    on.click={if not @was_dragged or event.click_count == 0 { player.toggle_report(screen.id) }}
+  >
+    "{screen.name} {@shown}/{@total}"
+  </button>
 }
 
 fn top_of(rect: Rect) -> Vec2 { rect.center - vec2(0, rect.half.y) }

@@ -167,6 +167,11 @@ fn Layout.has_labels_beyond(self) -> Bool { @is_upright() or @fit() < 2.8 or @wi
 // How far along the map the stadiums' screens end, and the stands beyond them begin.
 fn Layout.far_stands(self) -> F32 { @extent.x - far_margin - stands_width }
 
+// The room that a stadium's name has.
+pub fn Layout.name_plate(self, screen: Site) -> Rect {
+  Rect { center: @label_points(screen).0, half: @label_block() / vec2(2, 4) / @pixels_per_unit() }
+}
+
 // The centers of a stadium's name and of its ghost count.
 pub fn Layout.label_points(self, screen: Site) -> (Vec2, Vec2) {
   if not @has_labels_beyond() {

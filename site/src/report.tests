@@ -32,6 +32,53 @@ test "one report is open at a time, until a second tap, Close or a change of sce
   }
 }
 
+// North's socket is at (128, 22), its name is at (151, 5), and its first mosaic reaches (135, 20).
+test "a socket or a name opens a report by pointer or keyboard, and a mosaic doesn't" {
+  set_time_limit(4m)
+  visitor = arrive_paused(:butterfly)
+  tab = visitor.tab
+  for (x, y, expected) in [(135, 20, 0), (128, 22, 1), (135, 20, 1), (128, 22, 0)] {
+    visitor.tap(F32(x), F32(y))
+    wait(200ms)
+    expect titles(visitor).size == expected
+  }
+
+  tab.focus(css("canvas"))
+  for (x, y, expected) in [(124, -18, 1), (-16, 16, 1), (-6, 2, 0)] {
+    visitor.steer(x, y)
+    tab.press("enter")
+    wait(200ms)
+    expect titles(visitor).size == expected
+  }
+
+  tab.press("tab")
+  tab.press("enter")
+  expect titles(visitor) == ["North's report"]
+}
+
+// On a phone, Close appears just where South's socket was.
+test "a finger's tap on a socket doesn't also press what the report puts under it" {
+  set_time_limit(4m)
+  visitor = arrive_paused(:three_in_one, width: 390, height: 844, has_touch: true)
+  visitor.finger_down(1, 109, 170)
+  visitor.tab.finger_up()
+  wait(500ms)
+  expect titles(visitor) == ["South's report"]
+}
+
+test "a drag from a stadium's name still links it, and opens no report" {
+  set_time_limit(4m)
+  visitor = arrive_paused(:missing_key)
+  visitor.tab.point_at(css("#stadium-3"), 20.0, 8.0)
+  visitor.tab.pointer_down()
+  visitor.point(27, 62)
+  visitor.tab.pointer_up()
+  expect visitor.tab.is_visible("Goal met") and titles(visitor) == []
+
+  visitor.tab.press_in(css("#stadium-3"), "enter")
+  expect titles(visitor) == ["South's report"]
+}
+
 test "Butterfly's North, before and after its link from Amber is cut" {
   set_time_limit(4m)
   visitor = arrive_paused(:butterfly)

@@ -54,7 +54,8 @@ pub view Verdict() {
       :stuck => {
         missing = @total - race.count_on_screens(player.show.race.coded, player.show.plan)
         <p class="stuck">
-          "Nothing more is coming, and the screens lack {missing.with_noun("tile", "tiles")}."
+          "Nothing more is coming, and the screens lack {missing.with_noun("tile", "tiles")}. "
+          "Tap a stadium's name for its report."
         </p>
       }
       :full(beats, ghost_tiles) => <p>
