@@ -39,7 +39,7 @@ task find_gpu {
 task play {
   run while @has_gpu == true and @screen is some(canvas)
 
-  var painter = Painter(player.show, player.layout)
+  var painter = Painter(player.show, player.layout, player.watched)
   var last_frame = await Window.next_frame(), seconds = 0.0
   loop {
     now = await Window.next_frame()
@@ -53,8 +53,8 @@ task play {
       vec2(F32(canvas.client_width), F32(canvas.client_height)),
     )
     player.advance(gap)
-    if painter.is_stale(player.show, player.layout) {
-      painter = Painter(player.show, player.layout)
+    if painter.is_stale(player.show, player.layout, player.watched) {
+      painter = Painter(player.show, player.layout, player.watched)
     }
 
     painter.draw(canvas, marks(), seconds, player.phase)

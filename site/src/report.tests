@@ -1,5 +1,5 @@
 import test_tabs { becomes_true, css, wait }
-import ./visitor { Visitor, arrive_paused }
+import ./visitor { Visitor, arrive_paused, brightness }
 
 with test_tabs
 
@@ -111,4 +111,24 @@ test "No news's North, at beat 30 and at beat 90" {
 
   for _ in 0..60 { visitor.tab.press("n") }
   expect counts(visitor).0 == "192, 0, 128, 64, 64"
+}
+
+// How many of the beads from Relay 2 to Central have dark middles. Halfway through a beat, all five
+// are in plain view.
+fn hollow_beads(visitor: Visitor) -> Int {
+  visitor.look()
+  middles = List.filled_by(5, k => visitor.color(134 + 7.6 * (F32(k) + 0.5) + 0.5, 62))
+  middles.count(color => brightness(color) < 40)
+}
+
+test "Three in one's Central, before and after Relay 1 blends" {
+  set_time_limit(8m)
+  visitor = arrive_paused(:three_in_one, width: 1500, height: 800)
+  visitor.ask("Central")
+  expect counts(visitor).0 == "28, 23, 0, 5, 169"
+
+  visitor.tab.click("One beat")
+  expect hollow_beads(visitor) == 3
+  visitor.tab.click("Close")
+  expect hollow_beads(visitor) == 0
 }

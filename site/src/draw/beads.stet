@@ -1,10 +1,13 @@
-// The packets, as glass beads. A blend has a stripe for each picture in it.
+// The packets, as glass beads. A blend has a stripe for each picture in it, and one that's no news
+// to the stadium whose report is open is hollow.
 import gpu
 import graphics { RenderPass }
-import shading { Quad, Rgba, Vec2, direction, exp, gray, saturate, smoothstep, sqrt, vec2 }
+import shading {
+  Quad, Rgba, Vec2, black, direction, exp, gray, saturate, smoothstep, sqrt, transparent, vec2,
+}
 import ../layout { Layout, pile_radius }
 import ../route { Route }
-import ../rules/link { Link }
+import ../rules/link { Link, SiteId }
 import ../rules/packet { Packet }
 import ../show { Show }
 import ./style { Look, Mix, glow, over }
@@ -19,6 +22,7 @@ pub data Bead {
   stride: F32 = 0,
   mix: Mix,
   radius: F32,
+  is_hollow: Bool = false,
 }
 
 pub fn Bead.position(self, phase: F32) -> Vec2 { @route.point(@lane, @start + @stride * phase) }
@@ -30,8 +34,8 @@ spec fn under_way(links: [Link]) -> [Packet] {
 
 spec fn packets_of(found: [(Bead, Packet)]) -> [Packet] { found.map(((_, carried)) => carried) }
 
-// Every packet that's on a link, with its bead.
-pub fn travelers(show: Show, layout: Layout) -> List<(Bead, Packet)> {
+// Every packet that's on a link, with its bead. `watched` is the stadium whose report is open.
+pub fn travelers(show: Show, layout: Layout, watched: SiteId? = none) -> List<(Bead, Packet)> {
   // No packet travels unseen, and no bead stands for a packet that isn't there.
   claim packets_of(result) == under_way(show.race.coded.links)
   claim every traveler in result { traveler.0.mix == style.mix_of(traveler.1) }
@@ -52,8 +56,10 @@ pub fn travelers(show: Show, layout: Layout) -> List<(Bead, Packet)> {
 
         mix = style.mix_of(carried)
         radius = 0.8 + 0.55 * style.passengers(mix)
+        is_hollow = watched == link.wire.to and show.race.coded.can_work_out(link.wire.to, carried)
+        start = F32(step) * stride
         found.push(
-          (Bead { route, lane: F32(lane), start: F32(step) * stride, stride, mix, radius }, carried)
+          (Bead { route, lane: F32(lane), start, stride, mix, radius, is_hollow }, carried)
         )
       }
     }
@@ -62,11 +68,12 @@ pub fn travelers(show: Show, layout: Layout) -> List<(Bead, Packet)> {
   found
 }
 
-pub fn beads_of(show: Show, layout: Layout) -> List<Bead> {
-  spec moving = travelers(show, layout).map(((bead, _)) => bead)
+pub fn beads_of(show: Show, layout: Layout, watched: SiteId? = none) -> List<Bead> {
+  spec moving = travelers(show, layout, watched: watched).map(((bead, _)) => bead)
   claim result.size >= moving.size and identical(result[result.size - moving.size..], moving)
 
-  waiters(show, layout).map(((bead, _)) => bead) + travelers(show, layout).map(((bead, _)) => bead)
+  waiters(show, layout).map(((bead, _)) => bead)
+    + travelers(show, layout, watched: watched).map(((bead, _)) => bead)
 }
 
 // The packets that are piled round the relays, with their beads.
@@ -106,6 +113,11 @@ fn Bead.color_at(self, at: Vec2, look: Look) -> Rgba {
   across = at.dot(@route.heading().rotate(direction(0.5))) * (1.25 - 0.3 * height)
   stripes =
     style.stripes(@mix, across * (1.5 - 0.3 * style.passengers(@mix)) + 0.25, look.pixel / @radius)
+  if @is_hollow {
+    rim = over(transparent, stripes, look.cover((distance - 1) * @radius))
+    return over(rim, black, look.cover((distance - 0.72) * @radius))
+  }
+
   shine = gray(0.7) * smoothstep(0.34, 0.05, (at - vec2(-0.35, -0.42)).length())
   over(glow(halo), stripes * (0.45 + 0.65 * height) + shine, look.cover((distance - 1) * @radius))
 }

@@ -73,3 +73,22 @@ test "a bead is as far along its stretch as the beat has got, however near its e
     expect (bead.position(look.phase).x - F32(14.0 + 7.0 * phase)).abs() < 0.1
   }
 }
+
+// Central is site 4, and its link from Relay 2 starts at (134, 62).
+test "in Three in one, four of the five beads from Relay 2 to Central are hollow, and no others" {
+  var show = Show(Scene.three_in_one.plan())
+  show.skip(30)
+  layout = Layout(show.plan, vec2(1280, 640))
+  beads = beads_of(show, layout, watched: 4)
+  last_link = beads.filter(bead => bead.route == Route { from: vec2(134, 62), to: vec2(172, 62) })
+  expect last_link.size == 5 and last_link.count(bead => bead.is_hollow) == 4
+  expect beads.count(bead => bead.is_hollow) == 4
+  expect not beads_of(show, layout).any(bead => bead.is_hollow)
+}
+
+test "in the butterfly, no bead is hollow for North" {
+  var show = Show(Scene.butterfly.plan())
+  show.skip(30)
+  expect not beads_of(show, Layout(show.plan, vec2(1280, 640)), watched: 2)
+    .any(bead => bead.is_hollow)
+}

@@ -4,6 +4,7 @@ import gpu
 import graphics { Frame }
 import shading { black }
 import ../layout { Layout }
+import ../rules/link { SiteId }
 import ../show { Show }
 import ./beads { Bead }
 import ./cables { Cable }
@@ -21,6 +22,7 @@ pub type Painter {
   revision: Int,
   beat: Int,
   layout: Layout,
+  watched: SiteId?,
   mosaics: Mosaics,
   venues: gpu.Buffer<Venue>,
   cables: gpu.Buffer<Cable>,
@@ -30,27 +32,29 @@ pub type Painter {
   sparks: gpu.Buffer<Spark>,
 }
 
-pub fn Painter.new(show: Show, layout: Layout) -> Painter {
+// `watched` is the stadium whose report is open.
+pub fn Painter.new(show: Show, layout: Layout, watched: SiteId?) -> Painter {
   // The mosaics and the beads are of this very beat.
   claim result.mosaics.are_of(show, layout)
-  claim identical(result.beads.items(), beads.beads_of(show, layout)[..])
+  claim identical(result.beads.items(), beads.beads_of(show, layout, watched: watched)[..])
 
   Painter {
     revision: show.revision,
     beat: show.race.beats,
     layout,
+    watched,
     mosaics: Mosaics(show, layout),
     venues: gpu.Buffer.of(venues.venues_of(show, layout)),
     cables: gpu.Buffer.of(cables.cables_of(show, layout)),
-    beads: gpu.Buffer.of(beads.beads_of(show, layout)),
+    beads: gpu.Buffer.of(beads.beads_of(show, layout, watched: watched)),
     hubs: gpu.Buffer.of(hubs.hubs_of(show, layout)),
     threads: gpu.Buffer.of(threads.threads_of(show, layout)),
     sparks: gpu.Buffer.of(fireworks.sparks_of(show, layout)),
   }
 }
 
-pub fn Painter.is_stale(self, show: Show, layout: Layout) -> Bool {
-  @revision != show.revision or @layout != layout
+pub fn Painter.is_stale(self, show: Show, layout: Layout, watched: SiteId?) -> Bool {
+  @revision != show.revision or @layout != layout or @watched != watched
 }
 
 pub fn Painter.draw(self, canvas: HTMLCanvasElement, marks: [Mark], seconds: F64, phase: F64) {

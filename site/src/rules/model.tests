@@ -70,8 +70,12 @@ pub fn Model.new(source_count: Int) -> Model {
 pub fn Model.held(self, site: SiteId) -> List<Label> { @sites.get(site)?.held else [] }
 
 pub fn Model.knows(self, site: SiteId, tile: Int) -> Bool {
+  @can_work_out(site, lone(tile))
+}
+
+pub fn Model.can_work_out(self, site: SiteId, label: Label) -> Bool {
   knowledge = @sites.get(site) else return false
-  lowest(knowledge.remainder(lone(tile))) is none
+  lowest(knowledge.remainder(label)) is none
 }
 
 // Packets received, shown, tied up and no news, and then the clues needed.

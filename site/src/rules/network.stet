@@ -97,6 +97,12 @@ pub fn Network.shown(self, site: SiteId, tile: TileId) -> Bits? {
   none
 }
 
+// Whether this packet would be no news to the site.
+pub fn Network.can_work_out(self, site: SiteId, clue: Packet) -> Bool {
+  station = @stations.get(site) else return clue.label == bits.zero
+  station.solver.can_work_out(clue)
+}
+
 // How many of the site's packets were news when they came.
 pub fn Network.rank(self, site: SiteId) -> Int {
   if @stations.get(site) is some(station) { station.solver.rank } else { 0 }

@@ -39,7 +39,11 @@ fn expect_same_packets(network: Network, model: Model, plan: Plan) {
   for at, link in network.links {
     var riders = List<Rider>()
     for crossed, stretch in reverse link.stretches {
-      for sent in stretch { riders.push(Rider { label: label_of(sent), crossed }) }
+      for sent in stretch {
+        (label, to) = (label_of(sent), link.wire.to)
+        riders.push(Rider { label, crossed })
+        expect network.can_work_out(to, sent) == model.can_work_out(to, label)
+      }
     }
 
     expect link.wire == model.pipes[at].wire and riders == model.pipes[at].riders

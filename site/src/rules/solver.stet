@@ -68,6 +68,9 @@ pub fn Solver.tile(self, tile: TileId) -> Bits? {
   @known[tile]
 }
 
+// Whether the packets already give this one, so that it would be no news.
+pub fn Solver.can_work_out(self, clue: Packet) -> Bool { combine(clue.label, @awaited) == zero }
+
 // Takes in a packet. Returns false if it was no news, because the others already implied it.
 pub fn Solver.learn(edit self, clue: Packet) -> Bool {
   claim @held == old @held + [clue]
