@@ -62,6 +62,8 @@ canvas:focus-visible + #map-keys { display: block; }
 .holdings .tied-up { background: repeating-linear-gradient(120deg, #ffae2b 0 3px, #2fb4ff 3px 6px); }
 .holdings .no-news { background: var(--ink); box-shadow: inset 0 0 0 1px var(--soft); }
 
+.patch { position: absolute; pointer-events: none; }
+.patch.outline { box-shadow: 0 0 0 1.5px #fff, 0 0 0 2.5px var(--ink); }
 .lens { width: max-content; max-width: none; padding: 0.6rem 0.8rem; border: 1px solid #4b527d; border-radius: 0.7rem; background: #0b0c1af2; pointer-events: none; }
 .lens p { margin: 0.2rem 0 0; font-size: 0.8rem; text-align: center; color: inherit; }
 .equation { --side: min(4rem, 14vw); display: flex; justify-content: center; gap: 0.45rem; }

@@ -86,7 +86,10 @@ view Help() {
       </li>
       <li><b>"Tap a link"</b> " to add a lane, up to three."</li>
       <li><b>"Swipe across a link"</b> " to cut it."</li>
-      <li><b>"Rest on a bead or a tile"</b> " to see its bits."</li>
+      <li>
+        <b>"Rest on a bead or a tile"</b>
+        " to see its bits. A hidden tile outlines the others that it would give."
+      </li>
       <li>
         <b>"Tap a stadium's name or socket"</b>
         " for its report: what it holds, its bottleneck, and how a whole show ends."

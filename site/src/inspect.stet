@@ -19,8 +19,12 @@ const most_terms = 3
 // `bits` is none for a tile that the screen doesn't know.
 pub data Term { name: Text, bits: Bits? }
 
-// The exclusive-or of the `terms` is the `total`. There are none if nothing was blended.
-pub data Equation { terms: List<Term>, total: Term, caption: Text }
+// The other hidden tiles that a screen could work out if it were given one.
+pub data Freed { screen: Site, tiles: List<TileId> }
+
+// The exclusive-or of the `terms` is the `total`. There are none if nothing was blended. Only a
+// screen's hidden tile has `freed`.
+pub data Equation { terms: List<Term>, total: Term, caption: Text, freed: Freed? = none }
 
 // `phase` is how much of the beat has gone by.
 pub fn equation_at(point: Vec2, phase: F32, show: Show, layout: Layout) -> Equation? {
@@ -95,13 +99,19 @@ fn explain_tile(tile: TileId, screen: Site, show: Show) -> Equation {
   claim result.total.bits == show.race.coded.shown(screen.id, tile)
 
   total = term_on(screen, tile, show)
+  freed: Freed? = if total.bits is none {
+    Freed { screen, tiles: show.race.coded.freed_by(screen.id, tile) }
+  } else {
+    none
+  }
+
   clues = if show.reveals.get((screen.id, tile)) is some(news) {
     news.clues
   } else if nearest_clue(tile, screen, show) is some(knot) {
     [knot]
   } else {
     caption = "No packet with this tile has reached {screen.name}."
-    return Equation { terms: [], total, caption }
+    return Equation { terms: [], total, caption, freed }
   }
 
   if clues is [only] and only.tiles() == [tile] {
@@ -125,7 +135,7 @@ fn explain_tile(tile: TileId, screen: Site, show: Show) -> Equation {
     "{screen.name} worked this tile out."
   }
 
-  Equation { terms, total, caption }
+  Equation { terms, total, caption, freed }
 }
 
 // Of the screen's packets that have this hidden tile, the one that's nearest to giving it up.

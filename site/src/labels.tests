@@ -52,16 +52,6 @@ test "in any shape of window, every label is on the stage wherever its relay is"
   }
 }
 
-// Where a part of the map is in the window.
-fn in_window(visitor: Visitor, part: Rect) -> Rect {
-  stage = visitor.boxes("canvas")[0]
-  layout = Layout(visitor.scene.plan(), stage.half * 2)
-  Rect {
-    center: stage.center - stage.half + layout.to_window(part.center),
-    half: part.half * layout.pixels_per_unit(),
-  }
-}
-
 // No stadium's name or ghost count is off the stage, or touches other words, a socket, a mosaic or
 // a ghost. Nor do any words hide a stadium's socket, and the verdict hides no picture or mosaic.
 fn expect_plain_view(visitor: Visitor) {
@@ -77,12 +67,12 @@ fn expect_plain_view(visitor: Visitor) {
 
   covers = visitor.boxes(".pill.screen, .ghost-count, .verdict p")
   for panel in mosaics.panels_of(plan, layout) {
-    picture = in_window(visitor, panel.rect)
+    picture = visitor.in_window(panel.rect)
     for box in covers { expect are_apart(box, picture) }
   }
 
   for site in plan.sites {
-    socket = in_window(visitor, Rect { center: layout.place(site.at), half: vec2(2.3, 2.3) })
+    socket = visitor.in_window(Rect { center: layout.place(site.at), half: vec2(2.3, 2.3) })
     for box in if site.role == :screen { words } else { labels } { expect are_apart(box, socket) }
   }
 }

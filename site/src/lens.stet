@@ -2,8 +2,10 @@
 import widgets/floating
 import ./hand
 import ./inspect { Term }
+import ./layout { Rect }
 import ./pictures/gallery { tile_pixels }
 import ./pictures/paint { Ink }
+import ./player
 import ./rules/bits { Bits }
 
 const above = floating.Placement { side: :top, align: :center, gap: 28 }
@@ -11,11 +13,26 @@ const above = floating.Placement { side: :top, align: :center, gap: 28 }
 pub view Lens() {
   equation = hand.equation else return
 
+  // The card stands clear of the whole stadium if it might otherwise hide an outline.
+  has_outlines = equation.freed is some(found) and not found.tiles.is_empty()
+
+  if has_outlines and equation.freed is some(freed) {
+    <Patch id="outlined-stadium" area={player.layout.stadium(freed.screen)}/>
+    for tile in freed.tiles {
+      <Patch class="outline" area={player.layout.cell(freed.screen, tile)}/>
+    }
+  }
   <floating.Panel
     id="lens"
     popup_class="lens"
-    anchor={:point(hand.in_window.0, hand.in_window.1)}
-    placement={above}
+    anchor={
+      if has_outlines {
+        :element("#outlined-stadium")
+      } else {
+        :point(hand.in_window.0, hand.in_window.1)
+      }
+    }
+    placement={if has_outlines { floating.Placement { ..above, gap: 0 } } else { above }}
   >
     <div class="equation">
       for k, term in equation.terms key k {
@@ -27,7 +44,25 @@ pub view Lens() {
       <Swatch term={equation.total}/>
     </div>
     <p>{equation.caption}</p>
+    if equation.freed is some(freed) {
+      <p>"Given this tile, it could work out {freed.tiles.size.with_noun("other", "others")}."</p>
+    }
   </floating.Panel>
+}
+
+// An element that lies over this part of the map.
+view Patch(area: Rect, ...div) {
+  corner = player.layout.to_window(area.center - area.half)
+  size = area.half * (2 * player.layout.pixels_per_unit())
+
+  <div
+    class="patch"
+    style.left="{corner.x}px"
+    style.top="{corner.y}px"
+    style.width="{size.x}px"
+    style.height="{size.y}px"
+    ...
+  ></div>
 }
 
 view Swatch(term: Term) {

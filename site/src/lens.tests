@@ -1,5 +1,6 @@
 import test_tabs { css, wait }
-import ./visitor { arrive }
+import ./scenes { Scene }
+import ./visitor { Visitor, are_apart, arrive, arrive_paused }
 
 with test_tabs
 
@@ -62,4 +63,44 @@ test "a long press looks at a waiting bead without switching its relay" {
   expect tab.is_visible("This packet has one tile.")
   tab.finger_up()
   expect tab.texts(css(".relay")) == ["forwards · 10 waiting", "forwards"]
+}
+
+// Resting on a stadium's tile outlines just these, and the lens hides none of them.
+fn expect_outlines(visitor: Visitor, stadium: Int, rested_on: Int, expected: [Int]) {
+  (layout, screen) = (visitor.layout(), copy visitor.scene.plan().site(stadium))
+  spot = layout.cell(screen, rested_on).center
+  visitor.point(spot.x, spot.y)
+  wait(200ms)
+  expect visitor.tab.count(css(".outline")) == expected.size
+  for at, tile in expected {
+    (outline, cell) = (visitor.boxes(".outline")[at], visitor.in_window(layout.cell(screen, tile)))
+    expect (outline.center - cell.center).length() + (outline.half - cell.half).length() < 0.2
+    expect are_apart(outline, visitor.boxes(".lens")[0])
+  }
+}
+
+test "in Missing key, South's Amber 1 outlines just Azure 1, and shows the bits of neither" {
+  set_time_limit(4m)
+  visitor = arrive_paused(:missing_key)
+  tab = visitor.tab
+  expect_outlines(visitor, 3, 0, [64])
+  expect tab.is_visible("Given this tile, it could work out 1 other.")
+  expect tab.texts(css(".swatch:has(svg) small")) == ["blend"]
+  expect tab.texts(css(".swatch:has(.unknown) small")) == ["Azure 1", "Amber 1"]
+
+  // No packet has brought Amber 64, and North has Amber 1 already.
+  expect_outlines(visitor, 3, 63, [])
+  expect tab.is_visible("Given this tile, it could work out 0 others.")
+  expect_outlines(visitor, 2, 0, [])
+  expect tab.texts(css(".lens p")) == ["This tile came by itself."]
+}
+
+test "in No news, any of North's first tiles outlines the other two, with or without a report" {
+  set_time_limit(4m)
+  (width, height) = each((900, 600), (390, 844), (844, 390))
+  visitor = arrive_paused(:no_news, width: width, height: height)
+  expect_outlines(visitor, 3, 0, [64, 128])
+  expect visitor.tab.is_visible("Given this tile, it could work out 2 others.")
+  visitor.ask("North")
+  expect_outlines(visitor, 3, 128, [0, 64])
 }

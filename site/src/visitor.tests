@@ -79,8 +79,9 @@ pub fn Visitor.finger_down(self, finger: Int, x: F32, y: F32) {
 
 fn Visitor.pixel_of(self, x: F32, y: F32) -> Vec2 { @layout().to_window(vec2(x, y)) }
 
+// The page measures its canvas in whole pixels.
 pub fn Visitor.layout(self) -> Layout {
-  sizes = @boxes(".stage, canvas").map(box => box.half * 2)
+  sizes = @boxes(".stage, canvas").map(box => (box.half * 2).map(side => side.round()))
   Layout(@scene.plan(), sizes[0]).shrunk_to(sizes[1])
 }
 
@@ -96,6 +97,15 @@ pub fn Visitor.boxes(self, selector: Literal) -> List<Rect> {
     half = vec2(F32(box.width), F32(box.height)) / 2
     Rect { center: vec2(F32(box.x), F32(box.y)) + half, half }
   })
+}
+
+// Where a part of the map is in the window.
+pub fn Visitor.in_window(self, part: Rect) -> Rect {
+  (canvas, layout) = (@boxes("canvas")[0], @layout())
+  Rect {
+    center: canvas.center - canvas.half + layout.to_window(part.center),
+    half: part.half * layout.pixels_per_unit(),
+  }
 }
 
 pub fn are_apart(a: Rect, b: Rect) -> Bool {

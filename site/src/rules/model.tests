@@ -78,6 +78,17 @@ pub fn Model.can_work_out(self, site: SiteId, label: Label) -> Bool {
   lowest(knowledge.remainder(label)) is none
 }
 
+// Gives the site that tile, and sees which others come out.
+pub fn Model.freed_by(self, site: SiteId, given: Int) -> List<Int> {
+  var helped = copy self, freed = List<Int>()
+  helped.sites.get_or_insert(site, Knowledge {}).add(lone(given))
+  for tile in 0..192 {
+    if tile != given and helped.knows(site, tile) and not @knows(site, tile) { freed.push(tile) }
+  }
+
+  freed
+}
+
 // Packets received, shown, tied up and no news, and then the clues needed.
 pub fn Model.counts(self, site: SiteId) -> [Int; 5] {
   var earlier = Knowledge {}, no_news = 0, shown = 0

@@ -103,6 +103,19 @@ pub fn Network.can_work_out(self, site: SiteId, clue: Packet) -> Bool {
   station.solver.can_work_out(clue)
 }
 
+// The other hidden tiles that the site could work out if it were given just this hidden one.
+pub fn Network.freed_by(self, site: SiteId, given: TileId) -> List<TileId> {
+  require @shown(site, given) is none
+
+  var freed = List<TileId>()
+  station = @stations.get(site) else return freed
+  for tile in 0..packet.tile_count {
+    if tile != given and station.solver.are_tied(given, tile) { freed.push(tile) }
+  }
+
+  freed
+}
+
 // How many of the site's packets were news when they came.
 pub fn Network.rank(self, site: SiteId) -> Int {
   if @stations.get(site) is some(station) { station.solver.rank } else { 0 }

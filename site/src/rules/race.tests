@@ -63,6 +63,10 @@ fn expect_same_tiles(network: Network, model: Model, plan: Plan) {
       is_known = model.knows(screen.id, tile)
       expect network.shown(screen.id, tile) == if is_known { some(bits_at_source) } else { none }
       if is_known { count += 1 }
+      if not is_known and tile % 5 == 0 {
+        expect network.freed_by(screen.id, tile).map(other => Int(other))
+          == model.freed_by(screen.id, tile)
+      }
     }
 
     expect count_shown(network, screen.id) == count

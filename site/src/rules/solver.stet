@@ -71,6 +71,9 @@ pub fn Solver.tile(self, tile: TileId) -> Bits? {
 // Whether the packets already give this one, so that it would be no news.
 pub fn Solver.can_work_out(self, clue: Packet) -> Bool { combine(clue.label, @awaited) == zero }
 
+// Whether the packets give the blend of these two tiles, so that either would give the other.
+pub fn Solver.are_tied(self, one: TileId, other: TileId) -> Bool { @awaited[one] == @awaited[other] }
+
 // Takes in a packet. Returns false if it was no news, because the others already implied it.
 pub fn Solver.learn(edit self, clue: Packet) -> Bool {
   claim @held == old @held + [clue]
