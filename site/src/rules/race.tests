@@ -1,38 +1,7 @@
 import random
 import ./model { Model, Rider, label_of }
-import ./plan { Role, Site, Spot }
-import ./samples { sample_tiles }
+import ./samples { edit_at_random, sample_tiles, small_city }
 import ./tally { Tally }
-
-// Three sources, two screens and two relays, so near each other that packets soon arrive. Each
-// screen gets two pictures directly, and the third out of a blend.
-fn small_city() -> Plan {
-  roles: List<Role> = [
-    :source, :source, :source, :screen, :screen, :relay(:blend), :relay(:forward),
-  ]
-  sites = List.filled_by(roles.size, id => Site {
-    id,
-    name: "Site {id}",
-    role: roles[id],
-    at: Spot { x: 3 * id, y: 0 },
-  })
-
-  sides: List<(SiteId, SiteId)> = [(0, 3), (1, 3), (1, 4), (2, 4)]
-  Plan(sites, sides + [(0, 5), (1, 5), (2, 5), (5, 6), (6, 3), (6, 4)], none)
-}
-
-// Makes one of the edits that a learner can. Those that are refused change nothing.
-fn edit_at_random(edit plan: Plan, edit rng: random.Rng) {
-  (from, to) =
-    (plan.sites[rng.below(plan.sites.size)].id, plan.sites[rng.below(plan.sites.size)].id)
-  _ = match rng.below(8) {
-    0 => plan.toggle(from)
-    1 | 2 if not plan.wires.is_empty() => plan.widen(rng.below(plan.wires.size))
-    3 if not plan.wires.is_empty() => plan.cut(rng.below(plan.wires.size))
-    4 | 5 => plan.extend(from, Spot { x: rng.below(20), y: rng.below(10) })
-    else => plan.connect(from, to)
-  } catch _ {}
-}
 
 fn expect_same_packets(network: Network, model: Model, plan: Plan) {
   expect network.links.size == model.pipes.size
