@@ -1,7 +1,7 @@
 @import "stet/look";
 @palette { color: #9d86f5; gray: cool }
 
-:root { --ink: #0b0c1a; --rule: #262944; --soft: #a3aacb; --footer: 6.5rem; }
+:root { --ink: #0b0c1a; --rule: #262944; --soft: #a3aacb; --limelight: #bce750; --footer: 6.5rem; }
 html, body { margin: 0; height: 100%; overflow: hidden; background: var(--ink); }
 
 /* The bars have fixed heights, so that the map doesn't jump when their words change. */
@@ -30,7 +30,7 @@ canvas:focus-visible + #map-keys { display: block; }
 .pill.source-1 { color: #2fb4ff; border-color: currentColor; }
 .pill.source-2 { color: #ff6fb0; border-color: currentColor; }
 .pill.screen { display: block; pointer-events: auto; touch-action: none; cursor: pointer; }
-.pill.screen[aria-expanded=true] { border-color: #ffe9a8; box-shadow: 0 0 0 1px #ffe9a8; }
+.pill.screen[aria-expanded=true] { border-color: var(--limelight); box-shadow: 0 0 0 1px var(--limelight); }
 .pill.screen.full { color: var(--ink); background: #eef0ff; }
 .pill.ghost-count { color: var(--soft); font-weight: 400; }
 .pill.relay { display: block; color: var(--soft); font-weight: 400; pointer-events: auto; cursor: pointer; }
@@ -52,6 +52,9 @@ canvas:focus-visible + #map-keys { display: block; }
 .report h2 { margin: 0; font-size: 1rem; }
 .report h3 { margin: 0.8rem 0 0.2rem; font-size: inherit; color: #c6b8ff; }
 .report p { margin: 0.15rem 0; color: inherit; }
+.report .hint { font-size: 0.75rem; color: var(--soft); }
+.narrows ul { margin: 0; padding-left: 1.2rem; }
+.narrows li { margin: 0; color: var(--limelight); }
 .findings { overflow-y: auto; padding: 0 0.8rem 0.8rem; outline-offset: -3px; }
 .holdings { display: grid; grid-template-columns: 1fr auto; column-gap: 0.5rem; margin-bottom: 0.4rem; }
 .holdings .needed { grid-area: 1 / 2; }

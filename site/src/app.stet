@@ -39,7 +39,7 @@ task find_gpu {
 task play {
   run while @has_gpu == true and @screen is some(canvas)
 
-  var painter = Painter(player.show, player.layout, player.watched)
+  var painter = new_painter()
   var last_frame = await Window.next_frame(), seconds = 0.0
   loop {
     now = await Window.next_frame()
@@ -54,11 +54,16 @@ task play {
     )
     player.advance(gap)
     if painter.is_stale(player.show, player.layout, player.watched) {
-      painter = Painter(player.show, player.layout, player.watched)
+      painter = new_painter()
     }
 
     painter.draw(canvas, marks(), seconds, player.phase)
   }
+}
+
+fn new_painter() -> Painter {
+  glowing = if player.watched_bottleneck is some(:narrowest(cut)) { cut.wires } else { [] }
+  Painter(player.show, player.layout, player.watched, glowing)
 }
 
 fn marks() -> List<Mark> {

@@ -5,6 +5,7 @@ import storage
 import widgets/toasts
 import ./gestures { Edit }
 import ./layout { Layout }
+import ./rules/bottleneck { Bottleneck }
 import ./rules/drawing { Drawing }
 import ./rules/link { SiteId }
 import ./rules/plan { Plan }
@@ -52,6 +53,10 @@ pub var is_hurried = false
 
 // The stadium whose report is open.
 pub var watched: SiteId? = none
+
+// What reads this in place of the show is worked out at each edit, and not in each beat.
+pub live current_map = @show.plan
+pub live watched_bottleneck = @watched.map(stadium => Bottleneck.of(@current_map, stadium))
 
 // The canvas has all of the stage that a report doesn't.
 var stage_size = vec2(1280, 640)

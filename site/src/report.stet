@@ -1,10 +1,12 @@
 // A stadium's report, which says why its screen is filling as it is.
 import ./player
+import ./rules/bottleneck { Bottleneck }
 import ./rules/link { SiteId }
+import ./rules/plan { Plan }
 import ./rules/tally { Tally }
 
 pub view Report(stadium: SiteId) {
-  live name = player.show.plan.site(stadium).name
+  live name = player.current_map.site(stadium).name
 
   fn close() {
     Window.focus("stadium-{stadium}")
@@ -21,6 +23,11 @@ pub view Report(stadium: SiteId) {
       <h3>"What it holds now"</h3>
       <Holdings name="Screen" tally={Tally.of(player.show.race.coded, stadium)}/>
       <Holdings name="Ghost" tally={Tally.of(player.show.race.ghost, stadium)}/>
+      <p class="hint">"A hollow bead is one that the screen could already work out."</p>
+      <h3>"Its bottleneck"</h3>
+      if player.watched_bottleneck is some(found) {
+        <Narrows found={found} plan={player.current_map}/>
+      }
     </div>
   </aside>
 }
@@ -43,4 +50,32 @@ view Holdings(name: Str, tally: Tally) {
       if tally.needed == 1 { " clue needed" } else { " clues needed" }
     </p>
   </div>
+}
+
+view Narrows(found: Bottleneck, plan: Plan) {
+  <div class="narrows">
+    match found {
+      :no_path(sources) => <p>"It has no path from {names_of(sources, "or", plan)}."</p>
+      :narrowest(cut) => {
+        (lanes, beats) =
+          (cut.lanes().with_noun("lane", "lanes"), cut.floor().with_noun("beat", "beats"))
+        <p>"{names_of(cut.sources, "and", plan)}, over:"</p>
+        <ul>
+          for at, wire in cut.wires key at {
+            <li>"{plan.site(wire.from).name} to {plan.site(wire.to).name}"</li>
+          }
+        </ul>
+        <p>
+          "{cut.tiles()} tiles must cross {lanes}: at least " <b>{beats}</b> ", however you blend."
+        </p>
+      }
+    }
+  </div>
+}
+
+// As in "Amber, Azure and Rose".
+fn names_of(sites: [SiteId], conjunction: Str, plan: Plan) -> Text {
+  var names = sites.map(id => plan.site(id).name)
+  last = names.pop() else panic("there's no site to name")
+  if names.is_empty() { last } else { "{names.join(", ")} {conjunction} {last}" }
 }

@@ -9,6 +9,10 @@ fn counts(visitor: Visitor) -> (Text, Text) {
   (figures[..5].join(", "), figures[5..].join(", "))
 }
 
+fn narrows(visitor: Visitor) -> List<Text> { visitor.tab.texts(css(".narrows :is(p, li)")) }
+
+fn floor_of(visitor: Visitor) -> Text { visitor.tab.texts(css(".narrows b"))[0] }
+
 fn titles(visitor: Visitor) -> List<Text> { visitor.tab.texts(css(".report h2")) }
 
 test "one report is open at a time, until a second tap, Close or a change of scene" {
@@ -84,10 +88,41 @@ test "Butterfly's North, before and after its link from Amber is cut" {
   visitor = arrive_paused(:butterfly)
   visitor.ask("North")
   expect counts(visitor) == ("29, 29, 0, 0, 99", "29, 22, 0, 7, 106")
+  expect narrows(visitor) == [
+    "Amber and Azure, over:",
+    "Amber to North",
+    "Relay 2 to North",
+    "128 tiles must cross 2 lanes: at least 64 beats, however you blend.",
+  ]
 
   visitor.drag(80, 14, 80, 30)
   wait(100ms)
+  expect floor_of(visitor) == "128 beats"
   expect counts(visitor) == ("29, 29, 0, 0, 99", "29, 22, 0, 7, 106")
+}
+
+test "the bottleneck of Butterfly's North moves as links are widened" {
+  set_time_limit(4m)
+  visitor = arrive_paused(:butterfly)
+  visitor.ask("North")
+  visitor.tap(115, 32)
+  expect narrows(visitor)[1..3] == ["Amber to North", "Relay 1 to Relay 2"]
+  expect floor_of(visitor) == "64 beats"
+
+  visitor.tap(77, 42)
+  expect narrows(visitor) == [
+    "Azure, over:",
+    "Azure to Relay 1",
+    "64 tiles must cross 1 lane: at least 64 beats, however you blend.",
+  ]
+
+  visitor.tap(37, 54)
+  expect narrows(visitor) == [
+    "Amber and Azure, over:",
+    "Amber to North",
+    "Relay 2 to North",
+    "128 tiles must cross 3 lanes: at least 43 beats, however you blend.",
+  ]
 }
 
 test "Missing key's South, before and after it's linked to Azure" {
@@ -95,10 +130,12 @@ test "Missing key's South, before and after it's linked to Azure" {
   visitor = arrive_paused(:missing_key)
   visitor.ask("South")
   expect counts(visitor).0 == "13, 0, 13, 0, 115"
+  expect narrows(visitor)[..2] == ["Amber and Azure, over:", "Relay 2 to South"]
+  expect floor_of(visitor) == "128 beats"
 
   visitor.drag(27, 62, 128, 62)
   wait(100ms)
-  expect visitor.tab.count(css(".star")) == 1
+  expect floor_of(visitor) == "64 beats" and visitor.tab.count(css(".star")) == 1
 }
 
 test "No news's North, at beat 30 and at beat 90" {
@@ -121,14 +158,42 @@ fn hollow_beads(visitor: Visitor) -> Int {
   middles.count(color => brightness(color) < 40)
 }
 
+// Whether there's lime light just below a link, among the beads near this point.
+fn is_glowing(visitor: Visitor, x: F32, y: F32) -> Bool {
+  visitor.scan(x, y + 1.2, 4)
+    .any(color => color.g > 130 and color.g > color.r + 15 and color.g > color.b + 50)
+}
+
 test "Three in one's Central, before and after Relay 1 blends" {
   set_time_limit(8m)
   visitor = arrive_paused(:three_in_one, width: 1500, height: 800)
   visitor.ask("Central")
-  expect counts(visitor).0 == "28, 23, 0, 5, 169"
+  expect counts(visitor).0 == "28, 23, 0, 5, 169" and floor_of(visitor) == "64 beats"
 
+  // A beat on, one hollow bead has arrived, and a tile of Azure's has set out.
   visitor.tab.click("One beat")
   expect hollow_beads(visitor) == 3
+  expect is_glowing(visitor, 145.4, 62) and not is_glowing(visitor, 100, 22)
+
+  visitor.tap(70, 62)
+  expect floor_of(visitor) == "64 beats"
   visitor.tab.click("Close")
-  expect hollow_beads(visitor) == 0
+  expect hollow_beads(visitor) == 0 and not is_glowing(visitor, 145.4, 62)
+}
+
+test "Open city's South and Central, before and after Central gets a path from Rose" {
+  set_time_limit(8m)
+  visitor = arrive_paused(:open_city, width: 1280, height: 720)
+  visitor.ask("South")
+  expect narrows(visitor) == ["It has no path from Amber or Azure."]
+
+  visitor.ask("Central")
+  visitor.look()
+  expect titles(visitor) == ["Central's report"]
+  expect narrows(visitor) == ["It has no path from Rose."] and not is_glowing(visitor, 150, 56)
+
+  visitor.drag(132, 94, 172, 62)
+  visitor.look()
+  expect narrows(visitor)[..2] == ["Amber and Azure, over:", "Relay 3 to Central"]
+  expect floor_of(visitor) == "128 beats" and is_glowing(visitor, 150, 56)
 }

@@ -1,21 +1,23 @@
 // The links, as lit cables with arrowheads that drift the way that they lead.
 import gpu
 import graphics { RenderPass }
-import shading { Quad, Rgb, Rgba, Vec2, abs, black, exp, fract, rgb, transparent }
+import shading { Quad, Rgb, Rgba, Vec2, abs, black, exp, fract, rgb, smoothstep, transparent }
 import ../layout { Layout }
 import ../route { Route, lane_width }
-import ../rules/link { Link }
+import ../rules/link { Link, Wire }
 import ../show { Show }
 import ./style { Look, glow, over }
 
 const steel = rgb(0.16, 0.2, 0.34)
+const limelight = rgb(0.5, 0.8, 0.08)
 
-pub data Cable { route: Route, color: Rgb }
+pub data Cable { route: Route, color: Rgb, is_glowing: Bool }
 
-pub fn cables_of(show: Show, layout: Layout) -> List<Cable> {
+pub fn cables_of(show: Show, layout: Layout, glowing: [Wire]) -> List<Cable> {
   show.race.coded.links.map(link => Cable {
     route: Route.of(link.wire, show.plan, layout),
     color: color_of(link),
+    is_glowing: glowing.has(link.wire),
   })
 }
 
@@ -53,8 +55,10 @@ fn Cable.color_at(self, at: Vec2, look: Look) -> Rgba? {
     }
   }
 
+  halo = if @is_glowing { glow(limelight * smoothstep(3.5, 0, off_lane).powi(2)) } else { transparent }
+
   // The dark bed makes a cable stand out from the city, and from any that it crosses.
-  bed = over(transparent, black, look.cover(off_lane - 0.75) * 0.7)
+  bed = over(halo, black, look.cover(off_lane - 0.75) * 0.7)
   behind_tip = (fract((along + off_lane * 1.3) / 7 - look.seconds * 0.25) - 0.5) * 7
   arrowhead = look.cover(abs(behind_tip) - 0.2) * look.cover(off_lane - 0.62)
   wire = over(bed, @color, max(look.cover(off_lane - 0.17), arrowhead))

@@ -4,7 +4,7 @@ import gpu
 import graphics { Frame }
 import shading { black }
 import ../layout { Layout }
-import ../rules/link { SiteId }
+import ../rules/link { SiteId, Wire }
 import ../show { Show }
 import ./beads { Bead }
 import ./cables { Cable }
@@ -32,8 +32,8 @@ pub type Painter {
   sparks: gpu.Buffer<Spark>,
 }
 
-// `watched` is the stadium whose report is open.
-pub fn Painter.new(show: Show, layout: Layout, watched: SiteId?) -> Painter {
+// `watched` is the stadium whose report is open, and `glowing` are its bottleneck's links.
+pub fn Painter.new(show: Show, layout: Layout, watched: SiteId?, glowing: [Wire]) -> Painter {
   // The mosaics and the beads are of this very beat.
   claim result.mosaics.are_of(show, layout)
   claim identical(result.beads.items(), beads.beads_of(show, layout, watched: watched)[..])
@@ -45,7 +45,7 @@ pub fn Painter.new(show: Show, layout: Layout, watched: SiteId?) -> Painter {
     watched,
     mosaics: Mosaics(show, layout),
     venues: gpu.Buffer.of(venues.venues_of(show, layout)),
-    cables: gpu.Buffer.of(cables.cables_of(show, layout)),
+    cables: gpu.Buffer.of(cables.cables_of(show, layout, glowing)),
     beads: gpu.Buffer.of(beads.beads_of(show, layout, watched: watched)),
     hubs: gpu.Buffer.of(hubs.hubs_of(show, layout)),
     threads: gpu.Buffer.of(threads.threads_of(show, layout)),
