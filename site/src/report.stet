@@ -1,8 +1,10 @@
 // A stadium's report, which says why its screen is filling as it is.
+import worker
 import ./player
 import ./rules/bottleneck { Bottleneck }
 import ./rules/link { SiteId }
 import ./rules/plan { Plan }
+import ./rules/race { Ending }
 import ./rules/tally { Tally }
 
 pub view Report(stadium: SiteId) {
@@ -28,6 +30,8 @@ pub view Report(stadium: SiteId) {
       if player.watched_bottleneck is some(found) {
         <Narrows found={found} plan={player.current_map}/>
       }
+      <h3>"How a whole show ends"</h3>
+      <Outlook stadium={stadium}/>
     </div>
   </aside>
 }
@@ -71,6 +75,56 @@ view Narrows(found: Bottleneck, plan: Plan) {
       }
     }
   </div>
+}
+
+view Outlook(stadium: SiteId) {
+  (coded, ghost) = player.forecast.endings.get(stadium) else panic("a stadium has no forecast")
+
+  <div class="outlook">
+    <p>"Your map " <b>{describe(coded)}</b> "."</p>
+    <p>"Plain forwarding " <b>{describe(ghost)}</b> "."</p>
+    if coded is :short(_) and player.watched_bottleneck is some(:narrowest(_)) {
+      <Remedy stadium={stadium} plan={player.current_map}/>
+    }
+  </div>
+}
+
+fn describe(ending: Ending) -> Text {
+  match ending {
+    :fills(beat) => "fills it in beat {beat}"
+    :short(clues) => "ends {clues.with_noun("clue", "clues")} short"
+  }
+}
+
+// Which relays to switch. That takes a whole show for each one that blends, so a worker finds out
+// while the beats go on.
+view Remedy(stadium: SiteId, plan: Plan) {
+  var advice: Text? = none
+
+  task try_each_relay {
+    restart on plan
+
+    @advice = none
+    (tried, screen) = (copy plan, stadium)
+    var helpful = List<SiteId>()
+    for relay in tried.blenders() {
+      // The page does the work itself if the worker's script can't be loaded.
+      answer = await worker.run(() => race.fills_if_forwarding(tried, relay, screen))
+      if answer else race.fills_if_forwarding(tried, relay, screen) { helpful.push(relay) }
+    }
+
+    @advice = advice_for(helpful, tried)
+  }
+
+  <p class="remedy">{@advice else "Trying each blending relay…"}</p>
+}
+
+fn advice_for(relays: [SiteId], plan: Plan) -> Text {
+  match relays {
+    [] => "To fill it takes more than one relay set to forward."
+    [only] => "It would fill if {plan.site(only).name} alone were set to forward."
+    else => "It would fill if any one of {names_of(relays, "and", plan)} were set to forward."
+  }
 }
 
 // As in "Amber, Azure and Rose".

@@ -13,6 +13,14 @@ fn narrows(visitor: Visitor) -> List<Text> { visitor.tab.texts(css(".narrows :is
 
 fn floor_of(visitor: Visitor) -> Text { visitor.tab.texts(css(".narrows b"))[0] }
 
+// How it ends on this map and by plain forwarding, and then any remedy.
+fn outlook(visitor: Visitor) -> List<Text> {
+  wait(100ms)
+  visitor.tab.texts(css(".outlook b, .remedy"))
+}
+
+const blames_relay_1 = "It would fill if Relay 1 alone were set to forward."
+
 fn titles(visitor: Visitor) -> List<Text> { visitor.tab.texts(css(".report h2")) }
 
 test "one report is open at a time, until a second tap, Close or a change of scene" {
@@ -94,9 +102,10 @@ test "Butterfly's North, before and after its link from Amber is cut" {
     "Relay 2 to North",
     "128 tiles must cross 2 lanes: at least 64 beats, however you blend.",
   ]
+  expect outlook(visitor) == ["fills it in beat 81", "fills it in beat 145"]
 
   visitor.drag(80, 14, 80, 30)
-  wait(100ms)
+  expect outlook(visitor) == ["ends 64 clues short", "fills it in beat 145", blames_relay_1]
   expect floor_of(visitor) == "128 beats"
   expect counts(visitor) == ("29, 29, 0, 0, 99", "29, 22, 0, 7, 106")
 }
@@ -117,6 +126,7 @@ test "the bottleneck of Butterfly's North moves as links are widened" {
   ]
 
   visitor.tap(37, 54)
+  expect outlook(visitor) == ["fills it in beat 78", "fills it in beat 78"]
   expect narrows(visitor) == [
     "Amber and Azure, over:",
     "Amber to North",
@@ -132,9 +142,10 @@ test "Missing key's South, before and after it's linked to Azure" {
   expect counts(visitor).0 == "13, 0, 13, 0, 115"
   expect narrows(visitor)[..2] == ["Amber and Azure, over:", "Relay 2 to South"]
   expect floor_of(visitor) == "128 beats"
+  expect outlook(visitor) == ["ends 64 clues short", "fills it in beat 145", blames_relay_1]
 
   visitor.drag(27, 62, 128, 62)
-  wait(100ms)
+  expect outlook(visitor) == ["fills it in beat 81", "fills it in beat 144"]
   expect floor_of(visitor) == "64 beats" and visitor.tab.count(css(".star")) == 1
 }
 
@@ -145,6 +156,12 @@ test "No news's North, at beat 30 and at beat 90" {
   expect counts(visitor) == ("24, 0, 17, 7, 175", "24, 13, 0, 11, 179")
   (bar, tied_up) = (visitor.boxes(".shares")[0], visitor.boxes(".shares .tied-up")[0])
   expect (tied_up.half.x - bar.half.x * 17 / 24).abs() < 0.5
+  expect floor_of(visitor) == "64 beats"
+  expect outlook(visitor) == [
+    "ends 64 clues short",
+    "fills it in beat 150",
+    "It would fill if any one of Relay 1, Relay 2 and Relay 3 were set to forward.",
+  ]
 
   for _ in 0..60 { visitor.tab.press("n") }
   expect counts(visitor).0 == "192, 0, 128, 64, 64"
@@ -169,6 +186,8 @@ test "Three in one's Central, before and after Relay 1 blends" {
   visitor = arrive_paused(:three_in_one, width: 1500, height: 800)
   visitor.ask("Central")
   expect counts(visitor).0 == "28, 23, 0, 5, 169" and floor_of(visitor) == "64 beats"
+  expect outlook(visitor) == ["fills it in beat 207", "fills it in beat 207"]
+  expect visitor.tab.texts(css(".runner b"))[0] == "215 beats"
 
   // A beat on, one hollow bead has arrived, and a tile of Azure's has set out.
   visitor.tab.click("One beat")
@@ -176,6 +195,8 @@ test "Three in one's Central, before and after Relay 1 blends" {
   expect is_glowing(visitor, 145.4, 62) and not is_glowing(visitor, 100, 22)
 
   visitor.tap(70, 62)
+  expect outlook(visitor) == ["fills it in beat 85", "fills it in beat 207"]
+  expect visitor.tab.texts(css(".runner b"))[0] == "89 beats"
   expect floor_of(visitor) == "64 beats"
   visitor.tab.click("Close")
   expect hollow_beads(visitor) == 0 and not is_glowing(visitor, 145.4, 62)
@@ -186,14 +207,34 @@ test "Open city's South and Central, before and after Central gets a path from R
   visitor = arrive_paused(:open_city, width: 1280, height: 720)
   visitor.ask("South")
   expect narrows(visitor) == ["It has no path from Amber or Azure."]
+  expect outlook(visitor) == ["ends 128 clues short", "ends 128 clues short"]
 
   visitor.ask("Central")
   visitor.look()
   expect titles(visitor) == ["Central's report"]
   expect narrows(visitor) == ["It has no path from Rose."] and not is_glowing(visitor, 150, 56)
+  expect outlook(visitor) == ["ends 128 clues short", "ends 64 clues short"]
 
   visitor.drag(132, 94, 172, 62)
+  expect outlook(visitor) == ["ends 64 clues short", "fills it in beat 149", blames_relay_1]
   visitor.look()
   expect narrows(visitor)[..2] == ["Amber and Azure, over:", "Relay 3 to Central"]
   expect floor_of(visitor) == "128 beats" and is_glowing(visitor, 150, 56)
+}
+
+// With two lanes between the relays, what Relay 1 forwards reaches Relay 2 in pairs.
+test "if two relays in a row both blend, it takes more than one, and old advice never lingers" {
+  set_time_limit(4m)
+  visitor = arrive_paused(:missing_key)
+  visitor.ask("South")
+  visitor.tap(77, 42)
+  expect outlook(visitor)[2] == blames_relay_1
+
+  visitor.tab.click("Relay 2 blends")
+  expect visitor.tab.texts(css(".remedy")) == ["Trying each blending relay…"]
+  expect outlook(visitor)[2] == "To fill it takes more than one relay set to forward."
+
+  // A beat doesn't start the search again.
+  visitor.tab.press("n")
+  expect visitor.tab.is_visible("To fill it takes more than one relay set to forward.")
 }

@@ -1,21 +1,21 @@
 import ./rules/bits
-import ./rules/race { forecast }
+import ./rules/race { Forecast }
 
 test "each puzzle starts unsolved, and its answer needs blending" {
   for scene in Scene.all {
     goal = scene.goal else continue
     (start, solved) = (scene.plan(), scene.solved_plan())
-    expect (forecast(start, start.blenders()) else Int.max_value()) > goal
-    expect (forecast(solved, solved.blenders()) else Int.max_value()) <= goal
-    expect (forecast(solved, []) else Int.max_value()) > goal
+    expect (Forecast.of(start).coded else Int.max_value()) > goal
+    expect (Forecast.of(solved).coded else Int.max_value()) <= goal
+    expect (Forecast.of(solved).ghost else Int.max_value()) > goal
   }
 }
 
 // The last tile leaves in beat 64, and then crosses links of 5, 7 and 5 stretches.
 test "the butterfly takes 81 beats, and 64 more by plain forwarding" {
   plan = Scene.butterfly.plan()
-  expect forecast(plan, plan.blenders()) == 81
-  expect forecast(plan, []) == 145
+  expect Forecast.of(plan).coded == 81
+  expect Forecast.of(plan).ghost == 145
 }
 
 test "three blends that depend on each other never give a tile" {

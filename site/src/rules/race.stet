@@ -85,23 +85,52 @@ pub fn is_full(network: Network, plan: Plan) -> Bool {
   plan.screens().all(screen => count_shown(network, screen.id) == tiles_per_screen(plan))
 }
 
+// How a whole show ends for one screen.
+pub type Ending = fills(beat: Int) | short(clues: Int)
+
 // How long a whole show takes on a map, with its relays as they're set and by plain forwarding.
-pub data Forecast { coded: Int?, ghost: Int? }
+// `endings` has the same two for each screen.
+pub data Forecast { coded: Int?, ghost: Int?, endings: Map<SiteId, (Ending, Ending)> = Map() }
 
 pub fn Forecast.of(plan: Plan) -> Forecast {
-  Forecast { coded: forecast(plan, plan.blenders()), ghost: forecast(plan, []) }
+  screens = plan.screens().map(screen => screen.id)
+  (coded, ghost) = (rehearse(plan, plan.blenders(), screens), rehearse(plan, [], screens))
+  var endings = Map<SiteId, (Ending, Ending)>()
+  for at, screen in screens { endings[screen] = (coded[at], ghost[at]) }
+  Forecast { coded: last_beat(coded), ghost: last_beat(ghost), endings }
 }
 
-// How many beats a whole show takes on this map, or none if some screen never fills.
-pub fn forecast(plan: Plan, blenders: [SiteId]) -> Int? {
+// The beat in which the last screen fills, or none if one never does.
+fn last_beat(endings: [Ending]) -> Int? {
+  var latest = 0
+  for ending in endings {
+    :fills(beat) = ending else return none
+    latest = max(latest, beat)
+  }
+
+  latest
+}
+
+// How a whole show on this map ends for each of these screens.
+pub fn rehearse(plan: Plan, blenders: [SiteId], screens: [SiteId]) -> List<Ending> {
   // What's in the pictures makes no difference to when their tiles are solved.
   var network = Network(List.filled(packet.tile_count, bits.zero), plan.picture_count()), beats = 0
   network.rewire(plan.wires)
-  while not is_full(network, plan) {
-    if network.is_idle() { return none }
+  var endings = List.filled(screens.size, Ending.short(tiles_per_screen(plan)))
+  while endings.any(ending => ending is :short(_)) and not network.is_idle() {
     network.beat(blenders)
     beats += 1
+    for at, edit ending in endings {
+      if ending is :fills(_) { continue }
+      needed = tiles_per_screen(plan) - network.rank(screens[at])
+      ending = if needed == 0 { :fills(beats) } else { :short(needed) }
+    }
   }
 
-  beats
+  endings
+}
+
+// Whether a whole show would fill the screen if this relay alone were set to forward.
+pub fn fills_if_forwarding(plan: Plan, relay: SiteId, screen: SiteId) -> Bool {
+  rehearse(plan, plan.blenders().filter(other => other != relay), [screen]) is [:fills(_)]
 }

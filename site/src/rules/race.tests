@@ -1,4 +1,5 @@
 import random
+import ./bottleneck { Bottleneck }
 import ./model { Model, Rider, label_of }
 import ./samples { edit_at_random, sample_tiles, small_city }
 import ./tally { Tally }
@@ -83,6 +84,43 @@ test "a forecast is how long the model takes" (seed: Int) {
   set_time_limit(2m)
   var rng = random.new(seed), plan = small_city()
   for _ in 0..6 { edit_at_random(edit plan, edit rng) }
-  expect Forecast.of(plan)
-    == Forecast { coded: model_beats(plan, plan.blenders()), ghost: model_beats(plan, []) }
+  Forecast { coded, ghost, endings } = Forecast.of(plan)
+  expect coded == model_beats(plan, plan.blenders()) and ghost == model_beats(plan, [])
+  for screen in plan.screens() {
+    expect endings.get(screen.id)
+      == some((model_ending(plan, plan.blenders(), screen.id), model_ending(plan, [], screen.id)))
+  }
+}
+
+fn model_ending(plan: Plan, blenders: [SiteId], screen: SiteId) -> Ending {
+  var model = Model(3), beats = 0
+  model.rewire(plan.wires)
+  loop {
+    model.beat(blenders)
+    beats += 1
+    if model.knows_all(screen, 192) { return :fills(beats) }
+    if model.pipes.all(pipe => pipe.riders.is_empty()) { return :short(model.counts(screen)[4]) }
+  }
+}
+
+test "no whole show beats a stadium's floor, and switching a relay does as foretold" (seed: Int) {
+  set_time_limit(2m)
+  var rng = random.new(seed), plan = small_city()
+  for _ in 0..rng.below(30) { edit_at_random(edit plan, edit rng) }
+  stadium = 3 + rng.below(2)
+  for relay in plan.blenders() {
+    var switched = copy plan
+    switched.toggle(relay)
+    ending = model_ending(switched, switched.blenders(), stadium)
+    expect fills_if_forwarding(plan, relay, stadium) == (ending is :fills(_))
+  }
+
+  :narrowest(cut) = Bottleneck.of(plan, stadium) else return
+  relays = plan.sites.filter(site => site.role is :relay(_)).map(site => site.id)
+  for blenders in [relays, plan.blenders(), []] {
+    match model_ending(plan, blenders, stadium) {
+      :fills(beat) => expect beat >= cut.floor()
+      :short(_) => expect not blenders.is_empty()
+    }
+  }
 }
