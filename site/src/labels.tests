@@ -3,7 +3,7 @@ import test_tabs { becomes_true, css, wait }
 import ./draw/mosaics
 import ./layout { Layout }
 import ./scenes { Scene }
-import ./visitor { Visitor, are_apart, arrive }
+import ./visitor { Visitor, are_apart, arrive, arrive_paused }
 
 with test_tabs
 
@@ -56,7 +56,7 @@ test "in any shape of window, every label is on the stage wherever its relay is"
 // a ghost. Nor do any words hide a stadium's socket, and the verdict hides no picture or mosaic.
 fn expect_plain_view(visitor: Visitor) {
   (plan, stage) = (visitor.scene.plan(), visitor.boxes("canvas")[0])
-  layout = Layout(plan, stage.half * 2)
+  layout = visitor.layout()
   labels = visitor.boxes(".pill.screen, .ghost-count")
   words = visitor.boxes(".pill, .verdict p")
   expect labels.size == 2 * plan.screens().size
@@ -135,4 +135,70 @@ test "in every scene and window, a stadium's labels are in plain view and hide n
       expect_full_size(visitor)
     }
   }
+}
+
+// Every site is on the canvas, and clear of the report and the verdict. No label takes its taps.
+fn expect_sites_in_reach(visitor: Visitor) {
+  (layout, canvas) = (visitor.layout(), visitor.boxes("canvas")[0])
+  covers = visitor.boxes(".report, .verdict p, button.pill")
+  expect are_apart(Rect { ..canvas, half: canvas.half - 0.1 }, visitor.boxes(".report")[0])
+  for site in visitor.scene.plan().sites {
+    socket = Rect { center: layout.place(site.at), half: vec2(1, 1) }
+    middle = visitor.in_window(socket)
+    expect covers.all(box => are_apart(box, middle))
+    whole = visitor.in_window(match site.role {
+      :source => layout.source_picture(site)
+      :screen => layout.stadium(site)
+      :relay(_) => socket
+    })
+
+    expect canvas.has(whole.center - whole.half) and canvas.has(whole.center + whole.half)
+  }
+}
+
+// Most of the scenes' own maps end stuck, which has the longer verdict.
+test "with a report open, every site of every scene can be seen and reached" {
+  set_time_limit(10m)
+  visitor = arrive_paused(each(Scene.all))
+  tab = visitor.tab
+  visitor.ask("South")
+  tab.set_frame_rate(4)
+  tab.click("Faster")
+  tab.click("Play")
+  expect becomes_true(30s, () => tab.count(css(".verdict p")) == 1)
+  tab.click("Pause")
+  for (width, height) in [(1280, 720), (390, 844), (844, 390)] {
+    tab.resize(width, height)
+    wait(750ms)
+    expect_plain_view(visitor)
+    expect_sites_in_reach(visitor)
+    expect not tab.overflows_horizontally(css(".findings"))
+  }
+}
+
+test "on a phone, a star is earned with a report open, and it stays open into the next show" {
+  set_time_limit(6m)
+  (width, height) = each((390, 844), (844, 390))
+  visitor = arrive_paused(:three_in_one, width: width, height: height, has_touch: true)
+  tab = visitor.tab
+  tab.tap(css("#stadium-5"))
+  wait(300ms)
+  relay = visitor.layout().turn(vec2(70, 62))
+  visitor.finger_down(1, relay.x, relay.y)
+  tab.finger_up()
+  expect tab.count(css(".star")) == 1
+
+  tab.set_frame_rate(4)
+  tab.click("Faster")
+  tab.click("Play")
+  expect becomes_true(30s, () => tab.count(css(".pill.full")) == 3)
+  tab.click("Pause")
+  for reports in [0, 1] {
+    visitor.ask("South")
+    expect tab.count(css(".report")) == reports and tab.has_text(css(".verdict p"), "Full in")
+    expect_plain_view(visitor)
+  }
+
+  while not tab.is_visible("Beat 0") { tab.press("n") }
+  expect tab.texts(css(".holdings b"))[..5] == ["0", "0", "0", "0", "192"]
 }
