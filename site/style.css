@@ -55,7 +55,8 @@ canvas:focus-visible + #map-keys { display: block; }
 .report .hint { font-size: 0.75rem; color: var(--soft); }
 .narrows ul { margin: 0; padding-left: 1.2rem; }
 .narrows li { margin: 0; color: var(--limelight); }
-.findings { overflow-y: auto; padding: 0 0.8rem 0.8rem; outline-offset: -3px; }
+/* Its foot glows while there's more to scroll to. */
+.findings { overflow-y: auto; padding: 0 0.8rem 0.8rem; outline-offset: -3px; background: linear-gradient(#11122a 0 0) bottom / 100% 1.2rem no-repeat local, linear-gradient(transparent, #9d86f566) bottom / 100% 1.2rem no-repeat; }
 .holdings { display: grid; grid-template-columns: 1fr auto; column-gap: 0.5rem; margin-bottom: 0.4rem; }
 .holdings .needed { grid-area: 1 / 2; }
 .shares { grid-column: 1 / -1; display: flex; height: 0.7rem; background: var(--rule); }

@@ -39,6 +39,8 @@ view RelayLabel(relay: Site, mode: Mode) {
       aria-pressed={mode == :blend}
       on.click={player.apply(:toggle(relay.id))}
     >
+      // A report names relays, and a phone has room for just their numbers.
+      if player.watched is not none { "{relay.name.replace("Relay ", "#")} " }
       if mode == :blend { "blends" } else { "forwards" }
       if @waiting > 2 { <b>" · {@waiting} waiting"</b> }
     </button>

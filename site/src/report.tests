@@ -32,6 +32,7 @@ test "one report is open at a time, until a second tap, Close or a change of sce
     visitor.ask("North")
     tab.click("Show me")
     tab.click("Reset")
+    expect tab.texts(css(".relay")) == ["#1 blends", "#2 forwards"]
     expect titles(visitor) == ["North's report"]
     match way {
       "tap" => visitor.ask("North")
