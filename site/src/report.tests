@@ -1,4 +1,8 @@
+import json
 import test_tabs { becomes_true, css, wait }
+import ./rules/drawing { Drawing }
+import ./rules/plan { Spot }
+import ./scenes { Scene }
 import ./visitor { Visitor, arrive_paused, brightness }
 
 with test_tabs
@@ -238,4 +242,41 @@ test "if two relays in a row both blend, it takes more than one, and old advice 
   // A beat doesn't start the search again.
   visitor.tab.press("n")
   expect visitor.tab.is_visible("To fill it takes more than one relay set to forward.")
+}
+
+// Sixteen relays that all blend, with nearly every link that there can be. South has just one, from
+// Relay 1, which sends it nothing but blends of all three pictures.
+fn crowded_city() -> Plan {
+  var plan = Scene.open_city.plan()
+  while not plan.wires.is_empty() { plan.cut(0) }
+  for k in 0..12 {
+    plan.plant(Spot { x: 82 + 16 * (k % 3), y: 14 + 32 * (k / 3) })
+  }
+
+  for from in 0..22 {
+    if from > 6 { plan.toggle(from) }
+    for to in 3..22 {
+      if to != 5 or from == 6 {
+        _ = plan.connect(from, to) catch _ {}
+      }
+    }
+  }
+
+  plan
+}
+
+test "in the most crowded city, the beats go on while the relays are tried" {
+  set_time_limit(10m)
+  var visitor = arrive_paused(:butterfly)
+  tab = visitor.tab
+  drawing = json.encode(Drawing.of(crowded_city()))
+  tab.store(:local, "maps", `{"drawings":{"open_city":` + drawing + "}}")
+  visitor.choose(:open_city)
+  expect tab.count(css(".relay")) == 16
+
+  tab.click(css("#stadium-5"))
+  tab.press("n")
+  expect tab.is_visible("Beat 31") and tab.is_visible("Trying each blending relay…")
+  wait(200ms)
+  expect outlook(visitor)[2] == blames_relay_1
 }
