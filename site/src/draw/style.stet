@@ -24,7 +24,10 @@ const violet = srgb(0x9d86f5)
 
 pub fn mix_of(carried: Packet) -> Mix {
   var mix: Mix = 0
-  for tile in carried.tiles() { mix |= u32(1) << packet.picture_of(tile) }
+  for picture in 0..packet.picture_count {
+    if carried.has_picture(picture) { mix |= u32(1) << picture }
+  }
+
   mix
 }
 

@@ -90,7 +90,7 @@ pub fn Link.new(wire: Wire) -> Link {
 }
 
 // The packets that reach the far end as this beat ends.
-pub fn Link.arriving(self) -> List<Packet> {
+pub fn Link.arriving(self) -> [Packet] {
   claim result.size <= @wire.allowance
 
   @stretches[@stretches.size - 1]

@@ -74,9 +74,9 @@ pub spec fn is_picture(packets: [Packet], picture: Int) -> Bool {
 
 // ## What a site has
 
-pub fn Network.held(self, site: SiteId) -> List<Packet> { held_at(@stations, site) }
+pub fn Network.held(self, site: SiteId) -> [Packet] { held_at(@stations, site) }
 
-fn held_at(stations: Map<SiteId, Station>, site: SiteId) -> List<Packet> {
+fn held_at(stations: Map<SiteId, Station>, site: SiteId) -> [Packet] {
   if stations.get(site) is some(station) { station.solver.held } else { [] }
 }
 

@@ -47,12 +47,15 @@ pub fn Packet.tiles(self) -> List<TileId> {
   found
 }
 
-// Whether some picture has a tile in both packets. Each picture has two words of a label.
+// Each picture has two words of a label.
+pub fn Packet.has_picture(self, picture: PictureId) -> Bool {
+  (@label.words[2 * picture] | @label.words[2 * picture + 1]) != 0
+}
+
+// Whether some picture has a tile in both packets.
 pub fn Packet.shares_picture(self, other: Packet) -> Bool {
-  (ours, theirs) = (@label.words, other.label.words)
   for picture in 0..picture_count {
-    (low, high) = (2 * picture, 2 * picture + 1)
-    if (ours[low] | ours[high]) != 0 and (theirs[low] | theirs[high]) != 0 { return true }
+    if @has_picture(picture) and other.has_picture(picture) { return true }
   }
 
   false

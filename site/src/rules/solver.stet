@@ -72,20 +72,20 @@ pub fn Solver.tile(self, tile: TileId) -> Bits? {
 pub fn Solver.can_work_out(self, clue: Packet) -> Bool { combine(clue.label, @awaited) == zero }
 
 // Whether the packets give the blend of these two tiles, so that either would give the other.
-pub fn Solver.are_tied(self, one: TileId, other: TileId) -> Bool { @awaited[one] == @awaited[other] }
+pub fn Solver.are_tied(self, one: TileId, other: TileId) -> Bool {
+  @awaited[one] == @awaited[other]
+}
 
 // Takes in a packet. Returns false if it was no news, because the others already implied it.
 pub fn Solver.learn(edit self, clue: Packet) -> Bool {
   claim @held == old @held + [clue]
 
   // What's left of the clue once the equations are put into it.
-  rest = Packet {
-    label: combine(clue.label, @awaited),
-    body: clue.body.xor(combine(clue.label, @known)),
-  }
-
+  label = combine(clue.label, @awaited)
   @held.push(clue)
-  pivot = rest.label.first() else return false
+  pivot = label.first() else return false
+  rest = Packet { label, body: clue.body.xor(combine(clue.label, @known)) }
+
   spec (known_before, awaited_before) = (@known, @awaited)
   eliminate(edit @known, edit @awaited, pivot, rest)
   @rank += 1
