@@ -53,9 +53,7 @@ task play {
       vec2(F32(canvas.client_width), F32(canvas.client_height)),
     )
     player.advance(gap)
-    if painter.is_stale(player.show, player.layout, player.watched) {
-      painter = new_painter()
-    }
+    if painter.is_stale(player.show, player.layout, player.watched) { painter = new_painter() }
 
     painter.draw(canvas, marks(), seconds, player.phase)
   }

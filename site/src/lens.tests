@@ -1,5 +1,4 @@
 import test_tabs { css, wait }
-import ./scenes { Scene }
 import ./visitor { Visitor, are_apart, arrive, arrive_paused }
 
 with test_tabs

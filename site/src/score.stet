@@ -43,12 +43,7 @@ view Runner(name: Str, network: Network, beats: Int?) {
 pub view Verdict() {
   live ground = player.layout.open_ground(player.show.plan)
 
-  <div
-    class="verdict"
-    role="status"
-    style.--from="{@ground.0}px"
-    style.--to="{@ground.1}px"
-  >
+  <div class="verdict" role="status" style.--from="{@ground.0}px" style.--to="{@ground.1}px">
     match player.show.status {
       :sending => {}
       :stuck => {

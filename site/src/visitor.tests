@@ -19,7 +19,12 @@ pub fn arrive(width: Int = 900, height: Int = 600, has_touch: Bool = false) -> V
 }
 
 // Paused at beat 30, where the scene opens.
-pub fn arrive_paused(scene: Scene, width: Int = 900, height: Int = 600, has_touch: Bool = false) -> Visitor {
+pub fn arrive_paused(
+  scene: Scene,
+  width: Int = 900,
+  height: Int = 600,
+  has_touch: Bool = false,
+) -> Visitor {
   var visitor = arrive(width: width, height: height, has_touch: has_touch)
   visitor.tab.click("Pause")
   visitor.choose(scene)

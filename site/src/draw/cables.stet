@@ -55,7 +55,11 @@ fn Cable.color_at(self, at: Vec2, look: Look) -> Rgba? {
     }
   }
 
-  halo = if @is_glowing { glow(limelight * smoothstep(3.5, 0, off_lane).powi(2)) } else { transparent }
+  halo = if @is_glowing {
+    glow(limelight * smoothstep(3.5, 0, off_lane).powi(2))
+  } else {
+    transparent
+  }
 
   // The dark bed makes a cable stand out from the city, and from any that it crosses.
   bed = over(halo, black, look.cover(off_lane - 0.75) * 0.7)

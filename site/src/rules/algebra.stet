@@ -162,3 +162,186 @@ pub proof fn starts_in_doubt(tiles: Tiles, tile: TileId) {
   rival: Tiles = tiles.map(block => block.xor(Bits { words: [1; 8] }))
   prove all_fit([], rival) and rival[tile] != tiles[tile]
 }
+
+// ## Counting clues
+//
+// A tile is *free* while it awaits itself. Each clue that's news binds one free tile.
+
+pub spec fn awaits_only_free(awaited: Tiles) -> Bool {
+  every tile in 0..tile_count {
+    every other in 0..256 {
+      if awaited[tile].has(other) { other < tile_count and awaited[other] == bits.only(other) }
+    }
+  }
+}
+
+// How many of the first `count` tiles aren't free.
+pub spec fn count_bound(awaited: Tiles, count: Int) -> Int {
+  if not 0 < count <= tile_count { return 0 }
+  count_bound(awaited, count - 1) + (if awaited[count - 1].has(count - 1) { 0 } else { 1 })
+}
+
+pub proof fn none_bound_at_first(awaited: Tiles, count: Int) {
+  require every tile in 0..tile_count { awaited[tile] == bits.only(tile) }
+  claim count_bound(awaited, count) == 0
+
+  if count > 0 { none_bound_at_first(awaited, count - 1) }
+}
+
+proof fn blend_awaits_free(label: Bits, awaited: Tiles, other: BitIndex, count: Int) {
+  require awaits_only_free(awaited)
+  claim if xor_of(label, awaited, count).has(other) {
+    other < tile_count and awaited[other] == bits.only(other)
+  }
+
+  prove not zero.has(other)
+
+  if 0 < count <= tile_count {
+    blend_awaits_free(label, awaited, other, count - 1)
+    bits.xor_flips(xor_of(label, awaited, count - 1), awaited[count - 1], other)
+  }
+}
+
+// Eliminating a pivot binds that tile, and no other.
+pub proof fn binds_one(label: Bits, before: Tiles, after: Tiles, pivot: BitIndex) {
+  rest = xor_of(label, before, tile_count)
+
+  require awaits_only_free(before) and rest.has(pivot)
+  require is_update(before, after, before, pivot, rest)
+
+  claim awaits_only_free(after)
+  claim count_bound(after, tile_count) == count_bound(before, tile_count) + 1
+
+  blend_awaits_free(label, before, pivot, tile_count)
+  prove every tile in 0..tile_count {
+    every other in 0..256 {
+      if after[tile].has(other) { other < tile_count and after[other] == bits.only(other) }
+    }
+  } by {
+    blend_awaits_free(label, before, other, tile_count)
+    bits.xor_flips(before[tile], rest, other)
+  }
+
+  prove every tile in 0..tile_count {
+    after[tile].has(tile) == (tile != pivot and before[tile].has(tile))
+  } by {
+    blend_awaits_free(label, before, tile, tile_count)
+    bits.xor_flips(before[tile], rest, tile)
+  }
+
+  one_more_bound(before, after, pivot, tile_count)
+}
+
+proof fn one_more_bound(before: Tiles, after: Tiles, pivot: TileId, count: Int) {
+  require count <= tile_count and before[pivot].has(pivot)
+  require every tile in 0..tile_count {
+    after[tile].has(tile) == (tile != pivot and before[tile].has(tile))
+  }
+
+  claim count_bound(after, count)
+    == count_bound(before, count) + (if pivot < count { 1 } else { 0 })
+
+  if count > 0 { one_more_bound(before, after, pivot, count - 1) }
+}
+
+// The tiles from `total` on are free, and no other tile awaits them.
+pub spec fn are_untouched_from(awaited: Tiles, total: Int) -> Bool {
+  every tile in 0..tile_count {
+    every unsent in 0..tile_count {
+      unsent < total or awaited[tile].has(unsent) == (tile == unsent)
+    }
+  }
+}
+
+// If the equations hold whatever one tile is, then only that tile's own equation has it.
+pub proof fn unsent_is_untouched(
+  known: Tiles,
+  awaited: Tiles,
+  tiles: Tiles,
+  total: Int,
+  tile: TileId,
+  unsent: TileId,
+) {
+  require every rival: Tiles {
+    if packet.begin_alike(rival, tiles, total) { equations_hold(known, awaited, rival) }
+  }
+
+  claim unsent < total or awaited[tile].has(unsent) == (tile == unsent)
+
+  if unsent >= total {
+    flip = Bits { words: [1; 8] }
+    rival: Tiles = tiles.with_item_at(unsent, tiles[unsent].xor(flip))
+    prove packet.begin_alike(tiles, tiles, total) and packet.begin_alike(rival, tiles, total)
+    prove equations_hold(known, awaited, tiles) and equations_hold(known, awaited, rival)
+    flip_spreads(awaited[tile], tiles, rival, unsent, flip, tile_count)
+    (before, after) =
+      (xor_of(awaited[tile], tiles, tile_count), xor_of(awaited[tile], rival, tile_count))
+    prove tiles[tile] == known[tile].xor(before) and rival[tile] == known[tile].xor(after)
+    bits.xor_regroups(known[tile], before, flip)
+    prove tiles[tile].xor(flip) != tiles[tile]
+    prove (rival[tile] != tiles[tile]) == (tile == unsent)
+    prove (rival[tile] != tiles[tile]) == awaited[tile].has(unsent)
+  }
+}
+
+proof fn flip_spreads(
+  label: Bits,
+  tiles: Tiles,
+  rival: Tiles,
+  flipped: TileId,
+  flip: Bits,
+  count: Int,
+) {
+  require count <= tile_count and rival == tiles.with_item_at(flipped, tiles[flipped].xor(flip))
+  claim xor_of(label, rival, count)
+    == if flipped < count and label.has(flipped) {
+      xor_of(label, tiles, count).xor(flip)
+    } else {
+      xor_of(label, tiles, count)
+    }
+
+  if count > 0 {
+    flip_spreads(label, tiles, rival, flipped, flip, count - 1)
+    bits.xor_regroups(xor_of(label, tiles, count - 1), tiles[count - 1], flip)
+  }
+}
+
+pub spec fn count_solved(awaited: Tiles, count: Int) -> Int {
+  range_list(0, count).count(tile => awaited.get(tile) == zero)
+}
+
+// A solved tile is bound, and once every tile is bound, none has anything left to await.
+pub proof fn solved_are_bound(awaited: Tiles, total: Int) {
+  require 0 <= total <= tile_count
+    and awaits_only_free(awaited)
+    and are_untouched_from(awaited, total)
+  claim count_solved(awaited, tile_count) <= count_bound(awaited, tile_count) <= total
+  claim if count_bound(awaited, tile_count) == total { count_solved(awaited, tile_count) == total }
+
+  counts_so_far(awaited, total, tile_count)
+  if count_bound(awaited, tile_count) == total {
+    prove every tile in 0..total { awaited[tile] == zero } by {
+      if awaited[tile].first() is some(free) { prove free < tile_count and awaited[free].has(free) }
+    }
+  }
+}
+
+proof fn counts_so_far(awaited: Tiles, total: Int, count: Int) {
+  sent = min(total, count)
+
+  require 0 <= total <= tile_count
+    and 0 <= count <= tile_count
+    and are_untouched_from(awaited, total)
+
+  claim count_solved(awaited, count) <= count_bound(awaited, count) <= sent
+  claim if count_bound(awaited, count) == sent {
+    every tile in 0..sent { not awaited[tile].has(tile) }
+  }
+
+  claim if every tile in 0..sent { awaited[tile] == zero } { count_solved(awaited, count) == sent }
+
+  if count > 0 {
+    counts_so_far(awaited, total, count - 1)
+    prove not zero.has(count - 1)
+  }
+}

@@ -69,9 +69,7 @@ pub fn Model.new(source_count: Int) -> Model {
 
 pub fn Model.held(self, site: SiteId) -> List<Label> { @sites.get(site)?.held else [] }
 
-pub fn Model.knows(self, site: SiteId, tile: Int) -> Bool {
-  @can_work_out(site, lone(tile))
-}
+pub fn Model.knows(self, site: SiteId, tile: Int) -> Bool { @can_work_out(site, lone(tile)) }
 
 pub fn Model.can_work_out(self, site: SiteId, label: Label) -> Bool {
   knowledge = @sites.get(site) else return false

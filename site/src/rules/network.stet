@@ -34,6 +34,11 @@ pub type Network {
   claim every link in @links { link.fits(@tiles) }
   // A relay can't send what it never received.
   claim every link in @links { link.is_made_from(held_at(@stations, link.wire.from)) }
+  // No site has anything of a picture that has no source.
+  claim @source_count <= packet.picture_count
+  claim every site: SiteId {
+    packet.are_from_first(held_at(@stations, site), @source_count * tiles_per_picture, @tiles)
+  }
   // Whatever changes a network, a site gains nothing, or else what its links bring in one beat.
   claim every method {
     @tiles == old @tiles and every site: SiteId {
@@ -44,6 +49,7 @@ pub type Network {
 // The first few sites are sources, and each has the picture with its own number.
 pub fn Network.new(tiles: Tiles, source_count: Size) -> Network {
   claim result.tiles == tiles and result.links.is_empty() and result.is_plain()
+  claim result.source_count == source_count
 
   // A source starts with its own picture and no other, and every other site starts with nothing.
   claim every site: SiteId {
@@ -56,10 +62,16 @@ pub fn Network.new(tiles: Tiles, source_count: Size) -> Network {
 
   var stations = Map<SiteId, Station>()
   for picture in 0..source_count {
+    invariant every site: SiteId {
+      held = held_at(stations, site)
+      all_plain(held) and if 0 <= site < picture { is_picture(held, site) } else { held.is_empty() }
+    }
+
     own = List.filled_by(
       tiles_per_picture,
       place => Packet.plain(packet.tile_id(picture, place), tiles),
     )
+    proof picture_is_from_first(own, picture, source_count * tiles_per_picture, tiles)
     receive(edit stations, picture, own, proof_only(tiles))
   }
 
@@ -70,6 +82,22 @@ pub fn Network.new(tiles: Tiles, source_count: Size) -> Network {
 pub spec fn is_picture(packets: [Packet], picture: Int) -> Bool {
   packets.size == tiles_per_picture
     and every place, own in packets { own.is_plain_tile(picture * tiles_per_picture + place) }
+}
+
+proof fn picture_is_from_first(own: [Packet], picture: Int, total: Int, tiles: Tiles) {
+  require is_picture(own, picture)
+    and all_fit(own, tiles)
+    and (picture + 1) * tiles_per_picture <= total
+  claim packet.are_from_first(own, total, tiles)
+
+  prove every rival: Tiles {
+    every place in 0..own.size {
+      if packet.begin_alike(rival, tiles, total) { own[place].fits(rival) }
+    }
+  } by {
+    packet.xor_of_one(picture * tiles_per_picture + place, tiles, packet.tile_count)
+    packet.xor_of_one(picture * tiles_per_picture + place, rival, packet.tile_count)
+  }
 }
 
 // ## What a site has
@@ -190,6 +218,13 @@ pub fn Network.beat(edit self, blenders: [SiteId]) {
     arrivals_are_allowed(@links, site)
   }
 
+  spec total = @source_count * tiles_per_picture
+  prove every site: SiteId {
+    packet.are_from_first(@held(site) + arrivals(@links, site), total, @tiles)
+  } by {
+    arrivals_have_sources(self, site)
+  }
+
   for at, link in @links {
     invariant every site: SiteId {
       held_at(@stations, site) == held_at(old @stations, site) + arrivals(@links[..at], site)
@@ -288,4 +323,44 @@ proof fn arrivals_fit(links: [Link], site: SiteId, tiles: Tiles) {
   claim all_fit(arrivals(links, site), tiles)
 
   if links.size > 0 { arrivals_fit(links[..links.size - 1], site, tiles) }
+}
+
+proof fn arrivals_have_sources(network: Network, site: SiteId) {
+  total = network.source_count * tiles_per_picture
+
+  claim packet.are_from_first(
+    network.held(site) + arrivals(network.links, site),
+    total,
+    network.tiles,
+  )
+
+  prove every rival: Tiles {
+    if packet.begin_alike(rival, network.tiles, total) {
+      all_fit(arrivals(network.links, site), rival)
+    }
+  } by {
+    prove every link in network.links { all_fit(network.held(link.wire.from), rival) }
+    prove every link in network.links { link.fits(rival) }
+    arrivals_fit(network.links, site, rival)
+  }
+}
+
+pub spec fn Network.count_shown(self, site: SiteId) -> Int {
+  range_list(0, packet.tile_count).count(tile => @shown(site, tile) is not none)
+}
+
+// A site shows no more tiles than it has clues, and is full once it has a clue for each.
+pub proof fn each_tile_takes_a_clue(network: Network, site: SiteId) {
+  total = network.source_count * tiles_per_picture
+
+  claim network.count_shown(site) <= network.rank(site) <= min(total, network.held(site).size)
+  claim if network.rank(site) == total { network.count_shown(site) == total }
+
+  if network.stations.get(site) is some(station) {
+    prove packet.are_from_first(held_at(network.stations, site), total, network.tiles)
+    solver.each_tile_takes_a_clue(station.solver, network.tiles, total)
+    prove network.count_shown(site) == station.solver.count_shown()
+  } else {
+    prove network.count_shown(site) == 0
+  }
 }

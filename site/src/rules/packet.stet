@@ -82,6 +82,18 @@ pub spec fn all_fit(packets: [Packet], tiles: Tiles) -> Bool {
   every packet in packets { packet.fits(tiles) }
 }
 
+// The packets were made from just the first `total` of these tiles: they'd be the same whatever the
+// rest were.
+pub spec fn are_from_first(packets: [Packet], total: Int, tiles: Tiles) -> Bool {
+  every rival: Tiles {
+    if begin_alike(rival, tiles, total) { all_fit(packets, rival) }
+  }
+}
+
+pub spec fn begin_alike(a: Tiles, b: Tiles, total: Int) -> Bool {
+  every tile in 0..tile_count { tile >= total or a[tile] == b[tile] }
+}
+
 // The exclusive-or of the blocks that the label names, among the first `count`.
 pub spec fn xor_of(label: Bits, blocks: Tiles, count: Int) -> Bits {
   if not 0 < count <= tile_count { return zero }

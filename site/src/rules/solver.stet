@@ -24,6 +24,9 @@ pub type Solver {
   }
   // No packet has anything left to say.
   claim all_spent(@held, @awaited)
+  // Each packet that was news has bound one tile.
+  claim algebra.awaits_only_free(@awaited)
+  claim @rank == algebra.count_bound(@awaited, tile_count) and @rank <= @held.size
 
 pub fn Solver.new() -> Solver {
   claim result.held.is_empty()
@@ -34,6 +37,7 @@ pub fn Solver.new() -> Solver {
     algebra.holds_at_first(known, awaited, tiles)
   }
 
+  proof algebra.none_bound_at_first(awaited, tile_count)
   Solver { held: [], known, awaited }
 }
 
@@ -79,6 +83,7 @@ pub fn Solver.are_tied(self, one: TileId, other: TileId) -> Bool {
 // Takes in a packet. Returns false if it was no news, because the others already implied it.
 pub fn Solver.learn(edit self, clue: Packet) -> Bool {
   claim @held == old @held + [clue]
+  claim result == not (old self).can_work_out(clue) and @rank == old @rank + Int(result)
 
   // What's left of the clue once the equations are put into it.
   label = combine(clue.label, @awaited)
@@ -90,6 +95,7 @@ pub fn Solver.learn(edit self, clue: Packet) -> Bool {
   eliminate(edit @known, edit @awaited, pivot, rest)
   @rank += 1
 
+  proof algebra.binds_one(clue.label, awaited_before, @awaited, pivot)
   proof algebra.stay_spent(old @held, clue, awaited_before, @awaited, pivot)
   prove every tiles: Tiles {
     if all_fit(@held, tiles) { equations_hold(@known, @awaited, tiles) }
@@ -123,4 +129,26 @@ fn eliminate(edit known: Tiles, edit awaited: Tiles, pivot: BitIndex, rest: Pack
       awaited[tile] = awaited[tile].xor(rest.label)
     }
   }
+}
+
+pub spec fn Solver.count_shown(self) -> Int {
+  range_list(0, tile_count).count(tile => @tile(tile) is not none)
+}
+
+// Of `total` tiles, it shows no more than it has clues, and all once it has a clue for each.
+pub proof fn each_tile_takes_a_clue(solver: Solver, tiles: Tiles, total: Int) {
+  require 0 <= total <= tile_count and packet.are_from_first(solver.held, total, tiles)
+  claim solver.count_shown() <= solver.rank <= total
+  claim if solver.rank == total { solver.count_shown() == total }
+
+  prove every tile in 0..tile_count {
+    every unsent in 0..tile_count {
+      unsent < total or solver.awaited[tile].has(unsent) == (tile == unsent)
+    }
+  } by {
+    algebra.unsent_is_untouched(solver.known, solver.awaited, tiles, total, tile, unsent)
+  }
+
+  algebra.solved_are_bound(solver.awaited, total)
+  prove solver.count_shown() == algebra.count_solved(solver.awaited, tile_count)
 }
