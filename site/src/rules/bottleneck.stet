@@ -14,10 +14,27 @@ pub fn Cut.lanes(self) -> Int { @wires.sum(wire => Int(wire.allowance)) }
 // The fewest beats in which its tiles could cross it.
 pub fn Cut.floor(self) -> Int { @tiles().ceil_div(@lanes()) }
 
+// It really does stand between the stadium and some of the map's sources.
+pub spec fn Cut.parts(self, plan: Plan, stadium: SiteId) -> Bool {
+  is_group(@sources, plan.picture_count()) and @surrounds(stadium, plan.wires)
+}
+
+pub spec fn Cut.surrounds(self, stadium: SiteId, wires: [Wire]) -> Bool {
+  @near.has(stadium)
+    and (every source in @sources { not @near.has(source) })
+    and @wires == wires.filter(wire => enters(wire, @near))
+}
+
+pub spec fn is_group(sources: [SiteId], source_count: Int) -> Bool {
+  sources.all_distinct(source => source) and every source in sources { 0 <= source < source_count }
+}
+
 // A stadium has no narrowest cut until every source has a path to it.
 pub type Bottleneck = no_path(sources: List<SiteId>) | narrowest(Cut)
 
 pub fn Bottleneck.of(plan: Plan, stadium: SiteId) -> Bottleneck {
+  claim if result is :narrowest(cut) { cut.parts(plan, stadium) }
+
   cuts = groups_of(plan.picture_count()).map(group => least_cut(plan.wires, group, stadium))
 
   // The largest group that needs no cutting has every source that lacks a path.
@@ -40,8 +57,12 @@ fn Cut.is_worse_than(self, other: Cut) -> Bool {
 
 // Every group of one or more of the sources.
 fn groups_of(source_count: Size) -> List<List<SiteId>> {
+  claim every group in result { is_group(group, source_count) }
+
   var groups = List<List<SiteId>>()
   for source in 0..source_count {
+    invariant every group in groups { is_group(group, source) }
+
     larger = groups.map(group => group + [source])
     groups.push([source])
     groups.append(larger)
@@ -54,6 +75,8 @@ fn groups_of(source_count: Size) -> List<List<SiteId>> {
 // time all the way from a source, until none has a route left. The sites that still have one are
 // then the stadium's side of the cut.
 fn least_cut(wires: [Wire], sources: List<SiteId>, stadium: SiteId) -> Cut {
+  claim result.sources == sources and result.surrounds(stadium, wires)
+
   var booked = List.filled(wires.size, 0)
   loop {
     (near, next_wire) = routes_to(stadium, wires, booked)
@@ -74,6 +97,8 @@ pub fn enters(wire: Wire, sites: [SiteId]) -> Bool {
 // The sites that have a route to the stadium, and the position of the wire that each starts by. A
 // route can go along a free lane, or back along a booked one, which frees it.
 fn routes_to(stadium: SiteId, wires: [Wire], booked: [Int]) -> (List<SiteId>, Map<SiteId, Int>) {
+  claim result.0.has(stadium)
+
   var found: List<SiteId> = [stadium], next_wire = Map<SiteId, Int>(), searched = 0
   while found.get(searched) is some(site) {
     searched += 1

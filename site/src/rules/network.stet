@@ -41,7 +41,7 @@ pub type Network {
   }
   // Whatever changes a network, a site gains nothing, or else what its links bring in one beat.
   claim every method {
-    @tiles == old @tiles and every site: SiteId {
+    @tiles == old @tiles and @source_count == old @source_count and every site: SiteId {
       @held(site) == old @held(site) or @held(site) == old @held(site) + arrivals(old @links, site)
     }
   }
