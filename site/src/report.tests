@@ -280,3 +280,24 @@ test "in the most crowded city, the beats go on while the relays are tried" {
   wait(200ms)
   expect outlook(visitor)[2] == blames_relay_1
 }
+
+test "looking changes no show, map or star, and the star can still be earned" {
+  set_time_limit(4m)
+  visitor = arrive_paused(:missing_key)
+  tab = visitor.tab
+  before = tab.screen()
+  for stadium in ["North", "South"] {
+    visitor.ask(stadium)
+    visitor.tap(135, 49)
+    wait(1s)
+  }
+
+  tab.click("Close")
+  wait(200ms)
+  visitor.point(80, 32)
+  expect tab.screen() == before
+  expect tab.stored(:local, "maps") is none and tab.stored(:local, "solved") is none
+
+  visitor.drag(27, 62, 128, 62)
+  expect tab.count(css(".star")) == 1
+}
