@@ -194,8 +194,6 @@ proof fn blend_awaits_free(label: Bits, awaited: Tiles, other: BitIndex, count: 
     other < tile_count and awaited[other] == bits.only(other)
   }
 
-  prove not zero.has(other)
-
   if 0 < count <= tile_count {
     blend_awaits_free(label, awaited, other, count - 1)
     bits.xor_flips(xor_of(label, awaited, count - 1), awaited[count - 1], other)
@@ -218,14 +216,12 @@ pub proof fn binds_one(label: Bits, before: Tiles, after: Tiles, pivot: BitIndex
       if after[tile].has(other) { other < tile_count and after[other] == bits.only(other) }
     }
   } by {
-    blend_awaits_free(label, before, other, tile_count)
     bits.xor_flips(before[tile], rest, other)
   }
 
   prove every tile in 0..tile_count {
     after[tile].has(tile) == (tile != pivot and before[tile].has(tile))
   } by {
-    blend_awaits_free(label, before, tile, tile_count)
     bits.xor_flips(before[tile], rest, tile)
   }
 
@@ -271,16 +267,14 @@ pub proof fn unsent_is_untouched(
   if unsent >= total {
     flip = Bits { words: [1; 8] }
     rival: Tiles = tiles.with_item_at(unsent, tiles[unsent].xor(flip))
-    prove packet.begin_alike(tiles, tiles, total) and packet.begin_alike(rival, tiles, total)
-    prove equations_hold(known, awaited, tiles) and equations_hold(known, awaited, rival)
     flip_spreads(awaited[tile], tiles, rival, unsent, flip, tile_count)
     (before, after) =
       (xor_of(awaited[tile], tiles, tile_count), xor_of(awaited[tile], rival, tile_count))
-    prove tiles[tile] == known[tile].xor(before) and rival[tile] == known[tile].xor(after)
     bits.xor_regroups(known[tile], before, flip)
     prove tiles[tile].xor(flip) != tiles[tile]
-    prove (rival[tile] != tiles[tile]) == (tile == unsent)
-    prove (rival[tile] != tiles[tile]) == awaited[tile].has(unsent)
+
+    // The tile's equation holds either way, so it changes just if it awaits the flipped one.
+    prove tiles[tile] == known[tile].xor(before) and rival[tile] == known[tile].xor(after)
   }
 }
 
@@ -340,8 +334,5 @@ proof fn counts_so_far(awaited: Tiles, total: Int, count: Int) {
 
   claim if every tile in 0..sent { awaited[tile] == zero } { count_solved(awaited, count) == sent }
 
-  if count > 0 {
-    counts_so_far(awaited, total, count - 1)
-    prove not zero.has(count - 1)
-  }
+  if count > 0 { counts_so_far(awaited, total, count - 1) }
 }

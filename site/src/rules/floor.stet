@@ -69,7 +69,6 @@ fn briefed_spy(city: Network, cut: Cut) -> Solver {
 
   var spy = Solver(), counted = copy cut.sources
   for source in 0..city.source_count {
-    invariant is_group(counted, city.source_count)
     invariant every site in counted { site < source or not cut.near.has(site) }
     invariant spy.held.size + cut.tiles() == counted.size * tiles_per_picture
     invariant are_from_first(spy.held, total, city.tiles)
@@ -99,9 +98,6 @@ fn crossing(city: Network, near: [SiteId]) -> List<Packet> {
   var found = List<Packet>()
   for at, link in city.links {
     invariant found.size <= lanes_into(city.links[..at], near)
-    invariant every rival: Tiles {
-      all_fit(found, rival) == arrivals_fit(city.links[..at], near, rival)
-    }
 
     if enters(link.wire, near) { found.extend(link.arriving()) }
   }
@@ -128,7 +124,6 @@ proof fn still_keeps_up(copies: [Packet], city: Network, near: [SiteId], blender
       all_fit(crossing(city, near), rival)
     }
   } by {
-    prove every link in city.links { all_fit(city.held(link.wire.from), rival) }
     prove every link in city.links { link.fits(rival) }
   }
 
@@ -149,13 +144,10 @@ proof fn shows_no_more(spy: Solver, city: Network, near: [SiteId], site: SiteId)
 
   total = city.source_count * tiles_per_picture
   solver.each_tile_takes_a_clue(spy, city.tiles, total)
-  prove packet.begin_alike(city.tiles, city.tiles, total) and all_fit(spy.held, city.tiles)
   prove every tile in 0..tile_count {
     if spy.tile(tile) is none { city.shown(site, tile) is none }
   } by {
     prove is_in_doubt(spy.held, tile, city.tiles[tile])
     prove is_in_doubt(city.held(site), tile, city.tiles[tile])
   }
-
-  prove city.count_shown(site) <= spy.count_shown()
 }

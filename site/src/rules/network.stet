@@ -94,9 +94,6 @@ proof fn picture_is_from_first(own: [Packet], picture: Int, total: Int, tiles: T
     every place in 0..own.size {
       if packet.begin_alike(rival, tiles, total) { own[place].fits(rival) }
     }
-  } by {
-    packet.xor_of_one(picture * tiles_per_picture + place, tiles, packet.tile_count)
-    packet.xor_of_one(picture * tiles_per_picture + place, rival, packet.tile_count)
   }
 }
 
@@ -339,8 +336,6 @@ proof fn arrivals_have_sources(network: Network, site: SiteId) {
       all_fit(arrivals(network.links, site), rival)
     }
   } by {
-    prove every link in network.links { all_fit(network.held(link.wire.from), rival) }
-    prove every link in network.links { link.fits(rival) }
     arrivals_fit(network.links, site, rival)
   }
 }
@@ -357,10 +352,7 @@ pub proof fn each_tile_takes_a_clue(network: Network, site: SiteId) {
   claim if network.rank(site) == total { network.count_shown(site) == total }
 
   if network.stations.get(site) is some(station) {
-    prove packet.are_from_first(held_at(network.stations, site), total, network.tiles)
     solver.each_tile_takes_a_clue(station.solver, network.tiles, total)
     prove network.count_shown(site) == station.solver.count_shown()
-  } else {
-    prove network.count_shown(site) == 0
   }
 }
