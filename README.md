@@ -35,7 +35,7 @@ One is open at a time. A second tap, Close or a change of scene closes it. It fo
 - **Its bottleneck.** For each group of pictures, take the links with the fewest lanes that part those sources from the stadium, and of equal choices the nearest to it. The bottleneck is the group with the most tiles for each lane, and on a tie the larger. Its links glow, and its *floor* is its tiles divided by its lanes, rounded up. If any source has no path, those are named instead, and nothing glows.
 - **How a whole show ends.** It gives the beat in which this stadium fills, or how many clues short it ends, on your map and by plain forwarding. If it ends short though every source has a path, it names each blending relay that would let it fill if that one alone forwarded, or says that it takes more than one.
 
-With or without a report, resting on a screen's hidden tile outlines the other hidden tiles that it alone would let the screen work out, and the lens counts them.
+With or without a report, resting on a screen's hidden tile outlines the other hidden tiles that it alone would let the screen work out, and the lens counts them. It shows the bits of none of them. The lens on a bead or a source still shows what's being sent.
 
 ## How it behaves
 
@@ -56,6 +56,8 @@ With or without a report, resting on a screen's hidden tile outlines the other h
 
 - Links may cross each other, and pass over sites and stadiums, so one can still hide part of another. A tap there goes to the site, or to just one of the links. A saved map keeps any relay that stands on a link.
 - A toast, the lens, or the label of a relay that you plant beside a stadium can lie over that stadium's labels. In a window that's under about 600 pixels wide and nearly square, there may be no room for them beyond the stadiums.
+- A show's last message can lie over links, and over a relay that you plant there. Taps pass through it. On a phone, the labels of relays that you plant close together can overlap.
+- Each edit plays two whole shows for the score. With 16 relays and 207 links, that stops the page for about a quarter of a second. A report's search for relays to switch runs in a worker, and says so until it's done.
 
 ## The rules
 
@@ -97,6 +99,14 @@ The third is about stars and saved maps.
 | A star is awarded only for a map that's solved, and that isn't marked as coming from Show me. Keeping that mark right, and awarding the star when it's due, are only tested. | `award` |
 | Adding a star loses no other. Saving one scene's map keeps its mark with it, and changes no other scene's. The browser's storage is only tested. | `Solved.add`, `Maps.put` |
 
+The fourth is about a stadium's report.
+
+| Rule | Where, in site/src/rules |
+|-|-|
+| Shown, tied up and no news are never negative, and add up to the packets received. Shown is the number of revealed tiles. No clues are needed exactly when the screen is full. How the rest divide between tied up and no news, and the figures on the page, are only tested. | `Tally.of` |
+| A bottleneck's links really do part its sources from the stadium. That it's the narrowest, and is found whenever every source has a path, is only tested. | `Bottleneck.of` |
+| No whole show on an unchanged map fills a stadium in fewer beats than the floor of any such links, however the relays are set, even if they're switched as it runs. | `played` |
+
 ### Checked as it runs
 
 The limit on spare cable is checked at every edit, and it's proved that no edit gets past that check. A scene's own map is checked for doubled links, misnumbered sites and sources that don't come first when it's made. A saved map is read back through the same edits as a learner's, and is used only if it comes out as it was saved.
@@ -109,6 +119,9 @@ The limit on spare cable is checked at every edit, and it's proved that no edit 
 - That a map from Show me stays marked through edits, Undo, a reload, a change of scene and a second tab, and that older saves still load (player.tests).
 - That a drag from a site is refused just where a tap would widen a link, in random scenes and windows.
 - That the stadiums' labels are clear, in every scene and ten windows from 360 by 640 to 1920 by 1080, at a show's start and at its end (labels.tests).
+- A report's counts, hollow beads, endings and relays to switch, and the tiles that a hidden one outlines, against the same plain model. Its bottleneck is compared with trying every group and every cut (rules/bottleneck.tests).
+- That looking changes no show, map or star (report.tests), and that the lens on a hidden tile has only bits that its screen holds or has solved (inspect.tests).
+- That with a report open, every site of each scene's own map can be seen and reached at 1280 by 720, 390 by 844 and 844 by 390. That a show's last message covers no picture or mosaic is tested there, and in the ten windows.
 - What cable costs, and when a show ends and the next one starts.
 - That each puzzle starts unsolved, and that the answer which Show me gives meets the goal only with blending.
 - What the mosaics look like. In four scenes, their shader is run on the CPU for every pixel of every tile. In one, every cell of each stadium is read from the canvas, as is each lane of a link that has three. A tile is seen to appear in the very beat that it's solved.
@@ -121,6 +134,7 @@ It's all in site/src.
 - rules/ has the whole-number world and its proofs. Start with solver.stet, and then network.stet.
 - scenes.stet has the maps, pictures/ paints what's sent, and show.stet runs one show after another.
 - draw/ has a file of shaders for each kind of thing, and painter.stet puts them in order.
+- report.stet is a stadium's report. Its figures come from tally.stet, bottleneck.stet and race.stet in rules/, and floor.stet there has the floor's proof.
 - app.stet is the page. player.stet and hand.stet hold its state.
 
-The page uses Stet's look, tabs, dialog, toasts, tooltips, shortcuts, floating panel and icons. It leaves out extra/zoomable and extra/gestures, since the whole map is always in view and a drag draws or cuts rather than pans. It leaves out extra/data_table, since the score is two progress bars, and extra/undo, since cut packets can't be brought back, a single edit can be drawn again, and a toast's Undo covers a whole map that's replaced.
+The page uses Stet's look, tabs, dialog, toasts, tooltips, shortcuts, floating panel and icons. It leaves out extra/zoomable and extra/gestures, since the whole map is always in view and a drag draws or cuts rather than pans. It leaves out extra/panes and the dialog's sheet for the report, since that has one size and the map has to stay editable. It leaves out extra/data_table, since the score and the report's counts are bars, and extra/undo, since cut packets can't be brought back, a single edit can be drawn again, and a toast's Undo covers a whole map that's replaced.
