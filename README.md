@@ -6,15 +6,20 @@ A city at night, where pictures travel tile by tile from their sources to stadiu
     stet prove
     stet test
 
+## Open question for the owner
+
+- **Where should beads go when a move leaves no room for them?** Shorten a full link from 8 stretches to 4, and keeping each bead's share would put two in every stretch of its one lane. That breaks "no link carries more than its allowance", so the allowance wins. In each stretch the oldest beads stay, as many as it has lanes, and the others go back to the head of the link's queue, as they do when a link is narrowed. None is lost, but those arrive later, and behind some that set out after them.
+
 ## What you can do
 
 - **Tap a relay** to make it forward or blend.
 - **Drag from one site to another** to link them, or to open ground to plant a relay.
+- **Hold a relay that you planted** until it lifts, and drag to move it.
 - **Tap a link** to add a lane, up to three, or **swipe across it** to cut it.
 - **Rest on a bead or a tile** to see its bits, and how it was blended or solved.
 - **Tap a stadium's name or socket** to open its report.
 - **Pause, step or hurry** the beats. `?` lists the keys.
-- **Tab to the map** to do those by keyboard. The arrows move a cursor, faster with Shift. Enter taps, Space starts and ends a drag, and Escape gives one up.
+- **Tab to the map** to do those by keyboard. The arrows move a cursor, faster with Shift. Enter taps, Space starts and ends a drag, M lifts a relay, and Escape gives up.
 
 There are seven scenes: the classic butterfly, five puzzles with a little spare cable and a goal in beats, and an open city. Each scene's map, and the stars for solved puzzles, are kept in the browser and shared by its tabs. If Reset or Show me replaces a map of your own, Undo is offered for 20 seconds.
 
@@ -25,6 +30,15 @@ There are seven scenes: the classic butterfly, five puzzles with a little spare 
 - A map that came from Show me earns no star, however it's edited later, even back into the scene's own map. While it's solved, the score says that it's the shown answer. Reset gives a map that can earn one.
 - Where a map came from is kept with it, through Undo, a reload, a change of scene and another tab. A map that was saved without that counts as your own.
 - A star is never taken away, and no saved map is lost.
+
+## Moving a relay
+
+- A press on a relay that you planted lifts it once it has been still for 0.6 seconds. Drag, and let go to set it down at the pointer. By keyboard, M lifts the one under the cursor, and Enter or Space sets it down. A scene's own relays never lift.
+- The map changes only when it's set down. Until then, dashed lines show where its links would run, in green if it can go there and in red if it can't.
+- It can go wherever a new relay could be planted, not counting itself and its own links. Those take their new lengths, and each lane costs cable by them. If the spot is on a link, too near another site or off the map, or there's too little cable, it goes back and a toast says why.
+- Nothing changes if you let go without dragging, or press Escape, or the relay goes from the map while it's lifted, as at a Reset.
+- It keeps its name, its setting, its links and their lanes, and all that it holds. The score, an open report, the star and the saved map follow, as for any edit.
+- The show carries on. On the map and in its ghost, each packet has crossed the same share of its link as before, rounded down to whole stretches. If that gives a stretch more packets than it has lanes, the oldest stay, and the rest go back to the head of the link's queue, oldest first.
 
 ## A stadium's report
 
