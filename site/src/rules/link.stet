@@ -13,9 +13,9 @@ pub type Mode = forward | blend
 // `length` is the number of beats that a packet takes from one end to the other.
 pub data Wire { from: SiteId, to: SiteId, length: Length, allowance: Allowance = 1 }
 
-// They differ in their lanes, if at all.
+// They differ in their lengths and their lanes, if at all.
 pub spec fn Wire.is_same_cable(self, other: Wire) -> Bool {
-  @from == other.from and @to == other.to and @length == other.length
+  @from == other.from and @to == other.to
 }
 
 // `taken` counts the sender's packets that have joined the queue so far.
@@ -51,12 +51,14 @@ pub spec fn Link.follows(self, earlier: Link) -> Bool {
     and every at in 1..@stretches.size { @stretches[at] == earlier.stretches[at - 1] }
 }
 
-// It's the same link with another allowance. No packet has moved on, been lost or been copied.
+// It's the same link with another length or allowance. Each packet has crossed the same share of
+// it, or is back in the queue if there's no lane for it there.
 pub spec fn Link.is_resized_from(self, earlier: Link) -> Bool {
+  wanted = rescaled(earlier.stretches, @wire.length)
   @wire.is_same_cable(earlier.wire)
     and @taken == earlier.taken
-    and @waiting == crowded_out(earlier.stretches, @wire.allowance) + earlier.waiting
-    and every at, stretch in earlier.stretches {
+    and @waiting == crowded_out(wanted, @wire.allowance) + earlier.waiting
+    and every at, stretch in wanted {
       @stretches[at] == stretch[..min(stretch.size, @wire.allowance)]
     }
 }
@@ -158,15 +160,17 @@ fn take_next(edit waiting: List<Packet>, mode: Mode) -> Packet {
   ride
 }
 
-// Changes the allowance. Packets that no longer fit go back to the head of the queue.
-pub fn Link.resize(edit self, allowance: Allowance) {
-  claim @wire.allowance == allowance and @is_resized_from(old self)
+// Changes the length and the allowance. Packets that no longer fit go back to the head of the
+// queue.
+pub fn Link.resize(edit self, length: Length, allowance: Allowance) {
+  claim @wire.length == length and @wire.allowance == allowance and @is_resized_from(old self)
   claim if (old self).is_unused() { @is_unused() }
   claim if (old self).is_plain() { @is_plain() }
   claim every tiles: Tiles {
     if (old self).fits(tiles) { @fits(tiles) }
   }
 
+  @stretches = rescaled(@stretches, length)
   for edit stretch in @stretches {
     if stretch.size > allowance {
       @waiting = stretch[allowance..] + @waiting
@@ -174,5 +178,20 @@ pub fn Link.resize(edit self, allowance: Allowance) {
     }
   }
 
-  @wire.allowance = allowance
+  (@wire.length, @wire.allowance) = (length, allowance)
+}
+
+// The same packets over this many stretches, each having crossed the same share of them, rounded
+// down. Of those that come together, the oldest are first.
+fn rescaled(stretches: [List<Packet>], length: Length) -> List<List<Packet>> {
+  claim result.size == length
+  claim if length == stretches.size { result == stretches }
+
+  var spread = List.filled(length, List<Packet>())
+  for crossed, stretch in stretches {
+    edit landing = spread[crossed * length / stretches.size]
+    landing = stretch + landing
+  }
+
+  spread
 }

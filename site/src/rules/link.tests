@@ -38,7 +38,59 @@ test "blending takes the oldest packet of each picture, and doesn't wait for com
 test "narrowing a link puts what no longer fits back in the queue" {
   var link = Link(Wire { from: 0, to: 1, length: 2, allowance: 3 })
   for _ in 0..2 { link.advance(plain([0, 1, 2, 3, 4, 5, 6]), :forward) }
-  link.resize(1)
+  link.resize(2, 1)
   expect link.stretches == [plain([3]), plain([0])]
   expect link.waiting == plain([1, 2, 4, 5, 6])
+}
+
+// The numbers of the tiles in each stretch, none of which is blended.
+fn places(link: Link) -> List<List<Int>> {
+  link.stretches.map(stretch => stretch.map(sent => Int(sent.tiles()[0])))
+}
+
+// Tiles 0 to 9, after this many beats.
+fn busy_link(length: Length, beats: Int, allowance: Allowance = 1) -> Link {
+  var link = Link(Wire { from: 0, to: 1, length, allowance })
+  for _ in 0..beats {
+    link.advance(plain([0, 1, 2, 3, 4, 5, 6, 7, 8, 9]), :forward)
+  }
+
+  link
+}
+
+test "on a link of another length, each packet has crossed the same share, rounded down" {
+  var link = busy_link(4, 4)
+  link.resize(8, 1)
+  expect places(link) == [[3], [], [2], [], [1], [], [0], []]
+  link.resize(7, 1)
+  expect places(link) == [[3], [2], [], [1], [], [0], []]
+  expect link.waiting == plain([4, 5, 6, 7, 8, 9])
+}
+
+test "where a shorter link has no lane for a packet, the oldest stay and the rest go back" {
+  var link = busy_link(8, 8)
+  link.resize(4, 1)
+  expect places(link) == [[6], [4], [2], [0]] and link.waiting == plain([1, 3, 5, 7, 8, 9])
+
+  var wide = busy_link(3, 3, allowance: 2)
+  wide.resize(1, 2)
+  expect places(wide) == [[0, 1]] and wide.waiting == plain([2, 3, 4, 5, 6, 7, 8, 9])
+}
+
+test "however often a link is resized, each packet arrives just once" (
+  sizes: List<(u8, Allowance)>,
+) {
+  news = plain(List.filled_by(40, tile => packet.TileId(tile)))
+  var link = Link(Wire { from: 0, to: 1, length: 5 }), arrived = List<Packet>(), beats = 0
+  while not link.is_idle(news.size) {
+    if beats % 3 == 2 and sizes.get(beats / 3) is some((length, allowance)) {
+      link.resize(1 + length % 12, allowance)
+    }
+
+    arrived.extend(link.arriving())
+    link.advance(news, :forward)
+    beats += 1
+  }
+
+  expect arrived.sorted_by(sent => sent.tiles()[0]) == news
 }

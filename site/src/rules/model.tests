@@ -113,8 +113,11 @@ pub fn Model.rewire(edit self, wires: [Wire]) {
       else return Pipe { wire }
     var riders = List<Rider>(), sent_back = List<Label>()
     for rider in earlier.riders {
-      abreast = riders.count(other => other.crossed == rider.crossed)
-      if abreast < wire.allowance { riders.push(rider) } else { sent_back.push(rider.label) }
+      // As many whole stretches as make no greater a share of the link.
+      var crossed = 0
+      while (crossed + 1) * earlier.wire.length <= rider.crossed * wire.length { crossed += 1 }
+      abreast = riders.count(other => other.crossed == crossed)
+      if abreast < wire.allowance { riders.push(Rider { ..rider, crossed }) } else { sent_back.push(rider.label) }
     }
 
     Pipe { wire, queue: sent_back + earlier.queue, riders, queued: earlier.queued }

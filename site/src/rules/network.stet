@@ -263,9 +263,9 @@ pub fn Network.rewire(edit self, wires: [Wire]) {
 
   var links = List<Link>()
   for wire in wires {
-    var link = @links.first_where(kept => Wire { ..kept.wire, allowance: wire.allowance } == wire)
+    var link = @links.first_where(kept => kept.wire.from == wire.from and kept.wire.to == wire.to)
       else Link(wire)
-    link.resize(wire.allowance)
+    link.resize(wire.length, wire.allowance)
     links.push(link)
   }
 
