@@ -1,3 +1,5 @@
+import ./rules/network { Network }
+import ./rules/plan { Spot }
 import ./scenes { Scene }
 
 // When the last blend lands, the ghost's screens have their own pictures and half of the other.
@@ -76,4 +78,43 @@ test "a tile is noted in the very beat that it's solved, with packets that the s
       }
     }
   }
+}
+
+// Relay 5 is site 10, and Rose's tiles are numbered from 128.
+test "beads ride along with a moved relay's link, on the map and in its ghost" {
+  var plan = Scene.open_city.plan()
+  var show = Show(plan)
+  show.skip(30)
+  plan.extend(2, Spot { x: 55, y: 114 })
+  show.rewire(plan)
+  show.skip(4)
+  expect riders(show.race.coded) == [(0, 4), (1, 3), (2, 2), (3, 1)]
+
+  plan.move(10, Spot { x: 83, y: 114 })
+  show.rewire(plan)
+  expect show.race.beats == 34 and plan.wires[9].length == 8
+  for network in [show.race.coded, show.race.ghost] {
+    expect riders(network) == [(0, 4), (2, 3), (4, 2), (6, 1)]
+  }
+
+  show.skip(1)
+  for count in [1, 1, 2, 2, 3, 3, 4, 5] {
+    show.skip(1)
+    for network in [show.race.coded, show.race.ghost] {
+      expect network.held(10).flat_map(got => got.tiles()).map(tile => tile - 127)
+        == List.filled_by(count, k => k + 1)
+    }
+  }
+
+  expect show.race.beats == 43
+}
+
+// The stretches that each packet on Rose's link to Relay 5 has crossed, and its tile's number.
+fn riders(network: Network) -> List<(Int, Int)> {
+  var found = List<(Int, Int)>()
+  for crossed, stretch in network.links[9].stretches {
+    for sent in stretch { found.push((crossed, sent.tiles()[0] - 127)) }
+  }
+
+  found
 }

@@ -13,6 +13,8 @@ pub type Mode = forward | blend
 // `length` is the number of beats that a packet takes from one end to the other.
 pub data Wire { from: SiteId, to: SiteId, length: Length, allowance: Allowance = 1 }
 
+pub fn Wire.touches(self, site: SiteId) -> Bool { @from == site or @to == site }
+
 // They differ in their lengths and their lanes, if at all.
 pub spec fn Wire.is_same_cable(self, other: Wire) -> Bool {
   @from == other.from and @to == other.to

@@ -117,7 +117,11 @@ pub fn Model.rewire(edit self, wires: [Wire]) {
       var crossed = 0
       while (crossed + 1) * earlier.wire.length <= rider.crossed * wire.length { crossed += 1 }
       abreast = riders.count(other => other.crossed == crossed)
-      if abreast < wire.allowance { riders.push(Rider { ..rider, crossed }) } else { sent_back.push(rider.label) }
+      if abreast < wire.allowance {
+        riders.push(Rider { ..rider, crossed })
+      } else {
+        sent_back.push(rider.label)
+      }
     }
 
     Pipe { wire, queue: sent_back + earlier.queue, riders, queued: earlier.queued }

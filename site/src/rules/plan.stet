@@ -93,6 +93,9 @@ pub fn Plan.site(self, id: SiteId) -> read Site {
 
 pub fn Plan.screens(self) -> List<Site> { @sites.filter(site => site.role == :screen) }
 
+// Whether it's a relay that the learner planted, and not one of the scene's own sites.
+pub fn Plan.is_planted(self, id: SiteId) -> Bool { id >= @first_planted_id }
+
 pub fn Plan.picture_count(self) -> Size { @source_count }
 
 pub fn Plan.blenders(self) -> List<SiteId> {
@@ -203,5 +206,23 @@ pub fn Plan.toggle(edit self, relay: SiteId) {
     if site.id == relay and site.role is :relay(mode) {
       site.role = :relay(if mode == :blend { :forward } else { :blend })
     }
+  }
+}
+
+// Moves a planted relay. Its wires take their new lengths.
+pub fn Plan.move(edit self, relay: SiteId, at: Spot) {
+  require @is_planted(relay)
+  claim if fails { identical(self, old self) }
+
+  wires = @wires.map(wire => {
+    if not wire.touches(relay) { return wire }
+    far_end = @site(if wire.from == relay { wire.to } else { wire.from })
+    Wire { ..wire, length: length_between(at, far_end.at) }
+  })
+
+  if not is_affordable(wires, @given, @budget) { fail Refusal.out_of_cable }
+  @wires = wires
+  for edit site in @sites {
+    if site.id == relay { site.at = at }
   }
 }

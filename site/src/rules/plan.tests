@@ -76,3 +76,35 @@ test "there's a limit on relays" {
   for k in 1..most_relays { plan.extend(0, Spot { x: 10 * k, y: 50 }) }
   expect plan.extend(0, Spot { x: 5, y: 90 }) fails Refusal.too_many_relays
 }
+
+// Relay 2 blends at (70, 35), with 11 km from Amber and two lanes of 11 km to North.
+fn plan_with_detour(budget: Size?) -> Plan {
+  var plan = small_plan(budget)
+  plan.extend(0, Spot { x: 70, y: 35 })
+  plan.connect(3, 2)
+  plan.widen(2)
+  plan.toggle(3)
+  plan
+}
+
+test "a moved relay keeps its name, its setting and its lanes, and pays for their new lengths" {
+  var plan = plan_with_detour(40)
+  expect plan.cable_left() == 7
+  plan.move(3, Spot { x: 112, y: 21 })
+  expect plan.site(3)
+    == Site { id: 3, name: "Relay 2", role: :relay(:blend), at: Spot { x: 112, y: 21 } }
+  expect plan.wires.map(wire => (wire.from, wire.to, Int(wire.length), Int(wire.allowance)))
+    == [(0, 1, 10, 1), (0, 3, 16, 1), (3, 2, 5, 2)]
+  expect plan.cable_left() == 14
+}
+
+// At (28, 21), it takes 5 km and twice 16.
+test "a move can use the last of the cable, and one that needs more changes nothing" {
+  var plan = plan_with_detour(37)
+  plan.move(3, Spot { x: 28, y: 21 })
+  expect plan.cable_left() == 0
+
+  var poor = plan_with_detour(36)
+  expect poor.move(3, Spot { x: 28, y: 21 }) fails Refusal.out_of_cable
+  expect poor == plan_with_detour(36)
+}

@@ -36,11 +36,15 @@ pub fn small_city() -> Plan {
 pub fn edit_at_random(edit plan: Plan, edit rng: random.Rng) {
   (from, to) =
     (plan.sites[rng.below(plan.sites.size)].id, plan.sites[rng.below(plan.sites.size)].id)
-  _ = match rng.below(8) {
+  _ = match rng.below(10) {
     0 => plan.toggle(from)
     1 | 2 if not plan.wires.is_empty() => plan.widen(rng.below(plan.wires.size))
     3 if not plan.wires.is_empty() => plan.cut(rng.below(plan.wires.size))
     4 | 5 => plan.extend(from, Spot { x: rng.below(20), y: rng.below(10) })
+    6 | 7 if plan.sites.last() is some(last) and plan.is_planted(last.id) => plan.move(
+      if plan.is_planted(to) { to } else { last.id },
+      Spot { x: rng.below(50), y: rng.below(10) },
+    )
     else => plan.connect(from, to)
   } catch _ {}
 }
