@@ -12,7 +12,7 @@ const tap_pixels: F32 = 8
 // However small the map is drawn, a finger can be this far off.
 const reach_pixels: F32 = 14
 
-// How near a new relay may be to another site.
+// How near a relay may be put to another site.
 const elbow_room: F32 = 11
 
 // A wire is named by its position in the plan.
@@ -24,18 +24,40 @@ pub type Edit =
   | connect(from: SiteId, to: SiteId)
   | extend(from: SiteId, at: Spot)
   | cut(List<Int>)
+  | move(relay: SiteId, to: Spot)
   | refused(Refusal)
 
-// A press, from where it began to where the pointer is now, in the map's units.
-pub data Drag { from: Vec2, to: Vec2, has_strayed: Bool = false }
+// A press, from where it began to where the pointer is now, in the map's units. `lifted` is the
+// relay that it has picked up, as that was then.
+pub data Drag { from: Vec2, to: Vec2, has_strayed: Bool = false, lifted: Site? = none }
 
 pub fn Drag.move_to(edit self, point: Vec2, layout: Layout) {
   @to = point
   if (point - @from).length() * layout.pixels_per_unit() > tap_pixels { @has_strayed = true }
 }
 
+// The relay at this point, if it's one that the learner planted.
+pub fn liftable_at(point: Vec2, plan: Plan, layout: Layout) -> Site? {
+  :site(id) = target_at(point, plan, layout) else return none
+  if plan.is_planted(id) { plan.site(id) } else { none }
+}
+
+// The lifted relay, unless it has gone from its spot, as it does at a Reset. Its number alone won't
+// do, since a map from another tab may have given that to a different relay.
+pub fn Drag.carried(self, plan: Plan) -> Site? {
+  lifted = try @lifted
+  plan.sites.first_where(
+    site => site.id == lifted.id and site.at == lifted.at and plan.is_planted(site.id)
+  )
+}
+
 // What letting go would do.
 pub fn Drag.meaning(self, plan: Plan, layout: Layout) -> Edit? {
+  if @lifted is not none {
+    if not @has_strayed or @to == @from { return none }
+    return set_down(try @carried(plan), @to, plan, layout)
+  }
+
   start = target_at(@from, plan, layout)
   if not @has_strayed { return tap(start, plan) }
   if start is :site(from) { return link_to(plan.site(from), @to, plan, layout) }
@@ -59,7 +81,7 @@ fn tap(target: Target, plan: Plan) -> Edit? {
 // The stadium whose name or socket this taps. A press on a mosaic only looks at its tile, even
 // within a finger's reach of the socket.
 pub fn Drag.tapped_stadium(self, plan: Plan, layout: Layout) -> SiteId? {
-  if @has_strayed or @meaning(plan, layout) is not none { return none }
+  if @has_strayed or @lifted is not none or @meaning(plan, layout) is not none { return none }
   if mosaics.panels_of(plan, layout).any(panel => panel.rect.has(@from)) { return none }
   for screen in plan.screens() {
     is_on_socket = (layout.place(screen.at) - @from).length() < reach_of(screen, plan, layout)
@@ -74,7 +96,7 @@ fn link_to(from: Site, point: Vec2, plan: Plan, layout: Layout) -> Edit? {
     :site(found) => found
     // A relay there would seem to be on that link, and its own link could hide under it.
     :wire(_) => return :refused(:on_a_link)
-    :ground => return :extend(from.id, try free_spot(point, plan, layout))
+    :ground => return :extend(from.id, free_spot(point, plan, layout) catch _ { return none })
   }
 
   if id == from.id { return none }
@@ -87,14 +109,29 @@ fn link_to(from: Site, point: Vec2, plan: Plan, layout: Layout) -> Edit? {
   }
 }
 
-// The spot for a new relay, unless it's off the map or too near another site.
-fn free_spot(point: Vec2, plan: Plan, layout: Layout) -> Spot? {
-  on_map = layout.turn(point)
-  if not (4 <= on_map.x <= layout.extent.x - 4 and 4 <= on_map.y <= layout.extent.y - 4) {
-    return none
+// A relay can go wherever a new one could, if it and its links weren't there.
+fn set_down(relay: Site, point: Vec2, plan: Plan, layout: Layout) -> Edit? {
+  rest = plan.without(relay.id)
+  spot = match target_at(point, rest, layout) {
+    :site(_) => return :refused(:too_near)
+    :wire(_) => return :refused(:on_a_link)
+    :ground => free_spot(point, rest, layout) catch refusal { return :refused(refusal) }
   }
 
-  if plan.sites.any(site => (layout.place(site.at) - point).length() < elbow_room) { return none }
+  if spot == relay.at { none } else { :move(relay.id, spot) }
+}
+
+// The spot for a relay. It fails with a Refusal if that's off the map or too near another site.
+fn free_spot(point: Vec2, plan: Plan, layout: Layout) -> Spot {
+  on_map = layout.turn(point)
+  if not (4 <= on_map.x <= layout.extent.x - 4 and 4 <= on_map.y <= layout.extent.y - 4) {
+    fail Refusal.off_the_map
+  }
+
+  if plan.sites.any(site => (layout.place(site.at) - point).length() < elbow_room) {
+    fail Refusal.too_near
+  }
+
   Spot { x: on_map.x.round().to_int_clamped(0, 400), y: on_map.y.round().to_int_clamped(0, 400) }
 }
 
@@ -159,6 +196,7 @@ pub fn Edit.applied_to(self, take plan: Plan) -> Plan {
     :cut(indexes) => {
       for index in reverse indexes { plan.cut(index) }
     }
+    :move(relay, to) => plan.move(relay, to)
     :refused(refusal) => fail refusal
   }
 

@@ -113,3 +113,99 @@ test "any link that can be drawn can be tapped, and so can its relay, in any win
   expect target_at(from.mix(to, 0.5), plan, layout) == :wire(0)
   expect target_at(to + (from - to).normalize_or_zero() * 4, plan, layout) == :site(10)
 }
+
+// ## Moving a relay
+
+fn carry(relay: SiteId, to: Vec2, plan: Plan, window: Vec2 = vec2(1280, 640)) -> Edit? {
+  layout = Layout(plan, window)
+  from = layout.place(plan.site(relay).at)
+  var drag = Drag { from, to: from, lifted: liftable_at(from, plan, layout) }
+  drag.move_to(to, layout)
+  drag.meaning(plan, layout)
+}
+
+// Relay 3 is site 6, and links Azure to South.
+fn key_by_relay() -> Plan {
+  var plan = Scene.missing_key.plan()
+  plan.extend(1, Spot { x: 77, y: 62 })
+  plan.connect(6, 3)
+  plan
+}
+
+test "only a planted relay can be lifted" {
+  plan = key_by_relay()
+  layout = Layout(plan, vec2(1280, 640))
+  lifted = plan.sites.filter_map(site => liftable_at(layout.place(site.at), plan, layout)?.id)
+  expect lifted == [6] and liftable_at(vec2(95, 62), plan, layout) is none
+}
+
+test "a relay can be set down beside its old spot or on its own links, but not just anywhere" {
+  plan = key_by_relay()
+  expect carry(6, vec2(77, 65), plan) == :move(6, Spot { x: 77, y: 65 })
+  expect carry(6, vec2(95, 62), plan) == :move(6, Spot { x: 95, y: 62 })
+  expect carry(6, vec2(78, 77), plan, window: vec2(390, 600)) == :move(6, Spot { x: 77, y: 78 })
+  expect carry(6, vec2(77, 42), plan) == :refused(:on_a_link)
+  expect carry(6, vec2(77, 83), plan) == :refused(:off_the_map)
+  for crowded in [vec2(102, 42), vec2(100, 51), vec2(14, 62), vec2(155, 62)] {
+    expect carry(6, crowded, plan) == :refused(:too_near)
+  }
+}
+
+test "a relay that's let go with a slip of the finger, or brought back to its spot, isn't moved" {
+  plan = key_by_relay()
+  expect carry(6, vec2(78, 62), plan) is none
+  back = Drag { from: vec2(75, 62), to: vec2(77.2, 62), has_strayed: true, lifted: plan.site(6) }
+  expect back.meaning(plan, Layout(plan, vec2(1280, 640))) is none
+}
+
+test "a relay whose only link is to the lifted one is still in the way" {
+  var plan = key_by_relay()
+  plan.extend(6, Spot { x: 77, y: 76 })
+  expect carry(6, vec2(85, 76), plan) == :refused(:too_near)
+}
+
+test "a relay can be moved in a city that has no room for another" {
+  var plan = Scene.open_city.plan()
+  for k in 0..12 { plan.extend(2, Spot { x: 30 + 12 * k, y: 118 }) }
+  change = carry(21, vec2(150, 76), plan) else panic("nothing was moved")
+  expect change.applied_to(plan).site(21).at == Spot { x: 150, y: 76 }
+}
+
+test "a lifted relay that has gone from the map moves no other, even one that has its number" {
+  plan = key_by_relay()
+  layout = Layout(plan, vec2(1280, 640))
+  drag = Drag { from: vec2(77, 62), to: vec2(77, 78), has_strayed: true, lifted: plan.site(6) }
+  var replaced = Scene.missing_key.plan()
+  expect drag.meaning(replaced, layout) is none
+  replaced.extend(1, Spot { x: 60, y: 70 })
+  expect drag.meaning(replaced, layout) is none
+}
+
+test "a relay can be moved just where one could be planted before it came" (
+  scene: Scene,
+  window: (u8, u8),
+  point: (u8, u8),
+) {
+  before = scene.solved_plan()
+  var plan = copy before
+  plan.plant(Spot { x: 90, y: 5 })
+  relay = before.sites.size
+
+  // Some scenes haven't the cable for both.
+  for (from, to) in [(1, relay), (relay, before.screens()[0].id)] {
+    _ = plan.connect(from, to) catch _ {}
+  }
+
+  layout = Layout(plan, vec2(300 + 8 * F32(window.0), 240 + 4 * F32(window.1)))
+  to = layout.turn(vec2(F32(point.0), F32(point.1) / 2))
+  moving = Drag { from: vec2(-1, -1), to, has_strayed: true, lifted: plan.site(relay) }.meaning(
+    plan, layout,
+  )
+  match Drag { from: layout.place(plan.site(0).at), to, has_strayed: true }.meaning(
+    before, layout,
+  ) {
+    some(:extend(_, at)) => expect moving
+      == if at == plan.site(relay).at { none } else { some(Edit.move(relay, at)) }
+    else => expect moving is some(:refused(_))
+  }
+}

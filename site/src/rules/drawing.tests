@@ -1,5 +1,5 @@
 import shading { vec2 }
-import ../gestures { Drag }
+import ../gestures { Drag, liftable_at }
 import ../layout { Layout }
 import ../scenes { Scene }
 
@@ -12,7 +12,8 @@ test "any map that a learner can draw comes back as it was" (
   for (x, y, to_x, to_y, has_strayed) in drags {
     at_site = layout.place(plan.sites[x % plan.sites.size].at)
     from = if y % 2 == 0 { at_site } else { vec2(F32(x), F32(y) / 2) }
-    drag = Drag { from, to: vec2(F32(to_x), F32(to_y) / 2), has_strayed }
+    lifted = if y % 4 == 0 { liftable_at(from, plan, layout) } else { none }
+    drag = Drag { from, to: vec2(F32(to_x), F32(to_y) / 2), has_strayed, lifted }
     change = drag.meaning(plan, layout) else continue
     plan = change.applied_to(copy plan) catch _ { continue }
   }

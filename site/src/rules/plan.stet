@@ -19,6 +19,8 @@ pub table Refusal | reason: Str {
   out_of_cable    | "There isn't enough cable left for that."
   too_many_relays | "The city has no room for more relays."
   on_a_link       | "A relay can't stand on a link. Let go on open ground."
+  too_near        | "That's too near another site for a relay. Let go on open ground."
+  off_the_map     | "A relay can't stand at the map's edge, or beyond it."
 }
 
 // `given` are the wires that came with the map. They cost nothing, so cutting one earns nothing.
@@ -104,6 +106,15 @@ pub fn Plan.blenders(self) -> List<SiteId> {
   }
 
   @sites.filter(site => site.role == :relay(:blend)).map(site => site.id)
+}
+
+// The map as it would be without this relay and its wires. Every other site stays.
+pub fn Plan.without(self, relay: SiteId) -> Plan {
+  Plan {
+    ..self,
+    sites: @sites.filter(site => site.id != relay),
+    wires: @wires.filter(wire => not wire.touches(relay)),
+  }
 }
 
 pub fn Plan.cable_left(self) -> Int? {
