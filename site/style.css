@@ -17,6 +17,7 @@ html, body { margin: 0; height: 100%; overflow: hidden; background: var(--ink); 
 .map { position: relative; flex: 1; overflow: hidden; }
 canvas { position: absolute; inset: 0; width: 100%; height: 100%; max-width: none; touch-action: none; cursor: crosshair; }
 canvas.pointing { cursor: pointer; }
+canvas.carrying { cursor: grabbing; }
 canvas:focus-visible { outline-offset: -3px; }
 #map-keys { display: none; position: absolute; inset: auto auto 0.5rem 0.6rem; z-index: 1; margin: 0; padding: 0.2rem 0.7rem; border-radius: 1rem; font-size: 0.8rem; color: var(--soft); background: #0b0c1ae8; pointer-events: none; }
 canvas:focus-visible + #map-keys { display: block; }

@@ -7,6 +7,7 @@ import widgets/tabs
 import widgets/toasts
 import widgets/tooltips
 import ./controls { Controls }
+import ./draw/hubs { Hub }
 import ./draw/painter { Painter }
 import ./draw/sketch { Mark }
 import ./hand
@@ -55,7 +56,7 @@ task play {
     player.advance(gap)
     if painter.is_stale(player.show, player.layout, player.watched) { painter = new_painter() }
 
-    painter.draw(canvas, marks(), seconds, player.phase)
+    painter.draw(canvas, marks(), carried_hub(), seconds, player.phase)
   }
 }
 
@@ -71,6 +72,8 @@ fn marks() -> List<Mark> {
 
   sketch.hover_marks(hand.target, player.show.plan, player.layout)
 }
+
+fn carried_hub() -> Hub? { hubs.lifted(try hand.carried, (try hand.drag).to, player.layout) }
 
 view Page() {
   <div class="app dark" on.keydown={controls.press_key(event)}>
@@ -112,6 +115,7 @@ view CityMap() {
     aria-describedby="map-keys"
     aria-label="A city at night, where beads travel along links from picture sources to stadium screens."
     class.pointing={hand.target != :ground}
+    class.carrying={hand.carried is not none}
     on.mount={@screen = element}
     on.pointerdown={hand.press(event)}
     on.pointermove={hand.move(event)}
@@ -120,6 +124,7 @@ view CityMap() {
     on.pointerleave={hand.leave()}
     // A tap can open a report under the finger, and the click that follows mustn't land on that.
     on.touchend.prevent={}
+    on.contextmenu={if hand.is_on_planted_relay() { event.prevent_default() }}
     on.keydown={if @has_gpu == true { hand.press_key(event) }}
     on.blur={hand.stop_steering()}
   ></canvas>

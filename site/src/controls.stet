@@ -84,6 +84,7 @@ view Help() {
       <li>
         <b>"Drag from one site to another"</b> " to link them, or to open ground to plant a relay."
       </li>
+      <li><b>"Hold a relay that you planted"</b> " until it lifts, then drag it and let go to move it. Its links and their beads come along."</li>
       <li><b>"Tap a link"</b> " to add a lane, up to three."</li>
       <li><b>"Swipe across a link"</b> " to cut it."</li>
       <li>

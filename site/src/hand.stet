@@ -5,10 +5,14 @@ import shading { Vec2, vec2 }
 import ./gestures { Drag, Target }
 import ./inspect { Equation }
 import ./player
+import ./rules/plan { Site }
 
 // A finger can't hover, so a press that rests on a link or a bead for this long only opens the
 // lens.
 const long_press_ms = 600.0
+
+// A press that's still for this long on a planted relay lifts it.
+const time_to_lift = 600ms
 
 // How far an arrow key moves the cursor, which is a tile's width, and how far with Shift.
 const short_step: F32 = 2
@@ -34,6 +38,9 @@ pub live target: Target = if @position is some(point) {
 } else {
   :ground
 }
+
+// The relay that has been lifted, and not yet set down.
+pub live carried: Site? = if @drag is some(held) { held.carried(player.current_map) } else { none }
 
 // What the lens shows.
 pub live equation: Equation? = if @position is some(point) and @drag?.has_strayed != true {
@@ -63,6 +70,19 @@ pub fn press(event: PointerEvent) {
   @drag = Drag { from: point, to: point }
   @dragging_id = event.id
   @pressed_at = event.time_stamp
+  lift_if_held()
+}
+
+action lift_if_held() {
+  restart if running
+
+  await sleep(time_to_lift)
+  held = @drag else return
+  if held.has_strayed { return }
+  relay = gestures.liftable_at(held.from, player.show.plan, player.layout) else return
+
+  // A slip of the finger before it lifted doesn't count toward dragging it.
+  @drag = Drag { from: held.to, to: held.to, lifted: relay }
 }
 
 pub fn move(event: PointerEvent) {
@@ -96,6 +116,12 @@ pub fn leave() {
 }
 
 pub fn cancel() { @drag = none }
+
+// A touch screen opens a menu at a long press, which would end it just as a relay lifts.
+pub fn is_on_planted_relay() -> Bool {
+  held = @drag else return false
+  gestures.liftable_at(held.from, player.show.plan, player.layout) is not none
+}
 
 // ## The keyboard
 

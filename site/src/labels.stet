@@ -80,7 +80,7 @@ view StadiumName(screen: Site) {
     on.pointermove={if hand.drag is not none { hand.move(event) }}
     on.pointercancel={hand.cancel()}
     on.pointerup={
-      @was_dragged = hand.drag?.has_strayed == true
+      @was_dragged = hand.drag?.has_strayed == true or hand.carried is not none
       if @was_dragged { hand.release(event) } else { hand.cancel() }
       hand.leave()
     }

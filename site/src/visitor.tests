@@ -33,7 +33,7 @@ pub fn arrive_paused(
 }
 
 pub fn Visitor.choose(edit self, scene: Scene) {
-  @tab.click(scene.title)
+  @tab.click(css("[role=tab]", showing: scene.title))
   @scene = scene
 }
 
@@ -68,6 +68,19 @@ pub fn Visitor.drag(self, x: F32, y: F32, to_x: F32, to_y: F32) {
   @tab.pointer_up()
 }
 
+// Presses, and holds still for a second.
+pub fn Visitor.hold(self, x: F32, y: F32) {
+  @point(x, y)
+  @tab.pointer_down()
+  wait(1s)
+}
+
+pub fn Visitor.hold_and_drag(self, x: F32, y: F32, to_x: F32, to_y: F32) {
+  @hold(x, y)
+  @point(to_x, to_y)
+  @tab.pointer_up()
+}
+
 // Moves the keyboard's cursor by this much, in steps of 10 and then of 2.
 pub fn Visitor.steer(self, x: Int, y: Int) {
   for (distance, forward, back) in [(x, "right", "left"), (y, "down", "up")] {
@@ -80,6 +93,11 @@ pub fn Visitor.steer(self, x: Int, y: Int) {
 pub fn Visitor.finger_down(self, finger: Int, x: F32, y: F32) {
   pixel = @pixel_of(x, y)
   @tab.finger_down(css("canvas"), F64(pixel.x), F64(pixel.y), finger: finger)
+}
+
+pub fn Visitor.finger_move(self, finger: Int, x: F32, y: F32) {
+  pixel = @pixel_of(x, y)
+  @tab.finger_move(css("canvas"), F64(pixel.x), F64(pixel.y), finger: finger)
 }
 
 fn Visitor.pixel_of(self, x: F32, y: F32) -> Vec2 { @layout().to_window(vec2(x, y)) }

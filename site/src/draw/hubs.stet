@@ -9,6 +9,7 @@ import ../show { Show }
 import ./style { Look, Mix, glow, over }
 
 pub const relay_radius: F32 = 4.1
+const lifted_scale: F32 = 1.4
 const socket_radius: F32 = 2.3
 const silver = rgb(0.45, 0.52, 0.72)
 const face = rgb(0.012, 0.014, 0.035)
@@ -16,8 +17,8 @@ const face = rgb(0.012, 0.014, 0.035)
 pub type Kind = socket | forwarder | blender
 
 // `mix` has the pictures that it's sending in this beat, and `downstream` is the way that they
-// flow.
-pub data Hub { at: Vec2, downstream: Vec2, kind: Kind, mix: Mix = 0 }
+// flow. `scale` is more than 1 for a relay that has been lifted.
+pub data Hub { at: Vec2, downstream: Vec2, kind: Kind, mix: Mix = 0, scale: F32 = 1 }
 
 table kind_of(role: Role) -> Kind {
   :relay(:forward) => :forwarder
@@ -42,6 +43,11 @@ pub fn hubs_of(show: Show, layout: Layout) -> List<Hub> {
   })
 }
 
+// A relay as it's carried to this point.
+pub fn lifted(relay: Site, at: Vec2, layout: Layout) -> Hub {
+  Hub { at, downstream: layout.turn(vec2(1, 0)), kind: kind_of(relay.role), scale: lifted_scale }
+}
+
 fn mix_sent(show: Show, site: Site) -> Mix {
   if site.role == :source { return u32(1) << site.id }
   var mix: Mix = 0
@@ -57,9 +63,9 @@ pub fn draw(edit pass: RenderPass, hubs: gpu.Buffer<Hub>, look: Look) {
   pass.draw_quads(
     hubs,
     :premultiplied,
-    hub => Quad.square(hub.at, 3 * relay_radius),
+    hub => Quad.square(hub.at, 3 * relay_radius * hub.scale),
     (pixel, hub) => {
-      offset = pixel.position_2d() - hub.at
+      offset = (pixel.position_2d() - hub.at) / hub.scale
       if hub.kind == :socket {
         hub.socket_color(offset, look)
       } else {

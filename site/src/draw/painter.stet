@@ -57,7 +57,8 @@ pub fn Painter.is_stale(self, show: Show, layout: Layout, watched: SiteId?) -> B
   @revision != show.revision or @layout != layout or @watched != watched
 }
 
-pub fn Painter.draw(self, canvas: HTMLCanvasElement, marks: [Mark], seconds: F64, phase: F64) {
+// `carried` is a relay that has been lifted, which is above all else.
+pub fn Painter.draw(self, canvas: HTMLCanvasElement, marks: [Mark], carried: Hub?, seconds: F64, phase: F64) {
   frame = Frame(canvas)
   camera = @layout.camera()
   look = Look(seconds, @beat, phase, camera.size.y / F32(frame.height))
@@ -72,5 +73,6 @@ pub fn Painter.draw(self, canvas: HTMLCanvasElement, marks: [Mark], seconds: F64
     hubs.draw(edit pass, @hubs, look)
     threads.draw(edit pass, @threads, look)
     fireworks.draw(edit pass, @sparks, look)
+    if carried is some(hub) { hubs.draw(edit pass, gpu.Buffer.of([hub]), look) }
   })
 }

@@ -12,6 +12,9 @@ const chalk = rgb(0.85, 0.9, 1)
 const mint = rgb(0.2, 1, 0.5)
 const warning = rgb(1, 0.08, 0.06)
 
+// The ring round a lifted relay has to show from under a finger.
+const finger_pixels: F32 = 32
+
 // It's drawn `radius` away from a line. That makes a ring if the line has no length, and just the
 // line if the radius is 0.
 pub data Mark { route: Route, radius: F32, color: Rgb }
@@ -25,6 +28,7 @@ pub fn hover_marks(target: Target, plan: Plan, layout: Layout) -> List<Mark> {
 }
 
 pub fn drag_marks(drag: Drag, plan: Plan, layout: Layout) -> List<Mark> {
+  if drag.lifted is not none { return carry_marks(drag, plan, layout) }
   start = gestures.target_at(drag.from, plan, layout)
   match drag.meaning(plan, layout) {
     some(:connect(from, to)) => link_marks(
@@ -45,6 +49,23 @@ pub fn drag_marks(drag: Drag, plan: Plan, layout: Layout) -> List<Mark> {
       [line(anchor, drag.to, chalk * 0.4)]
     }
   }
+}
+
+// A ring round the lifted relay, and a line where each of its links would run.
+fn carry_marks(drag: Drag, plan: Plan, layout: Layout) -> List<Mark> {
+  relay = drag.carried(plan) else return []
+  color = match drag.meaning(plan, layout) {
+    none => chalk
+    some(change) => if is_allowed(change, plan) { mint } else { warning }
+  }
+
+  lines = plan.wires
+    .filter(wire => wire.touches(relay.id))
+    .map(wire => {
+      far_end = layout.place(plan.site(wire.other_end(relay.id)).at)
+      if wire.to == relay.id { line(far_end, drag.to, color) } else { line(drag.to, far_end, color) }
+    })
+  lines + [Mark { ..ring(drag.to, color), radius: max(7.5, finger_pixels / layout.pixels_per_unit()) }]
 }
 
 fn link_marks(change: Edit, from: Vec2, to: Vec2, plan: Plan) -> List<Mark> {

@@ -15,6 +15,10 @@ pub data Wire { from: SiteId, to: SiteId, length: Length, allowance: Allowance =
 
 pub fn Wire.touches(self, site: SiteId) -> Bool { @from == site or @to == site }
 
+pub fn Wire.other_end(self, site: SiteId) -> SiteId {
+  if @from == site { @to } else { @from }
+}
+
 // They differ in their lengths and their lanes, if at all.
 pub spec fn Wire.is_same_cable(self, other: Wire) -> Bool {
   @from == other.from and @to == other.to

@@ -227,8 +227,7 @@ pub fn Plan.move(edit self, relay: SiteId, at: Spot) {
 
   wires = @wires.map(wire => {
     if not wire.touches(relay) { return wire }
-    far_end = @site(if wire.from == relay { wire.to } else { wire.from })
-    Wire { ..wire, length: length_between(at, far_end.at) }
+    Wire { ..wire, length: length_between(at, @site(wire.other_end(relay)).at) }
   })
 
   if not is_affordable(wires, @given, @budget) { fail Refusal.out_of_cable }

@@ -1,0 +1,215 @@
+// Moving a relay, as a learner does it on the page.
+import json
+import shading { vec2 }
+import test_tabs { css, wait }
+import ./rules/drawing { Drawing }
+import ./rules/plan { Spot }
+import ./scenes { Scene }
+import ./visitor { Visitor, arrive_paused, brightness }
+
+with test_tabs
+
+fn is_carrying(visitor: Visitor) -> Bool { visitor.tab.count(css("canvas.carrying")) == 1 }
+
+// The two figures in beats, and then the beat, any cable that's left and any goal.
+fn score(visitor: Visitor) -> List<Text> { visitor.tab.texts(css(".runner b, .facts span")) }
+
+fn step(visitor: Visitor, beats: Int) {
+  for _ in 0..beats { visitor.tab.press("n") }
+}
+
+data Saved is json.Json { drawings: Map<Text, Drawing> }
+
+// Where the planted relays are in the saved map.
+fn planted(visitor: Visitor) -> List<(Int, Int)> {
+  saved = json.decode<Saved>(visitor.tab.stored(:local, "maps") else panic("nothing is saved"))
+  plan = saved.drawings[visitor.scene.name].on(visitor.scene.plan()) else panic("it's unusable")
+  plan.sites.filter(site => plan.is_planted(site.id)).map(site => (Int(site.at.x), Int(site.at.y)))
+}
+
+// Rose 1 to 4 are on their way to Relay 5, at (55, 114).
+fn rose_to_relay(width: Int = 900, height: Int = 600, has_touch: Bool = false) -> Visitor {
+  visitor = arrive_paused(:open_city, width: width, height: height, has_touch: has_touch)
+  (from, to) = (visitor.layout().turn(vec2(27, 102)), visitor.layout().turn(vec2(55, 114)))
+  visitor.drag(from.x, from.y, to.x, to.y)
+  step(visitor, 4)
+  visitor
+}
+
+// What the lens names in the middle of each of these stretches of Rose's link to Relay 5.
+fn beads_at(visitor: Visitor, relay_x: F32, length: F32, crossed: [F32]) -> List<Text> {
+  crossed.flat_map(count => {
+    at = visitor.layout().turn(vec2(27, 102).mix(vec2(relay_x, 114), (count + 0.5) / length))
+    visitor.point(at.x, at.y)
+    visitor.tab.texts(css(".swatch small"))
+  })
+}
+
+// The first and the last bead can be under a socket or a relay, where the lens doesn't look.
+fn expect_not_moved(visitor: Visitor) {
+  expect planted(visitor) == [(55, 114)] and visitor.tab.is_visible("Beat 34")
+  expect beads_at(visitor, 55, 4, [0, 1, 2]) == ["Rose 4", "Rose 3", "Rose 2"]
+}
+
+fn expect_moved(visitor: Visitor) {
+  expect planted(visitor) == [(83, 114)] and visitor.tab.is_visible("Beat 34")
+  expect beads_at(visitor, 83, 8, [0, 2, 4, 6]) == ["Rose 4", "Rose 3", "Rose 2", "Rose 1"]
+}
+
+test "a planted relay lifts after 0.6 seconds, and the map changes only when it's set down" {
+  set_time_limit(4m)
+  visitor = rose_to_relay()
+  expect_not_moved(visitor)
+  visitor.point(55, 114)
+  visitor.tab.pointer_down()
+  wait(590ms)
+  expect not is_carrying(visitor)
+  wait(20ms)
+  expect is_carrying(visitor)
+
+  visitor.point(83, 114)
+  wait(200ms)
+  expect planted(visitor) == [(55, 114)]
+  visitor.tab.pointer_up()
+  expect not is_carrying(visitor)
+  expect_moved(visitor)
+}
+
+// The ring's radius is 32 pixels, and an arrow is at the middle of a relay that forwards.
+test "a lifted relay is drawn at the pointer, in a ring that says whether it can go there" {
+  set_time_limit(4m)
+  visitor = rose_to_relay()
+  radius = 32 / visitor.layout().pixels_per_unit()
+  visitor.point(55, 114)
+  visitor.look()
+  expect brightness(visitor.color(55 + radius, 114)) < 90
+
+  visitor.hold(55, 114)
+  visitor.look()
+  expect brightness(visitor.color(55 + radius, 114)) > 150
+
+  for (y, is_allowed) in [(114, true), (90, false)] {
+    visitor.point(100, F32(y))
+    visitor.look()
+    ring = visitor.color(100, F32(y) - radius)
+    expect (ring.g > ring.r + 60) == is_allowed and (ring.r > ring.g + 60) == not is_allowed
+    expect brightness(visitor.color(100, F32(y))) > 150
+  }
+}
+
+test "a finger can move a relay on a phone, and a second finger doesn't disturb it" {
+  set_time_limit(4m)
+  visitor = rose_to_relay(width: 390, height: 844, has_touch: true)
+  visitor.finger_down(1, 114, 55)
+  visitor.finger_move(1, 115, 56)
+  wait(400ms)
+  visitor.finger_down(2, 70, 100)
+  wait(300ms)
+  expect is_carrying(visitor)
+  visitor.tab.finger_up(finger: 2)
+  visitor.finger_move(1, 114, 83)
+  visitor.tab.finger_up(finger: 1)
+  expect_moved(visitor)
+}
+
+test "a quicker tap or drag does what it did, and a scene's own relay never lifts" {
+  set_time_limit(4m)
+  visitor = rose_to_relay()
+  tab = visitor.tab
+  visitor.hold(55, 114)
+  tab.pointer_up()
+  expect tab.attribute("Relay 5 blends", "aria-pressed") == "false"
+  expect_not_moved(visitor)
+  visitor.tap(55, 114)
+  expect tab.attribute("Relay 5 blends", "aria-pressed") == "true"
+
+  // A drag that has set out doesn't lift it, however long it takes.
+  visitor.point(55, 114)
+  tab.pointer_down()
+  visitor.point(172, 102)
+  wait(1s)
+  tab.pointer_up()
+  visitor.hold(66, 86)
+  expect not is_carrying(visitor)
+  visitor.point(100, 70)
+  tab.pointer_up()
+
+  var expected = Scene.open_city.plan()
+  expected.extend(2, Spot { x: 55, y: 114 })
+  expected.toggle(10)
+  expected.connect(10, 5)
+  expected.extend(7, Spot { x: 100, y: 70 })
+  expect tab.stored(:local, "maps") is some(saved)
+    and saved.contains(json.encode(Drawing.of(expected)))
+  expect tab.attribute("Relay 6 blends", "aria-pressed") == "false"
+}
+
+test "the score, an open report and the saved map follow a move" {
+  set_time_limit(4m)
+  var visitor = arrive_paused(:no_news)
+  visitor.drag(27, 62, 62, 80)
+  visitor.drag(62, 80, 70, 62)
+  expect score(visitor)[..4] == ["88 beats", "150 beats", "Beat 30", "5 km of cable left"]
+
+  visitor.ask("North")
+  visitor.hold_and_drag(62, 80, 45, 74)
+  for reloads in [false, true] {
+    if reloads {
+      visitor.tab.reload()
+      visitor.tab.click("Pause")
+      visitor.choose(:no_news)
+      visitor.ask("North")
+    }
+
+    expect score(visitor)[..4] == ["86 beats", "150 beats", "Beat 30", "7 km of cable left"]
+    expect visitor.tab.texts(css(".outlook b"))[0] == "fills it in beat 86"
+    expect planted(visitor) == [(45, 74)] and visitor.tab.is_visible("#4 forwards")
+  }
+}
+
+// Relay 3 is at (77, 62), between Azure and South.
+fn key_by_relay() -> Visitor {
+  visitor = arrive_paused(:missing_key)
+  visitor.drag(27, 62, 77, 62)
+  visitor.drag(77, 62, 128, 62)
+  expect score(visitor)[..4] == ["81 beats", "145 beats", "Beat 30", "2 km of cable left"]
+  visitor
+}
+
+test "a show carries on through a move, and so does its ghost" {
+  set_time_limit(4m)
+  visitor = key_by_relay()
+  tab = visitor.tab
+  step(visitor, 20)
+  counts = tab.texts(css(".pill.screen, .ghost-count"))
+  expect counts[2..] == ["South 12/128", "ghost 33"]
+
+  visitor.hold_and_drag(77, 62, 77, 78)
+  expect score(visitor)[2..4] == ["Beat 50", "1 km of cable left"]
+  expect tab.texts(css(".pill.screen, .ghost-count")) == counts
+
+  step(visitor, 59)
+  expect tab.is_visible("Full in 109 beats. Plain forwarding had 220 of 256 tiles.")
+  expect tab.texts(css(".ghost-count")) == ["ghost 110", "ghost 110"]
+  visitor.ask("South")
+  expect tab.texts(css(".holdings b"))[0] == "128"
+}
+
+test "a move that's refused changes nothing, and a toast says why" {
+  set_time_limit(4m)
+  visitor = key_by_relay()
+  tab = visitor.tab
+  before = (score(visitor), tab.texts(css(".pill")), tab.stored(:local, "maps"))
+  refusals: List<(F32, F32, Text)> = [
+    (77, 8, "There isn't enough cable left for that."),
+    (77, 42, "A relay can't stand on a link. Let go on open ground."),
+    (52, 52, "That's too near another site for a relay. Let go on open ground."),
+    (77, 82, "A relay can't stand at the map's edge, or beyond it."),
+  ]
+
+  for (x, y, reason) in refusals {
+    visitor.hold_and_drag(77, 62, x, y)
+    expect tab.is_visible(reason)
+    expect (score(visitor), tab.texts(css(".pill")), tab.stored(:local, "maps")) == before
+  }
+}
