@@ -128,7 +128,7 @@ view CityMap() {
     on.keydown={if @has_gpu == true { hand.press_key(event) }}
     on.blur={hand.stop_steering()}
   ></canvas>
-  <p id="map-keys">"Arrows move, faster with Shift. Enter taps. Space starts and ends a drag."</p>
+  <p id="map-keys">"Arrows move, faster with Shift. Enter taps. Space starts and ends a drag. M lifts your relay."</p>
   if @has_gpu == true {
     <Labels/>
     <Verdict/>

@@ -84,7 +84,10 @@ view Help() {
       <li>
         <b>"Drag from one site to another"</b> " to link them, or to open ground to plant a relay."
       </li>
-      <li><b>"Hold a relay that you planted"</b> " until it lifts, then drag it and let go to move it. Its links and their beads come along."</li>
+      <li>
+        <b>"Hold a relay that you planted"</b>
+        " until it lifts, then drag it and let go to move it. Its links and their beads come along."
+      </li>
       <li><b>"Tap a link"</b> " to add a lane, up to three."</li>
       <li><b>"Swipe across a link"</b> " to cut it."</li>
       <li>
@@ -97,7 +100,8 @@ view Help() {
       </li>
       <li>
         <b>"With a keyboard,"</b> " tab to the map and move its cursor with the arrows. "
-        "Enter taps, Space starts and ends a drag, and Escape gives one up."
+        "Enter taps, Space starts and ends a drag, and Escape gives one up. "
+        "M lifts the planted relay under the cursor, Enter sets it down, and Escape puts it back."
       </li>
     </ul>
     <shortcuts.Sheet commands={commands}/>

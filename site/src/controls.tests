@@ -31,6 +31,7 @@ test "the help explains the gestures, and closes" {
   expect tab.is_visible("Swipe across a link") and tab.is_visible("Go on by one beat")
   expect tab.has_text(css(".help"), "To earn a puzzle's star, use blending")
   expect tab.is_visible("Tap a stadium's name or socket")
+  expect tab.is_visible("Hold a relay that you planted") and tab.has_text(css(".help"), "M lifts")
   tab.click("Close")
   expect not tab.is_visible("Swipe across a link")
 }

@@ -133,18 +133,26 @@ table heading_of(key: Str) -> Vec2? {
   else         => none
 }
 
-// The arrows move the cursor, Enter taps, Space begins or ends a drag, and Escape gives one up.
+// The arrows move the cursor, Enter taps, Space begins a drag, and M lifts a relay. Enter or Space
+// then lets go, and Escape gives up.
 pub fn press_key(event: KeyEvent) {
-  if event.ctrl or event.alt or event.meta or (@drag is not none and not @is_steering) { return }
+  if event.ctrl or event.alt or event.meta { return }
+
+  // The keys leave the pointer's drag alone, except to put back a relay that it's carrying.
+  gives_up_move = event.key == "Escape" and @carried is not none
+  if @drag is not none and not @is_steering and not gives_up_move { return }
+
   if heading_of(event.key) is some(heading) {
     steer(heading * (if event.shift { long_step } else { short_step }))
   } else if event.key == "Escape" {
     cancel()
-  } else if event.key is not ("Enter" | " ") {
+  } else if event.key is not ("Enter" | " " | "m" | "M") {
     return
   } else if not @is_steering {
     // Nothing is changed until the learner has seen where the cursor is.
     steer(vec2(0, 0))
+  } else if event.key is "m" | "M" {
+    lift_at_cursor()
   } else if not event.repeat {
     act_at_cursor(starts_drag: event.key == " ")
   }
@@ -173,6 +181,13 @@ fn act_at_cursor(starts_drag: Bool = false) {
   }
 
   carry_out(@drag.take() else Drag { from: point, to: point })
+}
+
+fn lift_at_cursor() {
+  if @drag is not none { return }
+  point = @position else panic("the keyboard is steering without a cursor")
+  relay = gestures.liftable_at(point, player.show.plan, player.layout) else return
+  @drag = Drag { from: point, to: point, has_strayed: true, lifted: relay }
 }
 
 pub fn stop_steering() {

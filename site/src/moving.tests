@@ -213,3 +213,84 @@ test "a move that's refused changes nothing, and a toast says why" {
     expect (score(visitor), tab.texts(css(".pill")), tab.stored(:local, "maps")) == before
   }
 }
+
+// The cursor starts at Amber's socket, (27, 22).
+fn lift_by_keyboard(visitor: Visitor, x: Int, y: Int) {
+  visitor.tab.focus(css("canvas"))
+  visitor.steer(x - 27, y - 22)
+  visitor.tab.press("m")
+}
+
+test "by keyboard, M lifts a relay, and Enter sets it down or Escape puts it back" {
+  set_time_limit(4m)
+  visitor = rose_to_relay()
+  lift_by_keyboard(visitor, 55, 114)
+  visitor.steer(28, 0)
+  expect is_carrying(visitor) and planted(visitor) == [(55, 114)]
+  key = each("enter", "escape")
+  visitor.tab.press(key)
+  expect not is_carrying(visitor)
+  if key == "enter" { expect_moved(visitor) } else { expect_not_moved(visitor) }
+}
+
+// The cursor can't be at the very middle of a relay at (62, 80).
+test "by keyboard, a relay moves only if the cursor does, and a single step is enough" {
+  set_time_limit(4m)
+  visitor = arrive_paused(:no_news)
+  tab = visitor.tab
+  visitor.drag(27, 62, 62, 80)
+  lift_by_keyboard(visitor, 71, 62)
+  expect not is_carrying(visitor)
+
+  visitor.steer(-10, 18)
+  for key in ["m", "enter"] { tab.press(key) }
+  expect planted(visitor) == [(62, 80)]
+    and tab.attribute("Relay 4 blends", "aria-pressed") == "false"
+  for key in ["m", "down", "m", "enter"] { tab.press(key) }
+  expect planted(visitor) == [(61, 82)]
+}
+
+test "a move that's given up changes nothing, however that happens" {
+  set_time_limit(4m)
+  visitor = key_by_relay()
+  tab = visitor.tab
+  step(visitor, 20)
+  before = (score(visitor), tab.texts(css(".pill")), tab.stored(:local, "maps"))
+  lift_by_keyboard(visitor, 77, 62)
+  for way in ["tab", "mouse"] {
+    visitor.steer(0, 16)
+    expect is_carrying(visitor)
+    if way == "tab" { tab.press(way) } else { visitor.point(77, 76) }
+    expect not is_carrying(visitor)
+    tab.focus(css("canvas"))
+    visitor.steer(0, -16)
+    tab.press("m")
+  }
+
+  visitor.hold(77, 62)
+  visitor.point(77, 78)
+  expect is_carrying(visitor)
+  tab.press("escape")
+  tab.pointer_up()
+  expect (score(visitor), tab.texts(css(".pill")), tab.stored(:local, "maps")) == before
+}
+
+test "a lifted relay is dropped if a Reset or another tab takes it off its spot" {
+  set_time_limit(4m)
+  visitor = key_by_relay()
+  visitor.hold(77, 62)
+  visitor.point(77, 78)
+  expect is_carrying(visitor)
+  if each(false, true) {
+    visitor.tab.press("shift+r")
+  } else {
+    other = arrive_paused(:missing_key)
+    other.hold_and_drag(77, 62, 90, 62)
+  }
+
+  visitor.look()
+  expect not is_carrying(visitor)
+  before = (score(visitor), visitor.tab.stored(:local, "maps"))
+  visitor.tab.pointer_up()
+  expect (score(visitor), visitor.tab.stored(:local, "maps")) == before
+}
