@@ -294,3 +294,26 @@ test "a lifted relay is dropped if a Reset or another tab takes it off its spot"
   visitor.tab.pointer_up()
   expect (score(visitor), visitor.tab.stored(:local, "maps")) == before
 }
+
+// Amber's link to Relay 3 goes by way of Relay 4 and is as long as it was, so the same tiles still
+// meet in all three relays.
+test "the move that solves a puzzle earns its star, unless the map came from Show me" {
+  set_time_limit(4m)
+  var plan = Scene.no_news.plan()
+  plan.cut(4)
+  plan.extend(0, Spot { x: 48, y: 42 })
+  plan.connect(8, 7)
+
+  is_shown = each(false, true)
+  shown: List<Text> = if is_shown { ["no_news"] } else { [] }
+  var visitor = arrive_paused(:butterfly)
+  drawings = `{"drawings":{"no_news":` + json.encode(Drawing.of(plan)) + "}"
+  visitor.tab.store(:local, "maps", drawings + `,"shown":` + json.encode(shown) + "}")
+  visitor.choose(:no_news)
+  wait(200ms)
+  expect score(visitor)[0] == "never fills"
+
+  visitor.hold_and_drag(48, 42, 40, 48)
+  expect visitor.tab.is_visible("Goal met")
+  expect visitor.tab.count(css(".star")) == if is_shown { 0 } else { 1 }
+}

@@ -118,3 +118,21 @@ fn riders(network: Network) -> List<(Int, Int)> {
 
   found
 }
+
+// Relay 3's link to South goes from 7 stretches to 2, so five of its beads go back to its queue.
+test "a move that shortens a full link overloads no lane, and the show still fills" {
+  var plan = Scene.missing_key.plan()
+  plan.extend(1, Spot { x: 77, y: 62 })
+  plan.connect(6, 3)
+  var show = Show(plan)
+  show.skip(20)
+  plan.move(6, Spot { x: 112, y: 66 })
+  show.rewire(plan)
+  for network in [show.race.coded, show.race.ghost] {
+    expect network.links[7].stretches.map(stretch => stretch.size) == [1, 1]
+    expect network.longest_queue(6).size == 5
+  }
+
+  while show.status == :sending { show.beat() }
+  expect show.status is :full(_, _) and show.race.coded.held(3).size == 128
+}
