@@ -73,7 +73,9 @@ fn marks() -> List<Mark> {
   sketch.hover_marks(hand.target, player.show.plan, player.layout)
 }
 
-fn carried_hub() -> Hub? { hubs.lifted(try hand.carried, (try hand.drag).to, player.layout) }
+fn carried_hub() -> Hub? {
+  hubs.lifted(try hand.carried, (try hand.drag).to, player.layout)
+}
 
 view Page() {
   <div class="app dark" on.keydown={controls.press_key(event)}>
@@ -128,7 +130,9 @@ view CityMap() {
     on.keydown={if @has_gpu == true { hand.press_key(event) }}
     on.blur={hand.stop_steering()}
   ></canvas>
-  <p id="map-keys">"Arrows move, faster with Shift. Enter taps. Space starts and ends a drag. M lifts your relay."</p>
+  <p id="map-keys">
+    "Arrows move, faster with Shift. Enter taps. Space starts and ends a drag. M lifts your relay."
+  </p>
   if @has_gpu == true {
     <Labels/>
     <Verdict/>

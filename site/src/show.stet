@@ -55,6 +55,11 @@ pub fn Show.restart(edit self, plan: Plan) {
 pub fn Show.rewire(edit self, plan: Plan) {
   claim @plan == plan and @race.is_rewired_from(old @race, plan)
 
+  // A move loses no packet and copies none, on the map or in its ghost.
+  claim if link.are_same_cables(plan.wires, (old @plan).wires) {
+    @race.coded.has_packets_of((old @race).coded) and @race.ghost.has_packets_of((old @race).ghost)
+  }
+
   @plan = plan
   @race.rewire(plan)
   @revision += 1

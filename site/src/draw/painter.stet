@@ -58,7 +58,14 @@ pub fn Painter.is_stale(self, show: Show, layout: Layout, watched: SiteId?) -> B
 }
 
 // `carried` is a relay that has been lifted, which is above all else.
-pub fn Painter.draw(self, canvas: HTMLCanvasElement, marks: [Mark], carried: Hub?, seconds: F64, phase: F64) {
+pub fn Painter.draw(
+  self,
+  canvas: HTMLCanvasElement,
+  marks: [Mark],
+  carried: Hub?,
+  seconds: F64,
+  phase: F64,
+) {
   frame = Frame(canvas)
   camera = @layout.camera()
   look = Look(seconds, @beat, phase, camera.size.y / F32(frame.height))

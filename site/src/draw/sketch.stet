@@ -59,13 +59,13 @@ fn carry_marks(drag: Drag, plan: Plan, layout: Layout) -> List<Mark> {
     some(change) => if is_allowed(change, plan) { mint } else { warning }
   }
 
-  lines = plan.wires
-    .filter(wire => wire.touches(relay.id))
-    .map(wire => {
-      far_end = layout.place(plan.site(wire.other_end(relay.id)).at)
-      if wire.to == relay.id { line(far_end, drag.to, color) } else { line(drag.to, far_end, color) }
-    })
-  lines + [Mark { ..ring(drag.to, color), radius: max(7.5, finger_pixels / layout.pixels_per_unit()) }]
+  lines = plan.wires.filter(wire => wire.touches(relay.id)).map(wire => {
+    far_end = layout.place(plan.site(wire.other_end(relay.id)).at)
+    if wire.to == relay.id { line(far_end, drag.to, color) } else { line(drag.to, far_end, color) }
+  })
+
+  lines
+    + [Mark { ..ring(drag.to, color), radius: max(7.5, finger_pixels / layout.pixels_per_unit()) }]
 }
 
 fn link_marks(change: Edit, from: Vec2, to: Vec2, plan: Plan) -> List<Mark> {

@@ -24,6 +24,13 @@ pub spec fn Wire.is_same_cable(self, other: Wire) -> Bool {
   @from == other.from and @to == other.to
 }
 
+// Each wire is the earlier one in its place, and no other.
+pub spec fn are_same_cables(wires: [Wire], earlier: [Wire]) -> Bool {
+  wires.size == earlier.size and every at, wire in wires {
+    every place, kept in earlier { wire.is_same_cable(kept) == (place == at) }
+  }
+}
+
 // `taken` counts the sender's packets that have joined the queue so far.
 pub type Link {
   pub readonly wire: Wire,
@@ -74,6 +81,19 @@ pub spec fn crowded_out(stretches: [List<Packet>], allowance: Allowance) -> [Pac
   farthest = stretches.last() else return []
   farthest[min(farthest.size, allowance)..]
     + crowded_out(stretches[..stretches.size - 1], allowance)
+}
+
+// It has each packet as often as the earlier link did, under way or in its queue, and it will go
+// on from the same one of its sender's.
+pub spec fn Link.has_packets_of(self, earlier: Link) -> Bool {
+  @taken == earlier.taken and every sent: Packet {
+    @waiting.count_of(sent) + copies_in(@stretches, sent)
+      == earlier.waiting.count_of(sent) + copies_in(earlier.stretches, sent)
+  }
+}
+
+spec fn copies_in(stretches: [List<Packet>], sent: Packet) -> Int {
+  stretches.sum(stretch => stretch.count_of(sent))
 }
 
 // It has no packets, and has yet to take its sender's first.
@@ -170,6 +190,7 @@ fn take_next(edit waiting: List<Packet>, mode: Mode) -> Packet {
 // queue.
 pub fn Link.resize(edit self, length: Length, allowance: Allowance) {
   claim @wire.length == length and @wire.allowance == allowance and @is_resized_from(old self)
+  claim @has_packets_of(old self)
   claim if (old self).is_unused() { @is_unused() }
   claim if (old self).is_plain() { @is_plain() }
   claim every tiles: Tiles {
@@ -191,7 +212,22 @@ pub fn Link.resize(edit self, length: Length, allowance: Allowance) {
 // down. Of those that come together, the oldest are first.
 fn rescaled(stretches: [List<Packet>], length: Length) -> List<List<Packet>> {
   claim result.size == length
+  claim every at, stretch in result { stretch == sharing(stretches, stretches.size, at, length) }
   claim if length == stretches.size { result == stretches }
+  claim every sent: Packet { copies_in(result, sent) == copies_in(stretches, sent) }
+  claim if stretches.all(stretch => stretch.is_empty()) {
+    result.all(stretch => stretch.is_empty())
+  }
+
+  claim if every stretch in stretches { all_plain(stretch) } {
+    every stretch in result { all_plain(stretch) }
+  }
+
+  claim every tiles: Tiles {
+    if every stretch in stretches { all_fit(stretch, tiles) } {
+      every stretch in result { all_fit(stretch, tiles) }
+    }
+  }
 
   var spread = List.filled(length, List<Packet>())
   for crossed, stretch in stretches {
@@ -200,4 +236,13 @@ fn rescaled(stretches: [List<Packet>], length: Length) -> List<List<Packet>> {
   }
 
   spread
+}
+
+// The packets whose share of `whole` stretches is at least `at` out of `length`, and less than one
+// more, oldest first.
+spec fn sharing(stretches: [List<Packet>], whole: Int, at: Int, length: Int) -> [Packet] {
+  farthest = stretches.last() else return []
+  crossed = stretches.size - 1
+  nearer = sharing(stretches[..crossed], whole, at, length)
+  if at * whole <= crossed * length < (at + 1) * whole { farthest + nearer } else { nearer }
 }

@@ -2,7 +2,7 @@
 // solves what it receives, and offers whatever was news to the links that leave it.
 import ./algebra { is_in_doubt }
 import ./bits { Bits }
-import ./link { Link, Mode, SiteId, Wire }
+import ./link { Link, Mode, SiteId, Wire, are_same_cables }
 import ./packet { Packet, TileId, Tiles, all_fit, all_plain, tiles_per_picture }
 import ./solver { Solver }
 
@@ -171,6 +171,13 @@ pub spec fn Network.is_wired_as(self, wires: [Wire]) -> Bool {
   @links.size == wires.size and every at, wire in wires { @links[at].wire == wire }
 }
 
+// Every site and every link has just the packets that it had in the earlier network.
+pub spec fn Network.has_packets_of(self, earlier: Network) -> Bool {
+  identical(@stations, earlier.stations)
+    and @links.size == earlier.links.size
+    and every at, link in @links { link.has_packets_of(earlier.links[at]) }
+}
+
 // ## Changing it
 
 // The packets that these links bring to the site as the beat ends.
@@ -260,6 +267,9 @@ pub fn Network.rewire(edit self, wires: [Wire]) {
   claim @is_wired_as(wires)
   claim every link in @links { link.carries_on_from(old @links) }
   claim if (old self).is_plain() { @is_plain() }
+
+  // If no link comes or goes, no packet is lost or copied.
+  claim if are_same_cables(wires, (old @links).map(link => link.wire)) { @has_packets_of(old self) }
 
   var links = List<Link>()
   for wire in wires {

@@ -225,6 +225,27 @@ pub fn Plan.move(edit self, relay: SiteId, at: Spot) {
   require @is_planted(relay)
   claim if fails { identical(self, old self) }
 
+  // Nothing changes but its spot, and the lengths of its wires.
+  claim if succeeds {
+    @sites == (old @sites).map(site => if site.id == relay { Site { ..site, at } } else { site })
+  }
+
+  claim link.are_same_cables(@wires, old @wires)
+  claim if succeeds {
+    every index, wire in @wires {
+      earlier = (old @wires)[index]
+      wire.allowance == earlier.allowance
+        and wire.length
+          == if wire.from == relay {
+            length_between(at, (old self).site(wire.to).at)
+          } else if wire.to == relay {
+            length_between(at, (old self).site(wire.from).at)
+          } else {
+            earlier.length
+          }
+    }
+  }
+
   wires = @wires.map(wire => {
     if not wire.touches(relay) { return wire }
     Wire { ..wire, length: length_between(at, @site(wire.other_end(relay)).at) }
