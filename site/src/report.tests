@@ -281,6 +281,24 @@ test "in the most crowded city, the beats go on while the relays are tried" {
   expect outlook(visitor)[2] == blames_relay_1
 }
 
+// Relay 5 is site 10, at (82, 14).
+test "in the most crowded city, a relay can be moved while the show plays" {
+  set_time_limit(10m)
+  var visitor = arrive_paused(:butterfly)
+  tab = visitor.tab
+  var plan = crowded_city()
+  tab.store(:local, "maps", `{"drawings":{"open_city":` + json.encode(Drawing.of(plan)) + "}}")
+  visitor.choose(:open_city)
+  tab.click("Play")
+  wait(200ms)
+  visitor.hold(82, 14)
+  visitor.point(76, 5)
+  wait(1s)
+  tab.pointer_up()
+  plan.move(10, Spot { x: 76, y: 5 })
+  expect tab.stored(:local, "maps") is some(saved) and saved.contains(json.encode(Drawing.of(plan)))
+}
+
 test "looking changes no show, map or star, and the star can still be earned" {
   set_time_limit(4m)
   visitor = arrive_paused(:missing_key)
