@@ -33,10 +33,10 @@ There are seven scenes: the classic butterfly, five puzzles with a little spare 
 
 ## Moving a relay
 
-- A press on a relay that you planted lifts it once it has been still for 0.6 seconds. Drag, and let go to set it down at the pointer. By keyboard, M lifts the one under the cursor, and Enter or Space sets it down. A scene's own relays never lift.
-- The map changes only when it's set down. Until then, dashed lines show where its links would run, in green if it can go there and in red if it can't.
+- A press on a relay that you planted, rather than on its label, lifts it once it has been still for 0.6 seconds. Drag, and let go to set it down at the pointer. By keyboard, M lifts the one under the cursor, and Enter or Space sets it down. A scene's own relays never lift.
+- The map changes only when it's set down. Until then, dashed lines show where its links would run, in green if it can go there and in red if it can't. The relay, its links and their beads stay where they were, and the show goes on.
 - It can go wherever a new relay could be planted, not counting itself and its own links. Those take their new lengths, and each lane costs cable by them. If the spot is on a link, too near another site or off the map, or there's too little cable, it goes back and a toast says why.
-- Nothing changes if you let go without dragging, or press Escape, or the relay goes from the map while it's lifted, as at a Reset.
+- Nothing changes if you let go without dragging, or press Escape, or if a Reset or another tab takes the relay off its spot while it's lifted. A move by keyboard is also given up by leaving the map or taking the mouse.
 - It keeps its name, its setting, its links and their lanes, and all that it holds. The score, an open report, the star and the saved map follow, as for any edit.
 - The show carries on. On the map and in its ghost, each packet has crossed the same share of its link as before, rounded down to whole stretches. If that gives a stretch more packets than it has lanes, the oldest stay, and the rest go back to the head of the link's queue, oldest first.
 
@@ -89,7 +89,7 @@ The first table holds of the ghost too.
 | A source starts with its own picture alone, and every other site with nothing. In a beat, a site keeps the packets that it had, and gains just those that its links bring. | `Race.new`, `Network.beat` |
 | A relay can't send what it never received. Each packet on a link or in its queue follows from those that its sender holds. | `Network` |
 | In a beat, no group of sites learns more than the packets that cross into it can tell. So a tile can't get round a narrow link. | `learns_only_what_crosses` |
-| An edit delivers nothing and moves nothing on. A link that stays keeps each packet in its place, or puts it back in the queue if its lane has gone. A new link starts empty. | `Network.rewire`, `Link.resize` |
+| An edit delivers nothing. A link that stays keeps each packet in its place, or at the same share of its new length, rounded down. It puts a packet back in the queue only if there's no lane for it there. A new link starts empty. | `Network.rewire`, `Link.resize`, `rescaled` |
 | No lane is left empty while a packet waits in the link's queue, and a link that forwards sends the oldest ones unchanged. | `Link.advance` |
 
 The second carries those rules from the network to what the page draws.
@@ -98,6 +98,8 @@ The second carries those rules from the network to what the page draws.
 |-|-|
 | A show and its ghost always have just the map's links, and the ghost never has a blend. | `Show`, `Race` |
 | A show's beat is exactly one beat of its network and one of its ghost, unless it starts the next show from nothing. An edit rewires both, and takes no beat. | `Show.beat`, `Show.rewire`, `Race.beat`, `Race.rewire` |
+| A move changes nothing of a map but that relay's spot and its links' lengths, and one that's refused for want of cable changes nothing. Which moves are refused is only tested. | `Plan.move` |
+| A move loses no packet and copies none, on the map or in its ghost. Every site holds what it did, and every link has each packet as often as before, under way or in its queue. | `Edit.applied_to`, `Show.rewire` |
 | A map never has two links between the same sites, and a new relay never gets the number of one that has gone, which would give it that one's packets. | `Plan` |
 | Each cell that the GPU gets for a mosaic or a ghost has the tile that its site shows, and none of a hidden tile's bits. Which site's mosaic goes where is only tested. | `Mosaics.new`, `cells_of` |
 | Every packet on a link has a bead of its own. Its place, size and colors, and the piles of waiting beads, are only tested. | `travelers`, `beads_of` |
@@ -132,6 +134,7 @@ The limit on spare cable is checked at every edit, and it's proved that no edit 
 - That any map comes back as it was saved, and that Undo brings back one that was replaced.
 - That a map from Show me stays marked through edits, Undo, a reload, a change of scene and a second tab, and that older saves still load (player.tests).
 - That a drag from a site is refused just where a tap would widen a link, in random scenes and windows.
+- That a relay can be moved just where one could be planted without it, in random scenes and windows (gestures.tests). Lifting it by mouse, finger and keyboard, that a refused or abandoned move leaves the page as it was, and that the score, report, star and saved map follow (moving.tests). The plain model's random edits include moves.
 - That the stadiums' labels are clear, in every scene and ten windows from 360 by 640 to 1920 by 1080, at a show's start and at its end (labels.tests).
 - A report's counts, hollow beads, endings and relays to switch, and the tiles that a hidden one outlines, against the same plain model. Its bottleneck is compared with trying every group and every cut (rules/bottleneck.tests).
 - That looking changes no show, map or star (report.tests), and that the lens on a hidden tile has only bits that its screen holds or has solved (inspect.tests).
@@ -151,4 +154,4 @@ It's all in site/src.
 - report.stet is a stadium's report. Its figures come from tally.stet, bottleneck.stet and race.stet in rules/, and floor.stet there has the floor's proof.
 - app.stet is the page. player.stet and hand.stet hold its state.
 
-The page uses Stet's look, tabs, dialog, toasts, tooltips, shortcuts, floating panel and icons. It leaves out extra/zoomable and extra/gestures, since the whole map is always in view and a drag draws or cuts rather than pans. It leaves out extra/panes and the dialog's sheet for the report, since that has one size and the map has to stay editable. It leaves out extra/data_table, since the score and the report's counts are bars, and extra/undo, since cut packets can't be brought back, a single edit can be drawn again, and a toast's Undo covers a whole map that's replaced.
+The page uses Stet's look, tabs, dialog, toasts, tooltips, shortcuts, floating panel and icons. It leaves out extra/zoomable and extra/gestures, since the whole map is always in view and a drag draws, cuts or moves a relay rather than pans. It leaves out extra/panes and the dialog's sheet for the report, since that has one size and the map has to stay editable. It leaves out extra/data_table, since the score and the report's counts are bars, and extra/undo, since cut packets can't be brought back, a single edit can be drawn again, and a toast's Undo covers a whole map that's replaced.
