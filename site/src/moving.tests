@@ -45,7 +45,7 @@ fn beads_at(visitor: Visitor, relay_x: F32, length: F32, crossed: [F32]) -> List
   })
 }
 
-// The first and the last bead can be under a socket or a relay, where the lens doesn't look.
+// Rose 1 is under the relay, where the lens doesn't look. show.tests follows it.
 fn expect_not_moved(visitor: Visitor) {
   expect planted(visitor) == [(55, 114)] and visitor.tab.is_visible("Beat 34")
   expect beads_at(visitor, 55, 4, [0, 1, 2]) == ["Rose 4", "Rose 3", "Rose 2"]
@@ -316,4 +316,20 @@ test "the move that solves a puzzle earns its star, unless the map came from Sho
   visitor.hold_and_drag(48, 42, 40, 48)
   expect visitor.tab.is_visible("Goal met")
   expect visitor.tab.count(css(".star")) == if is_shown { 0 } else { 1 }
+}
+
+// Central's name is at (203, 45), and the ground just above it is open.
+test "a hold that lifts a relay from under a stadium's name doesn't also open the report" {
+  set_time_limit(4m)
+  visitor = arrive_paused(:open_city)
+  tab = visitor.tab
+  visitor.drag(128, 50, 203, 42)
+  for holds in [true, false] {
+    tab.hover(css("#stadium-4"))
+    tab.pointer_down()
+    if holds { wait(1s) }
+    expect is_carrying(visitor) == holds
+    tab.pointer_up()
+    expect tab.is_visible("Central's report") == not holds and planted(visitor) == [(203, 42)]
+  }
 }
