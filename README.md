@@ -77,9 +77,9 @@ With or without a report, resting on a screen's hidden tile outlines the other h
 
 ### Proved
 
-These hold for any pictures, wiring and relay settings, and any changes to the last two between beats. A proof says nothing about a call that panics or never ends.
+These hold for any pictures and any map, however the map is edited between beats. A proof says nothing about a call that panics or never ends.
 
-The first table holds of the ghost too.
+The first table is about packets, on the map and in its ghost. It doesn't promise that a screen fills. That a site puts its packets in its links' queues, and that a relay blends or forwards as it's set, are only tested.
 
 | Rule | Where, in site/src/rules |
 |-|-|
@@ -87,7 +87,7 @@ The first table holds of the ghost too.
 | A screen shows a tile as soon as its packets determine it, and never earlier. It's hidden exactly when those same packets could have come from pictures in which that tile is different. | `Network.shown`, `Solver.tile` |
 | No link carries more than its allowance in a beat. No stretch ever holds more, and a beat moves every packet on a link by one stretch. | `Link`, `Network.beat` |
 | A source starts with its own picture alone, and every other site with nothing. In a beat, a site keeps the packets that it had, and gains just those that its links bring. | `Race.new`, `Network.beat` |
-| A relay can't send what it never received. Each packet on a link or in its queue follows from those that its sender holds. | `Network` |
+| A relay can't send what it never received. Each packet on a link or in its queue can be worked out from those that its sender holds. | `Network` |
 | In a beat, no group of sites learns more than the packets that cross into it can tell. So a tile can't get round a narrow link. | `learns_only_what_crosses` |
 | An edit delivers nothing. A link that stays keeps each packet in its place, or at the same share of its new length, rounded down. It puts a packet back in the queue only if there's no lane for it there. A new link starts empty. | `Network.rewire`, `Link.resize`, `rescaled` |
 | No lane is left empty while a packet waits in the link's queue, and a link that forwards sends the oldest ones unchanged. | `Link.advance` |
@@ -98,16 +98,16 @@ The second carries those rules from the network to what the page draws.
 |-|-|
 | A show and its ghost always have just the map's links, and the ghost never has a blend. | `Show`, `Race` |
 | A show's beat is exactly one beat of its network and one of its ghost, unless it starts the next show from nothing. An edit rewires both, and takes no beat. | `Show.beat`, `Show.rewire`, `Race.beat`, `Race.rewire` |
-| A move changes nothing of a map but that relay's spot and its links' lengths, and one that's refused for want of cable changes nothing. Which moves are refused is only tested. | `Plan.move` |
-| A move loses no packet and copies none, on the map or in its ghost. Every site holds what it did, and every link has each packet as often as before, under way or in its queue. | `Edit.applied_to`, `Show.rewire` |
+| A move changes no site or link, except for that relay's spot and its links' lengths. One that's refused for want of cable changes nothing. Which moves are refused is only tested. | `Plan.move` |
+| A move loses no packet and copies none, on the map or in its ghost. This is proved for the moment that the relay is set down: every site and every link has the same packets as before, though some may be back in a link's queue. It isn't proved that those still arrive as they were. A blending relay can blend them, and leave a screen short (bug 1 in REVIEWS.md). | `Edit.applied_to`, `Show.rewire` |
 | A map never has two links between the same sites, and a new relay never gets the number of one that has gone, which would give it that one's packets. | `Plan` |
-| Each cell that the GPU gets for a mosaic or a ghost has the tile that its site shows, and none of a hidden tile's bits. Which site's mosaic goes where is only tested. | `Mosaics.new`, `cells_of` |
-| Every packet on a link has a bead of its own. Its place, size and colors, and the piles of waiting beads, are only tested. | `travelers`, `beads_of` |
-| The tile that the lens gives for a cell of a screen or its ghost, and the count of either's tiles, are what it shows. Finding the cell or the bead under the pointer, the lens's other swatches and the labels are only tested. | `explain_tile`, `explain_ghost_tile`, `count_shown` |
+| For each mosaic and ghost, the GPU is given just the tiles that have been revealed, each in its own cell. A hidden cell's tint and stripes, and which site's mosaic goes where, are only tested. | `Mosaics.new`, `cells_of` |
+| Every packet that's under way on a link has a bead of its own. Its place, size and colors, and the piles of waiting beads, are only tested. | `travelers`, `beads_of` |
+| The lens gives a tile of a screen or its ghost just as it was revealed, and gives none if it's hidden. The count of revealed tiles is right. Finding the cell or the bead under the pointer, the lens's other swatches and the labels are only tested. | `explain_tile`, `explain_ghost_tile`, `count_shown` |
 
 The proofs stop at the buffers of cells and beads that `Painter.new` makes for a beat. They don't cover the calls that draw those, any shader, or the page's clock and handlers.
 
-The third is about stars and saved maps.
+The third is about stars and saved maps. It goes by the score's two figures in beats, and working those out is only tested.
 
 | Rule | Where, in site/src |
 |-|-|
@@ -120,12 +120,12 @@ The fourth is about a stadium's report.
 | Rule | Where, in site/src/rules |
 |-|-|
 | Shown, tied up and no news are never negative, and add up to the packets received. Shown is the number of revealed tiles. No clues are needed exactly when the screen is full. How the rest divide between tied up and no news, and the figures on the page, are only tested. | `Tally.of` |
-| A bottleneck's links really do part its sources from the stadium. That it's the narrowest, and is found whenever every source has a path, is only tested. | `Bottleneck.of` |
-| No whole show on an unchanged map fills a stadium in fewer beats than the floor of any such links, however the relays are set, even if they're switched as it runs. | `played` |
+| Every path from a bottleneck's sources to the stadium uses one of its links. That it's the narrowest, and is found whenever every source has a path, is only tested. | `Bottleneck.of` |
+| No whole show fills a stadium in fewer beats than its floor, so long as the links aren't changed. That holds however the relays are set, even if they're switched as it runs. | `played` |
 
 ### Checked as it runs
 
-The limit on spare cable is checked at every edit, and it's proved that no edit gets past that check. A scene's own map is checked for doubled links, misnumbered sites and sources that don't come first when it's made. A saved map is read back through the same edits as a learner's, and is used only if it comes out as it was saved.
+The limit on spare cable is checked at every edit, and it's proved that no edit gets past that check. What each link costs, and that edits leave the limit as the scene set it, are only tested. A scene's own map is checked for doubled links, misnumbered sites and sources that don't come first when it's made. A saved map is read back through the same edits as a learner's, and is used only if it comes out as it was saved.
 
 ### Only tested
 
