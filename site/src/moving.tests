@@ -18,12 +18,9 @@ fn step(visitor: Visitor, beats: Int) {
   for _ in 0..beats { visitor.tab.press("n") }
 }
 
-data Saved is json.Json { drawings: Map<Text, Drawing> }
-
 // Where the planted relays are in the saved map.
 fn planted(visitor: Visitor) -> List<(Int, Int)> {
-  saved = json.decode<Saved>(visitor.tab.stored(:local, "maps") else panic("nothing is saved"))
-  plan = saved.drawings[visitor.scene.name].on(visitor.scene.plan()) else panic("it's unusable")
+  plan = visitor.saved_map()
   plan.sites.filter(site => plan.is_planted(site.id)).map(site => (Int(site.at.x), Int(site.at.y)))
 }
 

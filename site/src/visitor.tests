@@ -1,7 +1,11 @@
 // A visitor to the page, who looks and points in the map's units.
+import json
 import shading { Vec2, vec2 }
 import test_tabs { BrowserTab, TestColor, css, open_blank_tab, wait }
 import ./layout { Layout, Rect }
+import ./rules/drawing { Drawing }
+import ./rules/link { SiteId }
+import ./rules/plan { Plan }
 import ./scenes { Scene }
 
 pub data Visitor { tab: BrowserTab, scene: Scene = :butterfly }
@@ -98,6 +102,57 @@ pub fn Visitor.finger_down(self, finger: Int, x: F32, y: F32) {
 pub fn Visitor.finger_move(self, finger: Int, x: F32, y: F32) {
   pixel = @pixel_of(x, y)
   @tab.finger_move(css("canvas"), F64(pixel.x), F64(pixel.y), finger: finger)
+}
+
+// Drags between two points of the window, from whatever is on top at the first.
+pub fn Visitor.stroke(self, from: Vec2, to: Vec2, by_finger: Bool = false) {
+  if by_finger {
+    @put_finger(1, from)
+    @slide_finger(1, to)
+    @tab.finger_up()
+  } else {
+    @tab.point_at(css(".app"), F64(from.x), F64(from.y))
+    @tab.pointer_down()
+    @tab.point_at(css(".app"), F64(to.x), F64(to.y))
+    @tab.pointer_up()
+  }
+}
+
+// These two take a point of the window.
+pub fn Visitor.put_finger(self, finger: Int, at: Vec2) {
+  @tab.finger_down(css(".app"), F64(at.x), F64(at.y), finger: finger)
+}
+
+pub fn Visitor.slide_finger(self, finger: Int, to: Vec2) {
+  @tab.finger_move(css(".app"), F64(to.x), F64(to.y), finger: finger)
+}
+
+// Where a spot is in the window, whichever way round the map is.
+pub fn Visitor.spot(self, x: F32, y: F32) -> Vec2 {
+  @in_window(Rect { center: @layout().turn(vec2(x, y)), half: vec2(0, 0) }).center
+}
+
+// The middle of this element, in the window.
+pub fn Visitor.middle_of(self, target: Str) -> Vec2 {
+  box = @tab.bounding_box(target)
+  vec2(F32(box.x + box.width / 2), F32(box.y + box.height / 2))
+}
+
+data Saved is json.Json { drawings: Map<Text, Drawing> }
+
+// The scene's map, as a reload would find it.
+pub fn Visitor.saved_map(self) -> Plan {
+  text = @tab.stored(:local, "maps") else return @scene.plan()
+  saved = json.decode<Saved>(text)
+  drawing = saved.drawings.get(@scene.name) else return @scene.plan()
+  drawing.on(@scene.plan()) else panic("the saved map is unusable")
+}
+
+// Each link of that map, as the numbers of its two sites.
+pub fn Visitor.links(self) -> List<(SiteId, SiteId)> { links_of(@saved_map()) }
+
+pub fn links_of(plan: Plan) -> List<(SiteId, SiteId)> {
+  plan.wires.map(wire => (wire.from, wire.to))
 }
 
 fn Visitor.pixel_of(self, x: F32, y: F32) -> Vec2 { @layout().to_window(vec2(x, y)) }
