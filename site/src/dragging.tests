@@ -1,4 +1,6 @@
 // Drags that begin or end on a site's name, label or ghost count.
+import random
+import shading { vec2 }
 import test_tabs { css, wait }
 import ./scenes { Scene }
 import ./visitor { Visitor, arrive_paused, links_of }
@@ -50,4 +52,52 @@ test "a drag from a relay's label links that relay, and a tap on it still switch
 
   visitor.stroke(label, label, by_finger: by_finger)
   expect tab.attribute("Relay 4 blends", "aria-pressed") == "true"
+}
+
+// Open city's labels are in this order, and a stadium has two.
+const owners = [0, 1, 2, 3, 3, 4, 4, 5, 5, 6, 7, 8, 9]
+
+// For each of its sites, a link that it lacks.
+const new_links = [(0, 9), (1, 9), (2, 9), (7, 3), (7, 4), (7, 5), (6, 5), (7, 5), (8, 5), (9, 4)]
+
+test "a drag from or to any part of any label links its site, and changes nothing else" {
+  set_time_limit(8m)
+  (width, height, by_finger) = each((1280, 720, false), (844, 390, true), (390, 844, true))
+  visitor = arrive_paused(:open_city, width: width, height: height, has_touch: by_finger)
+  expected = Scene.open_city.plan()
+  var rng = random.new(width)
+  for at, owner in owners {
+    (from, to) = new_links[owner]
+    partner = expected.site(if from == owner { to } else { from }).at
+    for starts_on_label in [true, false] {
+      box = visitor.boxes(".pill")[at]
+      label = box.center + box.half * (vec2(F32(rng.float()), F32(rng.float())) - 0.5) * 1.5
+      socket = visitor.spot(F32(partner.x), F32(partner.y))
+      (start, end) = if starts_on_label { (label, socket) } else { (socket, label) }
+      visitor.stroke(start, end, by_finger: by_finger)
+      expect visitor.links() == links_of(expected) + [(from, to)]
+      expect visitor.saved_map().sites == expected.sites and visitor.tab.count(css(".report")) == 0
+      visitor.tab.store(:local, "maps", "\{}")
+      wait(100ms)
+    }
+  }
+}
+
+// Relay 5 is at (55, 70), and Azure's link to Relay 1 is between it and (50, 42).
+test "a drag from a site or its label cuts nothing, whatever happens to the map meanwhile" {
+  set_time_limit(4m)
+  visitor = arrive_paused(:open_city, width: 1280, height: 720)
+  tab = visitor.tab
+  visitor.drag(27, 62, 55, 70)
+  start = each(visitor.spot(55, 70), visitor.middle_of("Relay 5 blends"))
+  tab.point_at(css(".app"), F64(start.x), F64(start.y))
+  tab.pointer_down()
+  visitor.point(50, 42)
+  if each(true, false) { tab.press("shift+r") } else { tab.resize(720, 1280) }
+  wait(300ms)
+
+  end = visitor.spot(50, 42)
+  tab.point_at(css(".app"), F64(end.x), F64(end.y))
+  tab.pointer_up()
+  expect links_of(Scene.open_city.plan()).all(link => visitor.links().has(link))
 }
