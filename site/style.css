@@ -30,11 +30,11 @@ canvas:focus-visible + #map-keys { display: block; }
 .pill.source-0 { color: #ffae2b; border-color: currentColor; }
 .pill.source-1 { color: #2fb4ff; border-color: currentColor; }
 .pill.source-2 { color: #ff6fb0; border-color: currentColor; }
-.pill.screen { display: block; pointer-events: auto; touch-action: none; cursor: pointer; }
+button.pill { display: block; pointer-events: auto; touch-action: none; cursor: pointer; }
 .pill.screen[aria-expanded=true] { border-color: var(--limelight); box-shadow: 0 0 0 1px var(--limelight); }
 .pill.screen.full { color: var(--ink); background: #eef0ff; }
 .pill.ghost-count { color: var(--soft); font-weight: 400; }
-.pill.relay { display: block; color: var(--soft); font-weight: 400; pointer-events: auto; cursor: pointer; }
+.pill.relay { color: var(--soft); font-weight: 400; }
 .pill.relay[aria-pressed=true] { color: #d9cfff; border-color: #9d86f5; }
 .pill.relay b { color: #ff9d8a; }
 

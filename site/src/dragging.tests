@@ -101,3 +101,32 @@ test "a drag from a site or its label cuts nothing, whatever happens to the map 
   tab.pointer_up()
   expect links_of(Scene.open_city.plan()).all(link => visitor.links().has(link))
 }
+
+// The cursor starts at Amber's socket. Azure's name is at (15, 51), and South's ghost count is at
+// (150, 79).
+test "by keyboard too, a drag from a name to a ghost count links their sites" {
+  set_time_limit(4m)
+  visitor = arrive_paused(:missing_key, width: 1280, height: 720)
+  visitor.tab.focus(css("canvas"))
+  visitor.steer(-12, 30)
+  visitor.tab.press("space")
+  visitor.steer(136, 28)
+  visitor.tab.press("space")
+  expect_key_found(visitor)
+}
+
+// At this size, the label lies over the relay's link to Central, and over the beads on it.
+test "holding a planted relay's label lifts nothing and opens no lens, and letting go switches it" {
+  set_time_limit(4m)
+  visitor = arrive_paused(:open_city, width: 390, height: 844)
+  tab = visitor.tab
+  visitor.stroke(visitor.spot(27, 62), visitor.spot(90, 62))
+  visitor.stroke(visitor.spot(90, 62), visitor.spot(172, 62))
+  for _ in 0..15 { tab.press("n") }
+  tab.hover("Relay 5 blends")
+  tab.pointer_down()
+  wait(1s)
+  expect tab.count(css("canvas.carrying, .lens")) == 0
+  tab.pointer_up()
+  expect visitor.saved_map().blenders() == [6, 10]
+}

@@ -1,5 +1,6 @@
 // What a tap or a drag on the map means.
 import shading { Vec2, saturate }
+import ./draw/hubs
 import ./draw/mosaics
 import ./layout { Layout }
 import ./route { Route, lane_width }
@@ -27,12 +28,38 @@ pub type Edit =
   | move(relay: SiteId, to: Spot)
   | refused(Refusal)
 
-// A press, from where it began to where the pointer is now, in the map's units. `lifted` is the
-// relay that it has picked up, as that was then.
-pub data Drag { from: Vec2, to: Vec2, has_strayed: Bool = false, lifted: Site? = none }
+// A press, from where it began to where the pointer is now, in the map's units. `from_label` and
+// `to_label` are the sites whose labels lie over those points. `start` is the site that it began
+// on, and `lifted` is the relay that it has picked up, each as it was then.
+pub data Drag {
+  from: Vec2,
+  to: Vec2,
+  from_label: SiteId? = none,
+  to_label: SiteId? = none,
+  has_strayed: Bool = false,
+  start: Site? = none,
+  lifted: Site? = none,
+}
 
-pub fn Drag.move_to(edit self, point: Vec2, layout: Layout) {
-  @to = point
+pub fn Drag.new(point: Vec2, plan: Plan, layout: Layout, label: SiteId? = none) -> Drag {
+  // A press on a site, or on the label of one, begins on a site.
+  claim if target_at(point, plan, layout) is :site(_) or is_on_map(label, plan) {
+    result.start is not none
+  }
+
+  start: Site? = if drag_target(point, label, plan, layout) is :site(id) {
+    plan.site(id)
+  } else {
+    none
+  }
+
+  Drag { from: point, to: point, from_label: label, to_label: label, start }
+}
+
+pub fn Drag.move_to(edit self, point: Vec2, layout: Layout, label: SiteId? = none) {
+  claim @start == old @start
+
+  (@to, @to_label) = (point, label)
   if (point - @from).length() * layout.pixels_per_unit() > tap_pixels { @has_strayed = true }
 }
 
@@ -42,25 +69,35 @@ pub fn liftable_at(point: Vec2, plan: Plan, layout: Layout) -> Site? {
   if plan.is_planted(id) { plan.site(id) } else { none }
 }
 
-// The lifted relay, unless it has gone from its spot, as it does at a Reset. Its number alone won't
-// do, since a map from another tab may have given that to a different relay.
-pub fn Drag.carried(self, plan: Plan) -> Site? {
-  lifted = try @lifted
-  plan.sites.first_where(
-    site => site.id == lifted.id and site.at == lifted.at and plan.is_planted(site.id)
-  )
+// The relay that holding this press would lift. Holding its label doesn't.
+pub fn Drag.liftable(self, plan: Plan) -> Site? {
+  if @from_label == @start?.id { none } else { planted_at_its_spot(try @start, plan) }
+}
+
+pub fn Drag.carried(self, plan: Plan) -> Site? { planted_at_its_spot(try @lifted, plan) }
+
+fn planted_at_its_spot(earlier: Site, plan: Plan) -> Site? {
+  if plan.is_planted(earlier.id) { at_its_spot(earlier, plan) } else { none }
+}
+
+// The site as it is now, unless it has gone from its spot, as a relay does at a Reset. Its number
+// alone won't do, since a map from another tab may have given that to a different relay.
+fn at_its_spot(earlier: Site, plan: Plan) -> Site? {
+  plan.sites.first_where(site => site.id == earlier.id and site.at == earlier.at)
 }
 
 // What letting go would do.
 pub fn Drag.meaning(self, plan: Plan, layout: Layout) -> Edit? {
+  // A drag that began on a site cuts nothing, whatever has become of the map or the window since.
+  claim if @start is not none or @lifted is not none { result is not some(:cut(_)) }
+
   if @lifted is not none {
     if not @has_strayed or @to == @from { return none }
-    return set_down(try @carried(plan), @to, plan, layout)
+    return @set_down(try @carried(plan), plan, layout)
   }
 
-  start = target_at(@from, plan, layout)
-  if not @has_strayed { return tap(start, plan) }
-  if start is :site(from) { return link_to(plan.site(from), @to, plan, layout) }
+  if not @has_strayed { return tap(target_at(@from, plan, layout), plan) }
+  if @start is some(site) { return @link_from(try at_its_spot(site, plan), plan, layout) }
 
   var crossed = List<Int>()
   for index, wire in plan.wires {
@@ -91,12 +128,12 @@ pub fn Drag.tapped_stadium(self, plan: Plan, layout: Layout) -> SiteId? {
   none
 }
 
-fn link_to(from: Site, point: Vec2, plan: Plan, layout: Layout) -> Edit? {
-  id = match target_at(point, plan, layout) {
+fn Drag.link_from(self, from: Site, plan: Plan, layout: Layout) -> Edit? {
+  id = match drag_target(@to, @to_label, plan, layout) {
     :site(found) => found
     // A relay there would seem to be on that link, and its own link could hide under it.
     :wire(_) => return :refused(:on_a_link)
-    :ground => return :extend(from.id, free_spot(point, plan, layout) catch _ { return none })
+    :ground => return :extend(from.id, free_spot(@to, plan, layout) catch _ { return none })
   }
 
   if id == from.id { return none }
@@ -109,13 +146,13 @@ fn link_to(from: Site, point: Vec2, plan: Plan, layout: Layout) -> Edit? {
   }
 }
 
-// A relay can go wherever a new one could, if it and its links weren't there.
-fn set_down(relay: Site, point: Vec2, plan: Plan, layout: Layout) -> Edit? {
+// A relay can go wherever a new one could, if it, its label and its links weren't there.
+fn Drag.set_down(self, relay: Site, plan: Plan, layout: Layout) -> Edit? {
   rest = plan.without(relay.id)
-  spot = match target_at(point, rest, layout) {
+  spot = match drag_target(@to, @to_label, rest, layout) {
     :site(_) => return :refused(:too_near)
     :wire(_) => return :refused(:on_a_link)
-    :ground => free_spot(point, rest, layout) catch refusal { return :refused(refusal) }
+    :ground => free_spot(@to, rest, layout) catch refusal { return :refused(refusal) }
   }
 
   if spot == relay.at { none } else { :move(relay.id, spot) }
@@ -155,10 +192,7 @@ pub fn target_at(point: Vec2, plan: Plan, layout: Layout) -> Target {
     }
   }
 
-  for site in plan.sites {
-    if site.role == :source and layout.source_picture(site).has(point) { return :site(site.id) }
-    if site.role == :screen and layout.stadium(site).has(point) { return :site(site.id) }
-  }
+  if picture_or_stadium_at(point, plan, layout) is some(id) { return :site(id) }
 
   var found = Target.ground, least = reach
   for index, wire in plan.wires {
@@ -167,6 +201,28 @@ pub fn target_at(point: Vec2, plan: Plan, layout: Layout) -> Target {
   }
 
   found
+}
+
+// For a drag, a label is its site, unless another is drawn under it there.
+fn drag_target(point: Vec2, label: SiteId?, plan: Plan, layout: Layout) -> Target {
+  if label is some(owner) and is_on_map(owner, plan) {
+    :site(
+      hubs.site_at(point, plan, layout) else picture_or_stadium_at(point, plan, layout) else owner
+    )
+  } else {
+    target_at(point, plan, layout)
+  }
+}
+
+fn is_on_map(id: SiteId?, plan: Plan) -> Bool { plan.sites.any(site => site.id == id) }
+
+fn picture_or_stadium_at(point: Vec2, plan: Plan, layout: Layout) -> SiteId? {
+  for site in plan.sites {
+    if site.role == :source and layout.source_picture(site).has(point) { return site.id }
+    if site.role == :screen and layout.stadium(site).has(point) { return site.id }
+  }
+
+  none
 }
 
 // A site reaches less than halfway to any other, or a short link between them couldn't be tapped.

@@ -5,9 +5,14 @@ import ./scenes { Scene }
 fn meaning(from: Vec2, to: Vec2, window: Vec2 = vec2(1280, 640)) -> Edit? {
   plan = Scene.butterfly.plan()
   layout = Layout(plan, window)
-  var drag = Drag { from, to: from }
+  var drag = Drag(from, plan, layout)
   drag.move_to(to, layout)
   drag.meaning(plan, layout)
+}
+
+// It's a drag, however short it is.
+fn dragged(from: Vec2, to: Vec2, plan: Plan, layout: Layout) -> Edit? {
+  Drag { ..Drag(from, plan, layout), to, has_strayed: true }.meaning(plan, layout)
 }
 
 test "a tap switches a relay or widens a link, even if the finger slips a little" {
@@ -50,7 +55,7 @@ test "a drag from any site is refused just where a tap would widen a link" (
     + route.heading().perpendicular() * F32(aside % 12)
   from = layout.place(plan.sites[picks.1 % plan.sites.size].at)
   is_on_link = Drag { from: to, to }.meaning(plan, layout) is some(:widen(_))
-  change = Drag { from, to, has_strayed: true }.meaning(plan, layout)
+  change = dragged(from, to, plan, layout)
   expect (change == :refused(:on_a_link)) == is_on_link
   if change is some(refused) and is_on_link {
     expect refused.applied_to(plan) fails Refusal.on_a_link
@@ -69,7 +74,7 @@ test "no run of drags leaves a wire without its ends" (drags: List<(u8, u8, u8, 
   layout = Layout(plan, vec2(1280, 640))
   for (x, y, to_x, to_y) in drags {
     drag = Drag {
-      from: vec2(F32(x), F32(y) / 2),
+      ..Drag(vec2(F32(x), F32(y) / 2), plan, layout),
       to: vec2(F32(to_x), F32(to_y) / 2),
       has_strayed: x != to_x,
     }
@@ -101,17 +106,40 @@ test "any link that can be drawn can be tapped, and so can its relay, in any win
   while not plan.wires.is_empty() { plan.cut(0) }
   layout = Layout(plan, vec2(300 + 8 * F32(width), 240 + 4 * F32(height)))
   from = layout.place(plan.site(6).at)
-  drag = Drag {
-    from,
-    to: from + direction(F32(angle)) * (11 + F32(distance) / 20),
-    has_strayed: true,
-  }
-
-  plan = (drag.meaning(plan, layout) else return).applied_to(copy plan)
+  end = from + direction(F32(angle)) * (11 + F32(distance) / 20)
+  plan = (dragged(from, end, plan, layout) else return).applied_to(copy plan)
 
   to = layout.place(plan.site(10).at)
   expect target_at(from.mix(to, 0.5), plan, layout) == :wire(0)
   expect target_at(to + (from - to).normalize_or_zero() * 4, plan, layout) == :site(10)
+}
+
+// ## Labels
+
+// The two labels are over the drag's ends.
+fn under_labels(from: Vec2, from_label: SiteId?, to: Vec2, to_label: SiteId?) -> Edit? {
+  plan = Scene.butterfly.plan()
+  layout = Layout(plan, vec2(390, 200))
+  var drag = Drag(from, plan, layout, label: from_label)
+  drag.move_to(to, layout, label: to_label)
+  drag.meaning(plan, layout)
+}
+
+// Relay 1 is at (52, 42), and a finger's reach goes well beyond what's drawn of it.
+test "a label is its site for a drag, unless another site is drawn under it there" {
+  south = vec2(128, 62)
+  expect under_labels(vec2(52, 48), none, south, none) == :connect(4, 3)
+  expect under_labels(vec2(52, 48), 0, south, none) == :connect(0, 3)
+  expect under_labels(vec2(52, 45), 0, south, none) == :connect(4, 3)
+  expect under_labels(vec2(14, 62), 0, south, none) == :connect(1, 3)
+  expect under_labels(south, none, vec2(80, 42), 0) == :connect(0, 3)
+  expect under_labels(south, none, vec2(52, 45), 0) == :connect(4, 3)
+  expect under_labels(south, none, vec2(80, 75), 3) is none
+}
+
+test "a tap goes through a label, and a swipe that ends on one still cuts" {
+  expect under_labels(vec2(80, 42), 0, vec2(80, 42), 0) == :widen(4)
+  expect under_labels(vec2(80, 32), none, vec2(80, 50), 5) == :cut([4])
 }
 
 // ## Moving a relay
@@ -137,6 +165,22 @@ test "only a planted relay can be lifted" {
   layout = Layout(plan, vec2(1280, 640))
   lifted = plan.sites.filter_map(site => liftable_at(layout.place(site.at), plan, layout)?.id)
   expect lifted == [6] and liftable_at(vec2(95, 62), plan, layout) is none
+}
+
+test "holding a relay's label doesn't lift it, but holding it through another's does" {
+  plan = key_by_relay()
+  layout = Layout(plan, vec2(1280, 640))
+  labels: List<SiteId?> = [none, 6, 5]
+  lifted = labels.map(label => Drag(vec2(77, 64), plan, layout, label: label).liftable(plan)?.id)
+  expect lifted == [6, none, 6]
+}
+
+test "a relay can be set down on its own label, but not on another site's" {
+  plan = key_by_relay()
+  layout = Layout(plan, vec2(1280, 640))
+  drag = Drag { from: vec2(77, 62), to: vec2(77, 70), has_strayed: true, lifted: plan.site(6) }
+  expect Drag { ..drag, to_label: 6 }.meaning(plan, layout) == :move(6, Spot { x: 77, y: 70 })
+  expect Drag { ..drag, to_label: 5 }.meaning(plan, layout) == :refused(:too_near)
 }
 
 test "a relay can be set down beside its old spot or on its own links, but not just anywhere" {
@@ -201,9 +245,7 @@ test "a relay can be moved just where one could be planted before it came" (
   moving = Drag { from: vec2(-1, -1), to, has_strayed: true, lifted: plan.site(relay) }.meaning(
     plan, layout,
   )
-  match Drag { from: layout.place(plan.site(0).at), to, has_strayed: true }.meaning(
-    before, layout,
-  ) {
+  match dragged(layout.place(plan.site(0).at), to, before, layout) {
     some(:extend(_, at)) => expect moving
       == if at == plan.site(relay).at { none } else { some(Edit.move(relay, at)) }
     else => expect moving is some(:refused(_))

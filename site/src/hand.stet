@@ -4,7 +4,9 @@ import page
 import shading { Vec2, vec2 }
 import ./gestures { Drag, Target }
 import ./inspect { Equation }
+import ./labels
 import ./player
+import ./rules/link { SiteId }
 import ./rules/plan { Site }
 
 // A finger can't hover, so a press that rests on a link or a bead for this long only opens the
@@ -29,6 +31,9 @@ pub var in_window = (0.0, 0.0)
 var dragging_id = 0
 var pressed_at = 0.0
 
+// Whether the drag began on a label that's a button.
+var began_on_button = false
+
 // While the keyboard is steering, `position` is its cursor. That keeps its place in between.
 pub var is_steering = false
 var cursor: Vec2? = none
@@ -42,8 +47,15 @@ pub live target: Target = if @position is some(point) {
 // The relay that has been lifted, and not yet set down.
 pub live carried: Site? = if @drag is some(held) { held.carried(player.current_map) } else { none }
 
+// The lens is put away during a drag, and doesn't look through a button.
+live is_looking = if @drag is some(held) {
+  not held.has_strayed and not @began_on_button
+} else {
+  true
+}
+
 // What the lens shows.
-pub live equation: Equation? = if @position is some(point) and @drag?.has_strayed != true {
+pub live equation: Equation? = if @position is some(point) and @is_looking {
   inspect.equation_at(point, F32(player.phase), player.show, player.layout)
 } else {
   none
@@ -58,16 +70,29 @@ fn follow(event: PointerEvent) -> Vec2 {
   point
 }
 
+// Where a point of the map is, in pixels from the window's corner.
+fn pixel_of(point: Vec2) -> (F64, F64) {
+  (left, top) = canvas_corner()
+  pixel = player.layout.to_window(point)
+  (left + F64(pixel.x), top + F64(pixel.y))
+}
+
+fn label_at(point: Vec2) -> SiteId? { labels.site_at(pixel_of(point)) }
+
 fn canvas_corner() -> (F64, F64) {
   box = page.rect("canvas") else panic("the map had an event, but its canvas isn't on the page")
   (box.x, box.y)
 }
 
-pub fn press(event: PointerEvent) {
+// `button` is the site whose label was pressed, if that's a button. A browser may give a button a
+// finger that's just outside it.
+pub fn press(event: PointerEvent, button: SiteId? = none) {
   stop_steering()
   if event.button != 0 or (@drag is not none and event.id != @dragging_id) { return }
   point = follow(event)
-  @drag = Drag { from: point, to: point }
+  label = if button is none { label_at(point) } else { button }
+  @drag = Drag(point, player.show.plan, player.layout, label: label)
+  @began_on_button = button is not none
   @dragging_id = event.id
   @pressed_at = event.time_stamp
   lift_if_held()
@@ -79,7 +104,7 @@ action lift_if_held() {
   await sleep(time_to_lift)
   held = @drag else return
   if held.has_strayed { return }
-  relay = gestures.liftable_at(held.from, player.show.plan, player.layout) else return
+  relay = held.liftable(player.show.plan) else return
 
   // A slip of the finger before it lifted doesn't count toward dragging it.
   @drag = Drag { from: held.to, to: held.to, lifted: relay }
@@ -88,8 +113,11 @@ action lift_if_held() {
 pub fn move(event: PointerEvent) {
   stop_steering()
   if @drag is not none and event.id != @dragging_id { return }
-  point = follow(event)
-  if edit @drag is some(held) { held.move_to(point, player.layout) }
+  drag_to(follow(event))
+}
+
+fn drag_to(point: Vec2) {
+  if edit @drag is some(held) { held.move_to(point, player.layout, label: label_at(point)) }
 }
 
 pub fn release(event: PointerEvent) {
@@ -101,6 +129,14 @@ pub fn release(event: PointerEvent) {
   would_widen = finished.meaning(player.show.plan, player.layout) is some(:widen(_))
   if (was_looking or would_widen) and event.time_stamp - @pressed_at > long_press_ms { return }
   carry_out(finished)
+}
+
+// Ends a press on a button. It returns true for a tap, which is left to the click that follows.
+pub fn release_button(event: PointerEvent) -> Bool {
+  is_tap = event.id == @dragging_id and @drag?.has_strayed == false and @drag?.lifted is none
+  if is_tap { cancel() } else { release(event) }
+  leave()
+  is_tap
 }
 
 fn carry_out(finished: Drag) {
@@ -120,7 +156,7 @@ pub fn cancel() { @drag = none }
 // A touch screen opens a menu at a long press, which would end it just as a relay lifts.
 pub fn is_on_planted_relay() -> Bool {
   held = @drag else return false
-  gestures.liftable_at(held.from, player.show.plan, player.layout) is not none
+  held.liftable(player.show.plan) is not none
 }
 
 // ## The keyboard
@@ -166,20 +202,20 @@ fn steer(stride: Vec2) {
   from = if @cursor is some(last) and layout.whole().has(last) { last } else { home }
   point = if layout.whole().has(from + stride) { from + stride } else { from }
   (@is_steering, @cursor, @position) = (true, point, point)
-  if edit @drag is some(held) { held.move_to(point, layout) }
-
-  (left, top) = canvas_corner()
-  pixel = layout.to_window(point)
-  @in_window = (left + F64(pixel.x), top + F64(pixel.y))
+  @in_window = pixel_of(point)
+  drag_to(point)
 }
 
 fn act_at_cursor(starts_drag: Bool = false) {
   point = @position else panic("the keyboard is steering without a cursor")
   if starts_drag and @drag is none {
-    @drag = Drag { from: point, to: point, has_strayed: true }
+    begun = Drag(point, player.show.plan, player.layout, label: label_at(point))
+    @drag = Drag { ..begun, has_strayed: true }
     return
   }
 
+  // A label may have come or gone since the cursor last moved.
+  drag_to(point)
   carry_out(@drag.take() else Drag { from: point, to: point })
 }
 

@@ -56,7 +56,7 @@ pub fn equation_at(point: Vec2, phase: F32, show: Show, layout: Layout) -> Equat
 
 // The packet of the nearest bead, if the point is no more than `slack` outside that.
 fn packet_near(point: Vec2, slack: F32, phase: F32, show: Show, layout: Layout) -> Packet? {
-  if hubs.covers(point, show.plan, layout) { return none }
+  if hubs.site_at(point, show.plan, layout) is not none { return none }
   var found: Packet? = none, least = slack
   for (bead, carried) in beads.waiters(show, layout) + beads.travelers(show, layout) {
     outside = (bead.position(phase) - point).length() - bead.radius

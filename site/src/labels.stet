@@ -1,10 +1,11 @@
 // The words on the map. They're elements that lie over the canvas, so they stay sharp and can be
 // read aloud, and a relay's label or a stadium's name is a button that the keyboard can reach.
+import page
 import shading { Vec2, vec2 }
 import ./hand
 import ./layout { Rect, pile_radius }
 import ./player
-import ./rules/link { Mode }
+import ./rules/link { Mode, SiteId }
 import ./rules/plan { Site }
 import ./rules/race
 
@@ -23,9 +24,18 @@ pub view Labels() {
   </div>
 }
 
+// The site whose name, label or ghost count is on top at this point of the window.
+pub fn site_at(pixel: (F64, F64)) -> SiteId? {
+  (x, y) = pixel
+  player.current_map.sites.last_where(site => ["label", "stadium"].any(kind => {
+    box = page.rect("#{kind}-{site.id}") else return false
+    box.x <= x <= box.x + box.width and box.y <= y <= box.y + box.height
+  }))?.id
+}
+
 view SourceLabel(source: Site) {
   <Pinned at={top_of(player.layout.source_picture(source)) - vec2(0, 2.2)}>
-    <span class="pill source-{source.id}">{source.name}</span>
+    <span id="label-{source.id}" class="pill source-{source.id}">{source.name}</span>
   </Pinned>
 }
 
@@ -33,17 +43,19 @@ view RelayLabel(relay: Site, mode: Mode) {
   live waiting = player.show.race.coded.longest_queue(relay.id).size
 
   <Pinned at={clear_of_pile(player.layout.place(relay.at), @waiting)}>
-    <button
-      class="pill plain relay"
+    <LabelButton
+      site={relay.id}
+      id="label-{relay.id}"
+      class="relay"
       aria-label="{relay.name} blends"
       aria-pressed={mode == :blend}
-      on.click={player.apply(:toggle(relay.id))}
+      on.tap={player.apply(:toggle(relay.id))}
     >
       // A report names relays, and a phone has room for just their numbers.
       if player.watched is not none { "{relay.name.replace("Relay ", "#")} " }
       if mode == :blend { "blends" } else { "forwards" }
       if @waiting > 2 { <b>" · {@waiting} waiting"</b> }
-    </button>
+    </LabelButton>
   </Pinned>
 }
 
@@ -59,35 +71,43 @@ view ScreenLabels(screen: Site) {
 
   <Pinned at={@points.0}><StadiumName screen={screen}/></Pinned>
   <Pinned at={@points.1}>
-    <span class="pill ghost-count">
+    <span id="label-{screen.id}" class="pill ghost-count">
       "ghost {race.count_shown(player.show.race.ghost, screen.id)}"
     </span>
   </Pinned>
 }
 
-// A click opens the stadium's report, and a drag that starts here is a drag on the map below.
 view StadiumName(screen: Site) {
   live shown = race.count_shown(player.show.race.coded, screen.id)
   live total = race.tiles_per_screen(player.show.plan)
-  var was_dragged = false
 
-  <button
+  <LabelButton
+    site={screen.id}
     id="stadium-{screen.id}"
-    class="pill plain screen"
+    class="screen"
     class.full={@shown == @total}
     aria-expanded={player.watched == screen.id}
-    on.pointerdown={hand.press(event)}
-    on.pointermove={if hand.drag is not none { hand.move(event) }}
-    on.pointercancel={hand.cancel()}
-    on.pointerup={
-      @was_dragged = hand.drag?.has_strayed == true or hand.carried is not none
-      if @was_dragged { hand.release(event) } else { hand.cancel() }
-      hand.leave()
-    }
-    // A mouse clicks at the end of a drag too. A key's click has no count.
-    on.click={if not @was_dragged or event.click_count == 0 { player.toggle_report(screen.id) }}
+    on.tap={player.toggle_report(screen.id)}
   >
     "{screen.name} {@shown}/{@total}"
+  </LabelButton>
+}
+
+// A label that takes its own taps. A drag that starts on it is a drag on the map.
+view LabelButton(site: SiteId, children: view(), on.tap, ...button) {
+  var was_tapped = true
+
+  <button
+    class="pill plain"
+    on.pointerdown={hand.press(event, button: site)}
+    on.pointermove={if hand.drag is not none { hand.move(event) }}
+    on.pointercancel={hand.cancel()}
+    on.pointerup={@was_tapped = hand.release_button(event)}
+    // A mouse clicks at the end of a drag too. A key's click has no count.
+    on.click={if @was_tapped or event.click_count == 0 { on.tap() }}
+    ...
+  >
+    children()
   </button>
 }
 

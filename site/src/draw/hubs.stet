@@ -4,6 +4,7 @@ import graphics { RenderPass }
 import math { tau }
 import shading { Quad, Rgb, Rgba, Vec2, abs, exp, fract, gray, rgb, smoothstep, vec2 }
 import ../layout { Layout }
+import ../rules/link { SiteId }
 import ../rules/plan { Plan, Role, Site }
 import ../show { Show }
 import ./style { Look, Mix, glow, over }
@@ -26,12 +27,12 @@ table kind_of(role: Role) -> Kind {
   else             => :socket
 }
 
-// Whether a relay or a socket is drawn over this point.
-pub fn covers(point: Vec2, plan: Plan, layout: Layout) -> Bool {
-  plan.sites.any(site => {
+// The site whose relay or socket is drawn over this point.
+pub fn site_at(point: Vec2, plan: Plan, layout: Layout) -> SiteId? {
+  plan.sites.first_where(site => {
     radius = if site.role is :relay(_) { relay_radius } else { socket_radius }
     (layout.place(site.at) - point).length() < radius
-  })
+  })?.id
 }
 
 pub fn hubs_of(show: Show, layout: Layout) -> List<Hub> {

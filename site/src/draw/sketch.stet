@@ -29,7 +29,6 @@ pub fn hover_marks(target: Target, plan: Plan, layout: Layout) -> List<Mark> {
 
 pub fn drag_marks(drag: Drag, plan: Plan, layout: Layout) -> List<Mark> {
   if drag.lifted is not none { return carry_marks(drag, plan, layout) }
-  start = gestures.target_at(drag.from, plan, layout)
   match drag.meaning(plan, layout) {
     some(:connect(from, to)) => link_marks(
       :connect(from, to),
@@ -44,9 +43,10 @@ pub fn drag_marks(drag: Drag, plan: Plan, layout: Layout) -> List<Mark> {
       doomed + [line(drag.from, drag.to, warning)]
     }
     else => {
-      if not drag.has_strayed { return hover_marks(start, plan, layout) }
-      anchor = if start is :site(id) { layout.place(plan.site(id).at) } else { drag.from }
-      [line(anchor, drag.to, chalk * 0.4)]
+      anchor = drag.start.map(site => layout.place(site.at))
+      if drag.has_strayed { return [line(anchor else drag.from, drag.to, chalk * 0.4)] }
+      if anchor is some(middle) { return [ring(middle, chalk)] }
+      hover_marks(gestures.target_at(drag.from, plan, layout), plan, layout)
     }
   }
 }
