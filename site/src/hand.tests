@@ -19,7 +19,7 @@ test "a relay is ringed under the pointer, and a link turns red under a swipe" {
   expect brightness(visitor.color(102, 36.8)) < 90
 }
 
-test "a second finger doesn't disturb the first" {
+test "neither of two fingers taps, and one alone then does" {
   set_time_limit(2m)
   visitor = arrive(has_touch: true)
   wait(200ms)
@@ -27,6 +27,9 @@ test "a second finger doesn't disturb the first" {
   visitor.finger_down(2, 102, 42)
   visitor.tab.finger_up(finger: 2)
   expect visitor.tab.texts(css(".relay")) == ["blends", "forwards"]
+  visitor.tab.finger_up(finger: 1)
+  expect visitor.tab.texts(css(".relay")) == ["blends", "forwards"]
+  visitor.finger_down(1, 52, 42)
   visitor.tab.finger_up(finger: 1)
   expect visitor.tab.texts(css(".relay")) == ["forwards", "forwards"]
 }

@@ -94,19 +94,27 @@ test "a lifted relay is drawn at the pointer, in a ring that says whether it can
   }
 }
 
-test "a finger can move a relay on a phone, and a second finger doesn't disturb it" {
+test "a finger can move a relay on a phone, unless a second finger puts it back" {
   set_time_limit(4m)
   visitor = rose_to_relay(width: 390, height: 844, has_touch: true)
   visitor.finger_down(1, 114, 55)
   visitor.finger_move(1, 115, 56)
-  wait(400ms)
-  visitor.finger_down(2, 70, 100)
-  wait(300ms)
-  expect is_carrying(visitor)
-  visitor.tab.finger_up(finger: 2)
+
+  // The second finger comes before the relay lifts, or after, or not at all.
+  second = each("before", "after", "never")
+  for moment in ["before", "after"] {
+    wait(400ms)
+    if moment == second {
+      expect is_carrying(visitor) == (moment == "after")
+      visitor.finger_down(2, 70, 100)
+      visitor.tab.finger_up(finger: 2)
+    }
+  }
+
+  expect is_carrying(visitor) == (second == "never")
   visitor.finger_move(1, 114, 83)
   visitor.tab.finger_up(finger: 1)
-  expect_moved(visitor)
+  if second == "never" { expect_moved(visitor) } else { expect_not_moved(visitor) }
 }
 
 test "a quicker tap or drag does what it did, and a scene's own relay never lifts" {

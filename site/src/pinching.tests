@@ -1,4 +1,5 @@
 // Touches with more than one finger.
+import random
 import test_tabs { css, wait }
 import ./scenes { Scene }
 import ./visitor { Visitor, arrive_paused, links_of }
@@ -32,4 +33,78 @@ test "a pinch cuts nothing, and a swipe along one finger's path then does" {
 
   visitor.stroke(visitor.spot(42, 100), visitor.spot(36, 118), by_finger: true)
   expect not visitor.links().has((2, 10)) and tab.count(css(".relay")) == 4
+}
+
+// The saved map, the labels, and any report or toast.
+fn state_of(visitor: Visitor) -> (Text?, List<Text>) {
+  (visitor.tab.stored(:local, "maps"), visitor.tab.texts(css(".pill, .report h2, .toasts > *")))
+}
+
+test "whatever the fingers do once there are two, nothing changes until they're all off" {
+  set_time_limit(8m)
+  visitor = phone_with_relay()
+  (tab, before) = (visitor.tab, state_of(visitor))
+  grounds = [(42, 100), (36, 118), (100, 10), (100, 35), (100, 46), (100, 70), (150, 80)]
+  sites = visitor.saved_map().sites.map(site => visitor.spot(F32(site.at.x), F32(site.at.y)))
+  places = sites
+    + visitor.boxes(".pill").map(box => box.center)
+    + grounds.map(((x, y)) => visitor.spot(F32(x), F32(y)))
+
+  var rng = random.new(each(0..3))
+  for _ in 0..10 {
+    var down: List<Int> = [1]
+    visitor.put_finger(1, places[rng.below(places.size)])
+    var has_had_two = false
+    while not down.is_empty() {
+      (finger, place) = (1 + rng.below(3), places[rng.below(places.size)])
+      if not down.has(finger) {
+        visitor.put_finger(finger, place)
+        down.push(finger)
+        has_had_two = true
+      } else if rng.below(4) == 0 {
+        visitor.slide_finger(finger, place)
+      } else if has_had_two {
+        tab.finger_up(finger: finger)
+        down.retain(other => other != finger)
+      }
+
+      if rng.below(8) == 0 { wait(700ms) }
+      if down.size > 1 and rng.below(2) == 0 { tab.finger_up(finger: down.remove(0)) }
+    }
+
+    expect state_of(visitor) == before
+  }
+
+  tab.tap("Relay 5 blends")
+  expect visitor.saved_map().blenders() == [6, 10]
+}
+
+test "a finger that's off the map counts once it slides on to it" {
+  set_time_limit(4m)
+  visitor = phone_with_relay()
+  slides_on = each(true, false)
+  visitor.put_finger(1, visitor.spot(42, 100))
+  visitor.put_finger(2, visitor.middle_of(css("h1")))
+  visitor.slide_finger(1, visitor.spot(36, 118))
+  if slides_on { visitor.slide_finger(2, visitor.spot(30, 80)) }
+  for finger in [1, 2] { visitor.tab.finger_up(finger: finger) }
+  expect visitor.links().has((2, 10)) == slides_on
+}
+
+test "one finger works again after a pinch that's interrupted, or that loses the label under it" {
+  set_time_limit(4m)
+  visitor = phone_with_relay()
+  tab = visitor.tab
+  visitor.put_finger(1, visitor.middle_of("Relay 5 blends"))
+  visitor.put_finger(2, visitor.spot(100, 70))
+  if each(true, false) {
+    tab.cancel_touch()
+  } else {
+    tab.press("shift+r")
+    visitor.slide_finger(1, visitor.middle_of(css("h1")))
+    for finger in [1, 2] { tab.finger_up(finger: finger) }
+  }
+
+  visitor.stroke(visitor.spot(27, 62), visitor.spot(66, 86), by_finger: true)
+  expect visitor.links().has((1, 7))
 }
