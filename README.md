@@ -31,18 +31,19 @@ There are seven scenes: the classic butterfly, five puzzles with a little spare 
 - Where a map came from is kept with it, through Undo, a reload, a change of scene and another tab. A map that was saved without that counts as your own.
 - A star is never taken away, and no saved map is lost.
 
-## Drags and labels
+## Drags, labels and fingers
 
 - For a drag, a site's name, label or ghost count is that site, at the start or the end, unless another site is drawn under it there. That goes for the keyboard's cursor too.
 - A drag that begins on a site cuts nothing. If a Reset or another tab takes that site off its spot meanwhile, the drag does nothing.
 - A tap on a relay's label switches the relay, and one on a stadium's name opens its report. Taps pass through a source's name and a ghost count.
+- Once a second finger is on the map or its labels, that touch changes nothing until every finger is off, and a lifted relay goes back. A pinch doesn't zoom. A finger elsewhere on the page counts only if it slides on to the map.
 
 ## Moving a relay
 
 - A press on a relay that you planted, rather than on its label, lifts it once it has been still for 0.6 seconds. Drag, and let go to set it down at the pointer. By keyboard, M lifts the one under the cursor, and Enter or Space sets it down. A scene's own relays never lift.
 - The map changes only when it's set down. Until then, dashed lines show where its links would run, in green if it can go there and in red if it can't. The relay, its links and their beads stay where they were, and the show goes on.
 - It can go wherever a new relay could be planted, not counting itself, its label and its own links. Those take their new lengths, and each lane costs cable by them. If the spot is on a link, on another site's label, too near another site or off the map, or there's too little cable, it goes back and a toast says why.
-- Nothing changes if you let go without dragging, or press Escape, or if a Reset or another tab takes the relay off its spot while it's lifted. A move by keyboard is also given up by leaving the map or taking the mouse.
+- Nothing changes if you let go without dragging, press Escape or put a second finger on the map, or if a Reset or another tab takes the relay off its spot while it's lifted. A move by keyboard is also given up by leaving the map or taking the mouse.
 - It keeps its name, its setting, its links and their lanes, and all that it holds. The score, an open report, the star and the saved map follow, as for any edit.
 - The show carries on. On the map and in its ghost, each packet has crossed the same share of its link as before, rounded down to whole stretches. If that gives a stretch more packets than it has lanes, the oldest stay, and the rest go back to the head of the link's queue, oldest first.
 

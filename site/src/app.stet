@@ -78,7 +78,13 @@ fn carried_hub() -> Hub? {
 }
 
 view Page() {
-  <div class="app dark" on.keydown={controls.press_key(event)}>
+  <div
+    class="app dark"
+    on.keydown={controls.press_key(event)}
+    on.pointermove={hand.count_finger_if_over_map(event)}
+    on.pointerup={hand.forget(event)}
+    on.pointercancel={hand.forget(event)}
+  >
     <header>
       <h1>"Packets That Share a Ride"</h1>
       <tabs.Tabs
@@ -97,7 +103,7 @@ view Page() {
       </tabs.Tabs>
     </header>
     <tabs.Panel id="scenes" class="stage" class.upright={player.layout.is_upright()}>
-      <div class="map"><CityMap/></div>
+      <div class="map" on.pointerdown={hand.count_finger(event)}><CityMap/></div>
       if player.watched is some(stadium) { <Report key={stadium} stadium={stadium}/> }
     </tabs.Panel>
     <footer>

@@ -4,7 +4,6 @@ import page
 import shading { Vec2, vec2 }
 import ./gestures { Drag, Target }
 import ./inspect { Equation }
-import ./labels
 import ./player
 import ./rules/link { SiteId }
 import ./rules/plan { Site }
@@ -27,12 +26,15 @@ pub var drag: Drag? = none
 // The same position, in pixels from the window's corner.
 pub var in_window = (0.0, 0.0)
 
-// Only the finger that began a drag can go on with it.
+// Only the pointer that began a drag can go on with it.
 var dragging_id = 0
 var pressed_at = 0.0
 
 // Whether the drag began on a label that's a button.
 var began_on_button = false
+
+// The fingers that have been on the map or its labels, and haven't been lifted since.
+var fingers = Set<Int>()
 
 // While the keyboard is steering, `position` is its cursor. That keeps its place in between.
 pub var is_steering = false
@@ -77,7 +79,18 @@ fn pixel_of(point: Vec2) -> (F64, F64) {
   (left + F64(pixel.x), top + F64(pixel.y))
 }
 
-fn label_at(point: Vec2) -> SiteId? { labels.site_at(pixel_of(point)) }
+// The site whose name, label or ghost count is on top at this point of the map.
+fn label_at(point: Vec2) -> SiteId? {
+  pixel = pixel_of(point)
+  player.current_map.sites.last_where(
+    site => is_over("#label-{site.id}", pixel) or is_over("#stadium-{site.id}", pixel)
+  )?.id
+}
+
+fn is_over(selector: Str, pixel: (F64, F64)) -> Bool {
+  box = page.rect(selector) else return false
+  box.x <= pixel.0 <= box.x + box.width and box.y <= pixel.1 <= box.y + box.height
+}
 
 fn canvas_corner() -> (F64, F64) {
   box = page.rect("canvas") else panic("the map had an event, but its canvas isn't on the page")
@@ -113,6 +126,9 @@ action lift_if_held() {
 pub fn move(event: PointerEvent) {
   stop_steering()
   if @drag is not none and event.id != @dragging_id { return }
+
+  // A finger can't hover, so one that isn't dragging is part of a pinch.
+  if @drag is none and event.touch { return }
   drag_to(follow(event))
 }
 
@@ -157,6 +173,27 @@ pub fn cancel() { @drag = none }
 pub fn is_on_planted_relay() -> Bool {
   held = @drag else return false
   held.liftable(player.show.plan) is not none
+}
+
+// ## Pinching
+
+// A second finger gives up the drag. No other can begin while either is down, since the finger that
+// began it would be a second one too.
+pub fn count_finger(event: PointerEvent) {
+  if not event.touch { return }
+  @fingers.add(event.id)
+  if @fingers.size > 1 { (@drag, @position) = (none, none) }
+}
+
+// A finger can land beside the map, or on a toast over it, and then slide.
+pub fn count_finger_if_over_map(event: PointerEvent) {
+  if event.touch and is_over("canvas", (event.client_x, event.client_y)) { count_finger(event) }
+}
+
+// The whole page listens for this, since the label that a press began on may have gone.
+pub fn forget(event: PointerEvent) {
+  @fingers.swap_remove(event.id)
+  if event.id == @dragging_id and not @is_steering { cancel() }
 }
 
 // ## The keyboard

@@ -1,6 +1,6 @@
 // The words on the map. They're elements that lie over the canvas, so they stay sharp and can be
 // read aloud, and a relay's label or a stadium's name is a button that the keyboard can reach.
-import page
+// hand.stet finds them by their ids.
 import shading { Vec2, vec2 }
 import ./hand
 import ./layout { Rect, pile_radius }
@@ -22,15 +22,6 @@ pub view Labels() {
       <Pinned at={point}><span class="cursor"></span></Pinned>
     }
   </div>
-}
-
-// The site whose name, label or ghost count is on top at this point of the window.
-pub fn site_at(pixel: (F64, F64)) -> SiteId? {
-  (x, y) = pixel
-  player.current_map.sites.last_where(site => ["label", "stadium"].any(kind => {
-    box = page.rect("#{kind}-{site.id}") else return false
-    box.x <= x <= box.x + box.width and box.y <= y <= box.y + box.height
-  }))?.id
 }
 
 view SourceLabel(source: Site) {

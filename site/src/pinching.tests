@@ -91,18 +91,20 @@ test "a finger that's off the map counts once it slides on to it" {
   expect visitor.links().has((2, 10)) == slides_on
 }
 
-test "one finger works again after a pinch that's interrupted, or that loses the label under it" {
+test "one finger works again after a touch that's interrupted, or that loses the label under it" {
   set_time_limit(4m)
   visitor = phone_with_relay()
   tab = visitor.tab
+  is_pinch = each(true, false)
   visitor.put_finger(1, visitor.middle_of("Relay 5 blends"))
-  visitor.put_finger(2, visitor.spot(100, 70))
+  if is_pinch { visitor.put_finger(2, visitor.spot(100, 70)) }
   if each(true, false) {
     tab.cancel_touch()
   } else {
     tab.press("shift+r")
     visitor.slide_finger(1, visitor.middle_of(css("h1")))
-    for finger in [1, 2] { tab.finger_up(finger: finger) }
+    tab.finger_up(finger: 1)
+    if is_pinch { tab.finger_up(finger: 2) }
   }
 
   visitor.stroke(visitor.spot(27, 62), visitor.spot(66, 86), by_finger: true)
