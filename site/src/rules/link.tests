@@ -1,3 +1,4 @@
+import random
 import ./samples { blend_of }
 
 // The tiles of each packet in the first stretch.
@@ -93,4 +94,36 @@ test "however often a link is resized, each packet arrives just once" (
   }
 
   expect arrived.sorted_by(sent => sent.tiles()[0]) == news
+}
+
+// The packets on the link, oldest first.
+fn riders(link: Link) -> List<Packet> { link.stretches.reversed().flat_map(stretch => stretch) }
+
+// The twin's beads are taken off before each edit, so none of its own ever come back.
+test "beads that go back leave again first and unchanged, and then the same blends follow" (
+  seed: Int,
+) {
+  var rng = random.new(seed), link = Link(Wire { from: 0, to: 1, length: 6, allowance: 3 })
+  var twin = copy link, news = List<Packet>(), owed = List<Packet>()
+  for beat in 0..60 {
+    if rng.below(5) == 0 {
+      (length, allowance, before) = (1 + rng.below(8), 1 + rng.below(widest), riders(link))
+      link.resize(length, allowance)
+      owed = before.filter(rider => not riders(link).has(rider)) + owed
+      for edit stretch in twin.stretches { stretch.clear() }
+      twin.resize(length, allowance)
+    }
+
+    for picture in 0..packet.picture_count {
+      if beat < 40 and rng.below(2) == 0 { news.extend(plain([packet.tile_id(picture, beat)])) }
+    }
+
+    mode: Mode = if rng.below(4) == 0 { :forward } else { :blend }
+    link.advance(news, mode)
+    twin.advance(news, mode)
+    owed.extend(twin.stretches[0])
+    expect link.stretches[0] == owed[..min(owed.size, link.wire.allowance)]
+    owed.remove_range(0, link.stretches[0].size)
+    expect link.is_idle(news.size) == (riders(link).is_empty() and twin.waiting.is_empty())
+  }
 }

@@ -53,8 +53,15 @@ fn Knowledge.add(edit self, label: Label) {
 // A packet on a link, and how many stretches it has crossed.
 pub data Rider { label: Label, crossed: Int = 0 }
 
-// `riders` are in the order that they set out.
-pub data Pipe { wire: Wire, queue: List<Label> = [], riders: List<Rider> = [], queued: Int = 0 }
+// `riders` are in the order that they set out. `owed` are those that an edit sent back, and then
+// what the sender would have sent since, had they not come back.
+pub data Pipe {
+  wire: Wire,
+  queue: List<Label> = [],
+  owed: List<Label> = [],
+  riders: List<Rider> = [],
+  queued: Int = 0,
+}
 
 pub type Model { pub readonly pipes: List<Pipe> = [], sites: Map<SiteId, Knowledge> = Map() }
 
@@ -124,7 +131,7 @@ pub fn Model.rewire(edit self, wires: [Wire]) {
       }
     }
 
-    Pipe { wire, queue: sent_back + earlier.queue, riders, queued: earlier.queued }
+    Pipe { ..earlier, wire, owed: sent_back + earlier.owed, riders }
   })
 }
 
@@ -155,5 +162,6 @@ fn Pipe.send(edit self, blends: Bool) {
   }
 
   @queue = left
-  if ride is some(label) { @riders.push(Rider { label }) }
+  if ride is some(label) { @owed.push(label) }
+  if not @owed.is_empty() { @riders.push(Rider { label: @owed.remove(0) }) }
 }
