@@ -6,10 +6,6 @@ A city at night, where pictures travel tile by tile from their sources to stadiu
     stet prove
     stet test
 
-## Open question for the owner
-
-- **Where should beads go when a move leaves no room for them?** Shorten a full link from 8 stretches to 4, and keeping each bead's share would put two in every stretch of its one lane. That breaks "no link carries more than its allowance", so the allowance wins. In each stretch the oldest beads stay, as many as it has lanes, and the others go back to the head of the link's queue, as they do when a link is narrowed. None is lost, but those arrive later, and behind some that set out after them.
-
 ## What you can do
 
 - **Tap a relay** to make it forward or blend.
@@ -45,7 +41,7 @@ There are seven scenes: the classic butterfly, five puzzles with a little spare 
 - It can go wherever a new relay could be planted, not counting itself, its label and its own links. Those take their new lengths, and each lane costs cable by them. If the spot is on a link, on another site's label, too near another site or off the map, or there's too little cable, it goes back and a toast says why.
 - Nothing changes if you let go without dragging, press Escape or put a second finger on the map, or if a Reset or another tab takes the relay off its spot while it's lifted. A move by keyboard is also given up by leaving the map or taking the mouse.
 - It keeps its name, its setting, its links and their lanes, and all that it holds. The score, an open report, the star and the saved map follow, as for any edit.
-- The show carries on. On the map and in its ghost, each packet has crossed the same share of its link as before, rounded down to whole stretches. If that gives a stretch more packets than it has lanes, the oldest stay, and the rest go back to the head of the link's queue, oldest first.
+- The show carries on. On the map and in its ghost, each packet has crossed the same share of its link as before, rounded down to whole stretches. If that gives a stretch more packets than it has lanes, the oldest stay, and the rest go back to the head of the link's queue.
 
 ## A stadium's report
 
@@ -64,6 +60,7 @@ With or without a report, resting on a screen's hidden tile outlines the other h
 - A link is divided into stretches, and a packet crosses one in each beat. Its *allowance* is its number of lanes: how many packets may pass any point of it in a beat. So a long link has many packets on it at once.
 - Each link has its own queue. A blending relay joins the oldest packet to the oldest that's waiting from each other picture, and never waits for company.
 - A relay passes on only packets that were news to it. A new link starts from the first one that its sender has, and a cut link loses what was on it. When a link is narrowed, the packets in its lost lanes go back to the head of its queue.
+- Packets that a move or a narrowing sends back go out again first, oldest first, just as they were. The relay makes the same blends of its other packets as if they had never come back, and those follow in order. If a second edit sends more back, they go ahead of all of these.
 - A tile that isn't known is a dim pane, tinted by the revealed tiles near it. It's striped if the screen has it only in blends that it can't undo yet.
 - The lens and the threads explain a solved tile by packets that the screen holds and tiles that it solved earlier. If that takes more than three swatches, the blends are merged into one, and the tiles into another.
 - No relay is planted on a link. A drag from a site that ends where a tap would widen one plants nothing, and a toast says to let go on open ground.
@@ -78,6 +75,7 @@ With or without a report, resting on a screen's hidden tile outlines the other h
 - Links may cross each other, and pass over sites and stadiums, so one can still hide part of another. A tap there goes to the site, or to just one of the links. A saved map keeps any relay that stands on a link.
 - A toast, the lens, or the label of a relay that you plant beside a stadium can lie over that stadium's labels. In a window that's under about 600 pixels wide and nearly square, there may be no room for them beyond the stadiums.
 - A show's last message can lie over links, and over a relay that you plant there. Taps pass through it. On a phone, the labels of relays that you plant close together can overlap.
+- An edit can change which packets meet at a relay, and so leave that one show short, even on a map that fills.
 - Each edit plays two whole shows for the score. With 16 relays and 207 links, that stops the page for about a quarter of a second. A report's search for relays to switch runs in a worker, and says so until it's done.
 
 ## The rules
@@ -97,6 +95,7 @@ The first table is about packets, on the map and in its ghost. It doesn't promis
 | A relay can't send what it never received. Each packet on a link or in its queue can be worked out from those that its sender holds. | `Network` |
 | In a beat, no group of sites learns more than the packets that cross into it can tell. So a tile can't get round a narrow link. | `learns_only_what_crosses` |
 | An edit delivers nothing. A link that stays keeps each packet in its place, or at the same share of its new length, rounded down. It puts a packet back in the queue only if there's no lane for it there. A new link starts empty. | `Network.rewire`, `Link.resize`, `rescaled` |
+| A packet that an edit sends back goes out again unchanged, ahead of those that were in the queue. What its sender makes for that link in a beat doesn't depend on it, and follows it. | `Link.resize`, `Link.advance` |
 | No lane is left empty while a packet waits in the link's queue, and a link that forwards sends the oldest ones unchanged. | `Link.advance` |
 
 The second carries those rules from the network to what the page draws.
@@ -106,7 +105,7 @@ The second carries those rules from the network to what the page draws.
 | A show and its ghost always have just the map's links, and the ghost never has a blend. | `Show`, `Race` |
 | A show's beat is exactly one beat of its network and one of its ghost, unless it starts the next show from nothing. An edit rewires both, and takes no beat. | `Show.beat`, `Show.rewire`, `Race.beat`, `Race.rewire` |
 | A move changes no site or link, except for that relay's spot and its links' lengths. One that's refused for want of cable changes nothing. Which moves are refused is only tested. | `Plan.move` |
-| A move loses no packet and copies none, on the map or in its ghost. This is proved for the moment that the relay is set down: every site and every link has the same packets as before, though some may be back in a link's queue. It isn't proved that those still arrive as they were. A blending relay can blend them, and leave a screen short (bug 1 in REVIEWS.md). | `Edit.applied_to`, `Show.rewire` |
+| A move loses no packet and copies none, on the map or in its ghost. This is proved for the moment that the relay is set down: every site and every link has the same packets as before, though some may be back in a link's queue. | `Edit.applied_to`, `Show.rewire` |
 | A map never has two links between the same sites, and a new relay never gets the number of one that has gone, which would give it that one's packets. | `Plan` |
 | For each mosaic and ghost, the GPU is given just the tiles that have been revealed, each in its own cell. A hidden cell's tint and stripes, and which site's mosaic goes where, are only tested. | `Mosaics.new`, `cells_of` |
 | Every packet that's under way on a link has a bead of its own. Its place, size and colors, and the piles of waiting beads, are only tested. | `travelers`, `beads_of` |

@@ -31,10 +31,14 @@ pub spec fn are_same_cables(wires: [Wire], earlier: [Wire]) -> Bool {
   }
 }
 
-// `taken` counts the sender's packets that have joined the queue so far.
+// Its queue has two parts. At the head are the `ready` packets, which lack only a lane: those that
+// an edit sent back, and those that the sender has made since. Behind them are the `waiting` ones,
+// which it has yet to forward or blend. `taken` counts the sender's packets that have joined so
+// far.
 pub type Link {
   pub readonly wire: Wire,
-  pub readonly waiting: List<Packet>,
+  ready: List<Packet>,
+  waiting: List<Packet>,
   pub readonly stretches: List<List<Packet>>,
   taken: Size,
 }
@@ -43,11 +47,13 @@ pub type Link {
   claim every stretch in @stretches { stretch.size <= @wire.allowance }
 
 pub spec fn Link.fits(self, tiles: Tiles) -> Bool {
-  all_fit(@waiting, tiles) and every stretch in @stretches { all_fit(stretch, tiles) }
+  all_fit(@ready, tiles)
+    and all_fit(@waiting, tiles)
+    and every stretch in @stretches { all_fit(stretch, tiles) }
 }
 
 pub spec fn Link.is_plain(self) -> Bool {
-  all_plain(@waiting) and every stretch in @stretches { all_plain(stretch) }
+  all_plain(@ready) and all_plain(@waiting) and every stretch in @stretches { all_plain(stretch) }
 }
 
 // The link's packets say nothing that these don't. Whatever pictures these could have come from,
@@ -65,12 +71,13 @@ pub spec fn Link.follows(self, earlier: Link) -> Bool {
 }
 
 // It's the same link with another length or allowance. Each packet has crossed the same share of
-// it, or is back in the queue if there's no lane for it there.
+// it, or is back at the head of the queue if there's no lane for it there, and not to be blended.
 pub spec fn Link.is_resized_from(self, earlier: Link) -> Bool {
   wanted = rescaled(earlier.stretches, @wire.length)
   @wire.is_same_cable(earlier.wire)
     and @taken == earlier.taken
-    and @waiting == crowded_out(wanted, @wire.allowance) + earlier.waiting
+    and @ready == crowded_out(wanted, @wire.allowance) + earlier.ready
+    and @waiting == earlier.waiting
     and every at, stretch in wanted {
       @stretches[at] == stretch[..min(stretch.size, @wire.allowance)]
     }
@@ -86,9 +93,9 @@ pub spec fn crowded_out(stretches: [List<Packet>], allowance: Allowance) -> [Pac
 // It has each packet as often as the earlier link did, under way or in its queue, and it will go
 // on from the same one of its sender's.
 pub spec fn Link.has_packets_of(self, earlier: Link) -> Bool {
-  @taken == earlier.taken and every sent: Packet {
-    @waiting.count_of(sent) + copies_in(@stretches, sent)
-      == earlier.waiting.count_of(sent) + copies_in(earlier.stretches, sent)
+  @taken == earlier.taken and @waiting == earlier.waiting and every sent: Packet {
+    @ready.count_of(sent) + copies_in(@stretches, sent)
+      == earlier.ready.count_of(sent) + copies_in(earlier.stretches, sent)
   }
 }
 
@@ -98,7 +105,7 @@ spec fn copies_in(stretches: [List<Packet>], sent: Packet) -> Int {
 
 // It has no packets, and has yet to take its sender's first.
 pub spec fn Link.is_unused(self) -> Bool {
-  @taken == 0 and @waiting.is_empty() and every stretch in @stretches { stretch.is_empty() }
+  @taken == 0 and @queue_size() == 0 and every stretch in @stretches { stretch.is_empty() }
 }
 
 // The link goes on from the earlier one on its cable, or starts empty if there was none.
@@ -114,7 +121,13 @@ pub fn Link.new(wire: Wire) -> Link {
   claim result.wire == wire and result.is_unused()
   claim every tiles: Tiles { result.fits(tiles) }
 
-  Link { wire, waiting: [], stretches: List.filled(wire.length, List<Packet>()), taken: 0 }
+  Link {
+    wire,
+    ready: [],
+    waiting: [],
+    stretches: List.filled(wire.length, List<Packet>()),
+    taken: 0,
+  }
 }
 
 // The packets that reach the far end as this beat ends.
@@ -124,9 +137,13 @@ pub fn Link.arriving(self) -> [Packet] {
   @stretches[@stretches.size - 1]
 }
 
+pub fn Link.queue(self) -> List<Packet> { @ready + @waiting }
+
+pub fn Link.queue_size(self) -> Int { @ready.size + @waiting.size }
+
 // Whether it has carried all of the `offered` packets that its sender has.
 pub fn Link.is_idle(self, offered: Size) -> Bool {
-  @taken >= offered and @waiting.is_empty() and @stretches.all(stretch => stretch.is_empty())
+  @taken >= offered and @queue_size() == 0 and @stretches.all(stretch => stretch.is_empty())
 }
 
 // Moves every packet on, and fills the first stretch from the queue. `news` is all that the sender
@@ -135,13 +152,19 @@ pub fn Link.advance(edit self, news: [Packet], mode: Mode) {
   claim @follows(old self)
 
   // The queue takes each piece of news once, and no lane stays empty while a packet waits.
-  spec queue = old @waiting + news[min(old @taken, news.size)..]
+  spec fresh = news[min(old @taken, news.size)..]
+  spec queue = old @ready + old @waiting + fresh
   claim @taken == news.size
-  claim @waiting.is_empty() or @stretches[0].size == @wire.allowance
+  claim @queue_size() == 0 or @stretches[0].size == @wire.allowance
   claim @stretches[0].is_empty() == queue.is_empty()
 
+  // Packets that were sent back leave first, in order and unchanged. What the sender makes of its
+  // others doesn't depend on them, and follows them.
+  spec undisturbed = make_rides(old @waiting, fresh, (old @wire).allowance, mode)
+  claim @stretches[0] + @ready == old @ready + undisturbed.0 and @waiting == undisturbed.1
+
   // Forwarding sends the oldest packets just as they are.
-  claim if mode == :forward { @stretches[0] + @waiting == queue }
+  claim if mode == :forward { @stretches[0] + @ready + @waiting == queue }
   claim if mode == :forward and (old self).is_plain() and all_plain(news) { @is_plain() }
 
   // It makes nothing up.
@@ -149,16 +172,30 @@ pub fn Link.advance(edit self, news: [Packet], mode: Mode) {
     if (old self).fits(tiles) and all_fit(news, tiles) { @fits(tiles) }
   }
 
-  if @taken < news.size { @waiting.extend(news[@taken..]) }
-  @taken = news.size
+  // The sender keeps its pace even while the lanes are taken. If it waited, other packets would
+  // have come by then, and it would blend those.
+  (rides, rest) =
+    make_rides(replace(edit @waiting, []), news[min(@taken, news.size)..], @wire.allowance, mode)
+  @ready.append(rides)
+  (@waiting, @taken) = (rest, news.size)
 
-  var leaving = List<Packet>()
-  while leaving.size < @wire.allowance and not @waiting.is_empty() {
-    leaving.push(take_next(edit @waiting, mode))
-  }
-
+  leaving = min(@ready.size, @wire.allowance)
   _ = @stretches.pop()
-  @stretches.insert(0, leaving)
+  @stretches.insert(0, @ready[..leaving])
+  @ready.remove_range(0, leaving)
+}
+
+// What the sender makes for the link in a beat, and what it leaves waiting.
+fn make_rides(
+  take waiting: List<Packet>,
+  fresh: [Packet],
+  lanes: Allowance,
+  mode: Mode,
+) -> (List<Packet>, List<Packet>) {
+  waiting.extend(fresh)
+  var rides = List<Packet>()
+  while rides.size < lanes and not waiting.is_empty() { rides.push(take_next(edit waiting, mode)) }
+  (rides, waiting)
 }
 
 // Takes the oldest packet. To blend, it adds the oldest one of each picture that it still lacks.
@@ -200,7 +237,7 @@ pub fn Link.resize(edit self, length: Length, allowance: Allowance) {
   @stretches = rescaled(@stretches, length)
   for edit stretch in @stretches {
     if stretch.size > allowance {
-      @waiting = stretch[allowance..] + @waiting
+      @ready = stretch[allowance..] + @ready
       stretch.truncate(allowance)
     }
   }

@@ -23,7 +23,7 @@ test "a packet takes a beat for each stretch" {
 test "forwarding sends the oldest packets, up to the allowance" {
   var link = Link(Wire { from: 0, to: 1, length: 1, allowance: 2 })
   link.advance(plain([0, 64, 1]), :forward)
-  expect leaving(link) == [[0], [64]] and link.waiting == plain([1])
+  expect leaving(link) == [[0], [64]] and link.queue() == plain([1])
 }
 
 test "blending takes the oldest packet of each picture, and doesn't wait for company" {
@@ -41,7 +41,7 @@ test "narrowing a link puts what no longer fits back in the queue" {
   for _ in 0..2 { link.advance(plain([0, 1, 2, 3, 4, 5, 6]), :forward) }
   link.resize(2, 1)
   expect link.stretches == [plain([3]), plain([0])]
-  expect link.waiting == plain([1, 2, 4, 5, 6])
+  expect link.queue() == plain([1, 2, 4, 5, 6])
 }
 
 // The numbers of the tiles in each stretch, none of which is blended.
@@ -65,17 +65,17 @@ test "on a link of another length, each packet has crossed the same share, round
   expect places(link) == [[3], [], [2], [], [1], [], [0], []]
   link.resize(7, 1)
   expect places(link) == [[3], [2], [], [1], [], [0], []]
-  expect link.waiting == plain([4, 5, 6, 7, 8, 9])
+  expect link.queue() == plain([4, 5, 6, 7, 8, 9])
 }
 
 test "where a shorter link has no lane for a packet, the oldest stay and the rest go back" {
   var link = busy_link(8, 8)
   link.resize(4, 1)
-  expect places(link) == [[6], [4], [2], [0]] and link.waiting == plain([1, 3, 5, 7, 8, 9])
+  expect places(link) == [[6], [4], [2], [0]] and link.queue() == plain([1, 3, 5, 7, 8, 9])
 
   var wide = busy_link(3, 3, allowance: 2)
   wide.resize(1, 2)
-  expect places(wide) == [[0, 1]] and wide.waiting == plain([2, 3, 4, 5, 6, 7, 8, 9])
+  expect places(wide) == [[0, 1]] and wide.queue() == plain([2, 3, 4, 5, 6, 7, 8, 9])
 }
 
 test "however often a link is resized, each packet arrives just once" (

@@ -150,7 +150,7 @@ pub fn Network.rank(self, site: SiteId) -> Int {
 pub fn Network.longest_queue(self, site: SiteId) -> List<Packet> {
   var longest = List<Packet>()
   for link in @links {
-    if link.wire.from == site and link.waiting.size > longest.size { longest = link.waiting }
+    if link.wire.from == site and link.queue_size() > longest.size { longest = link.queue() }
   }
 
   longest

@@ -17,7 +17,7 @@ fn expect_same_packets(network: Network, model: Model, plan: Plan) {
     }
 
     expect link.wire == model.pipes[at].wire and riders == model.pipes[at].riders
-    expect link.waiting.map(label_of) == model.pipes[at].owed + model.pipes[at].queue
+    expect link.queue().map(label_of) == model.pipes[at].owed + model.pipes[at].queue
   }
 
   for site in plan.sites {
