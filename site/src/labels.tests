@@ -202,3 +202,29 @@ test "on a phone, a star is earned with a report open, and it stays open into th
   while not tab.is_visible("Beat 0") { tab.press("n") }
   expect tab.texts(css(".holdings b"))[..5] == ["0", "0", "0", "0", "192"]
 }
+
+// No label covers the middle of a relay, no two relays' labels overlap, and each has its number.
+fn expect_relays_clear(visitor: Visitor) {
+  (labels, own) = (visitor.boxes(".pill"), visitor.boxes(".relay"))
+  relays = visitor.scene.plan().sites.filter(site => site.role is :relay(_))
+  texts = visitor.tab.texts(css(".relay"))
+  for at, relay in relays {
+    middle = Rect { center: visitor.spot(F32(relay.at.x), F32(relay.at.y)), half: vec2(2, 2) }
+    expect labels.filter(label => not are_apart(label, middle)) == []
+    expect own.filter(label => not are_apart(label, own[at])) == [own[at]]
+    expect texts[at].starts_with("#{at + 1} ")
+  }
+}
+
+test "on a small phone, a drag can start from a relay beside an open report" {
+  set_time_limit(4m)
+  (width, height) = each((360, 640), (390, 664))
+  visitor = arrive_paused(:open_city, width: width, height: height, has_touch: true)
+  visitor.tab.tap(css("#stadium-4"))
+  wait(300ms)
+  expect_relays_clear(visitor)
+
+  visitor.stroke(visitor.spot(132, 94), visitor.spot(172, 62), by_finger: true)
+  expect visitor.links().last() == (9, 4)
+  expect visitor.tab.texts(css(".outlook b")) == ["ends 64 clues short", "fills it in beat 149"]
+}
