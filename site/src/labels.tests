@@ -3,6 +3,7 @@ import test_tabs { becomes_true, css, wait }
 import ./draw/mosaics
 import ./layout { Layout }
 import ./scenes { Scene }
+import ./show { Show }
 import ./visitor { Visitor, are_apart, arrive, arrive_paused }
 
 with test_tabs
@@ -207,9 +208,11 @@ test "on a phone, a star is earned with a report open, and it stays open into th
 fn expect_relays_clear(visitor: Visitor) {
   (labels, own) = (visitor.boxes(".pill"), visitor.boxes(".relay"))
   relays = visitor.scene.plan().sites.filter(site => site.role is :relay(_))
-  texts = visitor.tab.texts(css(".relay"))
+  (texts, layout, canvas) =
+    (visitor.tab.texts(css(".relay")), visitor.layout(), visitor.boxes("canvas")[0])
   for at, relay in relays {
-    middle = Rect { center: visitor.spot(F32(relay.at.x), F32(relay.at.y)), half: vec2(2, 2) }
+    center = canvas.center - canvas.half + layout.to_window(layout.place(relay.at))
+    middle = Rect { center, half: vec2(2, 2) }
     expect labels.filter(label => not are_apart(label, middle)) == []
     expect own.filter(label => not are_apart(label, own[at])) == [own[at]]
     expect texts[at].starts_with("#{at + 1} ")
@@ -227,4 +230,34 @@ test "on a small phone, a drag can start from a relay beside an open report" {
   visitor.stroke(visitor.spot(132, 94), visitor.spot(172, 62), by_finger: true)
   expect visitor.links().last() == (9, 4)
   expect visitor.tab.texts(css(".outlook b")) == ["ends 64 clues short", "fills it in beat 149"]
+}
+
+// A relay's label moves and grows with its pile, and a stadium's grows with its count. So these are
+// the beat at which a scene opens, the one with the most packets piled up, and its show's last.
+fn telling_beats(scene: Scene) -> List<Int> {
+  var show = Show(scene.plan()), most = 0, peak = 30
+  relays = show.plan.sites.filter(site => site.role is :relay(_))
+  while show.status == :sending {
+    show.beat()
+    piled = relays.sum(relay => show.race.coded.longest_queue(relay.id).size)
+    if piled > most { (most, peak) = (piled, max(show.race.beats, 30)) }
+  }
+
+  if peak == 30 { [30, show.race.beats] } else { [30, peak, show.race.beats] }
+}
+
+test "with a report open, every scene's relays are clear of the labels, and their labels apart" {
+  set_time_limit(10m)
+  visitor = arrive_paused(each(Scene.all))
+  visitor.ask("South")
+  var beat = 30
+  for next in telling_beats(visitor.scene) {
+    for _ in beat..next { visitor.tab.press("n") }
+    beat = next
+    for (width, height) in [(360, 640), (390, 664), (390, 844), (844, 390), (1280, 720)] {
+      visitor.tab.resize(width, height)
+      wait(300ms)
+      expect_relays_clear(visitor)
+    }
+  }
 }
