@@ -45,7 +45,7 @@ There are seven scenes: the classic butterfly, five puzzles with a little spare 
 
 ## A stadium's report
 
-One is open at a time. A second tap, Close or a change of scene closes it. It follows the show and the map, through Reset, Show me and the next show, and reading it changes neither and costs no star. It stands beside the map, or below it in a tall window, and the map shrinks to make room without turning round. While it's open, each relay's label begins with its number.
+One is open at a time. A second tap, Close or a change of scene closes it. It follows the show and the map, through Reset, Show me and the next show, and reading it changes neither and costs no star. It stands beside the map, or below it in a tall window, and the map shrinks to make room without turning round. While it's open, each relay's label begins with its number. Where relays stand side by side in a tall window, their labels leave out how many packets are waiting, and on a phone they have ⊕ for "blends" and ↓ for "forwards".
 
 - **What it holds now.** For the screen and its ghost, the packets received are divided into *shown*, one for each revealed tile; *no news*, which it could already work out when they came, one after another; and *tied up*, the rest. The *clues needed* are all its tiles, less shown and tied up.
 - On the links into that stadium, a bead that its screen could already work out is hollow. A bead in a relay's pile never is.

@@ -36,6 +36,7 @@ button.pill { display: block; pointer-events: auto; touch-action: none; cursor: 
 .pill.ghost-count { color: var(--soft); font-weight: 400; }
 .pill.relay { color: var(--soft); font-weight: 400; }
 .pill.relay[aria-pressed=true] { color: #d9cfff; border-color: #9d86f5; }
+.pill.relay.brief { padding-inline: 0.4em; }
 .pill.relay b { color: #ff9d8a; }
 
 /* It keeps to the ground between the sources and the stadiums, which runs from --from to --to. */
@@ -45,6 +46,8 @@ button.pill { display: block; pointer-events: auto; touch-action: none; cursor: 
 .verdict p.stuck { border-color: #ff9d8a; }
 @container (max-width: 28rem) {
   .verdict p { padding: 0.05rem 0.5rem; font-size: 0.72rem; line-height: 1.2; }
+  /* Beside a report on a small phone, any taller and it would reach the nearest relay's middle. */
+  .upright:has(.report) .verdict p { padding-block: 0; line-height: 1.1; }
 }
 
 .report { flex: 0 0 min(21rem, 36%); display: flex; flex-direction: column; min-width: 0; min-height: 0; border: solid var(--rule); border-width: 0 0 0 1px; font-size: 0.82rem; line-height: 1.35; font-variant-numeric: tabular-nums; background: #11122a; }

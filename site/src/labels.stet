@@ -2,12 +2,21 @@
 // read aloud, and a relay's label or a stadium's name is a button that the keyboard can reach.
 // hand.stet finds them by their ids.
 import shading { Vec2, vec2 }
+import ./draw/hubs { relay_radius }
 import ./hand
 import ./layout { Rect, pile_radius }
 import ./player
 import ./rules/link { Mode, SiteId }
 import ./rules/plan { Site }
 import ./rules/race
+
+// How wide a relay's label can be beside a report, in ems: with its setting as a word, and with the
+// size of its queue as well.
+const width_with_word: F32 = 8
+const width_with_queue: F32 = 15
+
+// Relays that are this many ems above each other can have labels of any width.
+const row_height: F32 = 3
 
 pub view Labels() {
   <div class="labels" style.font-size="{player.layout.font_size()}px">
@@ -32,27 +41,51 @@ view SourceLabel(source: Site) {
 
 view RelayLabel(relay: Site, mode: Mode) {
   live waiting = player.show.race.coded.longest_queue(relay.id).size
+  live has_word = has_room_for(width_with_word, relay)
 
   <Pinned at={clear_of_pile(player.layout.place(relay.at), @waiting)}>
     <LabelButton
       site={relay.id}
       id="label-{relay.id}"
       class="relay"
+      class.brief={not @has_word}
       aria-label="{relay.name} blends"
       aria-pressed={mode == :blend}
       on.tap={player.apply(:toggle(relay.id))}
     >
       // A report names relays, and a phone has room for just their numbers.
       if player.watched is not none { "{relay.name.replace("Relay ", "#")} " }
-      if mode == :blend { "blends" } else { "forwards" }
-      if @waiting > 2 { <b>" · {@waiting} waiting"</b> }
+      {setting_of(mode, @has_word)}
+      if @waiting > 2 and has_room_for(width_with_queue, relay) { <b>" · {@waiting} waiting"</b> }
     </LabelButton>
   </Pinned>
 }
 
-// Below the pile, or above it if that would be off the stage.
+// The signs are the ones that are drawn on a relay in a tall window.
+table setting_of(mode: Mode, as_word: Bool) -> Str {
+  :blend   | true  => "blends"
+  :forward | true  => "forwards"
+  :blend   | false => "⊕"
+  :forward | false => "↓"
+}
+
+// In a tall window relays stand side by side, and a report brings them closer together.
+fn has_room_for(width: F32, relay: Site) -> Bool {
+  layout = player.layout
+  if player.watched is none or not layout.is_upright() { return true }
+  ems_per_unit = layout.pixels_per_unit() / layout.font_size()
+  player.current_map.sites.all(other => {
+    gap = (layout.place(other.at) - layout.place(relay.at)).abs() * ems_per_unit
+    other.id == relay.id or other.role is not :relay(_) or gap.x >= width or gap.y >= row_height
+  })
+}
+
+// Below the pile, or above it if that would be off the stage. A report shrinks the map but not the
+// words, which then have to stand further off to clear the relay.
 fn clear_of_pile(center: Vec2, waiting: Int) -> Vec2 {
-  offset = vec2(0, pile_radius(waiting) + 2.4)
+  em = player.layout.font_size() / player.layout.pixels_per_unit()
+  least = if player.watched is none { 0 } else { relay_radius + em }
+  offset = vec2(0, max(pile_radius(waiting) + 2.4, least))
   has_room = player.layout.to_window(center + offset).y < player.layout.window.y
   if has_room { center + offset } else { center - offset }
 }

@@ -204,9 +204,9 @@ test "on a phone, a star is earned with a report open, and it stays open into th
   expect tab.texts(css(".holdings b"))[..5] == ["0", "0", "0", "0", "192"]
 }
 
-// No label covers the middle of a relay, no two relays' labels overlap, and each has its number.
+// No words cover the middle of a relay, no two relays' labels overlap, and each has its number.
 fn expect_relays_clear(visitor: Visitor) {
-  (labels, own) = (visitor.boxes(".pill"), visitor.boxes(".relay"))
+  (labels, own) = (visitor.boxes(".pill, .verdict p"), visitor.boxes(".relay"))
   relays = visitor.scene.plan().sites.filter(site => site.role is :relay(_))
   (texts, layout, canvas) =
     (visitor.tab.texts(css(".relay")), visitor.layout(), visitor.boxes("canvas")[0])
