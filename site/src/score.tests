@@ -1,5 +1,5 @@
 import test_tabs { css, wait }
-import ./visitor { arrive }
+import ./visitor { Visitor, arrive, arrive_paused }
 
 with test_tabs
 
@@ -32,4 +32,45 @@ test "a relay's label switches it, and counts its queue" {
   // Two packets come in each beat, and one leaves.
   wait(4s)
   expect tab.texts(css(".relay")) == ["forwards · 10 waiting", "forwards"]
+}
+
+fn message(visitor: Visitor) -> List<Text> { visitor.tab.texts(css(".verdict p")) }
+
+fn play_until_it_ends(visitor: Visitor) {
+  while message(visitor).is_empty() { visitor.tab.press("n") }
+}
+
+fn play_next_show(visitor: Visitor) {
+  while not message(visitor).is_empty() { visitor.tab.press("n") }
+  play_until_it_ends(visitor)
+}
+
+fn cut_amber_to_relay_3(visitor: Visitor) { visitor.drag(44, 46, 53, 38) }
+
+test "a show that an edit left short says so, and the next one fills as it foretold" {
+  set_time_limit(4m)
+  visitor = arrive_paused(:no_news)
+  cut_amber_to_relay_3(visitor)
+  expect visitor.tab.count(css(".star")) == 1
+  play_until_it_ends(visitor)
+  expect message(visitor) == [
+    "This show lacks 132 tiles because the map was changed midway. The next will fill in 87 beats.",
+  ]
+
+  play_next_show(visitor)
+  expect message(visitor)[0].starts_with("Full in 87 beats.")
+}
+
+test "a stuck show's message follows an edit that mends the map" {
+  set_time_limit(4m)
+  visitor = arrive_paused(:no_news)
+  for _ in 30..110 { visitor.tab.press("n") }
+  expect message(visitor) == [
+    "Nothing more is coming, and the screens lack 384 tiles. Tap a stadium's name for its report.",
+  ]
+
+  cut_amber_to_relay_3(visitor)
+  expect message(visitor) == [
+    "This show lacks 384 tiles because the map was changed midway. The next will fill in 87 beats.",
+  ]
 }
