@@ -246,6 +246,8 @@ fn telling_beats(scene: Scene) -> List<Int> {
   if peak == 30 { [30, show.race.beats] } else { [30, peak, show.race.beats] }
 }
 
+const report_windows = [(360, 640), (390, 664), (390, 844), (844, 390), (1280, 720)]
+
 test "with a report open, every scene's relays are clear of the labels, and their labels apart" {
   set_time_limit(10m)
   visitor = arrive_paused(each(Scene.all))
@@ -254,10 +256,33 @@ test "with a report open, every scene's relays are clear of the labels, and thei
   for next in telling_beats(visitor.scene) {
     for _ in beat..next { visitor.tab.press("n") }
     beat = next
-    for (width, height) in [(360, 640), (390, 664), (390, 844), (844, 390), (1280, 720)] {
+    for (width, height) in report_windows {
       visitor.tab.resize(width, height)
       wait(300ms)
       expect_relays_clear(visitor)
     }
+  }
+}
+
+// Relay 1 has sent its blends, so the show stays short when it's set to forward.
+test "the message of a show that an edit left short covers no picture or mosaic" {
+  set_time_limit(6m)
+  visitor = arrive_paused(each(Scene.missing_key, Scene.no_news))
+  tab = visitor.tab
+  while tab.count(css(".verdict p")) == 0 { tab.press("n") }
+  tab.click("Relay 1 blends")
+  expect tab.has_text(css(".verdict p"), "changed midway")
+  for (width, height) in windows {
+    tab.resize(width, height)
+    wait(300ms)
+    expect_plain_view(visitor)
+  }
+
+  visitor.ask("South")
+  for (width, height) in report_windows {
+    tab.resize(width, height)
+    wait(300ms)
+    expect_plain_view(visitor)
+    expect_relays_clear(visitor)
   }
 }

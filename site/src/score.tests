@@ -1,3 +1,4 @@
+import random
 import test_tabs { css, wait }
 import ./visitor { Visitor, arrive, arrive_paused }
 
@@ -73,4 +74,34 @@ test "a stuck show's message follows an edit that mends the map" {
   expect message(visitor) == [
     "This show lacks 384 tiles because the map was changed midway. The next will fill in 87 beats.",
   ]
+}
+
+// Switching a relay or cutting a link sends nothing, so the show stays stuck.
+test "after any edit, a stuck show's message agrees with the stadiums' counts and with the score" {
+  set_time_limit(6m)
+  visitor = arrive_paused(:no_news)
+  tab = visitor.tab
+  for _ in 0..each(0, 25) { tab.press("n") }
+  cut_amber_to_relay_3(visitor)
+  play_until_it_ends(visitor)
+  counts = tab.texts(css(".pill.screen")).map(name => name.cut('/').0.cut(' ').1?.to_int())
+  missing = 384 - counts.sum(count => count else panic("a stadium has no count"))
+
+  var rng = random.new(missing), figures = Set<Text>()
+  for turn in 0..16 {
+    if turn % 8 == 7 {
+      visitor.drag(90, F32(rng.below(100)), 95, F32(rng.below(100)))
+    } else {
+      tab.click("Relay {1 + rng.below(3)} blends")
+    }
+
+    (figure, said) = (tab.texts(css(".runner b"))[0], message(visitor)[0])
+    figures.add(figure)
+    expect said.contains(" {missing} tiles")
+    expect said.contains("report") == (figure == "never fills")
+    expect said.contains("changed midway") == (figure != "never fills")
+    expect said.ends_with("will fill in {figure}.") == (figure != "never fills")
+  }
+
+  expect figures.size > 2 and figures.has("never fills")
 }
