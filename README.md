@@ -66,6 +66,7 @@ With or without a report, resting on a screen's hidden tile outlines the other h
 - No relay is planted on a link. A drag from a site that ends where a tap would widen one plants nothing, and a toast says to let go on open ground.
 - A stadium's name and ghost count don't overlap others, or cover a socket, a mosaic or a ghost. They're on its stands if the map is large, and beyond its far end on a phone. The map shrinks by at most a tenth to make room, unless a report is open, and the words don't shrink.
 - The "Full in…" line and the stuck message stand between the sources and the stadiums, and cover no picture or mosaic.
+- When a show ends short though "Your map" has a figure in beats, the stuck message says how many tiles this show lacks, that the map was changed midway, and in how many beats the next will fill. It points to the report only when "Your map" never fills. It follows any edit.
 - The next show starts 20 beats after the screens fill. It doesn't wait for the ghost, whose figure is in the score.
 - A saved map that no longer fits its scene gives way to the scene's own.
 - The two figures in beats say how long a whole show takes on the map as it is now. A show that was edited midway may take more or less.

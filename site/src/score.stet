@@ -48,9 +48,16 @@ pub view Verdict() {
       :sending => {}
       :stuck => {
         missing = @total - race.count_on_screens(player.show.race.coded, player.show.plan)
+        tiles = missing.with_noun("tile", "tiles")
         <p class="stuck">
-          "Nothing more is coming, and the screens lack {missing.with_noun("tile", "tiles")}. "
-          "Tap a stadium's name for its report."
+          // A show goes just as its forecast does, unless the map is edited while it runs.
+          if player.forecast.coded is some(beats) {
+            "This show lacks {tiles} because the map was changed midway. "
+            "The next will fill in {beats} beats."
+          } else {
+            "Nothing more is coming, and the screens lack {tiles}. "
+            "Tap a stadium's name for its report."
+          }
         </p>
       }
       :full(beats, ghost_tiles) => <p>
