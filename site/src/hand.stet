@@ -1,5 +1,6 @@
 // The learner's pointer: where it is, and what it's in the middle of doing. The keyboard has a
 // cursor that stands in for it.
+import browser
 import page
 import shading { Vec2, vec2 }
 import ./gestures { Drag, Target }
@@ -101,6 +102,7 @@ fn canvas_corner() -> (F64, F64) {
 // finger that's just outside it.
 pub fn press(event: PointerEvent, button: SiteId? = none) {
   stop_steering()
+  forget_lost_fingers(event)
   if event.button != 0 or (@drag is not none and event.id != @dragging_id) { return }
   point = follow(event)
   label = if button is none { label_at(point) } else { button }
@@ -194,6 +196,16 @@ pub fn count_finger_if_over_map(event: PointerEvent) {
 pub fn forget(event: PointerEvent) {
   @fingers.swap_remove(event.id)
   if event.id == @dragging_id and not @is_steering { cancel() }
+}
+
+// Nothing hears a finger that loses its label and then slides out of the window. But the browser
+// says when a new finger is the only one.
+fn forget_lost_fingers(event: PointerEvent) {
+  if not event.touch or @fingers.is_empty() { return }
+  if browser.event_of(event.handle)?.as<browser.PointerEvent>() is some(own) and own.is_primary {
+    @fingers.clear()
+    cancel()
+  }
 }
 
 // ## The keyboard
