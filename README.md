@@ -76,6 +76,9 @@ With or without a report, resting on a screen's hidden tile outlines the other h
 - Links may cross each other, and pass over sites and stadiums, so one can still hide part of another. A tap there goes to the site, or to just one of the links. A saved map keeps any relay that stands on a link.
 - A toast, the lens, or the label of a relay that you plant beside a stadium can lie over that stadium's labels. In a window that's under about 600 pixels wide and nearly square, there may be no room for them beyond the stadiums.
 - A show's last message can lie over links, and over a relay that you plant there. Taps pass through it. On a phone, the labels of relays that you plant close together can overlap.
+- On a phone, a label can hide a short link, and then takes the taps that would widen it.
+- A reload can renumber the relays that you planted.
+- The order in which links were drawn can, rarely, change a score.
 - An edit can change which packets meet at a relay, and so leave that one show short, even on a map that fills.
 - Each edit plays two whole shows for the score. With 16 relays and 207 links, that stops the page for about a quarter of a second. A report's search for relays to switch runs in a worker, and says so until it's done.
 
@@ -107,6 +110,7 @@ The second carries those rules from the network to what the page draws.
 | A show's beat is exactly one beat of its network and one of its ghost, unless it starts the next show from nothing. An edit rewires both, and takes no beat. | `Show.beat`, `Show.rewire`, `Race.beat`, `Race.rewire` |
 | A move changes no site or link, except for that relay's spot and its links' lengths. One that's refused for want of cable changes nothing. Which moves are refused is only tested. | `Plan.move` |
 | A move loses no packet and copies none, on the map or in its ghost. This is proved for the moment that the relay is set down: every site and every link has the same packets as before, though some may be back in a link's queue. | `Edit.applied_to`, `Show.rewire` |
+| A drag that begins on a site or on its label cuts no link, even if the map or the window changes meanwhile. Finding the label under the pointer, and the link that the drag draws, are only tested. | `Drag.new`, `Drag.move_to`, `Drag.meaning` |
 | A map never has two links between the same sites, and a new relay never gets the number of one that has gone, which would give it that one's packets. | `Plan` |
 | For each mosaic and ghost, the GPU is given just the tiles that have been revealed, each in its own cell. A hidden cell's tint and stripes, and which site's mosaic goes where, are only tested. | `Mosaics.new`, `cells_of` |
 | Every packet that's under way on a link has a bead of its own. Its place, size and colors, and the piles of waiting beads, are only tested. | `travelers`, `beads_of` |
@@ -141,11 +145,14 @@ The limit on spare cable is checked at every edit, and it's proved that no edit 
 - That any map comes back as it was saved, and that Undo brings back one that was replaced.
 - That a map from Show me stays marked through edits, Undo, a reload, a change of scene and a second tab, and that older saves still load (player.tests).
 - That a drag from a site is refused just where a tap would widen a link, in random scenes and windows.
+- That a drag from or to any label links its site (dragging.tests), and that a touch with a second finger changes nothing, whatever the fingers do (pinching.tests).
 - That a relay can be moved just where one could be planted without it, in random scenes and windows (gestures.tests). Lifting it by mouse, finger and keyboard, that a refused or abandoned move leaves the page as it was, and that the score, report, star and saved map follow (moving.tests). The plain model's random edits include moves.
 - That the stadiums' labels are clear, in every scene and ten windows from 360 by 640 to 1920 by 1080, at a show's start and at its end (labels.tests).
 - A report's counts, hollow beads, endings and relays to switch, and the tiles that a hidden one outlines, against the same plain model. Its bottleneck is compared with trying every group and every cut (rules/bottleneck.tests).
 - That looking changes no show, map or star (report.tests), and that the lens on a hidden tile has only bits that its screen holds or has solved (inspect.tests).
 - That with a report open, every site of each scene's own map can be seen and reached at 1280 by 720, 390 by 844 and 844 by 390. That a show's last message covers no picture or mosaic is tested there, and in the ten windows.
+- That with a report open, on each scene's own map, no label covers the middle of a relay and no two relays' labels overlap. That's at those three sizes, 360 by 640 and 390 by 664, in the beat at which a scene opens, its most crowded and its last.
+- That a stuck show's message agrees with the score after any edit (score.tests).
 - What cable costs, and when a show ends and the next one starts.
 - That each puzzle starts unsolved, and that the answer which Show me gives meets the goal only with blending.
 - What the mosaics look like. In four scenes, their shader is run on the CPU for every pixel of every tile. In one, every cell of each stadium is read from the canvas, as is each lane of a link that has three. A tile is seen to appear in the very beat that it's solved.
