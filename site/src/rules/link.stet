@@ -176,13 +176,17 @@ pub fn Link.advance(edit self, news: [Packet], mode: Mode) {
   // have come by then, and it would blend those.
   (rides, rest) =
     make_rides(replace(edit @waiting, []), news[min(@taken, news.size)..], @wire.allowance, mode)
-  @ready.append(rides)
   (@waiting, @taken) = (rest, news.size)
 
-  leaving = min(@ready.size, @wire.allowance)
+  var leaving = rides
+  if not @ready.is_empty() {
+    leaving = @ready + leaving
+    @ready = leaving[min(leaving.size, @wire.allowance)..]
+    leaving.truncate(@wire.allowance)
+  }
+
   _ = @stretches.pop()
-  @stretches.insert(0, @ready[..leaving])
-  @ready.remove_range(0, leaving)
+  @stretches.insert(0, leaving)
 }
 
 // What the sender makes for the link in a beat, and what it leaves waiting.
