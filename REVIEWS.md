@@ -1,5 +1,7 @@
 # Reviews
 
+Bugs 1, 3 and 4 have since been mended, and so have the pinch, the narrowed link, the message of a show that ends short, and Back from a relay's label. The rest still stands.
+
 ## 2027-01-09, at 4105248
 
 I read the rules and the page, and drove the built page in Chromium with a software GPU: by mouse at 1280 by 720, and by touch at 390 by 844 and 844 by 390. I tried moves that end off the canvas, by Escape, under the help and beside a report; Reset twice and Undo; two tabs on one map; full storage and a saved file cut short; and a lost GPU. The largest city, with 16 relays and 225 links of three lanes, took 0.13 s for an edit and 0.02 s for a beat. In 70 randomly edited shows over all seven scenes, with more than 700 tries at a move, no tile was wrong, early or late, no lane was overloaded and no floor was beaten. I had no real GPU or phone.
