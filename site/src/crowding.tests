@@ -15,14 +15,14 @@ fn come_back(edit visitor: Visitor) {
   wait(200ms)
 }
 
-fn expect_full_in(visitor: Visitor, beats: Int) {
-  for _ in 30..beats { visitor.tab.press("n") }
+fn expect_full_in(visitor: Visitor, beats: Int, from_beat: Int = 30) {
+  for _ in from_beat..beats { visitor.tab.press("n") }
   expect visitor.tab.texts(css(".pill.screen")) == ["North 128/128", "South 128/128"]
   expect visitor.tab.has_text(css(".verdict p"), "Full in {beats} beats.")
 }
 
-test "a move that crowds a blending relay's link costs South no tiles" {
-  set_time_limit(4m)
+// Relay 1 forwards, and South is fed only by Relay 3, which is at (80, 70) and blends.
+fn south_by_blender() -> Visitor {
   var visitor = arrive_paused(:missing_key)
   visitor.tap(52, 42)
   visitor.drag(112, 58, 122, 48)
@@ -31,10 +31,28 @@ test "a move that crowds a blending relay's link costs South no tiles" {
   visitor.tap(80, 70)
   come_back(edit visitor)
   expect figures(visitor) == ["152 beats", "152 beats"]
+  visitor
+}
 
+test "a move that crowds a blending relay's link costs South no tiles" {
+  set_time_limit(4m)
+  visitor = south_by_blender()
   visitor.hold_and_drag(80, 70, 105, 66)
   expect figures(visitor) == ["146 beats", "146 beats"]
   expect_full_in(visitor, 152)
+  visitor.ask("South")
+  expect visitor.tab.texts(css(".holdings b"))[0] == "128"
+}
+
+test "two such moves, a beat apart, cost South no tiles" {
+  set_time_limit(4m)
+  visitor = south_by_blender()
+  visitor.hold_and_drag(80, 70, 95, 68)
+  visitor.tab.press("n")
+  visitor.hold_and_drag(95, 68, 112, 66)
+  expect figures(visitor) == ["146 beats", "146 beats"]
+  expect visitor.tab.is_visible("10 km of cable left")
+  expect_full_in(visitor, 152, from_beat: 31)
   visitor.ask("South")
   expect visitor.tab.texts(css(".holdings b"))[0] == "128"
 }

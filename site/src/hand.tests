@@ -1,5 +1,5 @@
 import test_tabs { css, wait }
-import ./visitor { Visitor, arrive, brightness }
+import ./visitor { Visitor, arrive, arrive_paused, brightness }
 
 with test_tabs
 
@@ -17,6 +17,24 @@ test "a relay is ringed under the pointer, and a link turns red under a swipe" {
   outline = visitor.color(60, 19.35)
   expect outline.r > 180 and outline.g < 110
   expect brightness(visitor.color(102, 36.8)) < 90
+}
+
+test "a link from a stadium, into a source or between joined sites is refused, and says why" {
+  set_time_limit(2m)
+  visitor = arrive_paused(:butterfly)
+  refusals: List<(F32, F32, F32, F32, Text)> = [
+    (128, 22, 100, 8, "A stadium only receives. Start from a source or a relay."),
+    (27, 22, 27, 62, "A source only sends. End at a relay or a stadium."),
+    (102, 42, 52, 42, "Those two are joined already."),
+  ]
+
+  for (x, y, to_x, to_y, reason) in refusals {
+    visitor.drag(x, y, to_x, to_y)
+    expect visitor.tab.is_visible(reason)
+  }
+
+  expect visitor.tab.texts(css(".runner b")) == ["81 beats", "145 beats"]
+  expect visitor.tab.stored_keys(:local) == []
 }
 
 test "neither of two fingers taps, and one alone then does" {
@@ -161,4 +179,19 @@ test "the cursor stays on the map" {
   visitor.steer(-60, -60)
   visitor.steer(0, 12)
   expect visitor.tab.texts(css(".swatch small")) == ["Amber 1"]
+}
+
+test "Escape and the arrows leave a swipe by mouse alone" {
+  set_time_limit(2m)
+  visitor = arrive_paused(:butterfly, width: 1280, height: 720)
+  tab = visitor.tab
+  visitor.point(80, 10)
+  tab.pointer_down()
+  visitor.point(80, 30)
+  for key in ["escape", "right"] { tab.press(key) }
+  expect tab.is_focused(css("canvas")) and tab.count(css(".cursor")) == 0
+
+  tab.pointer_up()
+  expect visitor.links() == [(1, 3), (0, 4), (1, 4), (4, 5), (5, 2), (5, 3)]
+  expect tab.texts(css(".runner b")) == ["never fills", "145 beats"]
 }

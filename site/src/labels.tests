@@ -232,6 +232,19 @@ test "on a small phone, a drag can start from a relay beside an open report" {
   expect visitor.tab.texts(css(".outlook b")) == ["ends 64 clues short", "fills it in beat 149"]
 }
 
+test "on a small phone, relays' labels are numbers and signs only while a report is open" {
+  set_time_limit(4m)
+  visitor = arrive_paused(:open_city, width: 360, height: 640, has_touch: true)
+  tab = visitor.tab
+  tab.tap(css("#stadium-4"))
+  wait(300ms)
+  expect tab.texts(css(".relay")) == ["#1 ⊕", "#2 ↓", "#3 ↓", "#4 ↓"]
+  tab.tap("Relay 2 blends")
+  expect tab.texts(css(".relay")) == ["#1 ⊕", "#2 ⊕", "#3 ↓", "#4 ↓"]
+  tab.tap("Close")
+  expect tab.texts(css(".relay")) == ["blends", "blends", "forwards", "forwards"]
+}
+
 // A relay's label moves and grows with its pile, and a stadium's grows with its count. So these are
 // the beat at which a scene opens, the one with the most packets piled up, and its show's last.
 fn telling_beats(scene: Scene) -> List<Int> {

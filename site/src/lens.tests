@@ -19,6 +19,21 @@ test "pointing at a tile opens the lens, inside the window" {
   expect tab.count(css(".lens")) == 0
 }
 
+test "the lens says whether a tile is at its source, and whether the ghost has it" {
+  set_time_limit(2m)
+  visitor = arrive_paused(:butterfly)
+  tiles: List<(F32, F32, Text, Text)> = [
+    (7, 14.5, "Amber 1", "This is the tile at its source."),
+    (138, 26, "Amber 1", "Plain forwarding has brought this tile."),
+    (138, 27.4, "Amber 49", "Plain forwarding hasn't brought this tile."),
+  ]
+
+  for (x, y, name, caption) in tiles {
+    visitor.point(x, y)
+    expect visitor.tab.texts(css(".swatch small, .lens p")) == [name, caption]
+  }
+}
+
 test "a long press looks at a link without widening it" {
   set_time_limit(2m)
   var visitor = arrive()

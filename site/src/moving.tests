@@ -238,6 +238,16 @@ test "by keyboard, M lifts a relay, and Enter sets it down or Escape puts it bac
   if key == "enter" { expect_moved(visitor) } else { expect_not_moved(visitor) }
 }
 
+test "by keyboard, Space sets a relay down too, and an arrow with Ctrl doesn't move it" {
+  set_time_limit(4m)
+  visitor = arrive_paused(:open_city, width: 1280, height: 720)
+  visitor.drag(27, 102, 55, 114)
+  lift_by_keyboard(visitor, 55, 114)
+  visitor.steer(28, 0)
+  for key in ["ctrl+right", "space"] { visitor.tab.press(key) }
+  expect planted(visitor) == [(83, 114)] and not is_carrying(visitor)
+}
+
 // The cursor can't be at the very middle of a relay at (62, 80).
 test "by keyboard, a relay moves only if the cursor does, and a single step is enough" {
   set_time_limit(4m)

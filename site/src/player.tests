@@ -1,5 +1,5 @@
 import test_tabs { css, wait }
-import ./visitor { Visitor, arrive }
+import ./visitor { Visitor, arrive, arrive_paused }
 
 with test_tabs
 
@@ -159,6 +159,22 @@ test "a look at the answer doesn't cost the learner's own map" {
   expect visitor.tab.is_visible("Goal met")
   visitor.tab.click("Undo")
   expect visitor.tab.is_visible("24 km of cable left")
+}
+
+test "Reset offers Undo only for a map of the learner's own, and for 20 seconds" {
+  set_time_limit(2m)
+  visitor = arrive_paused(:butterfly)
+  tab = visitor.tab
+  tab.click("Reset")
+  expect not tab.is_visible("Undo")
+
+  visitor.tap(52, 42)
+  tab.click("Reset")
+  wait(19s)
+  expect tab.is_visible("Undo")
+  wait(2s)
+  expect not tab.is_visible("Undo")
+  expect tab.texts(css(".runner b")) == ["81 beats", "145 beats"]
 }
 
 test "whatever replaces a learner's map can be undone, even an Undo, and from any scene" {
