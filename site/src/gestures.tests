@@ -4,15 +4,23 @@ import ./scenes { Scene }
 // In the butterfly, the sources are 0 and 1, the stadiums are 2 and 3, and the relays are 4 and 5.
 fn meaning(from: Vec2, to: Vec2, window: Vec2 = vec2(1280, 640)) -> Edit? {
   plan = Scene.butterfly.plan()
-  layout = Layout(plan, window)
-  var drag = Drag(from, plan, layout)
-  drag.move_to(to, layout)
-  drag.meaning(plan, layout)
+  gesture(from, to, plan, Layout(plan, window))
 }
 
 // It's a drag, however short it is.
 fn dragged(from: Vec2, to: Vec2, plan: Plan, layout: Layout) -> Edit? {
   Drag { ..Drag(from, plan, layout), to, has_strayed: true }.meaning(plan, layout)
+}
+
+// What a learner's tap or drag means. A planted relay is lifted first if the press `is_held`.
+pub fn gesture(from: Vec2, to: Vec2, plan: Plan, layout: Layout, is_held: Bool = false) -> Edit? {
+  var drag = Drag(from, plan, layout)
+  if is_held and drag.liftable(plan) is some(relay) {
+    drag = Drag { from, to: from, lifted: relay }
+  }
+
+  drag.move_to(to, layout)
+  drag.meaning(plan, layout)
 }
 
 test "a tap switches a relay or widens a link, even if the finger slips a little" {
@@ -147,9 +155,8 @@ test "a tap goes through a label, and a swipe that ends on one still cuts" {
 fn carry(relay: SiteId, to: Vec2, plan: Plan, window: Vec2 = vec2(1280, 640)) -> Edit? {
   layout = Layout(plan, window)
   from = layout.place(plan.site(relay).at)
-  var drag = Drag { from, to: from, lifted: liftable_at(from, plan, layout) }
-  drag.move_to(to, layout)
-  drag.meaning(plan, layout)
+  expect Drag(from, plan, layout).liftable(plan)?.id == relay
+  gesture(from, to, plan, layout, is_held: true)
 }
 
 // Relay 3 is site 6, and links Azure to South.

@@ -1,23 +1,58 @@
-import shading { vec2 }
-import ../gestures { Drag, liftable_at }
+import random
+import shading { Vec2, vec2 }
+import ../gestures { Edit, gesture }
 import ../layout { Layout }
 import ../scenes { Scene }
 
-test "any map that a learner can draw comes back as it was" (
-  scene: Scene,
-  drags: List<(u8, u8, u8, u8, Bool)>,
-) {
-  var plan = scene.plan()
-  layout = Layout(plan, vec2(1280, 640))
-  for (x, y, to_x, to_y, has_strayed) in drags {
-    at_site = layout.place(plan.sites[x % plan.sites.size].at)
-    from = if y % 2 == 0 { at_site } else { vec2(F32(x), F32(y) / 2) }
-    lifted = if y % 4 == 0 { liftable_at(from, plan, layout) } else { none }
-    drag = Drag { from, to: vec2(F32(to_x), F32(to_y) / 2), has_strayed, lifted }
-    change = drag.meaning(plan, layout) else continue
-    plan = change.applied_to(copy plan) catch _ { continue }
+type EditKind = toggle | widen | connect | extend | cut | move
+
+fn kind_of(change: Edit) -> EditKind {
+  match change {
+    :toggle(_) => :toggle
+    :widen(_) => :widen
+    :connect(_, _) => :connect
+    :extend(_, _) => :extend
+    :cut(_) => :cut
+    :move(_, _) => :move
+    :refused(_) => panic("a refused edit was made")
+  }
+}
+
+// A site, or else anywhere on the map.
+fn random_point(plan: Plan, layout: Layout, edit rng: random.Rng) -> Vec2 {
+  if rng.chance(0.6) {
+    return layout.place(plan.sites[rng.below(plan.sites.size)].at)
   }
 
+  layout.extent * vec2(F32(rng.float()), F32(rng.float()))
+}
+
+// It draws until it has made every kind of edit, and fails if it can't.
+test "any map that a learner can draw comes back as it was" (scene: Scene, seed: Int) {
+  var plan = scene.plan(), rng = random.new(seed)
+  layout = Layout(plan, vec2(1280, 640))
+
+  // With no spare cable, the only link that can be drawn is one of the scene's that was cut.
+  var unmade: List<EditKind> = if plan.budget == 0 {
+    [:toggle, :connect, :cut]
+  } else {
+    EditKind.all
+  }
+
+  for turn in 0..100_000 {
+    if turn >= 100 and unmade.is_empty() { break }
+    from = random_point(plan, layout, edit rng)
+    to = if rng.chance(0.4) { from } else { random_point(plan, layout, edit rng) }
+    change = gesture(from, to, plan, layout, is_held: rng.chance(0.5)) else continue
+    plan = change.applied_to(copy plan) catch _ { continue }
+    unmade.retain(kind => kind != kind_of(change))
+    expect_comes_back(plan, scene)
+  }
+
+  expect unmade == []
+}
+
+fn expect_comes_back(plan: Plan, scene: Scene) {
   saved = json.decode<Drawing>(json.encode(Drawing.of(plan)))
   back = saved.on(scene.plan()) else panic("the drawing was refused")
   expect back.sites.map(site => (site.at, site.role))
