@@ -55,8 +55,8 @@ test "on a phone the map runs downward, and every control is in the window" {
     expect box.x >= 0 and box.x + box.width <= 390 and box.y + box.height <= 780
   }
 
-  expect is_near(visitor.color(9.5, 135.3), 0xffcf5e)
-  visitor.tap(42, 52)
+  expect visitor.layout().is_upright() and is_near(visitor.color(135.3, 9.5), 0xffcf5e)
+  visitor.tap(52, 42)
   expect visitor.tab.texts(css(".runner b")) == ["145 beats", "145 beats"]
 }
 

@@ -3,7 +3,7 @@ import random
 import shading { vec2 }
 import test_tabs { css, wait }
 import ./scenes { Scene }
-import ./visitor { Visitor, arrive_paused, links_of }
+import ./visitor { Visitor, anything, arrive_paused, links_of }
 
 with test_tabs
 
@@ -18,16 +18,17 @@ fn expect_key_found(visitor: Visitor) {
 test "on a sideways phone, a drag between South's name and Azure solves Missing key" {
   set_time_limit(4m)
   visitor = arrive_paused(:missing_key, width: 844, height: 390, has_touch: true)
-  (name, socket) = (visitor.middle_of(css("#stadium-3")), visitor.spot(27, 62))
+  (name, socket) = (visitor.spot_of(css("#stadium-3")), vec2(27, 62))
   (from, to) = each((name, socket), (socket, name))
-  visitor.stroke(from, to, by_finger: true)
+  visitor.drag(from.x, from.y, to.x, to.y, on: anything, by_finger: true)
   expect_key_found(visitor)
 }
 
 test "a drag from Azure's name to South solves Missing key" {
   set_time_limit(4m)
   visitor = arrive_paused(:missing_key, width: 1280, height: 720)
-  visitor.stroke(visitor.middle_of(css(".source-1")), visitor.spot(128, 62))
+  name = visitor.spot_of(css(".source-1"))
+  visitor.drag(name.x, name.y, 128, 62, on: anything)
   expect_key_found(visitor)
 }
 
@@ -36,7 +37,8 @@ test "a drag from Azure's name leaves the links that it crosses, and the relay o
   set_time_limit(4m)
   visitor = arrive_paused(:open_city, width: 1280, height: 720)
   visitor.drag(27, 62, 55, 70)
-  visitor.stroke(visitor.middle_of(css(".source-1")), visitor.spot(66, 86))
+  name = visitor.spot_of(css(".source-1"))
+  visitor.drag(name.x, name.y, 66, 86, on: anything)
   expect visitor.links() == links_of(Scene.open_city.plan()) + [(1, 10), (1, 7)]
 }
 
@@ -44,13 +46,13 @@ test "a drag from a relay's label links that relay, and a tap on it still switch
   set_time_limit(4m)
   by_finger = each(true, false)
   visitor = arrive_paused(:open_city, width: 844, height: 390, has_touch: by_finger)
-  (tab, label) = (visitor.tab, visitor.middle_of("Relay 4 blends"))
-  visitor.stroke(label, visitor.spot(172, 62), by_finger: by_finger)
+  (tab, label) = (visitor.tab, visitor.spot_of("Relay 4 blends"))
+  visitor.drag(label.x, label.y, 172, 62, on: anything, by_finger: by_finger)
   wait(1s)
   expect visitor.links() == links_of(Scene.open_city.plan()) + [(9, 4)]
   expect tab.attribute("Relay 4 blends", "aria-pressed") == "false"
 
-  visitor.stroke(label, label, by_finger: by_finger)
+  visitor.tap(label.x, label.y, on: anything, by_finger: by_finger)
   expect tab.attribute("Relay 4 blends", "aria-pressed") == "true"
 }
 
@@ -71,10 +73,11 @@ test "a drag from or to any part of any label links its site, and changes nothin
     partner = expected.site(if from == owner { to } else { from }).at
     for starts_on_label in [true, false] {
       box = visitor.boxes(".pill")[at]
-      label = box.center + box.half * (vec2(F32(rng.float()), F32(rng.float())) - 0.5) * 1.5
-      socket = visitor.spot(F32(partner.x), F32(partner.y))
+      offset = box.half * (vec2(F32(rng.float()), F32(rng.float())) - 0.5) * 1.5
+      label = visitor.spot_at(box.center + offset)
+      socket = vec2(F32(partner.x), F32(partner.y))
       (start, end) = if starts_on_label { (label, socket) } else { (socket, label) }
-      visitor.stroke(start, end, by_finger: by_finger)
+      visitor.drag(start.x, start.y, end.x, end.y, on: anything, by_finger: by_finger)
       expect visitor.links() == links_of(expected) + [(from, to)]
       expect visitor.saved_map().sites == expected.sites and visitor.tab.count(css(".report")) == 0
       visitor.tab.store(:local, "maps", "\{}")
@@ -89,15 +92,14 @@ test "a drag from a site or its label cuts nothing, whatever happens to the map 
   visitor = arrive_paused(:open_city, width: 1280, height: 720)
   tab = visitor.tab
   visitor.drag(27, 62, 55, 70)
-  start = each(visitor.spot(55, 70), visitor.middle_of("Relay 5 blends"))
-  tab.point_at(css(".app"), F64(start.x), F64(start.y))
+  start = each(vec2(55, 70), visitor.spot_of("Relay 5 blends"))
+  visitor.point(start.x, start.y, on: anything)
   tab.pointer_down()
   visitor.point(50, 42)
   if each(true, false) { tab.press("shift+r") } else { tab.resize(720, 1280) }
   wait(300ms)
 
-  end = visitor.spot(50, 42)
-  tab.point_at(css(".app"), F64(end.x), F64(end.y))
+  visitor.point(50, 42)
   tab.pointer_up()
   expect links_of(Scene.open_city.plan()).all(link => visitor.links().has(link))
 }
@@ -120,8 +122,8 @@ test "holding a planted relay's label lifts nothing and opens no lens, and letti
   set_time_limit(4m)
   visitor = arrive_paused(:open_city, width: 390, height: 844)
   tab = visitor.tab
-  visitor.stroke(visitor.spot(27, 62), visitor.spot(90, 62))
-  visitor.stroke(visitor.spot(90, 62), visitor.spot(172, 62))
+  visitor.drag(27, 62, 90, 62)
+  visitor.drag(90, 62, 172, 62)
   for _ in 0..15 { tab.press("n") }
   tab.hover("Relay 5 blends")
   tab.pointer_down()

@@ -38,11 +38,7 @@ test "in any shape of window, every label is on the stage wherever its relay is"
     (amber, vec2(80, 4.4)), (amber, vec2(234.3, 42)), (amber, west), (azure, west), (amber, south),
     (azure, south), (west, vec2(66, 86)), (south, vec2(132, 94)),
   ] {
-    if stage.height > stage.width {
-      visitor.drag(from.y, from.x, to.y, to.x)
-    } else {
-      visitor.drag(from.x, from.y, to.x, to.y)
-    }
+    visitor.drag(from.x, from.y, to.x, to.y)
   }
 
   wait(14s)
@@ -184,8 +180,7 @@ test "on a phone, a star is earned with a report open, and it stays open into th
   tab = visitor.tab
   tab.tap(css("#stadium-5"))
   wait(300ms)
-  relay = visitor.layout().turn(vec2(70, 62))
-  visitor.finger_down(1, relay.x, relay.y)
+  visitor.finger_down(1, 70, 62)
   tab.finger_up()
   expect tab.count(css(".star")) == 1
 
@@ -227,7 +222,7 @@ test "on a small phone, a drag can start from a relay beside an open report" {
   wait(300ms)
   expect_relays_clear(visitor)
 
-  visitor.stroke(visitor.spot(132, 94), visitor.spot(172, 62), by_finger: true)
+  visitor.drag(132, 94, 172, 62, by_finger: true)
   expect visitor.links().last() == (9, 4)
   expect visitor.tab.texts(css(".outlook b")) == ["ends 64 clues short", "fills it in beat 149"]
 }

@@ -82,7 +82,7 @@ test "a long press looks at a waiting bead without switching its relay" {
 // Resting on a stadium's tile outlines just these, and the lens hides none of them.
 fn expect_outlines(visitor: Visitor, stadium: Int, rested_on: Int, expected: [Int]) {
   (layout, screen) = (visitor.layout(), copy visitor.scene.plan().site(stadium))
-  spot = layout.cell(screen, rested_on).center
+  spot = layout.turn(layout.cell(screen, rested_on).center)
   visitor.point(spot.x, spot.y)
   wait(200ms)
   expect visitor.tab.count(css(".outline")) == expected.size

@@ -27,8 +27,7 @@ fn planted(visitor: Visitor) -> List<(Int, Int)> {
 // Rose 1 to 4 are on their way to Relay 5, at (55, 114).
 fn rose_to_relay(width: Int = 900, height: Int = 600, has_touch: Bool = false) -> Visitor {
   visitor = arrive_paused(:open_city, width: width, height: height, has_touch: has_touch)
-  (from, to) = (visitor.layout().turn(vec2(27, 102)), visitor.layout().turn(vec2(55, 114)))
-  visitor.drag(from.x, from.y, to.x, to.y)
+  visitor.drag(27, 102, 55, 114)
   step(visitor, 4)
   visitor
 }
@@ -36,7 +35,7 @@ fn rose_to_relay(width: Int = 900, height: Int = 600, has_touch: Bool = false) -
 // What the lens names in the middle of each of these stretches of Rose's link to Relay 5.
 fn beads_at(visitor: Visitor, relay_x: F32, length: F32, crossed: [F32]) -> List<Text> {
   crossed.flat_map(count => {
-    at = visitor.layout().turn(vec2(27, 102).mix(vec2(relay_x, 114), (count + 0.5) / length))
+    at = vec2(27, 102).mix(vec2(relay_x, 114), (count + 0.5) / length)
     visitor.point(at.x, at.y)
     visitor.tab.texts(css(".swatch small"))
   })
@@ -97,8 +96,8 @@ test "a lifted relay is drawn at the pointer, in a ring that says whether it can
 test "a finger can move a relay on a phone, unless a second finger puts it back" {
   set_time_limit(4m)
   visitor = rose_to_relay(width: 390, height: 844, has_touch: true)
-  visitor.finger_down(1, 114, 55)
-  visitor.finger_move(1, 115, 56)
+  visitor.finger_down(1, 55, 114)
+  visitor.finger_move(1, 56, 115)
 
   // The second finger comes before the relay lifts, or after, or not at all.
   second = each("before", "after", "never")
@@ -106,13 +105,13 @@ test "a finger can move a relay on a phone, unless a second finger puts it back"
     wait(400ms)
     if moment == second {
       expect is_carrying(visitor) == (moment == "after")
-      visitor.finger_down(2, 70, 100)
+      visitor.finger_down(2, 100, 70)
       visitor.tab.finger_up(finger: 2)
     }
   }
 
   expect is_carrying(visitor) == (second == "never")
-  visitor.finger_move(1, 114, 83)
+  visitor.finger_move(1, 83, 114)
   visitor.tab.finger_up(finger: 1)
   if second == "never" { expect_moved(visitor) } else { expect_not_moved(visitor) }
 }

@@ -1,15 +1,16 @@
 // Touches with more than one finger.
 import random
+import shading { vec2 }
 import test_tabs { css, wait }
 import ./scenes { Scene }
-import ./visitor { Visitor, arrive_paused, links_of }
+import ./visitor { Visitor, anything, arrive_paused, links_of }
 
 with test_tabs
 
 // Rose is site 2, and its link to Relay 5, which is site 10, ends at (55, 114).
 fn phone_with_relay() -> Visitor {
   visitor = arrive_paused(:open_city, width: 390, height: 844, has_touch: true)
-  visitor.stroke(visitor.spot(27, 102), visitor.spot(55, 114), by_finger: true)
+  visitor.drag(27, 102, 55, 114, by_finger: true)
   visitor
 }
 
@@ -17,10 +18,10 @@ test "a pinch cuts nothing, and a swipe along one finger's path then does" {
   set_time_limit(4m)
   var visitor = phone_with_relay()
   (tab, own_links) = (visitor.tab, links_of(Scene.open_city.plan()))
-  visitor.put_finger(1, visitor.spot(42, 100))
-  visitor.put_finger(2, visitor.spot(55, 90))
-  visitor.slide_finger(1, visitor.spot(36, 118))
-  visitor.slide_finger(2, visitor.spot(61, 72))
+  visitor.finger_down(1, 42, 100)
+  visitor.finger_down(2, 55, 90)
+  visitor.finger_move(1, 36, 118)
+  visitor.finger_move(2, 61, 72)
   for finger in each([1, 2], [2, 1]) { tab.finger_up(finger: finger) }
   expect visitor.links() == own_links + [(2, 10)] and tab.count(css(".relay")) == 5
 
@@ -31,7 +32,7 @@ test "a pinch cuts nothing, and a swipe along one finger's path then does" {
     expect tab.count(css(".relay")) == 5
   }
 
-  visitor.stroke(visitor.spot(42, 100), visitor.spot(36, 118), by_finger: true)
+  visitor.drag(42, 100, 36, 118, by_finger: true)
   expect not visitor.links().has((2, 10)) and tab.count(css(".relay")) == 4
 }
 
@@ -45,24 +46,24 @@ test "whatever the fingers do once there are two, nothing changes until they're 
   visitor = phone_with_relay()
   (tab, before) = (visitor.tab, state_of(visitor))
   grounds = [(42, 100), (36, 118), (100, 10), (100, 35), (100, 46), (100, 70), (150, 80)]
-  sites = visitor.saved_map().sites.map(site => visitor.spot(F32(site.at.x), F32(site.at.y)))
-  places = sites
-    + visitor.boxes(".pill").map(box => box.center)
-    + grounds.map(((x, y)) => visitor.spot(F32(x), F32(y)))
+  places = visitor.saved_map().sites.map(site => vec2(F32(site.at.x), F32(site.at.y)))
+    + visitor.boxes(".pill").map(box => visitor.spot_at(box.center))
+    + grounds.map(((x, y)) => vec2(F32(x), F32(y)))
 
   var rng = random.new(each(0..3))
   for _ in 0..10 {
     var down: List<Int> = [1]
-    visitor.put_finger(1, places[rng.below(places.size)])
+    first = places[rng.below(places.size)]
+    visitor.finger_down(1, first.x, first.y, on: anything)
     var has_had_two = false
     while not down.is_empty() {
       (finger, place) = (1 + rng.below(3), places[rng.below(places.size)])
       if not down.has(finger) {
-        visitor.put_finger(finger, place)
+        visitor.finger_down(finger, place.x, place.y, on: anything)
         down.push(finger)
         has_had_two = true
       } else if rng.below(4) == 0 {
-        visitor.slide_finger(finger, place)
+        visitor.finger_move(finger, place.x, place.y)
       } else if has_had_two {
         tab.finger_up(finger: finger)
         down.retain(other => other != finger)
@@ -82,11 +83,11 @@ test "whatever the fingers do once there are two, nothing changes until they're 
 test "a finger that's off the map counts once it slides on to it" {
   set_time_limit(4m)
   visitor = phone_with_relay()
-  slides_on = each(true, false)
-  visitor.put_finger(1, visitor.spot(42, 100))
-  visitor.put_finger(2, visitor.middle_of(css("h1")))
-  visitor.slide_finger(1, visitor.spot(36, 118))
-  if slides_on { visitor.slide_finger(2, visitor.spot(30, 80)) }
+  (slides_on, title) = (each(true, false), visitor.spot_of(css("h1")))
+  visitor.finger_down(1, 42, 100)
+  visitor.finger_down(2, title.x, title.y, on: anything)
+  visitor.finger_move(1, 36, 118)
+  if slides_on { visitor.finger_move(2, 30, 80) }
   for finger in [1, 2] { visitor.tab.finger_up(finger: finger) }
   expect visitor.links().has((2, 10)) == slides_on
 }
@@ -96,17 +97,18 @@ test "one finger works again after a touch that's interrupted, or that loses the
   visitor = phone_with_relay()
   tab = visitor.tab
   is_pinch = each(true, false)
-  visitor.put_finger(1, visitor.middle_of("Relay 5 blends"))
-  if is_pinch { visitor.put_finger(2, visitor.spot(100, 70)) }
+  (label, title) = (visitor.spot_of("Relay 5 blends"), visitor.spot_of(css("h1")))
+  visitor.finger_down(1, label.x, label.y, on: anything)
+  if is_pinch { visitor.finger_down(2, 100, 70) }
   if each(true, false) {
     tab.cancel_touch()
   } else {
     tab.press("shift+r")
-    visitor.slide_finger(1, visitor.middle_of(css("h1")))
+    visitor.finger_move(1, title.x, title.y)
     tab.finger_up(finger: 1)
     if is_pinch { tab.finger_up(finger: 2) }
   }
 
-  visitor.stroke(visitor.spot(27, 62), visitor.spot(66, 86), by_finger: true)
+  visitor.drag(27, 62, 66, 86, by_finger: true)
   expect visitor.links().has((1, 7))
 }

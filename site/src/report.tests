@@ -77,7 +77,7 @@ test "a socket or a name opens a report by pointer or keyboard, and a mosaic doe
 test "a finger's tap on a socket doesn't also press what the report puts under it" {
   set_time_limit(4m)
   visitor = arrive_paused(:three_in_one, width: 390, height: 844, has_touch: true)
-  visitor.finger_down(1, 109, 170)
+  visitor.finger_down(1, 170, 109)
   visitor.tab.finger_up()
   wait(500ms)
   expect titles(visitor) == ["South's report"]

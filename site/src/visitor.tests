@@ -1,4 +1,5 @@
-// A visitor to the page, who looks and points in the map's units.
+// A visitor to the page, who looks and points at spots of the map. Those are in the units of
+// scenes.stet, so Amber's socket is at (27, 22) in any window, whichever way round the map is drawn.
 import json
 import shading { Vec2, vec2 }
 import test_tabs { BrowserTab, TestColor, css, open_blank_tab, wait }
@@ -7,6 +8,10 @@ import ./rules/drawing { Drawing }
 import ./rules/link { SiteId }
 import ./rules/plan { Plan }
 import ./scenes { Scene }
+
+// What a press may land on. A step fails if it expects the bare map, and a button is in the way.
+const bare_map = "canvas"
+pub const anything = ".app"
 
 pub data Visitor { tab: BrowserTab, scene: Scene = :butterfly }
 
@@ -41,6 +46,8 @@ pub fn Visitor.choose(edit self, scene: Scene) {
   @scene = scene
 }
 
+// ## Looking at the canvas
+
 // Lets two frames be drawn, which takes half a beat.
 pub fn Visitor.look(self) {
   @tab.set_gpu_drawing(true)
@@ -49,8 +56,8 @@ pub fn Visitor.look(self) {
 }
 
 pub fn Visitor.color(self, x: F32, y: F32) -> TestColor {
-  pixel = @pixel_of(x, y)
-  @tab.color_at(css("canvas"), F64(pixel.x), F64(pixel.y))
+  pixel = @pixel_in(bare_map, x, y)
+  @tab.color_at(css(bare_map), F64(pixel.x), F64(pixel.y))
 }
 
 // The colors at every half unit along a line that runs to the right.
@@ -58,18 +65,49 @@ pub fn Visitor.scan(self, x: F32, y: F32, length: Int) -> List<TestColor> {
   List.filled_by(2 * length, k => @color(x + F32(k) / 2, y))
 }
 
-pub fn Visitor.point(self, x: F32, y: F32) {
-  pixel = @pixel_of(x, y)
-  @tab.point_at(css("canvas"), F64(pixel.x), F64(pixel.y))
+pub fn is_near(color: TestColor, hex: Int) -> Bool {
+  (color.r - hex / 65536).abs() + (color.g - hex / 256 % 256).abs() + (color.b - hex % 256).abs()
+    < 12
 }
 
-pub fn Visitor.tap(self, x: F32, y: F32) { @drag(x, y, x, y) }
+pub fn brightness(color: TestColor) -> Int { (color.r + color.g + color.b) / 3 }
 
-pub fn Visitor.drag(self, x: F32, y: F32, to_x: F32, to_y: F32) {
-  @point(x, y)
-  @tab.pointer_down()
-  @point(to_x, to_y)
-  @tab.pointer_up()
+pub fn is_amber(color: TestColor) -> Bool { color.r > 190 and color.g > 120 and color.b < 90 }
+
+pub fn is_azure(color: TestColor) -> Bool { color.b > 190 and color.g > 120 and color.r < 90 }
+
+// ## Pointing
+
+pub fn Visitor.point(self, x: F32, y: F32, on: Str = bare_map) {
+  pixel = @pixel_in(on, x, y)
+  @tab.point_at(css(on), F64(pixel.x), F64(pixel.y))
+}
+
+pub fn Visitor.finger_down(self, finger: Int, x: F32, y: F32, on: Str = bare_map) {
+  pixel = @pixel_in(on, x, y)
+  @tab.finger_down(css(on), F64(pixel.x), F64(pixel.y), finger: finger)
+}
+
+pub fn Visitor.finger_move(self, finger: Int, x: F32, y: F32) {
+  pixel = @pixel_in(anything, x, y)
+  @tab.finger_move(css(anything), F64(pixel.x), F64(pixel.y), finger: finger)
+}
+
+pub fn Visitor.tap(self, x: F32, y: F32, on: Str = bare_map, by_finger: Bool = false) {
+  @drag(x, y, x, y, on: on, by_finger: by_finger)
+}
+
+pub fn Visitor.drag(self, x: F32, y: F32, to_x: F32, to_y: F32, on: Str = bare_map, by_finger: Bool = false) {
+  if by_finger {
+    @finger_down(1, x, y, on: on)
+    @finger_move(1, to_x, to_y)
+    @tab.finger_up()
+  } else {
+    @point(x, y, on: on)
+    @tab.pointer_down()
+    @point(to_x, to_y, on: on)
+    @tab.pointer_up()
+  }
 }
 
 // Presses, and holds still for a second.
@@ -94,49 +132,13 @@ pub fn Visitor.steer(self, x: Int, y: Int) {
   }
 }
 
-pub fn Visitor.finger_down(self, finger: Int, x: F32, y: F32) {
-  pixel = @pixel_of(x, y)
-  @tab.finger_down(css("canvas"), F64(pixel.x), F64(pixel.y), finger: finger)
+// Taps a stadium's name, and lets the map make room.
+pub fn Visitor.ask(self, stadium: Str) {
+  @tab.click(css(".pill.screen", showing: stadium))
+  wait(300ms)
 }
 
-pub fn Visitor.finger_move(self, finger: Int, x: F32, y: F32) {
-  pixel = @pixel_of(x, y)
-  @tab.finger_move(css("canvas"), F64(pixel.x), F64(pixel.y), finger: finger)
-}
-
-// Drags between two points of the window, from whatever is on top at the first.
-pub fn Visitor.stroke(self, from: Vec2, to: Vec2, by_finger: Bool = false) {
-  if by_finger {
-    @put_finger(1, from)
-    @slide_finger(1, to)
-    @tab.finger_up()
-  } else {
-    @tab.point_at(css(".app"), F64(from.x), F64(from.y))
-    @tab.pointer_down()
-    @tab.point_at(css(".app"), F64(to.x), F64(to.y))
-    @tab.pointer_up()
-  }
-}
-
-// These two take a point of the window.
-pub fn Visitor.put_finger(self, finger: Int, at: Vec2) {
-  @tab.finger_down(css(".app"), F64(at.x), F64(at.y), finger: finger)
-}
-
-pub fn Visitor.slide_finger(self, finger: Int, to: Vec2) {
-  @tab.finger_move(css(".app"), F64(to.x), F64(to.y), finger: finger)
-}
-
-// Where a spot is in the window, whichever way round the map is.
-pub fn Visitor.spot(self, x: F32, y: F32) -> Vec2 {
-  @in_window(Rect { center: @layout().turn(vec2(x, y)), half: vec2(0, 0) }).center
-}
-
-// The middle of this element, in the window.
-pub fn Visitor.middle_of(self, target: Str) -> Vec2 {
-  box = @tab.bounding_box(target)
-  vec2(F32(box.x + box.width / 2), F32(box.y + box.height / 2))
-}
+// ## The saved maps
 
 data Saved is json.Json { drawings: Map<Text, Drawing> }
 
@@ -155,18 +157,40 @@ pub fn links_of(plan: Plan) -> List<(SiteId, SiteId)> {
   plan.wires.map(wire => (wire.from, wire.to))
 }
 
-fn Visitor.pixel_of(self, x: F32, y: F32) -> Vec2 { @layout().to_window(vec2(x, y)) }
+// ## Measuring
 
-// The page measures its canvas in whole pixels.
-pub fn Visitor.layout(self) -> Layout {
-  sizes = @boxes(".stage, canvas").map(box => (box.half * 2).map(side => side.round()))
-  Layout(@scene.plan(), sizes[0]).shrunk_to(sizes[1])
+// The canvas's corner in the window, and the map's layout on it. The page measures in whole pixels.
+fn Visitor.measure(self) -> (Vec2, Layout) {
+  boxes = @boxes(".stage, canvas")
+  sizes = boxes.map(box => (box.half * 2).map(side => side.round()))
+  (boxes[1].center - boxes[1].half, Layout(@scene.plan(), sizes[0]).shrunk_to(sizes[1]))
 }
 
-// Taps a stadium's name, and lets the map make room.
-pub fn Visitor.ask(self, stadium: Str) {
-  @tab.click(css(".pill.screen", showing: stadium))
-  wait(300ms)
+pub fn Visitor.layout(self) -> Layout { @measure().1 }
+
+// Where a spot is, in pixels from the corner of `bare_map` or of `anything`.
+fn Visitor.pixel_in(self, element: Str, x: F32, y: F32) -> Vec2 {
+  (corner, layout) = @measure()
+  pixel = layout.to_window(layout.turn(vec2(x, y)))
+  if element == bare_map { pixel } else { corner + pixel }
+}
+
+// The spot that's at this pixel of the window, which may be off the map.
+pub fn Visitor.spot_at(self, pixel: Vec2) -> Vec2 {
+  (corner, layout) = @measure()
+  layout.turn(layout.from_window(pixel - corner))
+}
+
+// The spot that's under the middle of this element.
+pub fn Visitor.spot_of(self, target: Str) -> Vec2 {
+  box = @tab.bounding_box(target)
+  @spot_at(vec2(F32(box.x + box.width / 2), F32(box.y + box.height / 2)))
+}
+
+// Where one of the layout's rectangles is in the window, in pixels.
+pub fn Visitor.in_window(self, part: Rect) -> Rect {
+  (corner, layout) = @measure()
+  Rect { center: corner + layout.to_window(part.center), half: part.half * layout.pixels_per_unit() }
 }
 
 // Where these elements are in the window, in pixels.
@@ -177,26 +201,6 @@ pub fn Visitor.boxes(self, selector: Literal) -> List<Rect> {
   })
 }
 
-// Where a part of the map is in the window.
-pub fn Visitor.in_window(self, part: Rect) -> Rect {
-  (canvas, layout) = (@boxes("canvas")[0], @layout())
-  Rect {
-    center: canvas.center - canvas.half + layout.to_window(part.center),
-    half: part.half * layout.pixels_per_unit(),
-  }
-}
-
 pub fn are_apart(a: Rect, b: Rect) -> Bool {
   not Rect { center: a.center, half: a.half + b.half }.has(b.center)
 }
-
-pub fn is_near(color: TestColor, hex: Int) -> Bool {
-  (color.r - hex / 65536).abs() + (color.g - hex / 256 % 256).abs() + (color.b - hex % 256).abs()
-    < 12
-}
-
-pub fn brightness(color: TestColor) -> Int { (color.r + color.g + color.b) / 3 }
-
-pub fn is_amber(color: TestColor) -> Bool { color.r > 190 and color.g > 120 and color.b < 90 }
-
-pub fn is_azure(color: TestColor) -> Bool { color.b > 190 and color.g > 120 and color.r < 90 }
