@@ -152,7 +152,7 @@ test "the show carries on after the GPU is lost" {
   wait(6s)
   visitor.look()
   expect is_near(visitor.color(135.3, 9.5), gold)
-  expect visitor.tab.texts(css(".runner b")) == ["145 beats", "145 beats"]
+  expect visitor.figures() == ["145 beats", "145 beats"]
 }
 
 test "a browser with no GPU is told so" {
@@ -200,6 +200,6 @@ test "a bead doesn't jump back in the last instant of a beat" {
   tab.click("Pause")
   tab.set_frame_rate(10)
   visitor.look()
-  expect tab.texts(css(".facts span"))[0] == "Beat 3"
+  expect visitor.facts()[0] == "Beat 3"
   expect is_amber(visitor.color(48.6, 22.6))
 }

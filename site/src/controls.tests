@@ -4,24 +4,23 @@ import ./visitor { are_apart, arrive, is_near }
 
 with test_tabs
 
-fn beat(tab: BrowserTab) -> Text { tab.texts(css(".facts span"))[0] }
-
 test "time can be paused, stepped and hurried, by button or by key" {
   set_time_limit(2m)
-  tab = arrive().tab
+  visitor = arrive()
+  tab = visitor.tab
   tab.click("Pause")
   wait(2s)
-  expect beat(tab) == "Beat 30"
+  expect visitor.facts()[0] == "Beat 30"
 
   tab.click("One beat")
   tab.press("n")
   wait(2s)
-  expect beat(tab) == "Beat 32"
+  expect visitor.facts()[0] == "Beat 32"
 
   tab.click("Faster")
   tab.press("p")
   wait(2s)
-  expect beat(tab) == "Beat 47"
+  expect visitor.facts()[0] == "Beat 47"
 }
 
 test "the help explains the gestures, and closes" {
@@ -57,7 +56,7 @@ test "on a phone the map runs downward, and every control is in the window" {
 
   expect visitor.layout().is_upright() and is_near(visitor.color(135.3, 9.5), 0xffcf5e)
   visitor.tap(52, 42)
-  expect visitor.tab.texts(css(".runner b")) == ["145 beats", "145 beats"]
+  expect visitor.figures() == ["145 beats", "145 beats"]
 }
 
 test "the score's reason for giving no star can be read whole, in any shape of window" {
@@ -92,7 +91,7 @@ test "a toast doesn't cover the controls or the score, in any shape of window" {
   (width, height) = each((1280, 760), (390, 780), (780, 360))
   visitor = arrive(width: width, height: height)
   tab = visitor.tab
-  tab.click("Relay 1 blends")
+  visitor.switch_relay(1)
   tab.click("Reset")
   wait(1s)
   toast = tab.bounding_box(css(".toast"))

@@ -5,8 +5,6 @@ import ./visitor { Visitor, arrive_paused }
 
 with test_tabs
 
-fn figures(visitor: Visitor) -> List<Text> { visitor.tab.texts(css(".runner b")) }
-
 // A fresh show on the same map, at beat 30.
 fn come_back(edit visitor: Visitor) {
   scene = visitor.scene
@@ -15,8 +13,8 @@ fn come_back(edit visitor: Visitor) {
   wait(200ms)
 }
 
-fn expect_full_in(visitor: Visitor, beats: Int, from_beat: Int = 30) {
-  for _ in from_beat..beats { visitor.tab.press("n") }
+fn expect_full_in(visitor: Visitor, beats: Int) {
+  visitor.step_to(beats)
   expect visitor.tab.texts(css(".pill.screen")) == ["North 128/128", "South 128/128"]
   expect visitor.tab.has_text(css(".verdict p"), "Full in {beats} beats.")
 }
@@ -30,7 +28,7 @@ fn south_by_blender() -> Visitor {
   visitor.drag(80, 70, 128, 62)
   visitor.tap(80, 70)
   come_back(edit visitor)
-  expect figures(visitor) == ["152 beats", "152 beats"]
+  expect visitor.figures() == ["152 beats", "152 beats"]
   visitor
 }
 
@@ -38,7 +36,7 @@ test "a move that crowds a blending relay's link costs South no tiles" {
   set_time_limit(4m)
   visitor = south_by_blender()
   visitor.hold_and_drag(80, 70, 105, 66)
-  expect figures(visitor) == ["146 beats", "146 beats"]
+  expect visitor.figures() == ["146 beats", "146 beats"]
   expect_full_in(visitor, 152)
   visitor.ask("South")
   expect visitor.tab.texts(css(".holdings b"))[0] == "128"
@@ -48,11 +46,11 @@ test "two such moves, a beat apart, cost South no tiles" {
   set_time_limit(4m)
   visitor = south_by_blender()
   visitor.hold_and_drag(80, 70, 95, 68)
-  visitor.tab.press("n")
+  visitor.step(1)
   visitor.hold_and_drag(95, 68, 112, 66)
-  expect figures(visitor) == ["146 beats", "146 beats"]
+  expect visitor.figures() == ["146 beats", "146 beats"]
   expect visitor.tab.is_visible("10 km of cable left")
-  expect_full_in(visitor, 152, from_beat: 31)
+  expect_full_in(visitor, 152)
   visitor.ask("South")
   expect visitor.tab.texts(css(".holdings b"))[0] == "128"
 }
@@ -76,6 +74,6 @@ test "narrowing a blending relay's link costs South no tiles" {
     == [(0, 4, 2), (4, 5, 1), (5, 2, 1), (5, 3, 3), (1, 5, 3), (4, 2, 1), (5, 6, 2), (6, 3, 1)]
 
   visitor.tap(112, 50)
-  expect figures(visitor) == ["91 beats", "144 beats"]
+  expect visitor.figures() == ["91 beats", "144 beats"]
   expect_full_in(visitor, 91)
 }

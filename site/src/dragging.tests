@@ -10,8 +10,8 @@ with test_tabs
 // Azure is site 1, and South is site 3.
 fn expect_key_found(visitor: Visitor) {
   expect visitor.links() == links_of(Scene.missing_key.plan()) + [(1, 3)]
-  expect visitor.tab.texts(css(".runner b")) == ["81 beats", "145 beats"]
-  expect visitor.tab.is_visible("2 km of cable left") and visitor.tab.count(css(".star")) == 1
+  expect visitor.figures() == ["81 beats", "145 beats"]
+  expect visitor.tab.is_visible("2 km of cable left") and visitor.stars() == 1
   expect visitor.tab.count(css(".report")) == 0
 }
 
@@ -124,7 +124,7 @@ test "holding a planted relay's label lifts nothing and opens no lens, and letti
   tab = visitor.tab
   visitor.drag(27, 62, 90, 62)
   visitor.drag(90, 62, 172, 62)
-  for _ in 0..15 { tab.press("n") }
+  visitor.step(15)
   tab.hover("Relay 5 blends")
   tab.pointer_down()
   wait(1s)

@@ -33,7 +33,7 @@ test "a link from a stadium, into a source or between joined sites is refused, a
     expect visitor.tab.is_visible(reason)
   }
 
-  expect visitor.tab.texts(css(".runner b")) == ["81 beats", "145 beats"]
+  expect visitor.figures() == ["81 beats", "145 beats"]
   expect visitor.tab.stored_keys(:local) == []
 }
 
@@ -44,12 +44,12 @@ test "neither of two fingers taps, and one alone then does" {
   visitor.finger_down(1, 52, 42)
   visitor.finger_down(2, 102, 42)
   visitor.tab.finger_up(finger: 2)
-  expect visitor.tab.texts(css(".relay")) == ["blends", "forwards"]
+  expect visitor.relay_labels() == ["blends", "forwards"]
   visitor.tab.finger_up(finger: 1)
-  expect visitor.tab.texts(css(".relay")) == ["blends", "forwards"]
+  expect visitor.relay_labels() == ["blends", "forwards"]
   visitor.finger_down(1, 52, 42)
   visitor.tab.finger_up(finger: 1)
-  expect visitor.tab.texts(css(".relay")) == ["forwards", "forwards"]
+  expect visitor.relay_labels() == ["forwards", "forwards"]
 }
 
 // The cursor starts at Amber's socket, and with Shift it moves 10 units at a time.
@@ -84,7 +84,7 @@ test "the keyboard does just what the pointer does, in every kind of gesture" {
   tab.click("Pause")
   visitor.choose(:two_rides)
   tab.click("Reset")
-  for _ in 0..30 { tab.press("n") }
+  visitor.step(30)
   wait(200ms)
   gestures = [
     (67, 42, 67, 42), (99, 42, 99, 42), (27, 22, 67, 42), (27, 102, 59, 112), (99, 36, 99, 48),
@@ -99,7 +99,7 @@ test "the keyboard does just what the pointer does, in every kind of gesture" {
   }
 
   tab.click("Reset")
-  for _ in 0..30 { tab.press("n") }
+  visitor.step(30)
   tab.focus(css("canvas"))
   var last = (27, 22)
   for at, (x, y, to_x, to_y) in gestures {
@@ -131,7 +131,7 @@ test "a drag by keyboard is given up by Escape, by leaving the map, or by taking
     if way == "mouse" { visitor.point(71, 30) } else if way != "none" { tab.press(way) }
     tab.focus(css("canvas"))
     tab.press("enter")
-    expect (tab.texts(css(".runner b"))[0] == "never fills") == (way == "none")
+    expect (visitor.figures()[0] == "never fills") == (way == "none")
     visitor.steer(0, -12)
   }
 }
@@ -162,9 +162,9 @@ test "a drag that ends on a link plants no relay and says why, by pointer or by 
     expect (max(ring.r, ring.g) > 150) == (y == 32)
     if by_keyboard { tab.press("space") } else { tab.pointer_up() }
     if y == 22 {
-      expect tab.texts(css(".relay")).size == 2 and tab.stored(:local, "maps") is none
+      expect visitor.relay_labels().size == 2 and visitor.saved_text() is none
       expect tab.is_visible("A relay can't stand on a link. Let go on open ground.")
-      expect tab.texts(css(".runner b")) == ["81 beats", "145 beats"]
+      expect visitor.figures() == ["81 beats", "145 beats"]
     }
   }
 
@@ -193,5 +193,5 @@ test "Escape and the arrows leave a swipe by mouse alone" {
 
   tab.pointer_up()
   expect visitor.links() == [(1, 3), (0, 4), (1, 4), (4, 5), (5, 2), (5, 3)]
-  expect tab.texts(css(".runner b")) == ["never fills", "145 beats"]
+  expect visitor.figures() == ["never fills", "145 beats"]
 }

@@ -182,7 +182,7 @@ test "on a phone, a star is earned with a report open, and it stays open into th
   wait(300ms)
   visitor.finger_down(1, 70, 62)
   tab.finger_up()
-  expect tab.count(css(".star")) == 1
+  expect visitor.stars() == 1
 
   tab.set_frame_rate(4)
   tab.click("Faster")
@@ -195,7 +195,7 @@ test "on a phone, a star is earned with a report open, and it stays open into th
     expect_plain_view(visitor)
   }
 
-  while not tab.is_visible("Beat 0") { tab.press("n") }
+  while not tab.is_visible("Beat 0") { visitor.step(1) }
   expect tab.texts(css(".holdings b"))[..5] == ["0", "0", "0", "0", "192"]
 }
 
@@ -203,8 +203,7 @@ test "on a phone, a star is earned with a report open, and it stays open into th
 fn expect_relays_clear(visitor: Visitor) {
   (labels, own) = (visitor.boxes(".pill, .verdict p"), visitor.boxes(".relay"))
   relays = visitor.scene.plan().sites.filter(site => site.role is :relay(_))
-  (texts, layout, canvas) =
-    (visitor.tab.texts(css(".relay")), visitor.layout(), visitor.boxes("canvas")[0])
+  (texts, layout, canvas) = (visitor.relay_labels(), visitor.layout(), visitor.boxes("canvas")[0])
   for at, relay in relays {
     center = canvas.center - canvas.half + layout.to_window(layout.place(relay.at))
     middle = Rect { center, half: vec2(2, 2) }
@@ -233,11 +232,11 @@ test "on a small phone, relays' labels are numbers and signs only while a report
   tab = visitor.tab
   tab.tap(css("#stadium-4"))
   wait(300ms)
-  expect tab.texts(css(".relay")) == ["#1 ⊕", "#2 ↓", "#3 ↓", "#4 ↓"]
+  expect visitor.relay_labels() == ["#1 ⊕", "#2 ↓", "#3 ↓", "#4 ↓"]
   tab.tap("Relay 2 blends")
-  expect tab.texts(css(".relay")) == ["#1 ⊕", "#2 ⊕", "#3 ↓", "#4 ↓"]
+  expect visitor.relay_labels() == ["#1 ⊕", "#2 ⊕", "#3 ↓", "#4 ↓"]
   tab.tap("Close")
-  expect tab.texts(css(".relay")) == ["blends", "blends", "forwards", "forwards"]
+  expect visitor.relay_labels() == ["blends", "blends", "forwards", "forwards"]
 }
 
 // A relay's label moves and grows with its pile, and a stadium's grows with its count. So these are
@@ -260,10 +259,8 @@ test "with a report open, every scene's relays are clear of the labels, and thei
   set_time_limit(10m)
   visitor = arrive_paused(each(Scene.all))
   visitor.ask("South")
-  var beat = 30
-  for next in telling_beats(visitor.scene) {
-    for _ in beat..next { visitor.tab.press("n") }
-    beat = next
+  for beat in telling_beats(visitor.scene) {
+    visitor.step_to(beat)
     for (width, height) in report_windows {
       visitor.tab.resize(width, height)
       wait(300ms)
@@ -277,8 +274,8 @@ test "the message of a show that an edit left short covers no picture or mosaic"
   set_time_limit(6m)
   visitor = arrive_paused(each(Scene.missing_key, Scene.no_news))
   tab = visitor.tab
-  while tab.count(css(".verdict p")) == 0 { tab.press("n") }
-  tab.click("Relay 1 blends")
+  visitor.play_until_it_ends()
+  visitor.switch_relay(1)
   expect tab.has_text(css(".verdict p"), "changed midway")
   for (width, height) in windows {
     tab.resize(width, height)

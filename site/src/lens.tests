@@ -69,14 +69,14 @@ test "a long press looks at a waiting bead without switching its relay" {
   visitor = arrive(has_touch: true)
   tab = visitor.tab
   wait(200ms)
-  tab.click("Relay 1 blends")
+  visitor.switch_relay(1)
   wait(4s)
   tab.click("Pause")
   visitor.finger_down(1, 57.4, 42)
   wait(1s)
   expect tab.is_visible("This packet has one tile.")
   tab.finger_up()
-  expect tab.texts(css(".relay")) == ["forwards · 10 waiting", "forwards"]
+  expect visitor.relay_labels() == ["forwards · 10 waiting", "forwards"]
 }
 
 // Resting on a stadium's tile outlines just these, and the lens hides none of them.

@@ -1,22 +1,13 @@
 // Moving a relay, as a learner does it on the page.
-import json
 import shading { vec2 }
 import test_tabs { css, wait }
-import ./rules/drawing { Drawing }
 import ./rules/plan { Spot }
 import ./scenes { Scene }
-import ./visitor { Visitor, arrive_paused, brightness }
+import ./visitor { Visitor, arrive_paused, arrive_with_map, brightness }
 
 with test_tabs
 
 fn is_carrying(visitor: Visitor) -> Bool { visitor.tab.count(css("canvas.carrying")) == 1 }
-
-// The two figures in beats, and then the beat, any cable that's left and any goal.
-fn score(visitor: Visitor) -> List<Text> { visitor.tab.texts(css(".runner b, .facts span")) }
-
-fn step(visitor: Visitor, beats: Int) {
-  for _ in 0..beats { visitor.tab.press("n") }
-}
 
 // Where the planted relays are in the saved map.
 fn planted(visitor: Visitor) -> List<(Int, Int)> {
@@ -28,7 +19,7 @@ fn planted(visitor: Visitor) -> List<(Int, Int)> {
 fn rose_to_relay(width: Int = 900, height: Int = 600, has_touch: Bool = false) -> Visitor {
   visitor = arrive_paused(:open_city, width: width, height: height, has_touch: has_touch)
   visitor.drag(27, 102, 55, 114)
-  step(visitor, 4)
+  visitor.step(4)
   visitor
 }
 
@@ -143,8 +134,7 @@ test "a quicker tap or drag does what it did, and a scene's own relay never lift
   expected.toggle(10)
   expected.connect(10, 5)
   expected.extend(7, Spot { x: 100, y: 70 })
-  expect tab.stored(:local, "maps") is some(saved)
-    and saved.contains(json.encode(Drawing.of(expected)))
+  expect visitor.has_saved(expected)
   expect tab.attribute("Relay 6 blends", "aria-pressed") == "false"
 }
 
@@ -153,7 +143,7 @@ test "the score, an open report and the saved map follow a move" {
   var visitor = arrive_paused(:no_news)
   visitor.drag(27, 62, 62, 80)
   visitor.drag(62, 80, 70, 62)
-  expect score(visitor)[..4] == ["88 beats", "150 beats", "Beat 30", "5 km of cable left"]
+  expect visitor.score()[..4] == ["88 beats", "150 beats", "Beat 30", "5 km of cable left"]
 
   visitor.ask("North")
   visitor.hold_and_drag(62, 80, 45, 74)
@@ -165,7 +155,7 @@ test "the score, an open report and the saved map follow a move" {
       visitor.ask("North")
     }
 
-    expect score(visitor)[..4] == ["86 beats", "150 beats", "Beat 30", "7 km of cable left"]
+    expect visitor.score()[..4] == ["86 beats", "150 beats", "Beat 30", "7 km of cable left"]
     expect visitor.tab.texts(css(".outlook b"))[0] == "fills it in beat 86"
     expect planted(visitor) == [(45, 74)] and visitor.tab.is_visible("#4 forwards")
   }
@@ -176,7 +166,7 @@ fn key_by_relay() -> Visitor {
   visitor = arrive_paused(:missing_key)
   visitor.drag(27, 62, 77, 62)
   visitor.drag(77, 62, 128, 62)
-  expect score(visitor)[..4] == ["81 beats", "145 beats", "Beat 30", "2 km of cable left"]
+  expect visitor.score()[..4] == ["81 beats", "145 beats", "Beat 30", "2 km of cable left"]
   visitor
 }
 
@@ -184,15 +174,15 @@ test "a show carries on through a move, and so does its ghost" {
   set_time_limit(4m)
   visitor = key_by_relay()
   tab = visitor.tab
-  step(visitor, 20)
+  visitor.step(20)
   counts = tab.texts(css(".pill.screen, .ghost-count"))
   expect counts[2..] == ["South 12/128", "ghost 33"]
 
   visitor.hold_and_drag(77, 62, 77, 78)
-  expect score(visitor)[2..4] == ["Beat 50", "1 km of cable left"]
+  expect visitor.score()[2..4] == ["Beat 50", "1 km of cable left"]
   expect tab.texts(css(".pill.screen, .ghost-count")) == counts
 
-  step(visitor, 59)
+  visitor.step(59)
   expect tab.is_visible("Full in 109 beats. Plain forwarding had 220 of 256 tiles.")
   expect tab.texts(css(".ghost-count")) == ["ghost 110", "ghost 110"]
   visitor.ask("South")
@@ -203,7 +193,7 @@ test "a move that's refused changes nothing, and a toast says why" {
   set_time_limit(4m)
   visitor = key_by_relay()
   tab = visitor.tab
-  before = (score(visitor), tab.texts(css(".pill")), tab.stored(:local, "maps"))
+  before = (visitor.score(), tab.texts(css(".pill")), visitor.saved_text())
   refusals: List<(F32, F32, Text)> = [
     (77, 8, "There isn't enough cable left for that."),
     (77, 42, "A relay can't stand on a link. Let go on open ground."),
@@ -214,7 +204,7 @@ test "a move that's refused changes nothing, and a toast says why" {
   for (x, y, reason) in refusals {
     visitor.hold_and_drag(77, 62, x, y)
     expect tab.is_visible(reason)
-    expect (score(visitor), tab.texts(css(".pill")), tab.stored(:local, "maps")) == before
+    expect (visitor.score(), tab.texts(css(".pill")), visitor.saved_text()) == before
   }
 }
 
@@ -268,8 +258,8 @@ test "a move that's given up changes nothing, however that happens" {
   set_time_limit(4m)
   visitor = key_by_relay()
   tab = visitor.tab
-  step(visitor, 20)
-  before = (score(visitor), tab.texts(css(".pill")), tab.stored(:local, "maps"))
+  visitor.step(20)
+  before = (visitor.score(), tab.texts(css(".pill")), visitor.saved_text())
   lift_by_keyboard(visitor, 77, 62)
   for way in ["tab", "mouse"] {
     visitor.steer(0, 16)
@@ -286,7 +276,7 @@ test "a move that's given up changes nothing, however that happens" {
   expect is_carrying(visitor)
   tab.press("escape")
   tab.pointer_up()
-  expect (score(visitor), tab.texts(css(".pill")), tab.stored(:local, "maps")) == before
+  expect (visitor.score(), tab.texts(css(".pill")), visitor.saved_text()) == before
 }
 
 test "a lifted relay is dropped if a Reset or another tab takes it off its spot" {
@@ -304,9 +294,9 @@ test "a lifted relay is dropped if a Reset or another tab takes it off its spot"
 
   visitor.look()
   expect not is_carrying(visitor)
-  before = (score(visitor), visitor.tab.stored(:local, "maps"))
+  before = (visitor.score(), visitor.saved_text())
   visitor.tab.pointer_up()
-  expect (score(visitor), visitor.tab.stored(:local, "maps")) == before
+  expect (visitor.score(), visitor.saved_text()) == before
 }
 
 // Amber's link to Relay 3 goes by way of Relay 4 and is as long as it was, so the same tiles still
@@ -319,17 +309,12 @@ test "the move that solves a puzzle earns its star, unless the map came from Sho
   plan.connect(8, 7)
 
   is_shown = each(false, true)
-  shown: List<Text> = if is_shown { ["no_news"] } else { [] }
-  var visitor = arrive_paused(:butterfly)
-  drawings = `{"drawings":{"no_news":` + json.encode(Drawing.of(plan)) + "}"
-  visitor.tab.store(:local, "maps", drawings + `,"shown":` + json.encode(shown) + "}")
-  visitor.choose(:no_news)
-  wait(200ms)
-  expect score(visitor)[0] == "never fills"
+  visitor = arrive_with_map(:no_news, plan, is_shown: is_shown)
+  expect visitor.score()[0] == "never fills"
 
   visitor.hold_and_drag(48, 42, 40, 48)
   expect visitor.tab.is_visible("Goal met")
-  expect visitor.tab.count(css(".star")) == if is_shown { 0 } else { 1 }
+  expect visitor.stars() == if is_shown { 0 } else { 1 }
 }
 
 // Central's name is at (203, 45), and the ground just above it is open.

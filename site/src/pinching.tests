@@ -38,7 +38,7 @@ test "a pinch cuts nothing, and a swipe along one finger's path then does" {
 
 // The saved map, the labels, and any report or toast.
 fn state_of(visitor: Visitor) -> (Text?, List<Text>) {
-  (visitor.tab.stored(:local, "maps"), visitor.tab.texts(css(".pill, .report h2, .toasts > *")))
+  (visitor.saved_text(), visitor.tab.texts(css(".pill, .report h2, .toasts > *")))
 }
 
 test "whatever the fingers do once there are two, nothing changes until they're all off" {

@@ -1,5 +1,5 @@
 import test_tabs { css, wait }
-import ./visitor { Visitor, arrive, arrive_paused }
+import ./visitor { Visitor, arrive, arrive_at, arrive_paused }
 
 with test_tabs
 
@@ -10,13 +10,13 @@ test "a puzzle keeps to its cable, and its star outlasts a reload" {
   visitor.choose(:missing_key)
   wait(200ms)
   expect tab.texts(css(".story")) == [scenes.story(:missing_key)]
-  expect tab.texts(css(".facts span"))[1..] == ["16 km of cable left", "Goal: 100 beats"]
-  expect tab.texts(css(".runner b")) == ["never fills", "145 beats"]
-  expect tab.count(css(".star")) == 0
+  expect visitor.facts()[1..] == ["16 km of cable left", "Goal: 100 beats"]
+  expect visitor.figures() == ["never fills", "145 beats"]
+  expect visitor.stars() == 0
 
   visitor.drag(27, 62, 128, 62)
   expect tab.is_visible("Solved! This map meets the goal.")
-  expect tab.texts(css(".facts span"))[1..] == ["2 km of cable left", "Goal met"]
+  expect visitor.facts()[1..] == ["2 km of cable left", "Goal met"]
   visitor.tap(80, 42)
   expect tab.is_visible("There isn't enough cable left for that.")
 
@@ -30,13 +30,13 @@ test "an answer earns no star, a map is kept between visits, and Reset puts it b
   tab = visitor.tab
   visitor.choose(:three_in_one)
   tab.click("Show me")
-  expect tab.is_visible("Goal met") and tab.count(css(".star")) == 0
+  expect tab.is_visible("Goal met") and visitor.stars() == 0
 
   visitor.choose(:butterfly)
   visitor.choose(:three_in_one)
-  expect tab.texts(css(".runner b")) == ["89 beats", "215 beats"]
+  expect visitor.figures() == ["89 beats", "215 beats"]
   tab.click("Reset")
-  expect tab.texts(css(".runner b")) == ["215 beats", "215 beats"]
+  expect visitor.figures() == ["215 beats", "215 beats"]
 }
 
 test "a stuck show says so, and its screen has striped knots in place of tiles" {
@@ -66,9 +66,9 @@ test "no kind of edit moves a paused show on" {
   visitor.drag(27, 62, 83, 76)
   visitor.drag(83, 76, 102, 42)
   visitor.drag(80, 36, 80, 48)
-  expect tab.texts(css(".relay")) == ["forwards", "forwards", "forwards"]
-  expect tab.texts(css(".runner b")) == ["never fills", "never fills"]
-  expect tab.texts(css(".facts span"))[0] == "Beat 30"
+  expect visitor.relay_labels() == ["forwards", "forwards", "forwards"]
+  expect visitor.figures() == ["never fills", "never fills"]
+  expect visitor.facts()[0] == "Beat 30"
   expect tab.texts(css(".pill.screen, .ghost-count")) == counts
 }
 
@@ -81,8 +81,8 @@ test "a map that the learner has drawn outlasts a reload" {
   visitor.drag(27, 62, 83, 76)
   tab.reload()
   wait(200ms)
-  expect tab.texts(css(".relay")) == ["forwards · 25 waiting", "forwards", "forwards"]
-  expect tab.texts(css(".runner b")) == ["145 beats", "145 beats"]
+  expect visitor.relay_labels() == ["forwards · 25 waiting", "forwards", "forwards"]
+  expect visitor.figures() == ["145 beats", "145 beats"]
 }
 
 // All that the page says about a map, apart from what's moving on it.
@@ -174,7 +174,7 @@ test "Reset offers Undo only for a map of the learner's own, and for 20 seconds"
   expect tab.is_visible("Undo")
   wait(2s)
   expect not tab.is_visible("Undo")
-  expect tab.texts(css(".runner b")) == ["81 beats", "145 beats"]
+  expect visitor.figures() == ["81 beats", "145 beats"]
 }
 
 test "whatever replaces a learner's map can be undone, even an Undo, and from any scene" {
@@ -213,33 +213,22 @@ test "whatever replaces a learner's map can be undone, even an Undo, and from an
 
 const needs_blending = "Forwarding alone does this. A star needs blending."
 
-fn figures(visitor: Visitor) -> List<Text> { visitor.tab.texts(css(".runner b")) }
-
-fn has_star(visitor: Visitor) -> Bool { visitor.tab.count(css(".star")) > 0 }
-
-fn arrive_at(scene: Scene) -> Visitor {
-  var visitor = arrive()
-  visitor.choose(scene)
-  wait(200ms)
-  visitor
-}
-
 test "forwarding alone earns no star, and the edit that then makes blending matter does" {
   set_time_limit(2m)
   visitor = arrive_at(:missing_key)
   tab = visitor.tab
   visitor.drag(36, 36, 42, 31)
   visitor.drag(27, 22, 128, 62)
-  expect figures(visitor) == ["81 beats", "81 beats"] and tab.is_visible(needs_blending)
-  expect not has_star(visitor) and not tab.is_visible("Goal met") and tab.count(css(".toast")) == 0
+  expect visitor.figures() == ["81 beats", "81 beats"] and tab.is_visible(needs_blending)
+  expect visitor.stars() == 0 and not tab.is_visible("Goal met") and tab.count(css(".toast")) == 0
 
   visitor.drag(27, 22, 52, 42)
-  expect figures(visitor) == ["81 beats", "144 beats"] and not tab.is_visible(needs_blending)
-  expect has_star(visitor) and tab.is_visible("Goal met")
+  expect visitor.figures() == ["81 beats", "144 beats"] and not tab.is_visible(needs_blending)
+  expect visitor.stars() == 1 and tab.is_visible("Goal met")
   expect tab.is_visible("Solved! This map meets the goal.")
 
   visitor.drag(36, 36, 42, 31)
-  expect has_star(visitor) and tab.is_visible(needs_blending)
+  expect visitor.stars() == 1 and tab.is_visible(needs_blending)
 }
 
 // In No news, these cut Azure to Relay 1, Rose to Relay 2, and Amber to Relay 3.
@@ -249,12 +238,12 @@ const feed_cuts: List<(F32, F32, F32, F32)> = [(95, 44, 95, 49), (95, 84, 95, 89
 test "relays that are set to blend, and have nothing to blend, earn no star" {
   set_time_limit(2m)
   visitor = arrive_at(:no_news)
-  for relay in 1..=3 { visitor.tab.click("Relay {relay} blends") }
+  for relay in 1..=3 { visitor.switch_relay(relay) }
   for (x, y, to_x, to_y) in feed_cuts { visitor.drag(x, y, to_x, to_y) }
-  for relay in 1..=3 { visitor.tab.click("Relay {relay} blends") }
+  for relay in 1..=3 { visitor.switch_relay(relay) }
   expect visitor.tab.texts(css(".relay[aria-pressed=true]")).size == 3
-  expect figures(visitor) == ["87 beats", "87 beats"] and visitor.tab.is_visible(needs_blending)
-  expect not has_star(visitor)
+  expect visitor.figures() == ["87 beats", "87 beats"] and visitor.tab.is_visible(needs_blending)
+  expect visitor.stars() == 0
 }
 
 test "while its relays blend, one cut solves No news, and later cuts don't take the star back" {
@@ -262,7 +251,7 @@ test "while its relays blend, one cut solves No news, and later cuts don't take 
   visitor = arrive_at(:no_news)
   for at, (x, y, to_x, to_y) in feed_cuts {
     visitor.drag(x, y, to_x, to_y)
-    expect figures(visitor) == ["87 beats", "{[150, 151, 87][at]} beats"] and has_star(visitor)
+    expect visitor.figures() == ["87 beats", "{[150, 151, 87][at]} beats"] and visitor.stars() == 1
     expect visitor.tab.is_visible(needs_blending) == (at == 2)
   }
 }
@@ -270,11 +259,9 @@ test "while its relays blend, one cut solves No news, and later cuts don't take 
 const shown_answer = "This is the shown answer. Reset to try for the star."
 
 // In Three in one, Relay 1 is the one that should blend.
-fn tap_relay(visitor: Visitor, number: Int = 1) { visitor.tab.click("Relay {number} blends") }
-
 fn expect_shown_answer(visitor: Visitor) {
-  expect figures(visitor) == ["89 beats", "215 beats"] and visitor.tab.is_visible(shown_answer)
-  expect not has_star(visitor) and not visitor.tab.is_visible("Solved! This map meets the goal.")
+  expect visitor.figures() == ["89 beats", "215 beats"] and visitor.tab.is_visible(shown_answer)
+  expect visitor.stars() == 0 and not visitor.tab.is_visible("Solved! This map meets the goal.")
 }
 
 test "a shown map earns no star, even by way of the scene's own map and a reload, until Reset" {
@@ -283,16 +270,16 @@ test "a shown map earns no star, even by way of the scene's own map and a reload
   tab = visitor.tab
   tab.click("Show me")
   expect_shown_answer(visitor)
-  tap_relay(visitor)
+  visitor.switch_relay(1)
   expect not tab.is_visible(shown_answer)
   tab.reload()
   visitor.choose(:three_in_one)
-  tap_relay(visitor)
+  visitor.switch_relay(1)
   expect_shown_answer(visitor)
 
   tab.click("Reset")
-  tap_relay(visitor)
-  expect has_star(visitor) and not tab.is_visible(shown_answer)
+  visitor.switch_relay(1)
+  expect visitor.stars() == 1 and not tab.is_visible(shown_answer)
 }
 
 test "Undo brings back a map of the learner's own, which can earn its star" {
@@ -302,21 +289,21 @@ test "Undo brings back a map of the learner's own, which can earn its star" {
   visitor.tab.click("Show me")
   visitor.tab.click("Undo")
   visitor.drag(27, 88, 80, 62)
-  expect not has_star(visitor)
-  tap_relay(visitor, number: 2)
-  expect has_star(visitor)
+  expect visitor.stars() == 0
+  visitor.switch_relay(2)
+  expect visitor.stars() == 1
 }
 
 test "Undo brings back a shown map, which still earns no star, even from another scene" {
   set_time_limit(2m)
   var visitor = arrive_at(:three_in_one)
   visitor.tab.click("Show me")
-  tap_relay(visitor, number: 2)
+  visitor.switch_relay(2)
   visitor.tab.click("Reset")
   if each(false, true) { visitor.choose(:any_two) }
   visitor.tab.click("Undo")
   visitor.choose(:three_in_one)
-  for _ in 0..2 { tap_relay(visitor) }
+  for _ in 0..2 { visitor.switch_relay(1) }
   expect_shown_answer(visitor)
 }
 
@@ -325,7 +312,7 @@ test "Show me in one scene doesn't stop a star in another" {
   var visitor = arrive_at(:any_two)
   visitor.tab.click("Show me")
   visitor.choose(:three_in_one)
-  tap_relay(visitor)
+  visitor.switch_relay(1)
   expect visitor.tab.texts(css("[role=tab]:has(.star)")) == ["Three in one ★"]
   visitor.choose(:any_two)
   expect visitor.tab.is_visible(shown_answer)
@@ -337,34 +324,37 @@ test "two tabs agree on whether a map can earn a star" {
   (first, second) = (arrive_at(:three_in_one), arrive_at(:three_in_one))
   first.tab.click("Show me")
   wait(200ms)
-  for _ in 0..2 { tap_relay(second) }
+  for _ in 0..2 { second.switch_relay(1) }
   wait(200ms)
   for visitor in [first, second] { expect_shown_answer(visitor) }
 
-  tap_relay(first)
+  first.switch_relay(1)
   wait(200ms)
   second.tab.click("Reset")
   wait(200ms)
-  tap_relay(first)
+  first.switch_relay(1)
   wait(200ms)
-  expect has_star(first) and has_star(second)
+  expect first.stars() == 1 and second.stars() == 1
 }
+
+data OlderMaps is Json { drawings: Map<Text, Drawing> = Map() }
 
 test "stars and maps that were saved before Show me was noted still load, as the learner's own" {
   set_time_limit(2m)
   var visitor = arrive()
   tab = visitor.tab
-  drawing = json.encode(Drawing.of(Scene.three_in_one.solved_plan()))
-  tab.store(:local, "maps", "\{\"drawings\":\{\"three_in_one\":{drawing}}}")
+  var older = OlderMaps {}
+  older.drawings["three_in_one"] = Drawing.of(Scene.three_in_one.solved_plan())
+  tab.store(:local, "maps", json.encode(older))
   tab.store(:local, "solved", `{"names":["no_news"]}`)
   tab.reload()
   visitor.choose(:three_in_one)
-  expect figures(visitor) == ["89 beats", "215 beats"] and not tab.is_visible(shown_answer)
+  expect visitor.figures() == ["89 beats", "215 beats"] and not tab.is_visible(shown_answer)
 
   // The answer has the very same links, but isn't the learner's, so replacing this can be undone.
   tab.click("Show me")
   expect tab.is_visible(shown_answer)
   tab.click("Undo")
-  for _ in 0..2 { tap_relay(visitor) }
+  for _ in 0..2 { visitor.switch_relay(1) }
   expect tab.texts(css("[role=tab]:has(.star)")) == ["Three in one ★", "No news ★"]
 }

@@ -1,9 +1,7 @@
-import json
 import test_tabs { becomes_true, css, wait }
-import ./rules/drawing { Drawing }
 import ./rules/plan { Spot }
 import ./scenes { Scene }
-import ./visitor { Visitor, arrive_paused, brightness }
+import ./visitor { Visitor, arrive_paused, arrive_with_map, brightness }
 
 with test_tabs
 
@@ -36,7 +34,7 @@ test "one report is open at a time, until a second tap, Close or a change of sce
     visitor.ask("North")
     tab.click("Show me")
     tab.click("Reset")
-    expect tab.texts(css(".relay")) == ["#1 blends", "#2 forwards"]
+    expect visitor.relay_labels() == ["#1 blends", "#2 forwards"]
     expect titles(visitor) == ["North's report"]
     match way {
       "tap" => visitor.ask("North")
@@ -151,7 +149,7 @@ test "Missing key's South, before and after it's linked to Azure" {
 
   visitor.drag(27, 62, 128, 62)
   expect outlook(visitor) == ["fills it in beat 81", "fills it in beat 144"]
-  expect floor_of(visitor) == "64 beats" and visitor.tab.count(css(".star")) == 1
+  expect floor_of(visitor) == "64 beats" and visitor.stars() == 1
 }
 
 test "No news's North, at beat 30 and at beat 90" {
@@ -168,7 +166,7 @@ test "No news's North, at beat 30 and at beat 90" {
     "It would fill if any one of Relay 1, Relay 2 and Relay 3 were set to forward.",
   ]
 
-  for _ in 0..60 { visitor.tab.press("n") }
+  visitor.step(60)
   expect counts(visitor).0 == "192, 0, 128, 64, 64"
 }
 
@@ -192,7 +190,7 @@ test "Three in one's Central, before and after Relay 1 blends" {
   visitor.ask("Central")
   expect counts(visitor).0 == "28, 23, 0, 5, 169" and floor_of(visitor) == "64 beats"
   expect outlook(visitor) == ["fills it in beat 207", "fills it in beat 207"]
-  expect visitor.tab.texts(css(".runner b"))[0] == "215 beats"
+  expect visitor.figures()[0] == "215 beats"
 
   // A beat on, one hollow bead has arrived, and a tile of Azure's has set out.
   visitor.tab.click("One beat")
@@ -201,7 +199,7 @@ test "Three in one's Central, before and after Relay 1 blends" {
 
   visitor.tap(70, 62)
   expect outlook(visitor) == ["fills it in beat 85", "fills it in beat 207"]
-  expect visitor.tab.texts(css(".runner b"))[0] == "89 beats"
+  expect visitor.figures()[0] == "89 beats"
   expect floor_of(visitor) == "64 beats"
   visitor.tab.click("Close")
   expect hollow_beads(visitor) == 0 and not is_glowing(visitor, 145.4, 62)
@@ -235,12 +233,12 @@ test "if two relays in a row both blend, it takes more than one, and old advice 
   visitor.tap(77, 42)
   expect outlook(visitor)[2] == blames_relay_1
 
-  visitor.tab.click("Relay 2 blends")
+  visitor.switch_relay(2)
   expect visitor.tab.texts(css(".remedy")) == ["Trying each blending relay…"]
   expect outlook(visitor)[2] == "To fill it takes more than one relay set to forward."
 
   // A beat doesn't start the search again.
-  visitor.tab.press("n")
+  visitor.step(1)
   expect visitor.tab.is_visible("To fill it takes more than one relay set to forward.")
 }
 
@@ -267,15 +265,12 @@ fn crowded_city() -> Plan {
 
 test "in the most crowded city, the beats go on while the relays are tried" {
   set_time_limit(10m)
-  var visitor = arrive_paused(:butterfly)
+  visitor = arrive_with_map(:open_city, crowded_city())
   tab = visitor.tab
-  drawing = json.encode(Drawing.of(crowded_city()))
-  tab.store(:local, "maps", `{"drawings":{"open_city":` + drawing + "}}")
-  visitor.choose(:open_city)
   expect tab.count(css(".relay")) == 16
 
   tab.click(css("#stadium-5"))
-  tab.press("n")
+  visitor.step(1)
   expect tab.is_visible("Beat 31") and tab.is_visible("Trying each blending relay…")
   wait(200ms)
   expect outlook(visitor)[2] == blames_relay_1
@@ -284,11 +279,9 @@ test "in the most crowded city, the beats go on while the relays are tried" {
 // Relay 5 is site 10, at (82, 14).
 test "in the most crowded city, a relay can be moved while the show plays" {
   set_time_limit(10m)
-  var visitor = arrive_paused(:butterfly)
-  tab = visitor.tab
   var plan = crowded_city()
-  tab.store(:local, "maps", `{"drawings":{"open_city":` + json.encode(Drawing.of(plan)) + "}}")
-  visitor.choose(:open_city)
+  visitor = arrive_with_map(:open_city, plan)
+  tab = visitor.tab
   tab.click("Play")
   wait(200ms)
   visitor.hold(82, 14)
@@ -296,7 +289,7 @@ test "in the most crowded city, a relay can be moved while the show plays" {
   wait(1s)
   tab.pointer_up()
   plan.move(10, Spot { x: 76, y: 5 })
-  expect tab.stored(:local, "maps") is some(saved) and saved.contains(json.encode(Drawing.of(plan)))
+  expect visitor.has_saved(plan)
 }
 
 test "looking changes no show, map or star, and the star can still be earned" {
@@ -314,8 +307,8 @@ test "looking changes no show, map or star, and the star can still be earned" {
   wait(200ms)
   visitor.point(80, 32)
   expect tab.screen() == before
-  expect tab.stored(:local, "maps") is none and tab.stored(:local, "solved") is none
+  expect visitor.saved_text() is none and tab.stored(:local, "solved") is none
 
   visitor.drag(27, 62, 128, 62)
-  expect tab.count(css(".star")) == 1
+  expect visitor.stars() == 1
 }

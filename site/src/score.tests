@@ -6,16 +6,17 @@ with test_tabs
 
 test "the labels and the score follow a show to its end" {
   set_time_limit(2m)
-  tab = arrive().tab
+  visitor = arrive()
+  tab = visitor.tab
 
   // By beat 32, 18 tiles have come straight to each stadium, and 15 packets by the narrow link. Of
   // the ghost's 15, Amber has 8 and Azure has 7.
   wait(1100ms)
-  expect tab.texts(css(".facts span"))[0] == "Beat 32"
+  expect visitor.facts()[0] == "Beat 32"
   expect tab.texts(css(".pill.screen")) == ["North 33/128", "South 33/128"]
   expect tab.texts(css(".ghost-count")) == ["ghost 25", "ghost 26"]
-  expect tab.texts(css(".runner b")) == ["81 beats", "145 beats"]
-  expect tab.texts(css(".verdict p")) == []
+  expect visitor.figures() == ["81 beats", "145 beats"]
+  expect visitor.message() == []
 
   wait(20s)
   expect tab.is_visible("Full in 81 beats. Plain forwarding had 192 of 256 tiles.")
@@ -24,26 +25,20 @@ test "the labels and the score follow a show to its end" {
 
 test "a relay's label switches it, and counts its queue" {
   set_time_limit(2m)
-  tab = arrive().tab
+  visitor = arrive()
   wait(300ms)
-  expect tab.texts(css(".relay")) == ["blends", "forwards"]
-  tab.click("Relay 1 blends")
-  expect tab.texts(css(".runner b")) == ["145 beats", "145 beats"]
+  expect visitor.relay_labels() == ["blends", "forwards"]
+  visitor.switch_relay(1)
+  expect visitor.figures() == ["145 beats", "145 beats"]
 
   // Two packets come in each beat, and one leaves.
   wait(4s)
-  expect tab.texts(css(".relay")) == ["forwards · 10 waiting", "forwards"]
-}
-
-fn message(visitor: Visitor) -> List<Text> { visitor.tab.texts(css(".verdict p")) }
-
-fn play_until_it_ends(visitor: Visitor) {
-  while message(visitor).is_empty() { visitor.tab.press("n") }
+  expect visitor.relay_labels() == ["forwards · 10 waiting", "forwards"]
 }
 
 fn play_next_show(visitor: Visitor) {
-  while not message(visitor).is_empty() { visitor.tab.press("n") }
-  play_until_it_ends(visitor)
+  while not visitor.message().is_empty() { visitor.step(1) }
+  visitor.play_until_it_ends()
 }
 
 fn cut_amber_to_relay_3(visitor: Visitor) { visitor.drag(44, 46, 53, 38) }
@@ -52,26 +47,26 @@ test "a show that an edit left short says so, and the next one fills as it foret
   set_time_limit(4m)
   visitor = arrive_paused(:no_news)
   cut_amber_to_relay_3(visitor)
-  expect visitor.tab.count(css(".star")) == 1
-  play_until_it_ends(visitor)
-  expect message(visitor) == [
+  expect visitor.stars() == 1
+  visitor.play_until_it_ends()
+  expect visitor.message() == [
     "This show lacks 132 tiles because the map was changed midway. The next will fill in 87 beats.",
   ]
 
   play_next_show(visitor)
-  expect message(visitor)[0].starts_with("Full in 87 beats.")
+  expect visitor.message()[0].starts_with("Full in 87 beats.")
 }
 
 test "a stuck show's message follows an edit that mends the map" {
   set_time_limit(4m)
   visitor = arrive_paused(:no_news)
-  for _ in 30..110 { visitor.tab.press("n") }
-  expect message(visitor) == [
+  visitor.step_to(110)
+  expect visitor.message() == [
     "Nothing more is coming, and the screens lack 384 tiles. Tap a stadium's name for its report.",
   ]
 
   cut_amber_to_relay_3(visitor)
-  expect message(visitor) == [
+  expect visitor.message() == [
     "This show lacks 384 tiles because the map was changed midway. The next will fill in 87 beats.",
   ]
 }
@@ -81,9 +76,9 @@ test "after any edit, a stuck show's message agrees with the stadiums' counts an
   set_time_limit(6m)
   visitor = arrive_paused(:no_news)
   tab = visitor.tab
-  for _ in 0..each(0, 25) { tab.press("n") }
+  visitor.step(each(0, 25))
   cut_amber_to_relay_3(visitor)
-  play_until_it_ends(visitor)
+  visitor.play_until_it_ends()
   counts = tab.texts(css(".pill.screen")).map(name => name.cut('/').0.cut(' ').1?.to_int())
   missing = 384 - counts.sum(count => count else panic("a stadium has no count"))
 
@@ -92,10 +87,10 @@ test "after any edit, a stuck show's message agrees with the stadiums' counts an
     if turn % 8 == 7 {
       visitor.drag(90, F32(rng.below(100)), 95, F32(rng.below(100)))
     } else {
-      tab.click("Relay {1 + rng.below(3)} blends")
+      visitor.switch_relay(1 + rng.below(3))
     }
 
-    (figure, said) = (tab.texts(css(".runner b"))[0], message(visitor)[0])
+    (figure, said) = (visitor.figures()[0], visitor.message()[0])
     figures.add(figure)
     expect said.contains(" {missing} tiles")
     expect said.contains("report") == (figure == "never fills")

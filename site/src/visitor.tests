@@ -1,5 +1,6 @@
 // A visitor to the page, who looks and points at spots of the map. Those are in the units of
-// scenes.stet, so Amber's socket is at (27, 22) in any window, whichever way round the map is drawn.
+// scenes.stet, so Amber's socket is at (27, 22) in any window, whichever way round the map is
+// drawn.
 import json
 import shading { Vec2, vec2 }
 import test_tabs { BrowserTab, TestColor, css, open_blank_tab, wait }
@@ -27,6 +28,14 @@ pub fn arrive(width: Int = 900, height: Int = 600, has_touch: Bool = false) -> V
   Visitor { tab }
 }
 
+// The show is playing.
+pub fn arrive_at(scene: Scene) -> Visitor {
+  var visitor = arrive()
+  visitor.choose(scene)
+  wait(200ms)
+  visitor
+}
+
 // Paused at beat 30, where the scene opens.
 pub fn arrive_paused(
   scene: Scene,
@@ -41,9 +50,54 @@ pub fn arrive_paused(
   visitor
 }
 
+// The same, on a map that was saved on an earlier visit. It `is_shown` if it came from Show me.
+pub fn arrive_with_map(scene: Scene, plan: Plan, is_shown: Bool = false) -> Visitor {
+  var saved = Saved {}
+  saved.drawings[scene.name] = Drawing.of(plan)
+  if is_shown { saved.shown.push(scene.name) }
+
+  var visitor = arrive_paused(:butterfly)
+  visitor.tab.store(:local, "maps", json.encode(saved))
+  visitor.choose(scene)
+  wait(200ms)
+  visitor
+}
+
 pub fn Visitor.choose(edit self, scene: Scene) {
   @tab.click(css("[role=tab]", showing: scene.title))
   @scene = scene
+}
+
+// ## Reading the page
+
+// How long a whole show takes on this map, and by plain forwarding.
+pub fn Visitor.figures(self) -> List<Text> { @tab.texts(css(".runner b")) }
+
+// The beat, any cable that's left, and any goal.
+pub fn Visitor.facts(self) -> List<Text> { @tab.texts(css(".facts span")) }
+
+pub fn Visitor.score(self) -> List<Text> { @figures() + @facts() }
+
+pub fn Visitor.stars(self) -> Int { @tab.count(css(".star")) }
+
+pub fn Visitor.relay_labels(self) -> List<Text> { @tab.texts(css(".relay")) }
+
+// What's said over the map, which is nothing until the show has ended.
+pub fn Visitor.message(self) -> List<Text> { @tab.texts(css(".verdict p")) }
+
+// ## Stepping
+
+pub fn Visitor.step(self, beats: Int) {
+  for _ in 0..beats { @tab.press("n") }
+}
+
+pub fn Visitor.step_to(self, beat: Int) {
+  now = @facts()[0].strip_prefix("Beat ")?.to_int() else panic("the score doesn't give the beat")
+  @step(beat - now)
+}
+
+pub fn Visitor.play_until_it_ends(self) {
+  while @message().is_empty() { @step(1) }
 }
 
 // ## Looking at the canvas
@@ -97,7 +151,15 @@ pub fn Visitor.tap(self, x: F32, y: F32, on: Str = bare_map, by_finger: Bool = f
   @drag(x, y, x, y, on: on, by_finger: by_finger)
 }
 
-pub fn Visitor.drag(self, x: F32, y: F32, to_x: F32, to_y: F32, on: Str = bare_map, by_finger: Bool = false) {
+pub fn Visitor.drag(
+  self,
+  x: F32,
+  y: F32,
+  to_x: F32,
+  to_y: F32,
+  on: Str = bare_map,
+  by_finger: Bool = false,
+) {
   if by_finger {
     @finger_down(1, x, y, on: on)
     @finger_move(1, to_x, to_y)
@@ -132,6 +194,9 @@ pub fn Visitor.steer(self, x: Int, y: Int) {
   }
 }
 
+// Taps the label of the relay that has this number in its name.
+pub fn Visitor.switch_relay(self, number: Int) { @tab.click("Relay {number} blends") }
+
 // Taps a stadium's name, and lets the map make room.
 pub fn Visitor.ask(self, stadium: Str) {
   @tab.click(css(".pill.screen", showing: stadium))
@@ -140,17 +205,22 @@ pub fn Visitor.ask(self, stadium: Str) {
 
 // ## The saved maps
 
-data Saved is json.Json { drawings: Map<Text, Drawing> }
+// This is apart from the page's own type, so that the tests notice if the format changes.
+data Saved is json.Json { drawings: Map<Text, Drawing> = Map(), shown: List<Text> = [] }
+
+pub fn Visitor.saved_text(self) -> Text? { @tab.stored(:local, "maps") }
 
 // The scene's map, as a reload would find it.
 pub fn Visitor.saved_map(self) -> Plan {
-  text = @tab.stored(:local, "maps") else return @scene.plan()
+  text = @saved_text() else return @scene.plan()
   saved = json.decode<Saved>(text)
   drawing = saved.drawings.get(@scene.name) else return @scene.plan()
   drawing.on(@scene.plan()) else panic("the saved map is unusable")
 }
 
-// Each link of that map, as the numbers of its two sites.
+pub fn Visitor.has_saved(self, plan: Plan) -> Bool { Drawing.of(@saved_map()) == Drawing.of(plan) }
+
+// Each link of the saved map, as the numbers of its two sites.
 pub fn Visitor.links(self) -> List<(SiteId, SiteId)> { links_of(@saved_map()) }
 
 pub fn links_of(plan: Plan) -> List<(SiteId, SiteId)> {
@@ -190,7 +260,10 @@ pub fn Visitor.spot_of(self, target: Str) -> Vec2 {
 // Where one of the layout's rectangles is in the window, in pixels.
 pub fn Visitor.in_window(self, part: Rect) -> Rect {
   (corner, layout) = @measure()
-  Rect { center: corner + layout.to_window(part.center), half: part.half * layout.pixels_per_unit() }
+  Rect {
+    center: corner + layout.to_window(part.center),
+    half: part.half * layout.pixels_per_unit(),
+  }
 }
 
 // Where these elements are in the window, in pixels.

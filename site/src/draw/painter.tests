@@ -13,10 +13,6 @@ with test_tabs
 // A ghost's cell that has no tile.
 const empty_pane = 0x1d2132
 
-fn step(visitor: Visitor, beats: Int) {
-  for _ in 0..beats { visitor.tab.click("One beat") }
-}
-
 // The brightest point of a tile where four pixels of one ink meet, so that the canvas has just that
 // ink there. It's measured in tiles.
 fn even_spot(tile: Bits) -> (Vec2, Int) {
@@ -60,11 +56,11 @@ test "every cell of every mosaic and ghost has what its screen had when it was c
   var visitor = arrive(width: 1500, height: 950)
   visitor.tab.click("Pause")
   visitor.choose(:three_in_one)
-  visitor.tab.click("Relay 1 blends")
-  step(visitor, 20)
+  visitor.switch_relay(1)
+  visitor.step(20)
   visitor.look()
   visitor.drag(160, 4, 160, 120)
-  step(visitor, 4)
+  visitor.step(4)
   visitor.look()
 
   expected = cut_off_show()
@@ -110,7 +106,7 @@ test "a tile isn't on the canvas in the beat before it's solved, and is in that 
       expect is_near(color_in(visitor, mosaic, tile, spot), hex) == is_solved
     }
 
-    step(visitor, 1)
+    visitor.step(1)
   }
 }
 
@@ -123,7 +119,7 @@ test "a link of three lanes has three cables, and a bead on each in every stretc
   visitor.tab.click("Reset")
   visitor.look()
   for _ in 0..2 { visitor.tap(80, 22) }
-  step(visitor, 14)
+  visitor.step(14)
   visitor.point(80, 8)
   visitor.look()
   lanes: [F32; 3] = [18.7, 22, 25.3]
