@@ -56,6 +56,19 @@ test "a drag from a relay's label links that relay, and a tap on it still switch
   expect tab.attribute("Relay 4 blends", "aria-pressed") == "true"
 }
 
+test "a drag from a stadium's name still links it, and opens no report" {
+  set_time_limit(4m)
+  visitor = arrive_paused(:missing_key)
+  visitor.tab.point_at(css("#stadium-3"), 20.0, 8.0)
+  visitor.tab.pointer_down()
+  visitor.point(27, 62)
+  visitor.tab.pointer_up()
+  expect visitor.tab.is_visible("Goal met") and visitor.report_titles() == []
+
+  visitor.tab.press_in(css("#stadium-3"), "enter")
+  expect visitor.report_titles() == ["South's report"]
+}
+
 // Open city's labels are in this order, and a stadium has two.
 const owners = [0, 1, 2, 3, 3, 4, 4, 5, 5, 6, 7, 8, 9]
 

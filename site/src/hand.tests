@@ -37,21 +37,6 @@ test "a link from a stadium, into a source or between joined sites is refused, a
   expect visitor.tab.stored_keys(:local) == []
 }
 
-test "neither of two fingers taps, and one alone then does" {
-  set_time_limit(2m)
-  visitor = arrive(has_touch: true)
-  wait(200ms)
-  visitor.finger_down(1, 52, 42)
-  visitor.finger_down(2, 102, 42)
-  visitor.tab.finger_up(finger: 2)
-  expect visitor.relay_labels() == ["blends", "forwards"]
-  visitor.tab.finger_up(finger: 1)
-  expect visitor.relay_labels() == ["blends", "forwards"]
-  visitor.finger_down(1, 52, 42)
-  visitor.tab.finger_up(finger: 1)
-  expect visitor.relay_labels() == ["forwards", "forwards"]
-}
-
 // The cursor starts at Amber's socket, and with Shift it moves 10 units at a time.
 test "a puzzle that needs a new link can be solved by keyboard" {
   set_time_limit(2m)

@@ -8,6 +8,19 @@ import ./visitor { Visitor, are_apart, arrive, arrive_paused }
 
 with test_tabs
 
+test "a relay's label switches it, and counts its queue" {
+  set_time_limit(2m)
+  visitor = arrive()
+  wait(300ms)
+  expect visitor.relay_labels() == ["blends", "forwards"]
+  visitor.switch_relay(1)
+  expect visitor.figures() == ["145 beats", "145 beats"]
+
+  // Two packets come in each beat, and one leaves.
+  wait(4s)
+  expect visitor.relay_labels() == ["forwards · 10 waiting", "forwards"]
+}
+
 test "a relay at the foot of the map has a label in view, and the focus doesn't shift the map" {
   set_time_limit(2m)
   var visitor = arrive(width: 1280, height: 760)

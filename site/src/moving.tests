@@ -2,6 +2,7 @@
 import shading { vec2 }
 import test_tabs { css, wait }
 import ./rules/plan { Spot }
+import ./rules/samples { crowded_city }
 import ./scenes { Scene }
 import ./visitor { Visitor, arrive_paused, arrive_with_map, brightness }
 
@@ -331,4 +332,20 @@ test "a hold that lifts a relay from under a stadium's name doesn't also open th
     tab.pointer_up()
     expect tab.is_visible("Central's report") == not holds and planted(visitor) == [(203, 42)]
   }
+}
+
+// Relay 5 is site 10, at (82, 14).
+test "in the most crowded city, a relay can be moved while the show plays" {
+  set_time_limit(10m)
+  var plan = crowded_city()
+  visitor = arrive_with_map(:open_city, plan)
+  tab = visitor.tab
+  tab.click("Play")
+  wait(200ms)
+  visitor.hold(82, 14)
+  visitor.point(76, 5)
+  wait(1s)
+  tab.pointer_up()
+  plan.move(10, Spot { x: 76, y: 5 })
+  expect visitor.has_saved(plan)
 }

@@ -3,7 +3,7 @@ import random
 import shading { vec2 }
 import test_tabs { css, wait }
 import ./scenes { Scene }
-import ./visitor { Visitor, anything, arrive_paused, links_of }
+import ./visitor { Visitor, anything, arrive, arrive_paused, links_of }
 
 with test_tabs
 
@@ -34,6 +34,21 @@ test "a pinch cuts nothing, and a swipe along one finger's path then does" {
 
   visitor.drag(42, 100, 36, 118, by_finger: true)
   expect not visitor.links().has((2, 10)) and tab.count(css(".relay")) == 4
+}
+
+test "neither of two fingers taps, and one alone then does" {
+  set_time_limit(2m)
+  visitor = arrive(has_touch: true)
+  wait(200ms)
+  visitor.finger_down(1, 52, 42)
+  visitor.finger_down(2, 102, 42)
+  visitor.tab.finger_up(finger: 2)
+  expect visitor.relay_labels() == ["blends", "forwards"]
+  visitor.tab.finger_up(finger: 1)
+  expect visitor.relay_labels() == ["blends", "forwards"]
+  visitor.finger_down(1, 52, 42)
+  visitor.tab.finger_up(finger: 1)
+  expect visitor.relay_labels() == ["forwards", "forwards"]
 }
 
 // The saved map, the labels, and any report or toast.

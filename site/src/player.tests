@@ -39,20 +39,6 @@ test "an answer earns no star, a map is kept between visits, and Reset puts it b
   expect visitor.figures() == ["215 beats", "215 beats"]
 }
 
-test "a stuck show says so, and its screen has striped knots in place of tiles" {
-  set_time_limit(2m)
-  var visitor = arrive()
-  visitor.choose(:missing_key)
-  wait(22s)
-  visitor.look()
-  expect visitor.tab.is_visible(
-    "Nothing more is coming, and the screens lack 128 tiles. Tap a stadium's name for its report."
-  )
-  knots = visitor.scan(136, 55.4, 6)
-  expect knots.any(color => color.r > color.b + 50) and knots.any(color => color.b > color.r + 50)
-  expect knots.all(color => max(color.r, color.b) < 170)
-}
-
 test "no kind of edit moves a paused show on" {
   set_time_limit(2m)
   visitor = arrive()

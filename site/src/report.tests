@@ -1,6 +1,5 @@
 import test_tabs { becomes_true, css, wait }
-import ./rules/plan { Spot }
-import ./scenes { Scene }
+import ./rules/samples { crowded_city }
 import ./visitor { Visitor, arrive_paused, arrive_with_map, brightness }
 
 with test_tabs
@@ -23,8 +22,6 @@ fn outlook(visitor: Visitor) -> List<Text> {
 
 const blames_relay_1 = "It would fill if Relay 1 alone were set to forward."
 
-fn titles(visitor: Visitor) -> List<Text> { visitor.tab.texts(css(".report h2")) }
-
 test "one report is open at a time, until a second tap, Close or a change of scene" {
   set_time_limit(4m)
   var visitor = arrive_paused(:missing_key)
@@ -35,14 +32,14 @@ test "one report is open at a time, until a second tap, Close or a change of sce
     tab.click("Show me")
     tab.click("Reset")
     expect visitor.relay_labels() == ["#1 blends", "#2 forwards"]
-    expect titles(visitor) == ["North's report"]
+    expect visitor.report_titles() == ["North's report"]
     match way {
       "tap" => visitor.ask("North")
       "close" => tab.click("Close")
       else => visitor.choose(:butterfly)
     }
 
-    expect titles(visitor) == []
+    expect visitor.report_titles() == []
     expect tab.is_focused(css("#stadium-2")) == (way != "scene")
   }
 }
@@ -55,7 +52,7 @@ test "a socket or a name opens a report by pointer or keyboard, and a mosaic doe
   for (x, y, expected) in [(135, 20, 0), (128, 22, 1), (135, 20, 1), (128, 22, 0)] {
     visitor.tap(F32(x), F32(y))
     wait(200ms)
-    expect titles(visitor).size == expected
+    expect visitor.report_titles().size == expected
   }
 
   tab.focus(css("canvas"))
@@ -63,12 +60,12 @@ test "a socket or a name opens a report by pointer or keyboard, and a mosaic doe
     visitor.steer(x, y)
     tab.press("enter")
     wait(200ms)
-    expect titles(visitor).size == expected
+    expect visitor.report_titles().size == expected
   }
 
   tab.press("tab")
   tab.press("enter")
-  expect titles(visitor) == ["North's report"]
+  expect visitor.report_titles() == ["North's report"]
 }
 
 // On a phone, Close appears just where South's socket was.
@@ -78,20 +75,7 @@ test "a finger's tap on a socket doesn't also press what the report puts under i
   visitor.finger_down(1, 170, 109)
   visitor.tab.finger_up()
   wait(500ms)
-  expect titles(visitor) == ["South's report"]
-}
-
-test "a drag from a stadium's name still links it, and opens no report" {
-  set_time_limit(4m)
-  visitor = arrive_paused(:missing_key)
-  visitor.tab.point_at(css("#stadium-3"), 20.0, 8.0)
-  visitor.tab.pointer_down()
-  visitor.point(27, 62)
-  visitor.tab.pointer_up()
-  expect visitor.tab.is_visible("Goal met") and titles(visitor) == []
-
-  visitor.tab.press_in(css("#stadium-3"), "enter")
-  expect titles(visitor) == ["South's report"]
+  expect visitor.report_titles() == ["South's report"]
 }
 
 test "Butterfly's North, before and after its link from Amber is cut" {
@@ -214,7 +198,7 @@ test "Open city's South and Central, before and after Central gets a path from R
 
   visitor.ask("Central")
   visitor.look()
-  expect titles(visitor) == ["Central's report"]
+  expect visitor.report_titles() == ["Central's report"]
   expect narrows(visitor) == ["It has no path from Rose."] and not is_glowing(visitor, 150, 56)
   expect outlook(visitor) == ["ends 128 clues short", "ends 64 clues short"]
 
@@ -242,27 +226,6 @@ test "if two relays in a row both blend, it takes more than one, and old advice 
   expect visitor.tab.is_visible("To fill it takes more than one relay set to forward.")
 }
 
-// Sixteen relays that all blend, with nearly every link that there can be. South has just one, from
-// Relay 1, which sends it nothing but blends of all three pictures.
-fn crowded_city() -> Plan {
-  var plan = Scene.open_city.plan()
-  while not plan.wires.is_empty() { plan.cut(0) }
-  for k in 0..12 {
-    plan.plant(Spot { x: 82 + 16 * (k % 3), y: 14 + 32 * (k / 3) })
-  }
-
-  for from in 0..22 {
-    if from > 6 { plan.toggle(from) }
-    for to in 3..22 {
-      if to != 5 or from == 6 {
-        _ = plan.connect(from, to) catch _ {}
-      }
-    }
-  }
-
-  plan
-}
-
 test "in the most crowded city, the beats go on while the relays are tried" {
   set_time_limit(10m)
   visitor = arrive_with_map(:open_city, crowded_city())
@@ -274,22 +237,6 @@ test "in the most crowded city, the beats go on while the relays are tried" {
   expect tab.is_visible("Beat 31") and tab.is_visible("Trying each blending relay…")
   wait(200ms)
   expect outlook(visitor)[2] == blames_relay_1
-}
-
-// Relay 5 is site 10, at (82, 14).
-test "in the most crowded city, a relay can be moved while the show plays" {
-  set_time_limit(10m)
-  var plan = crowded_city()
-  visitor = arrive_with_map(:open_city, plan)
-  tab = visitor.tab
-  tab.click("Play")
-  wait(200ms)
-  visitor.hold(82, 14)
-  visitor.point(76, 5)
-  wait(1s)
-  tab.pointer_up()
-  plan.move(10, Spot { x: 76, y: 5 })
-  expect visitor.has_saved(plan)
 }
 
 test "looking changes no show, map or star, and the star can still be earned" {

@@ -23,17 +23,18 @@ test "the labels and the score follow a show to its end" {
   expect tab.value(css(".runner:first-child progress")) == "256"
 }
 
-test "a relay's label switches it, and counts its queue" {
+test "a stuck show says so, and its screen has striped knots in place of tiles" {
   set_time_limit(2m)
-  visitor = arrive()
-  wait(300ms)
-  expect visitor.relay_labels() == ["blends", "forwards"]
-  visitor.switch_relay(1)
-  expect visitor.figures() == ["145 beats", "145 beats"]
-
-  // Two packets come in each beat, and one leaves.
-  wait(4s)
-  expect visitor.relay_labels() == ["forwards · 10 waiting", "forwards"]
+  var visitor = arrive()
+  visitor.choose(:missing_key)
+  wait(22s)
+  visitor.look()
+  expect visitor.tab.is_visible(
+    "Nothing more is coming, and the screens lack 128 tiles. Tap a stadium's name for its report."
+  )
+  knots = visitor.scan(136, 55.4, 6)
+  expect knots.any(color => color.r > color.b + 50) and knots.any(color => color.b > color.r + 50)
+  expect knots.all(color => max(color.r, color.b) < 170)
 }
 
 fn play_next_show(visitor: Visitor) {

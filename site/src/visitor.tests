@@ -82,6 +82,8 @@ pub fn Visitor.stars(self) -> Int { @tab.count(css(".star")) }
 
 pub fn Visitor.relay_labels(self) -> List<Text> { @tab.texts(css(".relay")) }
 
+pub fn Visitor.report_titles(self) -> List<Text> { @tab.texts(css(".report h2")) }
+
 // What's said over the map, which is nothing until the show has ended.
 pub fn Visitor.message(self) -> List<Text> { @tab.texts(css(".verdict p")) }
 

@@ -1,5 +1,6 @@
 // Tiles, packets and maps for the other tests to use.
 import random
+import ../scenes { Scene }
 import ./bits { Bits }
 import ./link { SiteId }
 import ./packet { Packet, TileId, Tiles, tile_count }
@@ -47,4 +48,25 @@ pub fn edit_at_random(edit plan: Plan, edit rng: random.Rng) {
     )
     else => plan.connect(from, to)
   } catch _ {}
+}
+
+// Sixteen relays that all blend, with nearly every link that there can be. South has just one, from
+// Relay 1, which sends it nothing but blends of all three pictures.
+pub fn crowded_city() -> Plan {
+  var plan = Scene.open_city.plan()
+  while not plan.wires.is_empty() { plan.cut(0) }
+  for k in 0..12 {
+    plan.plant(Spot { x: 82 + 16 * (k % 3), y: 14 + 32 * (k / 3) })
+  }
+
+  for from in 0..22 {
+    if from > 6 { plan.toggle(from) }
+    for to in 3..22 {
+      if to != 5 or from == 6 {
+        _ = plan.connect(from, to) catch _ {}
+      }
+    }
+  }
+
+  plan
 }
