@@ -110,7 +110,7 @@ The second carries those rules from the network to what the page draws.
 | A show's beat is exactly one beat of its network and one of its ghost, unless it starts the next show from nothing. An edit rewires both, and takes no beat. | `Show.beat`, `Show.rewire`, `Race.beat`, `Race.rewire` |
 | A move changes no site or link, except for that relay's spot and its links' lengths. One that's refused for want of cable changes nothing. Which moves are refused is only tested. | `Plan.move` |
 | A move loses no packet and copies none, on the map or in its ghost. This is proved for the moment that the relay is set down: every site and every link has the same packets as before, though some may be back in a link's queue. | `Edit.applied_to`, `Show.rewire` |
-| A drag that begins on a site or on its label cuts no link, even if the map or the window changes meanwhile. Finding the label under the pointer, and the link that the drag draws, are only tested. | `Drag.new`, `Drag.move_to`, `Drag.meaning` |
+| A drag that begins on a site or on its label cuts no link, even if the map or the window changes meanwhile. Finding the label under the pointer, and the link that the drag draws, are only tested. | `Drag`, `Drag.new`, `Drag.by_key`, `Drag.meaning` |
 | A map never has two links between the same sites, and a new relay never gets the number of one that has gone, which would give it that one's packets. | `Plan` |
 | For each mosaic and ghost, the GPU is given just the tiles that have been revealed, each in its own cell. A hidden cell's tint and stripes, and which site's mosaic goes where, are only tested. | `Mosaics.new`, `cells_of` |
 | Every packet that's under way on a link has a bead of its own. Its place, size and colors, and the piles of waiting beads, are only tested. | `travelers`, `beads_of` |

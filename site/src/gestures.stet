@@ -28,53 +28,79 @@ pub type Edit =
   | move(relay: SiteId, to: Spot)
   | refused(Refusal)
 
+// A drag links if it began on a site, and is a swipe if it didn't, unless it has lifted a relay.
+// The site or the relay is as it was then.
+pub type Gesture = swipe | link(from: Site) | carry(relay: Site)
+
 // A press, from where it began to where the pointer is now, in the map's units. `from_label` and
-// `to_label` are the sites whose labels lie over those points. `start` is the site that it began
-// on, and `lifted` is the relay that it has picked up, each as it was then.
-pub data Drag {
-  from: Vec2,
-  to: Vec2,
+// `to_label` are the sites whose labels lie over those points. Until it `is_under_way`, letting go
+// is a tap, or puts a lifted relay back.
+pub type Drag {
+  pub readonly gesture: Gesture,
+  pub readonly from: Vec2,
+  pub readonly to: Vec2,
+  pub readonly is_under_way: Bool,
   from_label: SiteId? = none,
   to_label: SiteId? = none,
-  has_strayed: Bool = false,
-  start: Site? = none,
-  lifted: Site? = none,
 }
+  // No other gesture turns into a swipe, which is the only one that cuts.
+  claim every method { @gesture != :swipe or old @gesture == :swipe }
 
+// A press of the pointer, which gets under way once it strays.
 pub fn Drag.new(point: Vec2, plan: Plan, layout: Layout, label: SiteId? = none) -> Drag {
   // A press on a site, or on the label of one, begins on a site.
   claim if target_at(point, plan, layout) is :site(_) or is_on_map(label, plan) {
-    result.start is not none
+    result.gesture is :link(_)
   }
 
-  start: Site? = if drag_target(point, label, plan, layout) is :site(id) {
-    plan.site(id)
-  } else {
-    none
+  gesture: Gesture = match drag_target(point, label, plan, layout) {
+    :site(id) => :link(plan.site(id))
+    else => :swipe
   }
 
-  Drag { from: point, to: point, from_label: label, to_label: label, start }
+  Drag { gesture, from: point, to: point, is_under_way: false, from_label: label, to_label: label }
+}
+
+// The keyboard has another key for a tap, and its cursor never slips. So its drags are under way
+// from the start, and even the shortest step counts.
+pub fn Drag.by_key(point: Vec2, plan: Plan, layout: Layout, label: SiteId? = none) -> Drag {
+  claim result.gesture == Drag(point, plan, layout, label: label).gesture
+
+  Drag { ..Drag(point, plan, layout, label: label), is_under_way: true }
+}
+
+// Lifts the relay at this point, if it's one that the learner planted.
+pub fn Drag.lift_by_key(point: Vec2, plan: Plan, layout: Layout) -> Drag? {
+  :site(id) = target_at(point, plan, layout) else return none
+  if not plan.is_planted(id) { return none }
+  Drag { gesture: :carry(plan.site(id)), from: point, to: point, is_under_way: true }
 }
 
 pub fn Drag.move_to(edit self, point: Vec2, layout: Layout, label: SiteId? = none) {
-  claim @start == old @start
+  claim @gesture == old @gesture
 
   (@to, @to_label) = (point, label)
-  if (point - @from).length() * layout.pixels_per_unit() > tap_pixels { @has_strayed = true }
+  if (point - @from).length() * layout.pixels_per_unit() > tap_pixels { @is_under_way = true }
 }
 
-// The relay at this point, if it's one that the learner planted.
-pub fn liftable_at(point: Vec2, plan: Plan, layout: Layout) -> Site? {
-  :site(id) = target_at(point, plan, layout) else return none
-  if plan.is_planted(id) { plan.site(id) } else { none }
+// A press that has been held still on a planted relay lifts it.
+pub fn Drag.hold(edit self, plan: Plan) {
+  if @is_under_way { return }
+  @gesture = :carry(@planted_relay(plan) else return)
+
+  // A slip of the finger before it lifted doesn't count toward dragging it.
+  (@from, @from_label) = (@to, @to_label)
 }
 
-// The relay that holding this press would lift. Holding its label doesn't.
-pub fn Drag.liftable(self, plan: Plan) -> Site? {
-  if @from_label == @start?.id { none } else { planted_at_its_spot(try @start, plan) }
+// The planted relay that was pressed, and hasn't been lifted. A press on its label doesn't count.
+pub fn Drag.planted_relay(self, plan: Plan) -> Site? {
+  :link(site) = @gesture else return none
+  if @from_label == site.id { none } else { planted_at_its_spot(site, plan) }
 }
 
-pub fn Drag.carried(self, plan: Plan) -> Site? { planted_at_its_spot(try @lifted, plan) }
+pub fn Drag.carried(self, plan: Plan) -> Site? {
+  if @gesture is :carry(relay) { planted_at_its_spot(relay, plan) } else { none }
+}
 
 fn planted_at_its_spot(earlier: Site, plan: Plan) -> Site? {
   if plan.is_planted(earlier.id) { at_its_spot(earlier, plan) } else { none }
@@ -89,23 +115,17 @@ fn at_its_spot(earlier: Site, plan: Plan) -> Site? {
 // What letting go would do.
 pub fn Drag.meaning(self, plan: Plan, layout: Layout) -> Edit? {
   // A drag that began on a site cuts nothing, whatever has become of the map or the window since.
-  claim if @start is not none or @lifted is not none { result is not some(:cut(_)) }
+  claim if @gesture != :swipe { result is not some(:cut(_)) }
 
-  if @lifted is not none {
-    if not @has_strayed or @to == @from { return none }
-    return @set_down(try @carried(plan), plan, layout)
+  if @is_tap() { return tap(target_at(@from, plan, layout), plan) }
+  match @gesture {
+    :swipe => @cut_across(plan, layout)
+    :link(site) => @link_from(try at_its_spot(site, plan), plan, layout)
+    :carry(_) => @set_down(try @carried(plan), plan, layout)
   }
-
-  if not @has_strayed { return tap(target_at(@from, plan, layout), plan) }
-  if @start is some(site) { return @link_from(try at_its_spot(site, plan), plan, layout) }
-
-  var crossed = List<Int>()
-  for index, wire in plan.wires {
-    if @crosses(Route.of(wire, plan, layout)) { crossed.push(index) }
-  }
-
-  if crossed.is_empty() { none } else { :cut(crossed) }
 }
+
+pub fn Drag.is_tap(self) -> Bool { not @is_under_way and @gesture is not :carry(_) }
 
 fn tap(target: Target, plan: Plan) -> Edit? {
   match target {
@@ -118,7 +138,7 @@ fn tap(target: Target, plan: Plan) -> Edit? {
 // The stadium whose name or socket this taps. A press on a mosaic only looks at its tile, even
 // within a finger's reach of the socket.
 pub fn Drag.tapped_stadium(self, plan: Plan, layout: Layout) -> SiteId? {
-  if @has_strayed or @lifted is not none or @meaning(plan, layout) is not none { return none }
+  if not @is_tap() or @meaning(plan, layout) is not none { return none }
   if mosaics.panels_of(plan, layout).any(panel => panel.rect.has(@from)) { return none }
   for screen in plan.screens() {
     is_on_socket = (layout.place(screen.at) - @from).length() < reach_of(screen, plan, layout)
@@ -148,6 +168,7 @@ fn Drag.link_from(self, from: Site, plan: Plan, layout: Layout) -> Edit? {
 
 // A relay can go wherever a new one could, if it, its label and its links weren't there.
 fn Drag.set_down(self, relay: Site, plan: Plan, layout: Layout) -> Edit? {
+  if not @is_under_way or @to == @from { return none }
   rest = plan.without(relay.id)
   spot = match drag_target(@to, @to_label, rest, layout) {
     :site(_) => return :refused(:too_near)
@@ -170,6 +191,15 @@ fn free_spot(point: Vec2, plan: Plan, layout: Layout) -> Spot {
   }
 
   Spot { x: on_map.x.round().to_int_clamped(0, 400), y: on_map.y.round().to_int_clamped(0, 400) }
+}
+
+fn Drag.cut_across(self, plan: Plan, layout: Layout) -> Edit? {
+  var crossed = List<Int>()
+  for index, wire in plan.wires {
+    if @crosses(Route.of(wire, plan, layout)) { crossed.push(index) }
+  }
+
+  if crossed.is_empty() { none } else { :cut(crossed) }
 }
 
 fn Drag.crosses(self, route: Route) -> Bool {

@@ -9,16 +9,15 @@ fn meaning(from: Vec2, to: Vec2, window: Vec2 = vec2(1280, 640)) -> Edit? {
 
 // It's a drag, however short it is.
 fn dragged(from: Vec2, to: Vec2, plan: Plan, layout: Layout) -> Edit? {
-  Drag { ..Drag(from, plan, layout), to, has_strayed: true }.meaning(plan, layout)
+  var drag = Drag.by_key(from, plan, layout)
+  drag.move_to(to, layout)
+  drag.meaning(plan, layout)
 }
 
 // What a learner's tap or drag means. A planted relay is lifted first if the press `is_held`.
 pub fn gesture(from: Vec2, to: Vec2, plan: Plan, layout: Layout, is_held: Bool = false) -> Edit? {
   var drag = Drag(from, plan, layout)
-  if is_held and drag.liftable(plan) is some(relay) {
-    drag = Drag { from, to: from, lifted: relay }
-  }
-
+  if is_held { drag.hold(plan) }
   drag.move_to(to, layout)
   drag.meaning(plan, layout)
 }
@@ -62,7 +61,7 @@ test "a drag from any site is refused just where a tap would widen a link" (
   to = route.from.mix(route.to, F32(along) / 255)
     + route.heading().perpendicular() * F32(aside % 12)
   from = layout.place(plan.sites[picks.1 % plan.sites.size].at)
-  is_on_link = Drag { from: to, to }.meaning(plan, layout) is some(:widen(_))
+  is_on_link = Drag(to, plan, layout).meaning(plan, layout) is some(:widen(_))
   change = dragged(from, to, plan, layout)
   expect (change == :refused(:on_a_link)) == is_on_link
   if change is some(refused) and is_on_link {
@@ -81,13 +80,14 @@ test "no run of drags leaves a wire without its ends" (drags: List<(u8, u8, u8, 
   var plan = Scene.open_city.plan()
   layout = Layout(plan, vec2(1280, 640))
   for (x, y, to_x, to_y) in drags {
-    drag = Drag {
-      ..Drag(vec2(F32(x), F32(y) / 2), plan, layout),
-      to: vec2(F32(to_x), F32(to_y) / 2),
-      has_strayed: x != to_x,
+    (from, to) = (vec2(F32(x), F32(y) / 2), vec2(F32(to_x), F32(to_y) / 2))
+    meant = if x == to_x {
+      gesture(from, from, plan, layout)
+    } else {
+      dragged(from, to, plan, layout)
     }
 
-    change = drag.meaning(plan, layout) else continue
+    change = meant else continue
     plan = change.applied_to(copy plan) catch _ { continue }
     for wire in plan.wires {
       expect plan.site(wire.from).role != :screen and plan.site(wire.to).role != :source
@@ -101,7 +101,7 @@ test "a short link can be tapped on a phone" {
   plan.extend(10, Spot { x: 100, y: 34 })
   layout = Layout(plan, vec2(390, 570))
   middle = layout.turn(vec2(92, 34))
-  expect Drag { from: middle, to: middle }.meaning(plan, layout) == :widen(10)
+  expect Drag(middle, plan, layout).meaning(plan, layout) == :widen(10)
 }
 
 test "any link that can be drawn can be tapped, and so can its relay, in any window" (
@@ -155,8 +155,12 @@ test "a tap goes through a label, and a swipe that ends on one still cuts" {
 fn carry(relay: SiteId, to: Vec2, plan: Plan, window: Vec2 = vec2(1280, 640)) -> Edit? {
   layout = Layout(plan, window)
   from = layout.place(plan.site(relay).at)
-  expect Drag(from, plan, layout).liftable(plan)?.id == relay
+  expect Drag(from, plan, layout).planted_relay(plan)?.id == relay
   gesture(from, to, plan, layout, is_held: true)
+}
+
+fn lifted_at(point: Vec2, plan: Plan, layout: Layout) -> Drag {
+  Drag.lift_by_key(point, plan, layout) else panic("there's no planted relay there")
 }
 
 // Relay 3 is site 6, and links Azure to South.
@@ -170,24 +174,33 @@ fn key_by_relay() -> Plan {
 test "only a planted relay can be lifted" {
   plan = key_by_relay()
   layout = Layout(plan, vec2(1280, 640))
-  lifted = plan.sites.filter_map(site => liftable_at(layout.place(site.at), plan, layout)?.id)
-  expect lifted == [6] and liftable_at(vec2(95, 62), plan, layout) is none
+  lifted = plan.sites.filter_map(
+    site => Drag.lift_by_key(layout.place(site.at), plan, layout)?.carried(plan)?.id
+  )
+  expect lifted == [6] and Drag.lift_by_key(vec2(95, 62), plan, layout) is none
 }
 
 test "holding a relay's label doesn't lift it, but holding it through another's does" {
   plan = key_by_relay()
   layout = Layout(plan, vec2(1280, 640))
   labels: List<SiteId?> = [none, 6, 5]
-  lifted = labels.map(label => Drag(vec2(77, 64), plan, layout, label: label).liftable(plan)?.id)
+  lifted = labels.map(label => {
+    var drag = Drag(vec2(77, 64), plan, layout, label: label)
+    drag.hold(plan)
+    drag.carried(plan)?.id
+  })
+
   expect lifted == [6, none, 6]
 }
 
 test "a relay can be set down on its own label, but not on another site's" {
   plan = key_by_relay()
   layout = Layout(plan, vec2(1280, 640))
-  drag = Drag { from: vec2(77, 62), to: vec2(77, 70), has_strayed: true, lifted: plan.site(6) }
-  expect Drag { ..drag, to_label: 6 }.meaning(plan, layout) == :move(6, Spot { x: 77, y: 70 })
-  expect Drag { ..drag, to_label: 5 }.meaning(plan, layout) == :refused(:too_near)
+  var drag = lifted_at(vec2(77, 62), plan, layout)
+  drag.move_to(vec2(77, 70), layout, label: 6)
+  expect drag.meaning(plan, layout) == :move(6, Spot { x: 77, y: 70 })
+  drag.move_to(vec2(77, 70), layout, label: 5)
+  expect drag.meaning(plan, layout) == :refused(:too_near)
 }
 
 test "a relay can be set down beside its old spot or on its own links, but not just anywhere" {
@@ -205,8 +218,10 @@ test "a relay can be set down beside its old spot or on its own links, but not j
 test "a relay that's let go with a slip of the finger, or brought back to its spot, isn't moved" {
   plan = key_by_relay()
   expect carry(6, vec2(78, 62), plan) is none
-  back = Drag { from: vec2(75, 62), to: vec2(77.2, 62), has_strayed: true, lifted: plan.site(6) }
-  expect back.meaning(plan, Layout(plan, vec2(1280, 640))) is none
+  layout = Layout(plan, vec2(1280, 640))
+  var back = lifted_at(vec2(75, 62), plan, layout)
+  back.move_to(vec2(77.2, 62), layout)
+  expect back.meaning(plan, layout) is none
 }
 
 test "a relay whose only link is to the lifted one is still in the way" {
@@ -225,7 +240,10 @@ test "a relay can be moved in a city that has no room for another" {
 test "a lifted relay that has gone from the map moves no other, even one that has its number" {
   plan = key_by_relay()
   layout = Layout(plan, vec2(1280, 640))
-  drag = Drag { from: vec2(77, 62), to: vec2(77, 78), has_strayed: true, lifted: plan.site(6) }
+  var drag = lifted_at(vec2(77, 62), plan, layout)
+  drag.move_to(vec2(77, 78), layout)
+  expect drag.meaning(plan, layout) == :move(6, Spot { x: 77, y: 78 })
+
   var replaced = Scene.missing_key.plan()
   expect drag.meaning(replaced, layout) is none
   replaced.extend(1, Spot { x: 60, y: 70 })
@@ -249,9 +267,9 @@ test "a relay can be moved just where one could be planted before it came" (
 
   layout = Layout(plan, vec2(300 + 8 * F32(window.0), 240 + 4 * F32(window.1)))
   to = layout.turn(vec2(F32(point.0), F32(point.1) / 2))
-  moving = Drag { from: vec2(-1, -1), to, has_strayed: true, lifted: plan.site(relay) }.meaning(
-    plan, layout,
-  )
+  var drag = lifted_at(layout.place(plan.site(relay).at), plan, layout)
+  drag.move_to(to, layout)
+  moving = drag.meaning(plan, layout)
   match dragged(layout.place(plan.site(0).at), to, before, layout) {
     some(:extend(_, at)) => expect moving
       == if at == plan.site(relay).at { none } else { some(Edit.move(relay, at)) }

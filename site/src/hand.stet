@@ -52,7 +52,7 @@ pub live carried: Site? = if @drag is some(held) { held.carried(player.current_m
 
 // The lens is put away during a drag, and doesn't look through a button.
 live is_looking = if @drag is some(held) {
-  not held.has_strayed and not @began_on_button
+  not held.is_under_way and not @began_on_button
 } else {
   true
 }
@@ -117,12 +117,7 @@ action lift_if_held() {
   restart if running
 
   await sleep(time_to_lift)
-  held = @drag else return
-  if held.has_strayed { return }
-  relay = held.liftable(player.show.plan) else return
-
-  // A slip of the finger before it lifted doesn't count toward dragging it.
-  @drag = Drag { from: held.to, to: held.to, lifted: relay }
+  if edit @drag is some(held) { held.hold(player.show.plan) }
 }
 
 pub fn move(event: PointerEvent) {
@@ -151,7 +146,7 @@ pub fn release(event: PointerEvent) {
 
 // Ends a press on a button. It returns true for a tap, which is left to the click that follows.
 pub fn release_button(event: PointerEvent) -> Bool {
-  is_tap = event.id == @dragging_id and @drag?.has_strayed == false and @drag?.lifted is none
+  is_tap = event.id == @dragging_id and @drag is some(held) and held.is_tap()
   if is_tap { cancel() } else { release(event) }
   leave()
   is_tap
@@ -174,7 +169,7 @@ pub fn cancel() { @drag = none }
 // A touch screen opens a menu at a long press, which would end it just as a relay lifts.
 pub fn is_on_planted_relay() -> Bool {
   held = @drag else return false
-  held.liftable(player.show.plan) is not none
+  held.planted_relay(player.show.plan) is not none
 }
 
 // ## Pinching
@@ -258,21 +253,19 @@ fn steer(stride: Vec2) {
 fn act_at_cursor(starts_drag: Bool = false) {
   point = @position else panic("the keyboard is steering without a cursor")
   if starts_drag and @drag is none {
-    begun = Drag(point, player.show.plan, player.layout, label: label_at(point))
-    @drag = Drag { ..begun, has_strayed: true }
+    @drag = Drag.by_key(point, player.show.plan, player.layout, label: label_at(point))
     return
   }
 
   // A label may have come or gone since the cursor last moved.
   drag_to(point)
-  carry_out(@drag.take() else Drag { from: point, to: point })
+  carry_out(@drag.take() else Drag(point, player.show.plan, player.layout))
 }
 
 fn lift_at_cursor() {
   if @drag is not none { return }
   point = @position else panic("the keyboard is steering without a cursor")
-  relay = gestures.liftable_at(point, player.show.plan, player.layout) else return
-  @drag = Drag { from: point, to: point, has_strayed: true, lifted: relay }
+  @drag = Drag.lift_by_key(point, player.show.plan, player.layout)
 }
 
 pub fn stop_steering() {

@@ -28,7 +28,7 @@ pub fn hover_marks(target: Target, plan: Plan, layout: Layout) -> List<Mark> {
 }
 
 pub fn drag_marks(drag: Drag, plan: Plan, layout: Layout) -> List<Mark> {
-  if drag.lifted is not none { return carry_marks(drag, plan, layout) }
+  if drag.gesture is :carry(_) { return carry_marks(drag, plan, layout) }
   match drag.meaning(plan, layout) {
     some(:connect(from, to)) => link_marks(
       :connect(from, to),
@@ -43,8 +43,8 @@ pub fn drag_marks(drag: Drag, plan: Plan, layout: Layout) -> List<Mark> {
       doomed + [line(drag.from, drag.to, warning)]
     }
     else => {
-      anchor = drag.start.map(site => layout.place(site.at))
-      if drag.has_strayed { return [line(anchor else drag.from, drag.to, chalk * 0.4)] }
+      anchor: Vec2? = if drag.gesture is :link(site) { layout.place(site.at) } else { none }
+      if drag.is_under_way { return [line(anchor else drag.from, drag.to, chalk * 0.4)] }
       if anchor is some(middle) { return [ring(middle, chalk)] }
       hover_marks(gestures.target_at(drag.from, plan, layout), plan, layout)
     }
