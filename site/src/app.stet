@@ -17,6 +17,7 @@ import ./player
 import ./report { Report }
 import ./scenes { Scene }
 import ./score { Score, Verdict }
+import ./stars
 
 // A hidden tab gets no frames, so a longer gap than this counts as a pause.
 const longest_frame_seconds = 0.25
@@ -96,7 +97,7 @@ view Page() {
       >
         view label(scene) {
           {scene.title}
-          if player.is_solved(scene) {
+          if stars.is_solved(scene) {
             <span class="star" role="img" aria-label="solved">" ★"</span>
           }
         }

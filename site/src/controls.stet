@@ -3,6 +3,7 @@ import icons { Icon }
 import widgets/dialog
 import widgets/shortcuts { Command }
 import ./player
+import ./replacing
 
 type Action = pause | step | hurry | reset | help
 
@@ -26,7 +27,7 @@ fn run(chosen: Action) {
     :pause => player.toggle_pause()
     :step => player.step()
     :hurry => player.toggle_hurry()
-    :reset => player.reset()
+    :reset => replacing.reset()
     :help => @shows_help = true
   }
 }
@@ -47,7 +48,7 @@ pub view Controls() {
     </div>
     <div>
       <button class="small" on.click={run(:reset)}>"Reset"</button>
-      <button class="small" disabled={player.scene.goal is none} on.click={player.show_answer()}>
+      <button class="small" disabled={player.scene.goal is none} on.click={replacing.show_answer()}>
         "Show me"
       </button>
     </div>

@@ -1,4 +1,6 @@
+import json { Json }
 import test_tabs { css, wait }
+import ./rules/drawing { Drawing }
 import ./visitor { Visitor, arrive, arrive_at, arrive_paused }
 
 with test_tabs

@@ -1,4 +1,5 @@
-// What a puzzle's star takes.
+// What a puzzle's star takes, and the stars that have been earned.
+import json { Json }
 import ./race { Forecast }
 
 // How a map does against its puzzle's goal.
@@ -23,4 +24,17 @@ pub fn standing(goal: Int?, forecast: Forecast) -> Standing {
 fn meets(goal: Int?, beats: Int?) -> Bool {
   (some(most), some(needed)) = (goal, beats) else return false
   needed <= most
+}
+
+// The names of the puzzles that the learner has solved.
+pub data Solved { names: List<Text> = [] }
+pub Solved is Json
+
+pub fn Solved.add(edit self, name: Text) {
+  // That star is gained, and no other is gained or lost.
+  claim every other: Text {
+    @names.has(other) == (other == name or (old @names).has(other))
+  }
+
+  if not @names.has(name) { @names.push(copy name) }
 }
