@@ -78,6 +78,13 @@ pub fn Visitor.facts(self) -> List<Text> { @tab.texts(css(".facts span")) }
 
 pub fn Visitor.score(self) -> List<Text> { @figures() + @facts() }
 
+// All that the page says about a map, apart from what's moving on it.
+pub fn Visitor.map_facts(self) -> List<Text> {
+  @tab.texts(css(".relay[aria-pressed=true], .runner b, .facts span:not(:first-child)"))
+      .map(text => text.cut(' ').0)
+    + ["{@tab.count(css(".relay"))} relays"]
+}
+
 pub fn Visitor.stars(self) -> Int { @tab.count(css(".star")) }
 
 pub fn Visitor.relay_labels(self) -> List<Text> { @tab.texts(css(".relay")) }
