@@ -17,6 +17,7 @@ import ./player
 import ./report { Report }
 import ./scenes { Scene }
 import ./score { Score, Verdict }
+import ./stage
 import ./stars
 
 // A hidden tab gets no frames, so a longer gap than this counts as a pause.
@@ -49,33 +50,39 @@ task play {
     (last_frame, seconds) = (now, seconds + gap)
 
     graphics.resize_to_display(canvas)
-    stage = canvas.closest(".stage") else panic("the canvas isn't on the stage")
-    player.resize(
-      vec2(F32(stage.client_width), F32(stage.client_height)),
+    whole = canvas.closest(".stage") else panic("the canvas isn't on the stage")
+    stage.resize(
+      vec2(F32(whole.client_width), F32(whole.client_height)),
       vec2(F32(canvas.client_width), F32(canvas.client_height)),
     )
     player.advance(gap)
-    if painter.is_stale(player.show, player.layout, player.watched) { painter = new_painter() }
+    if painter.is_stale(player.show, stage.layout, stage.watched) { painter = new_painter() }
 
     painter.draw(canvas, marks(), carried_hub(), seconds, player.phase)
   }
 }
 
 fn new_painter() -> Painter {
-  glowing = if player.watched_bottleneck is some(:narrowest(cut)) { cut.wires } else { [] }
-  Painter(player.show, player.layout, player.watched, glowing)
+  glowing = if stage.watched_bottleneck is some(:narrowest(cut)) { cut.wires } else { [] }
+  Painter(player.show, stage.layout, stage.watched, glowing)
 }
 
 fn marks() -> List<Mark> {
   if hand.drag is some(drag) {
-    return sketch.drag_marks(drag, player.show.plan, player.layout)
+    return sketch.drag_marks(drag, player.current_map, stage.layout)
   }
 
-  sketch.hover_marks(hand.target, player.show.plan, player.layout)
+  sketch.hover_marks(hand.target, player.current_map, stage.layout)
 }
 
 fn carried_hub() -> Hub? {
-  hubs.lifted(try hand.carried, (try hand.drag).to, player.layout)
+  hubs.lifted(try hand.carried, (try hand.drag).to, stage.layout)
+}
+
+// A report is of one scene's stadium, so it can't stay open into another.
+fn choose(scene: Scene) {
+  if scene != player.scene { stage.close_report() }
+  player.choose(scene)
 }
 
 view Page() {
@@ -93,7 +100,7 @@ view Page() {
         aria-label="Scenes"
         items={Scene.all}
         selected={player.scene}
-        on.select={player.choose(value)}
+        on.select={choose(value)}
       >
         view label(scene) {
           {scene.title}
@@ -103,9 +110,9 @@ view Page() {
         }
       </tabs.Tabs>
     </header>
-    <tabs.Panel id="scenes" class="stage" class.upright={player.layout.is_upright()}>
+    <tabs.Panel id="scenes" class="stage" class.upright={stage.layout.is_upright()}>
       <div class="map" on.pointerdown={hand.count_finger(event)}><CityMap/></div>
-      if player.watched is some(stadium) { <Report key={stadium} stadium={stadium}/> }
+      if stage.watched is some(stadium) { <Report key={stadium} stadium={stadium}/> }
     </tabs.Panel>
     <footer>
       <p class="story">{scenes.story(player.scene)}</p>

@@ -8,6 +8,7 @@ import ./inspect { Equation }
 import ./player
 import ./rules/link { SiteId }
 import ./rules/plan { Site }
+import ./stage
 
 // A finger can't hover, so a press that rests on a link or a bead for this long only opens the
 // lens.
@@ -42,7 +43,7 @@ pub var is_steering = false
 var cursor: Vec2? = none
 
 pub live target: Target = if @position is some(point) {
-  gestures.target_at(point, player.show.plan, player.layout)
+  gestures.target_at(point, player.current_map, stage.layout)
 } else {
   :ground
 }
@@ -59,7 +60,7 @@ live is_looking = if @drag is some(held) {
 
 // What the lens shows.
 pub live equation: Equation? = if @position is some(point) and @is_looking {
-  inspect.equation_at(point, F32(player.phase), player.show, player.layout)
+  inspect.equation_at(point, F32(player.phase), player.show, stage.layout)
 } else {
   none
 }
@@ -67,7 +68,7 @@ pub live equation: Equation? = if @position is some(point) and @is_looking {
 // Notes where the pointer is, and returns that point of the map.
 fn follow(event: PointerEvent) -> Vec2 {
   (left, top) = canvas_corner()
-  point = player.layout.from_window(vec2(F32(event.client_x - left), F32(event.client_y - top)))
+  point = stage.layout.from_window(vec2(F32(event.client_x - left), F32(event.client_y - top)))
   @position = point
   @in_window = (event.client_x, event.client_y)
   point
@@ -76,7 +77,7 @@ fn follow(event: PointerEvent) -> Vec2 {
 // Where a point of the map is, in pixels from the window's corner.
 fn pixel_of(point: Vec2) -> (F64, F64) {
   (left, top) = canvas_corner()
-  pixel = player.layout.to_window(point)
+  pixel = stage.layout.to_window(point)
   (left + F64(pixel.x), top + F64(pixel.y))
 }
 
@@ -106,7 +107,7 @@ pub fn press(event: PointerEvent, button: SiteId? = none) {
   if event.button != 0 or (@drag is not none and event.id != @dragging_id) { return }
   point = follow(event)
   label = if button is none { label_at(point) } else { button }
-  @drag = Drag(point, player.show.plan, player.layout, label: label)
+  @drag = Drag(point, player.current_map, stage.layout, label: label)
   @began_on_button = button is not none
   @dragging_id = event.id
   @pressed_at = event.time_stamp
@@ -117,7 +118,7 @@ action lift_if_held() {
   restart if running
 
   await sleep(time_to_lift)
-  if edit @drag is some(held) { held.hold(player.show.plan) }
+  if edit @drag is some(held) { held.hold(player.current_map) }
 }
 
 pub fn move(event: PointerEvent) {
@@ -130,7 +131,7 @@ pub fn move(event: PointerEvent) {
 }
 
 fn drag_to(point: Vec2) {
-  if edit @drag is some(held) { held.move_to(point, player.layout, label: label_at(point)) }
+  if edit @drag is some(held) { held.move_to(point, stage.layout, label: label_at(point)) }
 }
 
 pub fn release(event: PointerEvent) {
@@ -139,7 +140,7 @@ pub fn release(event: PointerEvent) {
   was_looking = @equation is not none
   if event.touch { @position = none }
   finished = @drag.take() else return
-  would_widen = finished.meaning(player.show.plan, player.layout) is some(:widen(_))
+  would_widen = finished.meaning(player.current_map, stage.layout) is some(:widen(_))
   if (was_looking or would_widen) and event.time_stamp - @pressed_at > long_press_ms { return }
   carry_out(finished)
 }
@@ -153,10 +154,10 @@ pub fn release_button(event: PointerEvent) -> Bool {
 }
 
 fn carry_out(finished: Drag) {
-  if finished.meaning(player.show.plan, player.layout) is some(change) {
+  if finished.meaning(player.current_map, stage.layout) is some(change) {
     player.apply(change)
-  } else if finished.tapped_stadium(player.show.plan, player.layout) is some(stadium) {
-    player.toggle_report(stadium)
+  } else if finished.tapped_stadium(player.current_map, stage.layout) is some(stadium) {
+    stage.toggle_report(stadium)
   }
 }
 
@@ -169,7 +170,7 @@ pub fn cancel() { @drag = none }
 // A touch screen opens a menu at a long press, which would end it just as a relay lifts.
 pub fn is_on_planted_relay() -> Bool {
   held = @drag else return false
-  held.planted_relay(player.show.plan) is not none
+  held.planted_relay(player.current_map) is not none
 }
 
 // ## Pinching
@@ -241,8 +242,8 @@ pub fn press_key(event: KeyEvent) {
 }
 
 fn steer(stride: Vec2) {
-  layout = player.layout
-  home = layout.place(player.show.plan.site(0).at)
+  layout = stage.layout
+  home = layout.place(player.current_map.site(0).at)
   from = if @cursor is some(last) and layout.whole().has(last) { last } else { home }
   point = if layout.whole().has(from + stride) { from + stride } else { from }
   (@is_steering, @cursor, @position) = (true, point, point)
@@ -253,19 +254,19 @@ fn steer(stride: Vec2) {
 fn act_at_cursor(starts_drag: Bool = false) {
   point = @position else panic("the keyboard is steering without a cursor")
   if starts_drag and @drag is none {
-    @drag = Drag.by_key(point, player.show.plan, player.layout, label: label_at(point))
+    @drag = Drag.by_key(point, player.current_map, stage.layout, label: label_at(point))
     return
   }
 
   // A label may have come or gone since the cursor last moved.
   drag_to(point)
-  carry_out(@drag.take() else Drag(point, player.show.plan, player.layout))
+  carry_out(@drag.take() else Drag(point, player.current_map, stage.layout))
 }
 
 fn lift_at_cursor() {
   if @drag is not none { return }
   point = @position else panic("the keyboard is steering without a cursor")
-  @drag = Drag.lift_by_key(point, player.show.plan, player.layout)
+  @drag = Drag.lift_by_key(point, player.current_map, stage.layout)
 }
 
 pub fn stop_steering() {

@@ -9,6 +9,7 @@ import ./player
 import ./rules/link { Mode, SiteId }
 import ./rules/plan { Site }
 import ./rules/race
+import ./stage
 
 // How wide a relay's label can be beside a report, in ems: with its setting as a word, and with the
 // size of its queue as well.
@@ -19,8 +20,8 @@ const width_with_queue: F32 = 15
 const row_height: F32 = 3
 
 pub view Labels() {
-  <div class="labels" style.font-size="{player.layout.font_size()}px">
-    for site in player.show.plan.sites {
+  <div class="labels" style.font-size="{stage.layout.font_size()}px">
+    for site in player.current_map.sites {
       match site.role {
         :source => <SourceLabel source={site}/>
         :relay(mode) => <RelayLabel relay={site} mode={mode}/>
@@ -34,7 +35,7 @@ pub view Labels() {
 }
 
 view SourceLabel(source: Site) {
-  <Pinned at={top_of(player.layout.source_picture(source)) - vec2(0, 2.2)}>
+  <Pinned at={top_of(stage.layout.source_picture(source)) - vec2(0, 2.2)}>
     <span id="label-{source.id}" class="pill source-{source.id}">{source.name}</span>
   </Pinned>
 }
@@ -43,7 +44,7 @@ view RelayLabel(relay: Site, mode: Mode) {
   live waiting = player.show.race.coded.longest_queue(relay.id).size
   live has_word = has_room_for(width_with_word, relay)
 
-  <Pinned at={clear_of_pile(player.layout.place(relay.at), @waiting)}>
+  <Pinned at={clear_of_pile(stage.layout.place(relay.at), @waiting)}>
     <LabelButton
       site={relay.id}
       id="label-{relay.id}"
@@ -54,7 +55,7 @@ view RelayLabel(relay: Site, mode: Mode) {
       on.tap={player.apply(:toggle(relay.id))}
     >
       // A report names relays, and a phone has room for just their numbers.
-      if player.watched is not none { "{relay.name.replace("Relay ", "#")} " }
+      if stage.watched is not none { "{relay.name.replace("Relay ", "#")} " }
       {setting_of(mode, @has_word)}
       if @waiting > 2 and has_room_for(width_with_queue, relay) { <b>" · {@waiting} waiting"</b> }
     </LabelButton>
@@ -71,8 +72,8 @@ table setting_of(mode: Mode, as_word: Bool) -> Str {
 
 // In a tall window relays stand side by side, and a report brings them closer together.
 fn has_room_for(width: F32, relay: Site) -> Bool {
-  layout = player.layout
-  if player.watched is none or not layout.is_upright() { return true }
+  layout = stage.layout
+  if stage.watched is none or not layout.is_upright() { return true }
   ems_per_unit = layout.pixels_per_unit() / layout.font_size()
   player.current_map.sites.all(other => {
     gap = (layout.place(other.at) - layout.place(relay.at)).abs() * ems_per_unit
@@ -83,15 +84,15 @@ fn has_room_for(width: F32, relay: Site) -> Bool {
 // Below the pile, or above it if that would be off the stage. A report shrinks the map but not the
 // words, which then have to stand further off to clear the relay.
 fn clear_of_pile(center: Vec2, waiting: Int) -> Vec2 {
-  em = player.layout.font_size() / player.layout.pixels_per_unit()
-  least = if player.watched is none { 0 } else { relay_radius + em }
+  em = stage.layout.font_size() / stage.layout.pixels_per_unit()
+  least = if stage.watched is none { 0 } else { relay_radius + em }
   offset = vec2(0, max(pile_radius(waiting) + 2.4, least))
-  has_room = player.layout.to_window(center + offset).y < player.layout.window.y
+  has_room = stage.layout.to_window(center + offset).y < stage.layout.window.y
   if has_room { center + offset } else { center - offset }
 }
 
 view ScreenLabels(screen: Site) {
-  live points = player.layout.label_points(screen)
+  live points = stage.layout.label_points(screen)
 
   <Pinned at={@points.0}><StadiumName screen={screen}/></Pinned>
   <Pinned at={@points.1}>
@@ -103,15 +104,15 @@ view ScreenLabels(screen: Site) {
 
 view StadiumName(screen: Site) {
   live shown = race.count_shown(player.show.race.coded, screen.id)
-  live total = race.tiles_per_screen(player.show.plan)
+  live total = race.tiles_per_screen(player.current_map)
 
   <LabelButton
     site={screen.id}
     id="stadium-{screen.id}"
     class="screen"
     class.full={@shown == @total}
-    aria-expanded={player.watched == screen.id}
-    on.tap={player.toggle_report(screen.id)}
+    aria-expanded={stage.watched == screen.id}
+    on.tap={stage.toggle_report(screen.id)}
   >
     "{screen.name} {@shown}/{@total}"
   </LabelButton>
@@ -139,7 +140,7 @@ fn top_of(rect: Rect) -> Vec2 { rect.center - vec2(0, rect.half.y) }
 
 // Centers its children on a point of the map, or as near to that as keeps them on the stage.
 pub view Pinned(at: Vec2, children: view()) {
-  live pixel = player.layout.to_window(at)
+  live pixel = stage.layout.to_window(at)
 
   <div class="pinned" style.--x="{@pixel.x}px" style.--y="{@pixel.y}px">children()</div>
 }

@@ -7,6 +7,7 @@ import ./pictures/gallery { tile_pixels }
 import ./pictures/paint { Ink }
 import ./player
 import ./rules/bits { Bits }
+import ./stage
 
 const above = floating.Placement { side: :top, align: :center, gap: 28 }
 
@@ -17,9 +18,9 @@ pub view Lens() {
   has_outlines = equation.freed is some(found) and not found.tiles.is_empty()
 
   if has_outlines and equation.freed is some(freed) {
-    <Patch id="outlined-stadium" area={player.layout.stadium(freed.screen)}/>
+    <Patch id="outlined-stadium" area={stage.layout.stadium(freed.screen)}/>
     for tile in freed.tiles {
-      <Patch class="outline" area={player.layout.cell(freed.screen, tile)}/>
+      <Patch class="outline" area={stage.layout.cell(freed.screen, tile)}/>
     }
   }
   <floating.Panel
@@ -52,8 +53,8 @@ pub view Lens() {
 
 // An element that lies over this part of the map.
 view Patch(area: Rect, ...div) {
-  corner = player.layout.to_window(area.center - area.half)
-  size = area.half * (2 * player.layout.pixels_per_unit())
+  corner = stage.layout.to_window(area.center - area.half)
+  size = area.half * (2 * stage.layout.pixels_per_unit())
 
   <div
     class="patch"

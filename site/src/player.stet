@@ -1,11 +1,6 @@
-// The page's state: the scene and the show that are on, and the clock that drives them.
-import shading { Vec2, vec2 }
+// The scene and the show that are on, and the clock that drives them.
 import widgets/toasts
 import ./gestures { Edit }
-import ./layout { Layout }
-import ./rules/bottleneck { Bottleneck }
-import ./rules/link { SiteId }
-import ./rules/plan { Plan }
 import ./rules/race { Forecast }
 import ./rules/star
 import ./saved_maps { Attempt, keep, kept }
@@ -21,6 +16,12 @@ const head_start = 30
 
 pub var scene = Scene.butterfly
 pub var show = opening_show()
+
+// The show's map. The page reads it here and not from `show`, so that what depends on the map alone
+// is worked out at each edit, and not in each beat.
+pub live current_map = @show.plan
+
+// Whether that map came from Show me.
 pub var is_shown = kept(:butterfly).is_shown
 
 // This takes a whole show to work out, so it's only done when the map changes.
@@ -31,28 +32,6 @@ pub live standing = star.standing(@scene.goal, @forecast)
 pub var phase = 0.0
 pub var is_paused = false
 pub var is_hurried = false
-
-// The stadium whose report is open.
-pub var watched: SiteId? = none
-
-// What reads this in place of the show is worked out at each edit, and not in each beat.
-pub live current_map = @show.plan
-pub live watched_bottleneck = @watched.map(stadium => Bottleneck.of(@current_map, stadium))
-
-// The canvas has all of the stage that a report doesn't.
-var stage_size = vec2(1280, 640)
-var canvas_size = vec2(1280, 640)
-pub live layout = Layout(@show.plan, @stage_size).shrunk_to(@canvas_size)
-
-pub fn resize(stage: Vec2, canvas: Vec2) {
-  if (stage, canvas) != (@stage_size, @canvas_size) {
-    (@stage_size, @canvas_size) = (stage, canvas)
-  }
-}
-
-pub fn toggle_report(stadium: SiteId) {
-  @watched = if @watched == stadium { none } else { some(stadium) }
-}
 
 // ## Time
 
@@ -87,7 +66,6 @@ fn opening_show() -> Show {
 pub fn choose(chosen: Scene) {
   if chosen == @scene { return }
   @scene = chosen
-  @watched = none
   start_on(kept(chosen))
   @show.skip(head_start)
 }

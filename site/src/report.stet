@@ -6,13 +6,14 @@ import ./rules/link { SiteId }
 import ./rules/plan { Plan }
 import ./rules/race { Ending }
 import ./rules/tally { Tally }
+import ./stage
 
 pub view Report(stadium: SiteId) {
   live name = player.current_map.site(stadium).name
 
   fn close() {
     Window.focus("stadium-{stadium}")
-    player.toggle_report(stadium)
+    stage.close_report()
   }
 
   <aside class="report" aria-label="{@name}'s report">
@@ -27,7 +28,7 @@ pub view Report(stadium: SiteId) {
       <Holdings name="Ghost" tally={Tally.of(player.show.race.ghost, stadium)}/>
       <p class="hint">"A hollow bead is one that the screen could already work out."</p>
       <h3>"Its bottleneck"</h3>
-      if player.watched_bottleneck is some(found) {
+      if stage.watched_bottleneck is some(found) {
         <Narrows found={found} plan={player.current_map}/>
       }
       <h3>"How a whole show ends"</h3>
@@ -83,7 +84,7 @@ view Outlook(stadium: SiteId) {
   <div class="outlook">
     <p>"Your map " <b>{describe(coded)}</b> "."</p>
     <p>"Plain forwarding " <b>{describe(ghost)}</b> "."</p>
-    if coded is :short(_) and player.watched_bottleneck is some(:narrowest(_)) {
+    if coded is :short(_) and stage.watched_bottleneck is some(:narrowest(_)) {
       <Remedy stadium={stadium} plan={player.current_map}/>
     }
   </div>

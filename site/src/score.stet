@@ -2,8 +2,9 @@
 import ./player
 import ./rules/network { Network }
 import ./rules/race
+import ./stage
 
-live total = player.show.plan.screens().size * race.tiles_per_screen(player.show.plan)
+live total = player.current_map.screens().size * race.tiles_per_screen(player.current_map)
 
 pub view Score() {
   <section class="score" aria-label="Score">
@@ -11,7 +12,7 @@ pub view Score() {
     <Runner name="Plain forwarding" network={player.show.race.ghost} beats={player.forecast.ghost}/>
     <p class="facts">
       <span>"Beat {player.show.race.beats}"</span>
-      if player.show.plan.cable_left() is some(left) { <span>"{left} km of cable left"</span> }
+      if player.current_map.cable_left() is some(left) { <span>"{left} km of cable left"</span> }
       match player.standing {
         :unmet => if player.scene.goal is some(goal) { <span>"Goal: {goal} beats"</span> }
         :needs_blending => {}
@@ -28,7 +29,7 @@ pub view Score() {
 
 // `beats` is how long a whole show takes it, on the map as it is now.
 view Runner(name: Str, network: Network, beats: Int?) {
-  live shown = race.count_on_screens(network, player.show.plan)
+  live shown = race.count_on_screens(network, player.current_map)
 
   <p class="runner">
     <span>{name}</span>
@@ -41,13 +42,13 @@ view Runner(name: Str, network: Network, beats: Int?) {
 
 // What's said over the map once a show has ended.
 pub view Verdict() {
-  live ground = player.layout.open_ground(player.show.plan)
+  live ground = stage.layout.open_ground(player.current_map)
 
   <div class="verdict" role="status" style.--from="{@ground.0}px" style.--to="{@ground.1}px">
     match player.show.status {
       :sending => {}
       :stuck => {
-        missing = @total - race.count_on_screens(player.show.race.coded, player.show.plan)
+        missing = @total - race.count_on_screens(player.show.race.coded, player.current_map)
         tiles = missing.with_noun("tile", "tiles")
         <p class="stuck">
           // A show goes just as its forecast does, unless the map is edited while it runs.
