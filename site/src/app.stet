@@ -11,7 +11,7 @@ import ./draw/hubs { Hub }
 import ./draw/painter { Painter }
 import ./draw/sketch { Mark }
 import ./hand
-import ./labels { Labels }
+import ./labels/labels { Labels }
 import ./lens { Lens }
 import ./player
 import ./report { Report }

@@ -2,6 +2,7 @@
 import shading { Vec2, saturate }
 import ./draw/hubs
 import ./draw/mosaics
+import ./labels/finding { name_plate }
 import ./layout { Layout }
 import ./route { Route, lane_width }
 import ./rules/link { SiteId }
@@ -142,7 +143,7 @@ pub fn Drag.tapped_stadium(self, plan: Plan, layout: Layout) -> SiteId? {
   if mosaics.panels_of(plan, layout).any(panel => panel.rect.has(@from)) { return none }
   for screen in plan.screens() {
     is_on_socket = (layout.place(screen.at) - @from).length() < reach_of(screen, plan, layout)
-    if is_on_socket or layout.name_plate(screen).has(@from) { return screen.id }
+    if is_on_socket or name_plate(screen, layout).has(@from) { return screen.id }
   }
 
   none

@@ -5,6 +5,7 @@ import page
 import shading { Vec2, vec2 }
 import ./gestures { Drag, Target }
 import ./inspect { Equation }
+import ./labels/finding { is_over }
 import ./player
 import ./rules/link { SiteId }
 import ./rules/plan { Site }
@@ -81,18 +82,7 @@ fn pixel_of(point: Vec2) -> (F64, F64) {
   (left + F64(pixel.x), top + F64(pixel.y))
 }
 
-// The site whose name, label or ghost count is on top at this point of the map.
-fn label_at(point: Vec2) -> SiteId? {
-  pixel = pixel_of(point)
-  player.current_map.sites.last_where(
-    site => is_over("#label-{site.id}", pixel) or is_over("#stadium-{site.id}", pixel)
-  )?.id
-}
-
-fn is_over(selector: Str, pixel: (F64, F64)) -> Bool {
-  box = page.rect(selector) else return false
-  box.x <= pixel.0 <= box.x + box.width and box.y <= pixel.1 <= box.y + box.height
-}
+fn label_at(point: Vec2) -> SiteId? { finding.site_at(pixel_of(point), player.current_map) }
 
 fn canvas_corner() -> (F64, F64) {
   box = page.rect("canvas") else panic("the map had an event, but its canvas isn't on the page")

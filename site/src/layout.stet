@@ -36,7 +36,13 @@ pub fn Rect.cell(self, tile: TileId) -> Rect {
 
 // `window` is the canvas's size in CSS pixels, and `stage` is what that is with no report open.
 // `extent` is the map's size before any swap.
-pub data Layout { window: Vec2, stage: Vec2, extent: Vec2, picture_count: Int }
+pub data Layout {
+  window: Vec2,
+  stage: Vec2,
+  extent: Vec2,
+  picture_count: Int,
+  has_report: Bool = false,
+}
 
 pub fn Layout.new(plan: Plan, window: Vec2) -> Layout {
   var extent = vec2(0, 0)
@@ -53,8 +59,8 @@ pub fn Layout.new(plan: Plan, window: Vec2) -> Layout {
 }
 
 // The map, the same way round, in as much of the stage as a report leaves.
-pub fn Layout.shrunk_to(self, window: Vec2) -> Layout {
-  Layout { ..self, window: window.max(vec2(1, 1)) }
+pub fn Layout.beside_report(self, window: Vec2) -> Layout {
+  Layout { ..self, window: window.max(vec2(1, 1)), has_report: true }
 }
 
 fn stadium_half(picture_count: Int) -> Vec2 {
@@ -86,7 +92,7 @@ fn Layout.fit(self) -> F32 {
 pub fn Layout.pixels_per_unit(self) -> F32 {
   if not @has_labels_beyond() { return @fit() }
   room = @turn(@window - @label_block()).x
-  least: F32 = if @window == @stage { 0.9 } else { 0.5 }
+  least: F32 = if @has_report { 0.5 } else { 0.9 }
   (room / @far_stands()).clamp(least * @fit(), @fit())
 }
 
@@ -152,37 +158,19 @@ pub fn Layout.open_ground(self, plan: Plan) -> (F32, F32) {
   (along[0] + clearance, along[1] - clearance)
 }
 
-// ## A stadium's labels
+// ## Room for words
+
+// The map's size depends on these. labels/placing.stet puts the labels in the room that it leaves.
 
 // In pixels. The words stop shrinking before the map does.
 pub fn Layout.font_size(self) -> F32 { (@fit() * 1.9).clamp(9, 14) }
 
-// The pixels that a name and a ghost count need, with one above the other.
-fn Layout.label_block(self) -> Vec2 { vec2(10, 3.8) * @font_size() }
+// The pixels that a stadium's name and ghost count need, with one above the other.
+pub fn Layout.label_block(self) -> Vec2 { vec2(10, 3.8) * @font_size() }
 
 // The labels are on a stadium's top and bottom stands, except where those won't do. In a tall
 // window the socket is there, and on a small map or in a short window they're too thin.
-fn Layout.has_labels_beyond(self) -> Bool { @is_upright() or @fit() < 2.8 or @window.y < 400 }
+pub fn Layout.has_labels_beyond(self) -> Bool { @is_upright() or @fit() < 2.8 or @window.y < 400 }
 
 // How far along the map the stadiums' screens end, and the stands beyond them begin.
-fn Layout.far_stands(self) -> F32 { @extent.x - far_margin - stands_width }
-
-// The room that a stadium's name has.
-pub fn Layout.name_plate(self, screen: Site) -> Rect {
-  Rect { center: @label_points(screen).0, half: @label_block() / vec2(2, 4) / @pixels_per_unit() }
-}
-
-// The centers of a stadium's name and of its ghost count.
-pub fn Layout.label_points(self, screen: Site) -> (Vec2, Vec2) {
-  if not @has_labels_beyond() {
-    Rect { center, half } = @stadium(screen)
-    return (center - vec2(0, half.y - 1.2), center + vec2(0, half.y - 1.4))
-  }
-
-  // Labels that are wider than their stadiums fan out from the map's middle, to keep apart.
-  block = @label_block() / @pixels_per_unit()
-  (room, middle) = (@turn(block), @extent.y / 2)
-  spread = max(room.y / (2 * stadium_half(@picture_count).y), 1)
-  center = @turn(vec2(@far_stands() + room.x / 2, middle + (F32(screen.at.y) - middle) * spread))
-  (center - vec2(0, block.y / 4), center + vec2(0, block.y / 4))
-}
+pub fn Layout.far_stands(self) -> F32 { @extent.x - far_margin - stands_width }

@@ -1,5 +1,6 @@
 // A stadium's report, which says why its screen is filling as it is.
 import worker
+import ./labels/finding { stadium_name_id }
 import ./player
 import ./rules/bottleneck { Bottleneck }
 import ./rules/link { SiteId }
@@ -12,7 +13,7 @@ pub view Report(stadium: SiteId) {
   live name = player.current_map.site(stadium).name
 
   fn close() {
-    Window.focus("stadium-{stadium}")
+    Window.focus(stadium_name_id(stadium))
     stage.close_report()
   }
 

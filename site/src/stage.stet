@@ -12,7 +12,13 @@ pub live watched_bottleneck = @watched.map(stadium => Bottleneck.of(player.curre
 // The canvas has all of the stage that a report doesn't.
 var size = vec2(1280, 640)
 var canvas_size = vec2(1280, 640)
-pub live layout = Layout(player.current_map, @size).shrunk_to(@canvas_size)
+live full_layout = Layout(player.current_map, @size)
+
+pub live layout = if @watched is none {
+  @full_layout
+} else {
+  @full_layout.beside_report(@canvas_size)
+}
 
 pub fn resize(whole: Vec2, canvas: Vec2) {
   if (whole, canvas) != (@size, @canvas_size) { (@size, @canvas_size) = (whole, canvas) }

@@ -240,9 +240,10 @@ pub fn links_of(plan: Plan) -> List<(SiteId, SiteId)> {
 
 // The canvas's corner in the window, and the map's layout on it. The page measures in whole pixels.
 fn Visitor.measure(self) -> (Vec2, Layout) {
-  boxes = @boxes(".stage, canvas")
+  boxes = @boxes(".stage, canvas, .report")
   sizes = boxes.map(box => (box.half * 2).map(side => side.round()))
-  (boxes[1].center - boxes[1].half, Layout(@scene.plan(), sizes[0]).shrunk_to(sizes[1]))
+  (full, has_report) = (Layout(@scene.plan(), sizes[0]), boxes.size == 3)
+  (boxes[1].center - boxes[1].half, if has_report { full.beside_report(sizes[1]) } else { full })
 }
 
 pub fn Visitor.layout(self) -> Layout { @measure().1 }

@@ -1,10 +1,10 @@
 import shading { vec2 }
 import test_tabs { becomes_true, css, wait }
-import ./draw/mosaics
-import ./layout { Layout }
-import ./scenes { Scene }
-import ./show { Show }
-import ./visitor { Visitor, are_apart, arrive, arrive_paused }
+import ../draw/mosaics
+import ../layout { Layout, Rect }
+import ../scenes { Scene }
+import ../show { Show }
+import ../visitor { Visitor, are_apart, arrive, arrive_paused }
 
 with test_tabs
 
