@@ -11,9 +11,11 @@ import ./draw/hubs { Hub }
 import ./draw/painter { Painter }
 import ./draw/sketch { Mark }
 import ./hand
+import ./keyboard
 import ./labels/labels { Labels }
 import ./lens { Lens }
 import ./player
+import ./pointer
 import ./report { Report }
 import ./scenes { Scene }
 import ./score { Score, Verdict }
@@ -86,13 +88,7 @@ fn choose(scene: Scene) {
 }
 
 view Page() {
-  <div
-    class="app dark"
-    on.keydown={controls.press_key(event)}
-    on.pointermove={hand.count_finger_if_over_map(event)}
-    on.pointerup={hand.forget(event)}
-    on.pointercancel={hand.forget(event)}
-  >
+  <pointer.WholePage class="app dark" on.keydown={controls.press_key(event)}>
     <header>
       <h1>"Packets That Share a Ride"</h1>
       <tabs.Tabs
@@ -111,7 +107,7 @@ view Page() {
       </tabs.Tabs>
     </header>
     <tabs.Panel id="scenes" class="stage" class.upright={stage.layout.is_upright()}>
-      <div class="map" on.pointerdown={hand.count_finger(event)}><CityMap/></div>
+      <pointer.MapArea class="map"><CityMap/></pointer.MapArea>
       if stage.watched is some(stadium) { <Report key={stadium} stadium={stadium}/> }
     </tabs.Panel>
     <footer>
@@ -121,11 +117,11 @@ view Page() {
     </footer>
     <toasts.ToastList/>
     <tooltips.Tooltips/>
-  </div>
+  </pointer.WholePage>
 }
 
 view CityMap() {
-  <canvas
+  <pointer.Canvas
     role="application"
     tabindex="0"
     aria-describedby="map-keys"
@@ -133,17 +129,9 @@ view CityMap() {
     class.pointing={hand.target != :ground}
     class.carrying={hand.carried is not none}
     on.mount={@screen = element}
-    on.pointerdown={hand.press(event)}
-    on.pointermove={hand.move(event)}
-    on.pointerup={hand.release(event)}
-    on.pointercancel={hand.cancel()}
-    on.pointerleave={hand.leave()}
-    // A tap can open a report under the finger, and the click that follows mustn't land on that.
-    on.touchend.prevent={}
-    on.contextmenu={if hand.is_on_planted_relay() { event.prevent_default() }}
-    on.keydown={if @has_gpu == true { hand.press_key(event) }}
-    on.blur={hand.stop_steering()}
-  ></canvas>
+    on.keydown={if @has_gpu == true { keyboard.press_key(event) }}
+    on.blur={keyboard.give_up_cursor_and_drag()}
+  />
   <p id="map-keys">
     "Arrows move, faster with Shift. Enter taps. Space starts and ends a drag. M lifts your relay."
   </p>

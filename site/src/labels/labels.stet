@@ -2,8 +2,10 @@
 // read aloud, and a relay's label or a stadium's name is a button that the keyboard can reach.
 import shading { Vec2 }
 import ../hand
+import ../keyboard
 import ../player
-import ../rules/link { Mode, SiteId }
+import ../pointer { LabelButton }
+import ../rules/link { Mode }
 import ../rules/plan { Site }
 import ../rules/race
 import ../stage
@@ -19,7 +21,7 @@ pub view Labels() {
         :screen => <ScreenLabels screen={site}/>
       }
     }
-    if hand.is_steering and hand.position is some(point) {
+    if keyboard.is_steering and hand.position is some(point) {
       <Pinned at={point}><span class="cursor"></span></Pinned>
     }
   </div>
@@ -90,26 +92,8 @@ view StadiumName(screen: Site) {
   </LabelButton>
 }
 
-// A label that takes its own taps. A drag that starts on it is a drag on the map.
-view LabelButton(site: SiteId, children: view(), on.tap, ...button) {
-  var was_tapped = true
-
-  <button
-    class="pill plain"
-    on.pointerdown={hand.press(event, button: site)}
-    on.pointermove={if hand.drag is not none { hand.move(event) }}
-    on.pointercancel={hand.cancel()}
-    on.pointerup={@was_tapped = hand.release_button(event)}
-    // A mouse clicks at the end of a drag too. A key's click has no count.
-    on.click={if @was_tapped or event.click_count == 0 { on.tap() }}
-    ...
-  >
-    children()
-  </button>
-}
-
 // Centers its children on a point of the map, or as near to that as keeps them on the stage.
-pub view Pinned(at: Vec2, children: view()) {
+view Pinned(at: Vec2, children: view()) {
   live pixel = stage.layout.to_window(at)
 
   <div class="pinned" style.--x="{@pixel.x}px" style.--y="{@pixel.y}px">children()</div>
