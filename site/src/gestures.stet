@@ -276,7 +276,7 @@ fn distance_to(route: Route, point: Vec2) -> F32 {
 // The map after this edit. It fails with a plan.Refusal if the edit isn't allowed.
 pub fn Edit.applied_to(self, take plan: Plan) -> Plan {
   // This is what Show.rewire needs in order to keep every packet.
-  claim if succeeds and self is :move(_, _) { link.are_same_cables(result.wires, (old plan).wires) }
+  claim if succeeds and self is :move(_, _) { link.have_same_ends(result.wires, (old plan).wires) }
 
   match self {
     :toggle(relay) => plan.toggle(relay)

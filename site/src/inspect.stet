@@ -105,8 +105,8 @@ fn explain_tile(tile: TileId, screen: Site, show: Show) -> Equation {
     none
   }
 
-  clues = if show.reveals.get((screen.id, tile)) is some(news) {
-    news.clues
+  clues = if show.reveals.get((screen.id, tile)) is some(revealed) {
+    revealed.clues
   } else if nearest_clue(tile, screen, show) is some(knot) {
     [knot]
   } else {

@@ -136,9 +136,9 @@ test "on any map, each tile follows from packets held and tiles solved before it
   set_time_limit(4m)
   var show = Show(tangled_city(seed)), solved = Set<(Int, TileId)>()
   show.skip(45)
-  for (screen, tile), news in show.reveals {
-    expect news.clues.all(clue => show.race.coded.held(screen).has(clue))
-    expect news.tiles().filter(other => not solved.has((screen, other))) == [tile]
+  for (screen, tile), revealed in show.reveals {
+    expect revealed.clues.all(clue => show.race.coded.held(screen).has(clue))
+    expect revealed.tiles().filter(other => not solved.has((screen, other))) == [tile]
     _ = solved.add((screen, tile))
 
     equation = explain_tile(tile, show.plan.site(screen), show)

@@ -1,4 +1,4 @@
-// Where everything goes. A site's spot is the socket that its cables plug into, with a source's
+// Where everything goes. A site's spot is the socket that its links plug into, with a source's
 // picture behind it and a stadium beyond it. In a tall window the map is drawn with x and y
 // swapped, so that pictures flow downward.
 import shading { Camera2d, Vec2, vec2 }
@@ -40,22 +40,22 @@ pub data Layout {
   window: Vec2,
   stage: Vec2,
   extent: Vec2,
-  picture_count: Int,
+  source_count: Int,
   has_report: Bool = false,
 }
 
 pub fn Layout.new(plan: Plan, window: Vec2) -> Layout {
   var extent = vec2(0, 0)
   for screen in plan.screens() {
-    far_end = F32(screen.at.x) + 1 + 2 * stadium_half(plan.picture_count()).x
+    far_end = F32(screen.at.x) + 1 + 2 * stadium_half(plan.source_count).x
     extent = extent.max(vec2(far_end + far_margin, F32(screen.at.y) + 22))
   }
 
   // The sources are as far from the bottom as they are from the top.
-  last_source = plan.site(plan.picture_count() - 1)
+  last_source = plan.site(plan.source_count - 1)
   extent.y = max(extent.y, F32(last_source.at.y + plan.site(0).at.y))
   stage = window.max(vec2(1, 1))
-  Layout { window: stage, stage, extent, picture_count: plan.picture_count() }
+  Layout { window: stage, stage, extent, source_count: plan.source_count }
 }
 
 // The map, the same way round, in as much of the stage as a report leaves.
@@ -63,8 +63,8 @@ pub fn Layout.beside_report(self, window: Vec2) -> Layout {
   Layout { ..self, window: window.max(vec2(1, 1)), has_report: true }
 }
 
-fn stadium_half(picture_count: Int) -> Vec2 {
-  vec2(F32(picture_count) * mosaic_pitch / 2 + 1.2 + stands_width, 18.4)
+fn stadium_half(source_count: Int) -> Vec2 {
+  vec2(F32(source_count) * mosaic_pitch / 2 + 1.2 + stands_width, 18.4)
 }
 
 pub fn Layout.is_upright(self) -> Bool { @stage.y > @stage.x }
@@ -125,15 +125,13 @@ pub fn Layout.source_picture(self, source: Site) -> Rect {
 }
 
 pub fn Layout.stadium(self, screen: Site) -> Rect {
-  half = stadium_half(@picture_count)
+  half = stadium_half(@source_count)
   @beside(screen, vec2(half.x + 1, 0), half)
 }
 
 // A stadium's screen has a mosaic for each picture, and a smaller ghost beside each mosaic.
 pub fn Layout.mosaic(self, screen: Site, picture: Int, is_ghost: Bool) -> Rect {
-  x = stadium_half(@picture_count).x
-    + 1
-    + (F32(picture) - F32(@picture_count - 1) / 2) * mosaic_pitch
+  x = stadium_half(@source_count).x + 1 + (F32(picture) - F32(@source_count - 1) / 2) * mosaic_pitch
   if is_ghost {
     return @beside(screen, vec2(x, 8.5), vec2(ghost_size, ghost_size) / 2)
   }

@@ -26,7 +26,7 @@ test "three blends that depend on each other never give a tile" {
   expect race.count_shown(run.ghost, 3) > 0
 }
 
-test "no cable runs through a relay that it doesn't stop at" {
+test "no link runs through a relay that it doesn't stop at" {
   for scene in Scene.all {
     plan = scene.solved_plan()
     for wire in plan.wires {

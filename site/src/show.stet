@@ -56,7 +56,7 @@ pub fn Show.rewire(edit self, plan: Plan) {
   claim @plan == plan and @race.is_rewired_from(old @race, plan)
 
   // A move loses no packet and copies none, on the map or in its ghost.
-  claim if link.are_same_cables(plan.wires, (old @plan).wires) {
+  claim if link.have_same_ends(plan.wires, (old @plan).wires) {
     @race.coded.has_packets_of((old @race).coded) and @race.ghost.has_packets_of((old @race).ghost)
   }
 

@@ -71,9 +71,9 @@ test "a tile is noted in the very beat that it's solved, with packets that the s
       for tile in 0..packet.tile_count {
         note = show.reveals.get((screen.id, tile))
         expect (note is none) == (show.race.coded.shown(screen.id, tile) is none)
-        if note is some(news) and before.shown(screen.id, tile) is none {
-          expect news.beat == show.race.beats and news.tiles().has(tile)
-          expect news.clues.all(clue => show.race.coded.held(screen.id).has(clue))
+        if note is some(revealed) and before.shown(screen.id, tile) is none {
+          expect revealed.beat == show.race.beats and revealed.tiles().has(tile)
+          expect revealed.clues.all(clue => show.race.coded.held(screen.id).has(clue))
         }
       }
     }

@@ -26,7 +26,7 @@ pub fn sparks_of(show: Show, layout: Layout) -> List<Spark> {
       born = F32(filled_at) + (F32(burst) + random(seed + 2) * 0.6) * beats_between_bursts
       if not -1 < F32(show.race.beats) - born < lifetime_beats { continue }
       offset = vec2(-10 - random(seed) * 52, (random(seed + 1) - 0.5) * 26)
-      color = style.tint(u32(1) << ((burst + screen.id) % layout.picture_count))
+      color = style.tint(u32(1) << ((burst + screen.id) % layout.source_count))
       sparks.append(burst_at(layout.place(screen.at) + layout.turn(offset), color, born, seed))
     }
   }

@@ -59,7 +59,7 @@ pub data Panel { site: SiteId, picture: PictureId, is_ghost: Bool, rect: Rect }
 
 pub fn panels_of(plan: Plan, layout: Layout) -> List<Panel> {
   var panels = List<Panel>()
-  for picture in 0..layout.picture_count {
+  for picture in 0..layout.source_count {
     rect = layout.source_picture(plan.site(picture))
     panels.push(Panel { site: picture, picture, is_ghost: false, rect })
     for screen in plan.screens() {

@@ -35,7 +35,7 @@ test "every pixel of a solved tile is its source's, and every other cell is dim"
   show = show_at(scene.solved_plan(), 50)
   layout = Layout(show.plan, each(vec2(1280, 640), vec2(390, 700)))
   mosaics = Mosaics(show, layout)
-  for tile in 0..show.plan.picture_count() * 64 {
+  for tile in 0..show.plan.source_count * 64 {
     (picture, at_source) = (tile / 64, show.race.coded.tiles[tile])
     source = layout.source_picture(show.plan.site(picture))
     expect drawn_tile(mosaics, source, tile) == true_tile(at_source, false)

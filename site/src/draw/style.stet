@@ -24,7 +24,7 @@ const violet = srgb(0x9d86f5)
 
 pub fn mix_of(carried: Packet) -> Mix {
   var mix: Mix = 0
-  for picture in 0..packet.picture_count {
+  for picture in 0..packet.most_pictures {
     if carried.has_picture(picture) { mix |= u32(1) << picture }
   }
 

@@ -15,15 +15,15 @@ pub data Thread { from: Vec2, tile: Rect, color: Rgb, born: F32 }
 
 pub fn threads_of(show: Show, layout: Layout) -> List<Thread> {
   var threads = List<Thread>()
-  for (screen_id, tile), news in show.reveals {
-    if F32(show.race.beats - news.beat) >= lifetime_beats { continue }
+  for (screen_id, tile), revealed in show.reveals {
+    if F32(show.race.beats - revealed.beat) >= lifetime_beats { continue }
     screen = show.plan.site(screen_id)
-    for companion in news.tiles() {
+    for companion in revealed.tiles() {
       threads.push(Thread {
         from: layout.cell(screen, companion).center,
         tile: layout.cell(screen, tile),
         color: style.tint(u32(1) << packet.picture_of(companion)),
-        born: F32(news.beat),
+        born: F32(revealed.beat),
       })
     }
   }

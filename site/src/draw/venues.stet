@@ -26,7 +26,7 @@ pub fn venues_of(show: Show, layout: Layout) -> List<Venue> {
       :screen => {
         fullness =
           F32(race.count_shown(show.race.coded, site.id)) / F32(race.tiles_per_screen(show.plan))
-        mix = (u32(1) << layout.picture_count) - 1
+        mix = (u32(1) << layout.source_count) - 1
         venues.push(Venue { rect: layout.stadium(site), is_stadium: true, mix, fullness })
       }
       :relay(_) => {}

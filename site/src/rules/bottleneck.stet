@@ -16,7 +16,7 @@ pub fn Cut.floor(self) -> Int { @tiles().ceil_div(@lanes()) }
 
 // It really does stand between the stadium and some of the map's sources.
 pub spec fn Cut.parts(self, plan: Plan, stadium: SiteId) -> Bool {
-  is_group(@sources, plan.picture_count()) and @surrounds(stadium, plan.wires)
+  is_group(@sources, plan.source_count) and @surrounds(stadium, plan.wires)
 }
 
 pub spec fn Cut.surrounds(self, stadium: SiteId, wires: [Wire]) -> Bool {
@@ -35,7 +35,7 @@ pub type Bottleneck = no_path(sources: List<SiteId>) | narrowest(Cut)
 pub fn Bottleneck.of(plan: Plan, stadium: SiteId) -> Bottleneck {
   claim if result is :narrowest(cut) { cut.parts(plan, stadium) }
 
-  cuts = groups_of(plan.picture_count()).map(group => least_cut(plan.wires, group, stadium))
+  cuts = groups_of(plan.source_count).map(group => least_cut(plan.wires, group, stadium))
 
   // The largest group that needs no cutting has every source that lacks a path.
   if cuts.filter(cut => cut.wires.is_empty()).max_by(cut => cut.sources.size) is some(parted) {

@@ -108,7 +108,7 @@ test "whatever was added to a saved drawing, its sources, stadiums and cable are
   }
 
   plan = saved.on(own) else return
-  expect plan.screens() == own.screens() and plan.picture_count() == own.picture_count()
+  expect plan.screens() == own.screens() and plan.source_count == own.source_count
   expect plan.budget == own.budget
   for wire in plan.wires {
     expect plan.site(wire.from).role != :screen and plan.site(wire.to).role != :source

@@ -23,10 +23,10 @@ pub fn played(
   proved require cut.parts(plan, stadium) and cut.lanes() > 0
   claim if settings.size < cut.floor() { result.count_shown(stadium) < race.tiles_per_screen(plan) }
 
-  var city = Network(tiles, plan.picture_count()).rewired(plan.wires)
+  var city = Network(tiles, plan.source_count).rewired(plan.wires)
   var spy = briefed_spy(city, cut)
   for beat, blenders in settings {
-    invariant city.is_wired_as(plan.wires) and city.source_count == plan.picture_count()
+    invariant city.is_wired_as(plan.wires) and city.source_count == plan.source_count
     invariant keeps_up(spy.held, city, cut.near)
     invariant spy.held.size + cut.tiles() <= race.tiles_per_screen(plan) + beat * cut.lanes()
 

@@ -1,4 +1,9 @@
 // A one-way link. It's divided into stretches, and its packets move on by one stretch in each beat.
+//
+// What a learner calls a link has three names in the code. A `Wire` is its place on the map: its
+// ends, length and lanes. A `Link` is a wire with the packets that one show has on it, so the map
+// and its ghost have the same wires, but links of their own. A `Cable`, in draw/, is a link as it's
+// drawn. Otherwise, "cable" is only what the learner spends on wires, by the kilometer.
 import ./packet { Packet, Tiles, all_fit, all_plain }
 
 pub const widest = 3
@@ -20,25 +25,25 @@ pub fn Wire.other_end(self, site: SiteId) -> SiteId {
 }
 
 // They differ in their lengths and their lanes, if at all.
-pub spec fn Wire.is_same_cable(self, other: Wire) -> Bool {
+pub spec fn Wire.has_same_ends(self, other: Wire) -> Bool {
   @from == other.from and @to == other.to
 }
 
 // Each wire is the earlier one in its place, and no other.
-pub spec fn are_same_cables(wires: [Wire], earlier: [Wire]) -> Bool {
+pub spec fn have_same_ends(wires: [Wire], earlier: [Wire]) -> Bool {
   wires.size == earlier.size and every at, wire in wires {
-    every place, kept in earlier { wire.is_same_cable(kept) == (place == at) }
+    every place, kept in earlier { wire.has_same_ends(kept) == (place == at) }
   }
 }
 
-// Its queue has two parts. At the head are the `ready` packets, which lack only a lane: those that
-// an edit sent back, and those that the sender has made since. Behind them are the `waiting` ones,
-// which it has yet to forward or blend. `taken` counts the sender's packets that have joined so
-// far.
+// Its queue has two parts, and a relay's label counts both as waiting. At the head are the `ready`
+// packets, which lack only a lane: those that an edit sent back, and those that the sender has made
+// since. Behind them are the `unprepared` ones, which it has yet to forward or blend. `taken`
+// counts the sender's packets that have joined so far.
 pub type Link {
   pub readonly wire: Wire,
   ready: List<Packet>,
-  waiting: List<Packet>,
+  unprepared: List<Packet>,
   pub readonly stretches: List<List<Packet>>,
   taken: Size,
 }
@@ -48,12 +53,14 @@ pub type Link {
 
 pub spec fn Link.fits(self, tiles: Tiles) -> Bool {
   all_fit(@ready, tiles)
-    and all_fit(@waiting, tiles)
+    and all_fit(@unprepared, tiles)
     and every stretch in @stretches { all_fit(stretch, tiles) }
 }
 
 pub spec fn Link.is_plain(self) -> Bool {
-  all_plain(@ready) and all_plain(@waiting) and every stretch in @stretches { all_plain(stretch) }
+  all_plain(@ready)
+    and all_plain(@unprepared)
+    and every stretch in @stretches { all_plain(stretch) }
 }
 
 // The link's packets say nothing that these don't. Whatever pictures these could have come from,
@@ -74,10 +81,10 @@ pub spec fn Link.follows(self, earlier: Link) -> Bool {
 // it, or is back at the head of the queue if there's no lane for it there, and not to be blended.
 pub spec fn Link.is_resized_from(self, earlier: Link) -> Bool {
   wanted = rescaled(earlier.stretches, @wire.length)
-  @wire.is_same_cable(earlier.wire)
+  @wire.has_same_ends(earlier.wire)
     and @taken == earlier.taken
     and @ready == crowded_out(wanted, @wire.allowance) + earlier.ready
-    and @waiting == earlier.waiting
+    and @unprepared == earlier.unprepared
     and every at, stretch in wanted {
       @stretches[at] == stretch[..min(stretch.size, @wire.allowance)]
     }
@@ -93,7 +100,7 @@ pub spec fn crowded_out(stretches: [List<Packet>], allowance: Allowance) -> [Pac
 // It has each packet as often as the earlier link did, under way or in its queue, and it will go
 // on from the same one of its sender's.
 pub spec fn Link.has_packets_of(self, earlier: Link) -> Bool {
-  @taken == earlier.taken and @waiting == earlier.waiting and every sent: Packet {
+  @taken == earlier.taken and @unprepared == earlier.unprepared and every sent: Packet {
     @ready.count_of(sent) + copies_in(@stretches, sent)
       == earlier.ready.count_of(sent) + copies_in(earlier.stretches, sent)
   }
@@ -108,9 +115,9 @@ pub spec fn Link.is_unused(self) -> Bool {
   @taken == 0 and @queue_size() == 0 and every stretch in @stretches { stretch.is_empty() }
 }
 
-// The link goes on from the earlier one on its cable, or starts empty if there was none.
+// The link goes on from the earlier one that had its ends, or starts empty if there was none.
 pub spec fn Link.carries_on_from(self, earlier: [Link]) -> Bool {
-  if any kept in earlier { @wire.is_same_cable(kept.wire) } {
+  if any kept in earlier { @wire.has_same_ends(kept.wire) } {
     any kept in earlier { @is_resized_from(kept) }
   } else {
     @is_unused()
@@ -124,7 +131,7 @@ pub fn Link.new(wire: Wire) -> Link {
   Link {
     wire,
     ready: [],
-    waiting: [],
+    unprepared: [],
     stretches: List.filled(wire.length, List<Packet>()),
     taken: 0,
   }
@@ -137,9 +144,9 @@ pub fn Link.arriving(self) -> [Packet] {
   @stretches[@stretches.size - 1]
 }
 
-pub fn Link.queue(self) -> List<Packet> { @ready + @waiting }
+pub fn Link.queue(self) -> List<Packet> { @ready + @unprepared }
 
-pub fn Link.queue_size(self) -> Int { @ready.size + @waiting.size }
+pub fn Link.queue_size(self) -> Int { @ready.size + @unprepared.size }
 
 // Whether it has carried all of the `offered` packets that its sender has.
 pub fn Link.is_idle(self, offered: Size) -> Bool {
@@ -153,18 +160,18 @@ pub fn Link.advance(edit self, news: [Packet], mode: Mode) {
 
   // The queue takes each piece of news once, and no lane stays empty while a packet waits.
   spec fresh = news[min(old @taken, news.size)..]
-  spec queue = old @ready + old @waiting + fresh
+  spec queue = old @ready + old @unprepared + fresh
   claim @taken == news.size
   claim @queue_size() == 0 or @stretches[0].size == @wire.allowance
   claim @stretches[0].is_empty() == queue.is_empty()
 
   // Packets that were sent back leave first, in order and unchanged. What the sender makes of its
   // others doesn't depend on them, and follows them.
-  spec undisturbed = make_rides(old @waiting, fresh, (old @wire).allowance, mode)
-  claim @stretches[0] + @ready == old @ready + undisturbed.0 and @waiting == undisturbed.1
+  spec undisturbed = make_rides(old @unprepared, fresh, (old @wire).allowance, mode)
+  claim @stretches[0] + @ready == old @ready + undisturbed.0 and @unprepared == undisturbed.1
 
   // Forwarding sends the oldest packets just as they are.
-  claim if mode == :forward { @stretches[0] + @ready + @waiting == queue }
+  claim if mode == :forward { @stretches[0] + @ready + @unprepared == queue }
   claim if mode == :forward and (old self).is_plain() and all_plain(news) { @is_plain() }
 
   // It makes nothing up.
@@ -175,8 +182,8 @@ pub fn Link.advance(edit self, news: [Packet], mode: Mode) {
   // The sender keeps its pace even while the lanes are taken. If it waited, other packets would
   // have come by then, and it would blend those.
   (rides, rest) =
-    make_rides(replace(edit @waiting, []), news[min(@taken, news.size)..], @wire.allowance, mode)
-  (@waiting, @taken) = (rest, news.size)
+    make_rides(replace(edit @unprepared, []), news[min(@taken, news.size)..], @wire.allowance, mode)
+  (@unprepared, @taken) = (rest, news.size)
 
   var leaving = rides
   if not @ready.is_empty() {
@@ -189,32 +196,37 @@ pub fn Link.advance(edit self, news: [Packet], mode: Mode) {
   @stretches.insert(0, leaving)
 }
 
-// What the sender makes for the link in a beat, and what it leaves waiting.
+// What the sender makes for the link in a beat, and what it leaves unprepared.
 fn make_rides(
-  take waiting: List<Packet>,
+  take unprepared: List<Packet>,
   fresh: [Packet],
   lanes: Allowance,
   mode: Mode,
 ) -> (List<Packet>, List<Packet>) {
-  waiting.extend(fresh)
+  unprepared.extend(fresh)
   var rides = List<Packet>()
-  while rides.size < lanes and not waiting.is_empty() { rides.push(take_next(edit waiting, mode)) }
-  (rides, waiting)
+  while rides.size < lanes and not unprepared.is_empty() {
+    rides.push(take_next(edit unprepared, mode))
+  }
+
+  (rides, unprepared)
 }
 
 // Takes the oldest packet. To blend, it adds the oldest one of each picture that it still lacks.
-fn take_next(edit waiting: List<Packet>, mode: Mode) -> Packet {
-  proved require not waiting.is_empty()
+fn take_next(edit unprepared: List<Packet>, mode: Mode) -> Packet {
+  proved require not unprepared.is_empty()
   claim every tiles: Tiles {
-    if all_fit(old waiting, tiles) { result.fits(tiles) and all_fit(waiting, tiles) }
+    if all_fit(old unprepared, tiles) { result.fits(tiles) and all_fit(unprepared, tiles) }
   }
 
-  claim if mode == :forward { result == (old waiting)[0] and waiting == (old waiting)[1..] }
+  claim if mode == :forward {
+    result == (old unprepared)[0] and unprepared == (old unprepared)[1..]
+  }
 
-  var ride = waiting.remove(0)
+  var ride = unprepared.remove(0)
   if mode == :forward { return ride }
-  while waiting.find_where(other => not other.shares_picture(ride)) is some(at) {
-    passenger = waiting.remove(at)
+  while unprepared.find_where(other => not other.shares_picture(ride)) is some(at) {
+    passenger = unprepared.remove(at)
     prove every tiles: Tiles {
       if ride.fits(tiles) and passenger.fits(tiles) { ride.blend(passenger).fits(tiles) }
     } by {

@@ -114,7 +114,7 @@ test "beads that go back leave again first and unchanged, and then the same blen
       twin.resize(length, allowance)
     }
 
-    for picture in 0..packet.picture_count {
+    for picture in 0..packet.most_pictures {
       if beat < 40 and rng.below(2) == 0 { news.extend(plain([packet.tile_id(picture, beat)])) }
     }
 
@@ -124,6 +124,6 @@ test "beads that go back leave again first and unchanged, and then the same blen
     owed.extend(twin.stretches[0])
     expect link.stretches[0] == owed[..min(owed.size, link.wire.allowance)]
     owed.remove_range(0, link.stretches[0].size)
-    expect link.is_idle(news.size) == (riders(link).is_empty() and twin.waiting.is_empty())
+    expect link.is_idle(news.size) == (riders(link).is_empty() and twin.unprepared.is_empty())
   }
 }

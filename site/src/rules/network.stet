@@ -2,7 +2,7 @@
 // solves what it receives, and offers whatever was news to the links that leave it.
 import ./algebra { is_in_doubt }
 import ./bits { Bits }
-import ./link { Link, Mode, SiteId, Wire, are_same_cables }
+import ./link { Link, Mode, SiteId, Wire, have_same_ends }
 import ./packet { Packet, TileId, Tiles, all_fit, all_plain, tiles_per_picture }
 import ./solver { Solver }
 
@@ -35,7 +35,7 @@ pub type Network {
   // A relay can't send what it never received.
   claim every link in @links { link.is_made_from(held_at(@stations, link.wire.from)) }
   // No site has anything of a picture that has no source.
-  claim @source_count <= packet.picture_count
+  claim @source_count <= packet.most_pictures
   claim every site: SiteId {
     packet.are_from_first(held_at(@stations, site), @source_count * tiles_per_picture, @tiles)
   }
@@ -269,7 +269,7 @@ pub fn Network.rewire(edit self, wires: [Wire]) {
   claim if (old self).is_plain() { @is_plain() }
 
   // If no link comes or goes, no packet is lost or copied.
-  claim if are_same_cables(wires, (old @links).map(link => link.wire)) { @has_packets_of(old self) }
+  claim if have_same_ends(wires, (old @links).map(link => link.wire)) { @has_packets_of(old self) }
 
   var links = List<Link>()
   for wire in wires {

@@ -1,11 +1,12 @@
 // Tiles, and the packets that carry them alone or blended.
 import ./bits { Bits, zero }
 
-pub const picture_count = 3
+// A map has a picture for each of its sources, which may be fewer than this.
+pub const most_pictures = 3
 pub const tiles_per_picture = 64
-pub const tile_count = picture_count * tiles_per_picture
+pub const tile_count = most_pictures * tiles_per_picture
 
-pub type PictureId = Int where 0 <= it < picture_count
+pub type PictureId = Int where 0 <= it < most_pictures
 
 // Tiles are numbered through all of the pictures, one picture after another.
 pub type TileId = Int where 0 <= it < tile_count
@@ -54,7 +55,7 @@ pub fn Packet.has_picture(self, picture: PictureId) -> Bool {
 
 // Whether some picture has a tile in both packets.
 pub fn Packet.shares_picture(self, other: Packet) -> Bool {
-  for picture in 0..picture_count {
+  for picture in 0..most_pictures {
     if @has_picture(picture) and other.has_picture(picture) { return true }
   }
 

@@ -29,8 +29,8 @@ pub type Plan {
   pub readonly sites: List<Site>,
   pub readonly wires: List<Wire>,
   pub readonly budget: Size?,
+  pub readonly source_count: Size,
   given: List<Wire>,
-  source_count: Size,
   first_planted_id: SiteId,
   next_id: SiteId,
 }
@@ -97,8 +97,6 @@ pub fn Plan.screens(self) -> List<Site> { @sites.filter(site => site.role == :sc
 
 // Whether it's a relay that the learner planted, and not one of the scene's own sites.
 pub fn Plan.is_planted(self, id: SiteId) -> Bool { id >= @first_planted_id }
-
-pub fn Plan.picture_count(self) -> Size { @source_count }
 
 pub fn Plan.blenders(self) -> List<SiteId> {
   claim every id: SiteId {
@@ -230,7 +228,7 @@ pub fn Plan.move(edit self, relay: SiteId, at: Spot) {
     @sites == (old @sites).map(site => if site.id == relay { Site { ..site, at } } else { site })
   }
 
-  claim link.are_same_cables(@wires, old @wires)
+  claim link.have_same_ends(@wires, old @wires)
   claim if succeeds {
     every index, wire in @wires {
       earlier = (old @wires)[index]

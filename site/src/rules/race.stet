@@ -15,7 +15,7 @@ pub type Race { pub readonly coded: Network, pub readonly ghost: Network, pub re
 // Nothing has been sent, and only the sources have anything.
 pub spec fn Race.is_at_start(self, plan: Plan) -> Bool {
   @beats == 0
-    and identical(@coded, Network(@coded.tiles, plan.picture_count()).rewired(plan.wires))
+    and identical(@coded, Network(@coded.tiles, plan.source_count).rewired(plan.wires))
     and identical(@ghost, @coded)
 }
 
@@ -29,7 +29,7 @@ pub fn Race.new(tiles: Tiles, plan: Plan) -> Race {
     if site.role == :source { network.is_picture(held, site.id) } else { held.is_empty() }
   }
 
-  var unsent = Network(tiles, plan.picture_count())
+  var unsent = Network(tiles, plan.source_count)
   unsent.rewire(plan.wires)
   Race { coded: unsent, ghost: unsent, beats: 0 }
 }
@@ -63,7 +63,7 @@ pub fn Race.beat(edit self, plan: Plan) {
   @beats += 1
 }
 
-pub fn tiles_per_screen(plan: Plan) -> Int { plan.picture_count() * tiles_per_picture }
+pub fn tiles_per_screen(plan: Plan) -> Int { plan.source_count * tiles_per_picture }
 
 pub fn count_shown(network: Network, screen: SiteId) -> Int {
   claim result
@@ -114,7 +114,7 @@ fn last_beat(endings: [Ending]) -> Int? {
 // How a whole show on this map ends for each of these screens.
 pub fn rehearse(plan: Plan, blenders: [SiteId], screens: [SiteId]) -> List<Ending> {
   // What's in the pictures makes no difference to when their tiles are solved.
-  var network = Network(List.filled(packet.tile_count, bits.zero), plan.picture_count()), beats = 0
+  var network = Network(List.filled(packet.tile_count, bits.zero), plan.source_count), beats = 0
   network.rewire(plan.wires)
   var endings = List.filled(screens.size, Ending.short(tiles_per_screen(plan)))
   while endings.any(ending => ending is :short(_)) and not network.is_idle() {
