@@ -77,6 +77,8 @@ With or without a report, resting on a screen's hidden tile outlines the other h
 - A toast, the lens, or the label of a relay that you plant beside a stadium can lie over that stadium's labels. In a window that's under about 600 pixels wide and nearly square, there may be no room for them beyond the stadiums.
 - A show's last message can lie over links, and over a relay that you plant there. Taps pass through it. On a phone, the labels of relays that you plant close together can overlap.
 - On a phone, a label can hide a short link, and then takes the taps that would widen it.
+- In a narrow window, such as 720 by 900, Open city's tab can be out of sight. At 320 by 568, the buttons cover part of the score.
+- The map takes edits while the GPU is lost, though it can't be seen then.
 - A reload can renumber the relays that you planted.
 - The order in which links were drawn can, rarely, change a score.
 - An edit can change which packets meet at a relay, and so leave that one show short, even on a map that fills.
