@@ -124,6 +124,7 @@ A *site* is a source, a relay or a stadium.
 - On a phone, the labels of relays that you plant close together can overlap. A label can also hide a short link, and then takes the taps that would widen it.
 - In a narrow window, such as 720 by 900, Open city's tab can be out of sight. At 320 by 568, the buttons cover part of the score.
 - The map takes edits while the GPU is lost, though it can't be seen then.
+- If a second finger slides on to the map while the keyboard's cursor is showing, Enter, Space and M give an error until an arrow is pressed.
 - A reload can renumber the relays that you planted.
 - The order in which links were drawn can, rarely, change a score.
 - An edit can change which packets meet at a relay, and so leave that one show short, even on a map that fills.
